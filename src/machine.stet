@@ -1,0 +1,161 @@
+// Runs a download, one instruction at a time.
+//
+// Every value is an Int. An object is its position in the heap plus 1, so 0 is the missing object,
+// and that's what each local and field starts as. Objects are never freed.
+//
+// A download carries no types. The assembler has checked them, so one that misuses a value has been
+// damaged since.
+
+import ./download { Call, Download, Operator }
+
+const missing_object = 0
+
+pub table Cause  | message: Str {
+  missing_object | "missing object"
+  damaged        | "damaged code"
+}
+
+// Why a program stopped, and where. A method's instructions are counted from 0.
+pub data Fault { cause: Cause, method: Text, instruction: Int }
+
+Fault is Shown {
+  fn text(self) -> Text {
+    "{@cause.message} in {@method}, at instruction {@instruction}"
+  }
+}
+
+pub type Step = continued | printed(Int) | finished
+
+// A caller's frame stays at its call until that returns.
+type Frame { method: u32, instruction: Int, first_register: Int }
+type Object { class: u32, first_field: Int }
+
+pub type Machine {
+  download: read Download,
+  frame: Frame,
+  callers: List<Frame> = [],
+  registers: List<Int>,
+  objects: List<Object> = [],
+  fields: List<Int> = [],
+}
+
+pub fn Machine.new(download: Download) -> Machine {
+  Machine {
+    download,
+    frame: Frame { method: 0, instruction: 0, first_register: 0 },
+    registers: List.filled(download.methods[0].local_count, 0),
+  }
+}
+
+pub fn Machine.step(edit self) -> Step fails Fault {
+  @execute() catch cause {
+    method = @download.methods[@frame.method].name
+    fail Fault { cause, method, instruction: @frame.instruction }
+  }
+}
+
+// An instruction that fails leaves the frame where it was.
+fn Machine.execute(edit self) -> Step fails Cause {
+  download = @download
+  base = @frame.first_register
+  var step = Step.continued, next = @frame.instruction + 1
+  match download.methods[@frame.method].code[@frame.instruction] {
+    :constant(to, value) => @registers[base + to] = value
+    :move(to, source) => @registers[base + to] = @registers[base + source]
+    :compute(operator, to, left, right) => {
+      @registers[base + to] = compute(operator, @registers[base + left], @registers[base + right])
+    }
+    :create(class, to) => {
+      @objects.push(Object { class, first_field: @fields.size })
+      @fields.grow_by(download.classes[class].field_count, 0)
+      @registers[base + to] = @objects.size
+    }
+    :get(to, object, field) => {
+      @registers[base + to] = @fields[@find_field(@registers[base + object], field)]
+    }
+    :set(object, field, source) => {
+      position = @find_field(@registers[base + object], field)
+      @fields[position] = @registers[base + source]
+    }
+    :jump(target) => next = target
+    :jump_if(condition, target) => if @registers[base + condition] != 0 { next = target }
+    :print(source) => step = :printed(@registers[base + source])
+    :return_value(source) => return @leave(@registers[base + source])
+    :return_nothing => return @leave(0)
+    :call(call) => {
+      @enter(@find_target(call), call)
+      next = 0
+    }
+  }
+
+  @frame.instruction = next
+  step
+}
+
+// The bytecode's arithmetic wraps at 64 bits.
+fn compute(operator: Operator, left: Int, right: Int) -> Int {
+  match operator {
+    :add => left +% right
+    :subtract => left -% right
+    :multiply => left *% right
+    :less => Int(left < right)
+    :equal => Int(left == right)
+  }
+}
+
+fn Machine.find_object(self, value: Int) -> Object fails Cause {
+  if value == missing_object { fail Cause.missing_object }
+  if not 1 <= value <= @objects.size { fail Cause.damaged }
+  @objects[value - 1]
+}
+
+fn Machine.find_field(self, value: Int, field: u32) -> Int fails Cause {
+  object = @find_object(value)
+  if field >= @download.classes[object.class].field_count { fail Cause.damaged }
+  object.first_field + field
+}
+
+fn Machine.receiver(self, call: Call) -> Int {
+  @registers[@frame.first_register + call.arguments[0]]
+}
+
+fn Machine.find_target(self, call: Call) -> u32 fails Cause {
+  // Whatever a virtual call has become, a missing object stops it before any method is entered.
+  claim if call.callee is not :plain(_) and @receiver(call) == missing_object {
+    fails Cause.missing_object
+  }
+
+  if call.callee is :plain(method) { return method }
+  object = @find_object(@receiver(call))
+  match call.callee {
+    :direct(method) => method
+    :virtual(slot) => @download.classes[object.class].methods.get(slot) else fail Cause.damaged
+    else => fail Cause.damaged
+  }
+}
+
+fn Machine.enter(edit self, method: u32, call: Call) fails Cause {
+  download = @download
+  target = download.methods[method]
+  if call.arguments.size != target.parameter_count { fail Cause.damaged }
+
+  first_register = @registers.size
+  for argument in call.arguments {
+    @registers.push(@registers[@frame.first_register + argument])
+  }
+
+  @registers.grow_by(target.local_count, 0)
+  @callers.push(@frame)
+  @frame = Frame { method, instruction: 0, first_register }
+}
+
+fn Machine.leave(edit self, value: Int) -> Step {
+  caller = @callers.pop() else return :finished
+  @registers.truncate(@frame.first_register)
+  download = @download
+  :call(call) = download.methods[caller.method].code[caller.instruction]
+    else panic("a caller waits at its call")
+  if call.result is some(to) { @registers[caller.first_register + to] = value }
+  @frame = Frame { ..caller, instruction: caller.instruction + 1 }
+  :continued
+}

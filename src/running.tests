@@ -1,0 +1,26 @@
+// Runs downloads for the other tests.
+
+import ./download
+import ./machine { Fault, Machine }
+
+pub type Ending = finished | failed(Fault) | still_running
+pub data Run { printed: List<Int> = [], ending: Ending = :finished }
+
+pub fn run(bytes: [u8], max_steps: Int = 10_000) -> Run {
+  program = download.read(bytes)
+  var running = Machine.new(program), printed = List<Int>()
+  for _ in 0..max_steps {
+    step = running.step() catch fault { return Run { printed, ending: :failed(fault) } }
+    match step {
+      :continued => {}
+      :printed(value) => printed.push(value)
+      :finished => return Run { printed }
+    }
+  }
+
+  Run { printed, ending: :still_running }
+}
+
+pub fn missing_object(method: Str, instruction: Int) -> Ending {
+  :failed(Fault { cause: :missing_object, method, instruction })
+}
