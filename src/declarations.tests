@@ -1,0 +1,75 @@
+const shapes = """
+  class Shape
+    field next:Square
+    abstract area -> int
+    method scale by:int
+  class Square extends Shape
+    field side:int
+    method rotate
+    method area -> int
+  """
+
+fn declared(text: Str) -> Unit { declare(Unit {}, source.declarations(text)).own }
+
+fn table_of(program: Program, class: Str) -> List<Text> {
+  id = program.find_class(class) else panic("no such class")
+  program.class(id).methods.map(method_id => {
+    method = program.method(method_id)
+    "{program.class(method.owner else panic("a function in a table")).name}.{method.name}"
+  })
+}
+
+fn complaint(text: Str) -> Text {
+  _ = declare(declared(shapes), source.declarations(text)) catch e {
+    return "{e.line}: {e.message}"
+  }
+
+  "accepted"
+}
+
+test "a subclass inherits slots, overrides them in place and adds its own at the end" {
+  library = declared(shapes)
+  program = declare(library, source.declarations("class Tile extends Square\nmethod scale n:int"))
+  expect table_of(program, "Shape") == ["Shape.area", "Shape.scale"]
+  expect table_of(program, "Square") == ["Square.area", "Shape.scale", "Square.rotate"]
+  expect table_of(program, "Tile") == ["Square.area", "Tile.scale", "Square.rotate"]
+
+  tile = try program.find_class("Tile")
+  expect program.find_slot(tile, "rotate") == 2 and program.find_slot(tile, "spin") is none
+  expect program.find_field(tile, "side") == Field { position: 1, type: :int }
+  expect program.find_field(tile, "next") == Field { position: 0, type: :object(ClassId(1)) }
+}
+
+test "a class can be created once each of its methods has code" {
+  unit = declared("{shapes}\nclass Blob extends Shape\nclass Vague extends Square\nabstract rotate")
+  expect unit.classes.map(class => class.can_be_created()) == [false, true, false, false]
+}
+
+test "a bad declaration is refused, with its line" {
+  (text, expected) = each(
+    ("class A extends A", "1: there's no class 'A' before this one"),
+    ("class A extends B\nclass B", "1: there's no class 'B' before this one"),
+    ("class A B", "1: expected 'class NAME' or 'class NAME extends PARENT'"),
+    ("class Shape", "1: there's already a type 'Shape'"),
+    ("class int", "1: there's already a type 'int'"),
+    ("class 9", "1: '9' isn't a name"),
+    ("class A\nfield field:int", "2: 'field' is a reserved word"),
+    ("class A\nfield x", "2: expected NAME:TYPE, not 'x'"),
+    ("class A\nfield", "2: expected 'field NAME:TYPE'"),
+    ("class A\nfield x:B", "2: there's no class 'B'"),
+    ("class A extends Square\nfield next:int", "2: this class already has a field 'next'"),
+    ("class A\nmethod f\nmethod f", "3: this class already has 'f'"),
+    ("class A\nabstract f\nreturn", "3: only a method or a function can have instructions"),
+    ("class A\nfunction f\nmethod g", "3: only a class can have a field or a method"),
+    ("function f\nfunction f", "2: there's already a function 'f'"),
+    ("function", "1: expected a name"),
+    ("function f ->", "1: expected NAME:TYPE, not '->'"),
+  )
+
+  expect complaint(text) == expected
+}
+
+test "an override has the same parameters and result" {
+  name_and_types = each("area", "area x:int -> int", "area -> Shape", "scale by:Shape")
+  expect complaint("class A extends Shape\nmethod {name_and_types}").contains("the same types")
+}
