@@ -25,6 +25,23 @@ pub data Class {
 
 pub fn Class.can_be_created(self) -> Bool { @abstract_count == 0 }
 
+// What a virtual call asks for: a slot, on an object of this class or of one below it.
+pub data Selector { class: ClassId, slot: Slot }
+
+pub type Use = create(ClassId) | plain_call(MethodId) | virtual_call(Selector)
+
+// A gap in a method's code, for an opcode and an operand that differ from one client to the next.
+pub data Reference { offset: Size, use: Use }
+
+// The code is already in a download's encoding, apart from its gaps, much as in a linker's object
+// file. So a client's build looks only at the references, and copies the rest.
+pub data Body {
+  local_count: Size = 0,
+  instruction_count: Size = 0,
+  code: List<u8> = [],
+  references: List<Reference> = [],
+}
+
 // A function is a method with no owner. The parameters don't include self.
 pub data Method {
   owner: ClassId?,
@@ -32,6 +49,7 @@ pub data Method {
   parameters: List<Type>,
   result: Type?,
   is_abstract: Bool,
+  body: Body = Body {},
 }
 
 // What one file declares.
@@ -85,6 +103,11 @@ pub fn Program.find_slot(self, class: ClassId, name: Str) -> Slot? {
   none
 }
 
+// Returns the method that an object of exactly the selector's class would run.
+pub fn Program.method_in(self, selector: Selector) -> MethodId {
+  @class(selector.class).methods[selector.slot]
+}
+
 // Yields a class, then its parent, and so on up.
 pub type Lineage { program: read Program, upcoming: ClassId? }
 
@@ -98,4 +121,14 @@ pub Lineage is Iterator {
 
 pub fn Program.lineage(self, class: ClassId) -> Lineage {
   Lineage { program: self, upcoming: class }
+}
+
+// Whether a value of one type may be stored where the other is expected.
+pub fn Program.fits(self, given: Type, expected: Type) -> Bool {
+  (:object(class), :object(ancestor)) = (given, expected) else return given == expected
+  @lineage(class).has(ancestor)
+}
+
+pub fn Program.type_name(self, type: Type) -> Str {
+  if type is :object(class) { @class(class).name } else { "int" }
 }
