@@ -132,3 +132,11 @@ pub fn Program.fits(self, given: Type, expected: Type) -> Bool {
 pub fn Program.type_name(self, type: Type) -> Str {
   if type is :object(class) { @class(class).name } else { "int" }
 }
+
+pub data NoEntry {}
+
+pub fn Program.entry(self) -> MethodId fails NoEntry {
+  id = @find_function("main") else fail NoEntry {}
+  if not @method(id).parameters.is_empty() or @method(id).result is not none { fail NoEntry {} }
+  id
+}

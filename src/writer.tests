@@ -1,0 +1,74 @@
+import ./assembler { assemble, assemble_library }
+import ./program { NoEntry }
+import ./running { Run, missing_object, run }
+
+const library_text = """
+  class Shape
+    field side:int
+    abstract area -> int
+    method grow by:int
+      local n:int
+      n = get self side
+      n = add n by
+      set self side n
+      return
+  class Square extends Shape
+    method area -> int
+      local n:int
+      n = get self side
+      n = multiply n n
+      return n
+  function larger a:int b:int -> int
+    local is_less:int
+    is_less = less a b
+    jump_if is_less second
+    return a
+  second:
+    return b
+  """
+
+fn untrimmed(client: Str) -> List<u8> {
+  library = assemble_library(library_text)
+  whole = assemble(library, client)
+  write(whole, plan.untrimmed(whole, whole.entry()))
+}
+
+const cubes = """
+  class Cube extends Square
+    method area -> int
+      local n:int six:int
+      n = super area
+      six = const 6
+      n = multiply n six
+      return n
+  function main
+    local shape:Shape a:int b:int
+    a = const 3
+    shape = new Cube
+    call shape grow a
+    b = call shape area
+    b = invoke larger a b
+    print b
+    b = equal a a
+    print b
+    shape = null
+    call shape grow a
+    return
+  """
+
+test "a client and its library are written as one program that runs" {
+  expect run(untrimmed(cubes)) == Run { printed: [54, 1], ending: missing_object("main", 9) }
+}
+
+test "an untrimmed download has every method that has code, and full tables" {
+  whole = download.read(untrimmed(cubes))
+  expect whole.methods.map(method => method.name)
+    == ["main", "Shape.grow", "Square.area", "larger", "Cube.area"]
+  expect whole.classes.map(class => "{class.name} {class.methods}")
+    == ["Square [2, 1]", "Cube [4, 1]"]
+}
+
+test "a program needs a main that has no parameters or result" {
+  client = each("", "function main n:int\nreturn", "function main -> int\nlocal n:int\nreturn n")
+  expect untrimmed(client) fails NoEntry {}
+}
