@@ -1,0 +1,89 @@
+// Builds the downloads of many clients, on all cores, from one reading of the library.
+
+import cli
+import cores
+import file_details
+import io
+import ./assembler
+import ./plan
+import ./problem { Problem }
+import ./program { NoEntry, Unit }
+import ./source
+import ./writer
+
+pub type Outcome = built(summary: Text) | failed(Problem)
+
+// Returns each client's outcome, in order. If it fails, no download has been written.
+pub fn build(library_file: cli.File?, clients: [cli.File], out: cli.File) -> List<Outcome>
+    fails Problem {
+  check_outputs(library_file, clients, out)
+  library = if library_file is some(file) { read_library(file) } else { Unit {} }
+  io.make_folders(out.path()) catch e { fail problem.not_saved(e) }
+  cores.map(clients, client => {
+    Outcome.built(build_client(library, client, out)) catch failure { Outcome.failed(failure) }
+  })
+}
+
+fn read_library(file: cli.File) -> Unit fails Problem {
+  text = io.read_text(file.path()) catch e { fail problem.unreadable(file, e) }
+  assembler.assemble_library(text) catch e { fail bad_source(file, e) }
+}
+
+fn build_client(library: Unit, client: cli.File, out: cli.File) -> Text fails Problem {
+  text = io.read_text(client.path()) catch e { fail problem.unreadable(client, e) }
+  whole = assembler.assemble(library, text) catch e { fail bad_source(client, e) }
+  entry = whole.entry() catch NoEntry(_) {
+    fail problem.bad_input(client, "it needs a 'function main' with no parameters or result")
+  }
+
+  bytes = writer.write(whole, plan.untrimmed(whole, entry))
+
+  path = download_path(client, out)
+  io.save(path, bytes) catch e { fail problem.not_saved(e) }
+  "{download_name(client)}: {bytes.size.with_commas()} bytes"
+}
+
+fn bad_source(file: cli.File, error: source.Error) -> Problem {
+  Problem { kind: :bad_input, message: "{file.text()}:{error.line}: {error.message}" }
+}
+
+fn download_name(client: cli.File) -> Text {
+  (before, after) = client.text().cut_last('/')
+  "{(after else before).trim_suffix(".cls")}.dl"
+}
+
+// The path doesn't follow a link that someone has left in the folder.
+fn download_path(client: cli.File, out: cli.File) -> Path fails Problem {
+  out.path().inside(download_name(client))
+    else fail problem.bad_command(client, "a download can't be named after it")
+}
+
+// Refuses a build in which a download would replace another client's, or one of the inputs.
+fn check_outputs(library: cli.File?, clients: [cli.File], out: cli.File) fails Problem {
+  var inputs = Set<FileId>(), names = Set<Text>()
+  for file in clients + (if library is some(given) { [given] } else { [] }) {
+    // An input that can't be looked at can't be read either, and that's reported in its turn.
+    id = file_id(file.path()) catch _ { none }
+    if id is some(found) { inputs.add(found) }
+  }
+
+  for client in clients {
+    name = download_name(client)
+    if not names.add(name) {
+      fail problem.bad_command(client, "another client's download is {name} too")
+    }
+
+    path = download_path(client, out)
+    id = file_id(path) catch _ { none }
+    if id is some(found) and inputs.has(found) {
+      fail problem.bad_command(client, "its download, {name}, would replace an input")
+    }
+  }
+}
+
+data FileId { device: Int, inode: Int }
+
+fn file_id(path: Path) -> FileId? {
+  file_details.metadata(path, true)
+    .map(found => FileId { device: found.device, inode: found.inode })
+}

@@ -1,0 +1,114 @@
+// These tests run the real main on a simulated machine.
+import server/scenarios {
+  CommandResult, check_all_or_nothing, read_file, read_file_bytes, run_command, write_file,
+}
+
+const library = """
+  class Widget
+    abstract draw
+  class Label extends Widget
+    method draw
+      local n:int
+      n = const 1
+      print n
+      return
+  class Slider extends Widget
+    method draw
+      local n:int
+      n = const 2
+      print n
+      return
+  """
+
+const ann = """
+  function main
+    local widget:Widget
+    widget = new Label
+    call widget draw
+    return
+  """
+
+const bob = """
+  function main
+    local widget:Widget
+    widget = new Slider
+    call widget draw
+    widget = null
+    call widget draw
+    return
+  """
+
+fn with_tool(scene: fn()) {
+  files: [(Str, [u8])] = [("lib.cls", library), ("ann.cls", ann), ("more/bob.cls", bob)]
+  scenarios.run(main, autostart: false, files: files, scene)
+}
+
+fn refused(exit_code: u8, message: Str) -> CommandResult {
+  CommandResult { exit_code, stderr: "{message}\n" }
+}
+
+test "each client gets a download that runs" with scenarios {
+  with_tool(() => {
+    expect run_command("build --library lib.cls --out out ann.cls more/bob.cls")
+      == CommandResult { stdout: "ann.dl: 74 bytes\nbob.dl: 82 bytes\n" }
+    expect run_command("run out/ann.dl") == CommandResult { stdout: "1\n" }
+    expect run_command("run out/bob.dl") == CommandResult {
+      exit_code: 1,
+      stdout: "2\n",
+      stderr: "out/bob.dl: missing object in main, at instruction 3\n",
+    }
+  })
+}
+
+test "a bad client doesn't hold up the others, and keeps its old download" with scenarios {
+  with_tool(() => {
+    write_file("bad.cls", "function main\nprint x\nreturn")
+    write_file("empty.cls", "")
+    write_file("out/bad.dl", "old")
+    result = run_command("build --library lib.cls --out out bad.cls ann.cls empty.cls")
+    expect result.exit_code == 1 and result.stdout.starts_with("ann.dl: ")
+    expect result.stderr.lines() == [
+      "bad.cls:2: there's no register 'x'",
+      "empty.cls: it needs a 'function main' with no parameters or result",
+    ]
+    expect read_file("out/bad.dl") == "old" and read_file("out/empty.dl") is none
+    expect run_command("run out/ann.dl") == CommandResult { stdout: "1\n" }
+  })
+}
+
+test "bad input and bad commands have their own exit codes" with scenarios {
+  with_tool(() => {
+    write_file("binary", [u8(255)])
+    expect run_command("build --out out ann.cls")
+      == refused(1, "ann.cls:2: there's no class 'Widget'")
+    expect run_command("build --library ann.cls --out out more/bob.cls")
+      == refused(1, "ann.cls:2: there's no class 'Widget'")
+    expect run_command("build --out out binary") == refused(1, "binary: it isn't UTF-8 text")
+    expect run_command("run ann.cls") == refused(1, "ann.cls: it isn't a download")
+    expect run_command("run none") == refused(2, "none: no such file or folder")
+    expect run_command("build --out out none") == refused(2, "none: no such file or folder")
+    expect run_command("build --out out").exit_code == 2
+    expect run_command("build --library lib.cls --out binary ann.cls").exit_code == 3
+  })
+}
+
+test "a download never replaces another client's, or an input" with scenarios {
+  with_tool(() => {
+    write_file("bob.cls", ann)
+    expect run_command("build --library lib.cls --out out bob.cls more/bob.cls")
+      == refused(2, "more/bob.cls: another client's download is bob.dl too")
+    expect read_file_bytes("out/bob.dl") is none
+
+    write_file("more/ann.dl", library)
+    expect run_command("build --library more/ann.dl --out more ann.cls")
+      == refused(2, "ann.cls: its download, ann.dl, would replace an input")
+    expect read_file("more/ann.dl") == library
+  })
+}
+
+test "whatever fails, a download is the old one or the new one" with scenarios {
+  with_tool(() => {
+    write_file("out/ann.dl", "old")
+    check_all_or_nothing("build --library lib.cls --out out ann.cls")
+  })
+}

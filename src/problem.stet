@@ -1,0 +1,29 @@
+// What can go wrong in a command, as the user hears of it.
+
+import cli
+import io
+
+pub table Kind | exit_code: u8 {
+  bad_input    | 1
+  bad_command  | 2
+  not_saved    | 3
+}
+
+pub data Problem { kind: Kind, message: Text }
+
+pub fn bad_input(file: cli.File, message: Str) -> Problem {
+  Problem { kind: :bad_input, message: "{file.text()}: {message}" }
+}
+
+pub fn bad_command(file: cli.File, message: Str) -> Problem {
+  Problem { kind: :bad_command, message: "{file.text()}: {message}" }
+}
+
+pub fn unreadable(file: cli.File, error: io.Error) -> Problem {
+  if error.reason is :not_utf8 { return bad_input(file, "it isn't UTF-8 text") }
+  bad_command(file, "{error.reason}")
+}
+
+pub fn not_saved(error: io.Error) -> Problem {
+  Problem { kind: :not_saved, message: "can't write {error.unquoted()}" }
+}
