@@ -5,22 +5,29 @@ import cores
 import file_details
 import io
 import ./assembler
-import ./plan
+import ./plan { Plan }
 import ./problem { Problem }
-import ./program { NoEntry, Unit }
+import ./program { NoEntry, Program, Unit }
 import ./source
 import ./writer
+
+pub data Options {
+  library: cli.File?,  // the classes and functions that all the clients share
+  out: cli.File,       // the folder for the downloads
+  keep_all: Bool,      // don't trim, so as to compare sizes or behavior
+}
+
+pub Options is cli.Cli { out as "--out DIR" }
 
 pub type Outcome = built(summary: Text) | failed(Problem)
 
 // Returns each client's outcome, in order. If it fails, no download has been written.
-pub fn build(library_file: cli.File?, clients: [cli.File], out: cli.File) -> List<Outcome>
-    fails Problem {
-  check_outputs(library_file, clients, out)
-  library = if library_file is some(file) { read_library(file) } else { Unit {} }
-  io.make_folders(out.path()) catch e { fail problem.not_saved(e) }
+pub fn build(clients: [cli.File], options: Options) -> List<Outcome> fails Problem {
+  check_outputs(options.library, clients, options.out)
+  library = if options.library is some(file) { read_library(file) } else { Unit {} }
+  io.make_folders(options.out.path()) catch e { fail problem.not_saved(e) }
   cores.map(clients, client => {
-    Outcome.built(build_client(library, client, out)) catch failure { Outcome.failed(failure) }
+    Outcome.built(build_client(library, client, options)) catch failure { Outcome.failed(failure) }
   })
 }
 
@@ -29,18 +36,27 @@ fn read_library(file: cli.File) -> Unit fails Problem {
   assembler.assemble_library(text) catch e { fail bad_source(file, e) }
 }
 
-fn build_client(library: Unit, client: cli.File, out: cli.File) -> Text fails Problem {
+fn build_client(library: Unit, client: cli.File, options: Options) -> Text fails Problem {
   text = io.read_text(client.path()) catch e { fail problem.unreadable(client, e) }
   whole = assembler.assemble(library, text) catch e { fail bad_source(client, e) }
   entry = whole.entry() catch NoEntry(_) {
     fail problem.bad_input(client, "it needs a 'function main' with no parameters or result")
   }
 
-  bytes = writer.write(whole, plan.untrimmed(whole, entry))
+  kept = if options.keep_all { plan.untrimmed(whole, entry) } else { plan.trimmed(whole, entry) }
+  bytes = writer.write(whole, kept)
 
-  path = download_path(client, out)
+  path = download_path(client, options.out)
   io.save(path, bytes) catch e { fail problem.not_saved(e) }
-  "{download_name(client)}: {bytes.size.with_commas()} bytes"
+  "{download_name(client)}: {summary(whole, kept, bytes.size)}"
+}
+
+fn summary(whole: Program, kept: Plan, size: Size) -> Text {
+  classes = kept.classes.size.with_noun("class", "classes")
+  methods = kept.methods.size.with_noun("method", "methods")
+  calls = kept.count_calls(whole)
+  "{size} bytes, {classes}, {methods}; "
+    + "calls: {calls.direct} direct, {calls.virtual} virtual, {calls.missing} with no target"
 }
 
 fn bad_source(file: cli.File, error: source.Error) -> Problem {

@@ -1,27 +1,21 @@
-// trim build [--library FILE] --out DIR CLIENT...
+// trim build [--library FILE] [--keep-all] --out DIR CLIENT...
 // trim run DOWNLOAD
 
 import cli
 import io
-import ./batch
+import ./batch { Options }
 import ./download { Download }
 import ./machine { Machine }
 import ./problem { Problem }
 
 // Builds small downloads from programs in a class-based bytecode.
 type Command =
-  | build(clients: Clients, Build)  // write DIR/NAME.dl for each client's file NAME.cls
-  | run(download: cli.File)         // run a download
+  | build(clients: Clients, Options)  // write DIR/NAME.dl for each client's file NAME.cls
+  | run(download: cli.File)           // run a download
 
 type Clients = List<cli.File> where it.size > 0
 
-data Build {
-  library: cli.File?,  // the classes and functions that all the clients share
-  out: cli.File,       // the folder for the downloads
-}
-
 Command is cli.Cli
-Build is cli.Cli { out as "--out DIR" }
 
 fn main() -> u8 {
   command = cli.read<Command>("trim") catch e { return cli.report(e) }
@@ -36,9 +30,9 @@ fn main() -> u8 {
 }
 
 // A client that can't be built doesn't hold up the others.
-fn build(clients: [cli.File], options: Build) -> u8 fails Problem {
+fn build(clients: [cli.File], options: Options) -> u8 fails Problem {
   var exit_code = u8(0)
-  for outcome in batch.build(options.library, clients, options.out) {
+  for outcome in batch.build(clients, options) {
     match outcome {
       :built(summary) => Console.print(summary)
       :failed(failure) => exit_code = max(exit_code, report(failure))

@@ -47,10 +47,21 @@ fn refused(exit_code: u8, message: Str) -> CommandResult {
   CommandResult { exit_code, stderr: "{message}\n" }
 }
 
-test "each client gets a download that runs" with scenarios {
+const trimmed_summary = """
+  ann.dl: 51 bytes, 1 class, 2 methods; calls: 1 direct, 0 virtual, 0 with no target
+  bob.dl: 60 bytes, 1 class, 2 methods; calls: 2 direct, 0 virtual, 0 with no target
+  """
+
+const untrimmed_summary = """
+  ann.dl: 74 bytes, 2 classes, 3 methods; calls: 0 direct, 1 virtual, 0 with no target
+  bob.dl: 82 bytes, 2 classes, 3 methods; calls: 0 direct, 2 virtual, 0 with no target
+  """
+
+test "each client gets a download that runs the same, trimmed or not" with scenarios {
+  (flag, summary) = each(("", trimmed_summary), (" --keep-all", untrimmed_summary))
   with_tool(() => {
-    expect run_command("build --library lib.cls --out out ann.cls more/bob.cls")
-      == CommandResult { stdout: "ann.dl: 74 bytes\nbob.dl: 82 bytes\n" }
+    expect run_command("build --library lib.cls --out out ann.cls more/bob.cls{flag}")
+      == CommandResult { stdout: "{summary}\n" }
     expect run_command("run out/ann.dl") == CommandResult { stdout: "1\n" }
     expect run_command("run out/bob.dl") == CommandResult {
       exit_code: 1,
@@ -110,5 +121,18 @@ test "whatever fails, a download is the old one or the new one" with scenarios {
   with_tool(() => {
     write_file("out/ann.dl", "old")
     check_all_or_nothing("build --library lib.cls --out out ann.cls")
+  })
+}
+
+test "a client's download is the same alone as beside others that use its names" with scenarios {
+  with_tool(() => {
+    write_file("cy.cls", "class Own extends Label\n{ann.replace("new Label", "new Own")}")
+    write_file("di.cls", "class Own extends Slider\n{ann.replace("new Label", "new Own")}")
+    expect run_command("build --library lib.cls --out all cy.cls di.cls ann.cls").exit_code == 0
+    for (name, printed) in [("cy", "1\n"), ("di", "2\n"), ("ann", "1\n")] {
+      expect run_command("build --library lib.cls --out one {name}.cls").exit_code == 0
+      expect read_file_bytes("all/{name}.dl") == read_file_bytes("one/{name}.dl")
+      expect run_command("run all/{name}.dl") == CommandResult { stdout: printed }
+    }
   })
 }
