@@ -11,23 +11,24 @@ import ./program { NoEntry, Program, Unit }
 import ./source
 import ./writer
 
-pub data Options {
-  library: cli.File?,  // the classes and functions that all the clients share
-  out: cli.File,       // the folder for the downloads
-  keep_all: Bool,      // don't trim, so as to compare sizes or behavior
-}
-
-pub Options is cli.Cli { out as "--out DIR" }
-
 pub type Outcome = built(summary: Text) | failed(Problem)
 
 // Returns each client's outcome, in order. If it fails, no download has been written.
-pub fn build(clients: [cli.File], options: Options) -> List<Outcome> fails Problem {
-  check_outputs(options.library, clients, options.out)
-  library = if options.library is some(file) { read_library(file) } else { Unit {} }
-  io.make_folders(options.out.path()) catch e { fail problem.not_saved(e) }
+pub fn build(
+  library_file: cli.File?,
+  clients: [cli.File],
+  out: cli.File,
+  keep_all: Bool,
+) -> List<Outcome> fails Problem {
+  check_outputs(library_file, clients, out)
+  library = if library_file is some(file) { read_library(file) } else { Unit {} }
+  io.make_folders(out.path()) catch e { fail problem.not_saved(e) }
   cores.map(clients, client => {
-    Outcome.built(build_client(library, client, options)) catch failure { Outcome.failed(failure) }
+    summary = build_client(library, client, out, keep_all) catch failure {
+      return Outcome.failed(failure)
+    }
+
+    Outcome.built(summary)
   })
 }
 
@@ -36,22 +37,23 @@ fn read_library(file: cli.File) -> Unit fails Problem {
   assembler.assemble_library(text) catch e { fail bad_source(file, e) }
 }
 
-fn build_client(library: Unit, client: cli.File, options: Options) -> Text fails Problem {
+fn build_client(library: Unit, client: cli.File, out: cli.File, keep_all: Bool) -> Text
+    fails Problem {
   text = io.read_text(client.path()) catch e { fail problem.unreadable(client, e) }
   whole = assembler.assemble(library, text) catch e { fail bad_source(client, e) }
   entry = whole.entry() catch NoEntry(_) {
     fail problem.bad_input(client, "it needs a 'function main' with no parameters or result")
   }
 
-  kept = if options.keep_all { plan.untrimmed(whole, entry) } else { plan.trimmed(whole, entry) }
+  kept = if keep_all { plan.untrimmed(whole, entry) } else { plan.trimmed(whole, entry) }
   bytes = writer.write(whole, kept)
 
-  path = download_path(client, options.out)
+  path = download_path(client, out)
   io.save(path, bytes) catch e { fail problem.not_saved(e) }
-  "{download_name(client)}: {summary(whole, kept, bytes.size)}"
+  "{download_name(client)}: {summarize(whole, kept, bytes.size)}"
 }
 
-fn summary(whole: Program, kept: Plan, size: Size) -> Text {
+fn summarize(whole: Program, kept: Plan, size: Size) -> Text {
   classes = kept.classes.size.with_noun("class", "classes")
   methods = kept.methods.size.with_noun("method", "methods")
   calls = kept.count_calls(whole)

@@ -3,7 +3,7 @@
 
 import cli
 import io
-import ./batch { Options }
+import ./batch
 import ./download { Download }
 import ./machine { Machine }
 import ./problem { Problem }
@@ -15,7 +15,14 @@ type Command =
 
 type Clients = List<cli.File> where it.size > 0
 
+data Options {
+  library: cli.File?,  // the classes and functions that all the clients share
+  out: cli.File,       // the folder for the downloads
+  keep_all: Bool,      // don't trim, so as to compare sizes or behavior
+}
+
 Command is cli.Cli
+Options is cli.Cli { out as "--out DIR" }
 
 fn main() -> u8 {
   command = cli.read<Command>("trim") catch e { return cli.report(e) }
@@ -32,7 +39,7 @@ fn main() -> u8 {
 // A client that can't be built doesn't hold up the others.
 fn build(clients: [cli.File], options: Options) -> u8 fails Problem {
   var exit_code = u8(0)
-  for outcome in batch.build(clients, options) {
+  for outcome in batch.build(options.library, clients, options.out, options.keep_all) {
     match outcome {
       :built(summary) => Console.print(summary)
       :failed(failure) => exit_code = max(exit_code, report(failure))
