@@ -1,0 +1,110 @@
+// Checks the rules in NOTES.md on the bytes that are written, against the model, for random
+// programs.
+
+import ./assembler { assemble, assemble_library }
+import ./download
+import ./model { World }
+import ./plan
+import ./running { Run, missing_object, run }
+import ./writer
+
+fn built(world: World, keep_all: Bool = false) -> List<u8> {
+  (library_text, client_text) = world.texts()
+  library = assemble_library(library_text)
+  whole = assemble(library, client_text)
+  entry = whole.entry()
+  writer.write(
+    whole,
+    if keep_all { plan.untrimmed(whole, entry) } else { plan.trimmed(whole, entry) },
+  )
+}
+
+fn model_run(world: World) -> Run {
+  var printed = List<Int>()
+  world.run(edit printed) catch e {
+    return Run { printed, ending: missing_object(e.method, e.instruction) }
+  }
+
+  Run { printed }
+}
+
+// What one program exercised.
+data Seen {
+  direct: Bool = false,
+  virtual: Bool = false,
+  missing: Bool = false,
+  shared: Bool = false,
+}
+
+fn check_contents(world: World) -> Seen {
+  small = download.read(built(world))
+  needed = world.needed()
+  names = world.routines.map(routine => routine.full_name())
+  expect small.methods[1..].map(method => method.name).sorted()
+    == needed.routines.map(number => names[number]).sorted()
+  expect small.classes.map(class => class.name).sorted()
+    == needed.classes.map(class => "C{class}").sorted()
+
+  var seen = Seen {}, used_entries = Set<(Int, u32)>()
+  for site in needed.calls {
+    method =
+      small.methods.first_where(method => method.name == names[site.routine]) else panic("kept")
+    :call(call) = method.code[site.instruction] else panic("a call has moved")
+    targets = Set.of(site.targets.values()).map(number => names[number])
+    match call.callee {
+      :plain(_) => panic("a virtual call has lost its check for a missing object")
+      :missing => {
+        expect targets == []
+        seen.missing = true
+      }
+      :direct(target) => {
+        expect targets == [small.methods[target].name]
+        seen.direct = true
+        seen.shared = seen.shared or site.targets.size > 1
+      }
+      :virtual(slot) => {
+        expect targets.size > 1
+        seen.virtual = true
+        for class, target in site.targets {
+          kept = small.classes.find_where(kept => kept.name == "C{class}") else panic("kept")
+          expect small.methods[small.classes[kept].methods[slot]].name == names[target]
+          used_entries.add((kept, slot))
+        }
+      }
+    }
+  }
+
+  // Every entry is used, and no class has two entries for one method.
+  expect used_entries.size == small.classes.sum(class => class.methods.size)
+  expect small.classes.all(class => Set.of(class.methods).size == class.methods.size)
+  seen
+}
+
+fn check_behavior(world: World) -> Run {
+  expected = model_run(world)
+  expect run(built(world), max_steps: 1_000_000) == expected
+  expect run(built(world, keep_all: true), max_steps: 1_000_000) == expected
+  expected
+}
+
+test "a download has just what the model needs, and each call goes where the model says" (
+  seed: u64,
+) {
+  _ = check_contents(model.generate(seed))
+}
+
+test "trimmed or not, a program prints what the model does, and fails in the same place" (
+  seed: u64,
+) {
+  _ = check_behavior(model.generate(seed))
+}
+
+test "the random programs have every kind of call and of ending" {
+  worlds = List.filled_by(300, seed => model.generate(u64(seed)))
+  seen = worlds.map(world => check_contents(world))
+  runs = worlds.map(world => check_behavior(world))
+  expect seen.count(one => one.direct) >= 30 and seen.count(one => one.shared) >= 30
+  expect seen.count(one => one.virtual) >= 30 and seen.count(one => one.missing) >= 30
+  expect runs.count(one => one.ending is :failed(_)) >= 30
+  expect runs.count(one => one.ending is :finished) >= 30
+}
