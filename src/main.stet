@@ -1,10 +1,12 @@
 // trim build [--library FILE] [--keep-all] --out DIR CLIENT...
 // trim run DOWNLOAD
+// trim show DOWNLOAD
 
 import cli
 import io
 import ./batch
 import ./download { Download }
+import ./listing
 import ./machine { Machine }
 import ./problem { Problem }
 
@@ -12,6 +14,7 @@ import ./problem { Problem }
 type Command =
   | build(clients: Clients, Options)  // write DIR/NAME.dl for each client's file NAME.cls
   | run(download: cli.File)           // run a download
+  | show(download: cli.File)          // list a download's classes, tables and code
 
 type Clients = List<cli.File> where it.size > 0
 
@@ -30,6 +33,7 @@ fn main() -> u8 {
     match command {
       :build(clients, options) => build(clients, options)
       :run(file) => run(file)
+      :show(file) => show(file)
     }
   } catch failure {
     report(failure)
@@ -60,6 +64,11 @@ fn run(file: cli.File) -> u8 fails Problem {
       :finished => return 0
     }
   }
+}
+
+fn show(file: cli.File) -> u8 fails Problem {
+  Console.print(listing.show(load(file)).trim_end())
+  0
 }
 
 fn load(file: cli.File) -> Download fails Problem {

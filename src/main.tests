@@ -136,3 +136,41 @@ test "a client's download is the same alone as beside others that use its names"
     }
   })
 }
+
+const widgets: [u8] = embed "../example/widgets.cls"
+const bakery: [u8] = embed "../example/bakery.cls"
+const dentist: [u8] = embed "../example/dentist.cls"
+
+const dentist_listing = """
+  class Slider, 1 field
+  method main, 0 parameters
+    0: r0 = new Slider
+    1: r1 = call_direct Slider.width r0
+    2: print r1
+    3: r0 = get r0 0
+    4: r1 = call_direct Slider.width r0
+    5: print r1
+    6: return
+  method Slider.width, 1 parameter
+    0: r1 = const 120
+    1: return r1
+  """
+
+test "the example" with scenarios {
+  files: [(Str, [u8])] = [
+    ("widgets.cls", widgets),
+    ("bakery.cls", bakery),
+    ("dentist.cls", dentist),
+  ]
+  scenarios.run(main, autostart: false, files: files, () => {
+    expect run_command("build --library widgets.cls --out out bakery.cls dentist.cls").exit_code
+      == 0
+    expect run_command("run out/bakery.dl") == CommandResult { stdout: "84\n" }
+    expect run_command("show out/dentist.dl") == CommandResult { stdout: "{dentist_listing}\n" }
+    expect run_command("run out/dentist.dl") == CommandResult {
+      exit_code: 1,
+      stdout: "120\n",
+      stderr: "out/dentist.dl: missing object in main, at instruction 4\n",
+    }
+  })
+}
