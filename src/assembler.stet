@@ -4,6 +4,7 @@
 // one of C or a class below it, so those classes are the only ones that a call on it can reach.
 
 import leb128
+import parallel
 import ./declarations { named_class, split_signature, typed_name }
 import ./download { Opcode }
 import ./program { Body, ClassId, Field, Method, Program, Reference, Selector, Type, Unit, Use }
@@ -23,8 +24,10 @@ pub fn assemble(library: Unit, text: Str) -> Program fails source.Error {
 
   // These are in the same order as the program's own methods.
   sources = all.filter(declaration => declaration.keyword is :method | :abstract | :function)
-  bodies =
-    List.filled_by(sources.size, i => assemble_body(program, program.own.methods[i], sources[i]))
+  bodies = parallel.filled_by(
+    sources.size,
+    i => assemble_body(program, program.own.methods[i], sources[i]),
+  )
   for i, body in take bodies { program.own.methods[i].body = body }
   program
 }
