@@ -1,0 +1,76 @@
+// Makes small random changes to real programs and downloads. The model's programs are always well
+// typed, so it's here that a hole in the assembler's checks would show.
+
+import random
+import ./assembler { assemble }
+import ./machine { Fault }
+import ./plan
+import ./program { Unit }
+import ./running { run }
+import ./writer
+
+const widgets: [u8] = embed "../example/widgets.cls"
+const bakery: [u8] = embed "../example/bakery.cls"
+
+fn sample() -> Text {
+  concat([widgets, bakery]).into_text() else panic("the example is UTF-8")
+}
+
+data Downloads { trimmed: List<u8>, untrimmed: List<u8> }
+
+fn built(text: Str) -> Downloads {
+  library = Unit {}
+  whole = assemble(library, text)
+  Downloads {
+    trimmed: writer.write(whole, plan.trimmed(whole, whole.entry())),
+    untrimmed: writer.write(whole, plan.untrimmed(whole, whole.entry())),
+  }
+}
+
+// Drops a line, repeats one, or replaces a word with the one in its place in a nearby line.
+fn mutated(text: Str, seed: u64) -> Text {
+  var rng = random.new(seed), lines = text.lines().map(line => line.words().list())
+  at = rng.below(lines.size)
+  other = lines[rng.between(max(at - 8, 0), min(at + 8, lines.size - 1))]
+  match rng.below(4) {
+    0 => lines[at] = []
+    1 => lines.insert(at, other)
+    else => if not lines[at].is_empty() and not other.is_empty() {
+      word = rng.below(min(lines[at].size, other.size))
+      lines[at][word] = other[word]
+    }
+  }
+
+  lines.map(words => words.join(" ")).join("\n")
+}
+
+test "a changed program is refused, or runs the same trimmed as whole" {
+  set_time_limit(120s)
+  var accepted = 0, failed = 0
+  for seed in 0..2000 {
+    downloads = built(mutated(sample(), u64(seed))) catch _ { continue }
+    whole = run(downloads.untrimmed, max_steps: 500)
+    expect run(downloads.trimmed, max_steps: 500) == whole
+    expect whole.ending is not :failed(Fault { cause: :damaged, .. })
+    accepted += 1
+    failed += Int(whole.ending is :failed(_))
+  }
+
+  expect accepted >= 500 and failed >= 20
+}
+
+test "no change to one byte of a download crashes the machine" {
+  set_time_limit(120s)
+  bytes = built(sample()).trimmed
+  var ran = 0
+  for at in 0..bytes.size {
+    for value in [0, 1, 2, 3, 7, 8, 9, 10, 13, 15, 16, 17, 18, 127, 128] {
+      var damaged = copy bytes
+      damaged[at] = u8(value)
+      _ = run(damaged, max_steps: 500) catch _ { continue }
+      ran += 1
+    }
+  }
+
+  expect ran >= 1000
+}
