@@ -64,7 +64,7 @@ test "no change to one byte of a download crashes the machine" {
   bytes = built(sample()).trimmed
   var ran = 0
   for at in 0..bytes.size {
-    for value in [0, 1, 2, 3, 7, 8, 9, 10, 13, 15, 16, 17, 18, 127, 128] {
+    for value in List.filled_by(20, i => i) + [64, 127, 128] {
       var damaged = copy bytes
       damaged[at] = u8(value)
       _ = run(damaged, max_steps: 500) catch _ { continue }

@@ -80,7 +80,7 @@ pub table Damage | message: Str {
   truncated      | "it ends too soon"
   trailing_bytes | "there's more data after the last method"
   out_of_range   | "a number in it is out of range"
-  bad_name       | "a name in it isn't UTF-8"
+  bad_name       | "a name in it isn't printable text"
   bad_opcode     | "it has an unknown instruction"
   open_ended     | "a method doesn't end with a return or a jump"
   no_entry       | "it has no method to start with"
@@ -210,6 +210,7 @@ fn read_name(edit input: Cursor, edit names: List<Text>) -> Text {
   number = Int(read_number(edit input))
   if number > 0 { return names.get(number - 1) else fail Damage.out_of_range }
   name: Text = input.length_prefixed().utf8() else fail Damage.bad_name
+  if name.has_controls() { fail Damage.bad_name }  // It would act on the terminal when it's shown.
   names.push(name)
   name
 }

@@ -49,7 +49,8 @@ test "a program needs a start, and each method needs an end" {
   expect read(with_code(1, [12, 0])) fails :open_ended
 }
 
-test "a name has to be UTF-8, or an earlier name" {
+test "a name has to be printable text, or an earlier name" {
   expect read(concat([magic.bytes, [0, 1, 0, 1, 255]])) fails :bad_name
+  expect read(concat([magic.bytes, [0, 1, 0, 1, 27]])) fails :bad_name
   expect read(concat([magic.bytes, [0, 1, 0, 0, 2]])) fails :out_of_range
 }
