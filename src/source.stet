@@ -12,7 +12,8 @@ const blank = ascii_set(" \t\r")
 const word_byte = ascii_set_where(c => c > ' ' and c != '#')
 const name_byte = ascii_set_where(c => c is 'a'..='z' | 'A'..='Z' | '0'..='9' | '_')
 
-pub fn declarations(text: Str) -> List<Declaration> {
+pub fn declarations(file: Str) -> List<Declaration> {
+  text = file.trim_prefix("\u{feff}")  // Some editors begin a file with this byte-order mark.
   var found = List<Declaration>(), start = 0, at = 0, line = 0
   while at < text.size {
     line += 1

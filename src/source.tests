@@ -17,9 +17,10 @@ test "a declaration goes on until the next one" {
   ]
 }
 
-test "comments, blank lines, tabs and CR LF are passed over" {
+test "comments, blank lines, tabs, CR LF and a byte-order mark are passed over" {
   expect numbered_lines("function\tf # é\r\n\r\n # class A\n  print  x#y\r\n")
     == ["1 function|f", "4 print|x"]
+  expect numbered_lines("\u{feff}class A") == ["1 class|A"]
   expect numbered_lines("") == []
 }
 
