@@ -5,7 +5,7 @@ Turns each client's program, and the one large library that the clients share, i
 Build it with `stet build -o tmp/trim`, and then:
 
     $ tmp/trim build --library example/widgets.cls --out tmp/downloads example/bakery.cls example/dentist.cls
-    bakery.dl: 276 bytes, 3 classes, 7 methods; calls: 5 direct, 1 virtual, 0 with no target
+    bakery.dl: 223 bytes, 3 classes, 7 methods; calls: 5 direct, 1 virtual, 0 with no target
     dentist.dl: 66 bytes, 1 class, 2 methods; calls: 2 direct, 0 virtual, 0 with no target
     $ tmp/trim run tmp/downloads/bakery.dl
     84
@@ -55,11 +55,11 @@ A download is binary, and its format is at the top of src/download.stet.
 ## Speed
 The library is assembled once, into code that has a gap wherever it names a class or a callee. A client's build follows those references (src/reach.stet), decides what each becomes (src/plan.stet), and copies the code around them (src/writer.stet). Clients are built on all cores.
 
-test/agency.sh makes a library of 5,000 classes and 100,000 methods (1.4 million lines), and eighty clients. On four cores, all eighty take about 0.3 s and 90 MB, and a download is about 250 KB in place of 6.5 MB. The cost grows with the square of the depth of inheritance: a chain of 3,000 classes takes 0.1 s, and one of 20,000 takes 10 s and 1 GB.
+test/agency.sh makes a library of 5,000 classes and 100,000 methods (1.4 million lines), and eighty clients. On four cores, all eighty take about 0.3 s and 100 MB, and a download is about 230 KB in place of 6.5 MB. The cost grows with the square of the depth of inheritance: a chain of 3,000 classes takes 0.1 s, and one of 20,000 takes 10 s and 1 GB.
 
 ## What's proved, and what's tested
 Proved:
-- Given the targets that were found for a call, the plan makes it direct exactly when they're all the same method, and then it goes to that method. Finding the targets, and writing the plan out, are only tested.
+- The two functions that decide whether a call is direct: the tally of its targets says "one" exactly when all that were added are the same method, and only that tally gives a direct call, to that method. That every target is added to the right tally, and that the decision is what's written, are only tested.
 - When the machine looks up the target of a direct, virtual or no-target call, a missing object makes it fail. That it reports the right place is only tested.
 - No bytes can make the download reader panic. A download that it accepts has a method to start with, and each of its methods ends with a return or a jump. That it accepts good downloads is only tested.
 
