@@ -1,0 +1,22 @@
+// This folder is the tool as it was before it was tuned. The tests compare the two, so keep it
+// plain, and share no code with the tuned one but the download's opcodes.
+
+import ./assembler { assemble, assemble_library }
+import ./plan
+import ./program { NoEntry }
+import ./writer
+
+pub type Outcome =
+  | built(bytes: List<u8>, direct: Size, virtual: Size, missing: Size)
+  | bad_library(line: Int, message: Text)
+  | bad_client(line: Int, message: Text)
+  | no_entry
+
+pub fn outcome(library_text: Str, client_text: Str, keep_all: Bool) -> Outcome {
+  library = assemble_library(library_text) catch e { return :bad_library(e.line, e.message) }
+  whole = assemble(library, client_text) catch e { return :bad_client(e.line, e.message) }
+  entry = whole.entry() catch NoEntry(_) { return :no_entry }
+  kept = if keep_all { plan.untrimmed(whole, entry) } else { plan.trimmed(whole, entry) }
+  calls = kept.count_calls(whole)
+  :built(writer.write(whole, kept), calls.direct, calls.virtual, calls.missing)
+}

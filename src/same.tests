@@ -1,0 +1,191 @@
+// Checks that the tuned tool writes the same bytes as the plain one, and refuses a program with the
+// same message.
+
+import random { Rng }
+import ./assembler { assemble, assemble_library }
+import ./model
+import ./plain/build as plain { Outcome }
+import ./plan
+import ./program { NoEntry }
+import ./writer
+
+fn tuned(library_text: Str, client_text: Str, keep_all: Bool) -> Outcome {
+  library = assemble_library(library_text) catch e { return :bad_library(e.line, e.message) }
+  whole = assemble(library, client_text) catch e { return :bad_client(e.line, e.message) }
+  entry = whole.entry() catch NoEntry(_) { return :no_entry }
+  kept = if keep_all { plan.untrimmed(whole, entry) } else { plan.trimmed(whole, entry) }
+  calls = kept.count_calls(whole)
+  :built(writer.write(whole, kept), calls.direct, calls.virtual, calls.missing)
+}
+
+fn compared(library: Str, client: Str) -> Outcome {
+  expected = plain.outcome(library, client, false)
+  expect tuned(library, client, false) == expected
+  if expected is :built(_, _, _, _) {
+    expect tuned(library, client, true) == plain.outcome(library, client, true)
+  }
+
+  expected
+}
+
+test "random programs get the same downloads" (seed: u64) {
+  (library, client) = model.generate(seed).texts()
+  expect compared(library, client) is :built(_, _, _, _)
+}
+
+const widgets: [u8] = embed "../example/widgets.cls"
+const bakery: [u8] = embed "../example/bakery.cls"
+
+const functions = """
+  function larger a:int b:int -> int  # é
+    local is_less:int
+    is_less = less a b
+    jump_if is_less second
+    return a
+  second:
+    a = const -9000
+    b = subtract b a
+    return b
+  function measure row:Row widget:Widget
+    local n:int
+    widget = move row
+    n = call widget outer_width
+    n = invoke larger n n
+    n = equal n n
+    row = null
+    return
+  """
+
+const odd_words: List<Text> = [
+  "class",
+  "field",
+  "method",
+  "abstract",
+  "function",
+  "extends",
+  "local",
+  "=",
+  "->",
+  "self",
+  "int",
+  "super",
+  "call",
+  "null",
+  "return",
+  "jump",
+  ":",
+  "a:",
+  "n:int",
+  "n:Row",
+  "n:",
+  ":int",
+  "9",
+  "+7",
+  "9x:int",
+  "class:",
+  "field:int",
+  "n:int:int",
+  "#",
+  "é",
+  "\u{1}",
+  "\u{7f}",
+  "\r",
+  "\t",
+  "\n",
+  "n#",
+  "subtracts",
+  "a_name_that_is_far_longer_than_one_vector_of_thirty_two_bytes_or_even_two",
+]
+
+// Makes a few changes at once, since it matters which mistake is reported first.
+fn changed(text: Str, edit rng: Rng) -> Text {
+  var lines = text.lines().map(line => line.words().list())
+  for _ in 0..rng.between(1, 3) {
+    at = rng.below(lines.size)
+    other = lines[rng.below(lines.size)]
+    word = if other.is_empty() or rng.chance(0.5) {
+      odd_words[rng.below(odd_words.size)][..]
+    } else {
+      other[rng.below(other.size)]
+    }
+
+    size = lines[at].size
+    match rng.below(6) {
+      0 => lines[at] = []
+      1 => lines.insert(at, other)
+      2 => lines[at].insert(rng.below(size + 1), word)
+      3 => if size > 0 { lines[at].remove(rng.below(size)) }
+      else => if size > 0 { lines[at][rng.below(size)] = word }
+    }
+  }
+
+  space = if rng.chance(0.8) { " " } else { " \t".repeat(rng.between(1, 40)) }
+  ending = if rng.chance(0.8) { "\n" } else { "\r\n{space}" }
+  lines.map(words => words.join(space)).join(ending)
+}
+
+fn compare_changed(seed: u64) -> Outcome {
+  var rng = random.new(seed)
+  library = "{widgets.utf8_lossy()}{functions}"
+  client = bakery.utf8_lossy().replace("  print n", "  invoke measure row logo")
+  if rng.chance(0.7) {
+    compared(changed(library, edit rng), client)
+  } else {
+    compared(library, changed(client, edit rng))
+  }
+}
+
+test "a changed program gets the same download or message" (seed: u64) { _ = compare_changed(seed) }
+
+test "the changed programs have many kinds of mistake" {
+  set_time_limit(120s)
+  var messages = Set<Text>(), built = 0
+  for seed in 0..1500 {
+    match compare_changed(u64(seed)) {
+      :bad_library(_, message) | :bad_client(_, message) => messages.add(message)
+      :built(_, _, _, _) => built += 1
+      :no_entry => {}
+    }
+  }
+
+  expect messages.size >= 150 and built >= 50
+}
+
+fn numbered(count: Size, line: fn(Int) -> Text) -> Text { List.filled_by(count, line).join("\n") }
+
+test "programs that are large in one way, or have long names" {
+  set_time_limit(120s)
+  n = each(15, 33, 127, 128, 300)
+  p = each("x", "fourteen_bytes", "a_prefix_that_takes_a_name_past_thirty_two_bytes_")
+  library = """
+    class {p}0
+    {numbered(n, i => "field {p}{i}:int")}
+    {numbered(n, i => "method {p}{i}\nreturn")}
+    {numbered(n, i => "class {p}{i + 1} extends {p}{i}\nmethod {p}{i}\nsuper {p}{i}\nreturn")}
+    function {p} {numbered(n, i => "{p}{i}:int").replace("\n", " ")}
+    {numbered(n, i => "jump_if {p}{i} {p}{n - i - 1}\n{p}{i}:")}
+    return
+    """
+  client = """
+    class Own extends {p}{n}
+    {numbered(n, i => "method {p}{i}\nreturn")}
+    function main
+    local own:Own {numbered(n, i => "{p}{i}:int r{i}:{p}{i}").replace("\n", " ")}
+    {numbered(n, i => "{p}{i} = const {i * i * i}\n{p}{i} = get r{i} {p}{i}")}
+    {numbered(n, i => "call r{i / 2} {p}{i}\nr{i / 4} = new {p}{i / 3}")}
+    r1 = new Own
+    invoke {p} {numbered(n, i => "{p}{i}").replace("\n", " ")}
+    return
+    """
+  expect compared(library, client) is :built(_, _, _, _)
+
+  // The same, with a name that's declared twice, and with one that isn't declared.
+  last = "{p}{n - 1}"
+  for (good, bad) in [("field {last}:", "field {p}3:"), ("\n{last}:\n", "\n{p}3:\n")] {
+    expect compared(library.replace(good, bad), client) is :bad_library(_, _)
+  }
+
+  for (good, bad) in [("method {last}\n", "method {p}3\n"), (" {last}\n", " {last}_\n")] {
+    expect compared(library, client.replace(good, bad)) is :bad_client(_, _)
+  }
+}
