@@ -54,8 +54,8 @@ fn build_client(library: Unit, client: cli.File, out: cli.File, keep_all: Bool) 
 }
 
 fn summarize(whole: Program, kept: Plan, size: Size) -> Text {
-  classes = kept.classes.size.with_noun("class", "classes")
-  methods = kept.methods.size.with_noun("method", "methods")
+  classes = kept.classes.ids.size.with_noun("class", "classes")
+  methods = kept.methods.ids.size.with_noun("method", "methods")
   calls = kept.count_calls(whole)
   "{size} bytes, {classes}, {methods}; "
     + "calls: {calls.direct} direct, {calls.virtual} virtual, {calls.missing} with no target"

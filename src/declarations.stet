@@ -93,6 +93,7 @@ fn inherit(edit program: Program, id: ClassId) {
     ..program.class(id),
     field_count: parent.field_count,
     methods: parent.methods,
+    slot_count: parent.slot_count,
     abstract_count: parent.abstract_count,
   }
 
@@ -139,6 +140,7 @@ fn add_method(edit program: Program, owner: ClassId, lines: Lines, words: [Str])
     edit class = program.own_class(owner)
     class.slots[method.name] = u32(class.methods.size)
     class.methods.push(id)
+    class.slot_count += 1
   }
 
   program.own_class(owner).abstract_count += Int(method.is_abstract)

@@ -2,33 +2,52 @@
 
 import ./program { ClassId, MethodId, Program, Selector, Slot }
 import ./reach { Reach, Targets }
+import ./tables { Numbering, Rows, Tables }
 
 pub type Dispatch = missing | direct(MethodId) | virtual(Slot)
-pub data KeptClass { id: ClassId, methods: List<MethodId> }
+
+// What the virtual calls become. `counts` has each selector's position in `dispatches` plus 1.
+type Calls = unchanged | decided(counts: Rows, dispatches: List<Dispatch>)
 
 // The methods and classes are in the download's order, so the first method is the entry.
-pub data Plan { methods: List<MethodId>, classes: List<KeptClass>, calls: Map<Selector, Dispatch> }
+pub type Plan {
+  pub readonly methods: Numbering<MethodId>,
+  pub readonly classes: Numbering<ClassId>,
+  pub readonly tables: List<List<MethodId>>,  // in the order of the classes
+  calls: Calls,
+}
+
+pub inline fn Plan.call(self, selector: Selector) -> Dispatch {
+  :decided(counts, dispatches) = @calls else return :virtual(selector.slot)
+  dispatches[counts.cell(selector) - 1]
+}
 
 pub fn trimmed(program: Program, entry: MethodId) -> Plan {
   var found = reach.find(program, entry)
   layouts = lay_out(program, found)
+  dispatches = List.filled_by(
+    found.calls.size,
+    i => dispatch(found.calls[i].targets, () => layouts.call_slots[i]),
+  )
 
-  var calls = Map<Selector, Dispatch>()
-  for selector, targets in found.calls {
-    calls[selector] = dispatch(targets, () => layouts[selector.class][selector.slot])
-  }
-
-  classes = found.classes.map(id => {
-    full_table = program.class(id).methods
-    KeptClass { id, methods: layouts[id].map((slot, _) => full_table[slot]) }
+  kept_tables = found.classes.ids.map(class => {
+    layouts.slots[layouts.classes.number(class)].map(slot => found.tables.method(Selector {
+      class,
+      slot,
+    }))
   })
 
-  Plan { methods: take found.methods, classes, calls }
+  Plan {
+    methods: take found.methods,
+    classes: take found.classes,
+    tables: kept_tables,
+    calls: :decided(take found.call_counts, dispatches),
+  }
 }
 
 fn dispatch(targets: Targets, new_slot: fn() -> Slot) -> Dispatch {
-  claim every method: MethodId { (result == :direct(method)) == (targets == :one(method)) }
-  claim (result is :missing) == (targets is :nothing)
+  tested claim every method: MethodId { (result == :direct(method)) == (targets == :one(method)) }
+  tested claim (result is :missing) == (targets is :nothing)
 
   match targets {
     :nothing => :missing
@@ -37,64 +56,82 @@ fn dispatch(targets: Targets, new_slot: fn() -> Slot) -> Dispatch {
   }
 }
 
-// Maps each slot of a class's full table that's still used to its place in the compacted table. The
-// entries are in the compacted table's order.
-type Layout = Map<Slot, Slot>
+data Layouts {
+  classes: Numbering<ClassId>,  // those that are created, or are above one that is
+  slots: List<List<Slot>>,      // for each, the slots of its full table that it keeps, in order
+  call_slots: List<Slot>,       // for each call that stays virtual, its place in those
+}
 
-// Returns the layout of each class that's created, or that's above one that is.
-//
 // A call that stays virtual gets its slot in the class that it's made on, and not in the class that
 // first declared the method. Every created class from there down is one that the call can reach, so
 // no table has a hole. A class starts with its parent's layout, so a slot is the same all the way
 // down.
-fn lay_out(program: Program, found: Reach) -> Map<ClassId, Layout> {
-  var used_slots = Map<ClassId, List<Slot>>()
-  for class in found.classes {
+fn lay_out(program: Program, found: Reach) -> Layouts {
+  var classes = Numbering<ClassId>.new(program.class_count())
+  for class in found.classes.ids {
     for ancestor in program.lineage(class) {
-      if used_slots.has(ancestor) { break }
-      used_slots[ancestor] = []
+      if not classes.add(ancestor) { break }
     }
   }
 
-  for selector, targets in found.calls {
-    if targets is :several { used_slots[selector.class].push(selector.slot) }
+  var calls_on = List<List<Size>>.filled(classes.ids.size, [])
+  for position, call in found.calls {
+    if call.targets is :several { calls_on[classes.number(call.selector.class)].push(position) }
   }
+
+  var slots = List<List<Slot>>.filled(classes.ids.size, [])
+  var call_slots = List<Slot>.filled(found.calls.size, 0)
+  var places = List<Slot?>()  // by full slot, and all none between one class and the next
 
   // In the order of their ids, parents come first.
-  var layouts = Map<ClassId, Layout>()
-  for class in used_slots.keys().sorted() {
-    var layout = if program.class(class).parent is some(parent) {
-      layouts[parent]
+  for id in classes.ids.sorted() {
+    class = program.class(id)
+    var layout: List<Slot> = if class.parent is some(parent) {
+      copy slots[classes.number(parent)]
     } else {
-      Layout()
+      []
     }
 
-    for slot in used_slots[class] {
-      if not layout.has(slot) { layout[slot] = u32(layout.size) }
+    places.grow_to(class.slot_count, none)
+    for place, slot in layout { places[slot] = u32(place) }
+    for position in calls_on[classes.number(id)] {
+      slot = found.calls[position].selector.slot
+      call_slots[position] = places[slot] else u32(layout.size)
+      if places[slot] is none { layout.push(slot) }  // No other call has this class and slot.
     }
 
-    layouts[class] = layout
+    for slot in layout { places[slot] = none }
+    slots[classes.number(id)] = layout
   }
 
-  layouts
+  Layouts { classes, slots, call_slots }
 }
 
 // Keeps everything, with full tables, as a baseline for sizes and behavior.
 pub fn untrimmed(program: Program, entry: MethodId) -> Plan {
-  var plan = Plan { methods: [entry], classes: [], calls: Map() }
-  for number in 0..program.class_count() {
-    id = ClassId(u32(number))
-    class = program.class(id)
-    if class.can_be_created() { plan.classes.push(KeptClass { id, methods: class.methods }) }
+  var plan = Plan {
+    methods: Numbering.new(program.method_count()),
+    classes: Numbering.new(program.class_count()),
+    tables: [],
+    calls: :unchanged,
   }
 
+  var full = Tables.new(program)
+  for number in 0..program.class_count() {
+    class = ClassId(u32(number))
+    if not program.class(class).can_be_created() { continue }
+    full.add(program, class)
+    plan.classes.add(class)
+    plan.tables.push(List.filled_by(program.class(class).slot_count, slot => full.method(Selector {
+      class,
+      slot: u32(slot),
+    })))
+  }
+
+  plan.methods.add(entry)
   for number in 0..program.method_count() {
     id = MethodId(u32(number))
-    method = program.method(id)
-    if id != entry and not method.is_abstract { plan.methods.push(id) }
-    for reference in method.body.references {
-      if reference.use is :virtual_call(selector) { plan.calls[selector] = :virtual(selector.slot) }
-    }
+    if not program.method(id).is_abstract { plan.methods.add(id) }
   }
 
   plan
@@ -105,10 +142,10 @@ pub data CallCounts { direct: Size = 0, virtual: Size = 0, missing: Size = 0 }
 
 pub fn Plan.count_calls(self, program: Program) -> CallCounts {
   var counts = CallCounts {}
-  for id in @methods {
+  for id in @methods.ids {
     for reference in program.method(id).body.references {
       :virtual_call(selector) = reference.use else continue
-      match @calls[selector] {
+      match @call(selector) {
         :missing => counts.missing += 1
         :direct(_) => counts.direct += 1
         :virtual(_) => counts.virtual += 1

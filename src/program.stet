@@ -20,6 +20,7 @@ pub data Class {
   fields: Map<Text, Field> = Map(),  // only those that this class adds
   slots: Map<Text, Slot> = Map(),    // only those that this class adds
   methods: List<MethodId> = [],      // the full table, with the inherited methods
+  slot_count: u32 = 0,               // the size of that table
   abstract_count: Size = 0,          // how many of those have no code
 }
 
@@ -101,6 +102,12 @@ pub fn Program.find_slot(self, class: ClassId, name: Str) -> Slot? {
   }
 
   none
+}
+
+pub inline fn Program.each_own_method(self, class: ClassId, visit: fn(MethodId, Slot)) {
+  for slot, id in @class(class).methods {
+    if @method(id).owner == class { visit(id, u32(slot)) }
+  }
 }
 
 // Returns the method that an object of exactly the selector's class would run.

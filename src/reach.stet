@@ -7,15 +7,16 @@
 // exactly once, when the later of the two is found, and each method's references are read once.
 
 import ./program { ClassId, MethodId, Program, Selector, Slot }
+import ./tables { Numbering, Rows, Tables }
 
 // The methods that a virtual call could run.
 pub type Targets = nothing | one(MethodId) | several
 
 // Two classes that inherit the same method count as one target.
 fn Targets.including(self, method: MethodId) -> Targets {
-  claim result is not :nothing
-  claim (result is :one(_)) == (self == :nothing or self == :one(method))
-  claim if result is :one(only) { only == method }
+  tested claim result is not :nothing
+  tested claim (result is :one(_)) == (self == :nothing or self == :one(method))
+  tested claim if result is :one(only) { only == method }
 
   match self {
     :nothing => :one(method)
@@ -24,11 +25,15 @@ fn Targets.including(self, method: MethodId) -> Targets {
   }
 }
 
-// Each list is in the order that its items were found, so the first method is the entry.
+pub data Call { selector: Selector, targets: Targets }
+
+// Everything is in the order that it was found, so the first method is the entry.
 pub data Reach {
-  methods: List<MethodId> = [],
-  classes: List<ClassId> = [],
-  calls: Map<Selector, Targets> = Map(),
+  methods: Numbering<MethodId>,
+  classes: Numbering<ClassId>,
+  calls: List<Call> = [],
+  call_counts: Rows,  // each selector's position in `calls` plus 1, or else 0
+  tables: Tables,     // for the created classes
 }
 
 // A call that has been found, with its position in `Reach.calls`.
@@ -36,37 +41,41 @@ data Waiting { slot: Slot, position: u32 }
 
 // What's known so far of a class that's created or called on, or that's above one that's created.
 data ClassState {
-  is_created: Bool = false,
   created_below: List<ClassId> = [],  // this includes the class itself, if it's created
   calls: List<Waiting> = [],
 }
 
 type Search {
   program: read Program,
-  found: Reach = Reach {},
-  is_reached: List<Bool>,
-  classes: List<ClassState>,
+  found: Reach,
+  met: Numbering<ClassId>,
+  states: List<ClassState> = [],  // in the order of `met`
 }
 
 pub fn find(program: Program, entry: MethodId) -> Reach {
   var search = Search {
     program,
-    is_reached: List.filled(program.method_count(), false),
-    classes: List.filled(program.class_count(), ClassState {}),
+    found: Reach {
+      methods: Numbering.new(program.method_count()),
+      classes: Numbering.new(program.class_count()),
+      call_counts: Rows.new(program),
+      tables: Tables.new(program),
+    },
+    met: Numbering.new(program.class_count()),
   }
 
-  search.add_method(entry)
+  search.found.methods.add(entry)
 
   // The list of reached methods is also the queue of those that haven't been read yet.
   var next = 0
-  while next < search.found.methods.size {
-    id = search.found.methods[next]
+  while next < search.found.methods.ids.size {
+    id = search.found.methods.ids[next]
     next += 1
     for reference in program.method(id).body.references {
       match reference.use {
-        :create(class) => search.add_class(class)
-        :plain_call(method) => search.add_method(method)
-        :virtual_call(selector) => search.add_call(selector)
+        :create(class) => if search.found.classes.add(class) { search.add_class(class) }
+        :plain_call(method) => search.found.methods.add(method)
+        :virtual_call(selector) => if search.is_new(selector) { search.add_call(selector) }
       }
     }
   }
@@ -74,40 +83,48 @@ pub fn find(program: Program, entry: MethodId) -> Reach {
   take search.found
 }
 
-fn Search.add_method(edit self, id: MethodId) {
-  if not replace(edit @is_reached[Int(id)], true) { @found.methods.push(id) }
+inline fn Search.is_new(self, selector: Selector) -> Bool {
+  not @found.call_counts.has(selector.class) or @found.call_counts.cell(selector) == 0
 }
 
-fn Search.add_class(edit self, id: ClassId) {
-  if replace(edit @classes[Int(id)].is_created, true) { return }
-  @found.classes.push(id)
+// Returns the position of the class's state.
+inline fn Search.meet(edit self, class: ClassId) -> u32 {
+  if @met.add(class) { @states.push(ClassState {}) }
+  @met.number(class)
+}
 
+fn Search.add_class(edit self, class: ClassId) {
   program = @program
-  methods = program.class(id).methods
-  for ancestor in program.lineage(id) {
-    @classes[Int(ancestor)].created_below.push(id)
-    for i in 0..@classes[Int(ancestor)].calls.size {
-      call = @classes[Int(ancestor)].calls[i]
-      @add_target(call.position, methods[call.slot])
+  @found.tables.add(program, class)
+  for ancestor in program.lineage(class) {
+    at = @meet(ancestor)
+    edit state = @states[at]
+    state.created_below.push(class)
+    for call in state.calls {
+      @found.add_target(call.position, Selector { class, slot: call.slot })
     }
   }
 }
 
 fn Search.add_call(edit self, selector: Selector) {
-  known = @found.calls.size
-  position = @found.calls.position_or_insert(selector, :nothing)
-  if position < known { return }
+  position = u32(@found.calls.size)
+  @found.calls.push(Call { selector, targets: :nothing })
+  if not @found.call_counts.has(selector.class) {
+    @found.call_counts.add_zeros(@program, selector.class)
+  }
 
-  class = Int(selector.class)
-  @classes[class].calls.push(Waiting { slot: selector.slot, position: u32(position) })
-  for i in 0..@classes[class].created_below.size {
-    created = @classes[class].created_below[i]
-    @add_target(position, @program.class(created).methods[selector.slot])
+  @found.call_counts.cell(selector) = position + 1
+  at = @meet(selector.class)
+  edit state = @states[at]
+  state.calls.push(Waiting { slot: selector.slot, position })
+  for class in state.created_below {
+    @found.add_target(position, Selector { class, slot: selector.slot })
   }
 }
 
-fn Search.add_target(edit self, position: Int, method: MethodId) {
-  edit targets = @found.calls.value_at(position)
+inline fn Reach.add_target(edit self, position: u32, receiver: Selector) {
+  method = @tables.method(receiver)
+  edit targets = @calls[position].targets
   targets = targets.including(method)
-  @add_method(method)
+  @methods.add(method)
 }

@@ -37,9 +37,9 @@ fn found_from(lines: Str) -> Found {
   whole = assemble(library, "function main\nlocal widget:Widget label:Label\n{lines}\nreturn")
   found = find(whole, whole.entry())
   Found {
-    classes: found.classes.map(id => copy whole.class(id).name).sorted(),
-    methods: found.methods[1..].map(id => full_name(whole, id)).sorted(),
-    calls: found.calls.map((_, targets) => match targets {
+    classes: found.classes.ids.map(id => copy whole.class(id).name).sorted(),
+    methods: found.methods.ids[1..].map(id => full_name(whole, id)).sorted(),
+    calls: found.calls.map(call => match call.targets {
       :nothing => "nothing"
       :one(id) => full_name(whole, id)
       :several => "several"

@@ -9,29 +9,21 @@ import ./download { Opcode }
 import ./plan { Plan }
 import ./program { ClassId, Method, MethodId, Program, Use }
 
-type Writer {
-  bytes: List<u8>,
-  class_numbers: Map<ClassId, Size> = Map(),
-  method_numbers: Map<MethodId, Size> = Map(),
-  names: Map<Text, Size> = Map(),
-}
+type Writer { bytes: List<u8>, names: Map<Text, Size> = Map() }
 
 pub fn write(program: Program, plan: Plan) -> List<u8> {
   var writer = Writer { bytes: copy download.magic.bytes }
-  for number, class in plan.classes { writer.class_numbers[class.id] = number }
-  for number, id in plan.methods { writer.method_numbers[id] = number }
-
-  writer.put_number(plan.classes.size)
-  writer.put_number(plan.methods.size)
-  for kept in plan.classes {
-    class = program.class(kept.id)
+  writer.put_number(plan.classes.ids.size)
+  writer.put_number(plan.methods.ids.size)
+  for number, id in plan.classes.ids {
+    class = program.class(id)
     writer.put_name(class.name)
     writer.put_number(class.field_count)
-    writer.put_number(kept.methods.size)
-    for id in kept.methods { writer.put_number(writer.method_numbers[id]) }
+    writer.put_number(plan.tables[number].size)
+    for method in plan.tables[number] { writer.put_number(plan.methods.number(method)) }
   }
 
-  for id in plan.methods { writer.put_method(program, plan, program.method(id)) }
+  for id in plan.methods.ids { writer.put_method(program, plan, program.method(id)) }
   take writer.bytes
 }
 
@@ -55,11 +47,11 @@ fn Writer.put_method(edit self, program: Program, plan: Plan, method: Method) {
 
 fn Writer.fill_gap(edit self, plan: Plan, use: Use) {
   match use {
-    :create(class) => @put_instruction(:create, @class_numbers[class])
-    :plain_call(method) => @put_instruction(:call_plain, @method_numbers[method])
-    :virtual_call(selector) => match plan.calls[selector] {
+    :create(class) => @put_instruction(:create, plan.classes.number(class))
+    :plain_call(method) => @put_instruction(:call_plain, plan.methods.number(method))
+    :virtual_call(selector) => match plan.call(selector) {
       :missing => @put_opcode(:call_missing)
-      :direct(method) => @put_instruction(:call_direct, @method_numbers[method])
+      :direct(method) => @put_instruction(:call_direct, plan.methods.number(method))
       :virtual(slot) => @put_instruction(:call_virtual, slot)
     }
   }
