@@ -5,9 +5,11 @@
 
 import leb128
 import parallel
+import ./body { Counts, Draft }
+import ./buffer { Buffer }
 import ./declarations { named_class, split_signature, typed_name }
 import ./download { Opcode }
-import ./program { Body, ClassId, Field, Method, Program, Reference, Selector, Type, Unit, Use }
+import ./program { ClassId, Code, Field, Method, Program, Selector, Type, Unit, batch_size }
 import ./source { Declaration, Lines }
 
 pub fn assemble_library(text: Str) -> Unit fails source.Error {
@@ -24,11 +26,17 @@ pub fn assemble(library: Unit, text: Str) -> Program fails source.Error {
 
   // These are in the same order as the program's own methods.
   sources = all.filter(declaration => declaration.keyword is :method | :abstract | :function)
-  bodies = parallel.filled_by(
-    sources.size,
-    i => assemble_body(program, program.own.methods[i], sources[i]),
-  )
-  for i, body in take bodies { program.own.methods[i].body = body }
+  code = parallel.filled_by(sources.size.ceil_div(batch_size), batch => {
+    var out = Buffer.new(1024), starts = List<Size>()
+    for i in batch * batch_size..min((batch + 1) * batch_size, sources.size) {
+      starts.push(out.size)
+      assemble_body(program, program.own.methods[i], sources[i], edit out)
+    }
+
+    Code { bytes: out.into_padded(), starts }
+  })
+
+  program.own.code = code
   program
 }
 
@@ -40,15 +48,25 @@ type Assembler {
   lines: Lines,
   registers: Map<Str, Register> = Map(),
   labels: Map<Str, Size>,
-  body: Body = Body {},
+  draft: Draft,
+  local_count: Size = 0,
+  instruction_count: Size = 0,
 }
 
-fn assemble_body(program: Program, method: Method, declaration: Declaration) -> Body {
-  if method.is_abstract { return Body {} }
+fn assemble_body(program: Program, method: Method, declaration: Declaration, edit out: Buffer) {
+  if method.is_abstract { return }
 
   var words = List<Str>()
   labels = find_labels(declaration)
-  var assembler = Assembler { program, method, lines: declaration.lines(), labels }
+  var assembler = Assembler {
+    program,
+    method,
+    lines: declaration.lines(),
+    labels,
+    draft: Draft.new(),
+  }
+
+  assembler.draft.begin()
   _ = assembler.lines.next(edit words)
   if method.owner is some(class) { assembler.add_register("self", :object(class)) }
   for i, word in split_signature(words).0 {
@@ -72,7 +90,13 @@ fn assemble_body(program: Program, method: Method, declaration: Declaration) -> 
     fail source.Error { line: declaration.line, message }
   }
 
-  take assembler.body
+  counts = Counts {
+    parameters: assembler.registers.size - assembler.local_count,
+    locals: assembler.local_count,
+    instructions: assembler.instruction_count,
+  }
+
+  assembler.draft.finish(counts, edit out, instruction => instruction)
 }
 
 type LineKind = label(Str) | locals | instruction
@@ -108,7 +132,7 @@ fn Assembler.add_locals(edit self, words: [Str]) {
   for word in words {
     (name, type) = typed_name(@program, @lines, word)
     @add_register(name, type)
-    @body.local_count += 1
+    @local_count += 1
   }
 }
 
@@ -121,7 +145,7 @@ fn Assembler.add_register(edit self, name: Str, type: Type) {
 }
 
 fn Assembler.add_instruction(edit self, words: [Str]) {
-  @body.instruction_count += 1
+  @instruction_count += 1
   match words {
     [to, "=", _, ..] => @add_assignment(@destination(to), words[2..])
     ["set", object_name, field_name, source_name] => {
@@ -165,7 +189,7 @@ fn Assembler.add_assignment(edit self, to: Register, words: [Str]) {
       }
 
       @check_fits(:object(class), to.type)
-      @leave_gap(:create(class))
+      @draft.create(class)
       @emit_number(to.number)
     }
     ["get", object_name, field_name] => {
@@ -189,7 +213,7 @@ fn Assembler.add_call(edit self, to: Register?, words: [Str]) {
     ["call", object_name, name, ..] => {
       object = @register(object_name)
       selector = @selector(@class_of(object), name)
-      @leave_gap(:virtual_call(selector))
+      @draft.virtual_call(selector)
       @emit_call(program.method(program.method_in(selector)), to, object, words[3..])
     }
     ["super", name, ..] => {
@@ -197,12 +221,12 @@ fn Assembler.add_call(edit self, to: Register?, words: [Str]) {
       selector = @selector(parent else fail @lines.error("there's no parent class here"), name)
       id = program.method_in(selector)
       if program.method(id).is_abstract { fail @lines.error("the parent's '{name}' is abstract") }
-      @leave_gap(:plain_call(id))
+      @draft.plain_call(id)
       @emit_call(program.method(id), to, @register("self"), words[2..])
     }
     ["invoke", name, ..] => {
       id = program.find_function(name) else fail @lines.error("there's no function '{name}'")
-      @leave_gap(:plain_call(id))
+      @draft.plain_call(id)
       @emit_call(program.method(id), to, none, words[2..])
     }
     else => fail @lines.error("unknown instruction, or the wrong number of operands")
@@ -229,20 +253,16 @@ fn Assembler.emit_call(
 }
 
 fn Assembler.emit(edit self, opcode: Opcode, operands: [Int]) {
-  @body.code.push(u8(Int(opcode)))
+  @draft.code.put_byte(u8(Int(opcode)))
   for operand in operands { @emit_number(operand) }
 }
 
 fn Assembler.emit_constant(edit self, to: Register, value: Int) {
   @emit(:constant, [to.number])
-  leb128.put_zigzag(edit @body.code, value)
+  @draft.code.put_number(leb128.zigzag(value))
 }
 
-fn Assembler.emit_number(edit self, number: Int) { leb128.put(edit @body.code, u64(number)) }
-
-fn Assembler.leave_gap(edit self, use: Use) {
-  @body.references.push(Reference { offset: @body.code.size, use })
-}
+fn Assembler.emit_number(edit self, number: Int) { @draft.code.put_number(u64(number)) }
 
 fn Assembler.register(self, name: Str) -> Register {
   @registers.get(name) else fail @lines.error("there's no register '{name}'")

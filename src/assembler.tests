@@ -1,3 +1,5 @@
+import ./body { Unpacked, unpacked }
+
 const library_text = """
   class Shape
     field side:int
@@ -15,8 +17,10 @@ fn in_method(lines: Str) -> Text {
   "class Tile extends Shape\nmethod f n:int\nlocal shape:Shape square:Square\n{lines}"
 }
 
-fn body_of(lines: Str) -> Body {
-  assemble(assemble_library(library_text), in_method(lines)).own.methods[0].body
+fn body_of(lines: Str) -> Unpacked {
+  library = assemble_library(library_text)
+  whole = assemble(library, in_method(lines))
+  unpacked(whole.body(program.MethodId(u32(whole.method_count() - 1))))
 }
 
 fn complaint(text: Str) -> Text {
@@ -27,17 +31,15 @@ fn complaint(text: Str) -> Text {
 
 test "a body is encoded, with a gap for each class and callee" {
   body = body_of("top:\nn = const -1\nshape = new Square\nn = call square area\njump top")
-  expect body.local_count == 2 and body.instruction_count == 4
-  expect body.code == [0, 1, 1, 2, 2, 1, 3, 10, 0]
-  expect body.references == [
-    Reference { offset: 3, use: :create(ClassId(1)) },
-    Reference { offset: 4, use: :virtual_call(Selector { class: ClassId(1), slot: 0 }) },
-  ]
+  expect body.code[..3] == [2, 2, 4]  // parameters, locals and instructions
+  expect body.code[3..] == [0, 1, 1, 2, 2, 1, 3, 10, 0]
+  expect body.gaps
+    == [(6, :create(ClassId(1))), (7, :virtual_call(Selector { class: ClassId(1), slot: 0 }))]
 }
 
 test "a jump can go forward, and an instruction's name can be a register's" {
   body = body_of("jump_if shape out\nlocal local:int\nlocal = move n\nout:\nreturn")
-  expect body.code == [11, 2, 2, 1, 4, 1, 14]
+  expect body.code[3..] == [11, 2, 2, 1, 4, 1, 14]
 }
 
 test "a bad instruction is refused, with its line" {

@@ -9,7 +9,7 @@ import ./plan { Plan }
 import ./problem { Problem }
 import ./program { NoEntry, Program, Unit }
 import ./source
-import ./writer
+import ./writer { Summary }
 
 pub type Outcome = built(summary: Text) | failed(Problem)
 
@@ -45,19 +45,23 @@ fn build_client(library: Unit, client: cli.File, out: cli.File, keep_all: Bool) 
     fail problem.bad_input(client, "it needs a 'function main' with no parameters or result")
   }
 
-  kept = if keep_all { plan.untrimmed(whole, entry) } else { plan.trimmed(whole, entry) }
-  bytes = writer.write(whole, kept)
+  // The plan is dropped before the wait for the disk.
+  var summary = ""
+  io.save_with(download_path(client, out), add => {
+    kept = if keep_all { plan.untrimmed(whole, entry) } else { plan.trimmed(whole, entry) }
+    summary = describe(writer.write(whole, kept, add))
+  }) catch io.Error(e) {
+    fail problem.not_saved(e)
+  }
 
-  path = download_path(client, out)
-  io.save(path, bytes) catch e { fail problem.not_saved(e) }
-  "{download_name(client)}: {summarize(whole, kept, bytes.size)}"
+  "{download_name(client)}: {summary}"
 }
 
-fn summarize(whole: Program, kept: Plan, size: Size) -> Text {
-  classes = kept.classes.ids.size.with_noun("class", "classes")
-  methods = kept.methods.ids.size.with_noun("method", "methods")
-  calls = kept.count_calls(whole)
-  "{size} bytes, {classes}, {methods}; "
+fn describe(summary: Summary) -> Text {
+  classes = summary.classes.with_noun("class", "classes")
+  methods = summary.methods.with_noun("method", "methods")
+  calls = summary.calls
+  "{summary.size} bytes, {classes}, {methods}; "
     + "calls: {calls.direct} direct, {calls.virtual} virtual, {calls.missing} with no target"
 }
 

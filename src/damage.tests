@@ -6,8 +6,7 @@ import ./assembler { assemble }
 import ./machine { Fault }
 import ./plan
 import ./program { Unit }
-import ./running { run }
-import ./writer
+import ./running { run, written }
 
 const widgets: [u8] = embed "../example/widgets.cls"
 const bakery: [u8] = embed "../example/bakery.cls"
@@ -22,8 +21,8 @@ fn built(text: Str) -> Downloads {
   library = Unit {}
   whole = assemble(library, text)
   Downloads {
-    trimmed: writer.write(whole, plan.trimmed(whole, whole.entry())),
-    untrimmed: writer.write(whole, plan.untrimmed(whole, whole.entry())),
+    trimmed: written(whole, plan.trimmed(whole, whole.entry())),
+    untrimmed: written(whole, plan.untrimmed(whole, whole.entry())),
   }
 }
 

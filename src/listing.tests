@@ -1,7 +1,7 @@
 import ./assembler { assemble }
 import ./plan
 import ./program { Unit }
-import ./writer
+import ./running { written }
 
 const every_instruction = """
   class A
@@ -38,7 +38,7 @@ const every_instruction = """
 test "every kind of instruction is shown" {
   library = Unit {}
   whole = assemble(library, every_instruction)
-  bytes = writer.write(whole, plan.trimmed(whole, whole.entry()))
+  bytes = written(whole, plan.trimmed(whole, whole.entry()))
   expect show(download.read(bytes)).trim_end() == """
     class A, 1 field
       slot 0: A.f

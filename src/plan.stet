@@ -136,22 +136,3 @@ pub fn untrimmed(program: Program, entry: MethodId) -> Plan {
 
   plan
 }
-
-// How many of the virtual calls in the kept methods have become each kind of call.
-pub data CallCounts { direct: Size = 0, virtual: Size = 0, missing: Size = 0 }
-
-pub fn Plan.count_calls(self, program: Program) -> CallCounts {
-  var counts = CallCounts {}
-  for id in @methods.ids {
-    for reference in program.method(id).body.references {
-      :virtual_call(selector) = reference.use else continue
-      match @call(selector) {
-        :missing => counts.missing += 1
-        :direct(_) => counts.direct += 1
-        :virtual(_) => counts.virtual += 1
-      }
-    }
-  }
-
-  counts
-}

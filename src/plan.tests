@@ -1,7 +1,6 @@
 import ./assembler { assemble, assemble_library }
 import ./download { Callee, Download }
-import ./running { Run, missing_object, run }
-import ./writer
+import ./running { Run, missing_object, run, written }
 
 // A method that prints its number, and never looks at self.
 fn prints(name: Str, number: Int) -> Text {
@@ -27,7 +26,7 @@ fn library_text() -> Text {
 fn built(lines: Str, library_source: Str = library_text()) -> List<u8> {
   library = assemble_library(library_source)
   whole = assemble(library, "function main\nlocal widget:Widget button:Button\n{lines}\nreturn")
-  writer.write(whole, trimmed(whole, whole.entry()))
+  written(whole, trimmed(whole, whole.entry()))
 }
 
 fn Download.tables(self) -> List<Text> {

@@ -3,6 +3,8 @@
 // The client's classes and methods are numbered on from the library's. So the library is assembled
 // once, and is never copied or changed for a client.
 
+import ./body { Body }
+
 pub type ClassId = distinct u32
 pub type MethodId = distinct u32
 
@@ -29,19 +31,10 @@ pub fn Class.can_be_created(self) -> Bool { @abstract_count == 0 }
 // What a virtual call asks for: a slot, on an object of this class or of one below it.
 pub data Selector { class: ClassId, slot: Slot }
 
-pub type Use = create(ClassId) | plain_call(MethodId) | virtual_call(Selector)
+// The bodies of a batch of methods, one after another, and where each starts.
+pub data Code { bytes: List<u8>, starts: List<Size> }
 
-// A gap in a method's code, for an opcode and an operand that differ from one client to the next.
-pub data Reference { offset: Size, use: Use }
-
-// The code is already in a download's encoding, apart from its gaps, much as in a linker's object
-// file. So a client's build looks only at the references, and copies the rest.
-pub data Body {
-  local_count: Size = 0,
-  instruction_count: Size = 0,
-  code: List<u8> = [],
-  references: List<Reference> = [],
-}
+pub const batch_size = 1024
 
 // A function is a method with no owner. The parameters don't include self.
 pub data Method {
@@ -50,13 +43,13 @@ pub data Method {
   parameters: List<Type>,
   result: Type?,
   is_abstract: Bool,
-  body: Body = Body {},
 }
 
 // What one file declares.
 pub data Unit {
   classes: List<Class> = [],
   methods: List<Method> = [],
+  code: List<Code> = [],
   class_ids: Map<Text, ClassId> = Map(),
   function_ids: Map<Text, MethodId> = Map(),
 }
@@ -78,6 +71,14 @@ pub fn Program.own_class(self, id: ClassId) -> edit Class {
 pub fn Program.method(self, id: MethodId) -> read Method {
   own_index = Int(id) - @library.methods.size
   if own_index < 0 { @library.methods[Int(id)] } else { @own.methods[own_index] }
+}
+
+pub inline fn Program.body(self, id: MethodId) -> Body {
+  own_index = Int(id) - @library.methods.size
+  index = if own_index < 0 { Int(id) } else { own_index }
+  code = if own_index < 0 { @library.code[..] } else { @own.code[..] }
+  batch = code[index / batch_size]
+  Body { bytes: batch.bytes, start: batch.starts[index % batch_size] }
 }
 
 pub fn Program.find_class(self, name: Str) -> ClassId? {

@@ -71,13 +71,12 @@ pub fn find(program: Program, entry: MethodId) -> Reach {
   while next < search.found.methods.ids.size {
     id = search.found.methods.ids[next]
     next += 1
-    for reference in program.method(id).body.references {
-      match reference.use {
-        :create(class) => if search.found.classes.add(class) { search.add_class(class) }
-        :plain_call(method) => search.found.methods.add(method)
-        :virtual_call(selector) => if search.is_new(selector) { search.add_call(selector) }
-      }
-    }
+    program.body(id).each_part(part => match part {
+      :code(_, _) => {}
+      :create(class) => if search.found.classes.add(class) { search.add_class(class) }
+      :plain_call(method) => _ = search.found.methods.add(method)
+      :virtual_call(selector) => if search.is_new(selector) { search.add_call(selector) }
+    })
   }
 
   take search.found

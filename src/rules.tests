@@ -5,18 +5,14 @@ import ./assembler { assemble, assemble_library }
 import ./download
 import ./model { World }
 import ./plan
-import ./running { Run, missing_object, run }
-import ./writer
+import ./running { Run, missing_object, run, written }
 
 fn built(world: World, keep_all: Bool = false) -> List<u8> {
   (library_text, client_text) = world.texts()
   library = assemble_library(library_text)
   whole = assemble(library, client_text)
   entry = whole.entry()
-  writer.write(
-    whole,
-    if keep_all { plan.untrimmed(whole, entry) } else { plan.trimmed(whole, entry) },
-  )
+  written(whole, if keep_all { plan.untrimmed(whole, entry) } else { plan.trimmed(whole, entry) })
 }
 
 fn model_run(world: World) -> Run {

@@ -1,7 +1,16 @@
-// Runs downloads for the other tests.
+// Writes and runs downloads for the other tests.
 
 import ./download
 import ./machine { Fault, Machine }
+import ./plan { Plan }
+import ./program { Program }
+import ./writer
+
+pub fn written(whole: Program, kept: Plan) -> List<u8> {
+  var bytes = List<u8>()
+  _ = writer.write(whole, kept, piece => bytes.extend(piece))
+  bytes
+}
 
 pub type Ending = finished | failed(Fault) | still_running
 pub data Run { printed: List<Int> = [], ending: Ending = :finished }

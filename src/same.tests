@@ -14,8 +14,11 @@ fn tuned(library_text: Str, client_text: Str, keep_all: Bool) -> Outcome {
   whole = assemble(library, client_text) catch e { return :bad_client(e.line, e.message) }
   entry = whole.entry() catch NoEntry(_) { return :no_entry }
   kept = if keep_all { plan.untrimmed(whole, entry) } else { plan.trimmed(whole, entry) }
-  calls = kept.count_calls(whole)
-  :built(writer.write(whole, kept), calls.direct, calls.virtual, calls.missing)
+  var bytes = List<u8>()
+  summary = writer.write(whole, kept, piece => bytes.extend(piece))
+  expect summary.size == bytes.size
+  calls = summary.calls
+  :built(bytes, calls.direct, calls.virtual, calls.missing)
 }
 
 fn compared(library: Str, client: Str) -> Outcome {

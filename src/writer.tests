@@ -1,6 +1,6 @@
 import ./assembler { assemble, assemble_library }
 import ./program { NoEntry }
-import ./running { Run, missing_object, run }
+import ./running { Run, missing_object, run, written }
 
 const library_text = """
   class Shape
@@ -30,7 +30,7 @@ const library_text = """
 fn untrimmed(client: Str) -> List<u8> {
   library = assemble_library(library_text)
   whole = assemble(library, client)
-  write(whole, plan.untrimmed(whole, whole.entry()))
+  written(whole, plan.untrimmed(whole, whole.entry()))
 }
 
 const cubes = """

@@ -1,0 +1,51 @@
+// A body's code, and each gap with its offset in that code.
+pub data Unpacked { code: List<u8> = [], gaps: List<(Size, Part)> = [] }
+
+pub fn unpacked(body: Body) -> Unpacked {
+  var found = Unpacked {}
+  body.each_part(part => match part {
+    :code(start, size) => found.code.extend(body.bytes[start..start + size])
+    else => found.gaps.push((found.code.size, part))
+  })
+
+  found
+}
+
+type Step = code(List<u8>) | create(u32) | plain_call(u32) | virtual_call(u32, u32) | jump(u16)
+
+test "a body reads back as it was drafted" (steps: List<Step>, counts: (u8, u8, u16)) {
+  var draft = Draft.new(), expected = Buffer.new(0), gaps = List<(Size, Part)>()
+  for count in [u64(counts.0), counts.1, counts.2] { expected.put_number(count) }
+  draft.begin()
+  for step in steps {
+    match step {
+      :code(bytes) => {
+        draft.code.put(bytes.repeat(3))
+        expected.put(bytes.repeat(3))
+      }
+      :create(class) => {
+        draft.create(ClassId(class))
+        gaps.push((expected.size, :create(ClassId(class))))
+      }
+      :plain_call(method) => {
+        draft.plain_call(MethodId(method))
+        gaps.push((expected.size, :plain_call(MethodId(method))))
+      }
+      :virtual_call(class, slot) => {
+        selector = Selector { class: ClassId(class), slot }
+        draft.virtual_call(selector)
+        gaps.push((expected.size, :virtual_call(selector)))
+      }
+      :jump(label) => {
+        draft.jump_target(label)
+        expected.put_number(u64(label) + 1)
+      }
+    }
+  }
+
+  var out = Buffer.new(0)
+  sizes = Counts { parameters: counts.0, locals: counts.1, instructions: counts.2 }
+  draft.finish(sizes, edit out, label => label + 1)
+  expect unpacked(Body { bytes: out.padded(), start: 0 })
+    == Unpacked { code: expected.contents(), gaps }
+}

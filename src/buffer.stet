@@ -1,0 +1,75 @@
+// A list of bytes that always has room to spare, so that a short write is one store of a fixed
+// size, whatever its length.
+
+import hint
+import leb128
+
+// The most that `put_short` takes. It reads this many bytes, and `into_padded` leaves this many.
+pub const short = 32
+
+pub type Buffer { bytes: List<u8>, pub readonly size: Size = 0 }
+
+pub fn Buffer.new(capacity: Size) -> Buffer { Buffer { bytes: List.filled(capacity + short, 0) } }
+
+pub inline fn Buffer.contents(self) -> [u8] { @bytes[..@size] }
+
+// The contents, and then at least `short` bytes that mean nothing.
+pub inline fn Buffer.padded(self) -> [u8] { @bytes }
+
+pub fn Buffer.into_padded(take self) -> List<u8> { copy @bytes[..@size + short] }
+
+pub inline fn Buffer.clear(edit self) { @size = 0 }
+
+pub inline fn Buffer.set(edit self, at: Size, byte: u8) { @bytes[at] = byte }
+
+inline fn Buffer.make_room(edit self, count: Size) {
+  if @size + count + short > @bytes.size {
+    hint.cold_path()
+    @bytes.grow_by(@size + count, 0)
+  }
+}
+
+// Puts the lowest `count` bytes of a number, lowest first.
+pub inline fn Buffer.put_packed(edit self, bytes: u64, count: Size) {
+  @make_room(8)
+  at = @size
+  @bytes.store_le64(at, bytes)
+  @size = at + count
+}
+
+pub inline fn Buffer.put_byte(edit self, byte: u8) { @put_packed(byte, 1) }
+
+pub inline fn Buffer.put_short(edit self, padded: [u8], start: Size, count: Size) {
+  @make_room(short)
+  at = @size
+  @bytes[at..at + short].copy_from(padded[start..start + short])
+  @size = at + count
+}
+
+pub fn Buffer.put(edit self, bytes: [u8]) {
+  @make_room(bytes.size)
+  @bytes[@size..@size + bytes.size].copy_from(bytes)
+  @size += bytes.size
+}
+
+// Puts a LEB128 varint.
+pub inline fn Buffer.put_number(edit self, number: u64) {
+  if number >= 1 << 28 {
+    hint.cold_path()
+    return @put_large_number(number)
+  }
+
+  // Lengths vary too much to predict, so this has no branch.
+  groups = (number & 0x7f)
+    | ((number & 0x3f80) << 1)
+    | ((number & 0x1f_c000) << 2)
+    | ((number & 0xfe0_0000) << 3)
+  more = (groups | 1).bit_width() >> 3
+  @put_packed(groups | (0x80_8080 >> (24 - 8 * more)), more + 1)
+}
+
+fn Buffer.put_large_number(edit self, number: u64) {
+  var bytes = List<u8>()
+  leb128.put(edit bytes, number)
+  @put(bytes)
+}
