@@ -1,0 +1,258 @@
+// Splits the bytecode's text into lines and words, a vector of bytes at a time.
+//
+// Every text here is *padded*: it has `padding` more bytes after its end, so that a whole vector
+// can be read from anywhere in it.
+
+import hint
+import masks
+
+pub const padding = 96
+
+pub fn padded(text: [u8]) -> List<u8> {
+  var bytes = List<u8>.filled(text.size + padding, '\n')
+  bytes[..text.size].copy_from(text)
+  bytes
+}
+
+// A mistake in the line that has this offset.
+pub data Mistake { at: Size, message: Text }
+
+pub data Word { text: [u8], at: Size, size: Size }
+
+pub inline fn Word.bytes(self) -> [u8] { @text[@at..@at + @size] }
+
+pub inline fn Word.after(self, count: Size) -> Word {
+  Word { text: @text, at: @at + count, size: @size - count }
+}
+
+pub Word is Shown {
+  fn text(self) -> Text { @bytes().utf8_lossy() }
+}
+
+pub fn Word.mistake(self, message: Str) -> Mistake { Mistake { at: @at, message } }
+
+// A word of up to 16 bytes, followed by zeros. No word has a zero byte, so equal keys mean equal
+// words. A longer word's key is all zeros.
+pub data Key { low: u64, high: u64 }
+
+pub const max_key_size = 16
+
+fn low_bytes(count: Int) -> u64 {
+  if count >= 8 { u64.max_value() } else { (u64(1) << (8 * max(count, 0))) - 1 }
+}
+
+const key_masks = List.filled_by(max_key_size + 2, size => {
+  kept = if size > max_key_size { 0 } else { size }
+  Key { low: low_bytes(kept), high: low_bytes(kept - 8) }
+})
+
+pub inline fn Word.key(self) -> Key {
+  mask = key_masks[min(@size, max_key_size + 1)]
+  bytes = @text[@at..@at + 16]
+  Key { low: bytes.load_le64(0) & mask.low, high: bytes.load_le64(8) & mask.high }
+}
+
+// The words that mean something. The first five begin a declaration, and are reserved.
+pub table Term | spelling: Str {
+  class        | "class"
+  field        | "field"
+  method       | "method"
+  abstract     | "abstract"
+  function     | "function"
+  local        | "local"
+  constant     | "const"
+  null         | "null"
+  move         | "move"
+  add          | "add"
+  subtract     | "subtract"
+  multiply     | "multiply"
+  less         | "less"
+  equal        | "equal"
+  new          | "new"
+  get          | "get"
+  set          | "set"
+  call         | "call"
+  super        | "super"
+  invoke       | "invoke"
+  jump         | "jump"
+  jump_if      | "jump_if"
+  print        | "print"
+  leave        | "return"
+  int          | "int"
+  other        | ""
+}
+
+pub inline fn Term.is_keyword(self) -> Bool { Int(self) <= Int(Term.function) }
+
+data TermEntry { key: u64, term: Term }
+
+// This multiplier gives each term a place of its own.
+inline fn term_place(key: u64) -> Int { Int((key *% 0x090b_20bb_257e_8455) >> 58) }
+
+const terms = List.filled_by(64, place => {
+  for term in Term.all {
+    key = term.spelling.bytes.load_le64_padded()
+    if term_place(key) == place { return TermEntry { key, term } }
+  }
+
+  TermEntry { key: 0, term: :other }
+})
+
+pub inline fn Word.term(self) -> Term {
+  key = @key()
+  entry = terms[term_place(key.low)]
+  if ((entry.key ^ key.low) | key.high) == 0 { entry.term } else { :other }
+}
+
+pub const blank = ascii_set(" \t\r")
+pub const word_byte = ascii_set_where(c => c > ' ' and c != '#')
+const name_byte = ascii_set_where(c => c is 'a'..='z' | 'A'..='Z' | '0'..='9' | '_')
+
+pub inline fn is_blank(c: u8) -> Bool { (c == ' ') | (c == '\t') | (c == '\r') }
+
+// Returns the word at this offset, which is empty if there's none.
+pub fn word_at(text: [u8], at: Size) -> Word {
+  Word { text, at, size: text.skip(at, word_byte) - at }
+}
+
+// Returns the letters, digits and underscores that the word begins with.
+pub inline fn Word.leading_name(self) -> Word {
+  block = @text[@at..@at + 32]
+  others = ~masks.bitmask_x32(k => {
+    c = block[k]
+    ((c | 32) -% 'a' < 26) | (c -% '0' < 10) | (c == '_')
+  })
+
+  size = if others == 0 { @text.skip(@at, name_byte) - @at } else { others.trailing_zeros() }
+  Word { ..self, size: min(size, @size) }
+}
+
+// This is for a word that has only letters, digits and underscores.
+inline fn Word.is_free_name(self) -> Bool {
+  @size > 0 and not @text[@at].is_digit() and not @term().is_keyword()
+}
+
+pub inline fn Word.check_name(self) fails Mistake {
+  if @leading_name().size != @size or not @is_free_name() { fail @bad_name() }
+}
+
+fn Word.bad_name(self) -> Mistake {
+  @mistake(
+    if @term().is_keyword() { "'{self}' is a reserved word" } else { "'{self}' isn't a name" }
+  )
+}
+
+// Splits a word such as `width:int`.
+pub inline fn Word.typed_name(self) -> (Word, Word) fails Mistake {
+  name = @leading_name()
+  if name.size == @size or @text[@at + name.size] != ':' or not name.is_free_name() {
+    fail @bad_typed_name()
+  }
+
+  (name, @after(name.size + 1))
+}
+
+fn Word.bad_typed_name(self) -> Mistake {
+  size = @bytes().find(':') else return @mistake("expected NAME:TYPE, not '{self}'")
+  Word { ..self, size }.bad_name()
+}
+
+// The words of one line, which are taken in order.
+//
+// `edges` has a bit where each word that's left starts, and one where it ends, counting from
+// `start`. It's 0 for a line that doesn't fit in 64 bytes, whose next word is found from `start`.
+pub type Line {
+  text: [u8],
+  start: Size,
+  edges: u64,
+  pub readonly left: Size,       // how many words haven't been taken
+  pub readonly words_end: Size,  // where its comment or its line break is
+  pub readonly next: Size,       // where the next line starts
+}
+
+pub inline fn line_at(text: [u8], start: Size) -> Line fails Mistake {
+  block = text[start..start + 64]
+  breaks = masks.bitmask_x64(k => block[k] == '\n')
+  printed = masks.bitmask_x64(k => i8.wrap(block[k]) > 32)
+  hashes = masks.bitmask_x64(k => block[k] == '#')
+  blanks = masks.bitmask_x64(k => is_blank(block[k]))
+  stops = ~(printed | blanks) | hashes
+  before_stop = (stops -% 1) & ~stops
+  if breaks == 0 or ((breaks | hashes) & (before_stop +% 1)) == 0 {
+    hint.cold_path()
+    (left, words_end, next) = measure_line(text, start)
+    return Line { text, start, edges: 0, left, words_end, next }
+  }
+
+  in_words = printed & before_stop
+  edges = in_words ^ (in_words <<% 1)
+  Line {
+    text,
+    start,
+    edges,
+    left: edges.count_ones() >> 1,
+    words_end: start + stops.trailing_zeros(),
+    next: start + breaks.trailing_zeros() + 1,
+  }
+}
+
+fn measure_line(text: [u8], start: Size) -> (Size, Size, Size) fails Mistake {
+  var count = 0, at = text.skip(start, blank)
+  while text[at] is not '\n' | '#' {
+    end = text.skip(at, word_byte)
+    if end == at {
+      fail Mistake { at, message: "only a comment can have this character" }
+    }
+
+    count += 1
+    at = text.skip(end, blank)
+  }
+
+  (count, at, at + text[at..].find_or_end('\n') + 1)
+}
+
+// Takes the next word. There has to be one left.
+pub inline fn Line.word(edit self) -> Word {
+  @left -= 1
+  if @edges == 0 {
+    hint.cold_path()
+    (at, end) = find_word(@text, @start)
+    @start = end
+    return Word { text: @text, at, size: end - at }
+  }
+
+  first = @edges.trailing_zeros()
+  rest = @edges & (@edges - 1)
+  @edges = rest & (rest -% 1)
+  Word { text: @text, at: @start + first, size: rest.trailing_zeros() - first }
+}
+
+fn find_word(text: [u8], start: Size) -> (Size, Size) {
+  at = text.skip(start, blank)
+  (at, text.skip(at, word_byte))
+}
+
+// Returns the first word, and whether it's followed by `=` and more. Only then does it take the
+// two.
+pub inline fn Line.destination(edit self) -> (Word, Bool) {
+  var ahead = self
+  first = ahead.word()
+  if @edges == 0 {
+    hint.cold_path()
+    is_assigned = ahead.left >= 2 and ahead.word().bytes() == "="
+    if is_assigned { self = ahead }
+    return (first, is_assigned)
+  }
+
+  // About half of the lines are assignments, so this has no branch.
+  second = ahead.edges & (0 -% ahead.edges)
+  rest = ahead.edges ^ (second *% 3)
+  is_assigned = (@text[@start + ahead.edges.trailing_zeros()] == '=')
+    & ((rest & (second <<% 1)) == 0)
+    & (rest != 0)
+  @edges ^= (@edges ^ rest) & (0 -% u64(Int(is_assigned)))
+  @left -= 2 * Int(is_assigned)
+  (first, is_assigned)
+}
+
+pub inline fn Line.mistake(self, message: Str) -> Mistake { Mistake { at: @words_end, message } }
