@@ -3,14 +3,19 @@
 // Trimming is only sound because of these checks. A register of type C holds a missing object or
 // one of C or a class below it, so those classes are the only ones that a call on it can reach.
 
+import hint
 import leb128
 import parallel
 import ./body { Counts, Draft }
 import ./buffer { Buffer }
-import ./declarations { named_class, split_signature, typed_name }
+import ./declarations
 import ./download { Opcode }
-import ./program { ClassId, Code, Field, Method, Program, Selector, Type, Unit, batch_size }
-import ./source { Declaration, Lines }
+import ./program {
+  ClassId, Code, Field, Method, Program, Selector, Type, Unit, batch_size, int_type,
+}
+import ./scope { Scope }
+import ./source { Declaration }
+import ./words { Line, Mistake, Term, Word, line_at, padding }
 
 pub fn assemble_library(text: Str) -> Unit fails source.Error {
   empty = Unit {}
@@ -27,286 +32,460 @@ pub fn assemble(library: Unit, text: Str) -> Program fails source.Error {
   // These are in the same order as the program's own methods.
   sources = all.filter(declaration => declaration.keyword is :method | :abstract | :function)
   code = parallel.filled_by(sources.size.ceil_div(batch_size), batch => {
-    var out = Buffer.new(1024), starts = List<Size>()
-    for i in batch * batch_size..min((batch + 1) * batch_size, sources.size) {
-      starts.push(out.size)
-      assemble_body(program, program.own.methods[i], sources[i], edit out)
-    }
-
-    Code { bytes: out.into_padded(), starts }
+    first = batch * batch_size
+    assemble_batch(program, first, sources[first..min(first + batch_size, sources.size)])
   })
 
   program.own.code = code
   program
 }
 
-data Register { number: Size, type: Type }
+simd fn assemble_batch(program: Program, first: Size, sources: [Declaration]) -> Code {
+  var out = Buffer.new(1024), starts = List<Size>(), assembler = Assembler { program }
+  for i, declaration in sources {
+    starts.push(out.size)
+    method = program.own.methods[first + i]
+    if method.is_abstract { continue }
+    text = words.padded(declaration.text)
+    assembler.assemble(method, text, 0, edit out) catch found {
+      mistake = first_mistake(text, 0, assembler.labels, found) catch earlier { earlier }
+      line = declaration.line + text[..mistake.at].count(c => c == '\n')
+      fail source.Error { line, message: mistake.message }
+    }
+  }
 
-type Assembler {
-  program: read Program,
-  method: read Method,
-  lines: Lines,
-  registers: Map<Str, Register> = Map(),
-  labels: Map<Str, Size>,
-  draft: Draft,
-  local_count: Size = 0,
-  instruction_count: Size = 0,
+  Code { bytes: out.into_padded(), starts }
 }
 
-fn assemble_body(program: Program, method: Method, declaration: Declaration, edit out: Buffer) {
-  if method.is_abstract { return }
+data Register { number: u32, type: Type }
 
-  var words = List<Str>()
-  labels = find_labels(declaration)
-  var assembler = Assembler {
-    program,
-    method,
-    lines: declaration.lines(),
-    labels,
-    draft: Draft.new(),
-  }
+// `at` and `size` give the word that first named the label.
+data Label { at: Size, size: Size, instruction: Size? = none }
 
-  assembler.draft.begin()
-  _ = assembler.lines.next(edit words)
-  if method.owner is some(class) { assembler.add_register("self", :object(class)) }
-  for i, word in split_signature(words).0 {
-    assembler.add_register(word.cut(':').0, method.parameters[i])
-  }
+// What's known of the method that's being assembled.
+type Assembler {
+  program: read Program,
+  registers: Scope<Register> = Scope.new(Register { number: 0, type: int_type }),
+  label_numbers: Scope<Size> = Scope.new(0),
+  labels: List<Label> = [],
+  draft: Draft = Draft.new(),
+}
 
-  var is_closed = false
-  while assembler.lines.next(edit words) {
-    match line_kind(words) {
-      :label(_) => is_closed = false
-      :locals => assembler.add_locals(words[1..])
-      :instruction => {
-        assembler.add_instruction(words)
-        is_closed = words is ["return"] | ["return", _] | ["jump", _]
+// Reads a method once, from its first line at `start` up to the next declaration.
+inline fn Assembler.assemble(edit self, method: Method, text: [u8], start: Size, edit out: Buffer)
+    fails Mistake {
+  @registers.clear()
+  @label_numbers.clear()
+  @labels.clear()
+  @draft.begin()
+
+  var header = line_at(text, start)
+  @add_parameters(method, edit header)
+  parameters = @registers.size
+
+  var at = header.next, instructions: Size = 0, is_closed = false
+  while at < text.size - padding {
+    var line = line_at(text, at)
+    at = line.next
+    if line.left == 0 { continue }
+
+    (first, is_assigned) = line.destination()
+    word = line.word()
+    match statement(word.term(), is_assigned) {
+      :declaration => break
+      :locals => {
+        @add_locals(edit line)
+        continue
       }
+      :unknown => {
+        if is_assigned { _ = @destination(method, first) }
+        if is_assigned or not is_label(word, line) { fail unknown(word) }
+        @add_label(word, instructions)
+        is_closed = false
+        continue
+      }
+      :constant => @add_constant(@destination(method, first), edit line)
+      :null => @add_null(@destination(method, first), line)
+      :move => @add_move(@destination(method, first), edit line)
+      :compute => @add_arithmetic(word.term(), @destination(method, first), edit line)
+      :create => @add_create(@destination(method, first), edit line)
+      :get => @add_get(@destination(method, first), edit line)
+      :set => @add_set(edit line)
+      :print => @add_print(edit line)
+      :call => @add_call(@result(method, first, is_assigned), edit line)
+      :call_parent => @add_super(method, @result(method, first, is_assigned), edit line)
+      :invoke => @add_invoke(@result(method, first, is_assigned), edit line)
+      :jump_if => @add_jump_if(edit line)
+      :jump => @add_jump(edit line)
+      :leave => @add_return(method, edit line)
     }
+
+    instructions += 1
+    is_closed = (word.term() == :jump) | (word.term() == :leave)
   }
 
   if not is_closed {
-    message = "'{method.name}' must end with a return or a jump"
-    fail source.Error { line: declaration.line, message }
+    fail Mistake { at: start, message: "'{method.name}' must end with a return or a jump" }
   }
 
-  counts = Counts {
-    parameters: assembler.registers.size - assembler.local_count,
-    locals: assembler.local_count,
-    instructions: assembler.instruction_count,
+  counts = Counts { parameters, locals: @registers.size - parameters, instructions }
+  labels = @labels[..]
+  @draft.finish(counts, edit out, number => {
+    labels[number].instruction else fail missing_label(text, labels[number])
+  })
+}
+
+type Statement =
+  | declaration
+  | locals
+  | unknown
+  | constant
+  | null
+  | move
+  | compute
+  | create
+  | get
+  | set
+  | print
+  | call
+  | call_parent
+  | invoke
+  | jump_if
+  | jump
+  | leave
+
+table plain_statement(term: Term, is_assigned: Bool) -> Statement {
+  :class or :field or :method or :abstract or :function | false => :declaration
+  :local    | false => :locals
+  :constant | true  => :constant
+  :null     | true  => :null
+  :move     | true  => :move
+  :add or :subtract or :multiply or :less or :equal | true => :compute
+  :new      | true  => :create
+  :get      | true  => :get
+  :set      | false => :set
+  :print    | false => :print
+  :call     | _     => :call
+  :super    | _     => :call_parent
+  :invoke   | _     => :invoke
+  :jump_if  | false => :jump_if
+  :jump     | false => :jump
+  :leave    | false => :leave
+  _         | _     => :unknown
+}
+
+const statements =
+  Term.all.flat_map(term => [plain_statement(term, false), plain_statement(term, true)])
+
+// One lookup and one jump decide what a line is.
+inline fn statement(term: Term, is_assigned: Bool) -> Statement {
+  statements[2 * Int(term) + Int(is_assigned)]
+}
+
+inline fn is_label(first: Word, rest: Line) -> Bool {
+  rest.left == 0 and first.text[first.at + first.size - 1] == ':'
+}
+
+// A method is read once, but its mistakes are reported as if its labels had been read first. So a
+// bad character or label comes before any other, and a jump to no label counts where it stands.
+fn first_mistake(text: [u8], start: Size, named: [Label], take found: Mistake) -> Mistake
+    fails Mistake {
+  var labels = Set<List<u8>>(), at = line_at(text, start).next
+  while at < text.size - padding {
+    var line = line_at(text, at)
+    at = line.next
+    if line.left == 0 { continue }
+    word = line.word()
+    if word.term().is_keyword() { break }
+    if is_label(word, line) {
+      name = Word { ..word, size: word.size - 1 }
+      name.check_name()
+      if not labels.add(name.bytes()) { fail repeated_label(name) }
+    }
   }
 
-  assembler.draft.finish(counts, edit out, instruction => instruction)
+  label = named.first_where(label => not labels.has(text[label.at..label.at + label.size]))
+    else return found
+  missing_label(text, label)
 }
 
-type LineKind = label(Str) | locals | instruction
-
-fn line_kind(words: [Str]) -> LineKind {
-  if words is [word] and word.strip_suffix(":") is some(name) { return :label(name) }
-  if words[0] == "local" and words is not [_, "=", ..] { :locals } else { :instruction }
+fn missing_label(text: [u8], label: Label) -> Mistake {
+  name = Word { text, at: label.at, size: label.size }
+  name.mistake("there's no label '{name}'")
 }
 
-// Returns the number of the instruction that follows each label.
-fn find_labels(declaration: Declaration) -> Map<Str, Size> {
-  var labels = Map<Str, Size>(), count = 0, lines = declaration.lines(), words = List<Str>()
-  _ = lines.next(edit words)
-  while lines.next(edit words) {
-    match line_kind(words) {
-      :label(name) => {
-        lines.check_name(name)
-        if labels.put(name, count) is not none {
-          fail lines.error("there's already a label '{name}'")
-        }
-      }
-      :locals => {}
-      :instruction => count += 1
-    }
+fn repeated_label(name: Word) -> Mistake { name.mistake("there's already a label '{name}'") }
+
+const unknown_message = "unknown instruction, or the wrong number of operands"
+
+fn unknown(word: Word) -> Mistake { word.mistake(unknown_message) }
+
+inline fn check_operands(line: Line, is_right: Bool) fails Mistake {
+  if not is_right { fail line.mistake(unknown_message) }
+}
+
+inline fn Assembler.add_parameters(edit self, method: Method, edit header: Line) fails Mistake {
+  _ = header.word()
+  _ = header.word()
+  if method.owner is some(class) {
+    _ = @registers.add(self_word(), Register { number: 0, type: class.type() })
   }
 
-  labels
+  for type in method.parameters { @add_register(header.word().leading_name(), type) }
 }
 
-fn Assembler.add_locals(edit self, words: [Str]) {
-  from words
+const self_text = words.padded("self")
 
-  for word in words {
-    (name, type) = typed_name(@program, @lines, word)
-    @add_register(name, type)
-    @local_count += 1
-  }
-}
+inline fn self_word() -> Word { Word { text: self_text, at: 0, size: 4 } }
 
-fn Assembler.add_register(edit self, name: Str, type: Type) {
-  from name
+inline fn Assembler.add_locals(edit self, edit line: Line) fails Mistake {
+  count = line.left
+  while line.left > 0 {
+    word = line.word()
+    (name, type) = word.typed_name() catch mistake {
+      fail if count == 1 and word.bytes() == "=" { unknown(word) } else { mistake }
+    }
 
-  if @registers.put(name, Register { number: @registers.size, type }) is not none {
-    fail @lines.error("there's already a register '{name}'")
-  }
-}
-
-fn Assembler.add_instruction(edit self, words: [Str]) {
-  @instruction_count += 1
-  match words {
-    [to, "=", _, ..] => @add_assignment(@destination(to), words[2..])
-    ["set", object_name, field_name, source_name] => {
-      object = @register(object_name)
-      field = @field(object, field_name)
-      @emit(:set, [object.number, field.position, @operand(source_name, field.type)])
-    }
-    ["jump", label] => @emit(:jump, [@label(label)])
-    ["jump_if", condition, label] => @emit(:jump_if, [@register(condition).number, @label(label)])
-    ["print", name] => @emit(:print, [@operand(name, :int)])
-    ["return"] => {
-      if @method.result is not none { fail @lines.error("'{@method.name}' must return a value") }
-      @emit(:return_nothing, [])
-    }
-    ["return", name] => @emit(:return_value, [@operand(name, @result_of(@method))])
-    else => @add_call(none, words)
-  }
-}
-
-fn Assembler.add_assignment(edit self, to: Register, words: [Str]) {
-  match words {
-    ["const", digits] => {
-      value = digits.to_int() else fail @lines.error("'{digits}' isn't a 64-bit integer")
-      @check_fits(:int, to.type)
-      @emit_constant(to, value)
-    }
-    ["null"] => {
-      _ = @class_of(to)
-      @emit_constant(to, 0)
-    }
-    ["move", name] => @emit(:move, [to.number, @operand(name, to.type)])
-    ["add", left, right] => @add_arithmetic(:add, to, left, right)
-    ["subtract", left, right] => @add_arithmetic(:subtract, to, left, right)
-    ["multiply", left, right] => @add_arithmetic(:multiply, to, left, right)
-    ["less", left, right] => @add_arithmetic(:less, to, left, right)
-    ["equal", left, right] => @add_arithmetic(:equal, to, left, right)
-    ["new", name] => {
-      class = named_class(@program, @lines, name)
-      if not @program.class(class).can_be_created() {
-        fail @lines.error("'{name}' has an abstract method, so it can't be created")
-      }
-
-      @check_fits(:object(class), to.type)
-      @draft.create(class)
-      @emit_number(to.number)
-    }
-    ["get", object_name, field_name] => {
-      object = @register(object_name)
-      field = @field(object, field_name)
-      @check_fits(field.type, to.type)
-      @emit(:get, [to.number, object.number, field.position])
-    }
-    else => @add_call(to, words)
-  }
-}
-
-fn Assembler.add_arithmetic(edit self, opcode: Opcode, to: Register, left: Str, right: Str) {
-  @check_fits(:int, to.type)
-  @emit(opcode, [to.number, @operand(left, :int), @operand(right, :int)])
-}
-
-fn Assembler.add_call(edit self, to: Register?, words: [Str]) {
-  program = @program
-  match words {
-    ["call", object_name, name, ..] => {
-      object = @register(object_name)
-      selector = @selector(@class_of(object), name)
-      @draft.virtual_call(selector)
-      @emit_call(program.method(program.method_in(selector)), to, object, words[3..])
-    }
-    ["super", name, ..] => {
-      parent = @method.owner.map(owner => program.class(owner).parent) else none
-      selector = @selector(parent else fail @lines.error("there's no parent class here"), name)
-      id = program.method_in(selector)
-      if program.method(id).is_abstract { fail @lines.error("the parent's '{name}' is abstract") }
-      @draft.plain_call(id)
-      @emit_call(program.method(id), to, @register("self"), words[2..])
-    }
-    ["invoke", name, ..] => {
-      id = program.find_function(name) else fail @lines.error("there's no function '{name}'")
-      @draft.plain_call(id)
-      @emit_call(program.method(id), to, none, words[2..])
-    }
-    else => fail @lines.error("unknown instruction, or the wrong number of operands")
+    @add_register(name, @program.named_type(type))
   }
 }
 
-fn Assembler.emit_call(
-  edit self,
-  callee: Method,
-  to: Register?,
-  object: Register?,
-  arguments: [Str],
-) {
-  if arguments.size != callee.parameters.size {
-    expected = callee.parameters.size.with_noun("argument", "arguments")
-    fail @lines.error("'{callee.name}' takes {expected}")
+inline fn Assembler.add_register(edit self, name: Word, type: Type) fails Mistake {
+  if not @registers.add(name, Register { number: u32(@registers.size), type }) {
+    fail name.mistake("there's already a register '{name}'")
   }
-
-  if to is some(register) { @check_fits(@result_of(callee), register.type) }
-  @emit_number(if to is some(register) { register.number + 1 } else { 0 })
-  @emit_number(arguments.size + Int(object is not none))
-  if object is some(register) { @emit_number(register.number) }
-  for i, name in arguments { @emit_number(@operand(name, callee.parameters[i])) }
 }
 
-fn Assembler.emit(edit self, opcode: Opcode, operands: [Int]) {
-  @draft.code.put_byte(u8(Int(opcode)))
-  for operand in operands { @emit_number(operand) }
+inline fn Assembler.add_label(edit self, word: Word, instruction: Size) fails Mistake {
+  name = Word { ..word, size: word.size - 1 }
+  name.check_name()
+  number = @label_number(name)
+  if replace(edit @labels[number].instruction, instruction) is not none {
+    fail repeated_label(name)
+  }
 }
 
-fn Assembler.emit_constant(edit self, to: Register, value: Int) {
+inline fn Assembler.label_number(edit self, name: Word) -> Size {
+  if @label_numbers.get(name) is some(number) { return number }
+  _ = @label_numbers.add(name, @labels.size)
+  @labels.push(Label { at: name.at, size: name.size })
+  @labels.size - 1
+}
+
+inline fn Assembler.add_constant(edit self, to: Register, edit line: Line) fails Mistake {
+  check_operands(line, line.left == 1)
+  digits = line.word()
+  value = digits.bytes().to_int() else fail line.mistake("'{digits}' isn't a 64-bit integer")
+  @check_fits(line, int_type, to.type)
   @emit(:constant, [to.number])
   @draft.code.put_number(leb128.zigzag(value))
 }
 
-fn Assembler.emit_number(edit self, number: Int) { @draft.code.put_number(u64(number)) }
-
-fn Assembler.register(self, name: Str) -> Register {
-  @registers.get(name) else fail @lines.error("there's no register '{name}'")
+inline fn Assembler.add_null(edit self, to: Register, line: Line) fails Mistake {
+  check_operands(line, line.left == 0)
+  _ = class_of(line, to)
+  @emit(:constant, [to.number, 0])
 }
 
-// A `super` call isn't checked for a missing object, so self must stay what it was.
-fn Assembler.destination(self, name: Str) -> Register {
-  if name == "self" and @method.owner is not none { fail @lines.error("self can't be changed") }
-  @register(name)
+inline fn Assembler.add_move(edit self, to: Register, edit line: Line) fails Mistake {
+  check_operands(line, line.left == 1)
+  @emit(:move, [to.number, @operand(edit line, to.type)])
 }
 
-// Returns the number of a register that's read as this type.
-fn Assembler.operand(self, name: Str, expected: Type) -> Size {
-  register = @register(name)
-  @check_fits(register.type, expected)
-  register.number
+inline fn Assembler.add_arithmetic(edit self, term: Term, to: Register, edit line: Line)
+    fails Mistake {
+  check_operands(line, line.left == 2)
+  @check_fits(line, int_type, to.type)
+  left = @operand(edit line, int_type)
+
+  // The two types list the operators in the same order.
+  opcode = Opcode.all[Int(Opcode.add) + Int(term) - Int(Term.add)]
+  @emit(opcode, [to.number, left, @operand(edit line, int_type)])
 }
 
-fn Assembler.check_fits(self, given: Type, expected: Type) {
-  if not @program.fits(given, expected) {
-    fail @lines.error("expected {@program.type_name(expected)}, not {@program.type_name(given)}")
+inline fn Assembler.add_create(edit self, to: Register, edit line: Line) fails Mistake {
+  check_operands(line, line.left == 1)
+  name = line.word()
+  class = @program.named_class(name)
+  if not @program.class(class).can_be_created() {
+    fail line.mistake("'{name}' has an abstract method, so it can't be created")
+  }
+
+  @check_fits(line, class.type(), to.type)
+  @draft.create(class)
+  @emit_numbers([to.number])
+}
+
+inline fn Assembler.add_get(edit self, to: Register, edit line: Line) fails Mistake {
+  check_operands(line, line.left == 2)
+  object = @register(line.word())
+  field = @field(object, edit line)
+  @check_fits(line, field.type, to.type)
+  @emit(:get, [to.number, object.number, field.position])
+}
+
+inline fn Assembler.add_set(edit self, edit line: Line) fails Mistake {
+  check_operands(line, line.left == 3)
+  object = @register(line.word())
+  field = @field(object, edit line)
+  @emit(:set, [object.number, field.position, @operand(edit line, field.type)])
+}
+
+inline fn Assembler.add_print(edit self, edit line: Line) fails Mistake {
+  check_operands(line, line.left == 1)
+  @emit(:print, [@operand(edit line, int_type)])
+}
+
+inline fn Assembler.add_jump(edit self, edit line: Line) fails Mistake {
+  check_operands(line, line.left == 1)
+  @draft.code.put_byte(u8(Int(Opcode.jump)))
+  @draft.jump_target(@label_number(line.word()))
+}
+
+inline fn Assembler.add_jump_if(edit self, edit line: Line) fails Mistake {
+  check_operands(line, line.left == 2)
+  @emit(:jump_if, [@register(line.word()).number])
+  @draft.jump_target(@label_number(line.word()))
+}
+
+inline fn Assembler.add_return(edit self, method: Method, edit line: Line) fails Mistake {
+  check_operands(line, line.left <= 1)
+  if line.left == 1 {
+    type = result_of(line, method)
+    @emit(:return_value, [@operand(edit line, type)])
+  } else {
+    if method.result is not none { fail line.mistake("'{method.name}' must return a value") }
+    @draft.code.put_byte(u8(Int(Opcode.return_nothing)))
   }
 }
 
-fn Assembler.class_of(self, register: Register) -> ClassId {
-  :object(class) = register.type else fail @lines.error("expected an object, not int")
-  class
+inline fn Assembler.add_call(edit self, to: Register?, edit line: Line) fails Mistake {
+  check_operands(line, line.left >= 2)
+  program = @program
+  object = @register(line.word())
+  selector = selector_of(program, class_of(line, object), line.word())
+  @draft.virtual_call(selector)
+  @emit_call(program.method(program.method_in(selector)), to, object.number, edit line)
 }
 
-fn Assembler.result_of(self, method: Method) -> Type {
-  method.result else fail @lines.error("'{method.name}' has no result")
+inline fn Assembler.add_super(edit self, method: Method, to: Register?, edit line: Line)
+    fails Mistake {
+  check_operands(line, line.left >= 1)
+  program = @program
+  parent = (method.owner.map(owner => program.class(owner).parent) else none)
+    else fail line.mistake("there's no parent class here")
+  name = line.word()
+  id = program.method_in(selector_of(program, parent, name))
+  if program.method(id).is_abstract { fail line.mistake("the parent's '{name}' is abstract") }
+  @draft.plain_call(id)
+  @emit_call(program.method(id), to, 0, edit line)
 }
 
-fn Assembler.field(self, object: Register, name: Str) -> Field {
-  @program.find_field(@class_of(object), name)
-    else fail @lines.error("{@program.type_name(object.type)} has no field '{name}'")
+inline fn Assembler.add_invoke(edit self, to: Register?, edit line: Line) fails Mistake {
+  check_operands(line, line.left >= 1)
+  program = @program
+  name = line.word()
+  id = program.find_function("{name}") else fail line.mistake("there's no function '{name}'")
+  @draft.plain_call(id)
+  @emit_call(program.method(id), to, none, edit line)
 }
 
-fn Assembler.selector(self, class: ClassId, name: Str) -> Selector {
-  slot = @program.find_slot(class, name)
-    else fail @lines.error("{@program.class(class).name} has no method '{name}'")
+inline fn Assembler.emit_call(
+  edit self,
+  callee: Method,
+  to: Register?,
+  object: u32?,
+  edit line: Line,
+) fails Mistake {
+  parameters = callee.parameters
+  if line.left != parameters.size {
+    fail line.mistake("'{callee.name}' takes {parameters.size.with_noun("argument", "arguments")}")
+  }
+
+  var result_code: u32 = 0
+  if to is some(register) {
+    @check_fits(line, result_of(line, callee), register.type)
+    result_code = register.number + 1
+  }
+
+  if object is some(number) {
+    @emit_numbers([result_code, u32(parameters.size + 1), number])
+  } else {
+    @emit_numbers([result_code, u32(parameters.size)])
+  }
+
+  for type in parameters { @emit_numbers([@operand(edit line, type)]) }
+}
+
+inline fn Assembler.emit<n>(edit self, opcode: Opcode, operands: [u32; n]) {
+  @emit_after(u64(Int(opcode)), 1, operands)
+}
+
+inline fn Assembler.emit_numbers<n>(edit self, numbers: [u32; n]) { @emit_after(0, 0, numbers) }
+
+// Puts `size` bytes, and then the numbers. Nearly always each takes one byte, and it's one store.
+inline fn Assembler.emit_after<n>(edit self, bytes: u64, size: Size, numbers: [u32; n]) {
+  var packed = bytes, all: u32 = 0
+  for k in 0..n {
+    packed |= u64(numbers[k]) <<% (8 * (size + k))
+    all |= numbers[k]
+  }
+
+  if all < 128 { return @draft.code.put_packed(packed, size + n) }
+  hint.cold_path()
+  @draft.code.put_packed(bytes, size)
+  for k in 0..n { @draft.code.put_any_number(numbers[k]) }
+}
+
+inline fn Assembler.register(self, name: Word) -> Register fails Mistake {
+  @registers.get(name) else fail name.mistake("there's no register '{name}'")
+}
+
+// A `super` call isn't checked for a missing object, so self must stay what it was.
+inline fn Assembler.destination(self, method: Method, name: Word) -> Register fails Mistake {
+  register = @register(name)
+  if register.number == 0 and method.owner is not none {
+    fail name.mistake("self can't be changed")
+  }
+
+  register
+}
+
+inline fn Assembler.result(self, method: Method, name: Word, is_assigned: Bool) -> Register?
+    fails Mistake {
+  if is_assigned { @destination(method, name) } else { none }
+}
+
+// Takes a register that's read as this type, and returns its number.
+inline fn Assembler.operand(self, edit line: Line, expected: Type) -> u32 fails Mistake {
+  register = @register(line.word())
+  @check_fits(line, register.type, expected)
+  register.number
+}
+
+inline fn Assembler.check_fits(self, line: Line, given: Type, expected: Type) fails Mistake {
+  if given != expected and not @program.is_below(given, expected) {
+    fail line.mistake("expected {@program.type_name(expected)}, not {@program.type_name(given)}")
+  }
+}
+
+inline fn class_of(line: Line, register: Register) -> ClassId fails Mistake {
+  register.type.class() else fail line.mistake("expected an object, not int")
+}
+
+inline fn result_of(line: Line, method: Method) -> Type fails Mistake {
+  method.result else fail line.mistake("'{method.name}' has no result")
+}
+
+// Takes the name of one of the object's fields.
+inline fn Assembler.field(self, object: Register, edit line: Line) -> Field fails Mistake {
+  name = line.word()
+  @program.find_field(class_of(line, object), "{name}")
+    else fail line.mistake("{@program.type_name(object.type)} has no field '{name}'")
+}
+
+inline fn selector_of(program: Program, class: ClassId, name: Word) -> Selector fails Mistake {
+  slot = program.find_slot(class, "{name}")
+    else fail name.mistake("{program.class(class).name} has no method '{name}'")
   Selector { class, slot }
-}
-
-fn Assembler.label(self, name: Str) -> Size {
-  @labels.get(name) else fail @lines.error("there's no label '{name}'")
 }

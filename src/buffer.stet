@@ -2,7 +2,6 @@
 // size, whatever its length.
 
 import hint
-import leb128
 
 // The most that `put_short` takes. It reads this many bytes, and `into_padded` leaves this many.
 pub const short = 32
@@ -56,7 +55,7 @@ pub fn Buffer.put(edit self, bytes: [u8]) {
 pub inline fn Buffer.put_number(edit self, number: u64) {
   if number >= 1 << 28 {
     hint.cold_path()
-    return @put_large_number(number)
+    return @put_any_number(number)
   }
 
   // Lengths vary too much to predict, so this has no branch.
@@ -68,8 +67,14 @@ pub inline fn Buffer.put_number(edit self, number: u64) {
   @put_packed(groups | (0x80_8080 >> (24 - 8 * more)), more + 1)
 }
 
-fn Buffer.put_large_number(edit self, number: u64) {
-  var bytes = List<u8>()
-  leb128.put(edit bytes, number)
-  @put(bytes)
+// The same, for rare cases. It takes less code where it's called.
+pub fn Buffer.put_any_number(edit self, number: u64) {
+  hint.no_inline()
+  var rest = number
+  while rest >= 128 {
+    @put_byte(u8.wrap(rest) | 128)
+    rest >>= 7
+  }
+
+  @put_byte(u8(rest))
 }

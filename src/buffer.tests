@@ -1,3 +1,5 @@
+import leb128
+
 test "numbers are written as std writes them" (numbers: List<u64>) {
   var edges = List<u64>()
   for bits in 0..64 { edges.extend([(u64(1) << bits) - 1, u64(1) << bits]) }

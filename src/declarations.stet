@@ -1,6 +1,6 @@
 // Reads what a file declares, and lays out each class's fields and method table.
 
-import ./program { Class, ClassId, Field, Method, MethodId, Program, Type, Unit }
+import ./program { Class, ClassId, Field, Method, MethodId, Program, Type, Unit, int_type }
 import ./source { Declaration, Lines }
 
 pub fn declare(library: Unit, declarations: [Declaration]) -> Program fails source.Error {
@@ -64,7 +64,7 @@ pub fn named_class(program: Program, lines: Lines, name: Str) -> ClassId fails s
 }
 
 fn named_type(program: Program, lines: Lines, name: Str) -> Type {
-  if name == "int" { :int } else { :object(named_class(program, lines, name)) }
+  if name == "int" { int_type } else { named_class(program, lines, name).type() }
 }
 
 fn name_class(edit program: Program, lines: Lines, words: [Str]) {

@@ -36,8 +36,8 @@ test "a subclass inherits slots, overrides them in place and adds its own at the
 
   tile = try program.find_class("Tile")
   expect program.find_slot(tile, "rotate") == 2 and program.find_slot(tile, "spin") is none
-  expect program.find_field(tile, "side") == Field { position: 1, type: :int }
-  expect program.find_field(tile, "next") == Field { position: 0, type: :object(ClassId(1)) }
+  expect program.find_field(tile, "side") == Field { position: 1, type: int_type }
+  expect program.find_field(tile, "next") == Field { position: 0, type: ClassId(1).type() }
 }
 
 test "a class can be created once each of its methods has code" {

@@ -4,6 +4,7 @@
 // once, and is never copied or changed for a client.
 
 import ./body { Body }
+import ./words { Mistake, Word }
 
 pub type ClassId = distinct u32
 pub type MethodId = distinct u32
@@ -11,7 +12,16 @@ pub type MethodId = distinct u32
 // A position in a class's full method table. A subclass keeps its parent's slots.
 pub type Slot = u32
 
-pub type Type = int | object(ClassId)
+// A class's id, or else `int_type`.
+pub type Type = distinct u32
+pub const int_type = Type(u32.max_value())
+
+pub inline fn ClassId.type(self) -> Type { Type(u32(self)) }
+
+pub inline fn Type.class(self) -> ClassId? {
+  if self == int_type { none } else { ClassId(u32(self)) }
+}
+
 pub data Field { position: u32, type: Type }
 
 // A parent always has a lower id than its subclasses.
@@ -131,14 +141,26 @@ pub fn Program.lineage(self, class: ClassId) -> Lineage {
   Lineage { program: self, upcoming: class }
 }
 
-// Whether a value of one type may be stored where the other is expected.
-pub fn Program.fits(self, given: Type, expected: Type) -> Bool {
-  (:object(class), :object(ancestor)) = (given, expected) else return given == expected
-  @lineage(class).has(ancestor)
+// Whether a value of one type may be stored where another is expected.
+pub fn Program.is_below(self, given: Type, expected: Type) -> Bool {
+  (some(class), some(ancestor)) = (given.class(), expected.class()) else return false
+  for id in @lineage(class) {
+    if id <= ancestor { return id == ancestor }
+  }
+
+  false
+}
+
+pub inline fn Program.named_class(self, name: Word) -> ClassId fails Mistake {
+  @find_class("{name}") else fail name.mistake("there's no class '{name}'")
+}
+
+pub inline fn Program.named_type(self, name: Word) -> Type fails Mistake {
+  if name.term() == :int { int_type } else { @named_class(name).type() }
 }
 
 pub fn Program.type_name(self, type: Type) -> Str {
-  if type is :object(class) { @class(class).name } else { "int" }
+  if type.class() is some(class) { @class(class).name } else { "int" }
 }
 
 pub data NoEntry {}
