@@ -17,6 +17,11 @@ pub inline fn Buffer.padded(self) -> [u8] { @bytes }
 
 pub fn Buffer.into_padded(take self) -> List<u8> { copy @bytes[..@size + short] }
 
+pub fn Buffer.shrink_to_fit(edit self) {
+  @bytes.truncate(@size + short)
+  @bytes.shrink_to_fit()
+}
+
 pub inline fn Buffer.clear(edit self) { @size = 0 }
 
 pub inline fn Buffer.set(edit self, at: Size, byte: u8) { @bytes[at] = byte }

@@ -5,6 +5,7 @@
 
 import hint
 import masks
+import ./buffer { Buffer }
 
 pub const padding = 96
 
@@ -50,6 +51,34 @@ pub inline fn Word.key(self) -> Key {
   mask = key_masks[min(@size, max_key_size + 1)]
   bytes = @text[@at..@at + 16]
   Key { low: bytes.load_le64(0) & mask.low, high: bytes.load_le64(8) & mask.high }
+}
+
+pub inline fn Word.hash(self) -> u32 {
+  // The first, middle and last eight bytes cover most words, with no branch on the size.
+  mask = key_masks[min(@size, 8)].low
+  last = max(@size - 8, 0)
+  var sum = (@text.load_le64(@at) & mask) *% 0x9e37_79b9_7f4a_7c15
+    +% ((@text.load_le64(@at + (last >> 1)) & mask) *% 0xc2b2_ae3d_27d4_eb4f).rotate_left(21)
+    +% ((@text.load_le64(@at + last) & mask) *% 0x1656_67b1_9e37_79f9).rotate_left(42)
+    +% u64(@size)
+  if @size > 24 {
+    for at in 8..last by 8 {
+      sum = ((sum ^ @text.load_le64(@at + at)) *% 0x9e37_79b9_7f4a_7c15).rotate_left(29)
+    }
+  }
+
+  u32(((sum ^ (sum >> 32)) *% 0xd6e8_feb8_6659_fd93) >> 32)
+}
+
+pub inline fn Word.is_same(self, other: Word) -> Bool {
+  if @size != other.size { return false }
+  if @size > 32 { return @bytes() == other.bytes() }
+  (left, right) = (@text[@at..@at + 32], other.text[other.at..other.at + 32])
+  (~masks.bitmask_x32(k => left[k] == right[k])).trailing_zeros() >= @size
+}
+
+pub inline fn Word.put(self, edit out: Buffer) {
+  if @size <= buffer.short { out.put_short(@text, @at, @size) } else { out.put(@bytes()) }
 }
 
 // The words that mean something. The first five begin a declaration, and are reserved.
