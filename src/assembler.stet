@@ -10,47 +10,64 @@ import ./body { Counts, Draft }
 import ./buffer { Buffer }
 import ./declarations
 import ./download { Opcode }
-import ./program {
-  ClassId, Code, Field, Method, Program, Selector, Type, Unit, batch_size, int_type,
-}
+import ./outline
+import ./program { ClassId, Field, Method, Program, Selector, Type, Unit, int_type }
 import ./scope { Scope }
-import ./source { Declaration }
-import ./words { Line, Mistake, Term, Word, line_at, padding }
+import ./source { usual_piece_size }
+import ./words { Line, Mistake, Term, Word, line_at, padded, padding }
 
-pub fn assemble_library(text: Str) -> Unit fails source.Error {
+pub fn assemble_library(text: Str, piece_size: Size = usual_piece_size) -> Unit fails source.Error {
   empty = Unit {}
-  var program = assemble(empty, text)
+  var program = assemble(empty, text, piece_size)
   take program.own
 }
 
-pub fn assemble(library: Unit, text: Str) -> Program fails source.Error {
+pub fn assemble(library: Unit, text: Str, piece_size: Size = usual_piece_size) -> Program
+    fails source.Error {
   from library
 
-  all = source.declarations(text)
-  var program = declarations.declare(library, all)
+  file = text.bytes
+  bounds = source.cut(file.size, piece_size, (at, count) => copy file[at..at + count])
+  count = bounds.size - 1
+  {
+    outlines = parallel.filled_by(count, k => {
+      outline.read(padded(file[bounds[k]..bounds[k + 1]]), bounds[k])
+    })
 
-  // These are in the same order as the program's own methods.
-  sources = all.filter(declaration => declaration.keyword is :method | :abstract | :function)
-  code = parallel.filled_by(sources.size.ceil_div(batch_size), batch => {
-    first = batch * batch_size
-    assemble_batch(program, first, sources[first..min(first + batch_size, sources.size)])
-  })
+    var program = declarations.declare(library, outlines)
+    code = parallel.filled_by(count, k => {
+      assemble_piece(program, k, padded(file[bounds[k]..bounds[k + 1]]))
+    })
 
-  program.own.code = code
-  program
+    add_code(edit program, code)
+    program
+  } catch mistake {
+    fail source.locate(file, mistake)
+  }
 }
 
-simd fn assemble_batch(program: Program, first: Size, sources: [Declaration]) -> Code {
-  var out = Buffer.new(1024), starts = List<Size>(), assembler = Assembler { program }
-  for i, declaration in sources {
-    starts.push(out.size)
-    method = program.own.methods[first + i]
-    if method.is_abstract { continue }
-    text = words.padded(declaration.text)
-    assembler.assemble(method, text, 0, edit out) catch found {
-      mistake = first_mistake(text, 0, assembler.labels, found) catch earlier { earlier }
-      line = declaration.line + text[..mistake.at].count(c => c == '\n')
-      fail source.Error { line, message: mistake.message }
+// The bodies of a piece's methods, one after another, and where each starts.
+pub data Code { bytes: List<u8>, starts: List<Size> }
+
+pub fn add_code(edit program: Program, take code: List<Code>) {
+  for number, piece in take code {
+    program.own.pieces[number].code = take piece.bytes
+    program.own.pieces[number].starts = take piece.starts
+  }
+}
+
+// The text is padded. A mistake's offset is from the start of the file.
+pub simd fn assemble_piece(program: Program, number: Size, text: [u8]) -> Code fails Mistake {
+  piece = program.own.pieces[number]
+  var out = Buffer.new(text.size / 4), starts = List<Size>.filled(piece.methods.size, 0)
+  var assembler = Assembler { program }
+  for index in 0..starts.size {
+    starts[index] = out.size
+    method = Method { piece, index }
+    if method.is_abstract() { continue }
+    assembler.assemble(method, text, method.start(), edit out) catch found {
+      mistake = first_mistake(text, method.start(), assembler.labels, found) catch first { first }
+      fail piece.in_file(mistake)
     }
   }
 
@@ -125,7 +142,7 @@ inline fn Assembler.assemble(edit self, method: Method, text: [u8], start: Size,
   }
 
   if not is_closed {
-    fail Mistake { at: start, message: "'{method.name}' must end with a return or a jump" }
+    fail Mistake { at: start, message: "'{method.name()}' must end with a return or a jump" }
   }
 
   counts = Counts { parameters, locals: @registers.size - parameters, instructions }
@@ -227,11 +244,11 @@ inline fn check_operands(line: Line, is_right: Bool) fails Mistake {
 inline fn Assembler.add_parameters(edit self, method: Method, edit header: Line) fails Mistake {
   _ = header.word()
   _ = header.word()
-  if method.owner is some(class) {
+  if method.owner() is some(class) {
     _ = @registers.add(self_word(), Register { number: 0, type: class.type() })
   }
 
-  for type in method.parameters { @add_register(header.word().leading_name(), type) }
+  for type in method.parameters() { @add_register(header.word().leading_name(), type) }
 }
 
 const self_text = words.padded("self")
@@ -354,7 +371,7 @@ inline fn Assembler.add_return(edit self, method: Method, edit line: Line) fails
     type = result_of(line, method)
     @emit(:return_value, [@operand(edit line, type)])
   } else {
-    if method.result is not none { fail line.mistake("'{method.name}' must return a value") }
+    if method.result() is not none { fail line.mistake("'{method.name()}' must return a value") }
     @draft.code.put_byte(u8(Int(Opcode.return_nothing)))
   }
 }
@@ -363,31 +380,32 @@ inline fn Assembler.add_call(edit self, to: Register?, edit line: Line) fails Mi
   check_operands(line, line.left >= 2)
   program = @program
   object = @register(line.word())
-  selector = selector_of(program, class_of(line, object), line.word())
-  @draft.virtual_call(selector)
-  @emit_call(program.method(program.method_in(selector)), to, object.number, edit line)
+  class = class_of(line, object)
+  callee = named_method(program, class, line.word())
+  @draft.virtual_call(Selector { class, slot: callee.slot() })
+  @emit_call(callee, to, object.number, edit line)
 }
 
 inline fn Assembler.add_super(edit self, method: Method, to: Register?, edit line: Line)
     fails Mistake {
   check_operands(line, line.left >= 1)
   program = @program
-  parent = (method.owner.map(owner => program.class(owner).parent) else none)
+  parent = (method.owner().map(owner => program.class(owner).parent) else none)
     else fail line.mistake("there's no parent class here")
   name = line.word()
-  id = program.method_in(selector_of(program, parent, name))
-  if program.method(id).is_abstract { fail line.mistake("the parent's '{name}' is abstract") }
-  @draft.plain_call(id)
-  @emit_call(program.method(id), to, 0, edit line)
+  callee = named_method(program, parent, name)
+  if callee.is_abstract() { fail line.mistake("the parent's '{name}' is abstract") }
+  @draft.plain_call(callee.id())
+  @emit_call(callee, to, 0, edit line)
 }
 
 inline fn Assembler.add_invoke(edit self, to: Register?, edit line: Line) fails Mistake {
   check_operands(line, line.left >= 1)
   program = @program
   name = line.word()
-  id = program.find_function("{name}") else fail line.mistake("there's no function '{name}'")
-  @draft.plain_call(id)
-  @emit_call(program.method(id), to, none, edit line)
+  callee = program.find_function(name) else fail line.mistake("there's no function '{name}'")
+  @draft.plain_call(callee.id())
+  @emit_call(callee, to, none, edit line)
 }
 
 inline fn Assembler.emit_call(
@@ -397,9 +415,11 @@ inline fn Assembler.emit_call(
   object: u32?,
   edit line: Line,
 ) fails Mistake {
-  parameters = callee.parameters
+  parameters = callee.parameters()
   if line.left != parameters.size {
-    fail line.mistake("'{callee.name}' takes {parameters.size.with_noun("argument", "arguments")}")
+    fail line.mistake(
+      "'{callee.name()}' takes {parameters.size.with_noun("argument", "arguments")}"
+    )
   }
 
   var result_code: u32 = 0
@@ -444,7 +464,7 @@ inline fn Assembler.register(self, name: Word) -> Register fails Mistake {
 // A `super` call isn't checked for a missing object, so self must stay what it was.
 inline fn Assembler.destination(self, method: Method, name: Word) -> Register fails Mistake {
   register = @register(name)
-  if register.number == 0 and method.owner is not none {
+  if register.number == 0 and method.owner() is not none {
     fail name.mistake("self can't be changed")
   }
 
@@ -474,18 +494,19 @@ inline fn class_of(line: Line, register: Register) -> ClassId fails Mistake {
 }
 
 inline fn result_of(line: Line, method: Method) -> Type fails Mistake {
-  method.result else fail line.mistake("'{method.name}' has no result")
+  method.result() else fail line.mistake("'{method.name()}' has no result")
 }
 
 // Takes the name of one of the object's fields.
 inline fn Assembler.field(self, object: Register, edit line: Line) -> Field fails Mistake {
   name = line.word()
-  @program.find_field(class_of(line, object), "{name}")
+  @program.find_field(class_of(line, object), name)
     else fail line.mistake("{@program.type_name(object.type)} has no field '{name}'")
 }
 
-inline fn selector_of(program: Program, class: ClassId, name: Word) -> Selector fails Mistake {
-  slot = program.find_slot(class, "{name}")
-    else fail name.mistake("{program.class(class).name} has no method '{name}'")
-  Selector { class, slot }
+inline fn named_method(program: Program, class: ClassId, name: Word) -> Method fails Mistake {
+  from program
+
+  program.find_method(class, name)
+    else fail name.mistake("{program.class_name(class)} has no method '{name}'")
 }

@@ -1,3 +1,8 @@
+import ./program { Field, Selector }
+import ./source
+import ./tables { Tables }
+import ./words { padded, word_at }
+
 const shapes = """
   class Shape
     field next:Square
@@ -9,35 +14,55 @@ const shapes = """
     method area -> int
   """
 
-fn declared(text: Str) -> Unit { declare(Unit {}, source.declarations(text)).own }
+fn declared_after(library: Unit, text: Str) -> Program fails source.Error {
+  from library
 
-fn table_of(program: Program, class: Str) -> List<Text> {
-  id = program.find_class(class) else panic("no such class")
-  program.class(id).methods.map(method_id => {
-    method = program.method(method_id)
-    "{program.class(method.owner else panic("a function in a table")).name}.{method.name}"
+  declare(library, [outline.read(padded(text), 0)]) catch mistake {
+    fail source.locate(text, mistake)
+  }
+}
+
+fn declared(text: Str) -> Unit { declared_after(Unit {}, text).own }
+
+fn Program.id_of(self, class: Str) -> ClassId {
+  @find_class(word_at(padded(class), 0)) else panic("no such class")
+}
+
+fn Program.slot_of(self, class: ClassId, name: Str) -> u32? {
+  @find_method(class, word_at(padded(name), 0))?.slot()
+}
+
+fn Program.field_of(self, class: ClassId, name: Str) -> Field? {
+  @find_field(class, word_at(padded(name), 0))
+}
+
+fn table_of(program: Program, name: Str) -> List<Text> {
+  class = program.id_of(name)
+  var tables = Tables.new(program)
+  tables.add(program, class)
+  List.filled_by(program.class(class).slot_count, slot => {
+    method = program.method(tables.method(Selector { class, slot: u32(slot) }))
+    "{program.class_name(method.owner() else panic("a function in a table"))}.{method.name()}"
   })
 }
 
 fn complaint(text: Str) -> Text {
-  _ = declare(declared(shapes), source.declarations(text)) catch e {
-    return "{e.line}: {e.message}"
-  }
+  _ = declared_after(declared(shapes), text) catch e { return "{e.line}: {e.message}" }
 
   "accepted"
 }
 
 test "a subclass inherits slots, overrides them in place and adds its own at the end" {
   library = declared(shapes)
-  program = declare(library, source.declarations("class Tile extends Square\nmethod scale n:int"))
+  program = declared_after(library, "class Tile extends Square\nmethod scale n:int")
   expect table_of(program, "Shape") == ["Shape.area", "Shape.scale"]
   expect table_of(program, "Square") == ["Square.area", "Shape.scale", "Square.rotate"]
   expect table_of(program, "Tile") == ["Square.area", "Tile.scale", "Square.rotate"]
 
-  tile = try program.find_class("Tile")
-  expect program.find_slot(tile, "rotate") == 2 and program.find_slot(tile, "spin") is none
-  expect program.find_field(tile, "side") == Field { position: 1, type: int_type }
-  expect program.find_field(tile, "next") == Field { position: 0, type: ClassId(1).type() }
+  tile = program.id_of("Tile")
+  expect program.slot_of(tile, "rotate") == 2 and program.slot_of(tile, "spin") is none
+  expect program.field_of(tile, "side") == Field { position: 1, type: int_type }
+  expect program.field_of(tile, "next") == Field { position: 0, type: ClassId(1).type() }
 }
 
 test "a class can be created once each of its methods has code" {

@@ -131,7 +131,7 @@ pub fn untrimmed(program: Program, entry: MethodId) -> Plan {
   plan.methods.add(entry)
   for number in 0..program.method_count() {
     id = MethodId(u32(number))
-    if not program.method(id).is_abstract { plan.methods.add(id) }
+    if not program.method(id).is_abstract() { plan.methods.add(id) }
   }
 
   plan

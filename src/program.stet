@@ -4,6 +4,7 @@
 // once, and is never copied or changed for a client.
 
 import ./body { Body }
+import ./names { Index, Members, Names, Span }
 import ./words { Mistake, Word }
 
 pub type ClassId = distinct u32
@@ -24,106 +25,208 @@ pub inline fn Type.class(self) -> ClassId? {
 
 pub data Field { position: u32, type: Type }
 
-// A parent always has a lower id than its subclasses.
+// A parent always has a lower id than its subclasses. The spans give the members that this class
+// itself declares, in its piece, while the counts include what it inherits.
 pub data Class {
-  name: Text,
   parent: ClassId? = none,
-  field_count: u32 = 0,              // this includes the inherited fields
-  fields: Map<Text, Field> = Map(),  // only those that this class adds
-  slots: Map<Text, Slot> = Map(),    // only those that this class adds
-  methods: List<MethodId> = [],      // the full table, with the inherited methods
-  slot_count: u32 = 0,               // the size of that table
-  abstract_count: Size = 0,          // how many of those have no code
+  piece: u32 = 0,
+  fields: Span = Span {},
+  methods: Span = Span {},
+  field_count: u32 = 0,
+  slot_count: u32 = 0,
+  abstract_count: u32 = 0,
 }
 
-pub fn Class.can_be_created(self) -> Bool { @abstract_count == 0 }
+pub inline fn Class.can_be_created(self) -> Bool { @abstract_count == 0 }
 
 // What a virtual call asks for: a slot, on an object of this class or of one below it.
 pub data Selector { class: ClassId, slot: Slot }
 
-// The bodies of a batch of methods, one after another, and where each starts.
-pub data Code { bytes: List<u8>, starts: List<Size> }
+// The parameters are a range of the piece's `parameter_types`, and don't include self.
+pub data Signature { first: Size, count: u32 = 0, result: Type? = none, is_abstract: Bool }
 
-pub const batch_size = 1024
+// `owner` counts the piece's classes from 1. A function is a method whose owner is 0.
+pub data MethodEntry { owner: u32, signature: u32, slot: Slot = 0 }
 
-// A function is a method with no owner. The parameters don't include self.
-pub data Method {
-  owner: ClassId?,
-  name: Text,
-  parameters: List<Type>,
-  result: Type?,
-  is_abstract: Bool,
+// The members and functions in one piece of a file. They stay in the lists that they were read
+// into, so no core has to join them.
+pub data Piece {
+  offset: Size,  // in the file
+  number: u32 = 0,
+  first_class: u32 = 0,
+  first_method: u32 = 0,
+  field_names: Members = Members.new(),
+  field_types: List<Type> = [],
+  method_names: Members = Members.new(),
+  methods: List<MethodEntry> = [],
+  signatures: List<Signature> = [],
+  parameter_types: List<Type> = [],
+
+  // Where each method starts: in the piece's text until it's assembled, and then in `code`.
+  starts: List<Size> = [],
+  code: List<u8> = [],
 }
+
+pub fn Piece.shrink_to_fit(edit self) {
+  @field_names.shrink_to_fit()
+  @method_names.shrink_to_fit()
+  @methods.shrink_to_fit()
+  @starts.shrink_to_fit()
+}
+
+// Makes a mistake's offset count from the start of the file.
+pub fn Piece.in_file(self, mistake: Mistake) -> Mistake {
+  Mistake { ..mistake, at: @offset + mistake.at }
+}
+
+pub data Method { piece: read Piece, index: Size }
+
+pub inline fn Method.id(self) -> MethodId { MethodId(u32(@piece.first_method + @index)) }
+pub inline fn Method.name(self) -> Word { @piece.method_names.get(@index) }
+pub inline fn Method.slot(self) -> Slot { @piece.methods[@index].slot }
+pub inline fn Method.start(self) -> Size { @piece.starts[@index] }
+pub inline fn Method.body(self) -> Body { Body { bytes: @piece.code, start: @start() } }
+pub inline fn Method.result(self) -> Type? { @signature().result }
+pub inline fn Method.is_abstract(self) -> Bool { @signature().is_abstract }
+
+inline fn Method.signature(self) -> Signature {
+  @piece.signatures[@piece.methods[@index].signature]
+}
+
+pub inline fn Method.owner(self) -> ClassId? {
+  owner = @piece.methods[@index].owner
+  if owner == 0 { none } else { ClassId(@piece.first_class + owner - 1) }
+}
+
+pub inline fn Method.parameters(self) -> [Type] {
+  signature = @signature()
+  @piece.parameter_types[signature.first..signature.first + signature.count]
+}
+
+pub inline fn Method.has_same_types(self, other: Method) -> Bool {
+  @result() == other.result() and @parameters() == other.parameters()
+}
+
+// A method's piece is found from that of the first method in its block of ids.
+const block_size = 64
 
 // What one file declares.
 pub data Unit {
   classes: List<Class> = [],
-  methods: List<Method> = [],
-  code: List<Code> = [],
-  class_ids: Map<Text, ClassId> = Map(),
-  function_ids: Map<Text, MethodId> = Map(),
+  class_names: Names = Names.new(),
+  class_index: Index = Index.new(),     // of positions in `classes`
+  function_index: Index = Index.new(),  // of ids
+  pieces: List<Piece> = [],
+  method_count: Size = 0,
+  block_pieces: List<u32> = [],
 }
 
-pub data Program { library: read Unit, own: Unit = Unit {} }
+inline fn Unit.method(self, id: MethodId, position: Size) -> Method {
+  var number = Int(@block_pieces[position / block_size])
+  while Int(id) >= @pieces[number].first_method + @pieces[number].methods.size { number += 1 }
+  Method { piece: @pieces[number], index: Int(id) - @pieces[number].first_method }
+}
 
-pub fn Program.class_count(self) -> Int { @library.classes.size + @own.classes.size }
-pub fn Program.method_count(self) -> Int { @library.methods.size + @own.methods.size }
+inline fn Unit.find_class(self, name: Word, hash: u32) -> u32? {
+  @class_index.find(hash, position => @class_names.get(position).is_same(name))
+}
 
-pub fn Program.class(self, id: ClassId) -> read Class {
+pub data Program { library: read Unit, own: Unit = Unit {}, classes_in_pieces: Size = 0 }
+
+pub inline fn Program.class_count(self) -> Int { @library.classes.size + @own.classes.size }
+pub inline fn Program.method_count(self) -> Int { @library.method_count + @own.method_count }
+
+// Adds the file's next piece, which has the next of its classes.
+pub fn Program.add_piece(edit self, take piece: Piece, class_count: Size) {
+  piece.number = u32(@library.pieces.size + @own.pieces.size)
+  piece.first_class = u32(@library.classes.size + @classes_in_pieces)
+  piece.first_method = u32(@method_count())
+  @classes_in_pieces += class_count
+  @own.method_count += piece.methods.size
+  @own.block_pieces.grow_to(@own.method_count.ceil_div(block_size), u32(@own.pieces.size))
+  @own.pieces.push(piece)
+}
+
+pub inline fn Program.class(self, id: ClassId) -> read Class {
   own_index = Int(id) - @library.classes.size
   if own_index < 0 { @library.classes[Int(id)] } else { @own.classes[own_index] }
 }
 
-pub fn Program.own_class(self, id: ClassId) -> edit Class {
-  @own.classes[Int(id) - @library.classes.size]
+pub inline fn Program.class_name(self, id: ClassId) -> Word {
+  own_index = Int(id) - @library.classes.size
+  if own_index < 0 { @library.class_names.get(Int(id)) } else { @own.class_names.get(own_index) }
 }
 
-pub fn Program.method(self, id: MethodId) -> read Method {
-  own_index = Int(id) - @library.methods.size
-  if own_index < 0 { @library.methods[Int(id)] } else { @own.methods[own_index] }
+pub inline fn Program.piece(self, number: u32) -> read Piece {
+  own_index = number - @library.pieces.size
+  if own_index < 0 { @library.pieces[number] } else { @own.pieces[own_index] }
 }
 
-pub inline fn Program.body(self, id: MethodId) -> Body {
-  own_index = Int(id) - @library.methods.size
-  index = if own_index < 0 { Int(id) } else { own_index }
-  code = if own_index < 0 { @library.code[..] } else { @own.code[..] }
-  batch = code[index / batch_size]
-  Body { bytes: batch.bytes, start: batch.starts[index % batch_size] }
+pub inline fn Program.method(self, id: MethodId) -> Method {
+  own_index = Int(id) - @library.method_count
+  if own_index < 0 { @library.method(id, Int(id)) } else { @own.method(id, own_index) }
 }
 
-pub fn Program.find_class(self, name: Str) -> ClassId? {
-  @library.class_ids.get(name) else @own.class_ids.get(name)
+pub inline fn Program.find_class(self, name: Word) -> ClassId? {
+  hash = name.hash()
+  if @library.find_class(name, hash) is some(position) { return ClassId(position) }
+  ClassId(u32(@library.classes.size + try @own.find_class(name, hash)))
 }
 
-pub fn Program.find_function(self, name: Str) -> MethodId? {
-  @library.function_ids.get(name) else @own.function_ids.get(name)
+pub inline fn Program.find_function(self, name: Word) -> Method? {
+  from self
+
+  hash = name.hash()
+  id = @library.function_index.find(hash, id => @method(MethodId(id)).name().is_same(name))
+    else @own.function_index.find(hash, id => @method(MethodId(id)).name().is_same(name))
+  @method(MethodId(try id))
 }
 
-pub fn Program.find_field(self, class: ClassId, name: Str) -> Field? {
-  for id in @lineage(class) {
-    if @class(id).fields.get(name) is some(field) { return field }
-  }
+// Returns the class that declares a field, and the field's index in that class's piece.
+pub inline fn Program.find_field_owner(self, start: ClassId, name: Word) -> (ClassId, Size)? {
+  hash = name.hash()
+  var id = start
+  loop {
+    class = @class(id)
+    if @piece(class.piece).field_names.find(class.fields, name, hash) is some(index) {
+      return (id, index)
+    }
 
-  none
-}
-
-pub fn Program.find_slot(self, class: ClassId, name: Str) -> Slot? {
-  for id in @lineage(class) {
-    if @class(id).slots.get(name) is some(slot) { return slot }
-  }
-
-  none
-}
-
-pub inline fn Program.each_own_method(self, class: ClassId, visit: fn(MethodId, Slot)) {
-  for slot, id in @class(class).methods {
-    if @method(id).owner == class { visit(id, u32(slot)) }
+    id = try class.parent
   }
 }
 
-// Returns the method that an object of exactly the selector's class would run.
-pub fn Program.method_in(self, selector: Selector) -> MethodId {
-  @class(selector.class).methods[selector.slot]
+pub inline fn Program.find_field(self, start: ClassId, name: Word) -> Field? {
+  (owner, index) = try @find_field_owner(start, name)
+  class = @class(owner)
+  position = class.field_count - class.fields.count + u32(index - class.fields.first)
+  Field { position, type: @piece(class.piece).field_types[index] }
+}
+
+// Returns the method that an object of exactly this class would run.
+pub inline fn Program.find_method(self, owner: ClassId, name: Word) -> Method? {
+  from self
+
+  hash = name.hash()
+  var id = owner
+  loop {
+    class = @class(id)
+    piece = @piece(class.piece)
+    if piece.method_names.find(class.methods, name, hash) is some(index) {
+      return Method { piece, index }
+    }
+
+    id = try class.parent
+  }
+}
+
+pub inline fn Program.each_own_method(self, id: ClassId, visit: fn(MethodId, Slot)) {
+  class = @class(id)
+  piece = @piece(class.piece)
+  for index in Int(class.methods.first)..class.methods.first + class.methods.count {
+    method = Method { piece, index }
+    visit(method.id(), method.slot())
+  }
 }
 
 // Yields a class, then its parent, and so on up.
@@ -152,21 +255,23 @@ pub fn Program.is_below(self, given: Type, expected: Type) -> Bool {
 }
 
 pub inline fn Program.named_class(self, name: Word) -> ClassId fails Mistake {
-  @find_class("{name}") else fail name.mistake("there's no class '{name}'")
+  @find_class(name) else fail name.mistake("there's no class '{name}'")
 }
 
 pub inline fn Program.named_type(self, name: Word) -> Type fails Mistake {
   if name.term() == :int { int_type } else { @named_class(name).type() }
 }
 
-pub fn Program.type_name(self, type: Type) -> Str {
-  if type.class() is some(class) { @class(class).name } else { "int" }
+pub fn Program.type_name(self, type: Type) -> Text {
+  if type.class() is some(class) { "{@class_name(class)}" } else { "int" }
 }
 
 pub data NoEntry {}
 
+const main_text = words.padded("main")
+
 pub fn Program.entry(self) -> MethodId fails NoEntry {
-  id = @find_function("main") else fail NoEntry {}
-  if not @method(id).parameters.is_empty() or @method(id).result is not none { fail NoEntry {} }
-  id
+  main = @find_function(words.word_at(main_text, 0)) else fail NoEntry {}
+  if not main.parameters().is_empty() or main.result() is not none { fail NoEntry {} }
+  main.id()
 }

@@ -71,7 +71,7 @@ pub fn find(program: Program, entry: MethodId) -> Reach {
   while next < search.found.methods.ids.size {
     id = search.found.methods.ids[next]
     next += 1
-    program.body(id).each_part(part => match part {
+    program.method(id).body().each_part(part => match part {
       :code(_, _) => {}
       :create(class) => if search.found.classes.add(class) { search.add_class(class) }
       :plain_call(method) => _ = search.found.methods.add(method)

@@ -28,7 +28,11 @@ data Found { classes: List<Text>, methods: List<Text>, calls: List<Text> }
 
 fn full_name(whole: Program, id: MethodId) -> Text {
   method = whole.method(id)
-  if method.owner is some(class) { "{whole.class(class).name}.{method.name}" } else { method.name }
+  if method.owner() is some(class) {
+    "{whole.class_name(class)}.{method.name()}"
+  } else {
+    "{method.name()}"
+  }
 }
 
 // What's found from a main with these instructions, apart from main itself.
@@ -37,7 +41,7 @@ fn found_from(lines: Str) -> Found {
   whole = assemble(library, "function main\nlocal widget:Widget label:Label\n{lines}\nreturn")
   found = find(whole, whole.entry())
   Found {
-    classes: found.classes.ids.map(id => copy whole.class(id).name).sorted(),
+    classes: found.classes.ids.map(id => "{whole.class_name(id)}").sorted(),
     methods: found.methods.ids[1..].map(id => full_name(whole, id)).sorted(),
     calls: found.calls.map(call => match call.targets {
       :nothing => "nothing"

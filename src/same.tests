@@ -7,11 +7,18 @@ import ./model
 import ./plain/build as plain { Outcome }
 import ./plan
 import ./program { NoEntry }
+import ./source { usual_piece_size }
 import ./writer
 
-fn tuned(library_text: Str, client_text: Str, keep_all: Bool) -> Outcome {
-  library = assemble_library(library_text) catch e { return :bad_library(e.line, e.message) }
-  whole = assemble(library, client_text) catch e { return :bad_client(e.line, e.message) }
+fn tuned(library_text: Str, client_text: Str, keep_all: Bool, piece_size: Size) -> Outcome {
+  library = assemble_library(library_text, piece_size) catch e {
+    return :bad_library(e.line, e.message)
+  }
+
+  whole = assemble(library, client_text, piece_size) catch e {
+    return :bad_client(e.line, e.message)
+  }
+
   entry = whole.entry() catch NoEntry(_) { return :no_entry }
   kept = if keep_all { plan.untrimmed(whole, entry) } else { plan.trimmed(whole, entry) }
   var bytes = List<u8>()
@@ -23,9 +30,10 @@ fn tuned(library_text: Str, client_text: Str, keep_all: Bool) -> Outcome {
 
 fn compared(library: Str, client: Str) -> Outcome {
   expected = plain.outcome(library, client, false)
-  expect tuned(library, client, false) == expected
+  expect tuned(library, client, false, usual_piece_size) == expected
+  expect tuned(library, client, false, 40) == expected
   if expected is :built(_, _, _, _) {
-    expect tuned(library, client, true) == plain.outcome(library, client, true)
+    expect tuned(library, client, true, 400) == plain.outcome(library, client, true)
   }
 
   expected

@@ -1,69 +1,73 @@
-// Splits the bytecode's text into declarations, lines and words.
+// Cuts a file into pieces that can be read side by side, and finds the declarations in one.
+
+import masks
+import ./words { Mistake, blank, is_blank, padding }
 
 pub data Error { line: Int, message: Text }
 
-// A line that begins with one of these words begins a declaration, and ends the one before it.
-pub type Keyword = class | field | method | abstract | function
-
-// The text starts with the declaration's own line, and goes on to the next declaration.
-pub data Declaration { keyword: Keyword, line: Int, text: Str }
-
-const blank = ascii_set(" \t\r")
-const word_byte = ascii_set_where(c => c > ' ' and c != '#')
-const name_byte = ascii_set_where(c => c is 'a'..='z' | 'A'..='Z' | '0'..='9' | '_')
-
-pub fn declarations(file: Str) -> List<Declaration> {
-  text = file.trim_prefix("\u{feff}")  // Some editors begin a file with this byte-order mark.
-  var found = List<Declaration>(), start = 0, at = 0, line = 0
-  while at < text.size {
-    line += 1
-    word_start = text.skip(at, blank)
-    word = text[word_start..text.skip(word_start, word_byte)]
-    if Keyword.from_name(word) is some(keyword) {
-      if edit found.last() is some(previous) { previous.text = text[start..at] }
-      found.push(Declaration { keyword, line, text: text[at..] })
-      start = at
-    } else if found.is_empty() and text.get(word_start) is some(c) and c is not '\n' | '#' {
-      fail Error { line, message: "expected a class or a function" }
-    }
-
-    at = word_start + text[word_start..].find_or_end('\n') + 1
-  }
-
-  found
+// The mistake's offset is from the start of the file.
+pub fn locate(file: [u8], mistake: Mistake) -> Error {
+  Error { line: file[..mistake.at].count(c => c == '\n') + 1, message: mistake.message }
 }
 
-// Reads the lines of a declaration, and passes over those that have no words.
-pub type Lines { rest: Str, pub readonly number: Int }
+// A piece of this size stays in a core's cache while it's worked on.
+pub const usual_piece_size = 512 * 1024
 
-pub fn Declaration.lines(self) -> Lines { Lines { rest: @text, number: @line - 1 } }
+const window_size = 16 * 1024
 
-// Replaces `words` with those of the next line. Returns false if there isn't one.
-pub fn Lines.next(edit self, edit words: List<Str>) -> Bool {
-  words.clear()
-  while words.is_empty() and not @rest.is_empty() {
-    @number += 1
-    (line, rest) = @rest.cut('\n')
-    @rest = rest else ""
-    var at = line.skip(0, blank)
-    while at < line.size and line[at] != '#' {
-      end = line.skip(at, word_byte)
-      if end == at { fail @error("only a comment can have this character") }
-      words.push(line[at..end])
-      at = line.skip(end, blank)
+// Returns where each piece starts, and then the file's size. `read` gives part of the file.
+//
+// Each piece but the first starts with a class or a function, so no class is split between two.
+pub fn cut<E>(size: Size, piece_size: Size, read: fn(Size, Size) -> List<u8> fails E) -> List<Size>
+    fails E {
+  var bounds: List<Size> = [0], at = piece_size
+  while at < size {
+    count = min(window_size, size - at)
+    if find_cut(read(at, count)) is some(offset) {
+      bounds.push(at + offset)
+      at += offset + piece_size
+    } else {
+      at += count
     }
   }
 
-  not words.is_empty()
+  bounds.push(size)
+  bounds
 }
 
-// Returns an error at the line that was read last.
-pub fn Lines.error(self, message: Str) -> Error { Error { line: @number, message } }
-
-pub fn Lines.check_name(self, word: Str) fails Error {
-  if word.is_empty() or word[0].is_digit() or word.skip(0, name_byte) < word.size {
-    fail @error("'{word}' isn't a name")
+fn find_cut(window: [u8]) -> Size? {
+  var at = 0
+  loop {
+    at += (try window[at..].find('\n')) + 1
+    rest = window[window.skip(at, blank)..]
+    after = rest.strip_prefix("class") else rest.strip_prefix("function")
+    if after?.first() is some(c) and is_blank(c) { return at }
   }
+}
 
-  if Keyword.from_name(word) is not none { fail @error("'{word}' is a reserved word") }
+// Appends the offset of each line's first word that begins as a keyword does: with ab, cl, fi, fu
+// or me. `start` is that of a line.
+pub simd fn find_keywords(text: [u8], start: Size, edit found: List<Size>) {
+  var begins_line: u64 = 1
+  for at in start..text.size - padding by 64 {
+    block = text[at..at + 65]
+    breaks = masks.bitmask_x64(k => block[k] == '\n')
+    blanks = masks.bitmask_x64(k => is_blank(block[k]))
+    pairs = masks.bitmask_x64(k => {
+      (c, d) = (block[k], block[k + 1])
+      ((c == 'a') & (d == 'b'))
+        | ((c == 'c') & (d == 'l'))
+        | ((c == 'm') & (d == 'e'))
+        | ((c == 'f') & ((d == 'i') | (d == 'u')))
+    })
+
+    // Adding a bit at the start of a run of blanks carries it to the byte after the run.
+    moved = ((breaks <<% 1) | begins_line) +% blanks
+    begins_line = (breaks >> 63) | u64(Int(moved < blanks))
+    var firsts = moved & pairs
+    while firsts != 0 {
+      found.push(at + firsts.trailing_zeros())
+      firsts &= firsts - 1
+    }
+  }
 }
