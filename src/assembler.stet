@@ -242,6 +242,8 @@ inline fn check_operands(line: Line, is_right: Bool) fails Mistake {
 }
 
 inline fn Assembler.add_parameters(edit self, method: Method, edit header: Line) fails Mistake {
+  // The outline checked this line, but a file may change before it's read again.
+  if header.left < 2 + method.parameters().size { fail header.mistake("the file has changed") }
   _ = header.word()
   _ = header.word()
   if method.owner() is some(class) {

@@ -5,10 +5,10 @@ import cores
 import file_details
 import io
 import ./assembler
+import ./library as library_reader
 import ./plan { Plan }
 import ./problem { Problem }
 import ./program { NoEntry, Program, Unit }
-import ./source
 import ./writer { Summary }
 
 pub type Outcome = built(summary: Text) | failed(Problem)
@@ -21,7 +21,7 @@ pub fn build(
   keep_all: Bool,
 ) -> List<Outcome> fails Problem {
   check_outputs(library_file, clients, out)
-  library = if library_file is some(file) { read_library(file) } else { Unit {} }
+  library = if library_file is some(file) { library_reader.read(file) } else { Unit {} }
   io.make_folders(out.path()) catch e { fail problem.not_saved(e) }
   cores.map(clients, client => {
     summary = build_client(library, client, out, keep_all) catch failure {
@@ -32,15 +32,10 @@ pub fn build(
   })
 }
 
-fn read_library(file: cli.File) -> Unit fails Problem {
-  text = io.read_text(file.path()) catch e { fail problem.unreadable(file, e) }
-  assembler.assemble_library(text) catch e { fail bad_source(file, e) }
-}
-
 fn build_client(library: Unit, client: cli.File, out: cli.File, keep_all: Bool) -> Text
     fails Problem {
   text = io.read_text(client.path()) catch e { fail problem.unreadable(client, e) }
-  whole = assembler.assemble(library, text) catch e { fail bad_source(client, e) }
+  whole = assembler.assemble(library, text) catch e { fail problem.bad_source(client, e) }
   entry = whole.entry() catch NoEntry(_) {
     fail problem.bad_input(client, "it needs a 'function main' with no parameters or result")
   }
@@ -63,10 +58,6 @@ fn describe(summary: Summary) -> Text {
   calls = summary.calls
   "{summary.size} bytes, {classes}, {methods}; "
     + "calls: {calls.direct} direct, {calls.virtual} virtual, {calls.missing} with no target"
-}
-
-fn bad_source(file: cli.File, error: source.Error) -> Problem {
-  Problem { kind: :bad_input, message: "{file.text()}:{error.line}: {error.message}" }
 }
 
 fn download_name(client: cli.File) -> Text {

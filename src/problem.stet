@@ -2,6 +2,7 @@
 
 import cli
 import io
+import ./source
 
 pub table Kind | exit_code: u8 {
   bad_input    | 1
@@ -13,6 +14,10 @@ pub data Problem { kind: Kind, message: Text }
 
 pub fn bad_input(file: cli.File, message: Str) -> Problem {
   Problem { kind: :bad_input, message: "{file.text()}: {message}" }
+}
+
+pub fn bad_source(file: cli.File, error: source.Error) -> Problem {
+  Problem { kind: :bad_input, message: "{file.text()}:{error.line}: {error.message}" }
 }
 
 pub fn bad_command(file: cli.File, message: Str) -> Problem {

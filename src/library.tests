@@ -1,0 +1,49 @@
+import system { FakeDisk }
+import ./model
+import ./words { Mistake, padded }
+
+with Fs, Disk, FileInfo, FileControl = FakeDisk.new()
+
+fn code_of(unit: Unit) -> List<List<u8>> { unit.pieces.map(piece => piece.code) }
+
+test "a file that's read in pieces gives the same code as its text" (seed: u64) {
+  (library, client) = model.generate(seed).texts()
+  text = "\u{feff}{library}{client}".trim_end()
+  io.save("lib.cls", text)
+  unit = read_in_pieces("lib.cls", 100) else panic("it's larger than a piece")
+  expect unit.pieces.size > 1 and code_of(unit) == code_of(assembler.assemble_library(text, 100))
+}
+
+test "a small file, a folder and a missing file are left to be read whole" {
+  io.save("folder.cls", "class A")
+  io.make_folders("folder")
+  expect read_in_pieces("folder.cls", 100) is none and read_in_pieces("folder", 0) is none
+  expect read_in_pieces("missing", 0) is none
+}
+
+test "every piece is checked" {
+  good = "class A\nclass B\nclass C\nmethod f\nreturn\n"
+  io.save("lib.cls", concat([good, "# ", [u8(255)]]))
+  expect read_in_pieces("lib.cls", 1) fails io.Error { reason: :not_utf8, .. }
+  io.save("lib.cls", "{good}print x")
+  expect read_in_pieces("lib.cls", 1) fails Mistake { message: "there's no register 'x'", .. }
+}
+
+test "text that changes between the two readings causes no panic" {
+  before = "class A\nmethod f a:int b:A -> int\nreturn a\nfunction g c:int\nreturn\n"
+  empty = Unit {}
+  program = declarations.declare(empty, [outline.read(padded(before), 0)])
+  var refused = 0
+  for at in 0..before.size {
+    for byte in [u8('\n'), '#', ' ', ':', 'x', 255] {
+      var after = padded(before)
+      after[at] = byte
+      _ = assembler.assemble_piece(program, 0, after) catch _ {
+        refused += 1
+        continue
+      }
+    }
+  }
+
+  expect refused > 100
+}
