@@ -14,6 +14,7 @@ import ./outline
 import ./program { ClassId, Field, Method, Program, Selector, Type, Unit, int_type }
 import ./scope { Scope }
 import ./source { usual_piece_size }
+import ./statements { Statements }
 import ./words { Line, Mistake, Term, Word, line_at, padded, padding }
 
 pub fn assemble_library(text: Str, piece_size: Size = usual_piece_size) -> Unit fails source.Error {
@@ -60,12 +61,12 @@ pub fn add_code(edit program: Program, take code: List<Code>) {
 pub simd fn assemble_piece(program: Program, number: Size, text: [u8]) -> Code fails Mistake {
   piece = program.own.pieces[number]
   var out = Buffer.new(text.size / 4), starts = List<Size>.filled(piece.methods.size, 0)
-  var assembler = Assembler { program }
+  var assembler = Assembler { program }, input = Statements.new(text)
   for index in 0..starts.size {
     starts[index] = out.size
     method = Method { piece, index }
     if method.is_abstract() { continue }
-    assembler.assemble(method, text, method.start(), edit out) catch found {
+    assembler.assemble(method, edit input, edit out) catch found {
       mistake = first_mistake(text, method.start(), assembler.labels, found) catch first { first }
       fail piece.in_file(mistake)
     }
@@ -85,62 +86,67 @@ type Assembler {
   registers: Scope<Register> = Scope.new(Register { number: 0, type: int_type }),
   label_numbers: Scope<Size> = Scope.new(0),
   labels: List<Label> = [],
+  has_self: Bool = false,
   draft: Draft = Draft.new(),
 }
 
-// Reads a method once, from its first line at `start` up to the next declaration.
-inline fn Assembler.assemble(edit self, method: Method, text: [u8], start: Size, edit out: Buffer)
+// Reads a method once, from its first line up to the next declaration.
+inline fn Assembler.assemble(edit self, method: Method, edit input: Statements, edit out: Buffer)
     fails Mistake {
   @registers.clear()
   @label_numbers.clear()
   @labels.clear()
   @draft.begin()
 
-  var header = line_at(text, start)
+  text = input.text
+  start = method.start()
+  while input.peek().at < start { input.advance() }
+  var header = input.peek().rest.line(text)
+  input.advance()
   @add_parameters(method, edit header)
   parameters = @registers.size
 
-  var at = header.next, instructions: Size = 0, is_closed = false
-  while at < text.size - padding {
-    var line = line_at(text, at)
-    at = line.next
-    if line.left == 0 { continue }
-
-    (first, is_assigned) = line.destination()
-    word = line.word()
-    match statement(word.term(), is_assigned) {
+  var instructions = 0, is_closed = false
+  loop {
+    statement = input.peek()
+    input.advance()
+    first = Word { text, at: statement.at, size: statement.size }
+    is_assigned = statement.is_assigned
+    var line = statement.rest.line(text)
+    match statement.kind {
       :declaration => break
       :locals => {
         @add_locals(edit line)
         continue
       }
-      :unknown => {
-        if is_assigned { _ = @destination(method, first) }
-        if is_assigned or not is_label(word, line) { fail unknown(word) }
-        @add_label(word, instructions)
+      :other => {
+        if is_assigned { _ = @destination(first) }
+        if is_assigned or not is_label(first, line) { fail unknown(first) }
+        @add_label(first, instructions)
         is_closed = false
         continue
       }
-      :constant => @add_constant(@destination(method, first), edit line)
-      :null => @add_null(@destination(method, first), line)
-      :move => @add_move(@destination(method, first), edit line)
-      :compute => @add_arithmetic(word.term(), @destination(method, first), edit line)
-      :create => @add_create(@destination(method, first), edit line)
-      :get => @add_get(@destination(method, first), edit line)
+      :constant => @add_constant(@destination(first), edit line)
+      :null => @add_null(@destination(first), line)
+      :move => @add_move(@destination(first), edit line)
+      :compute => @add_arithmetic(statement.term, @destination(first), edit line)
+      :create => @add_create(@destination(first), edit line)
+      :get => @add_get(@destination(first), edit line)
       :set => @add_set(edit line)
       :print => @add_print(edit line)
-      :call => @add_call(@result(method, first, is_assigned), edit line)
-      :call_parent => @add_super(method, @result(method, first, is_assigned), edit line)
-      :invoke => @add_invoke(@result(method, first, is_assigned), edit line)
+      :call => @add_call(@result(first, is_assigned), edit line)
+      :call_parent => @add_super(method, @result(first, is_assigned), edit line)
+      :invoke => @add_invoke(@result(first, is_assigned), edit line)
       :jump_if => @add_jump_if(edit line)
       :jump => @add_jump(edit line)
       :leave => @add_return(method, edit line)
     }
 
     instructions += 1
-    is_closed = (word.term() == :jump) | (word.term() == :leave)
+    is_closed = statement.kind is :jump | :leave
   }
 
+  input.step_back()
   if not is_closed {
     fail Mistake { at: start, message: "'{method.name()}' must end with a return or a jump" }
   }
@@ -152,53 +158,6 @@ inline fn Assembler.assemble(edit self, method: Method, text: [u8], start: Size,
   })
 }
 
-type Statement =
-  | declaration
-  | locals
-  | unknown
-  | constant
-  | null
-  | move
-  | compute
-  | create
-  | get
-  | set
-  | print
-  | call
-  | call_parent
-  | invoke
-  | jump_if
-  | jump
-  | leave
-
-table plain_statement(term: Term, is_assigned: Bool) -> Statement {
-  :class or :field or :method or :abstract or :function | false => :declaration
-  :local    | false => :locals
-  :constant | true  => :constant
-  :null     | true  => :null
-  :move     | true  => :move
-  :add or :subtract or :multiply or :less or :equal | true => :compute
-  :new      | true  => :create
-  :get      | true  => :get
-  :set      | false => :set
-  :print    | false => :print
-  :call     | _     => :call
-  :super    | _     => :call_parent
-  :invoke   | _     => :invoke
-  :jump_if  | false => :jump_if
-  :jump     | false => :jump
-  :leave    | false => :leave
-  _         | _     => :unknown
-}
-
-const statements =
-  Term.all.flat_map(term => [plain_statement(term, false), plain_statement(term, true)])
-
-// One lookup and one jump decide what a line is.
-inline fn statement(term: Term, is_assigned: Bool) -> Statement {
-  statements[2 * Int(term) + Int(is_assigned)]
-}
-
 inline fn is_label(first: Word, rest: Line) -> Bool {
   rest.left == 0 and first.text[first.at + first.size - 1] == ':'
 }
@@ -207,10 +166,10 @@ inline fn is_label(first: Word, rest: Line) -> Bool {
 // bad character or label comes before any other, and a jump to no label counts where it stands.
 fn first_mistake(text: [u8], start: Size, named: [Label], take found: Mistake) -> Mistake
     fails Mistake {
-  var labels = Set<List<u8>>(), at = line_at(text, start).next
+  var labels = Set<List<u8>>(), at = line_at(text, start).1.next
   while at < text.size - padding {
-    var line = line_at(text, at)
-    at = line.next
+    var (line, end) = line_at(text, at)
+    at = end.next
     if line.left == 0 { continue }
     word = line.word()
     if word.term().is_keyword() { break }
@@ -243,9 +202,9 @@ inline fn check_operands(line: Line, is_right: Bool) fails Mistake {
 
 inline fn Assembler.add_parameters(edit self, method: Method, edit header: Line) fails Mistake {
   // The outline checked this line, but a file may change before it's read again.
-  if header.left < 2 + method.parameters().size { fail header.mistake("the file has changed") }
+  if header.left < 1 + method.parameters().size { fail header.mistake("the file has changed") }
   _ = header.word()
-  _ = header.word()
+  @has_self = method.owner() is not none
   if method.owner() is some(class) {
     _ = @registers.add(self_word(), Register { number: 0, type: class.type() })
   }
@@ -464,18 +423,15 @@ inline fn Assembler.register(self, name: Word) -> Register fails Mistake {
 }
 
 // A `super` call isn't checked for a missing object, so self must stay what it was.
-inline fn Assembler.destination(self, method: Method, name: Word) -> Register fails Mistake {
+inline fn Assembler.destination(self, name: Word) -> Register fails Mistake {
   register = @register(name)
-  if register.number == 0 and method.owner() is not none {
-    fail name.mistake("self can't be changed")
-  }
+  if register.number == 0 and @has_self { fail name.mistake("self can't be changed") }
 
   register
 }
 
-inline fn Assembler.result(self, method: Method, name: Word, is_assigned: Bool) -> Register?
-    fails Mistake {
-  if is_assigned { @destination(method, name) } else { none }
+inline fn Assembler.result(self, name: Word, is_assigned: Bool) -> Register? fails Mistake {
+  if is_assigned { @destination(name) } else { none }
 }
 
 // Takes a register that's read as this type, and returns its number.

@@ -75,7 +75,7 @@ inline fn next_word(text: [u8], start: Size) -> Size {
 }
 
 inline fn Reader.add_class(edit self, text: [u8], at: Size) fails Mistake {
-  var line = line_at(text, at)
+  var line = line_at(text, at).0
   count = line.left
   wrong = "expected 'class NAME' or 'class NAME extends PARENT'"
   if count != 2 and count != 4 { fail line.mistake(wrong) }
@@ -96,7 +96,7 @@ inline fn Reader.add_class(edit self, text: [u8], at: Size) fails Mistake {
 }
 
 inline fn Reader.add_member(edit self, text: [u8], at: Size, term: Term) fails Mistake {
-  var line = line_at(text, at)
+  var (line, end) = line_at(text, at)
   _ = line.word()
   if term is :function {
     @is_in_class = false
@@ -107,13 +107,13 @@ inline fn Reader.add_member(edit self, text: [u8], at: Size, term: Term) fails M
   if term is :field {
     @add_field(edit line, at)
   } else if term is not :class {
-    @add_method(edit line, at, term is :abstract)
+    @add_method(edit line, at, end.words, term is :abstract)
   }
 
   if term is :method | :function { return }
-  after = next_word(text, line.next)
+  after = next_word(text, end.next)
   if after < text.size - padding and not words.word_at(text, after).term().is_keyword() {
-    fail line_at(text, after).mistake("only a method or a function can have instructions")
+    fail line_at(text, after).0.mistake("only a method or a function can have instructions")
   }
 }
 
@@ -137,12 +137,13 @@ pub fn repeated_field(name: Word, at: Size) -> Mistake {
   Mistake { at, message: "this class already has a field '{name}'" }
 }
 
-inline fn Reader.add_method(edit self, edit line: Line, at: Size, is_abstract: Bool) fails Mistake {
+inline fn Reader.add_method(edit self, edit line: Line, at: Size, end: Size, is_abstract: Bool)
+    fails Mistake {
   if line.left == 0 { fail line.mistake("expected a name") }
   name = line.word()
   name.check_name()
   hash = name.hash()
-  rest = Word { ..name, size: line.words_end - name.at }.after(name.size)
+  rest = Word { ..name, size: end - name.at }.after(name.size)
   signature = @signature_number(rest, SignatureLine { at, is_abstract })
 
   edit outline = @outline

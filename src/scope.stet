@@ -28,7 +28,7 @@ pub inline fn Scope.clear<T: Plain>(edit self) {
 }
 
 inline fn Scope.home<T: Plain>(self, key: Key) -> Int {
-  Int((((key.low *% 0x9e37_79b9_7f4a_7c15) ^ key.high) *% 0xd6e8_feb8_6659_fd93) >> @shift)
+  Int((key.low *% 0x9e37_79b9_7f4a_7c15 +% key.high *% 0xd6e8_feb8_6659_fd93) >> @shift)
 }
 
 pub inline fn Scope.get<T: Plain>(self, name: Word) -> T? {

@@ -6,8 +6,8 @@ fn numbered_lines(source: Str) -> List<Text> {
   text = padded(source)
   var all = List<Text>(), at = 0, number = 0
   while at < source.size {
-    var line = line_at(text, at)
-    (at, number) = (line.next, number + 1)
+    var (line, end) = line_at(text, at)
+    (at, number) = (end.next, number + 1)
     if line.left > 0 {
       all.push("{number} {List.filled_by(line.left, _ => "{line.word()}").join("|")}")
     }

@@ -189,17 +189,26 @@ fn Word.bad_typed_name(self) -> Mistake {
 // The words of one line, which are taken in order.
 //
 // `edges` has a bit where each word that's left starts, and one where it ends, counting from
-// `start`. It's 0 for a line that doesn't fit in 64 bytes, whose next word is found from `start`.
-pub type Line {
-  text: [u8],
-  start: Size,
-  edges: u64,
-  pub readonly left: Size,       // how many words haven't been taken
-  pub readonly words_end: Size,  // where its comment or its line break is
-  pub readonly next: Size,       // where the next line starts
+// `start`. It's 0 for words that don't fit in 64 bytes, and then the next word is found from
+// `start`.
+pub type Line { text: [u8], start: Size, edges: u64, pub readonly left: Int }
+
+// The words that a line has left, to be kept apart from its text.
+pub type Rest { start: Size, edges: u64, left: Int }
+
+pub inline fn Rest.empty() -> Rest { Rest { start: 0, edges: 0, left: 0 } }
+pub inline fn Line.rest(self) -> Rest { Rest { start: @start, edges: @edges, left: @left } }
+
+pub inline fn Rest.line(self, text: [u8]) -> Line {
+  from text
+
+  Line { text, start: @start, edges: @edges, left: @left }
 }
 
-pub inline fn line_at(text: [u8], start: Size) -> Line fails Mistake {
+// Where a line's comment or line break is, and where the next line starts.
+pub data LineEnd { words: Size, next: Size }
+
+pub inline fn line_at(text: [u8], start: Size) -> (Line, LineEnd) fails Mistake {
   block = text[start..start + 64]
   breaks = masks.bitmask_x64(k => block[k] == '\n')
   printed = masks.bitmask_x64(k => i8.wrap(block[k]) > 32)
@@ -207,25 +216,20 @@ pub inline fn line_at(text: [u8], start: Size) -> Line fails Mistake {
   blanks = masks.bitmask_x64(k => is_blank(block[k]))
   stops = ~(printed | blanks) | hashes
   before_stop = (stops -% 1) & ~stops
-  if breaks == 0 or ((breaks | hashes) & (before_stop +% 1)) == 0 {
+  if ((breaks | hashes) & (before_stop +% 1)) == 0 {
     hint.cold_path()
-    (left, words_end, next) = measure_line(text, start)
-    return Line { text, start, edges: 0, left, words_end, next }
+    (left, end) = measure_line(text, start)
+    return (Line { text, start, edges: 0, left }, end)
   }
 
   in_words = printed & before_stop
   edges = in_words ^ (in_words <<% 1)
-  Line {
-    text,
-    start,
-    edges,
-    left: edges.count_ones() >> 1,
-    words_end: start + stops.trailing_zeros(),
-    next: start + breaks.trailing_zeros() + 1,
-  }
+  size = if breaks == 0 { text[start..].find_or_end('\n') } else { breaks.trailing_zeros() }
+  end = LineEnd { words: start + stops.trailing_zeros(), next: start + size + 1 }
+  (Line { text, start, edges, left: edges.count_ones() >> 1 }, end)
 }
 
-fn measure_line(text: [u8], start: Size) -> (Size, Size, Size) fails Mistake {
+fn measure_line(text: [u8], start: Size) -> (Size, LineEnd) fails Mistake {
   var count = 0, at = text.skip(start, blank)
   while text[at] is not '\n' | '#' {
     end = text.skip(at, word_byte)
@@ -237,7 +241,7 @@ fn measure_line(text: [u8], start: Size) -> (Size, Size, Size) fails Mistake {
     at = text.skip(end, blank)
   }
 
-  (count, at, at + text[at..].find_or_end('\n') + 1)
+  (count, LineEnd { words: at, next: at + text[at..].find_or_end('\n') + 1 })
 }
 
 // Takes the next word. There has to be one left.
@@ -284,4 +288,4 @@ pub inline fn Line.destination(edit self) -> (Word, Bool) {
   (first, is_assigned)
 }
 
-pub inline fn Line.mistake(self, message: Str) -> Mistake { Mistake { at: @words_end, message } }
+pub inline fn Line.mistake(self, message: Str) -> Mistake { Mistake { at: @start, message } }

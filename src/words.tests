@@ -29,8 +29,8 @@ fn check_line(source: Str) {
     return
   }
 
-  var line = line_at(text, 0)
-  expect line.next == source.size + 1 and line.left == expected.size
+  var (line, end) = line_at(text, 0)
+  expect end.next == source.size + 1 and line.left == expected.size
   if expected.is_empty() { return }
 
   (first, is_assigned) = line.destination()
