@@ -16,6 +16,8 @@ pub inline fn Names.get(self, index: Size) -> Word {
   Word { text: @bytes.padded(), at: @bounds[index], size: @bounds[index + 1] - @bounds[index] }
 }
 
+pub inline fn Names.prefetch(self, index: Size) { @bounds.prefetch(index) }
+
 pub inline fn Names.add(edit self, name: Word) {
   name.put(edit @bytes)
   @bounds.push(@bytes.size)
@@ -46,6 +48,8 @@ pub inline fn Index.find(self, hash: u32, is_match: fn(u32) -> Bool) -> u32? {
     at = (at + 1) & last
   }
 }
+
+pub inline fn Index.prefetch(self, hash: u32) { @entries.prefetch(Int(hash) & (@entries.size - 1)) }
 
 pub inline fn Index.add(edit self, hash: u32, number: u32) {
   @size += 1
@@ -88,6 +92,8 @@ pub fn Members.new() -> Members {
 
 pub inline fn Members.count(self) -> Size { @names.count() }
 pub inline fn Members.get(self, index: Size) -> Word { @names.get(index) }
+
+pub inline fn Members.prefetch(self, index: Size) { @names.prefetch(index) }
 
 // Returns a span with no members, to which the next ones can be added.
 pub inline fn Members.new_span(self) -> Span { Span { first: u32(@count()) } }

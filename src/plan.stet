@@ -6,20 +6,16 @@ import ./tables { Numbering, Rows, Tables }
 
 pub type Dispatch = missing | direct(MethodId) | virtual(Slot)
 
-// What the virtual calls become. `counts` has each selector's position in `dispatches` plus 1.
-type Calls = unchanged | decided(counts: Rows, dispatches: List<Dispatch>)
-
 // The methods and classes are in the download's order, so the first method is the entry.
 pub type Plan {
   pub readonly methods: Numbering<MethodId>,
   pub readonly classes: Numbering<ClassId>,
   pub readonly tables: List<List<MethodId>>,  // in the order of the classes
-  calls: Calls,
-}
+  pub readonly dispatches: List<Dispatch>,
 
-pub inline fn Plan.call(self, selector: Selector) -> Dispatch {
-  :decided(counts, dispatches) = @calls else return :virtual(selector.slot)
-  dispatches[counts.cell(selector) - 1]
+  // For each virtual call in the methods' code, in order, the position of its dispatch. Without
+  // this, every call keeps its slot in the full table.
+  pub readonly sites: List<u32>?,
 }
 
 pub fn trimmed(program: Program, entry: MethodId) -> Plan {
@@ -41,7 +37,8 @@ pub fn trimmed(program: Program, entry: MethodId) -> Plan {
     methods: take found.methods,
     classes: take found.classes,
     tables: kept_tables,
-    calls: :decided(take found.call_counts, dispatches),
+    dispatches,
+    sites: take found.sites,
   }
 }
 
@@ -113,7 +110,8 @@ pub fn untrimmed(program: Program, entry: MethodId) -> Plan {
     methods: Numbering.new(program.method_count()),
     classes: Numbering.new(program.class_count()),
     tables: [],
-    calls: :unchanged,
+    dispatches: [],
+    sites: none,
   }
 
   var full = Tables.new(program)

@@ -167,6 +167,27 @@ pub inline fn Program.method(self, id: MethodId) -> Method {
   if own_index < 0 { @library.method(id, Int(id)) } else { @own.method(id, own_index) }
 }
 
+// How many methods `fetch` is given at a time.
+pub const fetch_count = 64
+
+// Replaces `methods` with these ones, and starts to load their bodies. They're scattered through
+// the library, and waiting for them together takes little longer than waiting for one.
+pub inline fn Program.fetch(self, ids: [MethodId], edit methods: List<Method>) {
+  from self
+
+  methods.clear()
+  for id in ids {
+    method = @method(id)
+    method.piece.starts.prefetch(method.index)
+    methods.push(method)
+  }
+
+  for method in methods {
+    method.piece.code.prefetch(method.start())
+    method.piece.code.prefetch(method.start() + 63)
+  }
+}
+
 pub inline fn Program.find_class(self, name: Word) -> ClassId? {
   hash = name.hash()
   if @library.find_class(name, hash) is some(position) { return ClassId(position) }

@@ -6,7 +6,8 @@
 // from the classes that were found before that. So a selector and a created class below it meet
 // exactly once, when the later of the two is found, and each method's references are read once.
 
-import ./program { ClassId, MethodId, Program, Selector, Slot }
+import ./body { Part }
+import ./program { ClassId, Method, MethodId, Program, Selector, Slot, fetch_count }
 import ./tables { Numbering, Rows, Tables }
 
 // The methods that a virtual call could run.
@@ -32,8 +33,8 @@ pub data Reach {
   methods: Numbering<MethodId>,
   classes: Numbering<ClassId>,
   calls: List<Call> = [],
-  call_counts: Rows,  // each selector's position in `calls` plus 1, or else 0
-  tables: Tables,     // for the created classes
+  sites: List<u32> = [],  // for each virtual call in the methods' code, its position in `calls`
+  tables: Tables,         // for the created classes
 }
 
 // A call that has been found, with its position in `Reach.calls`.
@@ -48,6 +49,7 @@ data ClassState {
 type Search {
   program: read Program,
   found: Reach,
+  call_counts: Rows,  // each selector's position in `Reach.calls` plus 1, or else 0
   met: Numbering<ClassId>,
   states: List<ClassState> = [],  // in the order of `met`
 }
@@ -58,32 +60,58 @@ pub fn find(program: Program, entry: MethodId) -> Reach {
     found: Reach {
       methods: Numbering.new(program.method_count()),
       classes: Numbering.new(program.class_count()),
-      call_counts: Rows.new(program),
       tables: Tables.new(program),
     },
+    call_counts: Rows.new(program),
     met: Numbering.new(program.class_count()),
   }
 
   search.found.methods.add(entry)
 
   // The list of reached methods is also the queue of those that haven't been read yet.
-  var next = 0
+  var next = 0, methods = List<Method>(), uses = List<Part>()
   while next < search.found.methods.ids.size {
-    id = search.found.methods.ids[next]
-    next += 1
-    program.method(id).body().each_part(part => match part {
-      :code(_, _) => {}
-      :create(class) => if search.found.classes.add(class) { search.add_class(class) }
-      :plain_call(method) => _ = search.found.methods.add(method)
-      :virtual_call(selector) => if search.is_new(selector) { search.add_call(selector) }
-    })
+    program.fetch(search.found.methods.ids[next..].first_items(fetch_count), edit methods)
+    next += methods.size
+    search.gather(methods, edit uses)
+    for use in uses {
+      match use {
+        :code(_, _) => {}
+        :create(class) => if search.found.classes.add(class) { search.add_class(class) }
+        :plain_call(callee) => search.found.methods.add(callee)
+        :virtual_call(selector) => search.add_site(selector)
+      }
+    }
   }
 
   take search.found
 }
 
-inline fn Search.is_new(self, selector: Selector) -> Bool {
-  not @found.call_counts.has(selector.class) or @found.call_counts.cell(selector) == 0
+// Replaces `uses` with the methods' gaps, and starts to load the cells that their calls will need.
+fn Search.gather(self, methods: [Method], edit uses: List<Part>) {
+  uses.clear()
+  for method in methods {
+    method.body().each_part(part => {
+      if part is :virtual_call(selector) {
+        @call_counts.prefetch(selector)
+        @found.tables.prefetch(selector)
+      }
+
+      if part is not :code(_, _) { uses.push(part) }
+    })
+  }
+}
+
+inline fn Search.add_site(edit self, selector: Selector) {
+  if not @call_counts.has(selector.class) { @call_counts.add_zeros(@program, selector.class) }
+  var count = @call_counts.cell(selector)
+  if count == 0 {
+    @add_call(selector)
+    count = u32(@found.calls.size)
+    @call_counts.cell(selector) = count
+  }
+
+  @found.sites.push(count - 1)
 }
 
 // Returns the position of the class's state.
@@ -100,30 +128,26 @@ fn Search.add_class(edit self, class: ClassId) {
     edit state = @states[at]
     state.created_below.push(class)
     for call in state.calls {
-      @found.add_target(call.position, Selector { class, slot: call.slot })
+      method = @found.tables.method(Selector { class, slot: call.slot })
+      edit targets = @found.calls[call.position].targets
+      targets = targets.including(method)
+      @found.methods.add(method)
     }
   }
 }
 
-fn Search.add_call(edit self, selector: Selector) {
-  position = u32(@found.calls.size)
-  @found.calls.push(Call { selector, targets: :nothing })
-  if not @found.call_counts.has(selector.class) {
-    @found.call_counts.add_zeros(@program, selector.class)
-  }
-
-  @found.call_counts.cell(selector) = position + 1
+inline fn Search.add_call(edit self, selector: Selector) {
   at = @meet(selector.class)
   edit state = @states[at]
-  state.calls.push(Waiting { slot: selector.slot, position })
-  for class in state.created_below {
-    @found.add_target(position, Selector { class, slot: selector.slot })
-  }
-}
+  state.calls.push(Waiting { slot: selector.slot, position: u32(@found.calls.size) })
 
-inline fn Reach.add_target(edit self, position: u32, receiver: Selector) {
-  method = @tables.method(receiver)
-  edit targets = @calls[position].targets
-  targets = targets.including(method)
-  @methods.add(method)
+  var targets = Targets.nothing
+  for class in state.created_below {
+    method = @found.tables.method(Selector { class, slot: selector.slot })
+    if targets == :one(method) { continue }
+    targets = targets.including(method)
+    @found.methods.add(method)
+  }
+
+  @found.calls.push(Call { selector, targets })
 }
