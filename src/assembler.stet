@@ -61,12 +61,13 @@ pub fn add_code(edit program: Program, take code: List<Code>) {
 pub simd fn assemble_piece(program: Program, number: Size, text: [u8]) -> Code fails Mistake {
   piece = program.own.pieces[number]
   var out = Buffer.new(text.size / 4), starts = List<Size>.filled(piece.methods.size, 0)
-  var assembler = Assembler { program }, input = Statements.new(text)
+  var assembler = Assembler {}, input = Statements.new(text)
+  piece.prefetch_members()
   for index in 0..starts.size {
     starts[index] = out.size
     method = Method { piece, index }
     if method.is_abstract() { continue }
-    assembler.assemble(method, edit input, edit out) catch found {
+    assembler.assemble(program, method, edit input, edit out) catch found {
       mistake = first_mistake(text, method.start(), assembler.labels, found) catch first { first }
       fail piece.in_file(mistake)
     }
@@ -82,7 +83,6 @@ data Label { at: Size, size: Size, instruction: Size? = none }
 
 // What's known of the method that's being assembled.
 type Assembler {
-  program: read Program,
   registers: Scope<Register> = Scope.new(Register { number: 0, type: int_type }),
   label_numbers: Scope<Size> = Scope.new(0),
   labels: List<Label> = [],
@@ -91,8 +91,13 @@ type Assembler {
 }
 
 // Reads a method once, from its first line up to the next declaration.
-inline fn Assembler.assemble(edit self, method: Method, edit input: Statements, edit out: Buffer)
-    fails Mistake {
+inline fn Assembler.assemble(
+  edit self,
+  program: Program,
+  method: Method,
+  edit input: Statements,
+  edit out: Buffer,
+) fails Mistake {
   @registers.clear()
   @label_numbers.clear()
   @labels.clear()
@@ -116,7 +121,7 @@ inline fn Assembler.assemble(edit self, method: Method, edit input: Statements, 
     match statement.kind {
       :declaration => break
       :locals => {
-        @add_locals(edit line)
+        @add_locals(program, edit line)
         continue
       }
       :other => {
@@ -126,20 +131,20 @@ inline fn Assembler.assemble(edit self, method: Method, edit input: Statements, 
         is_closed = false
         continue
       }
-      :constant => @add_constant(@destination(first), edit line)
+      :constant => @add_constant(program, @destination(first), edit line)
       :null => @add_null(@destination(first), line)
-      :move => @add_move(@destination(first), edit line)
-      :compute => @add_arithmetic(statement.term, @destination(first), edit line)
-      :create => @add_create(@destination(first), edit line)
-      :get => @add_get(@destination(first), edit line)
-      :set => @add_set(edit line)
-      :print => @add_print(edit line)
-      :call => @add_call(@result(first, is_assigned), edit line)
-      :call_parent => @add_super(method, @result(first, is_assigned), edit line)
-      :invoke => @add_invoke(@result(first, is_assigned), edit line)
+      :move => @add_move(program, @destination(first), edit line)
+      :compute => @add_arithmetic(program, statement.term, @destination(first), edit line)
+      :create => @add_create(program, @destination(first), edit line)
+      :get => @add_get(program, @destination(first), edit line)
+      :set => @add_set(program, edit line)
+      :print => @add_print(program, edit line)
+      :call => @add_call(program, @result(first, is_assigned), edit line)
+      :call_parent => @add_super(program, method, @result(first, is_assigned), edit line)
+      :invoke => @add_invoke(program, @result(first, is_assigned), edit line)
       :jump_if => @add_jump_if(edit line)
       :jump => @add_jump(edit line)
-      :leave => @add_return(method, edit line)
+      :leave => @add_return(program, method, edit line)
     }
 
     instructions += 1
@@ -216,7 +221,7 @@ const self_text = words.padded("self")
 
 inline fn self_word() -> Word { Word { text: self_text, at: 0, size: 4 } }
 
-inline fn Assembler.add_locals(edit self, edit line: Line) fails Mistake {
+inline fn Assembler.add_locals(edit self, program: Program, edit line: Line) fails Mistake {
   count = line.left
   while line.left > 0 {
     word = line.word()
@@ -224,7 +229,7 @@ inline fn Assembler.add_locals(edit self, edit line: Line) fails Mistake {
       fail if count == 1 and word.bytes() == "=" { unknown(word) } else { mistake }
     }
 
-    @add_register(name, @program.named_type(type))
+    @add_register(name, program.named_type(type))
   }
 }
 
@@ -250,11 +255,12 @@ inline fn Assembler.label_number(edit self, name: Word) -> Size {
   @labels.size - 1
 }
 
-inline fn Assembler.add_constant(edit self, to: Register, edit line: Line) fails Mistake {
+inline fn Assembler.add_constant(edit self, program: Program, to: Register, edit line: Line)
+    fails Mistake {
   check_operands(line, line.left == 1)
   digits = line.word()
   value = digits.bytes().to_int() else fail line.mistake("'{digits}' isn't a 64-bit integer")
-  @check_fits(line, int_type, to.type)
+  check_fits(program, line, int_type, to.type)
   @emit(:constant, [to.number])
   @draft.code.put_number(leb128.zigzag(value))
 }
@@ -265,53 +271,61 @@ inline fn Assembler.add_null(edit self, to: Register, line: Line) fails Mistake 
   @emit(:constant, [to.number, 0])
 }
 
-inline fn Assembler.add_move(edit self, to: Register, edit line: Line) fails Mistake {
+inline fn Assembler.add_move(edit self, program: Program, to: Register, edit line: Line)
+    fails Mistake {
   check_operands(line, line.left == 1)
-  @emit(:move, [to.number, @operand(edit line, to.type)])
+  @emit(:move, [to.number, @operand(program, edit line, to.type)])
 }
 
-inline fn Assembler.add_arithmetic(edit self, term: Term, to: Register, edit line: Line)
-    fails Mistake {
+inline fn Assembler.add_arithmetic(
+  edit self,
+  program: Program,
+  term: Term,
+  to: Register,
+  edit line: Line,
+) fails Mistake {
   check_operands(line, line.left == 2)
-  @check_fits(line, int_type, to.type)
-  left = @operand(edit line, int_type)
+  check_fits(program, line, int_type, to.type)
+  left = @operand(program, edit line, int_type)
 
   // The two types list the operators in the same order.
   opcode = Opcode.all[Int(Opcode.add) + Int(term) - Int(Term.add)]
-  @emit(opcode, [to.number, left, @operand(edit line, int_type)])
+  @emit(opcode, [to.number, left, @operand(program, edit line, int_type)])
 }
 
-inline fn Assembler.add_create(edit self, to: Register, edit line: Line) fails Mistake {
+inline fn Assembler.add_create(edit self, program: Program, to: Register, edit line: Line)
+    fails Mistake {
   check_operands(line, line.left == 1)
   name = line.word()
-  class = @program.named_class(name)
-  if not @program.class(class).can_be_created() {
+  class = program.named_class(name)
+  if not program.class(class).can_be_created() {
     fail line.mistake("'{name}' has an abstract method, so it can't be created")
   }
 
-  @check_fits(line, class.type(), to.type)
+  check_fits(program, line, class.type(), to.type)
   @draft.create(class)
   @emit_numbers([to.number])
 }
 
-inline fn Assembler.add_get(edit self, to: Register, edit line: Line) fails Mistake {
+inline fn Assembler.add_get(edit self, program: Program, to: Register, edit line: Line)
+    fails Mistake {
   check_operands(line, line.left == 2)
   object = @register(line.word())
-  field = @field(object, edit line)
-  @check_fits(line, field.type, to.type)
+  field = @field(program, object, edit line)
+  check_fits(program, line, field.type, to.type)
   @emit(:get, [to.number, object.number, field.position])
 }
 
-inline fn Assembler.add_set(edit self, edit line: Line) fails Mistake {
+inline fn Assembler.add_set(edit self, program: Program, edit line: Line) fails Mistake {
   check_operands(line, line.left == 3)
   object = @register(line.word())
-  field = @field(object, edit line)
-  @emit(:set, [object.number, field.position, @operand(edit line, field.type)])
+  field = @field(program, object, edit line)
+  @emit(:set, [object.number, field.position, @operand(program, edit line, field.type)])
 }
 
-inline fn Assembler.add_print(edit self, edit line: Line) fails Mistake {
+inline fn Assembler.add_print(edit self, program: Program, edit line: Line) fails Mistake {
   check_operands(line, line.left == 1)
-  @emit(:print, [@operand(edit line, int_type)])
+  @emit(:print, [@operand(program, edit line, int_type)])
 }
 
 inline fn Assembler.add_jump(edit self, edit line: Line) fails Mistake {
@@ -326,51 +340,57 @@ inline fn Assembler.add_jump_if(edit self, edit line: Line) fails Mistake {
   @draft.jump_target(@label_number(line.word()))
 }
 
-inline fn Assembler.add_return(edit self, method: Method, edit line: Line) fails Mistake {
+inline fn Assembler.add_return(edit self, program: Program, method: Method, edit line: Line)
+    fails Mistake {
   check_operands(line, line.left <= 1)
   if line.left == 1 {
     type = result_of(line, method)
-    @emit(:return_value, [@operand(edit line, type)])
+    @emit(:return_value, [@operand(program, edit line, type)])
   } else {
     if method.result() is not none { fail line.mistake("'{method.name()}' must return a value") }
     @draft.code.put_byte(u8(Int(Opcode.return_nothing)))
   }
 }
 
-inline fn Assembler.add_call(edit self, to: Register?, edit line: Line) fails Mistake {
+inline fn Assembler.add_call(edit self, program: Program, to: Register?, edit line: Line)
+    fails Mistake {
   check_operands(line, line.left >= 2)
-  program = @program
   object = @register(line.word())
   class = class_of(line, object)
   callee = named_method(program, class, line.word())
   @draft.virtual_call(Selector { class, slot: callee.slot() })
-  @emit_call(callee, to, object.number, edit line)
+  @emit_call(program, callee, to, object.number, edit line)
 }
 
-inline fn Assembler.add_super(edit self, method: Method, to: Register?, edit line: Line)
-    fails Mistake {
+inline fn Assembler.add_super(
+  edit self,
+  program: Program,
+  method: Method,
+  to: Register?,
+  edit line: Line,
+) fails Mistake {
   check_operands(line, line.left >= 1)
-  program = @program
   parent = (method.owner().map(owner => program.class(owner).parent) else none)
     else fail line.mistake("there's no parent class here")
   name = line.word()
   callee = named_method(program, parent, name)
   if callee.is_abstract() { fail line.mistake("the parent's '{name}' is abstract") }
   @draft.plain_call(callee.id())
-  @emit_call(callee, to, 0, edit line)
+  @emit_call(program, callee, to, 0, edit line)
 }
 
-inline fn Assembler.add_invoke(edit self, to: Register?, edit line: Line) fails Mistake {
+inline fn Assembler.add_invoke(edit self, program: Program, to: Register?, edit line: Line)
+    fails Mistake {
   check_operands(line, line.left >= 1)
-  program = @program
   name = line.word()
   callee = program.find_function(name) else fail line.mistake("there's no function '{name}'")
   @draft.plain_call(callee.id())
-  @emit_call(callee, to, none, edit line)
+  @emit_call(program, callee, to, none, edit line)
 }
 
 inline fn Assembler.emit_call(
   edit self,
+  program: Program,
   callee: Method,
   to: Register?,
   object: u32?,
@@ -385,7 +405,7 @@ inline fn Assembler.emit_call(
 
   var result_code: u32 = 0
   if to is some(register) {
-    @check_fits(line, result_of(line, callee), register.type)
+    check_fits(program, line, result_of(line, callee), register.type)
     result_code = register.number + 1
   }
 
@@ -395,7 +415,7 @@ inline fn Assembler.emit_call(
     @emit_numbers([result_code, u32(parameters.size)])
   }
 
-  for type in parameters { @emit_numbers([@operand(edit line, type)]) }
+  for type in parameters { @emit_numbers([@operand(program, edit line, type)]) }
 }
 
 inline fn Assembler.emit<n>(edit self, opcode: Opcode, operands: [u32; n]) {
@@ -435,15 +455,16 @@ inline fn Assembler.result(self, name: Word, is_assigned: Bool) -> Register? fai
 }
 
 // Takes a register that's read as this type, and returns its number.
-inline fn Assembler.operand(self, edit line: Line, expected: Type) -> u32 fails Mistake {
+inline fn Assembler.operand(self, program: Program, edit line: Line, expected: Type) -> u32
+    fails Mistake {
   register = @register(line.word())
-  @check_fits(line, register.type, expected)
+  check_fits(program, line, register.type, expected)
   register.number
 }
 
-inline fn Assembler.check_fits(self, line: Line, given: Type, expected: Type) fails Mistake {
-  if given != expected and not @program.is_below(given, expected) {
-    fail line.mistake("expected {@program.type_name(expected)}, not {@program.type_name(given)}")
+inline fn check_fits(program: Program, line: Line, given: Type, expected: Type) fails Mistake {
+  if given != expected and not program.is_below(given, expected) {
+    fail line.mistake("expected {program.type_name(expected)}, not {program.type_name(given)}")
   }
 }
 
@@ -456,10 +477,11 @@ inline fn result_of(line: Line, method: Method) -> Type fails Mistake {
 }
 
 // Takes the name of one of the object's fields.
-inline fn Assembler.field(self, object: Register, edit line: Line) -> Field fails Mistake {
+inline fn Assembler.field(self, program: Program, object: Register, edit line: Line) -> Field
+    fails Mistake {
   name = line.word()
-  @program.find_field(class_of(line, object), name)
-    else fail line.mistake("{@program.type_name(object.type)} has no field '{name}'")
+  program.find_field(class_of(line, object), name)
+    else fail line.mistake("{program.type_name(object.type)} has no field '{name}'")
 }
 
 inline fn named_method(program: Program, class: ClassId, name: Word) -> Method fails Mistake {

@@ -27,7 +27,7 @@ pub inline fn Buffer.clear(edit self) { @size = 0 }
 pub inline fn Buffer.set(edit self, at: Size, byte: u8) { @bytes[at] = byte }
 
 inline fn Buffer.make_room(edit self, count: Size) {
-  if @size + count + short > @bytes.size {
+  if @size + (count + short) > @bytes.size {
     hint.cold_path()
     @bytes.grow_by(@size + count, 0)
   }
@@ -58,18 +58,23 @@ pub fn Buffer.put(edit self, bytes: [u8]) {
 
 // Puts a LEB128 varint.
 pub inline fn Buffer.put_number(edit self, number: u64) {
-  if number >= 1 << 28 {
+  if number >= 1 << 21 {
     hint.cold_path()
     return @put_any_number(number)
   }
 
   // Lengths vary too much to predict, so this has no branch.
-  groups = (number & 0x7f)
-    | ((number & 0x3f80) << 1)
-    | ((number & 0x1f_c000) << 2)
-    | ((number & 0xfe0_0000) << 3)
+  (second, third) = (u64(Int(number >= 1 << 7)), u64(Int(number >= 1 << 14)))
+  groups = number + (number & 0x1f_ff80) + 2 * (number & 0x1f_c000)
+  @put_packed(groups | (second << 7) | (third << 15), Int(1 + second + third))
+}
+
+// Returns the varint of a number, lowest byte first, and how many bytes it has.
+pub inline fn packed_number(number: u32) -> (u64, Size) {
+  var groups: u64 = 0
+  for k in 0..5 { groups |= ((u64(number) >> (7 * k)) & 0x7f) << (8 * k) }
   more = (groups | 1).bit_width() >> 3
-  @put_packed(groups | (0x80_8080 >> (24 - 8 * more)), more + 1)
+  (groups | (0x8080_8080 >> (32 - 8 * more)), more + 1)
 }
 
 // The same, for rare cases. It takes less code where it's called.

@@ -7,7 +7,11 @@ test "numbers are written as std writes them" (numbers: List<u64>) {
   var buffer = Buffer.new(0), expected = List<u8>()
   for number in edges + numbers {
     buffer.put_number(number)
+    before = expected.size
     leb128.put(edit expected, number)
+    if u32.of(number) is some(small) {
+      expect packed_number(small) == (expected[before..].load_le64_padded(), expected.size - before)
+    }
   }
 
   expect buffer.contents() == expected

@@ -95,6 +95,17 @@ pub inline fn Members.get(self, index: Size) -> Word { @names.get(index) }
 
 pub inline fn Members.prefetch(self, index: Size) { @names.prefetch(index) }
 
+pub fn Members.prefetch_all(self) {
+  prefetch_all(@tags, 32)
+  prefetch_all(@names.bounds, 8)
+  prefetch_all(@names.bytes.contents(), 64)
+}
+
+// `step` is how many items fit in a cache line.
+pub inline fn prefetch_all<T: Plain>(items: [T], step: Int) {
+  for at in 0..items.size by step { items.prefetch(at) }
+}
+
 // Returns a span with no members, to which the next ones can be added.
 pub inline fn Members.new_span(self) -> Span { Span { first: u32(@count()) } }
 

@@ -74,6 +74,13 @@ pub fn Piece.shrink_to_fit(edit self) {
   @starts.shrink_to_fit()
 }
 
+// Starts to load the members. Most of those that a piece's code names are its own.
+pub fn Piece.prefetch_members(self) {
+  @field_names.prefetch_all()
+  @method_names.prefetch_all()
+  names.prefetch_all(@methods, 5)
+}
+
 // Makes a mistake's offset count from the start of the file.
 pub fn Piece.in_file(self, mistake: Mistake) -> Mistake {
   Mistake { ..mistake, at: @offset + mistake.at }

@@ -1,4 +1,4 @@
-test "a scope agrees with a map, as it grows and is used again" (seed: u8) {
+test "a scope agrees with a map, as it fills and is used again" (seed: u8) {
   var scope = Scope.new(0)
   for count in [3, 400, 20] {
     var model = Map<Text, Int>()

@@ -1,5 +1,6 @@
 // Cuts a file into pieces that can be read side by side, and finds the declarations in one.
 
+import hint
 import masks
 import ./words { Mistake, blank, is_blank, padding }
 
@@ -48,6 +49,7 @@ fn find_cut(window: [u8]) -> Size? {
 // Appends the offset of each line's first word that begins as a keyword does: with ab, cl, fi, fu
 // or me. `start` is that of a line.
 pub simd fn find_keywords(text: [u8], start: Size, edit found: List<Size>) {
+  hint.no_inline()
   var begins_line: u64 = 1
   for at in start..text.size - padding by 64 {
     block = text[at..at + 65]

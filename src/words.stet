@@ -18,7 +18,7 @@ pub fn padded(text: [u8]) -> List<u8> {
 // A mistake in the line that has this offset.
 pub data Mistake { at: Size, message: Text }
 
-pub data Word { text: [u8], at: Size, size: Size }
+pub data Word { text: [u8], at: Int, size: Size }
 
 pub inline fn Word.bytes(self) -> [u8] { @text[@at..@at + @size] }
 

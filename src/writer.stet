@@ -16,10 +16,10 @@ pub data CallCounts { direct: Size, virtual: Size, missing: Size }
 pub data Summary { size: Size, classes: Size, methods: Size, calls: CallCounts }
 
 // A download is passed on in pieces of about this size, while they're still in the cache.
-const flush_size = 64 * 1024
+const flush_size = 256 * 1024
 
 type Writer {
-  out: Buffer = Buffer.new(1024),
+  out: Buffer,
   flushed: Size = 0,
   site_count: Int = 0,
   names: Names = Names.new(),  // those that have been spelled out
@@ -32,9 +32,10 @@ type Writer {
 pub simd fn write<E>(program: Program, plan: Plan, add: fn([u8]) fails E) -> Summary fails E {
   (classes, ids) = (plan.classes.ids[..], plan.methods.ids[..])
   var writer = Writer {
+    out: Buffer.new(min(64 * ids.size, flush_size + flush_size / 8)),
     name_index: Index.new(ids.size / 2),
     class_names: List.filled(program.class_count(), 0),
-    calls: encode_calls(plan),
+    calls: plan.dispatches.map(dispatch => encode_call(plan, dispatch)),
   }
 
   writer.out.put(download.magic)
@@ -66,19 +67,16 @@ pub simd fn write<E>(program: Program, plan: Plan, add: fn([u8]) fails E) -> Sum
   Summary { size: writer.flushed, classes: classes.size, methods: ids.size, calls }
 }
 
-// Most calls are made in several places, so each one's opcode and operand are encoded just once.
-fn encode_calls(plan: Plan) -> List<u64> {
-  var out = Buffer.new(8)
-  plan.dispatches.map(dispatch => {
-    out.clear()
-    match dispatch {
-      :missing => out.put_byte(u8(Int(Opcode.call_missing)))
-      :direct(callee) => put_instruction(edit out, :call_direct, plan.methods.number(callee))
-      :virtual(slot) => put_instruction(edit out, :call_virtual, slot)
-    }
+// A call may be made in many places, so its opcode and operand are encoded just once.
+inline fn encode_call(plan: Plan, dispatch: Dispatch) -> u64 {
+  (opcode, operand) = match dispatch {
+    :missing => return u64(Int(Opcode.call_missing)) | (1 << 56)
+    :direct(callee) => (Opcode.call_direct, plan.methods.number(callee))
+    :virtual(slot) => (Opcode.call_virtual, slot)
+  }
 
-    (out.padded().load_le64(0) & 0xff_ffff_ffff_ffff) | (u64(out.size) << 56)
-  })
+  (bytes, size) = buffer.packed_number(operand)
+  u64(Int(opcode)) | (bytes << 8) | (u64(size + 1) << 56)
 }
 
 inline fn fetch_names(methods: [Method], edit names: List<Word>) {
