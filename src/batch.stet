@@ -4,6 +4,7 @@ import cli
 import cores
 import file_details
 import io
+import tasks
 import ./assembler
 import ./library as library_reader
 import ./plan { Plan }
@@ -23,13 +24,46 @@ pub fn build(
   check_outputs(library_file, clients, out)
   library = if library_file is some(file) { library_reader.read(file) } else { Unit {} }
   io.make_folders(out.path()) catch e { fail problem.not_saved(e) }
-  cores.map(clients, client => {
-    summary = build_client(library, client, out, keep_all) catch failure {
-      return Outcome.failed(failure)
-    }
+  with Queue = ClientQueue { results: List.filled(clients.size, none) } {
+    // While some clients wait for the disk, the core builds another.
+    core_count = min(cores.count(), clients.size)
+    turns = List.filled(max(1, max_saves / core_count), ())
+    cores.each(core_count, _ => {
+      _ = tasks.map(turns, _ => {
+        while Queue.next() is some(i) {
+          outcome: Outcome = :built(
+            build_client(library, clients[i], out, keep_all)
+          ) catch failure {
+            Outcome.failed(failure)
+          }
 
-    Outcome.built(summary)
-  })
+          Queue.finish(i, outcome)
+        }
+      })
+    })
+
+    Queue.outcomes()
+  }
+}
+
+// About how many downloads may be on their way to the disk at once.
+const max_saves = 16
+
+// Hands each client to one task, and keeps its outcome.
+locked port Queue = ClientQueue { next, finish, outcomes }
+
+type ClientQueue { results: List<Outcome?>, started: Size = 0 }
+
+fn ClientQueue.next(edit self) -> Size? {
+  if @started == @results.size { return none }
+  @started += 1
+  @started - 1
+}
+
+fn ClientQueue.finish(edit self, client: Size, take outcome: Outcome) { @results[client] = outcome }
+
+fn ClientQueue.outcomes(self) -> List<Outcome> {
+  @results.map(outcome => outcome else panic("every client has been built"))
 }
 
 fn build_client(library: Unit, client: cli.File, out: cli.File, keep_all: Bool) -> Text

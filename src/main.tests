@@ -174,3 +174,27 @@ test "the example" with scenarios {
     }
   })
 }
+
+test "many clients are built at once, and are reported in order" with scenarios {
+  with_tool(() => {
+    names = List.filled_by(40, i => "c{i}")
+    for i, name in names {
+      write_file("{name}.cls", if i % 7 == 3 { "" } else { [ann, bob][i % 2] })
+    }
+
+    result = run_command("build --library lib.cls --out out {names.join(".cls ")}.cls")
+    expect run_command("build --library lib.cls --out one c0.cls c1.cls").exit_code == 0
+
+    var summaries = "", errors = ""
+    for i, name in names {
+      if i % 7 == 3 {
+        errors.add("{name}.cls: it needs a 'function main' with no parameters or result\n")
+      } else {
+        summaries.add("{name}{trimmed_summary.lines()[i % 2][3..]}\n")
+        expect read_file_bytes("out/{name}.dl") == read_file_bytes("one/c{i % 2}.dl")
+      }
+    }
+
+    expect result == CommandResult { exit_code: 1, stdout: summaries, stderr: errors }
+  })
+}
