@@ -13,24 +13,36 @@ import ./program { ClassId, MethodId, Selector }
 
 const max_run = 31
 
-// What follows a run. A wide call's slot takes four bytes, and another's takes one.
-const then_end = 0
-const then_more = 1
-const then_create = 2
-const then_plain_call = 3
-const then_virtual_call = 4
-const then_wide_call = 5
-const then_jump = 6  // only in a draft
+// A gap of the kind `nothing` only joins two runs.
+pub type Kind = nothing | create | plain_call | virtual_call
 
-pub type Part =
-  | code(start: Size, size: Size)  // this is short enough for `Buffer.put_short`
-  | create(ClassId)
-  | plain_call(MethodId)
-  | virtual_call(Selector)
+// What follows a run is a kind's position, or one of these. A wide call is one whose slot is too
+// large for a byte.
+const then_wide_call = 4
+const then_end = 5
+const then_jump = 6  // only in a draft
+const then_more = 0
+
+// How many bytes each kind of gap has, and a mask for them. The member's byte comes first.
+const gap_sizes: [Size; 4] = [0, 4, 4, 5]
+const gap_masks: [u64; 4] = [0, 0xffff_ffff, 0xffff_ffff, 0xff_ffff_ffff]
+
+pub const group_size = 256
+
+// What a gap stands for. A virtual call's group is its class, and its member is its slot. The other
+// kinds split an id into a group and a member, so that all can be treated alike.
+pub data Use { kind: Kind, group: u32, member: u32 }
+
+pub inline fn Use.class(self) -> ClassId { ClassId(@group * group_size + @member) }
+pub inline fn Use.method(self) -> MethodId { MethodId(@group * group_size + @member) }
+pub inline fn Use.selector(self) -> Selector { Selector { class: ClassId(@group), slot: @member } }
 
 // The body starts at `start` in `bytes`.
 pub data Body { bytes: [u8], start: Size }
 
+pub type Part = code(start: Size, size: Size) | gap(Use)
+
+// The code of a part is short enough for `Buffer.put_short`.
 pub inline fn Body.each_part(self, visit: fn(Part)) {
   bytes = @bytes
   var at = @start
@@ -40,23 +52,20 @@ pub inline fn Body.each_part(self, visit: fn(Part)) {
     visit(:code(at + 1, size))
     at += 1 + size
     next = head >> 5
-    if next == then_virtual_call {
-      class = ClassId(bytes.load_le32(at))
-      visit(:virtual_call(Selector { class, slot: bytes[at + 4] }))
-      at += 5
-    } else if next == then_end {
-      return
-    } else if next == then_create {
-      visit(:create(ClassId(bytes.load_le32(at))))
-      at += 4
-    } else if next == then_plain_call {
-      visit(:plain_call(MethodId(bytes.load_le32(at))))
-      at += 4
-    } else if next == then_wide_call {
-      class = ClassId(bytes.load_le32(at))
-      visit(:virtual_call(Selector { class, slot: bytes.load_le32(at + 4) }))
+    if next == then_end { return }
+
+    numbers = bytes.load_le64(at)
+    var use = Use { kind: :virtual_call, group: u32(numbers >> 32), member: u32.wrap(numbers) }
+    if next < then_wide_call {
+      group = u32.wrap((numbers & gap_masks[next]) >> 8)
+      use = Use { kind: Kind.all[next], group, member: u8.wrap(numbers & gap_masks[next]) }
+      at += gap_sizes[next]
+    } else {
+      hint.cold_path()
       at += 8
     }
+
+    visit(:gap(use))
   }
 }
 
@@ -84,18 +93,20 @@ inline fn Draft.leave_gap(edit self, kind: u8, numbers: u64, size: u8) {
   @gaps.push(Gap { offset: @code.size, numbers, kind, size })
 }
 
-pub inline fn Draft.create(edit self, class: ClassId) { @leave_gap(then_create, u32(class), 4) }
+pub inline fn Draft.create(edit self, class: ClassId) {
+  @leave_gap(u8(Int(Kind.create)), u32(class), 4)
+}
 
 pub inline fn Draft.plain_call(edit self, method: MethodId) {
-  @leave_gap(then_plain_call, u32(method), 4)
+  @leave_gap(u8(Int(Kind.plain_call)), u32(method), 4)
 }
 
 pub inline fn Draft.virtual_call(edit self, selector: Selector) {
-  numbers = u64(u32(selector.class)) | (u64(selector.slot) << 32)
+  class = u64(u32(selector.class))
   if selector.slot < 256 {
-    @leave_gap(then_virtual_call, numbers, 5)
+    @leave_gap(u8(Int(Kind.virtual_call)), (class << 8) | selector.slot, 5)
   } else {
-    @leave_gap(then_wide_call, numbers, 8)
+    @leave_gap(then_wide_call, (class << 32) | selector.slot, 8)
   }
 }
 

@@ -1,11 +1,18 @@
 // A body's code, and each gap with its offset in that code.
-pub data Unpacked { code: List<u8> = [], gaps: List<(Size, Part)> = [] }
+pub data Unpacked { code: List<u8> = [], gaps: List<(Size, Named)> = [] }
+
+pub type Named = create(ClassId) | plain_call(MethodId) | virtual_call(Selector)
 
 pub fn unpacked(body: Body) -> Unpacked {
   var found = Unpacked {}
   body.each_part(part => match part {
     :code(start, size) => found.code.extend(body.bytes[start..start + size])
-    else => found.gaps.push((found.code.size, part))
+    :gap(use) => match use.kind {
+      :nothing => {}
+      :create => found.gaps.push((found.code.size, :create(use.class())))
+      :plain_call => found.gaps.push((found.code.size, :plain_call(use.method())))
+      :virtual_call => found.gaps.push((found.code.size, :virtual_call(use.selector())))
+    }
   })
 
   found
@@ -14,7 +21,7 @@ pub fn unpacked(body: Body) -> Unpacked {
 type Step = code(List<u8>) | create(u32) | plain_call(u32) | virtual_call(u32, u32) | jump(u16)
 
 test "a body reads back as it was drafted" (steps: List<Step>, counts: (u8, u8, u16)) {
-  var draft = Draft.new(), expected = Buffer.new(0), gaps = List<(Size, Part)>()
+  var draft = Draft.new(), expected = Buffer.new(0), gaps = List<(Size, Named)>()
   for count in [u64(counts.0), counts.1, counts.2] { expected.put_number(count) }
   draft.begin()
   for step in steps {

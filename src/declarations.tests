@@ -39,9 +39,9 @@ fn Program.field_of(self, class: ClassId, name: Str) -> Field? {
 fn table_of(program: Program, name: Str) -> List<Text> {
   class = program.id_of(name)
   var tables = Tables.new(program)
-  tables.add(program, class)
+  full = tables.of(program, class)
   List.filled_by(program.class(class).slot_count, slot => {
-    method = program.method(tables.method(Selector { class, slot: u32(slot) }))
+    method = program.method(tables.method(full, u32(slot)))
     "{program.class_name(method.owner() else panic("a function in a table"))}.{method.name()}"
   })
 }

@@ -1,8 +1,9 @@
 // Decides what goes into a download, and what each virtual call becomes.
 
-import ./program { ClassId, MethodId, Program, Selector, Slot }
+import ./program { ClassId, Method, MethodId, Program, Slot }
 import ./reach { Reach, Targets }
-import ./tables { Numbering, Rows, Tables }
+import ./tables { Numbering, Tables }
+import ./uses { Uses }
 
 pub type Dispatch = missing | direct(MethodId) | virtual(Slot)
 
@@ -11,34 +12,29 @@ pub type Plan {
   pub readonly methods: Numbering<MethodId>,
   pub readonly classes: Numbering<ClassId>,
   pub readonly tables: List<List<MethodId>>,  // in the order of the classes
-  pub readonly dispatches: List<Dispatch>,
-
-  // For each virtual call in the methods' code, in order, the position of its dispatch. Without
-  // this, every call keeps its slot in the full table.
-  pub readonly sites: List<u32>?,
+  pub readonly uses: Uses,                    // of the methods, in order
+  pub readonly dispatches: List<Dispatch>,    // for each use, though it's only for a virtual call
 }
 
 pub fn trimmed(program: Program, entry: MethodId) -> Plan {
   var found = reach.find(program, entry)
   layouts = lay_out(program, found)
-  dispatches = List.filled_by(
-    found.calls.size,
-    i => dispatch(found.calls[i].targets, () => layouts.call_slots[i]),
-  )
+  dispatches =
+    List.filled_by(found.targets.size, i => dispatch(found.targets[i], () => layouts.call_slots[i]))
 
-  kept_tables = found.classes.ids.map(class => {
-    layouts.slots[layouts.classes.number(class)].map(slot => found.tables.method(Selector {
-      class,
-      slot,
-    }))
-  })
+  var kept_tables = List<List<MethodId>>()
+  for class in found.classes.ids {
+    table = found.tables.of(program, class)
+    slots = layouts.slots[layouts.classes.number(class)]
+    kept_tables.push(slots.map(slot => found.tables.method(table, slot)))
+  }
 
   Plan {
     methods: take found.methods,
     classes: take found.classes,
     tables: kept_tables,
+    uses: take found.uses,
     dispatches,
-    sites: take found.sites,
   }
 }
 
@@ -72,12 +68,13 @@ fn lay_out(program: Program, found: Reach) -> Layouts {
   }
 
   var calls_on = List<List<Size>>.filled(classes.ids.size, [])
-  for position, call in found.calls {
-    if call.targets is :several { calls_on[classes.number(call.selector.class)].push(position) }
+  for position, targets in found.targets {
+    if targets is not :several { continue }
+    calls_on[classes.number(found.uses.all[position].selector().class)].push(position)
   }
 
   var slots = List<List<Slot>>.filled(classes.ids.size, [])
-  var call_slots = List<Slot>.filled(found.calls.size, 0)
+  var call_slots = List<Slot>.filled(found.targets.size, 0)
   var places = List<Slot?>()  // by full slot, and all none between one class and the next
 
   // In the order of their ids, parents come first.
@@ -92,7 +89,7 @@ fn lay_out(program: Program, found: Reach) -> Layouts {
     places.grow_to(class.slot_count, none)
     for place, slot in layout { places[slot] = u32(place) }
     for position in calls_on[classes.number(id)] {
-      slot = found.calls[position].selector.slot
+      slot = found.uses.all[position].selector().slot
       call_slots[position] = places[slot] else u32(layout.size)
       if places[slot] is none { layout.push(slot) }  // No other call has this class and slot.
     }
@@ -111,19 +108,18 @@ pub fn untrimmed(program: Program, entry: MethodId) -> Plan {
     classes: Numbering.new(program.class_count()),
     tables: [],
     dispatches: [],
-    sites: none,
+    uses: Uses.new(program),
   }
 
   var full = Tables.new(program)
   for number in 0..program.class_count() {
     class = ClassId(u32(number))
     if not program.class(class).can_be_created() { continue }
-    full.add(program, class)
+    table = full.of(program, class)
     plan.classes.add(class)
-    plan.tables.push(List.filled_by(program.class(class).slot_count, slot => full.method(Selector {
-      class,
-      slot: u32(slot),
-    })))
+    plan.tables.push(
+      List.filled_by(program.class(class).slot_count, slot => full.method(table, u32(slot)))
+    )
   }
 
   plan.methods.add(entry)
@@ -132,5 +128,8 @@ pub fn untrimmed(program: Program, entry: MethodId) -> Plan {
     if not program.method(id).is_abstract() { plan.methods.add(id) }
   }
 
+  plan.uses.read(program, plan.methods.ids.map(id => program.method(id)))
+  plan.uses.finish()
+  plan.dispatches = plan.uses.all.map(use => Dispatch.virtual(use.member))
   plan
 }

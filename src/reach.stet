@@ -6,148 +6,145 @@
 // from the classes that were found before that. So a selector and a created class below it meet
 // exactly once, when the later of the two is found, and each method's references are read once.
 
-import ./body { Part }
 import ./program { ClassId, Method, MethodId, Program, Selector, Slot, fetch_count }
-import ./tables { Numbering, Rows, Tables }
+import ./tables { Cell, Numbering, Table, Tables }
+import ./uses { Uses }
 
 // The methods that a virtual call could run.
 pub type Targets = nothing | one(MethodId) | several
 
 // Two classes that inherit the same method count as one target.
-fn Targets.including(self, method: MethodId) -> Targets {
+inline fn Targets.including(self, method: MethodId) -> Targets {
   tested claim result is not :nothing
   tested claim (result is :one(_)) == (self == :nothing or self == :one(method))
   tested claim if result is :one(only) { only == method }
 
-  match self {
-    :nothing => :one(method)
-    :one(only) if only == method => self
-    else => :several
-  }
+  // This has no branch, since the answer is hard to predict.
+  is_only = (self == :nothing) | (self == :one(method))
+  if is_only { :one(method) } else { :several }
 }
-
-pub data Call { selector: Selector, targets: Targets }
 
 // Everything is in the order that it was found, so the first method is the entry.
 pub data Reach {
   methods: Numbering<MethodId>,
   classes: Numbering<ClassId>,
-  calls: List<Call> = [],
-  sites: List<u32> = [],  // for each virtual call in the methods' code, its position in `calls`
-  tables: Tables,         // for the created classes
+  uses: Uses,
+  targets: List<Targets> = [],  // for each use, though only a virtual call has any
+  tables: Tables,
 }
 
-// A call that has been found, with its position in `Reach.calls`.
+// A call that has been found, with its position among the uses.
 data Waiting { slot: Slot, position: u32 }
 
 // What's known so far of a class that's created or called on, or that's above one that's created.
 data ClassState {
-  created_below: List<ClassId> = [],  // this includes the class itself, if it's created
+  created_below: List<Table> = [],  // this includes the class itself, if it's created
   calls: List<Waiting> = [],
 }
 
+// A call at this position among the uses has met a created class, whose table has its target. The
+// targets are looked up afterward, in order, so that their cache misses overlap.
+data Meeting { position: u32, cell: Cell }
+
 type Search {
-  program: read Program,
   found: Reach,
-  call_counts: Rows,  // each selector's position in `Reach.calls` plus 1, or else 0
-  met: Numbering<ClassId>,
-  states: List<ClassState> = [],  // in the order of `met`
+  state_counts: List<u32>,  // by class, its position in `states` plus 1, or else 0
+  states: List<ClassState> = [],
+  meetings: List<Meeting> = [],
 }
 
 pub fn find(program: Program, entry: MethodId) -> Reach {
   var search = Search {
-    program,
     found: Reach {
       methods: Numbering.new(program.method_count()),
       classes: Numbering.new(program.class_count()),
+      uses: Uses.new(program),
       tables: Tables.new(program),
     },
-    call_counts: Rows.new(program),
-    met: Numbering.new(program.class_count()),
+    state_counts: List.filled(program.class_count(), 0),
   }
 
   search.found.methods.add(entry)
 
   // The list of reached methods is also the queue of those that haven't been read yet.
-  var next = 0, methods = List<Method>(), uses = List<Part>()
+  var next = 0, methods = List<Method>()
   while next < search.found.methods.ids.size {
     program.fetch(search.found.methods.ids[next..].first_items(fetch_count), edit methods)
     next += methods.size
-    search.gather(methods, edit uses)
-    for use in uses {
-      match use {
-        :code(_, _) => {}
-        :create(class) => if search.found.classes.add(class) { search.add_class(class) }
-        :plain_call(callee) => search.found.methods.add(callee)
-        :virtual_call(selector) => search.add_site(selector)
-      }
-    }
+    search.found.uses.read(program, methods)
+    search.follow_new_uses(program)
   }
 
+  search.found.uses.finish()
   take search.found
 }
 
-// Replaces `uses` with the methods' gaps, and starts to load the cells that their calls will need.
-fn Search.gather(self, methods: [Method], edit uses: List<Part>) {
-  uses.clear()
-  for method in methods {
-    method.body().each_part(part => {
-      if part is :virtual_call(selector) {
-        @call_counts.prefetch(selector)
-        @found.tables.prefetch(selector)
-      }
+fn Search.follow_new_uses(edit self, program: Program) {
+  first = @found.targets.size
+  @found.targets.grow_to(@found.uses.all.size, :nothing)
+  for position in first..@found.uses.all.size {
+    use = @found.uses.all[position]
+    if use.kind is :virtual_call {
+      @add_call(use.selector(), u32(position))
+    } else if use.kind is :plain_call and @found.methods.find(use.method()) is none {
+      @add_targets()
+      @found.methods.add(use.method())
+    } else if use.kind is :create {
+      @add_class(program, use.class())
+    }
 
-      if part is not :code(_, _) { uses.push(part) }
-    })
+    if @meetings.size >= max_meetings { @add_targets() }
   }
+
+  @add_targets()
 }
 
-inline fn Search.add_site(edit self, selector: Selector) {
-  if not @call_counts.has(selector.class) { @call_counts.add_zeros(@program, selector.class) }
-  var count = @call_counts.cell(selector)
-  if count == 0 {
-    @add_call(selector)
-    count = u32(@found.calls.size)
-    @call_counts.cell(selector) = count
+// More than this would push their own cells out of the cache.
+const max_meetings = 256
+
+fn Search.add_targets(edit self) {
+  edit found = @found
+  for meeting in @meetings {
+    method = found.tables.at(meeting.cell)
+    edit targets = found.targets[meeting.position]
+    targets = targets.including(method)
+    found.methods.add(method)
   }
 
-  @found.sites.push(count - 1)
+  @meetings.clear()
 }
 
 // Returns the position of the class's state.
 inline fn Search.meet(edit self, class: ClassId) -> u32 {
-  if @met.add(class) { @states.push(ClassState {}) }
-  @met.number(class)
+  if @state_counts[Int(class)] == 0 {
+    @states.push(ClassState {})
+    @state_counts[Int(class)] = u32(@states.size)
+  }
+
+  @state_counts[Int(class)] - 1
 }
 
-fn Search.add_class(edit self, class: ClassId) {
-  program = @program
-  @found.tables.add(program, class)
+fn Search.add_class(edit self, program: Program, class: ClassId) {
+  @found.classes.add(class)
+  table = @found.tables.of(program, class)
   for ancestor in program.lineage(class) {
     at = @meet(ancestor)
     edit state = @states[at]
-    state.created_below.push(class)
+    state.created_below.push(table)
     for call in state.calls {
-      method = @found.tables.method(Selector { class, slot: call.slot })
-      edit targets = @found.calls[call.position].targets
-      targets = targets.including(method)
-      @found.methods.add(method)
+      @meetings.push(Meeting {
+        position: call.position,
+        cell: @found.tables.fetch(table, call.slot),
+      })
     }
   }
 }
 
-inline fn Search.add_call(edit self, selector: Selector) {
+inline fn Search.add_call(edit self, selector: Selector, position: u32) {
   at = @meet(selector.class)
   edit state = @states[at]
-  state.calls.push(Waiting { slot: selector.slot, position: u32(@found.calls.size) })
-
-  var targets = Targets.nothing
-  for class in state.created_below {
-    method = @found.tables.method(Selector { class, slot: selector.slot })
-    if targets == :one(method) { continue }
-    targets = targets.including(method)
-    @found.methods.add(method)
+  state.calls.push(Waiting { slot: selector.slot, position })
+  for table in state.created_below {
+    @meetings.push(Meeting { position, cell: @found.tables.fetch(table, selector.slot) })
   }
-
-  @found.calls.push(Call { selector, targets })
 }

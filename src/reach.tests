@@ -35,6 +35,11 @@ fn full_name(whole: Program, id: MethodId) -> Text {
   }
 }
 
+fn call_targets(found: Reach) -> List<Targets> {
+  positions = List.filled_by(found.targets.size, i => i)
+  positions.filter(i => found.uses.all[i].kind is :virtual_call).map(i => found.targets[i])
+}
+
 // What's found from a main with these instructions, apart from main itself.
 fn found_from(lines: Str) -> Found {
   library = assemble_library(library_text)
@@ -43,7 +48,7 @@ fn found_from(lines: Str) -> Found {
   Found {
     classes: found.classes.ids.map(id => "{whole.class_name(id)}").sorted(),
     methods: found.methods.ids[1..].map(id => full_name(whole, id)).sorted(),
-    calls: found.calls.map(call => match call.targets {
+    calls: call_targets(found).map(targets => match targets {
       :nothing => "nothing"
       :one(id) => full_name(whole, id)
       :several => "several"

@@ -4,7 +4,7 @@
 // so only the classes that it meets get a row.
 
 import hint
-import ./program { ClassId, MethodId, Program, Selector }
+import ./program { ClassId, MethodId, Program, Slot }
 
 pub trait Id { index(self) -> Size }
 
@@ -33,10 +33,9 @@ inline fn Numbering.place<T: Id + Plain>(self, id: T) -> Int {
   Int(@pages[id.index() / page_size]) * page_size + id.index() % page_size
 }
 
-// Returns false if the id has a number already.
+// Returns false if the id has a number already. That's hard to predict, so there's no branch on it.
 pub inline fn Numbering.add<T: Id + Plain>(edit self, id: T) -> ignorable Bool {
   var at = @place(id)
-  if @counts[at] != 0 { return false }
   if at < page_size {
     hint.cold_path()
     @pages[id.index() / page_size] = u32(@counts.size / page_size)
@@ -44,9 +43,12 @@ pub inline fn Numbering.add<T: Id + Plain>(edit self, id: T) -> ignorable Bool {
     @counts.grow_by(page_size, 0)
   }
 
+  known = @counts[at]
   @ids.push(id)
-  @counts[at] = u32(@ids.size)
-  true
+  count = u32(@ids.size)
+  @counts[at] = if known == 0 { count } else { known }
+  @ids.truncate(@ids.size - Int(known != 0))
+  known == 0
 }
 
 pub inline fn Numbering.find<T: Id + Plain>(self, id: T) -> u32? {
@@ -58,51 +60,53 @@ pub inline fn Numbering.number<T: Id + Plain>(self, id: T) -> u32 {
   @find(id) else panic("whatever a download names is in it")
 }
 
-// A row for some of the classes, with a cell for each slot. A start of 0 means that there's none.
-pub type Rows { starts: List<Size>, cells: List<u32> = [0] }
-
-pub fn Rows.new(program: Program) -> Rows { Rows { starts: List.filled(program.class_count(), 0) } }
-
-pub inline fn Rows.has(self, class: ClassId) -> Bool { @starts[Int(class)] != 0 }
-
-pub fn Rows.add_zeros(edit self, program: Program, class: ClassId) {
-  @starts[Int(class)] = @cells.size
-  @cells.grow_by(program.class(class).slot_count, 0)
+// The full method tables of some of the classes, with the inherited methods.
+pub type Tables {
+  starts: List<Size>,  // by class, and 0 if it has no table here
+  cells: List<MethodId> = [MethodId(0)],
+  missing: List<ClassId> = [],
 }
 
-pub inline fn Rows.cell(self, selector: Selector) -> edit u32 {
-  @cells[@starts[Int(selector.class)] + selector.slot]
+// Where a class's table starts.
+pub type Table = distinct Int
+
+pub fn Tables.new(program: Program) -> Tables {
+  Tables { starts: List.filled(program.class_count(), 0) }
 }
 
-pub inline fn Rows.prefetch(self, selector: Selector) {
-  @cells.prefetch(@starts[Int(selector.class)] + selector.slot)
-}
-
-// Full method tables, with the inherited methods.
-pub type Tables { rows: Rows, missing: List<ClassId> = [] }
-
-pub fn Tables.new(program: Program) -> Tables { Tables { rows: Rows.new(program) } }
-
-// Lays out the tables of a class and of those above it, each from its parent's.
-pub fn Tables.add(edit self, program: Program, class: ClassId) {
+// Returns a class's table. The first time, it's laid out from its parent's.
+pub fn Tables.of(edit self, program: Program, class: ClassId) -> Table {
   for id in program.lineage(class) {
-    if @rows.has(id) { break }
+    if @starts[Int(id)] != 0 { break }
     @missing.push(id)
   }
 
   while @missing.pop() is some(id) {
-    @rows.add_zeros(program, id)
-    start = @rows.starts[Int(id)]
+    start = @cells.size
+    @starts[Int(id)] = start
+    @cells.grow_by(program.class(id).slot_count, MethodId(0))
     if program.class(id).parent is some(parent) {
-      @rows.cells.copy_items(@rows.starts[Int(parent)], start, program.class(parent).slot_count)
+      @cells.copy_items(@starts[Int(parent)], start, program.class(parent).slot_count)
     }
 
-    edit row = @rows.cells[start..]
-    program.each_own_method(id, (method, slot) => row[slot] = u32(method))
+    edit row = @cells[start..]
+    program.each_own_method(id, (method, slot) => row[slot] = method)
   }
+
+  Table(@starts[Int(class)])
 }
 
-pub inline fn Tables.prefetch(self, selector: Selector) { @rows.prefetch(selector) }
+// One slot of one table.
+pub type Cell = distinct Int
 
-// Returns the method that an object of exactly the selector's class would run.
-pub inline fn Tables.method(self, selector: Selector) -> MethodId { MethodId(@rows.cell(selector)) }
+// Returns a cell, and starts to load it.
+pub inline fn Tables.fetch(self, table: Table, slot: Slot) -> Cell {
+  @cells.prefetch(Int(table) + slot)
+  Cell(Int(table) + slot)
+}
+
+pub inline fn Tables.at(self, cell: Cell) -> MethodId { @cells[Int(cell)] }
+
+pub inline fn Tables.method(self, table: Table, slot: Slot) -> MethodId {
+  @cells[Int(table) + slot]
+}

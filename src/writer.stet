@@ -21,12 +21,12 @@ const flush_size = 256 * 1024
 type Writer {
   out: Buffer,
   flushed: Size = 0,
-  site_count: Int = 0,
+  gap_count: Size = 0,
   names: Names = Names.new(),  // those that have been spelled out
   name_index: Index,
   class_names: List<u32>,  // the number of each class's name, or 0 if it hasn't been written
-  calls: List<u64>,  // for each dispatch, its bytes, with their count in the top byte
-  opcode_counts: [Int; 32] = [0; 32],  // for what virtual calls have become
+  fillings: List<u64>,     // for each use, the bytes that fill its gaps
+  opcode_counts: [Int; 32] = [0; 32],
 }
 
 pub simd fn write<E>(program: Program, plan: Plan, add: fn([u8]) fails E) -> Summary fails E {
@@ -35,7 +35,7 @@ pub simd fn write<E>(program: Program, plan: Plan, add: fn([u8]) fails E) -> Sum
     out: Buffer.new(min(64 * ids.size, flush_size + flush_size / 8)),
     name_index: Index.new(ids.size / 2),
     class_names: List.filled(program.class_count(), 0),
-    calls: plan.dispatches.map(dispatch => encode_call(plan, dispatch)),
+    fillings: List.filled_by(plan.dispatches.size, i => filling(plan, i)),
   }
 
   writer.out.put(download.magic)
@@ -49,10 +49,10 @@ pub simd fn write<E>(program: Program, plan: Plan, add: fn([u8]) fails E) -> Sum
     if writer.out.size >= flush_size { writer.flush(add) }
   }
 
-  var methods = List<Method>(), names = List<Word>()
+  var methods = List<Method>(), names = List<Name>()
   for batch in ids.chunks(fetch_count) {
     program.fetch(batch, edit methods)
-    fetch_names(methods, edit names)
+    writer.fetch_names(methods, edit names)
     for i, method in methods { writer.put_method(program, plan, method, names[i]) }
     if writer.out.size >= flush_size { writer.flush(add) }
   }
@@ -67,19 +67,33 @@ pub simd fn write<E>(program: Program, plan: Plan, add: fn([u8]) fails E) -> Sum
   Summary { size: writer.flushed, classes: classes.size, methods: ids.size, calls }
 }
 
-// A call may be made in many places, so its opcode and operand are encoded just once.
-inline fn encode_call(plan: Plan, dispatch: Dispatch) -> u64 {
-  (opcode, operand) = match dispatch {
-    :missing => return u64(Int(Opcode.call_missing)) | (1 << 56)
-    :direct(callee) => (Opcode.call_direct, plan.methods.number(callee))
-    :virtual(slot) => (Opcode.call_virtual, slot)
+// Returns the opcode and operand that a use becomes, with how many bytes they take in the top byte.
+inline fn filling(plan: Plan, position: Size) -> u64 {
+  use = plan.uses.all[position]
+  (opcode, operand) = if use.kind is :virtual_call {
+    match plan.dispatches[position] {
+      :missing => return u64(Int(Opcode.call_missing)) | (1 << 56)
+      :direct(callee) => (Opcode.call_direct, plan.methods.number(callee))
+      :virtual(slot) => (Opcode.call_virtual, slot)
+    }
+  } else if use.kind is :plain_call {
+    (Opcode.call_plain, plan.methods.number(use.method()))
+  } else if use.kind is :create {
+    (Opcode.create, plan.classes.number(use.class()))
+  } else {
+    return 0
   }
 
   (bytes, size) = buffer.packed_number(operand)
   u64(Int(opcode)) | (bytes << 8) | (u64(size + 1) << 56)
 }
 
-inline fn fetch_names(methods: [Method], edit names: List<Word>) {
+data Name { word: Word, hash: u32 = 0 }
+
+inline fn Name.of(word: Word) -> Name { Name { word, hash: word.hash() } }
+
+// Each loop starts to load what the next one reads.
+inline fn Writer.fetch_names(self, methods: [Method], edit names: List<Name>) {
   from methods
 
   for method in methods {
@@ -92,7 +106,12 @@ inline fn fetch_names(methods: [Method], edit names: List<Word>) {
     name = method.name()
     name.text.prefetch(name.at)
     name.text.prefetch(name.at + 31)
-    names.push(name)
+    names.push(Name { word: name })
+  }
+
+  for edit name in names {
+    name.hash = name.word.hash()
+    @name_index.prefetch(name.hash)
   }
 }
 
@@ -104,27 +123,23 @@ fn Writer.flush<E>(edit self, add: fn([u8]) fails E) fails E {
 
 const no_text = words.padded("")
 
-inline fn Writer.put_method(edit self, program: Program, plan: Plan, method: Method, name: Word) {
+inline fn Writer.put_method(edit self, program: Program, plan: Plan, method: Method, name: Name) {
   if method.owner() is some(class) {
     @put_class_name(program, class)
   } else {
-    _ = @put_name(Word { text: no_text, at: 0, size: 0 })
+    _ = @put_name(Name.of(Word { text: no_text, at: 0, size: 0 }))
   }
 
   _ = @put_name(name)
   body = method.body()
   body.each_part(part => match part {
     :code(start, size) => @out.put_short(body.bytes, start, size)
-    :create(class) => put_instruction(edit @out, :create, plan.classes.number(class))
-    :plain_call(callee) => put_instruction(edit @out, :call_plain, plan.methods.number(callee))
-    :virtual_call(selector) => if plan.sites is some(sites) {
-      call = @calls[sites[@site_count]]
-      @site_count += 1
-      @out.put_packed(call, Int(call >> 56))
-      @opcode_counts[Int(u8.wrap(call))] += 1
-    } else {
-      put_instruction(edit @out, :call_virtual, selector.slot)
-      @opcode_counts[Int(Opcode.call_virtual)] += 1
+    :gap(_) => {
+      bytes = @fillings[plan.uses.gaps[@gap_count]]
+      @gap_count += 1
+      if plan.uses.gaps.get(@gap_count + 16) is some(later) { @fillings.prefetch(later) }
+      @out.put_packed(bytes, Int(bytes >> 56))
+      @opcode_counts[Int(u8.wrap(bytes))] += 1
     }
   })
 }
@@ -132,12 +147,12 @@ inline fn Writer.put_method(edit self, program: Program, plan: Plan, method: Met
 inline fn Writer.put_class_name(edit self, program: Program, class: ClassId) {
   number = @class_names[Int(class)]
   if number != 0 { return @put_number(number) }
-  @class_names[Int(class)] = @put_name(program.class_name(class))
+  @class_names[Int(class)] = @put_name(Name.of(program.class_name(class)))
 }
 
 // Returns the name's number, counting from 1.
-inline fn Writer.put_name(edit self, name: Word) -> u32 {
-  hash = name.hash()
+inline fn Writer.put_name(edit self, hashed: Name) -> u32 {
+  (name, hash) = (hashed.word, hashed.hash)
   if @name_index.find(hash, i => @names.get(i).is_same(name)) is some(i) {
     @put_number(i + 1)
     return i + 1
@@ -149,11 +164,6 @@ inline fn Writer.put_name(edit self, name: Word) -> u32 {
   @put_number(name.size)
   name.put(edit @out)
   u32(@names.count())
-}
-
-inline fn put_instruction(edit out: Buffer, opcode: Opcode, operand: u32) {
-  out.put_byte(u8(Int(opcode)))
-  out.put_number(operand)
 }
 
 inline fn Writer.put_number(edit self, number: Size) { @out.put_number(u64(number)) }
