@@ -10,11 +10,12 @@ import ./body { Counts, Draft }
 import ./buffer { Buffer }
 import ./declarations
 import ./download { Opcode }
+import ./offsets { Offsets }
 import ./outline
 import ./program { ClassId, Field, Method, Program, Selector, Type, Unit, int_type }
 import ./scope { Scope }
 import ./source { usual_piece_size }
-import ./statements { Statements }
+import ./statements { Statement, Statements }
 import ./words { Line, Mistake, Term, Word, line_at, padded, padding }
 
 pub fn assemble_library(text: Str, piece_size: Size = usual_piece_size) -> Unit fails source.Error {
@@ -48,7 +49,7 @@ pub fn assemble(library: Unit, text: Str, piece_size: Size = usual_piece_size) -
 }
 
 // The bodies of a piece's methods, one after another, and where each starts.
-pub data Code { bytes: List<u8>, starts: List<Size> }
+pub data Code { bytes: List<u8>, starts: Offsets }
 
 pub fn add_code(edit program: Program, take code: List<Code>) {
   for number, piece in take code {
@@ -60,21 +61,26 @@ pub fn add_code(edit program: Program, take code: List<Code>) {
 // The text is padded. A mistake's offset is from the start of the file.
 pub simd fn assemble_piece(program: Program, number: Size, text: [u8]) -> Code fails Mistake {
   piece = program.own.pieces[number]
-  var out = Buffer.new(text.size / 4), starts = List<Size>.filled(piece.methods.size, 0)
+  var out = Buffer.new(text.size / 4), starts = Offsets.new(piece.methods.size)
   var assembler = Assembler {}, input = Statements.new(text)
   piece.prefetch_members()
-  for index in 0..starts.size {
-    starts[index] = out.size
+  for index in 0..piece.methods.size {
+    starts.push(out.size)
+    header =
+      input.next_method() else fail piece.in_file(Mistake { at: 0, message: changed_message })
     method = Method { piece, index }
     if method.is_abstract() { continue }
-    assembler.assemble(program, method, edit input, edit out) catch found {
-      mistake = first_mistake(text, method.start(), assembler.labels, found) catch first { first }
+    assembler.assemble(program, method, header, edit input, edit out) catch found {
+      mistake = first_mistake(text, header.at, assembler.labels, found) catch first { first }
       fail piece.in_file(mistake)
     }
   }
 
   Code { bytes: out.into_padded(), starts }
 }
+
+// The outline has checked each method's first line, but a file may change before it's read again.
+const changed_message = "the file has changed"
 
 data Register { number: u32, type: Type }
 
@@ -95,6 +101,7 @@ inline fn Assembler.assemble(
   edit self,
   program: Program,
   method: Method,
+  header: Statement,
   edit input: Statements,
   edit out: Buffer,
 ) fails Mistake {
@@ -104,17 +111,13 @@ inline fn Assembler.assemble(
   @draft.begin()
 
   text = input.text
-  start = method.start()
-  while input.peek().at < start { input.advance() }
-  var header = input.peek().rest.line(text)
-  input.advance()
-  @add_parameters(method, edit header)
+  var signature = header.rest.line(text)
+  @add_parameters(method, edit signature)
   parameters = @registers.size
 
   var instructions = 0, is_closed = false
   loop {
-    statement = input.peek()
-    input.advance()
+    statement = input.next()
     first = Word { text, at: statement.at, size: statement.size }
     is_assigned = statement.is_assigned
     var line = statement.rest.line(text)
@@ -153,7 +156,7 @@ inline fn Assembler.assemble(
 
   input.step_back()
   if not is_closed {
-    fail Mistake { at: start, message: "'{method.name()}' must end with a return or a jump" }
+    fail Mistake { at: header.at, message: "'{method.name()}' must end with a return or a jump" }
   }
 
   counts = Counts { parameters, locals: @registers.size - parameters, instructions }
@@ -206,8 +209,7 @@ inline fn check_operands(line: Line, is_right: Bool) fails Mistake {
 }
 
 inline fn Assembler.add_parameters(edit self, method: Method, edit header: Line) fails Mistake {
-  // The outline checked this line, but a file may change before it's read again.
-  if header.left < 1 + method.parameters().size { fail header.mistake("the file has changed") }
+  if header.left < 1 + method.parameters().size { fail header.mistake(changed_message) }
   _ = header.word()
   @has_self = method.owner() is not none
   if method.owner() is some(class) {

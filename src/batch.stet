@@ -25,9 +25,9 @@ pub fn build(
   library = if library_file is some(file) { library_reader.read(file) } else { Unit {} }
   io.make_folders(out.path()) catch e { fail problem.not_saved(e) }
   with Queue = ClientQueue { results: List.filled(clients.size, none) } {
-    // While some clients wait for the disk, the core builds another.
+    // While one client waits for the disk, the core builds another.
     core_count = min(cores.count(), clients.size)
-    turns = List.filled(max(1, max_saves / core_count), ())
+    turns = List.filled(if core_count <= max_doubled_cores { 2 } else { 1 }, ())
     cores.each(core_count, _ => {
       _ = tasks.map(turns, _ => {
         while Queue.next() is some(i) {
@@ -46,8 +46,8 @@ pub fn build(
   }
 }
 
-// About how many downloads may be on their way to the disk at once.
-const max_saves = 16
+// Each save holds a few descriptors, so beyond this many cores, a core has one client at a time.
+const max_doubled_cores = 64
 
 // Hands each client to one task, and keeps its outcome.
 locked port Queue = ClientQueue { next, finish, outcomes }

@@ -3,17 +3,23 @@
 import hint
 import masks
 import ./buffer { Buffer }
+import ./offsets { Offsets }
 import ./words { Word }
 
 // The names' bytes are kept end to end.
-pub type Names { bytes: Buffer, bounds: List<Size> = [0] }
+pub type Names { bytes: Buffer, bounds: Offsets }
 
-pub fn Names.new() -> Names { Names { bytes: Buffer.new(0) } }
+pub fn Names.new() -> Names {
+  var bounds = Offsets.new()
+  bounds.push(0)
+  Names { bytes: Buffer.new(0), bounds }
+}
 
-pub inline fn Names.count(self) -> Size { @bounds.size - 1 }
+pub inline fn Names.count(self) -> Size { @bounds.count() - 1 }
 
 pub inline fn Names.get(self, index: Size) -> Word {
-  Word { text: @bytes.padded(), at: @bounds[index], size: @bounds[index + 1] - @bounds[index] }
+  (at, size) = @bounds.span(index)
+  Word { text: @bytes.padded(), at, size }
 }
 
 pub inline fn Names.prefetch(self, index: Size) { @bounds.prefetch(index) }
@@ -97,7 +103,7 @@ pub inline fn Members.prefetch(self, index: Size) { @names.prefetch(index) }
 
 pub fn Members.prefetch_all(self) {
   prefetch_all(@tags, 32)
-  prefetch_all(@names.bounds, 8)
+  for index in 0..@count() by 16 { @prefetch(index) }
   prefetch_all(@names.bytes.contents(), 64)
 }
 

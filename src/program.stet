@@ -5,6 +5,7 @@
 
 import ./body { Body }
 import ./names { Index, Members, Names, Span }
+import ./offsets { Offsets }
 import ./words { Mistake, Word }
 
 pub type ClassId = distinct u32
@@ -61,17 +62,14 @@ pub data Piece {
   methods: List<MethodEntry> = [],
   signatures: List<Signature> = [],
   parameter_types: List<Type> = [],
-
-  // Where each method starts: in the piece's text until it's assembled, and then in `code`.
-  starts: List<Size> = [],
-  code: List<u8> = [],
+  code: List<u8> = [],  // the methods' bodies, one after another
+  starts: Offsets = Offsets.new(),
 }
 
 pub fn Piece.shrink_to_fit(edit self) {
   @field_names.shrink_to_fit()
   @method_names.shrink_to_fit()
   @methods.shrink_to_fit()
-  @starts.shrink_to_fit()
 }
 
 // Starts to load the members. Most of those that a piece's code names are its own.
@@ -91,7 +89,7 @@ pub data Method { piece: read Piece, index: Size }
 pub inline fn Method.id(self) -> MethodId { MethodId(u32(@piece.first_method + @index)) }
 pub inline fn Method.name(self) -> Word { @piece.method_names.get(@index) }
 pub inline fn Method.slot(self) -> Slot { @piece.methods[@index].slot }
-pub inline fn Method.start(self) -> Size { @piece.starts[@index] }
+inline fn Method.start(self) -> Size { @piece.starts.get(@index) }
 pub inline fn Method.body(self) -> Body { Body { bytes: @piece.code, start: @start() } }
 pub inline fn Method.result(self) -> Type? { @signature().result }
 pub inline fn Method.is_abstract(self) -> Bool { @signature().is_abstract }

@@ -72,19 +72,27 @@ pub type Statements {
 pub inline fn Statements.new(text: [u8]) -> Statements { Statements { text } }
 
 // At the end of the text, this is a declaration with no words.
-pub inline fn Statements.peek(edit self) -> Statement {
+pub inline fn Statements.next(edit self) -> Statement {
   if @position >= @batch.size {
     hint.cold_path()
     (@batch, @next_line) = read_batch(@text, @next_line, @batch.take())
     @position = 0
   }
 
-  @batch[@position]
+  @position += 1
+  @batch[@position - 1]
 }
 
-pub inline fn Statements.advance(edit self) { @position += 1 }
+// Passes over classes and fields, and returns the first line of a method or a function.
+pub inline fn Statements.next_method(edit self) -> Statement? {
+  loop {
+    statement = @next()
+    if statement.term is :method | :abstract | :function { return statement }
+    if statement.at == @text.size { return none }
+  }
+}
 
-// Undoes the last `advance`.
+// Undoes the last `next`.
 pub inline fn Statements.step_back(edit self) { @position -= 1 }
 
 simd fn read_batch(

@@ -16,7 +16,7 @@ pub data CallCounts { direct: Size, virtual: Size, missing: Size }
 pub data Summary { size: Size, classes: Size, methods: Size, calls: CallCounts }
 
 // A download is passed on in pieces of about this size, while they're still in the cache.
-const flush_size = 256 * 1024
+const flush_size = 64 * 1024
 
 type Writer {
   out: Buffer,
