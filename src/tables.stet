@@ -74,26 +74,27 @@ pub fn Tables.new(program: Program) -> Tables {
   Tables { starts: List.filled(program.class_count(), 0) }
 }
 
-// Returns a class's table. The first time, it's laid out from its parent's.
+// Returns a class's table. The first time, it's laid out from the nearest one above it.
 pub fn Tables.of(edit self, program: Program, class: ClassId) -> Table {
+  if @starts[Int(class)] != 0 { return Table(@starts[Int(class)]) }
+  start = @cells.size
+  @cells.grow_by(program.class(class).slot_count, MethodId(0))
   for id in program.lineage(class) {
-    if @starts[Int(id)] != 0 { break }
+    if @starts[Int(id)] != 0 {
+      @cells.copy_items(@starts[Int(id)], start, program.class(id).slot_count)
+      break
+    }
+
     @missing.push(id)
   }
 
   while @missing.pop() is some(id) {
-    start = @cells.size
-    @starts[Int(id)] = start
-    @cells.grow_by(program.class(id).slot_count, MethodId(0))
-    if program.class(id).parent is some(parent) {
-      @cells.copy_items(@starts[Int(parent)], start, program.class(parent).slot_count)
-    }
-
     edit row = @cells[start..]
     program.each_own_method(id, (method, slot) => row[slot] = method)
   }
 
-  Table(@starts[Int(class)])
+  @starts[Int(class)] = start
+  Table(start)
 }
 
 // One slot of one table.

@@ -4,18 +4,19 @@
 // processor more than all the work on a gap, so every gap takes the same steps, with no branch.
 
 import hint
-import ./body { Kind, Use }
-import ./program { ClassId, Method, Program }
+import ./body { Kind, Use, group_size }
+import ./program { ClassId, Method, Program, Selector }
 
 data Met { cell: Int, use: Use }
 
 // Each group of uses gets a row of cells when it's first met, with a cell for each member.
 pub type Uses {
-  pub readonly all: List<Use> = [],   // in the order that they were found
-  pub readonly gaps: List<u32> = [],  // for each gap that was read, its position in `all`
-  first_rows: [Size; 4],              // by kind
-  row_starts: List<Size>,             // 0 if there's no row yet
-  cells: List<u32> = [0],             // a use's position in `all` plus 1, or else 0
+  pub readonly all: List<Use> = [],         // in the order that they were found
+  pub readonly gaps: List<u32> = [],        // for each gap that was read, its position in `all`
+  first_rows: [Size; 4],                    // by kind
+  row_starts: List<Size>,                   // 0 if there's no row yet
+  cells: List<u32> = [0],                   // a use's position in `all` plus 1, or else 0
+  wide_cells: Map<Selector, Size> = Map(),  // for the slots that are past the end of a row
   met: List<Met> = [],
 }
 
@@ -25,8 +26,8 @@ pub fn Uses.new(program: Program) -> Uses {
     first_rows[Int(kind)] = row_count
     row_count += match kind {
       :nothing => 1
-      :create => program.class_count().ceil_div(body.group_size)
-      :plain_call => program.method_count().ceil_div(body.group_size)
+      :create => program.class_count().ceil_div(group_size)
+      :plain_call => program.method_count().ceil_div(group_size)
       :virtual_call => program.class_count()
     }
   }
@@ -64,6 +65,11 @@ pub fn Uses.read(edit self, program: Program, methods: [Method]) {
 }
 
 inline fn Uses.find_cell(edit self, program: Program, use: Use) -> Int {
+  if use.member >= group_size {
+    hint.cold_path()
+    return @find_wide_cell(use.selector())
+  }
+
   row = @first_rows[Int(use.kind)] + use.group
   if @row_starts[row] == 0 {
     hint.cold_path()
@@ -74,17 +80,23 @@ inline fn Uses.find_cell(edit self, program: Program, use: Use) -> Int {
   @row_starts[row] + use.member
 }
 
+// Whole rows for classes with huge tables would be nearly empty, and could take gigabytes.
+fn Uses.find_wide_cell(edit self, selector: Selector) -> Size {
+  hint.no_inline()
+  cell = copy @wide_cells.get_or_insert(selector, @cells.size)
+  @cells.grow_to(cell + 1, 0)
+  cell
+}
+
 fn member_count(program: Program, use: Use) -> Size {
-  if use.kind is :virtual_call {
-    program.class(ClassId(use.group)).slot_count
-  } else {
-    body.group_size
-  }
+  if use.kind is not :virtual_call { return group_size }
+  min(Int(program.class(ClassId(use.group)).slot_count), group_size)
 }
 
 // Drops what's only needed to read more.
 pub fn Uses.finish(edit self) {
   @row_starts = []
   @cells = []
+  @wide_cells = Map()
   @met = []
 }

@@ -17,3 +17,15 @@ echo "80 clients took $(( $(date +%s) - start )) s"
 [ "$(wc -l < expected)" -eq 25 ]
 "$PROGRAM" run trimmed/client41.dl > printed
 diff expected printed
+
+# A library that can't be read twice gives the same download.
+cat widgets.cls | "$PROGRAM" build --library /dev/stdin --out piped client41.cls > summary
+cmp piped/client41.dl trimmed/client41.dl
+
+# A mistake in the last piece is found, though no client reaches it, and nothing is written.
+printf 'function unused\n  print x\n  return\n' >> widgets.cls
+status=0
+"$PROGRAM" build --library widgets.cls --out refused client41.cls 2> message || status=$?
+[ "$status" -eq 1 ]
+[ ! -e refused ]
+[ "$(cat message)" = "widgets.cls:$(( $(wc -l < widgets.cls) - 1 )): there's no register 'x'" ]
