@@ -3,7 +3,6 @@
 // Trimming is only sound because of these checks. A register of type C holds a missing object or
 // one of C or a class below it, so those classes are the only ones that a call on it can reach.
 
-import hint
 import leb128
 import parallel
 import ./body { Counts, Draft }
@@ -29,7 +28,7 @@ pub fn assemble(library: Unit, text: Str, piece_size: Size = usual_piece_size) -
   from library
 
   file = text.bytes
-  bounds = source.cut(file.size, piece_size, (at, count) => copy file[at..at + count])
+  bounds = source.cut(file.size, piece_size, (at, count) => source.find_cut(file[at..at + count]))
   count = bounds.size - 1
   {
     outlines = parallel.filled_by(count, k => {
@@ -435,7 +434,6 @@ inline fn Assembler.emit_after<n>(edit self, bytes: u64, size: Size, numbers: [u
   }
 
   if all < 128 { return @draft.code.put_packed(packed, size + n) }
-  hint.cold_path()
   @draft.code.put_packed(bytes, size)
   for k in 0..n { @draft.code.put_any_number(numbers[k]) }
 }

@@ -7,7 +7,6 @@
 // A body is a series of runs. A run is a byte that has its size and what follows it, then up to 31
 // bytes of code, and then the gap's numbers, if it has a gap.
 
-import hint
 import ./buffer { Buffer }
 import ./program { ClassId, MethodId, Selector }
 
@@ -61,7 +60,6 @@ pub inline fn Body.each_part(self, visit: fn(Part)) {
       use = Use { kind: Kind.all[next], group, member: u8.wrap(numbers & gap_masks[next]) }
       at += gap_sizes[next]
     } else {
-      hint.cold_path()
       at += 8
     }
 
@@ -145,7 +143,6 @@ pub inline fn Draft.finish<E>(
     if instruction < 128 {
       @code.set(gap.offset, u8(instruction))
     } else {
-      hint.cold_path()
       put_runs(edit out, @code.padded(), copied, gap.offset, then_more)
       put_numbers(edit out, [instruction])
       copied = gap.offset + 1

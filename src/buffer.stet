@@ -1,8 +1,6 @@
 // A list of bytes that always has room to spare, so that a short write is one store of a fixed
 // size, whatever its length.
 
-import hint
-
 // The most that `put_short` takes. It reads this many bytes, and `into_padded` leaves this many.
 pub const short = 32
 
@@ -27,10 +25,7 @@ pub inline fn Buffer.clear(edit self) { @size = 0 }
 pub inline fn Buffer.set(edit self, at: Size, byte: u8) { @bytes[at] = byte }
 
 inline fn Buffer.make_room(edit self, count: Size) {
-  if @size + (count + short) > @bytes.size {
-    hint.cold_path()
-    @bytes.grow_by(@size + count, 0)
-  }
+  if @size + (count + short) > @bytes.size { @bytes.grow_by(@size + count, 0) }
 }
 
 // Puts the lowest `count` bytes of a number, lowest first.
@@ -58,10 +53,7 @@ pub fn Buffer.put(edit self, bytes: [u8]) {
 
 // Puts a LEB128 varint.
 pub inline fn Buffer.put_number(edit self, number: u64) {
-  if number >= 1 << 21 {
-    hint.cold_path()
-    return @put_any_number(number)
-  }
+  if number >= 1 << 21 { return @put_any_number(number) }
 
   // Lengths vary too much to predict, so this has no branch.
   (second, third) = (u64(Int(number >= 1 << 7)), u64(Int(number >= 1 << 14)))
@@ -79,7 +71,6 @@ pub inline fn packed_number(number: u32) -> (u64, Size) {
 
 // The same, for rare cases. It takes less code where it's called.
 pub fn Buffer.put_any_number(edit self, number: u64) {
-  hint.no_inline()
   var rest = number
   while rest >= 128 {
     @put_byte(u8.wrap(rest) | 128)

@@ -28,7 +28,11 @@ fn read_in_pieces(path: Path, piece_size: Size) -> Unit? {
 
   file = io.open(path)
   file.fail_if_changed(() => {
-    bounds = source.cut(file.size(), piece_size, (at, count) => read_part(file, at, count))
+    bounds = source.cut(
+      file.size(),
+      piece_size,
+      (at, count) => source.find_cut(read_part(file, at, count)),
+    )
     numbers = List.filled_by(bounds.size - 1, k => k)
     outlines = cores.map(numbers, k => {
       text = read_piece(file, bounds, k)

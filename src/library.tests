@@ -47,3 +47,12 @@ test "text that changes between the two readings causes no panic" {
 
   expect refused > 100
 }
+
+test "a piece that has lost a method is refused" {
+  empty = Unit {}
+  program = declarations.declare(empty, [outline.read(padded("function f\nreturn"), 0)])
+  expect assembler.assemble_piece(program, 0, padded("class A")) fails Mistake {
+    message: "the file has changed",
+    ..,
+  }
+}

@@ -198,3 +198,17 @@ test "many clients are built at once, and are reported in order" with scenarios 
     expect result == CommandResult { exit_code: 1, stdout: summaries, stderr: errors }
   })
 }
+
+test "a library of several pieces gives the same downloads, and its mistakes' lines"
+    with scenarios {
+  with_tool(() => {
+    large = library.replace("class Slider", "{"#{" ".repeat(998)}\n".repeat(530)}class Slider")
+    write_file("lib.cls", large)
+    expect run_command("build --library lib.cls --out out ann.cls more/bob.cls")
+      == CommandResult { stdout: "{trimmed_summary}\n" }
+
+    write_file("lib.cls", large.replace("const 2", "const two"))
+    expect run_command("build --library lib.cls --out out ann.cls")
+      == refused(1, "lib.cls:542: 'two' isn't a 64-bit integer")
+  })
+}

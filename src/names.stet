@@ -1,6 +1,5 @@
 // Many names in little space, and two ways to find one.
 
-import hint
 import masks
 import ./buffer { Buffer }
 import ./offsets { Offsets }
@@ -71,7 +70,6 @@ inline fn Index.place(edit self, entry: Entry) {
 }
 
 fn Index.grow(edit self) {
-  hint.no_inline()
   before = replace(edit @entries, List.filled(2 * @entries.size, Entry { hash: 0, count: 0 }))
   for entry in before {
     if entry.count != 0 { @place(entry) }
@@ -116,10 +114,7 @@ pub inline fn prefetch_all<T: Plain>(items: [T], step: Int) {
 pub inline fn Members.new_span(self) -> Span { Span { first: u32(@count()) } }
 
 pub inline fn Members.find(self, span: Span, name: Word, hash: u32) -> Size? {
-  if span.count > max_scanned {
-    hint.cold_path()
-    return @find_in_large(span, name, hash)
-  }
+  if span.count > max_scanned { return @find_in_large(span, name, hash) }
 
   tag = u16.wrap(hash)
   var at = Int(span.first), left = Int(span.count)
@@ -142,7 +137,6 @@ pub inline fn Members.find(self, span: Span, name: Word, hash: u32) -> Size? {
 fn salted(span: Span, hash: u32) -> u32 { hash +% span.first *% 0x9e37_79b1 }
 
 fn Members.find_in_large(self, span: Span, name: Word, hash: u32) -> Size? {
-  hint.no_inline()
   found = @large.find(salted(span, hash), index => {
     index -% span.first < span.count and @names.get(index).is_same(name)
   })
@@ -160,7 +154,6 @@ pub inline fn Members.add(edit self, edit span: Span, name: Word, hash: u32) {
 }
 
 fn Members.index_large(edit self, span: Span) {
-  hint.no_inline()
   first_new = if span.count == max_scanned + 1 { Int(span.first) } else { @count() - 1 }
   for index in first_new..@count() { @large.add(salted(span, @get(index).hash()), u32(index)) }
 }

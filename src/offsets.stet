@@ -1,7 +1,5 @@
 // A list of offsets that never go down, in four bytes each, however large they get.
 
-import hint
-
 // `carries` has a position for each time that the offsets pass a multiple of 2^32.
 pub type Offsets { lows: List<u32> = [], carries: List<Size> = [] }
 
@@ -14,29 +12,23 @@ pub fn Offsets.new(capacity: Size = 0) -> Offsets {
 pub inline fn Offsets.count(self) -> Size { @lows.size }
 
 pub inline fn Offsets.push(edit self, offset: Size) {
-  if offset >> 32 != 0 {
-    hint.cold_path()
-    @carries.grow_to(offset >> 32, @lows.size)
-  }
+  if offset >> 32 != 0 { @carries.grow_to(offset >> 32, @lows.size) }
 
   @lows.push(u32.wrap(offset))
 }
 
 pub inline fn Offsets.get(self, index: Size) -> Size {
   if @carries.is_empty() { return @lows[index] }
-  hint.cold_path()
   @get_large(index)
 }
 
 // Returns this offset, and how far on the next one is.
 pub inline fn Offsets.span(self, index: Size) -> (Size, Size) {
   if @carries.is_empty() { return (@lows[index], @lows[index + 1] - @lows[index]) }
-  hint.cold_path()
   (@get_large(index), @get_large(index + 1) - @get_large(index))
 }
 
 fn Offsets.get_large(self, index: Size) -> Size {
-  hint.no_inline()
   (@carries.count(position => position <= index) << 32) + @lows[index]
 }
 

@@ -39,8 +39,8 @@ pub fn trimmed(program: Program, entry: MethodId) -> Plan {
 }
 
 fn dispatch(targets: Targets, new_slot: fn() -> Slot) -> Dispatch {
-  tested claim every method: MethodId { (result == :direct(method)) == (targets == :one(method)) }
-  tested claim (result is :missing) == (targets is :nothing)
+  claim every method: MethodId { (result == :direct(method)) == (targets == :one(method)) }
+  claim (result is :missing) == (targets is :nothing)
 
   match targets {
     :nothing => :missing

@@ -15,9 +15,9 @@ pub type Targets = nothing | one(MethodId) | several
 
 // Two classes that inherit the same method count as one target.
 inline fn Targets.including(self, method: MethodId) -> Targets {
-  tested claim result is not :nothing
-  tested claim (result is :one(_)) == (self == :nothing or self == :one(method))
-  tested claim if result is :one(only) { only == method }
+  claim result is not :nothing
+  claim (result is :one(_)) == (self == :nothing or self == :one(method))
+  claim if result is :one(only) { only == method }
 
   // This has no branch, since the answer is hard to predict.
   is_only = (self == :nothing) | (self == :one(method))

@@ -1,7 +1,6 @@
 // The names in one method, such as its registers. It's used again for each method, and emptying it
 // costs nothing.
 
-import hint
 import ./words { Key, Word, max_key_size }
 
 // An entry is in use if it has the scope's present generation.
@@ -40,12 +39,10 @@ pub inline fn Scope.get<T: Plain>(self, name: Word) -> T? {
   entry = @entries[home(key)]
   if entry.key == key and entry.generation == @generation { return entry.value }
   if entry.generation != @generation and @others.is_empty() { return none }
-  hint.cold_path()
   @search(key, name.bytes())
 }
 
 fn Scope.search<T: Plain>(self, key: Key, name: [u8]) -> T? {
-  hint.no_inline()
   entry = @entries[@place(key)]
   if entry.generation == @generation { entry.value } else { @others.get(name) }
 }
@@ -65,7 +62,6 @@ pub inline fn Scope.add<T: Plain>(edit self, name: Word, value: T) -> Bool {
   key = name.key()
   at = home(key)
   if @entries[at].generation == @generation or not @has_room_for(name.size) {
-    hint.cold_path()
     return @add_anywhere(key, name.bytes(), value)
   }
 
@@ -79,7 +75,6 @@ inline fn Scope.has_room_for<T: Plain>(self, name_size: Int) -> Bool {
 }
 
 fn Scope.add_anywhere<T: Plain>(edit self, key: Key, name: [u8], value: T) -> Bool {
-  hint.no_inline()
   if @search(key, name) is not none { return false }
   if @has_room_for(name.size) {
     @entries[@place(key)] = Entry { key, generation: @generation, value }

@@ -1,6 +1,5 @@
 // Cuts a file into pieces that can be read side by side, and finds the declarations in one.
 
-import hint
 import masks
 import ./words { Mistake, blank, is_blank, padding }
 
@@ -16,15 +15,16 @@ pub const usual_piece_size = 512 * 1024
 
 const window_size = 16 * 1024
 
-// Returns where each piece starts, and then the file's size. `read` gives part of the file.
+// Returns where each piece starts, and then the file's size. `look` calls `find_cut` on the bytes
+// at an offset.
 //
 // Each piece but the first starts with a class or a function, so no class is split between two.
-pub fn cut<E>(size: Size, piece_size: Size, read: fn(Size, Size) -> List<u8> fails E) -> List<Size>
+pub fn cut<E>(size: Size, piece_size: Size, look: fn(Size, Size) -> Size? fails E) -> List<Size>
     fails E {
   var bounds: List<Size> = [0], at = piece_size
   while at < size {
     count = min(window_size, size - at)
-    if find_cut(read(at, count)) is some(offset) {
+    if look(at, count) is some(offset) {
       bounds.push(at + offset)
       at += offset + piece_size
     } else {
@@ -36,7 +36,8 @@ pub fn cut<E>(size: Size, piece_size: Size, read: fn(Size, Size) -> List<u8> fai
   bounds
 }
 
-fn find_cut(window: [u8]) -> Size? {
+// Returns the start of a line that begins a class or a function, unless it's the first.
+pub fn find_cut(window: [u8]) -> Size? {
   var at = 0
   loop {
     at += (try window[at..].find('\n')) + 1
@@ -49,7 +50,6 @@ fn find_cut(window: [u8]) -> Size? {
 // Appends the offset of each line's first word that begins as a keyword does: with ab, cl, fi, fu
 // or me. `start` is that of a line.
 pub simd fn find_keywords(text: [u8], start: Size, edit found: List<Size>) {
-  hint.no_inline()
   var begins_line: u64 = 1
   for at in start..text.size - padding by 64 {
     block = text[at..at + 65]

@@ -34,7 +34,8 @@ test "a keyword is found only at the start of a line, wherever in a vector that 
 
 test "a file is cut only before a class or a function" {
   text = "class A\nmethod f\nclasses = null\nclass:\n# class B\n  function g\nclass C\nclass"
-  expect cut(text.size, 1, (at, count) => copy text.bytes[at..at + count]) == [0, 49, 62, text.size]
+  expect cut(text.size, 1, (at, count) => find_cut(text.bytes[at..at + count]))
+    == [0, 49, 62, text.size]
 }
 
 test "comments, blank lines, tabs, CR LF and a byte-order mark are passed over" {

@@ -4,7 +4,6 @@
 // own the lines' chains overlap, and then the assembler's jump on the answer is quick to be
 // corrected.
 
-import hint
 import ./words { Line, Rest, Term, Word, line_at, padding }
 
 pub type Kind =
@@ -74,7 +73,6 @@ pub inline fn Statements.new(text: [u8]) -> Statements { Statements { text } }
 // At the end of the text, this is a declaration with no words.
 pub inline fn Statements.next(edit self) -> Statement {
   if @position >= @batch.size {
-    hint.cold_path()
     (@batch, @next_line) = read_batch(@text, @next_line, @batch.take())
     @position = 0
   }
@@ -100,7 +98,6 @@ simd fn read_batch(
   start: Size,
   take batch: List<Statement>,
 ) -> (List<Statement>, Size) {
-  hint.no_inline()
   batch.grow_to(batch_size, Statement { at: text.size, kind: :declaration })
   var at = start, count = 0
   while count < batch_size and at < text.size - padding {

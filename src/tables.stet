@@ -3,7 +3,6 @@
 // These are indexed by id, so nothing is hashed. A client meets only a small part of the library,
 // so only the classes that it meets get a row.
 
-import hint
 import ./program { ClassId, MethodId, Program, Slot }
 
 pub trait Id { index(self) -> Size }
@@ -37,7 +36,6 @@ inline fn Numbering.place<T: Id + Plain>(self, id: T) -> Int {
 pub inline fn Numbering.add<T: Id + Plain>(edit self, id: T) -> ignorable Bool {
   var at = @place(id)
   if at < page_size {
-    hint.cold_path()
     @pages[id.index() / page_size] = u32(@counts.size / page_size)
     at += @counts.size
     @counts.grow_by(page_size, 0)

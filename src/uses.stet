@@ -3,7 +3,6 @@
 // The kinds of gap follow each other at random, and about half are new. A wrong guess costs the
 // processor more than all the work on a gap, so every gap takes the same steps, with no branch.
 
-import hint
 import ./body { Kind, Use, group_size }
 import ./program { ClassId, Method, Program, Selector }
 
@@ -65,14 +64,10 @@ pub fn Uses.read(edit self, program: Program, methods: [Method]) {
 }
 
 inline fn Uses.find_cell(edit self, program: Program, use: Use) -> Int {
-  if use.member >= group_size {
-    hint.cold_path()
-    return @find_wide_cell(use.selector())
-  }
+  if use.member >= group_size { return @find_wide_cell(use.selector()) }
 
   row = @first_rows[Int(use.kind)] + use.group
   if @row_starts[row] == 0 {
-    hint.cold_path()
     @row_starts[row] = @cells.size
     @cells.grow_by(member_count(program, use), 0)
   }
@@ -82,7 +77,6 @@ inline fn Uses.find_cell(edit self, program: Program, use: Use) -> Int {
 
 // Whole rows for classes with huge tables would be nearly empty, and could take gigabytes.
 fn Uses.find_wide_cell(edit self, selector: Selector) -> Size {
-  hint.no_inline()
   cell = copy @wide_cells.get_or_insert(selector, @cells.size)
   @cells.grow_to(cell + 1, 0)
   cell

@@ -3,7 +3,6 @@
 // Every text here is *padded*: it has `padding` more bytes after its end, so that a whole vector
 // can be read from anywhere in it.
 
-import hint
 import masks
 import ./buffer { Buffer }
 
@@ -217,7 +216,6 @@ pub inline fn line_at(text: [u8], start: Size) -> (Line, LineEnd) fails Mistake 
   stops = ~(printed | blanks) | hashes
   before_stop = (stops -% 1) & ~stops
   if ((breaks | hashes) & (before_stop +% 1)) == 0 {
-    hint.cold_path()
     (left, end) = measure_line(text, start)
     return (Line { text, start, edges: 0, left }, end)
   }
@@ -248,7 +246,6 @@ fn measure_line(text: [u8], start: Size) -> (Size, LineEnd) fails Mistake {
 pub inline fn Line.word(edit self) -> Word {
   @left -= 1
   if @edges == 0 {
-    hint.cold_path()
     (at, end) = find_word(@text, @start)
     @start = end
     return Word { text: @text, at, size: end - at }
@@ -271,7 +268,6 @@ pub inline fn Line.destination(edit self) -> (Word, Bool) {
   var ahead = self
   first = ahead.word()
   if @edges == 0 {
-    hint.cold_path()
     is_assigned = ahead.left >= 2 and ahead.word().bytes() == "="
     if is_assigned { self = ahead }
     return (first, is_assigned)
