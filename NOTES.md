@@ -3,7 +3,6 @@
 ## Open questions
 - SPEC.md doesn't say what a call becomes when it has no possible target, because no class that could receive it is ever created. Its object can only be missing, so here it becomes an instruction that fails as the call would have. It isn't counted as direct.
 - SPEC.md doesn't say what "the same place" is. Here it's the same method and the same instruction in it, after the same output. So a download keeps the names of its methods, which costs some bytes.
-- SPEC.md doesn't say how large the library is. Here "large" is taken to be 5,000 classes, 100,000 methods and over a million lines.
 
 ## Rules that must always hold
 1. My download has every method that a class I create could run for a call I can reach, including the ones that it inherits.

@@ -53,9 +53,23 @@ A program is written as text, with one declaration or instruction on a line, and
 A download is binary, and its format is at the top of src/download.stet.
 
 ## Speed
-The library is assembled once, into code that has a gap wherever it names a class or a callee. A client's build follows those references (src/reach.stet), decides what each becomes (src/plan.stet), and copies the code around them (src/writer.stet). Clients are built on all cores.
+The library is assembled once, into code that has a gap wherever it names a class or a callee (src/body.stet). Its file is cut into pieces, and all cores read each piece twice: first for its declarations (src/outline.stet, joined by src/declarations.stet), and then for its code (src/assembler.stet). So its text is never all in memory, unless it's small, comes from a pipe, changes meanwhile or has a mistake.
 
-test/agency.sh makes a library of 5,000 classes and 100,000 methods (1.4 million lines), and eighty clients. On four cores, all eighty take about 0.3 s and 100 MB, and a download is about 230 KB in place of 6.5 MB. The cost grows with the square of the depth of inheritance: a chain of 3,000 classes takes 0.1 s, and one of 20,000 takes 10 s and 1 GB.
+A client's build follows the gaps (src/uses.stet and src/reach.stet), decides what each becomes (src/plan.stet), and copies the code around them (src/writer.stet). Clients are built on all cores, and a core builds one while another is synced to the disk.
+
+These builds were timed on four cores of a shared machine, whose times drift by a third or more. The plain version is the tool before it was tuned.
+
+| Build | Now | Plain version |
+|-|-|-|
+| Eighty clients of 25,000 classes and 500,000 methods, in 6.8 million lines (test/catalog.sh) | 0.7 s, 87 MB | 2.6 s, 448 MB |
+| Eighty clients of 5,000 classes and 100,000 methods (test/agency.sh) | 0.2 s, 24 MB | 0.55 s, 96 MB |
+| Four clients of a chain of 20,000 classes | 1.2 s, 28 MB | 3.8 s, 880 MB |
+| Four clients of one class that has 300,000 methods | 0.55 s, 89 MB | 0.6 s, 185 MB |
+| One client of one method that has 300,000 registers and labels | 0.55 s, 97 MB | 0.55 s, 64 MB |
+
+In the first, a download is about 1.5 MB in place of 33 MB. The time grows with the square of the depth of inheritance, and so does a client's memory if it creates most of a chain's classes. One class is always read by one core.
+
+src/main.counts is a profile that the compiler uses, and saves about a tenth of the time. After rewriting the busy code, take it again with `stet build --profile`, on a script that uses `build`, `build --keep-all`, `run` and `show`.
 
 ## What's proved, and what's tested
 Proved:
@@ -67,6 +81,8 @@ Tested, on random programs, against a slow model that shares no code with the pa
 - A download has exactly the classes and methods that the model says are needed, including inherited ones.
 - Each call goes where the model says for every created class, and every table entry is used by some call.
 - Trimmed or not, a program prints what the model does, and fails at the same instruction.
+
+Tested against the plain version, which is kept in src/plain: random programs, programs with a few random changes, and programs that are large in one way get the same bytes, or the same message at the same line. test/catalog.sh checks the sums of its eighty downloads.
 
 Also tested: the assembler's errors and type checks, programs and downloads with small random changes, that a client's download is the same when it's built alone, and that a kill, a power cut or a failing disk leaves the old download or the new one.
 
