@@ -61,7 +61,7 @@ pub fn add_code(edit program: Program, take code: List<Code>) {
 pub simd fn assemble_piece(program: Program, number: Size, text: [u8]) -> Code fails Mistake {
   piece = program.own.pieces[number]
   var out = Buffer.new(text.size / 4), starts = Offsets.new(piece.methods.size)
-  var assembler = Assembler {}, input = Statements.new(text)
+  var assembler = Assembler {}, input = Statements.new(text, source.first_line(text, piece.offset))
   piece.prefetch_members()
   for index in 0..piece.methods.size {
     starts.push(out.size)

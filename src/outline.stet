@@ -33,9 +33,7 @@ type Reader { outline: Outline, signatures: Index = Index.new(), is_in_class: Bo
 // The text is padded, and starts at this offset in its file.
 pub simd fn read(text: [u8], offset: Size) -> Outline {
   var reader = Reader { outline: Outline { piece: Piece { offset } } }, candidates = List<Size>()
-
-  // Some editors begin a file with this byte-order mark.
-  start = if offset == 0 and text.starts_with("\u{feff}") { 3 } else { 0 }
+  start = source.first_line(text, offset)
   source.find_keywords(text, start, edit candidates)
   first = next_word(text, start)
   if first < text.size - padding and not words.word_at(text, first).term().is_keyword() {

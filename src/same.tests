@@ -39,9 +39,27 @@ fn compared(library: Str, client: Str) -> Outcome {
   expected
 }
 
-test "random programs get the same downloads" (seed: u64) {
+const mark = "\u{feff}"
+
+test "random programs get the same downloads, with or without a byte-order mark" (seed: u64) {
   (library, client) = model.generate(seed).texts()
-  expect compared(library, client) is :built(_, _, _, _)
+  expected = compared(library, client)
+  expect expected is :built(_, _, _, _)
+  expect compared(mark + library, mark + client) == expected
+}
+
+test "a byte-order mark can come before any first line" {
+  main = "function main\nlocal n:int\nn = const 7\nprint n\nreturn\n"
+  first = each("", "function f a:int\nreturn\n", "class A\n", " ", "\n", "# note\n")
+  expected = compared("", first + main)
+  expect expected is :built(_, _, _, _)
+  expect compared("", mark + first + main) == expected
+  expect compared(mark + first + main, mark) == expected
+}
+
+test "after a byte-order mark, a mistake is blamed on its own line" {
+  expect compared("", "{mark}function f\nreturn\nfunction main\nprint x\nreturn")
+    == :bad_client(4, "there's no register 'x'")
 }
 
 const widgets: [u8] = embed "../example/widgets.cls"
@@ -98,6 +116,7 @@ const odd_words: List<Text> = [
   "n:int:int",
   "#",
   "é",
+  mark,
   "\u{1}",
   "\u{7f}",
   "\r",
@@ -107,6 +126,9 @@ const odd_words: List<Text> = [
   "subtracts",
   "a_name_that_is_far_longer_than_one_vector_of_thirty_two_bytes_or_even_two",
 ]
+
+// Only one mark is passed over, and only at the very start.
+const openings: List<Text> = [mark, "{mark} ", "{mark}\n", "{mark}#", "{mark}{mark}", " {mark}"]
 
 // Makes a few changes at once, since it matters which mistake is reported first.
 fn changed(text: Str, edit rng: Rng) -> Text {
@@ -132,7 +154,8 @@ fn changed(text: Str, edit rng: Rng) -> Text {
 
   space = if rng.chance(0.8) { " " } else { " \t".repeat(rng.between(1, 40)) }
   ending = if rng.chance(0.8) { "\n" } else { "\r\n{space}" }
-  lines.map(words => words.join(space)).join(ending)
+  opening = if rng.chance(0.7) { "" } else { openings[rng.below(openings.size)][..] }
+  opening + lines.map(words => words.join(space)).join(ending)
 }
 
 fn compare_changed(seed: u64) -> Outcome {

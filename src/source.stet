@@ -47,6 +47,12 @@ pub fn find_cut(window: [u8]) -> Size? {
   }
 }
 
+// Returns where the first line starts, in a piece that's at this offset in its file. Some editors
+// begin a file with a byte-order mark, and both readings have to pass over it.
+pub fn first_line(text: [u8], offset: Size) -> Size {
+  if offset == 0 and text.starts_with("\u{feff}") { 3 } else { 0 }
+}
+
 // Appends the offset of each line's first word that begins as a keyword does: with ab, cl, fi, fu
 // or me. `start` is that of a line.
 pub simd fn find_keywords(text: [u8], start: Size, edit found: List<Size>) {

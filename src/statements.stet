@@ -64,11 +64,13 @@ pub type Statements {
   pub readonly text: [u8],
   batch: List<Statement> = [],
   position: Size = 0,
-  next_line: Size = 0,
+  next_line: Size,
 }
 
-// The text is padded.
-pub inline fn Statements.new(text: [u8]) -> Statements { Statements { text } }
+// The text is padded, and `start` is that of a line.
+pub inline fn Statements.new(text: [u8], start: Size) -> Statements {
+  Statements { text, next_line: start }
+}
 
 // At the end of the text, this is a declaration with no words.
 pub inline fn Statements.next(edit self) -> Statement {
