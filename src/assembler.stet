@@ -11,7 +11,7 @@ import ./declarations
 import ./download { Opcode }
 import ./offsets { Offsets }
 import ./outline
-import ./program { ClassId, Field, Method, Program, Selector, Type, Unit, int_type }
+import ./program { ClassId, Field, Method, Piece, Program, Selector, Type, Unit, int_type }
 import ./scope { Scope }
 import ./source { usual_piece_size }
 import ./statements { Statement, Statements }
@@ -54,6 +54,7 @@ pub fn add_code(edit program: Program, take code: List<Code>) {
   for number, piece in take code {
     program.own.pieces[number].code = take piece.bytes
     program.own.pieces[number].starts = take piece.starts
+    program.own.pieces[number].method_lines = Offsets.new()
   }
 }
 
@@ -65,9 +66,9 @@ pub simd fn assemble_piece(program: Program, number: Size, text: [u8]) -> Code f
   piece.prefetch_members()
   for index in 0..piece.methods.size {
     starts.push(out.size)
-    header =
-      input.next_method() else fail piece.in_file(Mistake { at: 0, message: changed_message })
     method = Method { piece, index }
+    header = input.next_method() else fail changed(piece, method.line())
+    if header.at != method.line() { fail changed(piece, header.at) }
     if method.is_abstract() { continue }
     assembler.assemble(program, method, header, edit input, edit out) catch found {
       mistake = first_mistake(text, header.at, assembler.labels, found) catch first { first }
@@ -75,11 +76,16 @@ pub simd fn assemble_piece(program: Program, number: Size, text: [u8]) -> Code f
     }
   }
 
+  if input.next_method() is some(extra) { fail changed(piece, extra.at) }
   Code { bytes: out.into_padded(), starts }
 }
 
 // The outline has checked each method's first line, but a file may change before it's read again.
 const changed_message = "the file has changed"
+
+fn changed(piece: Piece, at: Size) -> Mistake {
+  piece.in_file(Mistake { at, message: changed_message })
+}
 
 data Register { number: u32, type: Type }
 
@@ -104,6 +110,9 @@ inline fn Assembler.assemble(
   edit input: Statements,
   edit out: Buffer,
 ) fails Mistake {
+  // The two readings agree on where the method starts, so it never gets another one's code.
+  proved require header.at == method.line()
+
   @registers.clear()
   @label_numbers.clear()
   @labels.clear()

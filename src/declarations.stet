@@ -115,10 +115,7 @@ fn name_functions(edit program: Program, number: Size, outline: Outline) -> Mist
     function = Method { piece: program.own.pieces[number], index }
     (name, id) = (function.name(), function.id())
     if program.find_function(name) is not none {
-      return Mistake {
-        at: outline.method_lines.get(index),
-        message: "there's already a function '{name}'",
-      }
+      return Mistake { at: function.line(), message: "there's already a function '{name}'" }
     }
 
     hash = name.hash()
@@ -151,7 +148,7 @@ simd fn find_overrides(program: Program, number: Size, outline: Outline) -> Over
       found.places[index] = Place { piece: replaced.piece.number, index: u32(replaced.index) }
       if not method.has_same_types(replaced) and found.mistake is none {
         message = "'{method.name()}' must have the same types as the method that it overrides"
-        found.mistake = Mistake { at: outline.method_lines.get(index), message }
+        found.mistake = Mistake { at: method.line(), message }
       }
     }
 

@@ -48,10 +48,13 @@ test "text that changes between the two readings causes no panic" {
   expect refused > 100
 }
 
-test "a piece that has lost a method is refused" {
+test "a piece that has lost, gained or moved a method is refused" {
+  (f, g) = ("function f\nreturn\n", "function g\nreturn\n")
+  after = each("class A", f, f + g + g, "{f}#{g}{g}", "\n{f}{g}")
   empty = Unit {}
-  program = declarations.declare(empty, [outline.read(padded("function f\nreturn"), 0)])
-  expect assembler.assemble_piece(program, 0, padded("class A")) fails Mistake {
+  program = declarations.declare(empty, [outline.read(padded(f + g), 0)])
+  expect assembler.assemble_piece(program, 0, padded(f + g)) succeeds
+  expect assembler.assemble_piece(program, 0, padded(after)) fails Mistake {
     message: "the file has changed",
     ..,
   }

@@ -1,7 +1,6 @@
 // Reads the declarations in one piece of a file, without knowing what the other pieces declare.
 
 import ./names { Index, Names, Span }
-import ./offsets { Offsets }
 import ./program { Class, MethodEntry, Piece }
 import ./source
 import ./words { Line, Mistake, Term, Word, blank, line_at, padding }
@@ -18,7 +17,6 @@ pub data Outline {
   parent_names: Names = Names.new(),  // empty for a class with no parent
   field_lines: List<Size> = [],
   field_types: Names = Names.new(),
-  method_lines: Offsets = Offsets.new(),
   signature_lines: List<SignatureLine> = [],
   signature_texts: Names = Names.new(),
   functions: List<u32> = [],  // their positions among the methods
@@ -149,7 +147,7 @@ inline fn Reader.add_method(edit self, edit line: Line, at: Size, end: Size, is_
   edit outline = @outline
   owner = if @is_in_class { u32(outline.classes.size) } else { 0 }
   outline.piece.methods.push(MethodEntry { owner, signature })
-  outline.method_lines.push(at)
+  outline.piece.method_lines.push(at)
   if owner == 0 {
     var alone = outline.piece.method_names.new_span()
     outline.functions.push(alone.first)

@@ -60,6 +60,7 @@ pub data Piece {
   field_types: List<Type> = [],
   method_names: Members = Members.new(),
   methods: List<MethodEntry> = [],
+  method_lines: Offsets = Offsets.new(),  // where each is declared, until the code has been added
   signatures: List<Signature> = [],
   parameter_types: List<Type> = [],
   code: List<u8> = [],  // the methods' bodies, one after another
@@ -70,6 +71,7 @@ pub fn Piece.shrink_to_fit(edit self) {
   @field_names.shrink_to_fit()
   @method_names.shrink_to_fit()
   @methods.shrink_to_fit()
+  @method_lines.shrink_to_fit()
 }
 
 // Starts to load the members. Most of those that a piece's code names are its own.
@@ -89,6 +91,7 @@ pub data Method { piece: read Piece, index: Size }
 pub inline fn Method.id(self) -> MethodId { MethodId(u32(@piece.first_method + @index)) }
 pub inline fn Method.name(self) -> Word { @piece.method_names.get(@index) }
 pub inline fn Method.slot(self) -> Slot { @piece.methods[@index].slot }
+pub inline fn Method.line(self) -> Size { @piece.method_lines.get(@index) }
 inline fn Method.start(self) -> Size { @piece.starts.get(@index) }
 pub inline fn Method.body(self) -> Body { Body { bytes: @piece.code, start: @start() } }
 pub inline fn Method.result(self) -> Type? { @signature().result }
