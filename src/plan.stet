@@ -1,8 +1,9 @@
 // Decides what goes into a download, and what each virtual call becomes.
 
+import ./numbering { Numbering }
 import ./program { ClassId, Method, MethodId, Program, Slot }
 import ./reach { Reach, Targets }
-import ./tables { Numbering, Tables }
+import ./tables { Tables }
 import ./uses { Uses }
 
 pub type Dispatch = missing | direct(MethodId) | virtual(Slot)

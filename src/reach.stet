@@ -6,8 +6,9 @@
 // from the classes that were found before that. So a selector and a created class below it meet
 // exactly once, when the later of the two is found, and each method's references are read once.
 
+import ./numbering { Numbering }
 import ./program { ClassId, Method, MethodId, Program, Selector, Slot, fetch_count }
-import ./tables { Cell, Numbering, Table, Tables }
+import ./tables { Cell, Table, Tables }
 import ./uses { Uses }
 
 // The methods that a virtual call could run.

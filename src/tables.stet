@@ -1,62 +1,9 @@
-// What one client's build keeps about the classes and methods that it meets.
+// The method tables of the classes that one client's build meets.
 //
-// These are indexed by id, so nothing is hashed. A client meets only a small part of the library,
+// They're indexed by id, so nothing is hashed. A client meets only a small part of the library,
 // so only the classes that it meets get a row.
 
 import ./program { ClassId, MethodId, Program, Slot }
-
-pub trait Id { index(self) -> Size }
-
-pub ClassId is Id {
-  fn index(self) -> Size { Int(self) }
-}
-
-pub MethodId is Id {
-  fn index(self) -> Size { Int(self) }
-}
-
-const page_size = 256
-
-// Numbers ids in the order that they're added.
-//
-// `counts` has each id's number plus 1, or else 0, in pages. The ids that a client meets lie close
-// together, so most pages are never needed, and share the first one, which stays all zeros.
-pub type Numbering<T> { pub readonly ids: List<T>, pages: List<u32>, counts: List<u32> }
-
-pub fn Numbering.new<T: Id + Plain>(id_count: Size) -> Numbering<T> {
-  pages = List<u32>.filled(id_count.ceil_div(page_size), 0)
-  Numbering { ids: [], pages, counts: List.filled(page_size, 0) }
-}
-
-inline fn Numbering.place<T: Id + Plain>(self, id: T) -> Int {
-  Int(@pages[id.index() / page_size]) * page_size + id.index() % page_size
-}
-
-// Returns false if the id has a number already. That's hard to predict, so there's no branch on it.
-pub inline fn Numbering.add<T: Id + Plain>(edit self, id: T) -> ignorable Bool {
-  var at = @place(id)
-  if at < page_size {
-    @pages[id.index() / page_size] = u32(@counts.size / page_size)
-    at += @counts.size
-    @counts.grow_by(page_size, 0)
-  }
-
-  known = @counts[at]
-  @ids.push(id)
-  count = u32(@ids.size)
-  @counts[at] = if known == 0 { count } else { known }
-  @ids.truncate(@ids.size - Int(known != 0))
-  known == 0
-}
-
-pub inline fn Numbering.find<T: Id + Plain>(self, id: T) -> u32? {
-  count = @counts[@place(id)]
-  if count == 0 { none } else { count - 1 }
-}
-
-pub inline fn Numbering.number<T: Id + Plain>(self, id: T) -> u32 {
-  @find(id) else panic("whatever a download names is in it")
-}
 
 // The full method tables of some of the classes, with the inherited methods.
 pub type Tables {
