@@ -155,6 +155,12 @@ pub fn Program.add_piece(edit self, take piece: Piece, class_count: Size) {
   @own.pieces.push(piece)
 }
 
+pub spec fn Program.class_at(self, id: ClassId) -> Class? {
+  @library.classes.get(Int(id)) else @own.classes.get(Int(id) - @library.classes.size)
+}
+
+pub spec fn Program.slot_count(self, id: ClassId) -> Int { @class_at(id)?.slot_count else 0 }
+
 pub inline fn Program.class(self, id: ClassId) -> read Class {
   own_index = Int(id) - @library.classes.size
   if own_index < 0 { @library.classes[Int(id)] } else { @own.classes[own_index] }
@@ -163,6 +169,10 @@ pub inline fn Program.class(self, id: ClassId) -> read Class {
 pub inline fn Program.class_name(self, id: ClassId) -> Word {
   own_index = Int(id) - @library.classes.size
   if own_index < 0 { @library.class_names.get(Int(id)) } else { @own.class_names.get(own_index) }
+}
+
+spec fn Program.piece_at(self, number: u32) -> Piece? {
+  @library.pieces.get(number) else @own.pieces.get(number - @library.pieces.size)
 }
 
 pub inline fn Program.piece(self, number: u32) -> read Piece {
@@ -249,22 +259,67 @@ pub inline fn Program.find_method(self, owner: ClassId, name: Word) -> Method? {
   }
 }
 
-pub inline fn Program.each_own_method(self, id: ClassId, visit: fn(MethodId, Slot)) {
+// The method that a class itself declares for a slot.
+pub spec fn Program.own_method(self, id: ClassId, slot: Slot) -> MethodId? {
+  class = try @class_at(id)
+  piece = try @piece_at(class.piece)
+  piece.method_for(slot, class.methods.first, class.methods.first + class.methods.count)
+}
+
+spec fn Piece.method_for(self, slot: Slot, first: Int, end: Int) -> MethodId? {
+  decreases end - first
+
+  if end <= first { return none }
+  entry = try @methods.get(end - 1)
+  if entry.slot != slot { return @method_for(slot, first, end - 1) }
+  MethodId(u32((@first_method + end - 1) % (1 << 32)))
+}
+
+// Puts each method that a class itself declares in its slot.
+pub inline fn Program.put_own_methods(self, id: ClassId, edit row: [MethodId]) {
+  claim every slot: Slot {
+    if slot < row.size {
+      row[slot] == (@own_method(id, slot) else (old row)[slot])
+    } else {
+      @own_method(id, slot) is none
+    }
+  }
+
   class = @class(id)
   piece = @piece(class.piece)
   for index in Int(class.methods.first)..class.methods.first + class.methods.count {
+    invariant every slot: Slot {
+      found = piece.method_for(slot, class.methods.first, index)
+      if slot < row.size { row[slot] == (found else (old row)[slot]) } else { found is none }
+    }
+
     method = Method { piece, index }
-    visit(method.id(), method.slot())
+    row[method.slot()] = method.id()
   }
 }
 
+pub spec fn Program.parent_of(self, id: ClassId) -> ClassId? {
+  claim if result is some(parent) { parent < id }
+
+  parent = try (try @class_at(id)).parent
+  if parent < id { parent } else { none }
+}
+
+pub inline fn Program.parent(self, id: ClassId) -> ClassId? {
+  claim result == @parent_of(id)
+
+  parent = try @class(id).parent
+  if parent >= id { panic("a parent comes before its subclasses") }
+  parent
+}
+
 // Yields a class, then its parent, and so on up.
-pub type Lineage { program: read Program, upcoming: ClassId? }
+pub type Lineage { pub readonly program: read Program, pub readonly upcoming: ClassId? }
 
 pub Lineage is Iterator {
   fn next(edit self) -> ClassId? {
     id = try @upcoming
-    @upcoming = @program.class(id).parent
+    @upcoming = @program.parent(id)
     id
   }
 }
