@@ -67,8 +67,7 @@ pub simd fn assemble_piece(program: Program, number: Size, text: [u8]) -> Code f
   for index in 0..piece.methods.size {
     starts.push(out.size)
     method = Method { piece, index }
-    header = input.next_method() else fail changed(piece, method.line())
-    if header.at != method.line() { fail changed(piece, header.at) }
+    header = next_header(method, edit input)
     if method.is_abstract() { continue }
     assembler.assemble(program, method, header, edit input, edit out) catch found {
       mistake = first_mistake(text, header.at, assembler.labels, found) catch first { first }
@@ -78,6 +77,15 @@ pub simd fn assemble_piece(program: Program, number: Size, text: [u8]) -> Code f
 
   if input.next_method() is some(extra) { fail changed(piece, extra.at) }
   Code { bytes: out.into_padded(), starts }
+}
+
+inline fn next_header(method: Method, edit input: Statements) -> Statement fails Mistake {
+  // The two readings agree on where the method starts, so it never gets another one's code.
+  claim if succeeds { result.at == method.line() }
+
+  header = input.next_method() else fail changed(method.piece, method.line())
+  if header.at != method.line() { fail changed(method.piece, header.at) }
+  header
 }
 
 // The outline has checked each method's first line, but a file may change before it's read again.
@@ -110,9 +118,6 @@ inline fn Assembler.assemble(
   edit input: Statements,
   edit out: Buffer,
 ) fails Mistake {
-  // The two readings agree on where the method starts, so it never gets another one's code.
-  proved require header.at == method.line()
-
   @registers.clear()
   @label_numbers.clear()
   @labels.clear()
