@@ -1,4 +1,4 @@
-import ./body { Unpacked, unpacked }
+import ./body { Unpacked, read_back }
 
 const library_text = """
   class Shape
@@ -20,7 +20,7 @@ fn in_method(lines: Str) -> Text {
 fn body_of(lines: Str) -> Unpacked {
   library = assemble_library(library_text)
   whole = assemble(library, in_method(lines))
-  unpacked(whole.method(program.MethodId(u32(whole.method_count() - 1))).body())
+  read_back(whole.method(program.MethodId(u32(whole.method_count() - 1))).body())
 }
 
 fn complaint(text: Str) -> Text {

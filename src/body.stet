@@ -7,7 +7,7 @@
 // A body is a series of runs. A run is a byte that has its size and what follows it, then up to 31
 // bytes of code, and then the gap's numbers, if it has a gap.
 
-import ./buffer { Buffer }
+import ./buffer { Buffer, unpacked }
 import ./program { ClassId, MethodId, Selector }
 
 const max_run = 31
@@ -32,39 +32,120 @@ pub const group_size = 256
 // kinds split an id into a group and a member, so that all can be treated alike.
 pub data Use { kind: Kind, group: u32, member: u32 }
 
-pub inline fn Use.class(self) -> ClassId { ClassId(@group * group_size + @member) }
-pub inline fn Use.method(self) -> MethodId { MethodId(@group * group_size + @member) }
+pub spec fn Use.id(self) -> u32 { u32((@group * group_size + @member) % (1 << 32)) }
+
+pub inline fn Use.class(self) -> ClassId {
+  claim result == ClassId(@id())
+
+  ClassId(@group * group_size + @member)
+}
+
+pub inline fn Use.method(self) -> MethodId {
+  claim result == MethodId(@id())
+
+  MethodId(@group * group_size + @member)
+}
+
 pub inline fn Use.selector(self) -> Selector { Selector { class: ClassId(@group), slot: @member } }
 
-// The body starts at `start` in `bytes`.
+// A body, or the rest of one, whose next run is at `start` in `bytes`.
 pub data Body { bytes: [u8], start: Size }
 
-pub type Part = code(start: Size, size: Size) | gap(Use)
+pub spec fn Body.rest(self) -> [u8] { @bytes[min(@start, @bytes.size)..] }
 
-// The code of a part is short enough for `Buffer.put_short`.
-pub inline fn Body.each_part(self, visit: fn(Part)) {
-  bytes = @bytes
-  var at = @start
-  loop {
-    head = Int(bytes[at])
-    size = head & max_run
-    visit(:code(at + 1, size))
-    at += 1 + size
-    next = head >> 5
-    if next == then_end { return }
+// Returns the start and the size of the next run's code, which is short enough for `put_short`.
+pub inline fn Body.code(self) -> (Size, Size) {
+  claim @start < @bytes.size and result == (@start + 1, code_size(@bytes[@start]))
 
-    numbers = bytes.load_le64(at)
-    var use = Use { kind: :virtual_call, group: u32(numbers >> 32), member: u32.wrap(numbers) }
-    if next < then_wide_call {
-      group = u32.wrap((numbers & gap_masks[next]) >> 8)
-      use = Use { kind: Kind.all[next], group, member: u8.wrap(numbers & gap_masks[next]) }
-      at += gap_sizes[next]
-    } else {
-      at += 8
-    }
+  (@start + 1, Int(@bytes[@start]) & max_run)
+}
 
-    visit(:gap(use))
+// Moves past the next run, and returns its gap. The last run has none.
+pub inline fn Body.next_gap(edit self) -> Use? {
+  claim result == first_gap((old self).rest())
+  claim if result is not none { @rest() == after_run((old self).rest()) }
+
+  head = Int(@bytes[@start])
+  next = head >> 5
+  if next == then_end { return none }
+
+  at = @start + 1 + (head & max_run)
+  numbers = @bytes.load_le64(at)
+  proof loaded_word_has_bytes(@bytes, at)
+  use = unpack_gap(next, numbers)
+  @start = at + if next < then_wide_call { gap_sizes[next] } else { 8 }
+  prove @bytes[at..@start] == unpacked(numbers, gap_size(next))
+  use
+}
+
+inline fn unpack_gap(next: Int, numbers: u64) -> Use {
+  claim 0 <= next and result == gap_in(next, unpacked(numbers, gap_size(next))) by { cases next }
+
+  if next >= then_wide_call {
+    return Use { kind: :virtual_call, group: u32(numbers >> 32), member: u32.wrap(numbers) }
   }
+
+  kept = numbers & gap_masks[next]
+  Use { kind: Kind.all[next], group: u32.wrap(kept >> 8), member: u8.wrap(kept) }
+}
+
+// The format again, a byte at a time, for the claims. Each function takes bytes that start at a
+// run.
+pub spec fn uses_in(bytes: [u8]) -> [Use] {
+  decreases bytes.size
+
+  use = first_gap(bytes) else return []
+  [use] + uses_in(after_run(bytes))
+}
+
+pub spec fn first_gap(bytes: [u8]) -> Use? {
+  head = try bytes.first()
+  if head / 32 == then_end or run_size(head) > bytes.size { return none }
+  gap_in(head / 32, bytes[1 + code_size(head)..run_size(head)])
+}
+
+pub spec fn after_run(bytes: [u8]) -> [u8] {
+  head = bytes.first() else return []
+  bytes[min(run_size(head), bytes.size)..]
+}
+
+pub spec fn code_size(head: u8) -> Int { head % 32 }
+spec fn run_size(head: u8) -> Int { 1 + code_size(head) + gap_size(head / 32) }
+
+spec fn gap_size(next: Int) -> Int {
+  match next {
+    0 => 0
+    1 | 2 => 4
+    3 => 5
+    else => 8
+  }
+}
+
+spec fn gap_in(next: Int, numbers: [u8]) -> Use {
+  require numbers.size == gap_size(next)
+
+  match next {
+    0 => Use { kind: :nothing, group: 0, member: 0 }
+    1 | 2 => Use {
+      kind: if next == 1 { :create } else { :plain_call },
+      group: number_of(numbers[1], numbers[2], numbers[3], 0),
+      member: numbers[0],
+    }
+    3 => Use {
+      kind: :virtual_call,
+      group: number_of(numbers[1], numbers[2], numbers[3], numbers[4]),
+      member: numbers[0],
+    }
+    else => Use {
+      kind: :virtual_call,
+      group: number_of(numbers[4], numbers[5], numbers[6], numbers[7]),
+      member: number_of(numbers[0], numbers[1], numbers[2], numbers[3]),
+    }
+  }
+}
+
+spec fn number_of(a: u8, b: u8, c: u8, d: u8) -> u32 {
+  u32(a + 0x100 * Int(b) + 0x1_0000 * Int(c) + 0x100_0000 * Int(d))
 }
 
 // The gap's numbers are packed, and take `size` bytes. A jump's is its label.

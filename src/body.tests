@@ -3,19 +3,19 @@ pub data Unpacked { code: List<u8> = [], gaps: List<(Size, Named)> = [] }
 
 pub type Named = create(ClassId) | plain_call(MethodId) | virtual_call(Selector)
 
-pub fn unpacked(body: Body) -> Unpacked {
+pub fn read_back(take body: Body) -> Unpacked {
   var found = Unpacked {}
-  body.each_part(part => match part {
-    :code(start, size) => found.code.extend(body.bytes[start..start + size])
-    :gap(use) => match use.kind {
+  loop {
+    (start, size) = body.code()
+    found.code.extend(body.bytes[start..start + size])
+    use = body.next_gap() else return found
+    match use.kind {
       :nothing => {}
       :create => found.gaps.push((found.code.size, :create(use.class())))
       :plain_call => found.gaps.push((found.code.size, :plain_call(use.method())))
       :virtual_call => found.gaps.push((found.code.size, :virtual_call(use.selector())))
     }
-  })
-
-  found
+  }
 }
 
 type Step = code(List<u8>) | create(u32) | plain_call(u32) | virtual_call(u32, u32) | jump(u16)
@@ -53,6 +53,6 @@ test "a body reads back as it was drafted" (steps: List<Step>, counts: (u8, u8, 
   var out = Buffer.new(0)
   sizes = Counts { parameters: counts.0, locals: counts.1, instructions: counts.2 }
   draft.finish(sizes, edit out, label => label + 1)
-  expect unpacked(Body { bytes: out.padded(), start: 0 })
+  expect read_back(Body { bytes: out.padded(), start: 0 })
     == Unpacked { code: expected.contents(), gaps }
 }

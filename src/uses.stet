@@ -39,11 +39,12 @@ pub fn Uses.read(edit self, program: Program, methods: [Method]) {
   var met = @met.take()
   met.clear()
   for method in methods {
-    method.body().each_part(part => if part is :gap(use) {
+    var body = method.body()
+    while body.next_gap() is some(use) {
       cell = @find_cell(program, use)
       @cells.prefetch(cell)
       met.push(Met { cell, use })
-    })
+    }
   }
 
   var count = @all.size

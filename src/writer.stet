@@ -131,17 +131,18 @@ inline fn Writer.put_method(edit self, program: Program, plan: Plan, method: Met
   }
 
   _ = @put_name(name)
-  body = method.body()
-  body.each_part(part => match part {
-    :code(start, size) => @out.put_short(body.bytes, start, size)
-    :gap(_) => {
-      bytes = @fillings[plan.uses.gaps[@gap_count]]
-      @gap_count += 1
-      if plan.uses.gaps.get(@gap_count + 16) is some(later) { @fillings.prefetch(later) }
-      @out.put_packed(bytes, Int(bytes >> 56))
-      @opcode_counts[Int(u8.wrap(bytes))] += 1
-    }
-  })
+  var body = method.body()
+  loop {
+    (start, size) = body.code()
+    @out.put_short(body.bytes, start, size)
+    if body.next_gap() is none { return }
+
+    bytes = @fillings[plan.uses.gaps[@gap_count]]
+    @gap_count += 1
+    if plan.uses.gaps.get(@gap_count + 16) is some(later) { @fillings.prefetch(later) }
+    @out.put_packed(bytes, Int(bytes >> 56))
+    @opcode_counts[Int(u8.wrap(bytes))] += 1
+  }
 }
 
 inline fn Writer.put_class_name(edit self, program: Program, class: ClassId) {
