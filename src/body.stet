@@ -7,6 +7,8 @@
 // A body is a series of runs. A run is a byte that has its size and what follows it, then up to 31
 // bytes of code, and then the gap's numbers, if it has a gap.
 
+part proofs/body
+
 import ./buffer { Buffer, unpacked }
 import ./program { ClassId, MethodId, Selector }
 
@@ -149,7 +151,16 @@ spec fn number_of(a: u8, b: u8, c: u8, d: u8) -> u32 {
 }
 
 // The gap's numbers are packed, and take `size` bytes. A jump's is its label.
-data Gap { offset: Size, numbers: u64, kind: u8, size: u8 }
+type Gap { offset: Size, numbers: u64, kind: u8, size: u8 }
+  claim @kind == then_jump or (@kind <= then_wide_call and @size == gap_size(@kind))
+
+spec fn Gap.uses(self) -> [Use] {
+  if @kind == then_jump { return [] }
+  named([gap_in(@kind, unpacked(@numbers, gap_size(@kind)))])
+}
+
+// Leaves out the gaps that only join two runs.
+pub spec fn named(uses: [Use]) -> [Use] { uses.filter(use => use.kind is not :nothing) }
 
 pub data Counts { parameters: Size, locals: Size, instructions: Size }
 
@@ -160,27 +171,49 @@ const counts_size = 3
 // One method, as it's being assembled.
 pub type Draft { pub code: Buffer, gaps: List<Gap> = [] }
 
+pub spec fn Draft.uses(self) -> [Use] { @gaps.flat_map(gap => gap.uses()) }
+
 pub fn Draft.new() -> Draft { Draft { code: Buffer.new(256) } }
 
 pub inline fn Draft.begin(edit self) {
+  claim @uses() == []
+
   @code.clear()
   @gaps.clear()
   @code.put_packed(0, counts_size)
 }
 
 inline fn Draft.leave_gap(edit self, kind: u8, numbers: u64, size: u8) {
+  proved require kind == then_jump or (kind <= then_wide_call and size == gap_size(kind))
+  claim @uses()
+    == (old self).uses()
+      + if kind == then_jump { [] } else { named([gap_in(kind, unpacked(numbers, size))]) }
+
   @gaps.push(Gap { offset: @code.size, numbers, kind, size })
 }
 
 pub inline fn Draft.create(edit self, class: ClassId) {
+  claim @uses()
+    == (old self).uses()
+      + [Use { kind: :create, group: u32(class) / group_size, member: u32(class) % group_size }]
+
   @leave_gap(u8(Int(Kind.create)), u32(class), 4)
 }
 
 pub inline fn Draft.plain_call(edit self, method: MethodId) {
+  claim @uses()
+    == (old self).uses() + [
+      Use { kind: :plain_call, group: u32(method) / group_size, member: u32(method) % group_size },
+    ]
+
   @leave_gap(u8(Int(Kind.plain_call)), u32(method), 4)
 }
 
 pub inline fn Draft.virtual_call(edit self, selector: Selector) {
+  claim @uses()
+    == (old self).uses()
+      + [Use { kind: :virtual_call, group: u32(selector.class), member: selector.slot }]
+
   class = u64(u32(selector.class))
   if selector.slot < 256 {
     @leave_gap(u8(Int(Kind.virtual_call)), (class << 8) | selector.slot, 5)
@@ -191,6 +224,8 @@ pub inline fn Draft.virtual_call(edit self, selector: Selector) {
 
 // Leaves a place for the number of the instruction that this label stands for.
 pub inline fn Draft.jump_target(edit self, label: Size) {
+  claim @uses() == (old self).uses()
+
   @leave_gap(then_jump, u64(label), 0)
   @code.put_byte(0)
 }
@@ -202,6 +237,14 @@ pub inline fn Draft.finish<E>(
   edit out: Buffer,
   target: fn(Size) -> Size fails E,
 ) fails E {
+  // The body reads back with just the draft's uses, in order, whatever is put after it.
+  claim if succeeds {
+    (old out).contents().is_prefix_of(out.contents()) and every rest: List<u8> {
+      named(uses_in(out.contents()[old out.size..] + rest)) == (old self).uses()
+    }
+  }
+
+  spec before = out.contents()
   var copied: Size = 0
   if (counts.parameters | counts.locals | counts.instructions) < 128 {
     @code.set(0, u8(counts.parameters))
@@ -212,10 +255,24 @@ pub inline fn Draft.finish<E>(
     copied = counts_size
   }
 
-  for gap in @gaps {
+  spec var added = out.contents()[before.size..]
+  for i, gap in @gaps {
+    invariant out.contents() == before + added
+      and packs(added, @gaps[..i].flat_map(done => done.uses()))
+
+    spec uses = @gaps[..i].flat_map(done => done.uses())
+    prove @gaps[..i + 1].flat_map(done => done.uses()) == uses + gap.uses()
     if gap.kind != then_jump {
       put_runs(edit out, @code.padded(), copied, gap.offset, gap.kind)
       out.put_packed(gap.numbers, gap.size)
+      spec code = @code.padded()[copied..gap.offset]
+      spec more = runs(code, gap.kind) + unpacked(gap.numbers, gap.size)
+      proof {
+        runs_pack(code, gap.kind, unpacked(gap.numbers, gap.size))
+        packs_both(added, uses, more, gap.uses())
+      }
+
+      spec added = added + more
       copied = gap.offset
       continue
     }
@@ -225,17 +282,46 @@ pub inline fn Draft.finish<E>(
       @code.set(gap.offset, u8(instruction))
     } else {
       put_runs(edit out, @code.padded(), copied, gap.offset, then_more)
+      spec code = @code.padded()[copied..gap.offset]
+      proof {
+        runs_pack(code, then_more, [])
+        packs_both(added, uses, runs(code, then_more), [])
+      }
+
+      spec added = added + runs(code, then_more)
       put_numbers(edit out, [instruction])
+      spec more = out.contents()[before.size + added.size..]
+      proof packs_both(added, uses, more, [])
+      spec added = added + more
       copied = gap.offset + 1
     }
   }
 
   put_runs(edit out, @code.padded(), copied, @code.size, then_end)
+  spec code = @code.padded()[copied..@code.size]
+  prove out.contents()[before.size..] == added + runs(code, then_end)
+  prove every rest: List<u8> {
+    named(uses_in(added + runs(code, then_end) + rest)) == @uses()
+  } by {
+    reads_on(added, runs(code, then_end) + rest)
+    runs_end(code, rest)
+  }
 }
 
 inline fn put_runs(edit out: Buffer, code: [u8], start: Size, end: Size, kind: u8) {
+  proved require kind < 8
+  claim start <= end <= code.size
+    and out.contents() == (old out).contents() + runs(code[start..end], kind)
+
   var at = start
   while end - at > max_run {
+    invariant start <= at
+    invariant if start <= end <= code.size {
+      at <= end
+        and out.contents() + runs(code[at..end], kind)
+          == (old out).contents() + runs(code[start..end], kind)
+    }
+
     out.put_byte((then_more << 5) | max_run)
     out.put_short(code, at, max_run)
     at += max_run
@@ -246,7 +332,13 @@ inline fn put_runs(edit out: Buffer, code: [u8], start: Size, end: Size, kind: u
 }
 
 fn put_numbers(edit out: Buffer, numbers: [Size]) {
+  claim (old out).contents().is_prefix_of(out.contents())
+    and packs(out.contents()[old out.size..], [])
+
   var code = Buffer.new(0)
   for number in numbers { code.put_number(u64(number)) }
   put_runs(edit out, code.padded(), 0, code.size, then_more)
+  spec added = runs(code.padded()[0..code.size], then_more)
+  proof runs_pack(code.padded()[0..code.size], then_more, [])
+  prove out.contents()[old out.size..] == added
 }
