@@ -17,7 +17,15 @@ pub inline fn Offsets.push(edit self, offset: Size) {
   @lows.push(u32.wrap(offset))
 }
 
+pub spec fn Offsets.at(self, index: Int) -> Int {
+  claim result >= 0
+
+  @carries.count(position => position <= index) * (1 << 32) + (@lows.get(index) else 0)
+}
+
 pub inline fn Offsets.get(self, index: Size) -> Size {
+  claim result == @at(index)
+
   if @carries.is_empty() { return @lows[index] }
   @get_large(index)
 }

@@ -3,7 +3,7 @@
 // The client's classes and methods are numbered on from the library's. So the library is assembled
 // once, and is never copied or changed for a client.
 
-import ./body { Body }
+import ./body { Body, Use, uses_in }
 import ./names { Index, Members, Names, Span }
 import ./offsets { Offsets }
 import ./words { Mistake, Word }
@@ -93,9 +93,18 @@ pub inline fn Method.name(self) -> Word { @piece.method_names.get(@index) }
 pub inline fn Method.slot(self) -> Slot { @piece.methods[@index].slot }
 pub inline fn Method.line(self) -> Size { @piece.method_lines.get(@index) }
 inline fn Method.start(self) -> Size { @piece.starts.get(@index) }
-pub inline fn Method.body(self) -> Body { Body { bytes: @piece.code, start: @start() } }
 pub inline fn Method.result(self) -> Type? { @signature().result }
 pub inline fn Method.is_abstract(self) -> Bool { @signature().is_abstract }
+
+pub spec fn Method.packed(self) -> [u8] { @piece.code_from(@index) }
+
+spec fn Piece.code_from(self, index: Int) -> [u8] { @code[min(@starts.at(index), @code.size)..] }
+
+pub inline fn Method.body(self) -> Body {
+  claim result.rest() == @packed()
+
+  Body { bytes: @piece.code, start: @start() }
+}
 
 inline fn Method.signature(self) -> Signature {
   @piece.signatures[@piece.methods[@index].signature]
@@ -129,9 +138,30 @@ pub data Unit {
   block_pieces: List<u32> = [],
 }
 
+// The body of a method that's in this piece or a later one.
+spec fn Unit.packed_from(self, number: Int, id: MethodId) -> [u8] {
+  decreases @pieces.size - number
+
+  piece = @pieces.get(number) else return []
+  index = Int(id) - piece.first_method
+  if index < piece.methods.size { piece.code_from(index) } else { @packed_from(number + 1, id) }
+}
+
+spec fn Unit.packed(self, id: MethodId, position: Int) -> [u8] {
+  @packed_from(@block_pieces.get(position / block_size) else 0, id)
+}
+
 inline fn Unit.method(self, id: MethodId, position: Size) -> Method {
+  claim result.piece.first_method + result.index == Int(id)
+    and result.packed() == @packed(id, position)
+
   var number = Int(@block_pieces[position / block_size])
-  while Int(id) >= @pieces[number].first_method + @pieces[number].methods.size { number += 1 }
+  while Int(id) >= @pieces[number].first_method + @pieces[number].methods.size {
+    invariant @packed_from(number, id) == @packed(id, position)
+
+    number += 1
+  }
+
   Method { piece: @pieces[number], index: Int(id) - @pieces[number].first_method }
 }
 
@@ -180,7 +210,22 @@ pub inline fn Program.piece(self, number: u32) -> read Piece {
   if own_index < 0 { @library.pieces[number] } else { @own.pieces[own_index] }
 }
 
+// The bytes from the start of a method's body on.
+pub spec fn Program.packed(self, id: MethodId) -> [u8] {
+  opaque
+
+  own_index = Int(id) - @library.method_count
+  if own_index < 0 { @library.packed(id, Int(id)) } else { @own.packed(id, own_index) }
+}
+
+// All that these methods' code creates and calls, in order.
+pub spec fn Program.uses_of(self, ids: [MethodId]) -> [Use] {
+  ids.flat_map(id => uses_in(@packed(id)))
+}
+
 pub inline fn Program.method(self, id: MethodId) -> Method {
+  claim result.piece.first_method + result.index == Int(id) and result.packed() == @packed(id)
+
   own_index = Int(id) - @library.method_count
   if own_index < 0 { @library.method(id, Int(id)) } else { @own.method(id, own_index) }
 }
@@ -193,8 +238,12 @@ pub const fetch_count = 64
 pub inline fn Program.fetch(self, ids: [MethodId], edit methods: List<Method>) {
   from self
 
+  claim methods.size == ids.size and every i, id in ids { methods[i].packed() == @packed(id) }
+
   methods.clear()
-  for id in ids {
+  for done, id in ids {
+    invariant methods.size == done and every i in 0..done { methods[i].packed() == @packed(ids[i]) }
+
     method = @method(id)
     method.piece.starts.prefetch(method.index)
     methods.push(method)

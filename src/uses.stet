@@ -3,95 +3,196 @@
 // The kinds of gap follow each other at random, and about half are new. A wrong guess costs the
 // processor more than all the work on a gap, so every gap takes the same steps, with no branch.
 
-import ./body { Kind, Use, group_size }
-import ./program { ClassId, Method, Program, Selector }
+import ./body { Kind, Use, group_size, uses_in }
+import ./program { ClassId, Method, Program }
 
 data Met { cell: Int, use: Use }
 
+// A range of the cells, which is empty until its group is first met.
+data Row { start: u32 = 0, size: u32 = 0 }
+
 // Each group of uses gets a row of cells when it's first met, with a cell for each member.
-pub type Uses {
-  pub readonly all: List<Use> = [],         // in the order that they were found
-  pub readonly gaps: List<u32> = [],        // for each gap that was read, its position in `all`
-  first_rows: [Size; 4],                    // by kind
-  row_starts: List<Size>,                   // 0 if there's no row yet
-  cells: List<u32> = [0],                   // a use's position in `all` plus 1, or else 0
-  wide_cells: Map<Selector, Size> = Map(),  // for the slots that are past the end of a row
-  met: List<Met> = [],
+type Cells {
+  rows: [List<Row>; 4] = [[], [], [], []],        // by kind, and then by group
+  wide: Map<Use, Size> = Map(),                   // for the slots that are past the end of a row
+  counts: List<u32> = [],                         // a use's position in `all` plus 1, or else 0
+  owners: ProofOnly<List<Use>> = proof_only([]),  // the use that each cell is for
 }
 
+// No two uses share a cell.
+spec fn Cells.are_apart(self) -> Bool {
+  @owners.size == @counts.size
+    and (every use, cell in @wide { @owners.get(cell) == use })
+    and every use: Use {
+      if @rows[Int(use.kind)].get(use.group) is some(row) and use.member < row.size {
+        @owners.get(row.start + use.member) == use
+      }
+    }
+}
+
+spec fn Cells.point_into(self, all: [Use]) -> Bool {
+  every cell, count in @counts {
+    count == 0 or (count <= all.size and @owners.get(cell) == all[count - 1])
+  }
+}
+
+pub type Uses {
+  pub readonly all: List<Use> = [],  // in the order that they were found
+  pub readonly gaps: List<u32> = [],  // for each gap that was read, its position in `all`
+  pub readonly seen: ProofOnly<List<Use>> = proof_only([]),  // what each of those gaps has
+  cells: Cells,
+  met: List<Met> = [],
+}
+  // Each gap leads to its own use, and nothing else is listed.
+  claim @gaps.size == @seen.size and every i, position in @gaps { @all.get(position) == @seen[i] }
+  claim every use in @all { @seen.has(use) }
+  claim @cells.are_apart() and @cells.point_into(@all)
+
 pub fn Uses.new(program: Program) -> Uses {
-  var first_rows: [Size; 4] = [0; 4], row_count = 0
+  claim result.seen == [] and result.all == []
+
+  var cells = Cells {}
   for kind in Kind.all {
-    first_rows[Int(kind)] = row_count
-    row_count += match kind {
+    invariant cells.counts == [] and cells.owners == [] and cells.wide.is_empty()
+    invariant every rows in cells.rows {
+      every row in rows { row.size == 0 }
+    }
+
+    group_count = match kind {
       :nothing => 1
       :create => program.class_count().ceil_div(group_size)
       :plain_call => program.method_count().ceil_div(group_size)
       :virtual_call => program.class_count()
     }
+
+    cells.rows[Int(kind)] = List.filled(group_count, Row {})
   }
 
-  Uses { first_rows, row_starts: List.filled(row_count, 0) }
+  Uses { cells }
+}
+
+pub spec fn uses_of(methods: [Method]) -> [Use] {
+  methods.flat_map(method => uses_in(method.packed()))
 }
 
 // This finds all the cells first, so that their cache misses overlap.
 pub fn Uses.read(edit self, program: Program, methods: [Method]) {
-  var met = @met.take()
-  met.clear()
-  for method in methods {
-    var body = method.body()
-    while body.next_gap() is some(use) {
-      cell = @find_cell(program, use)
-      @cells.prefetch(cell)
-      met.push(Met { cell, use })
-    }
-  }
+  claim @seen == old @seen + uses_of(methods) and (old @all).is_prefix_of(@all)
+
+  @cells.find_all(program, methods, edit @met, proof_only(@all))
+  spec seen = @seen + uses_of(methods)
 
   var count = @all.size
   first_gap = @gaps.size
-  @all.grow_by(met.size, Use { kind: :nothing, group: 0, member: 0 })
-  @gaps.grow_by(met.size, 0)
-  for i, gap in met {
-    known = @cells[gap.cell]
+  @all.grow_by(@met.size, Use { kind: :nothing, group: 0, member: 0 })
+  @gaps.grow_by(@met.size, 0)
+  for i, gap in @met {
+    invariant old @all.size <= count <= old @all.size + i and (old @all).is_prefix_of(@all)
+    invariant every cell, known in @cells.counts {
+      known == 0 or (known <= count and @cells.owners[cell] == @all[known - 1])
+    }
+
+    invariant every k in 0..first_gap + i { @gaps[k] < count and @all[@gaps[k]] == seen[k] }
+    invariant every k in 0..count { seen.has(@all[k]) }
+
+    prove seen[first_gap + i] == gap.use
+    known = @cells.counts[gap.cell]
     @all[count] = gap.use
     count += Int(known == 0)
     number = known | (u32(count) & (0 -% u32(Int(known == 0))))
-    @cells[gap.cell] = number
+    prove number == if known == 0 { count } else { known }
+    @cells.counts[gap.cell] = number
     @gaps[first_gap + i] = number - 1
   }
 
   @all.truncate(count)
-  @met = met
+  @seen = proof_only(seen)
 }
 
-inline fn Uses.find_cell(edit self, program: Program, use: Use) -> Int {
-  if use.member >= group_size { return @find_wide_cell(use.selector()) }
+// Replaces `met` with the methods' uses, each with its cell.
+inline fn Cells.find_all(
+  edit self,
+  program: Program,
+  methods: [Method],
+  edit met: List<Met>,
+  all: ProofOnly<List<Use>>,
+) {
+  proved require @are_apart() and @point_into(all)
+  claim @are_apart() and @point_into(all)
+  claim met.map(gap => gap.use) == uses_of(methods)
+    and every gap in met { @owners.get(gap.cell) == gap.use }
 
-  row = @first_rows[Int(use.kind)] + use.group
-  if @row_starts[row] == 0 {
-    @row_starts[row] = @cells.size
-    @cells.grow_by(member_count(program, use), 0)
+  met.clear()
+  for i, method in methods {
+    invariant @are_apart()
+      and @point_into(all)
+      and every gap in met { @owners.get(gap.cell) == gap.use }
+    invariant met.map(gap => gap.use) == uses_of(methods[..i])
+
+    var body = method.body()
+    while body.next_gap() is some(use) {
+      invariant @are_apart()
+        and @point_into(all)
+        and every gap in met { @owners.get(gap.cell) == gap.use }
+      invariant met.map(gap => gap.use) + uses_in(body.rest()) == uses_of(methods[..i + 1])
+
+      cell = @find(program, use)
+      @counts.prefetch(cell)
+      met.push(Met { cell, use })
+    }
   }
+}
 
-  @row_starts[row] + use.member
+// The cells that there were are the same, and any new ones are empty.
+spec fn Cells.extends(self, before: Cells) -> Bool {
+  before.owners.is_prefix_of(@owners)
+    and before.counts.is_prefix_of(@counts)
+    and every cell in before.counts.size..@counts.size { @counts[cell] == 0 }
+}
+
+inline fn Cells.find(edit self, program: Program, use: Use) -> Int {
+  proved require @are_apart()
+  claim @are_apart() and @extends(old self) and @owners.get(result) == use
+
+  if use.member >= group_size { return @find_wide(use) }
+
+  var row = @rows[Int(use.kind)][use.group]
+  if use.member >= row.size { row = @add_row(program, use) }
+  Int(row.start) + use.member
+}
+
+inline fn Cells.add_row(edit self, program: Program, use: Use) -> Row {
+  proved require @are_apart()
+  claim @are_apart() and @extends(old self) and @owners.get(result.start + use.member) == use
+
+  row = Row { start: u32(@counts.size), size: member_count(program, use) }
+  if use.member >= row.size { panic("a call's slot is in its class's table") }
+  @rows[Int(use.kind)][use.group] = row
+  @counts.grow_by(row.size, 0)
+  @owners = proof_only(
+    @owners + range_list(0, row.size).map(member => Use { ..use, member: u32(member % group_size) })
+  )
+  row
 }
 
 // Whole rows for classes with huge tables would be nearly empty, and could take gigabytes.
-fn Uses.find_wide_cell(edit self, selector: Selector) -> Size {
-  cell = copy @wide_cells.get_or_insert(selector, @cells.size)
-  @cells.grow_to(cell + 1, 0)
+fn Cells.find_wide(edit self, use: Use) -> Size {
+  proved require @are_apart()
+  claim @are_apart() and @extends(old self) and @owners.get(result) == use
+
+  cell = copy @wide.get_or_insert(use, @counts.size)
+  @owners = proof_only(if cell == @counts.size { @owners + [use] } else { @owners })
+  @counts.grow_to(cell + 1, 0)
   cell
 }
 
-fn member_count(program: Program, use: Use) -> Size {
+inline fn member_count(program: Program, use: Use) -> u32 {
   if use.kind is not :virtual_call { return group_size }
-  min(Int(program.class(ClassId(use.group)).slot_count), group_size)
+  min(program.class(ClassId(use.group)).slot_count, group_size)
 }
 
 // Drops what's only needed to read more.
 pub fn Uses.finish(edit self) {
-  @row_starts = []
-  @cells = []
-  @wide_cells = Map()
+  @cells = Cells {}
   @met = []
 }
