@@ -191,6 +191,10 @@ pub spec fn Program.class_at(self, id: ClassId) -> Class? {
 
 pub spec fn Program.slot_count(self, id: ClassId) -> Int { @class_at(id)?.slot_count else 0 }
 
+pub spec fn Program.has_slot_for(self, use: Use) -> Bool {
+  use.kind is not :virtual_call or use.member < @slot_count(ClassId(use.group))
+}
+
 pub inline fn Program.class(self, id: ClassId) -> read Class {
   own_index = Int(id) - @library.classes.size
   if own_index < 0 { @library.classes[Int(id)] } else { @own.classes[own_index] }
@@ -348,17 +352,21 @@ pub inline fn Program.put_own_methods(self, id: ClassId, edit row: [MethodId]) {
 }
 
 pub spec fn Program.parent_of(self, id: ClassId) -> ClassId? {
-  claim if result is some(parent) { parent < id }
+  claim if result is some(parent) { parent < id and @slot_count(parent) <= @slot_count(id) }
 
   parent = try (try @class_at(id)).parent
-  if parent < id { parent } else { none }
+  if parent < id and @slot_count(parent) <= @slot_count(id) { parent } else { none }
 }
 
 pub inline fn Program.parent(self, id: ClassId) -> ClassId? {
   claim result == @parent_of(id)
 
-  parent = try @class(id).parent
-  if parent >= id { panic("a parent comes before its subclasses") }
+  class = @class(id)
+  parent = try class.parent
+  if parent >= id or @class(parent).slot_count > class.slot_count {
+    panic("a class comes after its parent, and has all of its slots")
+  }
+
   parent
 }
 

@@ -6,9 +6,10 @@
 // from the classes that were found before that. So a selector and a created class below it meet
 // exactly once, when the later of the two is found, and each method's references are read once.
 
+import ./meetings { Call, Meetings }
 import ./numbering { Numbering }
-import ./program { ClassId, Method, MethodId, Program, Selector, Slot, fetch_count }
-import ./tables { Cell, Table, Tables }
+import ./program { ClassId, Method, MethodId, Program, fetch_count }
+import ./tables { Tables }
 import ./uses { Uses }
 
 // The methods that a virtual call could run.
@@ -34,25 +35,7 @@ pub data Reach {
   tables: Tables,
 }
 
-// A call that has been found, with its position among the uses.
-data Waiting { slot: Slot, position: u32 }
-
-// What's known so far of a class that's created or called on, or that's above one that's created.
-data ClassState {
-  created_below: List<Table> = [],  // this includes the class itself, if it's created
-  calls: List<Waiting> = [],
-}
-
-// A call at this position among the uses has met a created class, whose table has its target. The
-// targets are looked up afterward, in order, so that their cache misses overlap.
-data Meeting { position: u32, cell: Cell }
-
-type Search {
-  found: Reach,
-  state_counts: List<u32>,  // by class, its position in `states` plus 1, or else 0
-  states: List<ClassState> = [],
-  meetings: List<Meeting> = [],
-}
+type Search { found: Reach, meetings: Meetings }
 
 pub fn find(program: Program, entry: MethodId) -> Reach {
   var search = Search {
@@ -62,7 +45,7 @@ pub fn find(program: Program, entry: MethodId) -> Reach {
       uses: Uses.new(program),
       tables: Tables.new(program),
     },
-    state_counts: List.filled(program.class_count(), 0),
+    meetings: Meetings.new(program),
   }
 
   search.found.methods.add(entry)
@@ -86,15 +69,15 @@ fn Search.follow_new_uses(edit self, program: Program) {
   for position in first..@found.uses.all.size {
     use = @found.uses.all[position]
     if use.kind is :virtual_call {
-      @add_call(use.selector(), u32(position))
+      @meetings.add_call(proof_only(program), @found.tables, Call { use, position: u32(position) })
     } else if use.kind is :plain_call and @found.methods.find(use.method()) is none {
       @add_targets()
       @found.methods.add(use.method())
-    } else if use.kind is :create {
-      @add_class(program, use.class())
+    } else if use.kind is :create and @found.classes.add(use.class()) {
+      @meetings.add_class(program, edit @found.tables, use.class())
     }
 
-    if @meetings.size >= max_meetings { @add_targets() }
+    if @meetings.pending.size >= max_meetings { @add_targets() }
   }
 
   @add_targets()
@@ -105,47 +88,12 @@ const max_meetings = 256
 
 fn Search.add_targets(edit self) {
   edit found = @found
-  for meeting in @meetings {
+  for meeting in @meetings.pending {
     method = found.tables.at(meeting.cell)
     edit targets = found.targets[meeting.position]
     targets = targets.including(method)
     found.methods.add(method)
   }
 
-  @meetings.clear()
-}
-
-// Returns the position of the class's state.
-inline fn Search.meet(edit self, class: ClassId) -> u32 {
-  if @state_counts[Int(class)] == 0 {
-    @states.push(ClassState {})
-    @state_counts[Int(class)] = u32(@states.size)
-  }
-
-  @state_counts[Int(class)] - 1
-}
-
-fn Search.add_class(edit self, program: Program, class: ClassId) {
-  @found.classes.add(class)
-  table = @found.tables.of(program, class)
-  for ancestor in program.lineage(class) {
-    at = @meet(ancestor)
-    edit state = @states[at]
-    state.created_below.push(table)
-    for call in state.calls {
-      @meetings.push(Meeting {
-        position: call.position,
-        cell: @found.tables.fetch(table, call.slot),
-      })
-    }
-  }
-}
-
-inline fn Search.add_call(edit self, selector: Selector, position: u32) {
-  at = @meet(selector.class)
-  edit state = @states[at]
-  state.calls.push(Waiting { slot: selector.slot, position })
-  for table in state.created_below {
-    @meetings.push(Meeting { position, cell: @found.tables.fetch(table, selector.slot) })
-  }
+  @meetings.clear_pending()
 }
