@@ -6,14 +6,26 @@
 // from the classes that were found before that. So a selector and a created class below it meet
 // exactly once, when the later of the two is found, and each method's references are read once.
 
-import ./meetings { Call, Meetings }
+part proofs/reach
+
+import ./body { Use }
+import ./meetings { Call, Meetings, has_meeting }
 import ./numbering { Numbering }
 import ./program { ClassId, Method, MethodId, Program, fetch_count }
+import ./rules { can_receive, could_run, has_several_targets, target }
 import ./tables { Tables }
 import ./uses { Uses }
 
 // The methods that a virtual call could run.
 pub type Targets = nothing | one(MethodId) | several
+
+pub spec fn Targets.are_of(self, program: Program, classes: [ClassId], use: Use) -> Bool {
+  match self {
+    :nothing => rules.has_no_target(program, classes, use)
+    :one(method) => rules.is_only_target(program, classes, use, method)
+    :several => has_several_targets(program, classes, use)
+  }
+}
 
 // Two classes that inherit the same method count as one target.
 inline fn Targets.including(self, method: MethodId) -> Targets {
@@ -35,9 +47,21 @@ pub data Reach {
   tables: Tables,
 }
 
+// Each use has the targets that the created classes give it.
+pub spec fn Reach.is_tallied(self, program: Program) -> Bool {
+  @targets.size == @uses.all.size and every position, use in @uses.all {
+    @targets[position].are_of(program, @classes.ids, use) and program.has_slot_for(use)
+  }
+}
+
 type Search { found: Reach, meetings: Meetings }
 
 pub fn find(program: Program, entry: MethodId) -> Reach {
+  claim rules.are_enough(program, entry, result.classes.ids, result.methods.ids)
+  claim result.methods.ids.first() == entry
+    and result.uses.seen == program.uses_of(result.methods.ids)
+  claim result.is_tallied(program) and result.tables.are_right(program)
+
   var search = Search {
     found: Reach {
       methods: Numbering.new(program.method_count()),
@@ -53,46 +77,107 @@ pub fn find(program: Program, entry: MethodId) -> Reach {
   // The list of reached methods is also the queue of those that haven't been read yet.
   var next = 0, methods = List<Method>()
   while next < search.found.methods.ids.size {
+    invariant 0 <= next <= search.found.methods.ids.size
+      and search.found.methods.ids.first() == entry
+    invariant search.found.uses.seen == program.uses_of(search.found.methods.ids[..next])
+    invariant search.found.uses.fit(program) and search.is_settled(program)
+
+    spec ids = search.found.methods.ids
     program.fetch(search.found.methods.ids[next..].first_items(fetch_count), edit methods)
+    proof uses_add_up(program, ids, next, methods)
     next += methods.size
-    search.found.uses.read(program, methods)
-    search.follow_new_uses(program)
+    search.read_methods(program, methods)
+    prove search.found.methods.ids[..next] == ids[..next]
   }
 
+  proof settled_is_enough(search, program)
+  prove search.found.methods.ids[..next] == search.found.methods.ids
   search.found.uses.finish()
   take search.found
 }
 
-fn Search.follow_new_uses(edit self, program: Program) {
+fn Search.read_methods(edit self, program: Program, methods: [Method]) {
+  proved require @found.uses.fit(program) and @is_settled(program)
+  claim @found.uses.fit(program) and @is_settled(program)
+  claim @found.uses.seen == old @found.uses.seen + uses.uses_of(methods)
+  claim (old @found.methods.ids).is_prefix_of(@found.methods.ids)
+
   first = @found.targets.size
+  @found.uses.read(program, methods)
   @found.targets.grow_to(@found.uses.all.size, :nothing)
   for position in first..@found.uses.all.size {
-    use = @found.uses.all[position]
-    if use.kind is :virtual_call {
-      @meetings.add_call(proof_only(program), @found.tables, Call { use, position: u32(position) })
-    } else if use.kind is :plain_call and @found.methods.find(use.method()) is none {
-      @add_targets()
-      @found.methods.add(use.method())
-    } else if use.kind is :create and @found.classes.add(use.class()) {
-      @meetings.add_class(program, edit @found.tables, use.class())
-    }
+    invariant @has_followed(program, position)
+      and (old @found.methods.ids).is_prefix_of(@found.methods.ids)
 
-    if @meetings.pending.size >= max_meetings { @add_targets() }
+    @follow(program, position)
+    if @meetings.pending.size >= max_meetings {
+      @add_targets(proof_only(program), proof_only(position + 1))
+    }
   }
 
-  @add_targets()
+  @add_targets(proof_only(program), proof_only(@found.uses.all.size))
 }
 
 // More than this would push their own cells out of the cache.
 const max_meetings = 256
 
-fn Search.add_targets(edit self) {
+inline fn Search.follow(edit self, program: Program, position: Size) {
+  proved require @has_followed(program, position) and @found.uses.fit(program)
+  claim @has_followed(program, position + 1)
+    and (old @found.methods.ids).is_prefix_of(@found.methods.ids)
+
+  use = @found.uses.all[position]
+  if use.kind is :virtual_call {
+    @meetings.add_call(proof_only(program), @found.tables, Call { use, position: u32(position) })
+  } else if use.kind is :plain_call and @found.methods.find(use.method()) is none {
+    @add_targets(proof_only(program), proof_only(position))
+    @found.methods.add(use.method())
+  } else if use.kind is :create and @found.classes.add(use.class()) {
+    @meetings.add_class(program, edit @found.tables, use.class())
+  }
+}
+
+fn Search.add_targets(edit self, program: ProofOnly<Program>, done: ProofOnly<Int>) {
+  proved require @has_followed(program, done)
+  claim @has_followed(program, done) and @meetings.pending == []
+  claim (old @found.methods.ids).is_prefix_of(@found.methods.ids)
+
   edit found = @found
-  for meeting in @meetings.pending {
+  for i, meeting in @meetings.pending {
+    invariant (old @found.methods.ids).is_prefix_of(found.methods.ids)
+    invariant found.targets.size == found.uses.all.size
+      and are_possible(program, found.classes.ids, found.uses.all, found.targets)
+    invariant are_counted(
+      program,
+      found.classes.ids,
+      @meetings.calls,
+      found.methods.ids,
+      found.targets,
+      @meetings.pending[i..],
+    )
+
     method = found.tables.at(meeting.cell)
+    prove method == target(program, meeting.class, meeting.use.member)
+      and found.uses.all[meeting.position] == meeting.use
+    spec (tallies, methods) = (found.targets, found.methods.ids)
     edit targets = found.targets[meeting.position]
+    proof stays_possible(program, found.classes.ids, meeting.use, targets, meeting.class)
     targets = targets.including(method)
     found.methods.add(method)
+    prove every position, before in tallies {
+      every other: MethodId {
+        if before.covers(other) { found.targets[position].covers(other) }
+      }
+    }
+
+    prove every position: u32 {
+      every class: ClassId {
+        if has_meeting(@meetings.pending[i..], position, class) {
+          (position == meeting.position and class == meeting.class)
+            or has_meeting(@meetings.pending[i + 1..], position, class)
+        }
+      }
+    }
   }
 
   @meetings.clear_pending()

@@ -35,3 +35,59 @@ pub proof fn parent_is_above(program: Program, class: ClassId, ancestor: ClassId
   require is_at_or_below(program, class, ancestor)
   claim if program.parent_of(ancestor) is some(parent) { is_at_or_below(program, class, parent) }
 }
+
+// These classes and methods have all that this use needs of them.
+pub spec fn is_served(program: Program, classes: [ClassId], methods: [MethodId], use: Use) -> Bool {
+  match use.kind {
+    :nothing => true
+    :create => classes.has(ClassId(use.id()))
+    :plain_call => methods.has(MethodId(use.id()))
+    :virtual_call => every class in classes {
+      if can_receive(program, class, use) { methods.has(target(program, class, use.member)) }
+    }
+  }
+}
+
+// Rule 1. They have the entry, and all that their own code needs.
+pub spec fn are_enough(
+  program: Program,
+  entry: MethodId,
+  classes: [ClassId],
+  methods: [MethodId],
+) -> Bool {
+  methods.has(entry)
+    and every use in program.uses_of(methods) { is_served(program, classes, methods, use) }
+}
+
+// One of these classes would run this method for this use.
+pub spec fn could_run(program: Program, classes: [ClassId], use: Use, method: MethodId) -> Bool {
+  any class in classes {
+    can_receive(program, class, use) and target(program, class, use.member) == method
+  }
+}
+
+// Rule 3. This method could answer the call, and no other could.
+pub spec fn is_only_target(
+  program: Program,
+  classes: [ClassId],
+  use: Use,
+  method: MethodId,
+) -> Bool {
+  could_run(program, classes, use, method) and every class in classes {
+    if can_receive(program, class, use) { target(program, class, use.member) == method }
+  }
+}
+
+pub spec fn has_no_target(program: Program, classes: [ClassId], use: Use) -> Bool {
+  every class in classes { not can_receive(program, class, use) }
+}
+
+pub spec fn has_several_targets(program: Program, classes: [ClassId], use: Use) -> Bool {
+  any a in classes {
+    any b in classes {
+      can_receive(program, a, use)
+        and can_receive(program, b, use)
+        and target(program, a, use.member) != target(program, b, use.member)
+    }
+  }
+}

@@ -36,6 +36,10 @@ spec fn Cells.point_into(self, all: [Use]) -> Bool {
   }
 }
 
+spec fn Cells.fit(self, program: Program) -> Bool {
+  every use in @owners { program.has_slot_for(use) }
+}
+
 pub type Uses {
   pub readonly all: List<Use> = [],  // in the order that they were found
   pub readonly gaps: List<u32> = [],  // for each gap that was read, its position in `all`
@@ -48,8 +52,13 @@ pub type Uses {
   claim every use in @all { @seen.has(use) }
   claim @cells.are_apart() and @cells.point_into(@all)
 
+// No call asks for a slot that's past the end of its class's table.
+pub spec fn Uses.fit(self, program: Program) -> Bool {
+  @cells.fit(program) and every use in @seen { program.has_slot_for(use) }
+}
+
 pub fn Uses.new(program: Program) -> Uses {
-  claim result.seen == [] and result.all == []
+  claim result.seen == [] and result.all == [] and result.fit(program)
 
   var cells = Cells {}
   for kind in Kind.all {
@@ -77,10 +86,13 @@ pub spec fn uses_of(methods: [Method]) -> [Use] {
 
 // This finds all the cells first, so that their cache misses overlap.
 pub fn Uses.read(edit self, program: Program, methods: [Method]) {
-  claim @seen == old @seen + uses_of(methods) and (old @all).is_prefix_of(@all)
+  proved require @fit(program)
+  claim @seen == old @seen + uses_of(methods) and (old @all).is_prefix_of(@all) and @fit(program)
 
   @cells.find_all(program, methods, edit @met, proof_only(@all))
   spec seen = @seen + uses_of(methods)
+  prove every k in 0..@met.size { uses_of(methods)[k] == @met[k].use }
+  prove every use in seen { program.has_slot_for(use) }
 
   var count = @all.size
   first_gap = @gaps.size
@@ -117,14 +129,15 @@ inline fn Cells.find_all(
   edit met: List<Met>,
   all: ProofOnly<List<Use>>,
 ) {
-  proved require @are_apart() and @point_into(all)
-  claim @are_apart() and @point_into(all)
+  proved require @are_apart() and @fit(program) and @point_into(all)
+  claim @are_apart() and @fit(program) and @point_into(all)
   claim met.map(gap => gap.use) == uses_of(methods)
     and every gap in met { @owners.get(gap.cell) == gap.use }
 
   met.clear()
   for i, method in methods {
     invariant @are_apart()
+      and @fit(program)
       and @point_into(all)
       and every gap in met { @owners.get(gap.cell) == gap.use }
     invariant met.map(gap => gap.use) == uses_of(methods[..i])
@@ -132,6 +145,7 @@ inline fn Cells.find_all(
     var body = method.body()
     while body.next_gap() is some(use) {
       invariant @are_apart()
+        and @fit(program)
         and @point_into(all)
         and every gap in met { @owners.get(gap.cell) == gap.use }
       invariant met.map(gap => gap.use) + uses_in(body.rest()) == uses_of(methods[..i + 1])
@@ -151,10 +165,10 @@ spec fn Cells.extends(self, before: Cells) -> Bool {
 }
 
 inline fn Cells.find(edit self, program: Program, use: Use) -> Int {
-  proved require @are_apart()
-  claim @are_apart() and @extends(old self) and @owners.get(result) == use
+  proved require @are_apart() and @fit(program)
+  claim @are_apart() and @fit(program) and @extends(old self) and @owners.get(result) == use
 
-  if use.member >= group_size { return @find_wide(use) }
+  if use.member >= group_size { return @find_wide(program, use) }
 
   var row = @rows[Int(use.kind)][use.group]
   if use.member >= row.size { row = @add_row(program, use) }
@@ -162,11 +176,14 @@ inline fn Cells.find(edit self, program: Program, use: Use) -> Int {
 }
 
 inline fn Cells.add_row(edit self, program: Program, use: Use) -> Row {
-  proved require @are_apart()
-  claim @are_apart() and @extends(old self) and @owners.get(result.start + use.member) == use
+  proved require @are_apart() and @fit(program) and use.member < group_size
+  claim @are_apart()
+    and @fit(program)
+    and @extends(old self)
+    and @owners.get(result.start + use.member) == use
 
   row = Row { start: u32(@counts.size), size: member_count(program, use) }
-  if use.member >= row.size { panic("a call's slot is in its class's table") }
+  check_slot(program, use)
   @rows[Int(use.kind)][use.group] = row
   @counts.grow_by(row.size, 0)
   @owners = proof_only(
@@ -176,14 +193,23 @@ inline fn Cells.add_row(edit self, program: Program, use: Use) -> Row {
 }
 
 // Whole rows for classes with huge tables would be nearly empty, and could take gigabytes.
-fn Cells.find_wide(edit self, use: Use) -> Size {
-  proved require @are_apart()
-  claim @are_apart() and @extends(old self) and @owners.get(result) == use
+fn Cells.find_wide(edit self, program: Program, use: Use) -> Size {
+  proved require @are_apart() and @fit(program)
+  claim @are_apart() and @fit(program) and @extends(old self) and @owners.get(result) == use
 
+  check_slot(program, use)
   cell = copy @wide.get_or_insert(use, @counts.size)
   @owners = proof_only(if cell == @counts.size { @owners + [use] } else { @owners })
   @counts.grow_to(cell + 1, 0)
   cell
+}
+
+inline fn check_slot(program: Program, use: Use) {
+  claim program.has_slot_for(use)
+
+  if use.kind is :virtual_call and use.member >= program.class(ClassId(use.group)).slot_count {
+    panic("a call's slot is in its class's table")
+  }
 }
 
 inline fn member_count(program: Program, use: Use) -> u32 {
