@@ -58,6 +58,7 @@ type Search { found: Reach, meetings: Meetings }
 
 pub fn find(program: Program, entry: MethodId) -> Reach {
   claim rules.are_enough(program, entry, result.classes.ids, result.methods.ids)
+  claim rules.are_needed(program, entry, result.classes.ids, result.methods.ids)
   claim result.methods.ids.first() == entry
     and result.uses.seen == program.uses_of(result.methods.ids)
   claim result.is_tallied(program) and result.tables.are_right(program)
@@ -81,13 +82,18 @@ pub fn find(program: Program, entry: MethodId) -> Reach {
       and search.found.methods.ids.first() == entry
     invariant search.found.uses.seen == program.uses_of(search.found.methods.ids[..next])
     invariant search.found.uses.fit(program) and search.is_settled(program)
+    invariant rules.are_needed(program, entry, search.found.classes.ids, search.found.methods.ids)
 
-    spec ids = search.found.methods.ids
+    spec (classes, ids) = (search.found.classes.ids, search.found.methods.ids)
     program.fetch(search.found.methods.ids[next..].first_items(fetch_count), edit methods)
     proof uses_add_up(program, ids, next, methods)
     next += methods.size
     search.read_methods(program, methods)
     prove search.found.methods.ids[..next] == ids[..next]
+    proof stay_needed(
+      program, entry, classes, ids, next, search.found.uses.all, search.found.classes.ids,
+      search.found.methods.ids,
+    )
   }
 
   proof settled_is_enough(search, program)
@@ -101,6 +107,7 @@ fn Search.read_methods(edit self, program: Program, methods: [Method]) {
   claim @found.uses.fit(program) and @is_settled(program)
   claim @found.uses.seen == old @found.uses.seen + uses.uses_of(methods)
   claim (old @found.methods.ids).is_prefix_of(@found.methods.ids)
+  claim @adds_only_needed(program, old @found.classes.ids, old @found.methods.ids)
 
   first = @found.targets.size
   @found.uses.read(program, methods)
@@ -108,6 +115,7 @@ fn Search.read_methods(edit self, program: Program, methods: [Method]) {
   for position in first..@found.uses.all.size {
     invariant @has_followed(program, position)
       and (old @found.methods.ids).is_prefix_of(@found.methods.ids)
+    invariant @adds_only_needed(program, old @found.classes.ids, old @found.methods.ids)
 
     @follow(program, position)
     if @meetings.pending.size >= max_meetings {
@@ -125,6 +133,7 @@ inline fn Search.follow(edit self, program: Program, position: Size) {
   proved require @has_followed(program, position) and @found.uses.fit(program)
   claim @has_followed(program, position + 1)
     and (old @found.methods.ids).is_prefix_of(@found.methods.ids)
+  claim @adds_only_needed(program, old @found.classes.ids, old @found.methods.ids)
 
   use = @found.uses.all[position]
   if use.kind is :virtual_call {
@@ -141,10 +150,19 @@ fn Search.add_targets(edit self, program: ProofOnly<Program>, done: ProofOnly<In
   proved require @has_followed(program, done)
   claim @has_followed(program, done) and @meetings.pending == []
   claim (old @found.methods.ids).is_prefix_of(@found.methods.ids)
+  claim @adds_only_needed(program, old @found.classes.ids, old @found.methods.ids)
 
   edit found = @found
   for i, meeting in @meetings.pending {
     invariant (old @found.methods.ids).is_prefix_of(found.methods.ids)
+    invariant are_forced(
+      program,
+      found.uses.all,
+      found.classes.ids,
+      old @found.methods.ids,
+      found.classes.ids,
+      found.methods.ids,
+    )
     invariant found.targets.size == found.uses.all.size
       and are_possible(program, found.classes.ids, found.uses.all, found.targets)
     invariant are_counted(

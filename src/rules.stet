@@ -59,6 +59,23 @@ pub spec fn are_enough(
     and every use in program.uses_of(methods) { is_served(program, classes, methods, use) }
 }
 
+// Rule 2. Any classes and methods that are enough include all of these.
+pub spec fn are_needed(
+  program: Program,
+  entry: MethodId,
+  classes: [ClassId],
+  methods: [MethodId],
+) -> Bool {
+  every other_classes: List<ClassId> {
+    every other_methods: List<MethodId> {
+      if are_enough(program, entry, other_classes, other_methods) {
+        (every class in classes { other_classes.has(class) })
+          and every method in methods { other_methods.has(method) }
+      }
+    }
+  }
+}
+
 // One of these classes would run this method for this use.
 pub spec fn could_run(program: Program, classes: [ClassId], use: Use, method: MethodId) -> Bool {
   any class in classes {

@@ -119,3 +119,73 @@ proof fn settled_is_enough(search: Search, program: Program) {
     search.found.uses.all[search.found.uses.gaps[i]] == use
   }
 }
+
+spec fn Search.adds_only_needed(
+  self,
+  program: Program,
+  classes: [ClassId],
+  methods: [MethodId],
+) -> Bool {
+  are_forced(program, @found.uses.all, classes, methods, @found.classes.ids, @found.methods.ids)
+}
+
+// Whatever serves these uses, and has the first classes and methods, has the later ones too.
+spec fn are_forced(
+  program: Program,
+  all: [Use],
+  classes: [ClassId],
+  methods: [MethodId],
+  later_classes: [ClassId],
+  later_methods: [MethodId],
+) -> Bool {
+  every other_classes: List<ClassId> {
+    every other_methods: List<MethodId> {
+      if serve_all(program, other_classes, other_methods, all)
+          and are_within(classes, other_classes)
+          and are_within(methods, other_methods) {
+        are_within(later_classes, other_classes) and are_within(later_methods, other_methods)
+      }
+    }
+  }
+}
+
+spec fn serve_all(program: Program, classes: [ClassId], methods: [MethodId], all: [Use]) -> Bool {
+  every use in all { rules.is_served(program, classes, methods, use) }
+}
+
+spec fn are_within<T: Exact + Equal>(some_ids: [T], ids: [T]) -> Bool {
+  every id in some_ids { ids.has(id) }
+}
+
+proof fn uses_within(program: Program, some_ids: [MethodId], ids: [MethodId]) {
+  require are_within(some_ids, ids)
+  claim are_within(program.uses_of(some_ids), program.uses_of(ids))
+}
+
+proof fn stay_needed(
+  program: Program,
+  entry: MethodId,
+  classes: [ClassId],
+  methods: [MethodId],
+  read_count: Int,
+  all: [Use],
+  later_classes: [ClassId],
+  later_methods: [MethodId],
+) {
+  require rules.are_needed(program, entry, classes, methods), 0 <= read_count <= methods.size
+  require are_within(all, program.uses_of(methods[..read_count]))
+  require are_forced(program, all, classes, methods, later_classes, later_methods)
+  claim rules.are_needed(program, entry, later_classes, later_methods)
+
+  prove every other_classes: List<ClassId> {
+    every other_methods: List<MethodId> {
+      if rules.are_enough(program, entry, other_classes, other_methods) {
+        serve_all(program, other_classes, other_methods, all)
+      }
+    }
+  } by {
+    if rules.are_enough(program, entry, other_classes, other_methods) {
+      uses_within(program, methods[..read_count], other_methods)
+    }
+  }
+}
