@@ -1,8 +1,12 @@
 // Decides what goes into a download, and what each virtual call becomes.
 
+part proofs/plan
+
+import ./body { Use }
 import ./numbering { Numbering }
 import ./program { ClassId, Method, MethodId, Program, Slot }
 import ./reach { Reach, Targets }
+import ./rules { can_receive, is_at_or_below, target }
 import ./tables { Tables }
 import ./uses { Uses }
 
@@ -17,17 +21,89 @@ pub type Plan {
   pub readonly dispatches: List<Dispatch>,    // for each use, though it's only for a virtual call
 }
 
+// The plan's uses are those of its methods' code, gap for gap.
+pub spec fn Plan.is_of(self, program: Program) -> Bool {
+  @uses.seen == program.uses_of(@methods.ids)
+}
+
+// A call is direct just when one method could answer it. If several could, its slot has the right
+// one in every created class that could receive it.
+spec fn Plan.is_dispatched(self, program: Program, use: Use, dispatch: Dispatch) -> Bool {
+  match dispatch {
+    :missing => rules.has_no_target(program, @classes.ids, use)
+    :direct(method) => rules.is_only_target(program, @classes.ids, use, method)
+    :virtual(slot) => rules.has_several_targets(program, @classes.ids, use)
+      and every number, class in @classes.ids {
+        if can_receive(program, class, use) {
+          @tables.get(number) is some(table)
+            and table.get(slot) == target(program, class, use.member)
+        }
+      }
+  }
+}
+
+// Some call goes through this slot, and could be made on this class.
+spec fn Plan.uses_slot(self, program: Program, class: ClassId, slot: Int) -> Bool {
+  any position, use in @uses.all {
+    can_receive(program, class, use)
+      and @dispatches.get(position) is some(:virtual(used))
+      and used == slot
+  }
+}
+
 pub fn trimmed(program: Program, entry: MethodId) -> Plan {
+  claim result.is_of(program) and result.methods.ids.first() == entry
+
+  // Rule 1: it has every class and method that its code could need.
+  claim rules.are_enough(program, entry, result.classes.ids, result.methods.ids)
+
+  // Rule 2: it has no others, and no table entry that no call uses.
+  claim rules.are_needed(program, entry, result.classes.ids, result.methods.ids)
+  claim result.tables.size == result.classes.ids.size
+    and every number, class in result.classes.ids {
+      every slot in 0..result.tables[number].size { result.uses_slot(program, class, slot) }
+    }
+
+  // Rule 3, and the part of rule 4 that says that a call runs the method that it would have.
+  claim result.dispatches.size == result.uses.all.size and every position, use in result.uses.all {
+    result.is_dispatched(program, use, result.dispatches[position])
+  }
+
   var found = reach.find(program, entry)
   layouts = lay_out(program, found)
   dispatches =
     List.filled_by(found.targets.size, i => dispatch(found.targets[i], () => layouts.call_slots[i]))
 
+  prove every position, targets in found.targets {
+    dispatches[position] == match targets {
+      :nothing => Dispatch.missing
+      :one(method) => :direct(method)
+      :several => :virtual(layouts.call_slots[position])
+    }
+  }
+
   var kept_tables = List<List<MethodId>>()
-  for class in found.classes.ids {
+  for done, class in found.classes.ids {
+    invariant kept_tables.size == done and found.tables.are_right(program)
+    invariant every number in 0..done {
+      is_compacted(
+        program,
+        found.uses.all,
+        found.targets,
+        layouts.call_slots,
+        found.classes.ids[number],
+        kept_tables[number],
+      )
+    }
+
     table = found.tables.of(program, class)
     slots = layouts.slots[layouts.classes.number(class)]
-    kept_tables.push(slots.map(slot => found.tables.method(table, slot)))
+    kept = slots.map(slot => found.tables.method(table, slot))
+    prove is_laid_out(program, found.uses.all, found.targets, layouts.call_slots, class, slots)
+    prove kept.size == slots.size
+      and every place, slot in slots { found.tables.cells.get(table.start + slot) == kept[place] }
+    prove is_compacted(program, found.uses.all, found.targets, layouts.call_slots, class, kept)
+    kept_tables.push(kept)
   }
 
   Plan {
@@ -61,6 +137,20 @@ data Layouts {
 // no table has a hole. A class starts with its parent's layout, so a slot is the same all the way
 // down.
 fn lay_out(program: Program, found: Reach) -> Layouts {
+  proved require found.is_tallied(program)
+  claim result.slots.size == result.classes.ids.size
+    and result.call_slots.size == found.targets.size
+  claim every number, class in result.classes.ids {
+    is_laid_out(
+      program,
+      found.uses.all,
+      found.targets,
+      result.call_slots,
+      class,
+      result.slots[number],
+    )
+  }
+
   var classes = Numbering<ClassId>.new(program.class_count())
   for class in found.classes.ids {
     for ancestor in program.lineage(class) {
@@ -68,42 +158,137 @@ fn lay_out(program: Program, found: Reach) -> Layouts {
     }
   }
 
-  var calls_on = List<List<Size>>.filled(classes.ids.size, [])
-  for position, targets in found.targets {
-    if targets is not :several { continue }
-    calls_on[classes.number(found.uses.all[position].selector().class)].push(position)
-  }
-
+  calls_on = group_calls(found, classes)
   var slots = List<List<Slot>>.filled(classes.ids.size, [])
   var call_slots = List<Slot>.filled(found.targets.size, 0)
-  var places = List<Slot?>()  // by full slot, and all none between one class and the next
+  var places = List<Slot?>()
 
   // In the order of their ids, parents come first.
-  for id in classes.ids.sorted() {
-    class = program.class(id)
-    var layout: List<Slot> = if class.parent is some(parent) {
+  in_order = classes.ids.sorted()
+  prove every class in classes.ids { in_order.has(class) }
+  prove every j in 0..in_order.size {
+    every i in 0..j { in_order[i] <= in_order[j] }
+  }
+
+  for done, id in in_order {
+    invariant slots.size == classes.ids.size and call_slots.size == found.targets.size
+    invariant every place in places { place is none }
+    invariant every number, class in classes.ids {
+      if done == in_order.size or class < in_order[done] {
+        is_laid_out(program, found.uses.all, found.targets, call_slots, class, slots[number])
+      }
+    }
+
+    var layout: List<Slot> = if program.parent(id) is some(parent) {
       copy slots[classes.number(parent)]
     } else {
       []
     }
 
-    places.grow_to(class.slot_count, none)
-    for place, slot in layout { places[slot] = u32(place) }
-    for position in calls_on[classes.number(id)] {
-      slot = found.uses.all[position].selector().slot
-      call_slots[position] = places[slot] else u32(layout.size)
-      if places[slot] is none { layout.push(slot) }  // No other call has this class and slot.
+    spec (inherited, earlier) = (layout, call_slots)
+    prove if program.parent_of(id) is some(parent) {
+      is_laid_out(program, found.uses.all, found.targets, call_slots, parent, layout)
+    } else {
+      layout == []
     }
 
-    for slot in layout { places[slot] = none }
-    slots[classes.number(id)] = layout
+    number = classes.number(id)
+    places.grow_to(program.class(id).slot_count, none)
+    place_calls(calls_on[number], found.uses.all, edit layout, edit call_slots, edit places)
+    proof extends_parent(
+      program,
+      found.uses.all,
+      found.targets,
+      id,
+      calls_on[number],
+      inherited,
+      earlier,
+      layout,
+      call_slots,
+    )
+    prove every n, class in classes.ids {
+      if class < id {
+        is_laid_out(program, found.uses.all, found.targets, call_slots, class, slots[n])
+      }
+    } by {
+      if class < id {
+        stays_laid_out(program, found.uses.all, found.targets, earlier, call_slots, class, slots[n])
+      }
+    }
+
+    slots[number] = layout
+    prove every class in classes.ids {
+      if done + 1 == in_order.size or class < in_order[done + 1] { class <= id }
+    }
   }
 
   Layouts { classes, slots, call_slots }
 }
 
+// For each class, the positions of the calls on it that stay virtual.
+fn group_calls(found: Reach, classes: Numbering<ClassId>) -> List<List<Size>> {
+  claim result.size == classes.ids.size and every number, class in classes.ids {
+    are_calls_on(found.uses.all, found.targets, class, result[number])
+  }
+
+  var calls_on = List<List<Size>>.filled(classes.ids.size, [])
+  for position, targets in found.targets {
+    invariant calls_on.size == classes.ids.size and every number, class in classes.ids {
+      are_calls_on(found.uses.all, found.targets[..position], class, calls_on[number])
+    }
+
+    if targets is not :several { continue }
+    calls_on[classes.number(found.uses.all[position].selector().class)].push(position)
+  }
+
+  calls_on
+}
+
+// Finds each call's slot in the layout, or adds it. `places` is scratch space, by full slot.
+inline fn place_calls(
+  calls: [Size],
+  all: [Use],
+  edit layout: List<Slot>,
+  edit call_slots: [Slot],
+  edit places: [Slot?],
+) {
+  proved require every place in places { place is none }
+  claim every place in places { place is none }
+  claim are_placed(calls, all, old layout, old call_slots, layout, call_slots)
+
+  for place, slot in layout {
+    invariant are_places_in(places, layout)
+
+    places[slot] = u32(place)
+  }
+
+  for done, position in calls {
+    invariant are_places_in(places, layout)
+    invariant are_placed(calls[..done], all, old layout, old call_slots, layout, call_slots)
+    invariant every placed in calls[..done] {
+      places.get(all[placed].member) == some(some(call_slots[placed]))
+    }
+
+    slot = all[position].selector().slot
+    place = places[slot] else u32(layout.size)
+    if places[slot] is none { layout.push(slot) }
+    places[slot] = place
+    call_slots[position] = place
+    prove calls[..done + 1] == calls[..done] + [position]
+  }
+
+  for done, slot in layout {
+    invariant are_places_in(places, layout)
+      and every place in places { place is not some(at) or at >= done }
+
+    places[slot] = none
+  }
+}
+
 // Keeps everything, with full tables, as a baseline for sizes and behavior.
 pub fn untrimmed(program: Program, entry: MethodId) -> Plan {
+  claim result.is_of(program)
+
   var plan = Plan {
     methods: Numbering.new(program.method_count()),
     classes: Numbering.new(program.class_count()),
@@ -114,6 +299,8 @@ pub fn untrimmed(program: Program, entry: MethodId) -> Plan {
 
   var full = Tables.new(program)
   for number in 0..program.class_count() {
+    invariant full.are_right(program)
+
     class = ClassId(u32(number))
     if not program.class(class).can_be_created() { continue }
     table = full.of(program, class)
@@ -129,7 +316,9 @@ pub fn untrimmed(program: Program, entry: MethodId) -> Plan {
     if not program.method(id).is_abstract() { plan.methods.add(id) }
   }
 
-  plan.uses.read(program, plan.methods.ids.map(id => program.method(id)))
+  methods = plan.methods.ids.map(id => program.method(id))
+  proof uses.add_up(program, plan.methods.ids, 0, methods)
+  plan.uses.read(program, methods)
   plan.uses.finish()
   plan.dispatches = plan.uses.all.map(use => Dispatch.virtual(use.member))
   plan

@@ -86,7 +86,7 @@ pub fn find(program: Program, entry: MethodId) -> Reach {
 
     spec (classes, ids) = (search.found.classes.ids, search.found.methods.ids)
     program.fetch(search.found.methods.ids[next..].first_items(fetch_count), edit methods)
-    proof uses_add_up(program, ids, next, methods)
+    proof uses.add_up(program, ids, next, methods)
     next += methods.size
     search.read_methods(program, methods)
     prove search.found.methods.ids[..next] == ids[..next]

@@ -4,7 +4,7 @@
 // processor more than all the work on a gap, so every gap takes the same steps, with no branch.
 
 import ./body { Kind, Use, group_size, uses_in }
-import ./program { ClassId, Method, Program }
+import ./program { ClassId, Method, MethodId, Program }
 
 data Met { cell: Int, use: Use }
 
@@ -221,4 +221,20 @@ inline fn member_count(program: Program, use: Use) -> u32 {
 pub fn Uses.finish(edit self) {
   @cells = Cells {}
   @met = []
+}
+
+pub proof fn add_up(program: Program, ids: [MethodId], next: Int, methods: [Method]) {
+  require 0 <= next, next + methods.size <= ids.size
+  require every i, method in methods { method.packed() == program.packed(ids[next + i]) }
+  claim program.uses_of(ids[..next + methods.size])
+    == program.uses_of(ids[..next]) + uses_of(methods)
+
+  batch = ids[next..next + methods.size]
+  flat_map_same(
+    batch,
+    id => uses_in(program.packed(id)),
+    methods,
+    method => uses_in(method.packed()),
+  )
+  prove ids[..next + methods.size] == ids[..next] + batch
 }

@@ -88,22 +88,6 @@ proof fn stays_possible(
   claim tally.including(target(program, class, use.member)).is_possible(program, classes, use)
 }
 
-proof fn uses_add_up(program: Program, ids: [MethodId], next: Int, methods: [Method]) {
-  require 0 <= next, next + methods.size <= ids.size
-  require every i, method in methods { method.packed() == program.packed(ids[next + i]) }
-  claim program.uses_of(ids[..next + methods.size])
-    == program.uses_of(ids[..next]) + uses.uses_of(methods)
-
-  batch = ids[next..next + methods.size]
-  flat_map_same(
-    batch,
-    id => body.uses_in(program.packed(id)),
-    methods,
-    method => body.uses_in(method.packed()),
-  )
-  prove ids[..next + methods.size] == ids[..next] + batch
-}
-
 proof fn settled_is_enough(search: Search, program: Program) {
   require search.is_settled(program), search.found.uses.fit(program)
   claim search.found.is_tallied(program)
