@@ -97,7 +97,7 @@ pub inline fn Numbering.find<T: Id + Plain + Equal>(self, id: T) -> u32? {
 }
 
 pub inline fn Numbering.number<T: Id + Plain + Equal>(self, id: T) -> u32 {
-  claim @ids.get(result) == id
+  claim @ids.get(result) == id and @ids.find(id) == result
 
   @find(id) else panic("whatever a download names is in it")
 }

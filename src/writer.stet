@@ -3,17 +3,85 @@
 // Each instruction is written as one instruction, whatever it has become. That keeps the targets of
 // jumps right, and keeps each failure in its place.
 
-import ./buffer { Buffer }
+import leb128 { encoding }
+import ./body { after_run, code_size, first_gap, uses_in }
+import ./buffer { Buffer, unpacked }
 import ./download { Opcode }
 import ./names { Index, Names }
 import ./plan { Dispatch, Plan }
-import ./program { ClassId, Method, Program, fetch_count }
+import ./program { ClassId, Method, MethodId, Program, fetch_count }
 import ./words { Word }
 
 // How many of the virtual calls in the kept methods have become each kind of call.
 pub data CallCounts { direct: Size, virtual: Size, missing: Size }
 
-pub data Summary { size: Size, classes: Size, methods: Size, calls: CallCounts }
+pub data Summary {
+  size: Size,
+  classes: Size,
+  methods: Size,
+  calls: CallCounts,
+  written: ProofOnly<Written>,
+}
+
+// All the bytes that were passed on, and what each class and method has in them.
+pub spec data Written { bytes: List<u8>, classes: List<Entry>, methods: List<Entry> }
+
+// The claims say nothing of how a class or a method is named, only of what follows that.
+pub spec data Entry { names: List<u8>, rest: List<u8> }
+
+spec fn joined(entries: [Entry]) -> [u8] { entries.flat_map(entry => entry.names + entry.rest) }
+
+spec fn header(plan: Plan) -> [u8] {
+  download.magic.bytes + encoding(plan.classes.ids.size) + encoding(plan.methods.ids.size)
+}
+
+spec fn method_number(plan: Plan, id: MethodId) -> [u8] {
+  encoding(plan.methods.ids.find(id) else 0)
+}
+
+spec fn class_bytes(program: Program, plan: Plan, number: Int) -> [u8] {
+  id = plan.classes.ids.get(number) else return []
+  class = program.class_at(id) else return []
+  table = plan.tables.get(number) else return []
+  encoding(class.field_count)
+    + encoding(table.size)
+    + table.flat_map(method => method_number(plan, method))
+}
+
+spec fn method_bytes(program: Program, plan: Plan, number: Int) -> [u8] {
+  id = plan.methods.ids.get(number) else return []
+  filled(plan, program.packed(id), program.uses_of(plan.methods.ids[..number]).size)
+}
+
+// A packed body's code, with each gap filled as the plan decided for that gap's own use. `gap`
+// counts those that came before it in the download.
+spec fn filled(plan: Plan, bytes: [u8], gap: Int) -> [u8] {
+  decreases bytes.size
+
+  head = bytes.first() else return []
+  code = bytes[1..min(1 + code_size(head), bytes.size)]
+  use = first_gap(bytes) else return code
+  position = plan.uses.gaps.get(gap) else return []
+  if plan.uses.all.get(position) != use { return [] }
+  code + instruction(plan, position) + filled(plan, after_run(bytes), gap + 1)
+}
+
+// The opcode and the operand that a use becomes.
+spec fn instruction(plan: Plan, position: Int) -> [u8] {
+  use = plan.uses.all.get(position) else return []
+  match use.kind {
+    :nothing => []
+    :create => opcode_byte(:create) + encoding(plan.classes.ids.find(ClassId(use.id())) else 0)
+    :plain_call => opcode_byte(:call_plain) + method_number(plan, MethodId(use.id()))
+    :virtual_call => match (plan.dispatches.get(position) else Dispatch.missing) {
+      :missing => opcode_byte(:call_missing)
+      :direct(callee) => opcode_byte(:call_direct) + method_number(plan, callee)
+      :virtual(slot) => opcode_byte(:call_virtual) + encoding(slot)
+    }
+  }
+}
+
+spec fn opcode_byte(code: Opcode) -> [u8] { [u8(Int(code))] }
 
 // A download is passed on in pieces of about this size, while they're still in the cache.
 const flush_size = 64 * 1024
@@ -21,6 +89,7 @@ const flush_size = 64 * 1024
 type Writer {
   out: Buffer,
   flushed: Size = 0,
+  sent: ProofOnly<List<u8>> = proof_only([]),
   gap_count: Size = 0,
   names: Names = Names.new(),  // those that have been spelled out
   name_index: Index,
@@ -29,7 +98,25 @@ type Writer {
   opcode_counts: [Int; 32] = [0; 32],
 }
 
+spec fn Writer.output(self) -> [u8] { @sent + @out.contents() }
+
 pub simd fn write<E>(program: Program, plan: Plan, add: fn([u8]) fails E) -> Summary fails E {
+  proved require plan.is_of(program)
+
+  // The download has the plan's classes and methods, in order, with its tables and its calls.
+  claim if succeeds {
+    written = result.written
+    written.bytes == header(plan) + joined(written.classes) + joined(written.methods)
+      and written.classes.size == plan.classes.ids.size
+      and written.methods.size == plan.methods.ids.size
+      and (every number, class in written.classes {
+        class.rest == class_bytes(program, plan, number)
+      })
+      and every number, method in written.methods {
+        method.rest == method_bytes(program, plan, number)
+      }
+  }
+
   (classes, ids) = (plan.classes.ids[..], plan.methods.ids[..])
   var writer = Writer {
     out: Buffer.new(min(64 * ids.size, flush_size + flush_size / 8)),
@@ -41,19 +128,54 @@ pub simd fn write<E>(program: Program, plan: Plan, add: fn([u8]) fails E) -> Sum
   writer.out.put(download.magic)
   writer.put_number(classes.size)
   writer.put_number(ids.size)
+  prove are_fillings(plan, writer.fillings)
+  spec var class_entries = List<Entry>()
   for number, id in classes {
+    invariant writer.output() == header(plan) + joined(class_entries)
+      and class_entries.size == number
+      and writer.gap_count == 0
+    invariant every k, class in class_entries { class.rest == class_bytes(program, plan, k) }
+
+    spec start = writer.out.size
     writer.put_class_name(program, id)
-    writer.put_number(program.class(id).field_count)
-    writer.put_number(plan.tables[number].size)
-    for method in plan.tables[number] { writer.put_number(plan.methods.number(method)) }
+    spec entry = Entry {
+      names: writer.out.contents()[start..],
+      rest: class_bytes(program, plan, number),
+    }
+
+    prove writer.output() == header(plan) + joined(class_entries) + entry.names
+    writer.put_class(program, plan, number)
+    spec class_entries = class_entries + [entry]
     if writer.out.size >= flush_size { writer.flush(add) }
   }
 
-  var methods = List<Method>(), names = List<Name>()
-  for batch in ids.chunks(fetch_count) {
-    program.fetch(batch, edit methods)
+  spec front = writer.output()
+  spec var method_entries = List<Entry>()
+  var next = 0, methods = List<Method>(), names = List<Name>()
+  while next < ids.size {
+    invariant 0 <= next <= ids.size
+      and writer.has_written(program, plan, front, method_entries, next)
+
+    program.fetch(ids[next..].first_items(fetch_count), edit methods)
     writer.fetch_names(methods, edit names)
-    for i, method in methods { writer.put_method(program, plan, method, names[i]) }
+    for i, method in methods {
+      invariant writer.has_written(program, plan, front, method_entries, next + i)
+
+      spec start = writer.out.size
+      writer.put_method_name(program, method, names[i])
+      spec entry = Entry {
+        names: writer.out.contents()[start..],
+        rest: method_bytes(program, plan, next + i),
+      }
+
+      prove writer.output() == front + joined(method_entries) + entry.names
+      prove method.packed() == program.packed(ids[next + i])
+      proof gaps_line_up(program, ids, next + i)
+      writer.put_code(plan, method)
+      spec method_entries = method_entries + [entry]
+    }
+
+    next += methods.size
     if writer.out.size >= flush_size { writer.flush(add) }
   }
 
@@ -64,11 +186,56 @@ pub simd fn write<E>(program: Program, plan: Plan, add: fn([u8]) fails E) -> Sum
     missing: writer.opcode_counts[Int(Opcode.call_missing)],
   }
 
-  Summary { size: writer.flushed, classes: classes.size, methods: ids.size, calls }
+  Summary {
+    size: writer.flushed,
+    classes: classes.size,
+    methods: ids.size,
+    calls,
+    written: proof_only(
+      Written { bytes: writer.sent, classes: class_entries, methods: method_entries }
+    ),
+  }
+}
+
+spec fn Writer.has_written(
+  self,
+  program: Program,
+  plan: Plan,
+  front: [u8],
+  entries: [Entry],
+  count: Int,
+) -> Bool {
+  entries.size == count
+    and count <= plan.methods.ids.size
+    and @output() == front + joined(entries)
+    and @gap_count == program.uses_of(plan.methods.ids[..count]).size
+    and every number, method in entries { method.rest == method_bytes(program, plan, number) }
+}
+
+proof fn gaps_line_up(program: Program, ids: [MethodId], number: Int) {
+  require 0 <= number < ids.size
+
+  spec before = program.uses_of(ids[..number])
+  spec own = uses_in(program.packed(ids[number]))
+  claim program.uses_of(ids[..number + 1]) == before + own
+  claim own.is_prefix_of(program.uses_of(ids)[before.size..])
+
+  prove ids == ids[..number] + [ids[number]] + ids[number + 1..]
+  prove program.uses_of(ids) == before + own + program.uses_of(ids[number + 1..])
+}
+
+spec fn is_filling(plan: Plan, position: Int, bytes: u64) -> Bool {
+  bytes >> 56 <= 8 and unpacked(bytes, bytes >> 56) == instruction(plan, position)
+}
+
+spec fn are_fillings(plan: Plan, fillings: [u64]) -> Bool {
+  every position, bytes in fillings { is_filling(plan, position, bytes) }
 }
 
 // Returns the opcode and operand that a use becomes, with how many bytes they take in the top byte.
 inline fn filling(plan: Plan, position: Size) -> u64 {
+  claim is_filling(plan, position, result)
+
   use = plan.uses.all[position]
   (opcode, operand) = if use.kind is :virtual_call {
     match plan.dispatches[position] {
@@ -84,8 +251,19 @@ inline fn filling(plan: Plan, position: Size) -> u64 {
     return 0
   }
 
+  packed_instruction(opcode, operand)
+}
+
+inline fn packed_instruction(opcode: Opcode, operand: u32) -> u64 {
+  claim result >> 56 <= 8
+    and unpacked(result, result >> 56) == opcode_byte(opcode) + encoding(operand)
+
   (bytes, size) = buffer.packed_number(operand)
-  u64(Int(opcode)) | (bytes << 8) | (u64(size + 1) << 56)
+  packed = u64(Int(opcode)) | (bytes << 8) | (u64(size + 1) << 56)
+  prove packed >> 56 == size + 1 and byte_of(packed, 0) == Int(opcode)
+  prove every k in 0..5 { byte_of(packed, k + 1) == byte_of(bytes, k) } by bits
+  prove unpacked(packed, size + 1) == opcode_byte(opcode) + unpacked(bytes, size)
+  packed
 }
 
 data Name { word: Word, hash: u32 = 0 }
@@ -116,14 +294,33 @@ inline fn Writer.fetch_names(self, methods: [Method], edit names: List<Name>) {
 }
 
 fn Writer.flush<E>(edit self, add: fn([u8]) fails E) fails E {
+  claim if succeeds { @sent == (old self).output() and @out.size == 0 }
+
   add(@out.contents())
+  @sent = proof_only(@output())
   @flushed += @out.size
   @out.clear()
 }
 
 const no_text = words.padded("")
 
-inline fn Writer.put_method(edit self, program: Program, plan: Plan, method: Method, name: Name) {
+inline fn Writer.put_class(edit self, program: Program, plan: Plan, number: Size) {
+  claim @out.contents() == (old @out).contents() + class_bytes(program, plan, number)
+
+  @put_number(program.class(plan.classes.ids[number]).field_count)
+  table = plan.tables[number]
+  @put_number(table.size)
+  spec front = @out.contents()
+  for done, method in table {
+    invariant @out.contents() == front + table[..done].flat_map(id => method_number(plan, id))
+
+    @put_number(plan.methods.number(method))
+  }
+}
+
+inline fn Writer.put_method_name(edit self, program: Program, method: Method, name: Name) {
+  claim (old @out).contents().is_prefix_of(@out.contents())
+
   if method.owner() is some(class) {
     @put_class_name(program, class)
   } else {
@@ -131,12 +328,37 @@ inline fn Writer.put_method(edit self, program: Program, plan: Plan, method: Met
   }
 
   _ = @put_name(name)
+}
+
+inline fn Writer.put_code(edit self, plan: Plan, method: Method) {
+  proved require are_fillings(plan, @fillings)
+  proved require @gap_count <= plan.uses.seen.size
+    and uses_in(method.packed()).is_prefix_of(plan.uses.seen[@gap_count..])
+  claim @out.contents() == (old @out).contents() + filled(plan, method.packed(), old @gap_count)
+  claim @gap_count == old @gap_count + uses_in(method.packed()).size
+
   var body = method.body()
   loop {
+    invariant @out.contents() + filled(plan, body.rest(), @gap_count)
+      == (old @out).contents() + filled(plan, method.packed(), old @gap_count)
+    invariant @gap_count + uses_in(body.rest()).size
+      == old @gap_count + uses_in(method.packed()).size
+    invariant @gap_count <= plan.uses.seen.size
+      and uses_in(body.rest()).is_prefix_of(plan.uses.seen[@gap_count..])
+
+    spec rest = body.rest()
     (start, size) = body.code()
     @out.put_short(body.bytes, start, size)
+    spec code = body.bytes[start..start + size]
+    prove code == rest[1..1 + code_size(rest[0])]
     if body.next_gap() is none { return }
 
+    prove uses_in(rest)[0] == plan.uses.seen[@gap_count]
+      and first_gap(rest) == plan.uses.seen[@gap_count]
+    prove filled(plan, rest, @gap_count)
+      == code
+        + instruction(plan, plan.uses.gaps[@gap_count])
+        + filled(plan, body.rest(), @gap_count + 1)
     bytes = @fillings[plan.uses.gaps[@gap_count]]
     @gap_count += 1
     if plan.uses.gaps.get(@gap_count + 16) is some(later) { @fillings.prefetch(later) }
@@ -146,6 +368,8 @@ inline fn Writer.put_method(edit self, program: Program, plan: Plan, method: Met
 }
 
 inline fn Writer.put_class_name(edit self, program: Program, class: ClassId) {
+  claim (old @out).contents().is_prefix_of(@out.contents())
+
   number = @class_names[Int(class)]
   if number != 0 { return @put_number(number) }
   @class_names[Int(class)] = @put_name(Name.of(program.class_name(class)))
@@ -153,6 +377,8 @@ inline fn Writer.put_class_name(edit self, program: Program, class: ClassId) {
 
 // Returns the name's number, counting from 1.
 inline fn Writer.put_name(edit self, hashed: Name) -> u32 {
+  claim (old @out).contents().is_prefix_of(@out.contents())
+
   (name, hash) = (hashed.word, hashed.hash)
   if @name_index.find(hash, i => @names.get(i).is_same(name)) is some(i) {
     @put_number(i + 1)
