@@ -3,6 +3,8 @@
 // Every text here is *padded*: it has `padding` more bytes after its end, so that a whole vector
 // can be read from anywhere in it.
 
+part proofs/words
+
 import masks
 import ./buffer { Buffer }
 
@@ -69,11 +71,21 @@ pub inline fn Word.hash(self) -> u32 {
   u32(((sum ^ (sum >> 32)) *% 0xd6e8_feb8_6659_fd93) >> 32)
 }
 
+spec fn Word.fits(self) -> Bool { 0 <= @at and @at + @size <= @text.size }
+
 pub inline fn Word.is_same(self, other: Word) -> Bool {
+  claim if @fits() and other.fits() {
+    result == (@text[@at..@at + @size] == other.text[other.at..other.at + other.size])
+  }
+
   if @size != other.size { return false }
   if @size > 32 { return @bytes() == other.bytes() }
   (left, right) = (@text[@at..@at + 32], other.text[other.at..other.at + 32])
-  (~masks.bitmask_x32(k => left[k] == right[k])).trailing_zeros() >= @size
+  same = masks.bitmask_x32(k => left[k] == right[k])
+  count = (~same).trailing_zeros()
+  prove every k in 0..32 { k > count or has_bit(same, k) == (k < count) } by bits
+  prove every k in 0..32 { k > count or (left[k] == right[k]) == (k < count) }
+  count >= @size
 }
 
 pub inline fn Word.put(self, edit out: Buffer) {
@@ -207,7 +219,50 @@ pub inline fn Rest.line(self, text: [u8]) -> Line {
 // Where a line's comment or line break is, and where the next line starts.
 pub data LineEnd { words: Size, next: Size }
 
+// What the claims mean by words, a byte at a time. Each function looks on from a position.
+const line_byte = ascii_set_where(c => blank.has(c) or word_byte.has(c))
+
+spec fn run_end(text: [u8], at: Int, set: AsciiSet) -> Int {
+  if 0 <= at <= text.size { text.skip(at, set) } else { at }
+}
+
+spec fn word_start(text: [u8], at: Int) -> Int { run_end(text, at, blank) }
+spec fn word_end(text: [u8], at: Int) -> Int { run_end(text, word_start(text, at), word_byte) }
+spec fn words_end(text: [u8], at: Int) -> Int { run_end(text, at, line_byte) }
+
+spec fn word_count(text: [u8], at: Int) -> Int {
+  decreases text.size - at
+  claim result >= 0
+
+  if word_end(text, at) == word_start(text, at) {
+    0
+  } else {
+    1 + word_count(text, word_end(text, at))
+  }
+}
+
+spec fn Word.is_next(self, text: [u8], at: Int) -> Bool {
+  @text == text and @at == word_start(text, at) and @at + @size == word_end(text, at)
+}
+
+// The words that the line has left are those from this position on.
+spec fn Line.is_at(self, at: Int) -> Bool {
+  0 <= at <= @text.size
+    and @left == word_count(@text, at)
+    and if @edges == 0 { @left == 0 or @start == at } else { are_edges(@text, @start, at, @edges) }
+}
+
 pub inline fn line_at(text: [u8], start: Size) -> (Line, LineEnd) fails Mistake {
+  // It's refused just when its words are ended by something other than a comment or a line break.
+  claim succeeds == (text.get(words_end(text, start)) is some('\n' | '#'))
+  claim if succeeds {
+    (line, end) = result
+    line.text == text
+      and line.is_at(start)
+      and end.words == words_end(text, start)
+      and is_next_line(text, start, end.next)
+  }
+
   block = text[start..start + 64]
   breaks = masks.bitmask_x64(k => block[k] == '\n')
   printed = masks.bitmask_x64(k => i8.wrap(block[k]) > 32)
@@ -215,21 +270,52 @@ pub inline fn line_at(text: [u8], start: Size) -> (Line, LineEnd) fails Mistake 
   blanks = masks.bitmask_x64(k => is_blank(block[k]))
   stops = ~(printed | blanks) | hashes
   before_stop = (stops -% 1) & ~stops
+  spec stop = stops.trailing_zeros()
+  prove every k in 0..64 {
+    has_bit(stops, k) == (not (has_bit(printed, k) or has_bit(blanks, k)) or has_bit(hashes, k))
+  } by bits
+
+  prove every k in 0..64 { has_bit(stops, k) == not line_byte.has(text[start + k]) }
+  proof lowest_bit(stops)
   if ((breaks | hashes) & (before_stop +% 1)) == 0 {
     (left, end) = measure_line(text, start)
     return (Line { text, start, edges: 0, left }, end)
   }
 
+  prove stop < 64 and (has_bit(breaks, stop) or has_bit(hashes, stop)) by bits
+  proof run_ends_at(text, start, start + stop, line_byte)
   in_words = printed & before_stop
+  prove every k in 0..64 { has_bit(in_words, k) == (has_bit(printed, k) and k < stop) } by bits
+  prove every k in 0..64 { has_bit(in_words, k) == is_in_word(text, start, start + k) }
   edges = in_words ^ (in_words <<% 1)
+  proof {
+    edges_of(text, start, in_words)
+    counts_words(text, start, start, edges)
+    lowest_bit(breaks)
+  }
+
   size = if breaks == 0 { text[start..].find_or_end('\n') } else { breaks.trailing_zeros() }
   end = LineEnd { words: start + stops.trailing_zeros(), next: start + size + 1 }
   (Line { text, start, edges, left: edges.count_ones() >> 1 }, end)
 }
 
 fn measure_line(text: [u8], start: Size) -> (Size, LineEnd) fails Mistake {
+  claim succeeds == (text.get(words_end(text, start)) is some('\n' | '#'))
+  claim if succeeds {
+    result.0 == word_count(text, start)
+      and result.1.words == words_end(text, start)
+      and is_next_line(text, start, result.1.next)
+  }
+
+  spec var passed = Int(start)
   var count = 0, at = text.skip(start, blank)
   while text[at] is not '\n' | '#' {
+    invariant start <= passed <= text.size
+      and at == word_start(text, passed)
+      and words_end(text, passed) == words_end(text, start)
+    invariant count + word_count(text, passed) == word_count(text, start)
+
+    proof next_word(text, passed)
     end = text.skip(at, word_byte)
     if end == at {
       fail Mistake { at, message: "only a comment can have this character" }
@@ -237,13 +323,24 @@ fn measure_line(text: [u8], start: Size) -> (Size, LineEnd) fails Mistake {
 
     count += 1
     at = text.skip(end, blank)
+    spec passed = end
   }
 
+  proof next_word(text, passed)
   (count, LineEnd { words: at, next: at + text[at..].find_or_end('\n') + 1 })
 }
 
 // Takes the next word. There has to be one left.
 pub inline fn Line.word(edit self) -> Word {
+  claim @text == old @text and @left == old @left - 1
+  claim every at: Size {
+    if (old self).is_at(at) and old @left > 0 {
+      result.is_next(@text, at) and @is_at(word_end(@text, at))
+    }
+  } by {
+    if old @edges != 0 and (old self).is_at(at) { takes_word(@text, @start, at, old @edges) }
+  }
+
   @left -= 1
   if @edges == 0 {
     (at, end) = find_word(@text, @start)
@@ -282,6 +379,12 @@ pub inline fn Line.destination(edit self) -> (Word, Bool) {
   @edges ^= (@edges ^ rest) & (0 -% u64(Int(is_assigned)))
   @left -= 2 * Int(is_assigned)
   (first, is_assigned)
+}
+
+spec fn is_next_line(text: [u8], start: Int, next: Int) -> Bool {
+  start < next <= text.size + 1
+    and (text.get(next - 1) else '\n') == '\n'
+    and every at in start..next - 1 { text.get(at) != '\n' }
 }
 
 pub inline fn Line.mistake(self, message: Str) -> Mistake { Mistake { at: @start, message } }
