@@ -30,16 +30,15 @@ type Reader { outline: Outline, signatures: Index = Index.new(), is_in_class: Bo
 
 // The text is padded, and starts at this offset in its file.
 pub simd fn read(text: [u8], offset: Size) -> Outline {
-  var reader = Reader { outline: Outline { piece: Piece { offset } } }, candidates = List<Size>()
+  var reader = Reader { outline: Outline { piece: Piece { offset } } }
   start = source.first_line(text, offset)
-  source.find_keywords(text, start, edit candidates)
   first = next_word(text, start)
   if first < text.size - padding and not words.word_at(text, first).term().is_keyword() {
     reader.outline.class_mistake = Mistake { at: first, message: "expected a class or a function" }
     return take reader.outline
   }
 
-  for at in candidates {
+  for at in source.find_keywords(text, start) {
     keyword = Word { text, at, size: 16 }.leading_name()
     term = keyword.term()
     if not term.is_keyword() or words.word_byte.has(text[at + keyword.size]) { continue }

@@ -1,7 +1,7 @@
 // Cuts a file into pieces that can be read side by side, and finds the declarations in one.
 
 import masks
-import ./words { Mistake, blank, is_blank, padding }
+import ./words { Mistake, blank, has_bit, is_blank, padding }
 
 pub data Error { line: Int, message: Text }
 
@@ -53,11 +53,47 @@ pub fn first_line(text: [u8], offset: Size) -> Size {
   if offset == 0 and text.starts_with("\u{feff}") { 3 } else { 0 }
 }
 
-// Appends the offset of each line's first word that begins as a keyword does: with ab, cl, fi, fu
+// There are only blanks between the start of a line and this position.
+spec fn leads_line(text: [u8], start: Int, at: Int) -> Bool {
+  decreases at - start
+
+  if at <= start { return at == start }
+  c = text.get(at - 1) else return false
+  c == '\n' or (blank.has(c) and leads_line(text, start, at - 1))
+}
+
+spec fn is_candidate(text: [u8], start: Int, at: Int) -> Bool {
+  leads_line(text, start, at) and match (text.get(at) else 0, text.get(at + 1) else 0) {
+    ('a', 'b') | ('c', 'l') | ('f', 'i') | ('f', 'u') | ('m', 'e') => true
+    else => false
+  }
+}
+
+// These are all the candidates before `end`, in order.
+spec fn are_candidates(text: [u8], start: Int, found: [Size], end: Int) -> Bool {
+  (every at in found { at < end and is_candidate(text, start, at) })
+    and (every at in start..end {
+      if is_candidate(text, start, at) { found.has(at) }
+    })
+    and every i in 1..found.size { found[i - 1] < found[i] }
+}
+
+// Returns the offset of each line's first word that begins as a keyword does: with ab, cl, fi, fu
 // or me. `start` is that of a line.
-pub simd fn find_keywords(text: [u8], start: Size, edit found: List<Size>) {
-  var begins_line: u64 = 1
-  for at in start..text.size - padding by 64 {
+pub simd fn find_keywords(text: [u8], start: Size) -> List<Size> {
+  claim every at in result { is_candidate(text, start, at) }
+  claim every at in start..text.size - padding {
+    if is_candidate(text, start, at) { result.has(at) }
+  }
+
+  claim every i in 1..result.size { result[i - 1] < result[i] }
+
+  var found = List<Size>(), begins_line: u64 = 1, at = start
+  while at < text.size - padding {
+    invariant start <= at
+      and begins_line == Int(leads_line(text, start, at))
+      and are_candidates(text, start, found, at)
+
     block = text[at..at + 65]
     breaks = masks.bitmask_x64(k => block[k] == '\n')
     blanks = masks.bitmask_x64(k => is_blank(block[k]))
@@ -71,11 +107,77 @@ pub simd fn find_keywords(text: [u8], start: Size, edit found: List<Size>) {
 
     // Adding a bit at the start of a run of blanks carries it to the byte after the run.
     moved = ((breaks <<% 1) | begins_line) +% blanks
+    prove every k in 0..64 {
+      has_bit(breaks, k) == (text[at + k] == '\n') and has_bit(blanks, k) == blank.has(text[at + k])
+    }
+
+    proof carries_over_blanks(text, start, at, breaks, blanks, begins_line)
     begins_line = (breaks >> 63) | u64(Int(moved < blanks))
     var firsts = moved & pairs
+    prove every k in 0..64 {
+      has_bit(firsts, k) == (has_bit(moved, k) and has_bit(pairs, k))
+    } by bits
+
+    prove every k in 0..64 { has_bit(firsts, k) == is_candidate(text, start, at + k) }
+    spec var done = 0
     while firsts != 0 {
+      invariant 0 <= done <= 64 and are_candidates(text, start, found, at + done)
+      invariant every k in 0..64 {
+        has_bit(firsts, k) == (k >= done and is_candidate(text, start, at + k))
+      }
+
+      proof words.lowest_bit(firsts)
+      prove every position in at + done..at + firsts.trailing_zeros() {
+        not has_bit(firsts, position - at) and not is_candidate(text, start, position)
+      }
+
       found.push(at + firsts.trailing_zeros())
+      spec done = firsts.trailing_zeros() + 1
       firsts &= firsts - 1
     }
+
+    prove every position in at + done..at + 64 {
+      not has_bit(firsts, position - at) and not is_candidate(text, start, position)
+    }
+
+    at += 64
   }
+
+  found
+}
+
+proof fn carries_over_blanks(
+  text: [u8],
+  start: Int,
+  at: Int,
+  breaks: u64,
+  blanks: u64,
+  begins_line: u64,
+) {
+  require 0 <= start <= at, at + 64 <= text.size, begins_line == Int(leads_line(text, start, at))
+  require every k in 0..64 {
+    has_bit(breaks, k) == (text[at + k] == '\n') and has_bit(blanks, k) == blank.has(text[at + k])
+  }
+
+  spec moved = ((breaks <<% 1) | begins_line) +% blanks
+  claim every k in 0..64 {
+    has_bit(blanks, k) or has_bit(moved, k) == leads_line(text, start, at + k)
+  }
+
+  claim (breaks >> 63) | u64(Int(moved < blanks)) == Int(leads_line(text, start, at + 64))
+
+  leads = moved ^ blanks
+  prove every k in 0..64 { not (has_bit(breaks, k) and has_bit(blanks, k)) }
+  prove breaks & blanks == 0 by bits
+  prove begins_line <= 1
+  prove has_bit(leads, 0) == (begins_line == 1) by bits
+  prove every k in 1..64 {
+    has_bit(leads, k)
+      == (has_bit(breaks, k - 1) or (has_bit(blanks, k - 1) and has_bit(leads, k - 1)))
+  } by bits
+
+  prove every k in 0..64 { has_bit(leads, k) == leads_line(text, start, at + k) }
+  prove every k in 0..64 { has_bit(blanks, k) or has_bit(moved, k) == has_bit(leads, k) } by bits
+  prove (breaks >> 63) | u64(Int(moved < blanks))
+    == Int(has_bit(breaks, 63) or (has_bit(blanks, 63) and has_bit(leads, 63))) by bits
 }

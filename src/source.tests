@@ -16,11 +16,7 @@ fn numbered_lines(source: Str) -> List<Text> {
   all
 }
 
-fn keywords(source: Str) -> List<Size> {
-  var found = List<Size>()
-  find_keywords(padded(source), 0, edit found)
-  found
-}
+fn keywords(source: Str) -> List<Size> { find_keywords(padded(source), 0) }
 
 test "a keyword is found only at the start of a line, wherever in a vector that is" {
   expect keywords("# top\n\nclass A\n  method f\n    return\nfunction main") == [7, 17, 37]

@@ -359,9 +359,24 @@ fn find_word(text: [u8], start: Size) -> (Size, Size) {
   (at, text.skip(at, word_byte))
 }
 
+spec fn is_equals_sign(text: [u8], at: Int) -> Bool {
+  text.get(word_start(text, at)) == '=' and word_end(text, at) == word_start(text, at) + 1
+}
+
 // Returns the first word, and whether it's followed by `=` and more. Only then does it take the
 // two.
 pub inline fn Line.destination(edit self) -> (Word, Bool) {
+  claim every at: Size {
+    if (old self).is_at(at) and old @left > 0 {
+      after = word_end(@text, at)
+      result.0.is_next(@text, at)
+        and result.1 == (old @left >= 3 and is_equals_sign(@text, after))
+        and @is_at(if result.1 { word_end(@text, after) } else { at })
+    }
+  } by {
+    if old @edges != 0 and (old self).is_at(at) { takes_destination(@text, @start, at, old @edges) }
+  }
+
   var ahead = self
   first = ahead.word()
   if @edges == 0 {
@@ -376,7 +391,9 @@ pub inline fn Line.destination(edit self) -> (Word, Bool) {
   is_assigned = (@text[@start + ahead.edges.trailing_zeros()] == '=')
     & ((rest & (second <<% 1)) == 0)
     & (rest != 0)
+  proof adjacent_bits(ahead.edges)
   @edges ^= (@edges ^ rest) & (0 -% u64(Int(is_assigned)))
+  prove @edges == if is_assigned { rest } else { old @edges } by bits
   @left -= 2 * Int(is_assigned)
   (first, is_assigned)
 }

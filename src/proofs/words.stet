@@ -109,3 +109,37 @@ proof fn counts_words(text: [u8], start: Int, at: Int, edges: u64) {
     counts_words(text, start, word_end(text, at), rest & (rest -% 1))
   }
 }
+
+spec fn without_lowest(mask: u64) -> u64 { mask & (mask -% 1) }
+
+proof fn adjacent_bits(mask: u64) {
+  spec lowest = mask & (0 -% mask)
+  spec rest = mask ^ (lowest *% 3)
+  spec are_adjacent = without_lowest(mask).trailing_zeros() == mask.trailing_zeros() + 1
+  claim if mask == 0 { rest == 0 } by bits
+  claim if without_lowest(mask) != 0 { (rest & (lowest <<% 1) == 0) == are_adjacent } by bits
+  claim if without_lowest(mask) != 0 and are_adjacent {
+    rest == without_lowest(without_lowest(mask))
+  } by bits
+}
+
+proof fn takes_destination(text: [u8], start: Int, at: Int, edges: u64) {
+  require are_edges(text, start, at, edges), edges != 0
+
+  spec (after, ahead) = (word_end(text, at), without_lowest(without_lowest(edges)))
+  spec rest = without_lowest(without_lowest(ahead))
+  claim word_count(text, at) == 1 + word_count(text, after)
+    and (ahead == 0) == (word_count(text, after) == 0)
+  claim if ahead != 0 {
+    word_start(text, after) == start + ahead.trailing_zeros()
+      and without_lowest(ahead) != 0
+      and word_end(text, after) == start + without_lowest(ahead).trailing_zeros()
+      and word_count(text, after) == 1 + word_count(text, word_end(text, after))
+      and (rest == 0) == (word_count(text, word_end(text, after)) == 0)
+      and are_edges(text, start, word_end(text, after), rest)
+  }
+
+  takes_word(text, start, at, edges)
+  takes_word(text, start, after, ahead)
+  if ahead != 0 { takes_word(text, start, word_end(text, after), rest) }
+}
