@@ -47,7 +47,23 @@ pub fn Machine.new(download: Download) -> Machine {
   }
 }
 
+spec fn Machine.is_at_call_on_missing(self) -> Bool {
+  method = @download.methods.get(@frame.method) else return false
+  some(:call(call)) = method.code.get(@frame.instruction) else return false
+  call.callee is not :plain(_)
+    and call.arguments.first() is some(object)
+    and @registers.get(@frame.first_register + object) == missing_object
+}
+
 pub fn Machine.step(edit self) -> Step fails Fault {
+  // Whatever a virtual call has become, a missing object fails there, and that place is reported.
+  claim if (old self).is_at_call_on_missing() {
+    fails fault
+      and fault.cause == :missing_object
+      and fault.method == (old @download).methods[old @frame.method].name
+      and fault.instruction == old @frame.instruction
+  }
+
   @execute() catch cause {
     method = @download.methods[@frame.method].name
     fail Fault { cause, method, instruction: @frame.instruction }

@@ -10,6 +10,9 @@ import ./listing
 import ./machine { Machine }
 import ./problem { Problem }
 
+// A file is only ever written by a save, which leaves the old one or the whole of the new one.
+claim never uses files except [files.read, io.make_folders, io.save_with]
+
 // Builds small downloads from programs in a class-based bytecode.
 type Command =
   | build(clients: Clients, Options)  // write DIR/NAME.dl for each client's file NAME.cls
