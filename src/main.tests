@@ -71,6 +71,16 @@ test "each client gets a download that runs the same, trimmed or not" with scena
   })
 }
 
+test "a library and a client can begin with a byte-order mark" with scenarios {
+  with_tool(() => {
+    write_file("lib.cls", "\u{feff}function unused\nreturn\n{library}")
+    write_file("ann.cls", "\u{feff}{ann}")
+    expect run_command("build --library lib.cls --out out ann.cls")
+      == CommandResult { stdout: "{trimmed_summary.lines()[0]}\n" }
+    expect run_command("run out/ann.dl") == CommandResult { stdout: "1\n" }
+  })
+}
+
 test "a bad client doesn't hold up the others, and keeps its old download" with scenarios {
   with_tool(() => {
     write_file("bad.cls", "function main\nprint x\nreturn")

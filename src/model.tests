@@ -21,7 +21,15 @@ pub data Routine { owner: Int?, name: Int, steps: List<Step>? }
 
 // The first classes and functions are the library's. The last function is the one that main
 // invokes.
-pub data World { parents: List<Int?>, library_classes: Int, routines: List<Routine> }
+//
+// `unused` is how many classes that nobody names come first, and how many methods that nobody calls
+// the first real class has. They only make the ids and slots of the others large.
+pub data World {
+  parents: List<Int?>,
+  library_classes: Int,
+  routines: List<Routine>,
+  unused: Int = 0,
+}
 
 const name_count = 3
 const function_count = 3
@@ -73,9 +81,16 @@ pub fn Routine.full_name(self) -> Text {
   if @owner is some(class) { "C{class}.m{@name}" } else { "f{@name}" }
 }
 
-pub fn generate(seed: u64) -> World {
+// This has more methods than one batch, and its ids and slots lie on both sides of 256.
+pub fn generate_large(seed: u64) -> World {
+  var world = generate(seed, 60, 90)
+  world.unused = 240 + Int(seed % 20)
+  world
+}
+
+pub fn generate(seed: u64, min_classes: Int = 2, max_classes: Int = 9) -> World {
   var rng = random.new(seed)
-  class_count = rng.between(2, 9)
+  class_count = rng.between(min_classes, max_classes)
   var world = World { parents: [], library_classes: rng.between(1, class_count), routines: [] }
   for class in 0..class_count {
     world.parents.push(if class == 0 or rng.chance(0.1) { none } else { rng.below(class) })
@@ -96,7 +111,7 @@ pub fn generate(seed: u64) -> World {
   for i in 0..world.routines.size {
     if world.routines[i].steps is none { continue }
     var steps = List<Step>()
-    for _ in 0..if i == world.routines.size - 1 { 12 } else { rng.below(5) } {
+    for _ in 0..if i == world.routines.size - 1 { max(12, class_count) } else { rng.below(5) } {
       add_steps(world, world.routines[i], edit rng, edit steps)
     }
 
@@ -148,11 +163,16 @@ fn add_steps(world: World, routine: Routine, edit rng: Rng, edit steps: List<Ste
 pub fn World.texts(self) -> (Text, Text) {
   var texts = ["", "function main\nlocal depth:int\ndepth = const {start_depth}\n"]
   texts[1].add("invoke f{function_count - 1} depth\nreturn\n")
+  for i in 0..@unused { texts[0].add("class Unused{i}\n") }
   for class, parent in @parents {
     edit text = texts[Int(class >= @library_classes)]
     text.add(
       if parent is some(above) { "class C{class} extends C{above}\n" } else { "class C{class}\n" }
     )
+    if class == 0 {
+      for i in 0..@unused { text.add("method unused{i}\nreturn\n") }
+    }
+
     for i, routine in @routines {
       if routine.owner == class { text.add(@routine_text(i)) }
     }

@@ -5,6 +5,7 @@ import ./assembler { assemble, assemble_library }
 import ./download
 import ./model { World }
 import ./plan
+import ./program
 import ./running { Run, missing_object, run, written }
 
 fn built(world: World, keep_all: Bool = false) -> List<u8> {
@@ -103,4 +104,17 @@ test "the random programs have every kind of call and of ending" {
   expect seen.count(one => one.virtual) >= 30 and seen.count(one => one.missing) >= 30
   expect runs.count(one => one.ending is :failed(_)) >= 30
   expect runs.count(one => one.ending is :finished) >= 30
+}
+
+test "the rules hold for large programs too" {
+  set_time_limit(120s)
+  var most_methods = 0, virtual = 0
+  for seed in 0..20 {
+    world = model.generate_large(u64(seed))
+    virtual += Int(check_contents(world).virtual)
+    _ = check_behavior(world)
+    most_methods = max(most_methods, world.needed().routines.size)
+  }
+
+  expect most_methods > program.fetch_count and virtual >= 10
 }

@@ -48,6 +48,12 @@ test "random programs get the same downloads, with or without a byte-order mark"
   expect compared(mark + library, mark + client) == expected
 }
 
+test "large random programs get the same downloads" {
+  set_time_limit(120s)
+  (library, client) = model.generate_large(u64(each(10..20))).texts()
+  expect compared(library, client) is :built(_, _, _, _)
+}
+
 test "a byte-order mark can come before any first line" {
   main = "function main\nlocal n:int\nn = const 7\nprint n\nreturn\n"
   first = each("", "function f a:int\nreturn\n", "class A\n", " ", "\n", "# note\n")
@@ -183,6 +189,41 @@ test "the changed programs have many kinds of mistake" {
   }
 
   expect messages.size >= 150 and built >= 50
+}
+
+const odd_characters: List<Text> = [
+  "",
+  " ",
+  "\t",
+  "\r",
+  "\n",
+  "#",
+  ":",
+  "=",
+  "x",
+  "\u{0}",
+  "\u{c}",
+  "\u{7f}",
+  "é",
+  mark,
+]
+
+// The changes above keep to whole words, and seldom touch the first or the last.
+test "any character can be replaced or come before another, and a file can end anywhere" {
+  set_time_limit(120s)
+  text = each(
+    "function main\n local a:A\nb:\na = new A\ncall a f\njump b\nclass A\nmethod f\nreturn",
+    "class A\nfield n:int\nabstract f a:A -> A\nclass B extends A\nfunction main\nreturn",
+  )
+
+  expect compared("", text) is :built(_, _, _, _)
+  for at in 0..=text.size {
+    _ = compared("", text[..at])
+    for odd in odd_characters {
+      _ = compared("", text[..at] + odd + text[at..])
+      _ = compared("", text[..at] + odd + text[min(at + 1, text.size)..])
+    }
+  }
 }
 
 fn numbered(count: Size, line: fn(Int) -> Text) -> Text { List.filled_by(count, line).join("\n") }
