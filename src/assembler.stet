@@ -81,7 +81,7 @@ pub simd fn assemble_piece(program: Program, number: Size, text: [u8]) -> Code f
 
 inline fn next_header(method: Method, edit input: Statements) -> Statement fails Mistake {
   // The two readings agree on where the method starts, so it never gets another one's code.
-  claim if succeeds { result.at == method.line() }
+  claim if succeeds { result.at == method.piece.method_lines.at(method.index) }
 
   header = input.next_method() else fail changed(method.piece, method.line())
   if header.at != method.line() { fail changed(method.piece, header.at) }

@@ -371,7 +371,7 @@ pub inline fn Program.parent(self, id: ClassId) -> ClassId? {
 }
 
 // Yields a class, then its parent, and so on up.
-pub type Lineage { pub readonly program: read Program, pub readonly upcoming: ClassId? }
+pub type Lineage { program: read Program, upcoming: ClassId? }
 
 pub Lineage is Iterator {
   fn next(edit self) -> ClassId? {
