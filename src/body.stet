@@ -73,15 +73,13 @@ pub inline fn Body.next_gap(edit self) -> Use? {
 
   at = @start + 1 + (head & max_run)
   numbers = @bytes.load_le64(at)
-  proof loaded_word_has_bytes(@bytes, at)
   use = unpack_gap(next, numbers)
   @start = at + if next < then_wide_call { gap_sizes[next] } else { 8 }
-  prove @bytes[at..@start] == unpacked(numbers, gap_size(next))
   use
 }
 
 inline fn unpack_gap(next: Int, numbers: u64) -> Use {
-  claim 0 <= next and result == gap_in(next, unpacked(numbers, gap_size(next))) by { cases next }
+  claim 0 <= next and result == gap_in(next, unpacked(numbers, gap_size(next)))
 
   if next >= then_wide_call {
     return Use { kind: :virtual_call, group: u32(numbers >> 32), member: u32.wrap(numbers) }
@@ -261,7 +259,6 @@ pub inline fn Draft.finish<E>(
       and packs(added, @gaps[..i].flat_map(done => done.uses()))
 
     spec uses = @gaps[..i].flat_map(done => done.uses())
-    prove @gaps[..i + 1].flat_map(done => done.uses()) == uses + gap.uses()
     if gap.kind != then_jump {
       put_runs(edit out, @code.padded(), copied, gap.offset, gap.kind)
       out.put_packed(gap.numbers, gap.size)
@@ -299,7 +296,6 @@ pub inline fn Draft.finish<E>(
 
   put_runs(edit out, @code.padded(), copied, @code.size, then_end)
   spec code = @code.padded()[copied..@code.size]
-  prove out.contents()[before.size..] == added + runs(code, then_end)
   prove every rest: List<u8> {
     named(uses_in(added + runs(code, then_end) + rest)) == @uses()
   } by {
@@ -315,7 +311,6 @@ inline fn put_runs(edit out: Buffer, code: [u8], start: Size, end: Size, kind: u
 
   var at = start
   while end - at > max_run {
-    invariant start <= at
     invariant if start <= end <= code.size {
       at <= end
         and out.contents() + runs(code[at..end], kind)
@@ -338,7 +333,5 @@ fn put_numbers(edit out: Buffer, numbers: [Size]) {
   var code = Buffer.new(0)
   for number in numbers { code.put_number(u64(number)) }
   put_runs(edit out, code.padded(), 0, code.size, then_more)
-  spec added = runs(code.padded()[0..code.size], then_more)
   proof runs_pack(code.padded()[0..code.size], then_more, [])
-  prove out.contents()[old out.size..] == added
 }

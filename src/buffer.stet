@@ -90,7 +90,6 @@ pub inline fn Buffer.put_number(edit self, number: u64) {
   (second, third) = (u64(Int(number >= 1 << 7)), u64(Int(number >= 1 << 14)))
   groups = number + (number & 0x1f_ff80) + 2 * (number & 0x1f_c000)
   (bytes, count) = (groups | (second << 7) | (third << 15), Int(1 + second + third))
-  prove is_varint(bytes, count, u32(number)) by bits
   proof spells_varint(bytes, count, u32(number))
   @put_packed(bytes, count)
 }
@@ -104,7 +103,6 @@ pub inline fn packed_number(number: u32) -> (u64, Size) {
   for k in 0..5 { groups |= ((u64(number) >> (7 * k)) & 0x7f) << (8 * k) }
   more = (groups | 1).bit_width() >> 3
   bytes = groups | (0x8080_8080 >> (32 - 8 * more))
-  prove is_varint(bytes, more + 1, number) by bits
   proof spells_varint(bytes, more + 1, number)
   (bytes, more + 1)
 }

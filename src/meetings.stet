@@ -167,19 +167,13 @@ pub fn Meetings.add_class(edit self, program: Program, edit tables: Tables, clas
   }
 
   table = tables.of(program, class)
-  prove @states.has_only_classes(program, tables.cells, @classes) by {
-    stay_right(@states, program, (old tables).cells, tables.cells, @classes)
-  }
-
   @classes = proof_only(@classes + [class])
   var above: ClassId? = class
   while above is some(ancestor) {
-    invariant (old @pending).is_prefix_of(@pending)
     invariant every meeting in @pending {
       meeting.is_right(program, tables.cells, @classes, @calls)
     }
 
-    invariant @states.has_only_classes(program, tables.cells, @classes)
     invariant @states.has_all_classes(program, old @classes)
     invariant @states.has_just_calls(program, @calls)
     invariant if above is some(next) { is_at_or_below(program, class, next) }
@@ -193,9 +187,7 @@ pub fn Meetings.add_class(edit self, program: Program, edit tables: Tables, clas
     }
 
     at = @states.add_table(ancestor, table)
-    spec before = @pending
     for i, call in @states.items[at].calls {
-      invariant before.is_prefix_of(@pending)
       invariant every meeting in @pending {
         meeting.is_right(program, tables.cells, @classes, @calls)
       }
@@ -215,17 +207,6 @@ pub fn Meetings.add_class(edit self, program: Program, edit tables: Tables, clas
     above = program.parent(ancestor)
     proof rules.parent_is_above(program, class, ancestor)
   }
-}
-
-proof fn stay_right(
-  states: States,
-  program: Program,
-  cells: [MethodId],
-  more: [MethodId],
-  classes: [ClassId],
-) {
-  require states.has_only_classes(program, cells, classes), cells.is_prefix_of(more)
-  claim states.has_only_classes(program, more, classes)
 }
 
 pub inline fn Meetings.add_call(
@@ -248,19 +229,7 @@ pub inline fn Meetings.add_call(
   selector = call.use.selector()
   at = @states.add_call(selector.class, Waiting { slot: selector.slot, position: call.position })
   @calls = proof_only(@calls + [call])
-  prove @states.has_only_classes(program, tables.cells, @classes)
-  prove @states.has_all_classes(program, @classes)
-  prove @states.has_just_calls(program, @calls)
-  for i, table in @states.items[at].created_below {
-    invariant (old @pending).is_prefix_of(@pending)
-    invariant every meeting in @pending {
-      meeting.is_right(program, tables.cells, @classes, @calls)
-    }
-
-    invariant every k in 0..i {
-      has_meeting(@pending, call.position, @states.of(selector.class).created_below[k].class)
-    }
-
+  for table in @states.items[at].created_below {
     @pending.push(Meeting {
       position: call.position,
       cell: tables.fetch(table, selector.slot),

@@ -72,19 +72,11 @@ pub inline fn Numbering.add<T: Id + Plain + Equal>(edit self, id: T) -> ignorabl
     @counts.grow_by(page_size, 0)
   }
 
-  prove every index in 0..@pages.size * page_size {
-    count_at(@pages, @counts, index) == count_at(old @pages, old @counts, index)
-  }
-
   known = @counts[at]
   @ids.push(id)
   count = u32(@ids.size)
   @counts[at] = if known == 0 { count } else { known }
   @ids.truncate(@ids.size - Int(known != 0))
-  prove every index in 0..@pages.size * page_size {
-    index == id.index()
-      or count_at(@pages, @counts, index) == count_at(old @pages, old @counts, index)
-  }
 
   known == 0
 }

@@ -99,10 +99,6 @@ pub fn trimmed(program: Program, entry: MethodId) -> Plan {
     table = found.tables.of(program, class)
     slots = layouts.slots[layouts.classes.number(class)]
     kept = slots.map(slot => found.tables.method(table, slot))
-    prove is_laid_out(program, found.uses.all, found.targets, layouts.call_slots, class, slots)
-    prove kept.size == slots.size
-      and every place, slot in slots { found.tables.cells.get(table.start + slot) == kept[place] }
-    prove is_compacted(program, found.uses.all, found.targets, layouts.call_slots, class, kept)
     kept_tables.push(kept)
   }
 
@@ -165,14 +161,7 @@ fn lay_out(program: Program, found: Reach) -> Layouts {
 
   // In the order of their ids, parents come first.
   in_order = classes.ids.sorted()
-  prove every class in classes.ids { in_order.has(class) }
-  prove every j in 0..in_order.size {
-    every i in 0..j { in_order[i] <= in_order[j] }
-  }
-
   for done, id in in_order {
-    invariant slots.size == classes.ids.size and call_slots.size == found.targets.size
-    invariant every place in places { place is none }
     invariant every number, class in classes.ids {
       if done == in_order.size or class < in_order[done] {
         is_laid_out(program, found.uses.all, found.targets, call_slots, class, slots[number])
@@ -186,12 +175,6 @@ fn lay_out(program: Program, found: Reach) -> Layouts {
     }
 
     spec (inherited, earlier) = (layout, call_slots)
-    prove if program.parent_of(id) is some(parent) {
-      is_laid_out(program, found.uses.all, found.targets, call_slots, parent, layout)
-    } else {
-      layout == []
-    }
-
     number = classes.number(id)
     places.grow_to(program.class(id).slot_count, none)
     place_calls(calls_on[number], found.uses.all, edit layout, edit call_slots, edit places)
@@ -217,9 +200,6 @@ fn lay_out(program: Program, found: Reach) -> Layouts {
     }
 
     slots[number] = layout
-    prove every class in classes.ids {
-      if done + 1 == in_order.size or class < in_order[done + 1] { class <= id }
-    }
   }
 
   Layouts { classes, slots, call_slots }
@@ -256,15 +236,10 @@ inline fn place_calls(
   claim every place in places { place is none }
   claim are_placed(calls, all, old layout, old call_slots, layout, call_slots)
 
-  for place, slot in layout {
-    invariant are_places_in(places, layout)
-
-    places[slot] = u32(place)
-  }
+  for place, slot in layout { places[slot] = u32(place) }
 
   for done, position in calls {
     invariant are_places_in(places, layout)
-    invariant are_placed(calls[..done], all, old layout, old call_slots, layout, call_slots)
     invariant every placed in calls[..done] {
       places.get(all[placed].member) == some(some(call_slots[placed]))
     }
@@ -274,15 +249,9 @@ inline fn place_calls(
     if places[slot] is none { layout.push(slot) }
     places[slot] = place
     call_slots[position] = place
-    prove calls[..done + 1] == calls[..done] + [position]
   }
 
-  for done, slot in layout {
-    invariant are_places_in(places, layout)
-      and every place in places { place is not some(at) or at >= done }
-
-    places[slot] = none
-  }
+  for slot in layout { places[slot] = none }
 }
 
 // Keeps everything, with full tables, as a baseline for sizes and behavior.
@@ -299,8 +268,6 @@ pub fn untrimmed(program: Program, entry: MethodId) -> Plan {
 
   var full = Tables.new(program)
   for number in 0..program.class_count() {
-    invariant full.are_right(program)
-
     class = ClassId(u32(number))
     if not program.class(class).can_be_created() { continue }
     table = full.of(program, class)

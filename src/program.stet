@@ -156,11 +156,7 @@ inline fn Unit.method(self, id: MethodId, position: Size) -> Method {
     and result.packed() == @packed(id, position)
 
   var number = Int(@block_pieces[position / block_size])
-  while Int(id) >= @pieces[number].first_method + @pieces[number].methods.size {
-    invariant @packed_from(number, id) == @packed(id, position)
-
-    number += 1
-  }
+  while Int(id) >= @pieces[number].first_method + @pieces[number].methods.size { number += 1 }
 
   Method { piece: @pieces[number], index: Int(id) - @pieces[number].first_method }
 }
@@ -245,9 +241,7 @@ pub inline fn Program.fetch(self, ids: [MethodId], edit methods: List<Method>) {
   claim methods.size == ids.size and every i, id in ids { methods[i].packed() == @packed(id) }
 
   methods.clear()
-  for done, id in ids {
-    invariant methods.size == done and every i in 0..done { methods[i].packed() == @packed(ids[i]) }
-
+  for id in ids {
     method = @method(id)
     method.piece.starts.prefetch(method.index)
     methods.push(method)

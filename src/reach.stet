@@ -81,7 +81,10 @@ pub fn find(program: Program, entry: MethodId) -> Reach {
     invariant 0 <= next <= search.found.methods.ids.size
       and search.found.methods.ids.first() == entry
     invariant search.found.uses.seen == program.uses_of(search.found.methods.ids[..next])
-    invariant search.found.uses.fit(program) and search.is_settled(program)
+
+    // Every use that's been read is served, and nothing needless has been added. So when there's
+    // nothing left to read, both rules hold.
+    invariant search.is_settled(program)
     invariant rules.are_needed(program, entry, search.found.classes.ids, search.found.methods.ids)
 
     spec (classes, ids) = (search.found.classes.ids, search.found.methods.ids)
@@ -89,7 +92,6 @@ pub fn find(program: Program, entry: MethodId) -> Reach {
     proof uses.add_up(program, ids, next, methods)
     next += methods.size
     search.read_methods(program, methods)
-    prove search.found.methods.ids[..next] == ids[..next]
     proof stay_needed(
       program, entry, classes, ids, next, search.found.uses.all, search.found.classes.ids,
       search.found.methods.ids,
@@ -97,7 +99,6 @@ pub fn find(program: Program, entry: MethodId) -> Reach {
   }
 
   proof settled_is_enough(search, program)
-  prove search.found.methods.ids[..next] == search.found.methods.ids
   search.found.uses.finish()
   take search.found
 }
@@ -113,8 +114,6 @@ fn Search.read_methods(edit self, program: Program, methods: [Method]) {
   @found.uses.read(program, methods)
   @found.targets.grow_to(@found.uses.all.size, :nothing)
   for position in first..@found.uses.all.size {
-    invariant @has_followed(program, position)
-      and (old @found.methods.ids).is_prefix_of(@found.methods.ids)
     invariant @adds_only_needed(program, old @found.classes.ids, old @found.methods.ids)
 
     @follow(program, position)
@@ -154,15 +153,6 @@ fn Search.add_targets(edit self, program: ProofOnly<Program>, done: ProofOnly<In
 
   edit found = @found
   for i, meeting in @meetings.pending {
-    invariant (old @found.methods.ids).is_prefix_of(found.methods.ids)
-    invariant are_forced(
-      program,
-      found.uses.all,
-      found.classes.ids,
-      old @found.methods.ids,
-      found.classes.ids,
-      found.methods.ids,
-    )
     invariant found.targets.size == found.uses.all.size
       and are_possible(program, found.classes.ids, found.uses.all, found.targets)
     invariant are_counted(

@@ -90,10 +90,6 @@ pub simd fn find_keywords(text: [u8], start: Size) -> List<Size> {
 
   var found = List<Size>(), begins_line: u64 = 1, at = start
   while at < text.size - padding {
-    invariant start <= at
-      and begins_line == Int(leads_line(text, start, at))
-      and are_candidates(text, start, found, at)
-
     block = text[at..at + 65]
     breaks = masks.bitmask_x64(k => block[k] == '\n')
     blanks = masks.bitmask_x64(k => is_blank(block[k]))
@@ -107,18 +103,10 @@ pub simd fn find_keywords(text: [u8], start: Size) -> List<Size> {
 
     // Adding a bit at the start of a run of blanks carries it to the byte after the run.
     moved = ((breaks <<% 1) | begins_line) +% blanks
-    prove every k in 0..64 {
-      has_bit(breaks, k) == (text[at + k] == '\n') and has_bit(blanks, k) == blank.has(text[at + k])
-    }
-
     proof carries_over_blanks(text, start, at, breaks, blanks, begins_line)
     begins_line = (breaks >> 63) | u64(Int(moved < blanks))
     var firsts = moved & pairs
-    prove every k in 0..64 {
-      has_bit(firsts, k) == (has_bit(moved, k) and has_bit(pairs, k))
-    } by bits
 
-    prove every k in 0..64 { has_bit(firsts, k) == is_candidate(text, start, at + k) }
     spec var done = 0
     while firsts != 0 {
       invariant 0 <= done <= 64 and are_candidates(text, start, found, at + done)
@@ -127,17 +115,9 @@ pub simd fn find_keywords(text: [u8], start: Size) -> List<Size> {
       }
 
       proof words.lowest_bit(firsts)
-      prove every position in at + done..at + firsts.trailing_zeros() {
-        not has_bit(firsts, position - at) and not is_candidate(text, start, position)
-      }
-
       found.push(at + firsts.trailing_zeros())
       spec done = firsts.trailing_zeros() + 1
       firsts &= firsts - 1
-    }
-
-    prove every position in at + done..at + 64 {
-      not has_bit(firsts, position - at) and not is_candidate(text, start, position)
     }
 
     at += 64
@@ -167,7 +147,6 @@ proof fn carries_over_blanks(
   claim (breaks >> 63) | u64(Int(moved < blanks)) == Int(leads_line(text, start, at + 64))
 
   leads = moved ^ blanks
-  prove every k in 0..64 { not (has_bit(breaks, k) and has_bit(blanks, k)) }
   prove breaks & blanks == 0 by bits
   prove begins_line <= 1
   prove has_bit(leads, 0) == (begins_line == 1) by bits

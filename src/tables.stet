@@ -67,6 +67,7 @@ pub fn Tables.of(edit self, program: Program, class: ClassId) -> Table {
   // The row has the methods of `above`, and lacks those of the missing classes.
   var above: ClassId? = class
   while above is some(id) and @starts[Int(id)] == 0 {
+    // The missing classes are the line from this class up to `above`.
     invariant is_path(program, class, @missing, above)
 
     @missing.push(id)

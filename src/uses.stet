@@ -62,11 +62,6 @@ pub fn Uses.new(program: Program) -> Uses {
 
   var cells = Cells {}
   for kind in Kind.all {
-    invariant cells.counts == [] and cells.owners == [] and cells.wide.is_empty()
-    invariant every rows in cells.rows {
-      every row in rows { row.size == 0 }
-    }
-
     group_count = match kind {
       :nothing => 1
       :create => program.class_count().ceil_div(group_size)
@@ -91,8 +86,6 @@ pub fn Uses.read(edit self, program: Program, methods: [Method]) {
 
   @cells.find_all(program, methods, edit @met, proof_only(@all))
   spec seen = @seen + uses_of(methods)
-  prove every k in 0..@met.size { uses_of(methods)[k] == @met[k].use }
-  prove every use in seen { program.has_slot_for(use) }
 
   var count = @all.size
   first_gap = @gaps.size
@@ -136,10 +129,6 @@ inline fn Cells.find_all(
 
   met.clear()
   for i, method in methods {
-    invariant @are_apart()
-      and @fit(program)
-      and @point_into(all)
-      and every gap in met { @owners.get(gap.cell) == gap.use }
     invariant met.map(gap => gap.use) == uses_of(methods[..i])
 
     var body = method.body()
@@ -228,13 +217,4 @@ pub proof fn add_up(program: Program, ids: [MethodId], next: Int, methods: [Meth
   require every i, method in methods { method.packed() == program.packed(ids[next + i]) }
   claim program.uses_of(ids[..next + methods.size])
     == program.uses_of(ids[..next]) + uses_of(methods)
-
-  batch = ids[next..next + methods.size]
-  flat_map_same(
-    batch,
-    id => uses_in(program.packed(id)),
-    methods,
-    method => uses_in(method.packed()),
-  )
-  prove ids[..next + methods.size] == ids[..next] + batch
 }

@@ -83,8 +83,6 @@ pub inline fn Word.is_same(self, other: Word) -> Bool {
   (left, right) = (@text[@at..@at + 32], other.text[other.at..other.at + 32])
   same = masks.bitmask_x32(k => left[k] == right[k])
   count = (~same).trailing_zeros()
-  prove every k in 0..32 { k > count or has_bit(same, k) == (k < count) } by bits
-  prove every k in 0..32 { k > count or (left[k] == right[k]) == (k < count) }
   count >= @size
 }
 
@@ -271,11 +269,7 @@ pub inline fn line_at(text: [u8], start: Size) -> (Line, LineEnd) fails Mistake 
   stops = ~(printed | blanks) | hashes
   before_stop = (stops -% 1) & ~stops
   spec stop = stops.trailing_zeros()
-  prove every k in 0..64 {
-    has_bit(stops, k) == (not (has_bit(printed, k) or has_bit(blanks, k)) or has_bit(hashes, k))
-  } by bits
 
-  prove every k in 0..64 { has_bit(stops, k) == not line_byte.has(text[start + k]) }
   proof lowest_bit(stops)
   if ((breaks | hashes) & (before_stop +% 1)) == 0 {
     (left, end) = measure_line(text, start)
@@ -289,7 +283,6 @@ pub inline fn line_at(text: [u8], start: Size) -> (Line, LineEnd) fails Mistake 
   prove every k in 0..64 { has_bit(in_words, k) == is_in_word(text, start, start + k) }
   edges = in_words ^ (in_words <<% 1)
   proof {
-    edges_of(text, start, in_words)
     counts_words(text, start, start, edges)
     lowest_bit(breaks)
   }

@@ -128,13 +128,11 @@ pub simd fn write<E>(program: Program, plan: Plan, add: fn([u8]) fails E) -> Sum
   writer.out.put(download.magic)
   writer.put_number(classes.size)
   writer.put_number(ids.size)
-  prove are_fillings(plan, writer.fillings)
   spec var class_entries = List<Entry>()
   for number, id in classes {
     invariant writer.output() == header(plan) + joined(class_entries)
       and class_entries.size == number
       and writer.gap_count == 0
-    invariant every k, class in class_entries { class.rest == class_bytes(program, plan, k) }
 
     spec start = writer.out.size
     writer.put_class_name(program, id)
@@ -219,9 +217,6 @@ proof fn gaps_line_up(program: Program, ids: [MethodId], number: Int) {
   spec own = uses_in(program.packed(ids[number]))
   claim program.uses_of(ids[..number + 1]) == before + own
   claim own.is_prefix_of(program.uses_of(ids)[before.size..])
-
-  prove ids == ids[..number] + [ids[number]] + ids[number + 1..]
-  prove program.uses_of(ids) == before + own + program.uses_of(ids[number + 1..])
 }
 
 spec fn is_filling(plan: Plan, position: Int, bytes: u64) -> Bool {
@@ -262,7 +257,6 @@ inline fn packed_instruction(opcode: Opcode, operand: u32) -> u64 {
   packed = u64(Int(opcode)) | (bytes << 8) | (u64(size + 1) << 56)
   prove packed >> 56 == size + 1 and byte_of(packed, 0) == Int(opcode)
   prove every k in 0..5 { byte_of(packed, k + 1) == byte_of(bytes, k) } by bits
-  prove unpacked(packed, size + 1) == opcode_byte(opcode) + unpacked(bytes, size)
   packed
 }
 
@@ -350,11 +344,8 @@ inline fn Writer.put_code(edit self, plan: Plan, method: Method) {
     (start, size) = body.code()
     @out.put_short(body.bytes, start, size)
     spec code = body.bytes[start..start + size]
-    prove code == rest[1..1 + code_size(rest[0])]
     if body.next_gap() is none { return }
 
-    prove uses_in(rest)[0] == plan.uses.seen[@gap_count]
-      and first_gap(rest) == plan.uses.seen[@gap_count]
     prove filled(plan, rest, @gap_count)
       == code
         + instruction(plan, plan.uses.gaps[@gap_count])

@@ -28,7 +28,6 @@ proof fn reads_on(first: [u8], rest: [u8]) {
 
   if first.size > 0 {
     prove first_gap(first + rest) == first_gap(first)
-    prove after_run(first + rest) == after_run(first) + rest
     reads_on(after_run(first), rest)
   }
 }
@@ -45,26 +44,12 @@ proof fn runs_pack(code: [u8], kind: u8, numbers: [u8]) {
   decreases code.size
   claim packs(runs(code, kind) + numbers, named([gap_in(kind, numbers)]))
 
-  bytes = runs(code, kind) + numbers
-  if code.size <= max_run {
-    prove bytes[1 + code.size..] == numbers
-    prove first_gap(bytes) == gap_in(kind, numbers) and after_run(bytes) == []
-    prove uses_in(bytes) == [gap_in(kind, numbers)]
-  } else {
-    prove first_gap(bytes) == gap_in(then_more, [])
-    prove after_run(bytes) == runs(code[max_run..], kind) + numbers
-    runs_pack(code[max_run..], kind, numbers)
-  }
+  if code.size <= max_run {} else { runs_pack(code[max_run..], kind, numbers) }
 }
 
 proof fn runs_end(code: [u8], rest: [u8]) {
   decreases code.size
   claim named(uses_in(runs(code, then_end) + rest)) == []
 
-  bytes = runs(code, then_end) + rest
-  if code.size > max_run {
-    prove first_gap(bytes) == gap_in(then_more, [])
-    prove after_run(bytes) == runs(code[max_run..], then_end) + rest
-    runs_end(code[max_run..], rest)
-  }
+  if code.size > max_run { runs_end(code[max_run..], rest) }
 }

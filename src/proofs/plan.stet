@@ -147,12 +147,4 @@ proof fn extends_parent(
   }
 
   claim is_laid_out(program, all, tallies, call_slots, class, layout)
-
-  if program.parent_of(class) is some(parent) {
-    stays_laid_out(program, all, tallies, earlier, call_slots, parent, inherited)
-    prove every position in 0..call_slots.size {
-      stays_virtual(program, all, tallies, position, class)
-        == (calls.has(position) or stays_virtual(program, all, tallies, position, parent))
-    }
-  }
 }

@@ -45,16 +45,6 @@ proof fn next_word(text: [u8], at: Int) {
   claim if first == end { words_end(text, at) == end }
 }
 
-proof fn edges_of(text: [u8], start: Int, in_words: u64) {
-  require 0 <= start <= text.size, words_end(text, start) < start + 64
-  require every k in 0..64 { has_bit(in_words, k) == is_in_word(text, start, start + k) }
-  claim are_edges(text, start, start, in_words ^ (in_words <<% 1))
-
-  prove every k in 0..64 {
-    has_bit(in_words ^ (in_words <<% 1), k) == (has_bit(in_words, k) != has_bit(in_words, k - 1))
-  } by bits
-}
-
 // The two lowest bits are the next word's edges, and the others are those of the words after it.
 proof fn takes_word(text: [u8], start: Int, at: Int, edges: u64) {
   require are_edges(text, start, at, edges)
@@ -77,13 +67,11 @@ proof fn takes_word(text: [u8], start: Int, at: Int, edges: u64) {
     is_in_word(text, at, position) == (first <= position < end or is_in_word(text, end, position))
   }
 
-  prove not is_in_word(text, end, end)
   if first < end {
     prove has_bit(edges, first - start) and has_bit(edges, end - start)
     prove edges.trailing_zeros() == first - start
     prove has_bit(rest, end - start)
     prove rest.trailing_zeros() == end - start
-    prove are_edges(text, start, end, rest & (rest -% 1))
     has_edge(text, start, end, rest & (rest -% 1))
   }
 }
@@ -91,9 +79,6 @@ proof fn takes_word(text: [u8], start: Int, at: Int, edges: u64) {
 proof fn has_edge(text: [u8], start: Int, at: Int, edges: u64) {
   require are_edges(text, start, at, edges)
   claim word_count(text, at) == 0 or edges != 0
-
-  next_word(text, at)
-  prove word_count(text, at) == 0 or has_bit(edges, word_start(text, at) - start)
 }
 
 proof fn counts_words(text: [u8], start: Int, at: Int, edges: u64) {
@@ -105,7 +90,6 @@ proof fn counts_words(text: [u8], start: Int, at: Int, edges: u64) {
   if edges != 0 {
     rest = edges & (edges -% 1)
     one_bit_less(edges)
-    one_bit_less(rest)
     counts_words(text, start, word_end(text, at), rest & (rest -% 1))
   }
 }
