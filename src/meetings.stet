@@ -1,6 +1,8 @@
 // Brings each virtual call together with each created class that could receive it, when the later
 // of the two is found.
 
+part proofs/meetings
+
 import ./body { Use }
 import ./program { ClassId, MethodId, Program, Slot }
 import ./rules { can_receive, is_at_or_below, target }
@@ -104,49 +106,6 @@ pub spec fn Meetings.are_right(self, program: Program, cells: [MethodId]) -> Boo
     and @states.has_only_classes(program, cells, @classes)
     and @states.has_all_classes(program, @classes)
     and @states.has_just_calls(program, @calls)
-}
-
-spec fn States.has_only_classes(
-  self,
-  program: Program,
-  cells: [MethodId],
-  classes: [ClassId],
-) -> Bool {
-  every id: ClassId {
-    every table in @of(id).created_below {
-      classes.has(table.class)
-        and is_at_or_below(program, table.class, id)
-        and table.is_right(program, cells)
-    }
-  }
-}
-
-spec fn States.has_class(self, id: ClassId, class: ClassId) -> Bool {
-  any table in @of(id).created_below { table.class == class }
-}
-
-spec fn States.has_all_classes(self, program: Program, classes: [ClassId]) -> Bool {
-  every class in classes {
-    every id: ClassId {
-      if is_at_or_below(program, class, id) { @has_class(id, class) }
-    }
-  }
-}
-
-spec fn Waiting.call(self, class: ClassId) -> Call {
-  Call { use: Use { kind: :virtual_call, group: u32(class), member: @slot }, position: @position }
-}
-
-spec fn States.has_just_calls(self, program: Program, calls: [Call]) -> Bool {
-  (every id: ClassId {
-    every waiting in @of(id).calls {
-      calls.has(waiting.call(id)) and waiting.slot < program.slot_count(id)
-    }
-  })
-    and every call in calls {
-      @of(ClassId(call.use.group)).calls
-        .has(Waiting { slot: call.use.member, position: call.position })
-    }
 }
 
 pub fn Meetings.new(program: Program) -> Meetings {

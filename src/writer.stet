@@ -3,6 +3,8 @@
 // Each instruction is written as one instruction, whatever it has become. That keeps the targets of
 // jumps right, and keeps each failure in its place.
 
+part written, proofs/writer
+
 import leb128 { encoding }
 import ./body { after_run, code_size, first_gap, uses_in }
 import ./buffer { Buffer, unpacked }
@@ -22,66 +24,6 @@ pub data Summary {
   calls: CallCounts,
   written: ProofOnly<Written>,
 }
-
-// All the bytes that were passed on, and what each class and method has in them.
-pub spec data Written { bytes: List<u8>, classes: List<Entry>, methods: List<Entry> }
-
-// The claims say nothing of how a class or a method is named, only of what follows that.
-pub spec data Entry { names: List<u8>, rest: List<u8> }
-
-spec fn joined(entries: [Entry]) -> [u8] { entries.flat_map(entry => entry.names + entry.rest) }
-
-spec fn header(plan: Plan) -> [u8] {
-  download.magic.bytes + encoding(plan.classes.ids.size) + encoding(plan.methods.ids.size)
-}
-
-spec fn method_number(plan: Plan, id: MethodId) -> [u8] {
-  encoding(plan.methods.ids.find(id) else 0)
-}
-
-spec fn class_bytes(program: Program, plan: Plan, number: Int) -> [u8] {
-  id = plan.classes.ids.get(number) else return []
-  class = program.class_at(id) else return []
-  table = plan.tables.get(number) else return []
-  encoding(class.field_count)
-    + encoding(table.size)
-    + table.flat_map(method => method_number(plan, method))
-}
-
-spec fn method_bytes(program: Program, plan: Plan, number: Int) -> [u8] {
-  id = plan.methods.ids.get(number) else return []
-  filled(plan, program.packed(id), program.uses_of(plan.methods.ids[..number]).size)
-}
-
-// A packed body's code, with each gap filled as the plan decided for that gap's own use. `gap`
-// counts those that came before it in the download.
-spec fn filled(plan: Plan, bytes: [u8], gap: Int) -> [u8] {
-  decreases bytes.size
-
-  head = bytes.first() else return []
-  code = bytes[1..min(1 + code_size(head), bytes.size)]
-  use = first_gap(bytes) else return code
-  position = plan.uses.gaps.get(gap) else return []
-  if plan.uses.all.get(position) != use { return [] }
-  code + instruction(plan, position) + filled(plan, after_run(bytes), gap + 1)
-}
-
-// The opcode and the operand that a use becomes.
-spec fn instruction(plan: Plan, position: Int) -> [u8] {
-  use = plan.uses.all.get(position) else return []
-  match use.kind {
-    :nothing => []
-    :create => opcode_byte(:create) + encoding(plan.classes.ids.find(ClassId(use.id())) else 0)
-    :plain_call => opcode_byte(:call_plain) + method_number(plan, MethodId(use.id()))
-    :virtual_call => match (plan.dispatches.get(position) else Dispatch.missing) {
-      :missing => opcode_byte(:call_missing)
-      :direct(callee) => opcode_byte(:call_direct) + method_number(plan, callee)
-      :virtual(slot) => opcode_byte(:call_virtual) + encoding(slot)
-    }
-  }
-}
-
-spec fn opcode_byte(code: Opcode) -> [u8] { [u8(Int(code))] }
 
 // A download is passed on in pieces of about this size, while they're still in the cache.
 const flush_size = 64 * 1024
@@ -195,38 +137,6 @@ pub simd fn write<E>(program: Program, plan: Plan, add: fn([u8]) fails E) -> Sum
   }
 }
 
-spec fn Writer.has_written(
-  self,
-  program: Program,
-  plan: Plan,
-  front: [u8],
-  entries: [Entry],
-  count: Int,
-) -> Bool {
-  entries.size == count
-    and count <= plan.methods.ids.size
-    and @output() == front + joined(entries)
-    and @gap_count == program.uses_of(plan.methods.ids[..count]).size
-    and every number, method in entries { method.rest == method_bytes(program, plan, number) }
-}
-
-proof fn gaps_line_up(program: Program, ids: [MethodId], number: Int) {
-  require 0 <= number < ids.size
-
-  spec before = program.uses_of(ids[..number])
-  spec own = uses_in(program.packed(ids[number]))
-  claim program.uses_of(ids[..number + 1]) == before + own
-  claim own.is_prefix_of(program.uses_of(ids)[before.size..])
-}
-
-spec fn is_filling(plan: Plan, position: Int, bytes: u64) -> Bool {
-  bytes >> 56 <= 8 and unpacked(bytes, bytes >> 56) == instruction(plan, position)
-}
-
-spec fn are_fillings(plan: Plan, fillings: [u64]) -> Bool {
-  every position, bytes in fillings { is_filling(plan, position, bytes) }
-}
-
 // Returns the opcode and operand that a use becomes, with how many bytes they take in the top byte.
 inline fn filling(plan: Plan, position: Size) -> u64 {
   claim is_filling(plan, position, result)
@@ -290,6 +200,8 @@ inline fn Writer.fetch_names(self, methods: [Method], edit names: List<Name>) {
 fn Writer.flush<E>(edit self, add: fn([u8]) fails E) fails E {
   claim if succeeds { @sent == (old self).output() and @out.size == 0 }
 
+  // No claim can name a call of `add`, so this is the one place that calls it and notes what it
+  // got.
   add(@out.contents())
   @sent = proof_only(@output())
   @flushed += @out.size
