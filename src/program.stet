@@ -364,13 +364,13 @@ pub inline fn Program.parent(self, id: ClassId) -> ClassId? {
   parent
 }
 
-// Yields a class, then its parent, and so on up.
+// Yields a class, then its parent, and so on up. No proof follows it, so it skips `parent`'s check.
 pub type Lineage { program: read Program, upcoming: ClassId? }
 
 pub Lineage is Iterator {
   fn next(edit self) -> ClassId? {
     id = try @upcoming
-    @upcoming = @program.parent(id)
+    @upcoming = @program.class(id).parent
     id
   }
 }
