@@ -20,6 +20,7 @@
 - A client that fails doesn't hold up the others, and its old download stays. The exit code is the highest of the failures'.
 - Nothing is written if the library is bad, if two clients would have the same download, or if a download would replace an input. A download isn't written through a link.
 - A name is ASCII letters, digits and underscores, and doesn't begin with a digit. `class`, `field`, `method`, `abstract` and `function` are reserved. `self` can't be assigned to, and a local is declared before it's used.
+- A library or a client may begin with one byte-order mark.
 - `get` and `set` on a missing object fail as a call does.
 - `run` never frees an object, and has no limit on time, call depth or memory. A download that asks for more memory than there is ends with exit code 102.
 - A download has no checksum, so damage that leaves it well formed isn't always noticed.

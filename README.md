@@ -55,7 +55,7 @@ A download is binary, and its format is at the top of src/download.stet.
 ## Speed
 The library is assembled once, into code that has a gap wherever it names a class or a callee (src/body.stet). Its file is cut into pieces, and all cores read each piece twice: first for its declarations (src/outline.stet, joined by src/declarations.stet), and then for its code (src/assembler.stet). So its text is never all in memory, unless it's small, comes from a pipe, changes meanwhile or has a mistake.
 
-A client's build follows the gaps (src/uses.stet and src/reach.stet), decides what each becomes (src/plan.stet), and copies the code around them (src/writer.stet). Clients are built on all cores, and a core builds one while another is synced to the disk.
+A client's build follows the gaps (src/uses.stet, src/reach.stet and src/meetings.stet), decides what each becomes (src/plan.stet), and copies the code around them (src/writer.stet). Clients are built on all cores, and a core builds one while another is synced to the disk.
 
 These builds were timed on four cores of a shared machine, whose times drift by a third or more. The plain version is the tool before it was tuned.
 
@@ -72,18 +72,43 @@ In the first, a download is about 1.5 MB in place of 33 MB. The time grows with 
 src/main.counts is a profile that the compiler uses, and saves about a tenth of the time. After rewriting the busy code, take it again with `stet build --profile`, on a script that uses `build`, `build --keep-all`, `run` and `show`.
 
 ## What's proved, and what's tested
-Proved:
-- The two functions that decide whether a call is direct: the tally of its targets says "one" exactly when all that were added are the same method, and only that tally gives a direct call, to that method. That every target is added to the right tally, and that the decision is what's written, are only tested.
-- When the machine looks up the target of a direct, virtual or no-target call, a missing object makes it fail. That it reports the right place is only tested.
+The rules are in NOTES.md. src/rules.stet says what the claims mean by them, and src/proofs has the longer lemmas. A proof is about a build that finishes: only the download reader is proved not to panic.
+
+### Proved of trimming
+These hold for any program, as the assembler has left it (`trimmed` in src/plan.stet, and `write` in src/writer.stet).
+- **Nothing is missing.** A download has `main`, every class that its code creates, every function or parent's method that its code calls, and every method that one of its classes could run for one of its virtual calls, including inherited ones.
+- **Nothing is extra.** Any set of classes and methods that's complete in that way has all of the download's, and none is there twice. Each entry in a table is used by a call that could be made on that class.
+- **A call is direct exactly when one method could answer it,** and then it goes to that method. It has no target exactly when no created class could receive it.
+- **The compacted tables are right.** A call that stays virtual finds, in its new slot, the method that it would have run, in every created class that could receive it.
+- **That's what is written.** The bytes have those classes and methods in order, with those tables, and each call and `new` has the opcode and the operand that were decided for it.
+
+Where these proofs stop:
+- They start from each class's parent, each method's slot and each method's packed body. That the assembler gets those from the text is only tested: that a name finds its class or method, that an override shares a slot, that an id finds its own body, and that the type checks keep a register to its class or one below it.
+- They end at the writer's buffer. The names in a download, the counts in the summary, and the few lines that choose the plan and pass the buffer on to the file are only tested. So is the plan for `--keep-all`.
+- That a trimmed program prints what the whole one would rests on them, but is itself only tested.
+
+### Proved of the other parts
+- A line is split into the words that a scan of one byte at a time would find. It's refused just when it has a stray character outside a comment, and is an assignment just when its second word is `=` and more follow. Cutting a file into pieces, passing over a byte-order mark and knowing which word is which instruction are only tested.
+- The search for declarations finds each line whose first word begins with a keyword's first two letters, in order, and no other.
+- A packed body reads back with just the classes and callees that were drafted in it, in order. That its other bytes and its jumps survive, and that each gap keeps its place among them, are only tested.
+- Each class and method gets one number, which leads back to it. The buffer's varints are the standard encoding of every number. The assembler's shortcut for small operands is only tested.
+- A direct, virtual or no-target call on a missing object stops the machine, which reports that method and that instruction. The machine's other steps, including `get` and `set` on a missing object, are only tested.
 - No bytes can make the download reader panic. A download that it accepts has a method to start with, and each of its methods ends with a return or a jump. That it accepts good downloads is only tested.
 
-Tested, on random programs, against a slow model that shares no code with the pass:
+The compiler also checks that the tool writes a file only by an all-or-nothing save.
+
+### Checked on every build
+- The two readings of a file agree on where each method starts, and on how many there are. If they don't, a library is read again whole, and then the file is refused. That they do agree on a file that hasn't changed is only tested.
+- A class comes after its parent and has all of its slots, a call's slot is in its class's table, and whatever a download's code or tables name is in the download. Only a bug could break one of these, and it would stop the build with a panic.
+
+### Tested
+On random programs, against a slow model that shares no code with the pass. Some have ids and slots past 255, and more methods than one batch.
 - A download has exactly the classes and methods that the model says are needed, including inherited ones.
-- Each call goes where the model says for every created class, and every table entry is used by some call.
+- Each call goes where the model says for every created class, every table entry is used by some call, and no table has a method twice.
 - Trimmed or not, a program prints what the model does, and fails at the same instruction.
 
-Tested against the plain version, which is kept in src/plain: random programs, programs with a few random changes, and programs that are large in one way get the same bytes, or the same message at the same line. test/catalog.sh checks the sums of its eighty downloads.
+Against the plain version, which is kept in src/plain: these get the same bytes, or the same message at the same line. test/catalog.sh checks the sums of its eighty downloads.
+- Random programs, with and without a byte-order mark, and programs that are large in one way.
+- Programs with a few random changes to their words, and two short ones with an odd character at each position, or cut off there.
 
 Also tested: the assembler's errors and type checks, programs and downloads with small random changes, that a client's download is the same when it's built alone, and that a kill, a power cut or a failing disk leaves the old download or the new one.
-
-Checked on every build: whatever a download's code or tables name is in the download.
