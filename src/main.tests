@@ -1,6 +1,7 @@
 // These tests run the real main on a simulated machine.
 import server/scenarios {
-  CommandResult, check_all_or_nothing, read_file, read_file_bytes, run_command, write_file,
+  CommandResult, check_all_or_nothing, main_host, read_file, read_file_bytes, run_command,
+  write_file,
 }
 
 const library = """
@@ -124,6 +125,16 @@ test "a download never replaces another client's, or an input" with scenarios {
     expect run_command("build --library more/ann.dl --out more ann.cls")
       == refused(2, "ann.cls: its download, ann.dl, would replace an input")
     expect read_file("more/ann.dl") == library
+  })
+}
+
+test "on a disk that ignores case, one client isn't given another's program" with scenarios {
+  with_tool(() => {
+    main_host().edit_disk(disk => disk.ignores_case = true)
+    write_file("Bob.cls", ann)
+    expect run_command("build --library lib.cls --out out Bob.cls more/bob.cls")
+      == refused(2, "more/bob.cls: another client's download is Bob.dl too")
+    expect read_file_bytes("out/Bob.dl") is none and read_file_bytes("out/bob.dl") is none
   })
 }
 
