@@ -138,6 +138,35 @@ test "on a disk that ignores case, one client isn't given another's program" wit
   })
 }
 
+// Each row has the ways to spell one name.
+const spellings: List<List<Text>> = [
+  ["cafe.cls", "cafe", "Cafe.cls"],
+  ["caf\u{e9}.cls", "cafe\u{301}.cls", "CAF\u{c9}.cls"],
+  ["cafe.cls.txt"],
+]
+
+test "on any disk, each client gets its own program, or nothing is written" with scenarios {
+  names = spellings.join([])
+  (first, second) = (names[each(0..names.size)], names[each(0..names.size)])
+  ignores_case = each(false, true)
+  with_tool(() => {
+    main_host().edit_disk(disk => disk.ignores_case = ignores_case)
+    write_file("north/{first}", ann)
+    write_file("south/{second}", ann.replace("Label", "Slider"))
+    result = run_command("build --library lib.cls --out out north/{first} south/{second}")
+    are_alike = spellings.any(row => row.has(first) and row.has(second))
+    expect result.exit_code == if are_alike { 2 } else { 0 }
+    for (name, printed) in [(first, "1\n"), (second, "2\n")] {
+      download = "out/{name.trim_suffix(".cls")}.dl"
+      if are_alike {
+        expect read_file_bytes(download) is none
+      } else {
+        expect run_command("run {download}") == CommandResult { stdout: printed }
+      }
+    }
+  })
+}
+
 test "whatever fails, a download is the old one or the new one" with scenarios {
   with_tool(() => {
     write_file("out/ann.dl", "old")
