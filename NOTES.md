@@ -19,6 +19,7 @@
 - All the code is checked, so a mistake in a method that nobody reaches is still an error. Only a file's first error is reported.
 - A client that fails doesn't hold up the others, and its old download stays. The exit code is the highest of the failures'.
 - Nothing is written if the library is bad, if two clients would have the same download, or if a download would replace an input. A download isn't written through a link.
+- Two clients' names count as the same if they differ only in case, in how an accent is encoded or in spaces at the start. That holds on every disk, since some can't tell `Acme.dl` from `acme.dl`.
 - A name is ASCII letters, digits and underscores, and doesn't begin with a digit. `class`, `field`, `method`, `abstract` and `function` are reserved. `self` can't be assigned to, and a local is declared before it's used.
 - A library or a client may begin with one byte-order mark.
 - `get` and `set` on a missing object fail as a call does.

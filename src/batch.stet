@@ -5,6 +5,7 @@ import cores
 import file_details
 import io
 import tasks
+import unicode
 import ./assembler
 import ./library as library_reader
 import ./plan { Plan }
@@ -107,7 +108,7 @@ fn download_path(client: cli.File, out: cli.File) -> Path fails Problem {
 
 // Refuses a build in which a download would replace another client's, or one of the inputs.
 fn check_outputs(library: cli.File?, clients: [cli.File], out: cli.File) fails Problem {
-  var inputs = Set<FileId>(), names = Set<Text>()
+  var inputs = Set<FileId>(), names = Map<Text, Text>()
   for file in clients + (if library is some(given) { [given] } else { [] }) {
     // An input that can't be looked at can't be read either, and that's reported in its turn.
     id = file_id(file.path()) catch _ { none }
@@ -116,8 +117,10 @@ fn check_outputs(library: cli.File?, clients: [cli.File], out: cli.File) fails P
 
   for client in clients {
     name = download_name(client)
-    if not names.add(name) {
-      fail problem.bad_command(client, "another client's download is {name} too")
+
+    // Some disks ignore case, and how an accent is encoded.
+    if names.put(unicode.name_key(name), name) is some(taken) {
+      fail problem.bad_command(client, "another client's download is {taken} too")
     }
 
     path = download_path(client, out)
