@@ -98,3 +98,9 @@ test "an override has the same parameters and result" {
   name_and_types = each("area", "area x:int -> int", "area -> Shape", "scale by:Shape")
   expect complaint("class A extends Shape\nmethod {name_and_types}").contains("the same types")
 }
+
+// If each name were read on into those after it, this would take minutes.
+test "many classes in a row are quick to declare" {
+  count = 1_000_000
+  expect declared(List.filled_by(count, i => "class C{i}\n").join("")).classes.size == count
+}
