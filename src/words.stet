@@ -170,7 +170,7 @@ pub inline fn Word.leading_name(self) -> Word {
     ((c | 32) -% 'a' < 26) | (c -% '0' < 10) | (c == '_')
   })
 
-  size = if others == 0 { @text.skip(@at, name_byte) - @at } else { others.trailing_zeros() }
+  size = if others == 0 { @bytes().skip(0, name_byte) } else { others.trailing_zeros() }
   Word { ..self, size: min(size, @size) }
 }
 
