@@ -1,4 +1,5 @@
 // These tests run the real main on a simulated machine.
+import file_details
 import server/scenarios {
   CommandResult, check_all_or_nothing, main_host, read_file, read_file_bytes, run_command,
   write_file,
@@ -164,6 +165,16 @@ test "on any disk, each client gets its own program, or nothing is written" with
         expect run_command("run {download}") == CommandResult { stdout: printed }
       }
     }
+  })
+}
+
+test "a download isn't written through a link, even to a file in its own folder" with scenarios {
+  with_tool(() => {
+    write_file("out/notes", "mine")
+    file_details.make_symlink("notes", "out/ann.dl")
+    result = run_command("build --library lib.cls --out out ann.cls more/bob.cls")
+    expect result.exit_code == 3 and result.stdout == "{trimmed_summary.lines()[1]}\n"
+    expect read_file("out/notes") == "mine"
   })
 }
 
