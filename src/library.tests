@@ -1,4 +1,5 @@
 import system { FakeDisk }
+import tasks
 import ./model
 import ./words { Mistake, padded }
 
@@ -58,4 +59,22 @@ test "a piece that has lost, gained or moved a method is refused" {
     message: "the file has changed",
     ..,
   }
+}
+
+test "a file that's rewritten while it's read never gives a mixture of the two" {
+  before = List.filled_by(4, i => "function f{i}\nlocal n:int\nn = const 1\nreturn\n").join("")
+  after = before.replace("const 1", "const 2")
+  versions = [before, after].map(text => code_of(assembler.assemble_library(text, 1)))
+  io.save("lib.cls", before)
+  simulate(() => {
+    _ = tasks.map([true, false], is_reader => {
+      {
+        if is_reader {
+          if read_in_pieces("lib.cls", 1) is some(unit) { expect versions.has(code_of(unit)) }
+        } else {
+          io.open_to_write("lib.cls").write_at(0, after)
+        }
+      } catch _ {}
+    })
+  })
 }

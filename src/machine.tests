@@ -38,6 +38,17 @@ test "arithmetic wraps" {
   expect compute(:multiply, 1 << 62, 4) == 0
 }
 
+test "a comparison gives 1 or 0" {
+  for (left, right, less, equal) in [(-1, 2, 1, 0), (2, 2, 0, 1), (2, -1, 0, 0)] {
+    expect compute(:less, left, right) == less and compute(:equal, left, right) == equal
+  }
+}
+
+test "jump_if jumps on a negative number too" {
+  bytes = with_main([op(:constant, [0, 1]), op(:jump_if, [0, 3]), op(:print, [1]), op(:print, [0])])
+  expect run(bytes) == Run { printed: [-1] }
+}
+
 test "each object has its own fields" {
   bytes = with_main([
     op(:create, [0, 0]),

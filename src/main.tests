@@ -115,6 +115,14 @@ test "bad input and bad commands have their own exit codes" with scenarios {
   })
 }
 
+test "the exit code is the highest of the clients' failures" with scenarios {
+  clients = each("empty.cls none.cls", "none.cls empty.cls")
+  with_tool(() => {
+    write_file("empty.cls", "")
+    expect run_command("build --out out {clients}").exit_code == 2
+  })
+}
+
 test "a download never replaces another client's, or an input" with scenarios {
   with_tool(() => {
     write_file("bob.cls", ann)
@@ -124,6 +132,9 @@ test "a download never replaces another client's, or an input" with scenarios {
 
     write_file("more/ann.dl", library)
     expect run_command("build --library more/ann.dl --out more ann.cls")
+      == refused(2, "ann.cls: its download, ann.dl, would replace an input")
+    file_details.make_symlink("more/ann.dl", "linked.cls")
+    expect run_command("build --library linked.cls --out more ann.cls")
       == refused(2, "ann.cls: its download, ann.dl, would replace an input")
     expect read_file("more/ann.dl") == library
   })
