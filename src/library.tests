@@ -61,18 +61,28 @@ test "a piece that has lost, gained or moved a method is refused" {
   }
 }
 
-test "a file that's rewritten while it's read never gives a mixture of the two" {
-  before = List.filled_by(4, i => "function f{i}\nlocal n:int\nn = const 1\nreturn\n").join("")
-  after = before.replace("const 1", "const 2")
-  versions = [before, after].map(text => code_of(assembler.assemble_library(text, 1)))
-  io.save("lib.cls", before)
+// Four functions, of which the first few have a 2 in place of a 1.
+fn edited_text(edits: Int) -> Text {
+  List
+    .filled_by(4, i => "function f{i}\nlocal n:int\nn = const {1 + Int(i < edits)}\nreturn\n")
+    .join("")
+}
+
+test "a file that's edited while it's read gives the code of a text that it really had" {
+  text = edited_text(0)
+  versions = List.filled_by(5, edits => code_of(assembler.assemble_library(edited_text(edits), 1)))
+  io.save("lib.cls", text)
   simulate(() => {
     _ = tasks.map([true, false], is_reader => {
       {
         if is_reader {
           if read_in_pieces("lib.cls", 1) is some(unit) { expect versions.has(code_of(unit)) }
         } else {
-          io.open_to_write("lib.cls").write_at(0, after)
+          // A write of one byte can't be cut short, so the file always has one of the versions.
+          file = io.open_to_write("lib.cls")
+          for at, byte in edited_text(4).bytes {
+            if byte != text[at] { file.write_at(at, [byte]) }
+          }
         }
       } catch _ {}
     })
