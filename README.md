@@ -67,7 +67,7 @@ These builds were timed on four cores of a shared machine, whose times drift by 
 | Four clients of one class that has 300,000 methods | 0.55 s, 89 MB | 0.6 s, 185 MB |
 | One client of one method that has 300,000 registers and labels | 0.55 s, 97 MB | 0.55 s, 64 MB |
 
-In the first, a download is about 1.5 MB in place of 33 MB. The time grows with the square of the depth of inheritance, and so does a client's memory if it creates most of a chain's classes. One class is always read by one core.
+In the first, a download is about 1.5 MB in place of 33 MB. The time grows with the square of the depth of inheritance. A client's memory grows with the classes that it creates, times the methods that each has or inherits. One class is always read by one core.
 
 src/main.counts is a profile that the compiler uses, and saves about a tenth of the time. After rewriting the busy code, take it again with `stet build --profile`, on a script that uses `build`, `build --keep-all`, `run` and `show`.
 
@@ -89,6 +89,7 @@ Where these proofs stop:
 
 ### Proved of the other parts
 - A line is split into the words that a scan of one byte at a time would find. It's refused just when it has a stray character outside a comment, and is an assignment just when its second word is `=` and more follow. Cutting a file into pieces, passing over a byte-order mark and knowing which word is which instruction are only tested.
+- Hashing a word, comparing it and finding where its name ends take steps in proportion to its own size, whatever text follows it.
 - The search for declarations finds each line whose first word begins with a keyword's first two letters, in order, and no other.
 - A packed body reads back with just the classes and callees that were drafted in it, in order. That its other bytes and its jumps survive, and that each gap keeps its place among them, are only tested.
 - Each class and method gets one number, which leads back to it. The buffer's varints are the standard encoding of every number. The assembler's shortcut for small operands is only tested.
@@ -102,7 +103,7 @@ The compiler also checks that the tool writes a file only by an all-or-nothing s
 - A class comes after its parent and has all of its slots, a call's slot is in its class's table, and whatever a download's code or tables name is in the download. Only a bug could break one of these, and it would stop the build with a panic.
 
 ### Tested
-On random programs, against a slow model that shares no code with the pass. Some have ids and slots past 255, and more methods than one batch.
+On random programs, against a slow model that shares no code with the pass. They have no fields or results, which are only tested on handwritten programs. Some have ids and slots past 255, and more methods than one batch.
 - A download has exactly the classes and methods that the model says are needed, including inherited ones.
 - Each call goes where the model says for every created class, every table entry is used by some call, and no table has a method twice.
 - Trimmed or not, a program prints what the model does, and fails at the same instruction.
@@ -111,4 +112,4 @@ Against the plain version, which is kept in src/plain: these get the same bytes,
 - Random programs, with and without a byte-order mark, and programs that are large in one way.
 - Programs with a few random changes to their words, and two short ones with an odd character at each position, or cut off there.
 
-Also tested: the assembler's errors and type checks, programs and downloads with small random changes, that a client's download is the same when it's built alone, and that a kill, a power cut or a failing disk leaves the old download or the new one.
+Also tested: the assembler's errors and type checks, programs and downloads with small random changes, that a client's download is the same when it's built alone, that it never replaces another's or an input, even on a disk that ignores case, that a library that's edited during a build isn't read as a mixture, and that a kill, a power cut or a failing disk leaves the old download or the new one.

@@ -72,7 +72,8 @@ pub data Class { name: Text, field_count: u32, methods: List<u32> }
 // The parameters are the first registers, with self before the others, and the locals follow them.
 pub data Method { name: Text, parameter_count: u32, local_count: u32, code: List<Instruction> }
 
-// Only `read` makes one, so each register, jump target, class and method that it names exists.
+// Only `read` makes one, and it checks that each register, jump target, class and method that's
+// named exists. That's tested, and not proved.
 pub type Download { pub readonly classes: List<Class>, pub readonly methods: List<Method> }
 
 pub table Damage | message: Str {
