@@ -25,6 +25,7 @@
 - A client that fails doesn't hold up the others, and its old download stays. The exit code is the highest of the failures'. But running out of memory ends the whole build.
 - Nothing is written if the library is bad, if two clients would have the same download, or if a download would replace an input. A download isn't written through a link.
 - Two clients' names count as the same if they differ only in case, in how an accent is encoded or in spaces at the start.
+- A library that changes while it's read is read again. That's judged by its size and its time, so an edit that keeps both isn't noticed. Nor can a build tell that a file was only half written when it was read.
 - A build that's interrupted may leave hidden, unfinished files beside the downloads. A later build of the same clients usually removes them.
 - A name is ASCII letters, digits and underscores, and doesn't begin with a digit. `class`, `field`, `method`, `abstract` and `function` are reserved. `self` can't be assigned to, and a local is declared before it's used.
 - A library or a client may begin with one byte-order mark.

@@ -112,4 +112,4 @@ Against the plain version, which is kept in src/plain: these get the same bytes,
 - Random programs, with and without a byte-order mark, and programs that are large in one way.
 - Programs with a few random changes to their words, and two short ones with an odd character at each position, or cut off there.
 
-Also tested: the assembler's errors and type checks, programs and downloads with small random changes, that a client's download is the same when it's built alone, that it never replaces another's or an input, even on a disk that ignores case, that a library that's edited during a build isn't read as a mixture, and that a kill, a power cut or a failing disk leaves the old download or the new one.
+Also tested: the assembler's errors and type checks, programs and downloads with small random changes, that a client's download is the same when it's built alone, that it never replaces another's or an input, even on a disk that ignores case, that an edit that changes a library's time is noticed while it's read in pieces, and that a kill, a power cut or a failing disk leaves the old download or the new one.

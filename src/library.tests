@@ -81,7 +81,9 @@ test "a file that's edited while it's read gives the code of a text that it real
           // A write of one byte can't be cut short, so the file always has one of the versions.
           file = io.open_to_write("lib.cls")
           for at, byte in edited_text(4).bytes {
-            if byte != text[at] { file.write_at(at, [byte]) }
+            if byte == text[at] { continue }
+            Disk.time += 1_000_000_000  // An edit in the same tick as the last can't be noticed.
+            file.write_at(at, [byte])
           }
         }
       } catch _ {}
