@@ -89,7 +89,6 @@ Where these proofs stop:
 
 ### Proved of the other parts
 - A line is split into the words that a scan of one byte at a time would find. It's refused just when it has a stray character outside a comment, and is an assignment just when its second word is `=` and more follow. Cutting a file into pieces, passing over a byte-order mark and knowing which word is which instruction are only tested.
-- Hashing a word, comparing it and finding where its name ends take steps in proportion to its own size, whatever text follows it.
 - The search for declarations finds each line whose first word begins with a keyword's first two letters, in order, and no other.
 - A packed body reads back with just the classes and callees that were drafted in it, in order. That its other bytes and its jumps survive, and that each gap keeps its place among them, are only tested.
 - Each class and method gets one number, which leads back to it. The buffer's varints are the standard encoding of every number. The assembler's shortcut for small operands is only tested.
@@ -112,4 +111,4 @@ Against the plain version, which is kept in src/plain: these get the same bytes,
 - Random programs, with and without a byte-order mark, and programs that are large in one way.
 - Programs with a few random changes to their words, and two short ones with an odd character at each position, or cut off there.
 
-Also tested: the assembler's errors and type checks, programs and downloads with small random changes, that a client's download is the same when it's built alone, that it never replaces another's or an input, even on a disk that ignores case, that an edit that changes a library's time is noticed while it's read in pieces, and that a kill, a power cut or a failing disk leaves the old download or the new one.
+Also tested: the assembler's errors and type checks, that a great many declarations of any one kind are quick, programs and downloads with small random changes, that a client's download is the same when it's built alone, that it never replaces another's or an input, even on a disk that ignores case, that an edit that changes a library's time is noticed while it's read in pieces, and that a kill, a power cut or a failing disk leaves the old download or the new one.

@@ -99,8 +99,21 @@ test "an override has the same parameters and result" {
   expect complaint("class A extends Shape\nmethod {name_and_types}").contains("the same types")
 }
 
-// If each name were read on into those after it, this would take minutes.
-test "many classes in a row are quick to declare" {
-  count = 1_000_000
-  expect declared(List.filled_by(count, i => "class C{i}\n").join("")).classes.size == count
+// Names are stored end to end. If each were read on into those after it, this would take minutes.
+test "many declarations of any one kind are quick" {
+  set_time_limit(60s)
+  line = each(
+    "class C@",
+    "class C@ extends A",
+    "field f@:A",
+    "method m@",
+    "abstract m@ a@:A -> A",
+    "function f@",
+  )
+
+  count = 500_000
+  name = "_with_a_name_of_some_length"
+  unit =
+    declared("class A\n" + List.filled_by(count, i => line.replace("@", "{name}{i}")).join("\n"))
+  expect unit.classes.size - 1 + unit.method_count + unit.classes[0].field_count == count
 }

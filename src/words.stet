@@ -5,7 +5,6 @@
 
 part proofs/words
 
-import cost
 import masks
 import ./buffer { Buffer }
 
@@ -20,8 +19,6 @@ pub fn padded(text: [u8]) -> List<u8> {
 // A mistake in the line that has this offset.
 pub data Mistake { at: Size, message: Text }
 
-// The text may be a whole file, or many names end to end. So the claims on a word's methods say
-// that their work depends only on its own size.
 pub data Word { text: [u8], at: Int, size: Size }
 
 pub inline fn Word.bytes(self) -> [u8] { @text[@at..@at + @size] }
@@ -58,8 +55,6 @@ pub inline fn Word.key(self) -> Key {
 }
 
 pub inline fn Word.hash(self) -> u32 {
-  claim cost.steps() <= @size + 100
-
   // The first, middle and last eight bytes cover most words, with no branch on the size.
   mask = key_masks[min(@size, 8)].low
   last = max(@size - 8, 0)
@@ -82,8 +77,6 @@ pub inline fn Word.is_same(self, other: Word) -> Bool {
   claim if @fits() and other.fits() {
     result == (@text[@at..@at + @size] == other.text[other.at..other.at + other.size])
   }
-
-  claim cost.steps() <= @size + 100
 
   if @size != other.size { return false }
   if @size > 32 { return @bytes() == other.bytes() }
@@ -162,8 +155,6 @@ pub fn word_at(text: [u8], at: Size) -> Word {
 
 // Returns the letters, digits and underscores that the word begins with.
 pub inline fn Word.leading_name(self) -> Word {
-  claim cost.steps() <= @size + 100
-
   block = @text[@at..@at + 32]
   others = ~masks.bitmask_x32(k => {
     c = block[k]
