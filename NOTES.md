@@ -3,11 +3,6 @@
 ## Open questions
 - Should a download have a checksum? It has none, so damage that leaves it well formed can go unnoticed. Of the 1,784 ways to flip one bit of the example's bakery.dl, 87 give the wrong output with exit code 0, and 9 seem to run forever. A checksum would cost four bytes, and would change the format for whatever loads a download.
 - Should `run` have a limit on call depth or memory? It has none, so a program that recurses without end takes about 2 GB a second until the system stops it. A limit would give a message with the place, but would refuse some deep programs that now work.
-- Should code that's always jumped over count as reachable? Here it does, so a `new` or a call there keeps methods that never run, and may keep another call virtual. Following the jumps would make such downloads smaller.
-- How many classes may one client create? A build holds a full table for each, so 25,000 that each inherit 20,000 methods take 1.9 GB, and a whole chain of 20,000 takes 2.6 GB. Each core builds up to two clients at once. SPEC.md says that a client uses a little of the library, so this is left as it is.
-- Should `Acme.cls` and `acme.cls` be allowed in one build, on a disk that can keep both downloads? Here they're refused on every disk, since on some one client would get the other's program.
-- SPEC.md doesn't say what a call becomes when it has no possible target, because no class that could receive it is ever created. Its object can only be missing, so here it becomes an instruction that fails as the call would have. It isn't counted as direct.
-- SPEC.md doesn't say what "the same place" is. Here it's the same method and the same instruction in it, after the same output. So a download keeps the names of its methods, which costs some bytes.
 
 ## Rules that must always hold
 1. My download has every method that a class I create could run for a call I can reach, including the ones that it inherits.
@@ -18,13 +13,16 @@
 6. A bad program, or a download that's cut short or malformed, gets a message. A download is never left half written.
 
 ## Other rules
-- A call's possible targets come from the created classes at or below its register's type. Every instruction of a reachable method counts, even one that's always jumped over.
+- A call's possible targets come from the created classes at or below its register's type. Every instruction of a reachable method counts, even one that's always jumped over. So a `new` or a call there keeps methods that never run, and may keep another call virtual.
+- A call has no target if no class that could receive it is ever created. Its object can only be missing, so it becomes an instruction that fails as the call would have. It isn't counted as direct.
+- "The same place" is the same method and the same instruction in it, after the same output. So a download keeps the names of its methods.
 - A class that's created keeps all of its fields.
+- A client may create any number of classes, and its build holds a full table for each. So 25,000 that each inherit 20,000 methods take 1.9 GB, and a whole chain of 20,000 takes 2.6 GB. Each core builds up to two clients at once.
 - A client can extend the library's classes, but can't reuse one of its class or function names. The library can't name anything of a client's.
 - All the code is checked, so a mistake in a method that nobody reaches is still an error. Only one of a file's errors is reported: the first in a `class` line, or else in another declaration, or else in the code.
 - A client that fails doesn't hold up the others, and its old download stays. The exit code is the highest of the failures'. But running out of memory ends the whole build.
 - Nothing is written if the library is bad, if two clients would have the same download, or if a download would replace an input. A download isn't written through a link.
-- Two clients' names count as the same if they differ only in case, in how an accent is encoded or in spaces at the start.
+- Two clients' names count as the same if they differ only in case, in how an accent is encoded or in spaces at the start. That's so on every disk, even one that could keep both downloads.
 - A library that changes while it's read is read again. That's judged by its size and its time, so an edit that keeps both isn't noticed. Nor can a build tell that a file was only half written when it was read.
 - A build that's interrupted may leave hidden, unfinished files beside the downloads. A later build of the same clients usually removes them.
 - A name is ASCII letters, digits and underscores, and doesn't begin with a digit. `class`, `field`, `method`, `abstract` and `function` are reserved. `self` can't be assigned to, and a local is declared before it's used.
