@@ -228,7 +228,7 @@ const dentist_listing = """
     1: return r1
   """
 
-test "the example" with scenarios {
+fn with_example_built(scene: fn()) {
   files: [(Str, [u8])] = [
     ("widgets.cls", widgets),
     ("bakery.cls", bakery),
@@ -237,6 +237,12 @@ test "the example" with scenarios {
   scenarios.run(main, autostart: false, files: files, () => {
     expect run_command("build --library widgets.cls --out out bakery.cls dentist.cls").exit_code
       == 0
+    scene()
+  })
+}
+
+test "the example" with scenarios {
+  with_example_built(() => {
     expect run_command("run out/bakery.dl") == CommandResult { stdout: "84\n" }
     expect run_command("show out/dentist.dl") == CommandResult { stdout: "{dentist_listing}\n" }
     expect run_command("run out/dentist.dl") == CommandResult {
@@ -244,6 +250,17 @@ test "the example" with scenarios {
       stdout: "120\n",
       stderr: "out/dentist.dl: missing object in main, at instruction 4\n",
     }
+  })
+}
+
+test "a download with one bit flipped is refused as damaged" with scenarios {
+  command = each("run", "show")
+  with_example_built(() => {
+    var bytes = read_file_bytes("out/bakery.dl") else panic("it was built")
+    bytes[23] ^= 1
+    write_file("flipped.dl", bytes)
+    expect run_command("{command} flipped.dl")
+      == refused(1, "flipped.dl: it's damaged, so fetch or build it again")
   })
 }
 
