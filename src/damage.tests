@@ -3,7 +3,9 @@
 
 import random
 import ./assembler { assemble }
+import ./download
 import ./machine { Fault }
+import ./model
 import ./plan
 import ./program { Unit }
 import ./running { run, written }
@@ -56,6 +58,43 @@ test "a changed program is refused, or runs the same trimmed as whole" {
   }
 
   expect accepted >= 500 and failed >= 20
+}
+
+fn is_refused(bytes: [u8]) -> Bool {
+  _ = download.read(bytes) catch _ { return true }
+  false
+}
+
+// Tries each of the changes at every byte, and cuts the download short there.
+fn check_damage_is_refused(bytes: [u8], changes: [u8]) {
+  expect not is_refused(bytes)
+  var damaged = copy bytes
+  for at, byte in bytes {
+    expect is_refused(bytes[..at])
+    for change in changes {
+      damaged[at] = byte ^ change
+      expect is_refused(damaged)
+    }
+
+    damaged[at] = byte
+  }
+}
+
+test "the example's download is refused if any byte has any other value, or if it's cut short" {
+  set_time_limit(120s)
+  check_damage_is_refused(built(sample()).trimmed, List.filled_by(255, i => u8(i + 1)))
+}
+
+type Change = u8 where it != 0
+
+test "a random program's download is refused with any byte changed, or cut short" (
+  seed: u64,
+  change: Change,
+) {
+  (library, client) = model.generate(seed).texts()
+  downloads = built(library + client)
+  check_damage_is_refused(downloads.trimmed, [change])
+  check_damage_is_refused(downloads.untrimmed, [change])
 }
 
 test "no change to one byte of a download crashes the machine" {

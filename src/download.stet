@@ -109,6 +109,12 @@ pub fn read(bytes: [u8]) -> Download fails Damage {
   download
 }
 
+// If one byte of a good download is changed, in any way, it's refused.
+pub proof fn a_changed_byte_is_refused(good: [u8], damaged: [u8], at: Size, byte: u8) {
+  require at < good.size, byte != good[at], damaged == good.with_item_at(at, byte)
+  claim not (read(good) succeeds and read(damaged) succeeds)
+}
+
 fn is_closed(code: [Instruction]) -> Bool {
   code.last() is some(:jump(_) | :return_value(_) | :return_nothing)
 }
