@@ -1,7 +1,6 @@
 # Notes
 
 ## Open questions
-- Should a download have a checksum? It has none, so damage that leaves it well formed can go unnoticed. Of the 1,784 ways to flip one bit of the example's bakery.dl, 87 give the wrong output with exit code 0, and 9 seem to run forever. A checksum would cost four bytes, and would change the format for whatever loads a download.
 - Should `run` have a limit on call depth or memory? It has none, so a program that recurses without end takes about 2 GB a second until the system stops it. A limit would give a message with the place, but would refuse some deep programs that now work.
 
 ## Rules that must always hold
@@ -10,7 +9,7 @@
 3. A call becomes direct only when exactly one method could answer it.
 4. My trimmed program prints what the whole one would, and a call through a missing object still fails in the same place.
 5. My download depends only on my program and the library, and never on the other clients that are built with it.
-6. A bad program, or a download that's cut short or malformed, gets a message. A download is never left half written.
+6. A bad program or a damaged download gets a message. If any one byte of a download is changed, or it's cut short anywhere, none of it runs or is shown. A download is never left half written.
 
 ## Other rules
 - A call's possible targets come from the created classes at or below its register's type. Every instruction of a reachable method counts, even one that's always jumped over. So a `new` or a call there keeps methods that never run, and may keep another call virtual.
@@ -25,6 +24,8 @@
 - Two clients' names count as the same if they differ only in case, in how an accent is encoded or in spaces at the start. That's so on every disk, even one that could keep both downloads.
 - A library that changes while it's read is read again. That's judged by its size and its time, so an edit that keeps both isn't noticed. Nor can a build tell that a file was only half written when it was read.
 - A build that's interrupted may leave hidden, unfinished files beside the downloads. A later build of the same clients usually removes them.
+- A download's first four bytes are looked at before its sum. So if they're what was damaged, the message is that it isn't a download, or that an older version built it. A download that's cut short after them is reported as damaged.
+- The sum only catches accidents. Anyone who edits a download can make its sum right.
 - A name is ASCII letters, digits and underscores, and doesn't begin with a digit. `class`, `field`, `method`, `abstract` and `function` are reserved. `self` can't be assigned to, and a local is declared before it's used.
 - A library or a client may begin with one byte-order mark.
 - `get` and `set` on a missing object fail as a call does.

@@ -5,8 +5,8 @@ Turns each client's program, and the one large library that the clients share, i
 Build it with `stet build -o tmp/trim`, and then:
 
     $ tmp/trim build --library example/widgets.cls --out tmp/downloads example/bakery.cls example/dentist.cls
-    bakery.dl: 223 bytes, 3 classes, 7 methods; calls: 5 direct, 1 virtual, 0 with no target
-    dentist.dl: 66 bytes, 1 class, 2 methods; calls: 2 direct, 0 virtual, 0 with no target
+    bakery.dl: 227 bytes, 3 classes, 7 methods; calls: 5 direct, 1 virtual, 0 with no target
+    dentist.dl: 70 bytes, 1 class, 2 methods; calls: 2 direct, 0 virtual, 0 with no target
     $ tmp/trim run tmp/downloads/bakery.dl
     84
     $ tmp/trim run tmp/downloads/dentist.dl
@@ -50,7 +50,7 @@ A program is written as text, with one declaration or instruction on a line, and
 | `LABEL:`, `jump LABEL`, `jump_if a LABEL` | `jump_if` jumps unless `a` is 0 or missing. |
 | `print a`, `return a`, `return` | The last instruction is a return or a jump. |
 
-A download is binary, and its format is at the top of src/download.stet.
+A download is binary, and its format is at the top of src/download.stet. It ends with a CRC-32, and `run` and `show` refuse it as damaged if that's wrong, before they print anything. One that an older version built has no sum, and has to be built again.
 
 ## Speed
 The library is assembled once, into code that has a gap wherever it names a class or a callee (src/body.stet). Its file is cut into pieces, and all cores read each piece twice: first for its declarations (src/outline.stet, joined by src/declarations.stet), and then for its code (src/assembler.stet). So its text is never all in memory, unless it's small, comes from a pipe, changes meanwhile or has a mistake.

@@ -8,7 +8,7 @@ import ./machine { Fault }
 import ./model
 import ./plan
 import ./program { Unit }
-import ./running { run, written }
+import ./running { run, with_sum, without_sum, written }
 
 const widgets: [u8] = embed "../example/widgets.cls"
 const bakery: [u8] = embed "../example/bakery.cls"
@@ -97,15 +97,15 @@ test "a random program's download is refused with any byte changed, or cut short
   check_damage_is_refused(downloads.untrimmed, [change])
 }
 
-test "no change to one byte of a download crashes the machine" {
+test "no change to one byte of a download crashes the machine, even with the sum made right" {
   set_time_limit(120s)
-  bytes = built(sample()).trimmed
+  bytes = without_sum(built(sample()).trimmed)
   var ran = 0
   for at in 0..bytes.size {
     for value in List.filled_by(20, i => i) + [64, 127, 128] {
       var damaged = copy bytes
       damaged[at] = u8(value)
-      _ = run(damaged, max_steps: 500) catch _ { continue }
+      _ = run(with_sum(damaged), max_steps: 500) catch _ { continue }
       ran += 1
     }
   }

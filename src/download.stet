@@ -2,11 +2,12 @@
 //
 // Every number is an unsigned LEB128 varint, apart from a constant, which is zigzag encoded first.
 //
-//   download   "CLD1", the number of classes, the number of methods, the classes, the methods
+//   download   "CLD2", the number of classes, the number of methods, the classes, the methods, sum
 //   class      name, number of fields, size of its table, the method in each slot of the table
 //   method     owner's name (empty for a function), name, number of parameters, number of locals,
 //              number of instructions, the instructions
 //   name       0, a length and UTF-8 bytes; or n, to repeat the nth name that was spelled out
+//   sum        four bytes, lowest first: the CRC-32 (as in gzip) of all the bytes before them
 //
 // An instruction is an Opcode's position as one byte, and then its operands in the order of
 // Instruction's case. A call's opcode says which Callee it has. After the callee's operand comes 0
@@ -15,9 +16,12 @@
 
 must not panic
 
+import crc
 import cursor { Cursor }
 
-pub const magic = "CLD1"
+pub const magic = "CLD2"
+const older_magic = "CLD1"
+const sum_size = 4
 
 pub type Opcode =
   | constant
@@ -78,6 +82,8 @@ pub type Download { pub readonly classes: List<Class>, pub readonly methods: Lis
 
 pub table Damage | message: Str {
   not_a_download | "it isn't a download"
+  older_version  | "it was built by an older version, so build it again"
+  wrong_sum      | "it's damaged, so fetch or build it again"
   truncated      | "it ends too soon"
   trailing_bytes | "there's more data after the last method"
   out_of_range   | "a number in it is out of range"
@@ -97,7 +103,9 @@ pub fn read(bytes: [u8]) -> Download fails Damage {
     every method in result.methods { is_closed(method.code) }
   }
 
-  var input = cursor.new(bytes.strip_prefix(magic) else fail Damage.not_a_download)
+  claim if succeeds { has_right_sum(bytes) }
+
+  var input = cursor.new(checked_contents(bytes))
   download = read_parts(edit input) catch cursor.Error(e) {
     fail if e.kind is :truncated { Damage.truncated } else { Damage.out_of_range }
   }
@@ -109,10 +117,30 @@ pub fn read(bytes: [u8]) -> Download fails Damage {
   download
 }
 
+// Returns what's between the magic and the sum.
+fn checked_contents(bytes: [u8]) -> [u8] fails Damage {
+  if bytes.starts_with(older_magic) { fail Damage.older_version }
+  if not bytes.starts_with(magic) { fail Damage.not_a_download }
+  end = bytes.size - sum_size
+  if end < magic.size or bytes.le32(end) != crc.crc32(0, bytes[..end]) { fail Damage.wrong_sum }
+  bytes[magic.size..end]
+}
+
+spec fn has_right_sum(bytes: [u8]) -> Bool {
+  end = bytes.size - sum_size
+  end >= 0 and bytes.le32(end) == crc.crc32_of(0, bytes[..end])
+}
+
 // If one byte of a good download is changed, in any way, it's refused.
 pub proof fn a_changed_byte_is_refused(good: [u8], damaged: [u8], at: Size, byte: u8) {
   require at < good.size, byte != good[at], damaged == good.with_item_at(at, byte)
   claim not (read(good) succeeds and read(damaged) succeeds)
+
+  end = good.size - sum_size
+  if at < end {
+    prove damaged[..end] == good[..end].with_item_at(at, byte)
+    crc.crc32_shows_change(0, good[..end], at, byte)
+  }
 }
 
 fn is_closed(code: [Instruction]) -> Bool {

@@ -1,3 +1,5 @@
+import ./running { with_sum, without_sum }
+
 // A download with one class, whose only method returns -2, and a main that prints that.
 fn sample() -> List<u8> {
   var bytes = concat([magic])
@@ -7,12 +9,14 @@ fn sample() -> List<u8> {
   bytes.extend([7, 0, 0, 17, 0, 2, 1, 0, 12, 1, 14])
   bytes.extend([1, 0, 1, 'f', 1, 1, 2])
   bytes.extend([0, 1, 3, 13, 1])
-  bytes
+  with_sum(bytes)
 }
+
+fn with_contents(contents: [u8]) -> List<u8> { with_sum(concat([magic.bytes, contents])) }
 
 // A download with no classes, and one method that has one register.
 fn with_code(count: u8, code: [u8]) -> List<u8> {
-  concat([magic.bytes, [0, 1, 0, 0, 1, 0, 1, count], code])
+  with_contents(concat([[0, 1, 0, 0, 1, 0, 1, count], code]))
 }
 
 test "the format, worked by hand" {
@@ -27,8 +31,20 @@ test "the format, worked by hand" {
 test "a download that's cut short or too long is refused" {
   bytes = sample()
   for size in 0..4 { expect read(bytes[..size]) fails :not_a_download }
-  for size in 4..bytes.size { expect read(bytes[..size]) fails :truncated }
-  expect read(bytes + [0]) fails :trailing_bytes
+  for size in 4..bytes.size { expect read(bytes[..size]) fails :wrong_sum }
+  expect read(bytes + [0]) fails :wrong_sum
+}
+
+test "a download of the wrong length is refused even if its last four bytes are the right sum" {
+  bytes = without_sum(sample())
+  for size in 4..bytes.size { expect read(with_sum(bytes[..size])) fails :truncated }
+  expect read(with_sum(bytes + [0])) fails :trailing_bytes
+}
+
+test "a changed byte after the magic is reported as damage, whatever else it breaks" {
+  var bytes = sample()
+  bytes[each(4..bytes.size)] ^= each(u8(1), 128, 255)
+  expect read(bytes) fails :wrong_sum
 }
 
 test "whatever an instruction names has to exist" {
@@ -43,14 +59,14 @@ test "whatever an instruction names has to exist" {
 }
 
 test "a program needs a start, and each method needs an end" {
-  expect read(concat([magic.bytes, [0, 0]])) fails :no_entry
-  expect read(concat([magic.bytes, [0, 1, 0, 0, 1, 1, 0, 1, 14]])) fails :no_entry
+  expect read(with_contents([0, 0])) fails :no_entry
+  expect read(with_contents([0, 1, 0, 0, 1, 1, 0, 1, 14])) fails :no_entry
   expect read(with_code(0, [])) fails :open_ended
   expect read(with_code(1, [12, 0])) fails :open_ended
 }
 
 test "a name has to be printable text, or an earlier name" {
-  expect read(concat([magic.bytes, [0, 1, 0, 1, 255]])) fails :bad_name
-  expect read(concat([magic.bytes, [0, 1, 0, 1, 27]])) fails :bad_name
-  expect read(concat([magic.bytes, [0, 1, 0, 0, 2]])) fails :out_of_range
+  expect read(with_contents([0, 1, 0, 1, 255])) fails :bad_name
+  expect read(with_contents([0, 1, 0, 1, 27])) fails :bad_name
+  expect read(with_contents([0, 1, 0, 0, 2])) fails :out_of_range
 }

@@ -1,5 +1,5 @@
 import ./download { Opcode }
-import ./running { Run, run }
+import ./running { Run, run, with_sum }
 
 fn op(opcode: Opcode, operands: [u8]) -> List<u8> { concat([[u8(Int(opcode))], operands]) }
 
@@ -13,7 +13,7 @@ fn with_main(code: [List<u8>]) -> List<u8> {
   bytes.extend(op(:return_nothing, []))
   bytes.extend([1, 0, 1, 'f', 1, 1, 2])
   bytes.extend(op(:constant, [1, 14]) + op(:return_value, [1]))
-  bytes
+  with_sum(bytes)
 }
 
 fn damaged_at(instruction: Int) -> Run {

@@ -50,13 +50,13 @@ fn refused(exit_code: u8, message: Str) -> CommandResult {
 }
 
 const trimmed_summary = """
-  ann.dl: 51 bytes, 1 class, 2 methods; calls: 1 direct, 0 virtual, 0 with no target
-  bob.dl: 60 bytes, 1 class, 2 methods; calls: 2 direct, 0 virtual, 0 with no target
+  ann.dl: 55 bytes, 1 class, 2 methods; calls: 1 direct, 0 virtual, 0 with no target
+  bob.dl: 64 bytes, 1 class, 2 methods; calls: 2 direct, 0 virtual, 0 with no target
   """
 
 const untrimmed_summary = """
-  ann.dl: 74 bytes, 2 classes, 3 methods; calls: 0 direct, 1 virtual, 0 with no target
-  bob.dl: 82 bytes, 2 classes, 3 methods; calls: 0 direct, 2 virtual, 0 with no target
+  ann.dl: 78 bytes, 2 classes, 3 methods; calls: 0 direct, 1 virtual, 0 with no target
+  bob.dl: 86 bytes, 2 classes, 3 methods; calls: 0 direct, 2 virtual, 0 with no target
   """
 
 test "each client gets a download that runs the same, trimmed or not" with scenarios {
@@ -261,6 +261,21 @@ test "a download with one bit flipped is refused as damaged" with scenarios {
     write_file("flipped.dl", bytes)
     expect run_command("{command} flipped.dl")
       == refused(1, "flipped.dl: it's damaged, so fetch or build it again")
+  })
+}
+
+test "a download's sum is gzip's, and one from an older version is refused" with scenarios {
+  code = "\u{0}\u{1}\u{0}\u{0}\u{0}\u{4}main\u{0}\u{1}\u{3}\u{0}\u{0}B\u{c}\u{0}\u{e}"
+  command = each("run", "show")
+  with_tool(() => {
+    write_file("good.dl", "CLD2{code}s7S2")
+    expect run_command("run good.dl") == CommandResult { stdout: "33\n" }
+    write_file("flipped.dl", "CLD2{code.replace("B", "@")}s7S2")
+    expect run_command("{command} flipped.dl")
+      == refused(1, "flipped.dl: it's damaged, so fetch or build it again")
+    write_file("old.dl", "CLD1{code}")
+    expect run_command("{command} old.dl")
+      == refused(1, "old.dl: it was built by an older version, so build it again")
   })
 }
 

@@ -1,5 +1,6 @@
 // Writes and runs downloads for the other tests.
 
+import crc
 import ./download
 import ./machine { Fault, Machine }
 import ./plan { Plan }
@@ -11,6 +12,11 @@ pub fn written(whole: Program, kept: Plan) -> List<u8> {
   _ = writer.write(whole, kept, piece => bytes.extend(piece))
   bytes
 }
+
+// Adds the right sum, so that the reader goes on to the contents.
+pub fn with_sum(bytes: [u8]) -> List<u8> { concat([bytes, crc.crc32(0, bytes).le_bytes()]) }
+
+pub fn without_sum(bytes: [u8]) -> List<u8> { copy bytes[..bytes.size - 4] }
 
 pub type Ending = finished | failed(Fault) | still_running
 pub data Run { printed: List<Int> = [], ending: Ending = :finished }

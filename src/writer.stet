@@ -5,6 +5,7 @@
 
 part written, proofs/writer
 
+import crc
 import leb128 { encoding }
 import ./body { after_run, code_size, first_gap, uses_in }
 import ./buffer { Buffer, unpacked }
@@ -31,6 +32,7 @@ const flush_size = 64 * 1024
 type Writer {
   out: Buffer,
   flushed: Size = 0,
+  sum: u32 = 0,
   sent: ProofOnly<List<u8>> = proof_only([]),
   gap_count: Size = 0,
   names: Names = Names.new(),  // those that have been spelled out
@@ -39,16 +41,18 @@ type Writer {
   fillings: List<u64>,     // for each use, the bytes that fill its gaps
   opcode_counts: [Int; 32] = [0; 32],
 }
+  claim @sum == crc.crc32_of(0, @sent)
 
 spec fn Writer.output(self) -> [u8] { @sent + @out.contents() }
 
 pub simd fn write<E>(program: Program, plan: Plan, add: fn([u8]) fails E) -> Summary fails E {
   proved require plan.is_of(program)
 
-  // The download has the plan's classes and methods, in order, with its tables and its calls.
+  // The download has the plan's classes and methods, in order, with its tables and its calls, and
+  // then the sum of all that.
   claim if succeeds {
     written = result.written
-    written.bytes == header(plan) + joined(written.classes) + joined(written.methods)
+    written.bytes == with_sum(header(plan) + joined(written.classes) + joined(written.methods))
       and written.classes.size == plan.classes.ids.size
       and written.methods.size == plan.methods.ids.size
       and (every number, class in written.classes {
@@ -119,6 +123,8 @@ pub simd fn write<E>(program: Program, plan: Plan, add: fn([u8]) fails E) -> Sum
     if writer.out.size >= flush_size { writer.flush(add) }
   }
 
+  writer.flush(add)
+  writer.out.put(writer.sum.le_bytes())
   writer.flush(add)
   calls = CallCounts {
     direct: writer.opcode_counts[Int(Opcode.call_direct)],
@@ -203,8 +209,10 @@ fn Writer.flush<E>(edit self, add: fn([u8]) fails E) fails E {
   // No claim can name a call of `add`, so this is the one place that calls it and notes what it
   // got.
   add(@out.contents())
+  proof crc.crc32_of_concatenation(0, @sent, @out.contents())
   @sent = proof_only(@output())
   @flushed += @out.size
+  @sum = crc.crc32(@sum, @out.contents())
   @out.clear()
 }
 

@@ -14,6 +14,8 @@ spec fn header(plan: Plan) -> [u8] {
   download.magic.bytes + encoding(plan.classes.ids.size) + encoding(plan.methods.ids.size)
 }
 
+spec fn with_sum(bytes: [u8]) -> [u8] { bytes + crc.crc32_of(0, bytes).le_bytes() }
+
 spec fn method_number(plan: Plan, id: MethodId) -> [u8] {
   encoding(plan.methods.ids.find(id) else 0)
 }

@@ -3,6 +3,7 @@
 // Each instruction is written as one instruction, whatever it has become. That keeps the targets of
 // jumps right, and keeps each failure in its place.
 
+import crc
 import cursor
 import leb128
 import ../download { Opcode }
@@ -32,6 +33,8 @@ pub fn write(program: Program, plan: Plan) -> List<u8> {
   }
 
   for id in plan.methods { writer.put_method(program, plan, program.method(id)) }
+  sum = crc.crc32(0, writer.bytes)
+  writer.bytes.put_le32(sum)
   take writer.bytes
 }
 
