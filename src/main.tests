@@ -279,6 +279,41 @@ test "a download's sum is gzip's, and one from an older version is refused" with
   })
 }
 
+const countdown = """
+  function down n:int
+    local one:int
+    jump_if n more
+    return
+  more:
+    one = const 1
+    n = subtract n one
+    invoke down n
+    return
+  function main
+    local n:int
+    n = const 999998
+    invoke down n
+    print n
+    n = const 999999
+    invoke down n
+    print n
+    return
+  """
+
+test "a run may have a million calls in progress, and fails at the one after that" with scenarios {
+  set_time_limit(120s)
+  with_tool(() => {
+    write_file("deep.cls", countdown)
+    expect run_command("build --out out deep.cls").stdout
+      == "deep.dl: 73 bytes, 0 classes, 2 methods; calls: 0 direct, 0 virtual, 0 with no target\n"
+    expect run_command("run out/deep.dl") == CommandResult {
+      exit_code: 1,
+      stdout: "999998\n",
+      stderr: "out/deep.dl: calls too deep in down, at instruction 4\n",
+    }
+  })
+}
+
 test "many clients are built at once, and are reported in order" with scenarios {
   with_tool(() => {
     names = List.filled_by(40, i => "c{i}")
