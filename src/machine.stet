@@ -10,8 +10,13 @@ import ./download { Call, Download, Operator }
 
 const missing_object = 0
 
+// How many methods and functions may be in progress, counting main. Only tests pass a smaller one.
+pub type Depth = Int where 1 <= it <= usual_max_depth
+pub const usual_max_depth = 1_000_000
+
 pub table Cause  | message: Str {
   missing_object | "missing object"
+  too_deep       | "calls too deep"
   damaged        | "damaged code"
 }
 
@@ -32,16 +37,19 @@ type Object { class: u32, first_field: Int }
 
 pub type Machine {
   download: read Download,
+  max_depth: Depth,
   frame: Frame,
   callers: List<Frame> = [],
   registers: List<Int>,
   objects: List<Object> = [],
   fields: List<Int> = [],
 }
+  claim @callers.size + 1 <= @max_depth
 
-pub fn Machine.new(download: Download) -> Machine {
+pub fn Machine.new(download: Download, max_depth: Depth = usual_max_depth) -> Machine {
   Machine {
     download,
+    max_depth,
     frame: Frame { method: 0, instruction: 0, first_register: 0 },
     registers: List.filled(download.methods[0].local_count, 0),
   }

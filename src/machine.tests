@@ -82,6 +82,17 @@ test "using a missing object fails at that instruction" {
     == Run { printed: [0], ending: running.missing_object("m", 1) }
 }
 
+test "at the limit on depth, a call fails there, and a missing object is still the reason" {
+  call = each(op(:call_direct, [1, 0, 1, 0]), op(:call_virtual, [0, 0, 1, 0]))
+  expect run(with_main([op(:create, [0, 0]), op(:print, [1]), call]), max_depth: 1)
+    == Run { printed: [0], ending: running.too_deep("m", 2) }
+  expect run(with_main([op(:create, [0, 0]), call, call]), max_depth: 2) == Run {}
+  for on_missing in [call, op(:call_missing, [0, 1, 0])] {
+    expect run(with_main([on_missing]), max_depth: 1)
+      == Run { ending: running.missing_object("m", 0) }
+  }
+}
+
 test "a value that's misused is damage" {
   expect run(with_main([op(:constant, [0, 2]), op(:get, [1, 0, 0])])) == damaged_at(1)
   misuse = each(

@@ -215,23 +215,43 @@ fn step_text(step: Step) -> Text {
   }
 }
 
-pub data MissingObject { method: Text, instruction: Int }
+pub data Place { method: Text, instruction: Int }
+pub type Stop = missing_object(Place) | too_deep(Place)
 
-pub fn World.run(self, edit printed: List<Int>) fails MissingObject {
-  @run_routine(@routines.size - 1, none, start_depth, edit printed)
+// `max_calls` is how many routines may be in progress, counting main.
+pub fn World.run(self, max_calls: Int, edit printed: List<Int>) fails Stop {
+  var run = Run { world: self, max_calls }
+  place = Place { method: "main", instruction: 1 }
+  run.call(place, @routines.size - 1, none, start_depth, edit printed)
 }
 
+type Run { world: read World, max_calls: Int, in_progress: Int = 1 }
+
 // An object is just its class.
-fn World.run_routine(self, number: Int, receiver: Int?, depth: Int, edit printed: List<Int>)
-    fails MissingObject {
-  if depth == 0 { return }
+fn Run.call(
+  edit self,
+  place: Place,
+  number: Int,
+  receiver: Int?,
+  depth: Int,
+  edit printed: List<Int>,
+) fails Stop {
+  if @in_progress == @max_calls { fail Stop.too_deep(place) }
+  @in_progress += 1
+  if depth > 0 { @take_steps(number, receiver, depth - 1, edit printed) }
+  @in_progress -= 1
+}
+
+fn Run.take_steps(edit self, number: Int, receiver: Int?, depth: Int, edit printed: List<Int>)
+    fails Stop {
   printed.push(number)
-  routine = @routines[number]
+  world = @world
+  routine = world.routines[number]
   steps = routine.steps else panic("an abstract method never runs")
-  var registers = List<Int?>.filled(@parents.size + 1, none), at = 0
+  var registers = List<Int?>.filled(world.parents.size + 1, none), at = 0
   registers[0] = receiver
   while at < steps.size {
-    instruction = first_step + at
+    place = Place { method: routine.full_name(), instruction: first_step + at }
     step = steps[at]
     at += 1
     match step {
@@ -239,14 +259,13 @@ fn World.run_routine(self, number: Int, receiver: Int?, depth: Int, edit printed
       :move(to, source) => registers[to] = registers[source]
       :clear(register) => registers[register] = none
       :call(register, name) => {
-        class = registers[register]
-          else fail MissingObject { method: routine.full_name(), instruction }
-        @run_routine(@target(class, name), class, depth - 1, edit printed)
+        class = registers[register] else fail Stop.missing_object(place)
+        @call(place, world.target(class, name), class, depth, edit printed)
       }
       :call_super(name) => {
-        @run_routine(@target(@parent_for(routine), name), receiver, depth - 1, edit printed)
+        @call(place, world.target(world.parent_for(routine), name), receiver, depth, edit printed)
       }
-      :invoke(function) => @run_routine(@function(function), none, depth - 1, edit printed)
+      :invoke(function) => @call(place, world.function(function), none, depth, edit printed)
       :jump_if(register, target) => if registers[register] is not none { at = target }
       :jump(target) => at = target
     }

@@ -2,11 +2,12 @@
 // programs.
 
 import ./assembler { assemble, assemble_library }
-import ./download
+import ./download { Download }
+import ./machine { Depth, Fault, usual_max_depth }
 import ./model { World }
 import ./plan
 import ./program
-import ./running { Run, missing_object, run, written }
+import ./running { Run, missing_object, run, too_deep, written }
 
 fn built(world: World, keep_all: Bool = false) -> List<u8> {
   (library_text, client_text) = world.texts()
@@ -16,10 +17,15 @@ fn built(world: World, keep_all: Bool = false) -> List<u8> {
   written(whole, if keep_all { plan.untrimmed(whole, entry) } else { plan.trimmed(whole, entry) })
 }
 
-fn model_run(world: World) -> Run {
+fn model_run(world: World, max_depth: Depth) -> Run {
   var printed = List<Int>()
-  world.run(edit printed) catch e {
-    return Run { printed, ending: missing_object(e.method, e.instruction) }
+  world.run(max_depth, edit printed) catch stop {
+    ending = match stop {
+      :missing_object(place) => missing_object(place.method, place.instruction)
+      :too_deep(place) => too_deep(place.method, place.instruction)
+    }
+
+    return Run { printed, ending }
   }
 
   Run { printed }
@@ -77,10 +83,10 @@ fn check_contents(world: World) -> Seen {
   seen
 }
 
-fn check_behavior(world: World) -> Run {
-  expected = model_run(world)
-  expect run(built(world), max_steps: 1_000_000) == expected
-  expect run(built(world, keep_all: true), max_steps: 1_000_000) == expected
+fn check_behavior(world: World, max_depth: Depth = usual_max_depth) -> Run {
+  expected = model_run(world, max_depth)
+  expect run(built(world), 1_000_000, max_depth) == expected
+  expect run(built(world, keep_all: true), 1_000_000, max_depth) == expected
   expected
 }
 
@@ -94,6 +100,34 @@ test "trimmed or not, a program prints what the model does, and fails in the sam
   seed: u64,
 ) {
   _ = check_behavior(model.generate(seed))
+}
+
+fn kind_of_call(small: Download, fault: Fault) -> Text {
+  method = small.methods.first_where(method => method.name == fault.method) else panic("kept")
+  :call(call) = method.code[fault.instruction] else panic("only a call goes too deep")
+  match call.callee {
+    :plain(target) => if small.methods[target].name.has('.') { "super" } else { "invoke" }
+    :direct(_) => "direct"
+    :virtual(_) => "virtual"
+    :missing => "missing"
+  }
+}
+
+// No random program has more than seven routines in progress.
+test "under any limit on depth, a program prints what the model does, and fails in the same place" {
+  set_time_limit(120s)
+  var too_deep_calls = Set<Text>()
+  for seed in 0..100 {
+    world = model.generate(u64(seed))
+    small = download.read(built(world))
+    for max_depth in 1..=7 {
+      if check_behavior(world, max_depth).ending is :failed(fault) and fault.cause is :too_deep {
+        too_deep_calls.add(kind_of_call(small, fault))
+      }
+    }
+  }
+
+  expect too_deep_calls.keys().sorted() == ["direct", "invoke", "super", "virtual"]
 }
 
 test "the random programs have every kind of call and of ending" {

@@ -2,7 +2,7 @@
 
 import crc
 import ./download
-import ./machine { Fault, Machine }
+import ./machine { Depth, Fault, Machine, usual_max_depth }
 import ./plan { Plan }
 import ./program { Program }
 import ./writer
@@ -21,9 +21,9 @@ pub fn without_sum(bytes: [u8]) -> List<u8> { copy bytes[..bytes.size - 4] }
 pub type Ending = finished | failed(Fault) | still_running
 pub data Run { printed: List<Int> = [], ending: Ending = :finished }
 
-pub fn run(bytes: [u8], max_steps: Int = 10_000) -> Run {
+pub fn run(bytes: [u8], max_steps: Int = 10_000, max_depth: Depth = usual_max_depth) -> Run {
   program = download.read(bytes)
-  var running = Machine.new(program), printed = List<Int>()
+  var running = Machine.new(program, max_depth), printed = List<Int>()
   for _ in 0..max_steps {
     step = running.step() catch fault { return Run { printed, ending: :failed(fault) } }
     match step {
@@ -38,4 +38,8 @@ pub fn run(bytes: [u8], max_steps: Int = 10_000) -> Run {
 
 pub fn missing_object(method: Str, instruction: Int) -> Ending {
   :failed(Fault { cause: :missing_object, method, instruction })
+}
+
+pub fn too_deep(method: Str, instruction: Int) -> Ending {
+  :failed(Fault { cause: :too_deep, method, instruction })
 }
