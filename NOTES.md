@@ -1,13 +1,13 @@
 # Notes
 
 ## Open questions
-- Should `run` have a limit on call depth or memory? It has none, so a program that recurses without end takes about 2 GB a second until the system stops it. A limit would give a message with the place, but would refuse some deep programs that now work.
+None.
 
 ## Rules that must always hold
 1. My download has every method that a class I create could run for a call I can reach, including the ones that it inherits.
 2. My download has nothing else: no method that nobody can reach, no class that's never created, and no table entry that no call uses.
 3. A call becomes direct only when exactly one method could answer it.
-4. My trimmed program prints what the whole one would, and a call through a missing object still fails in the same place.
+4. My trimmed program prints what the whole one would, and fails in the same place, both when it calls through a missing object and when its calls go too deep.
 5. My download depends only on my program and the library, and never on the other clients that are built with it.
 6. A bad program or a damaged download gets a message. If any one byte of a download is changed, or it's cut short anywhere, none of it runs or is shown. A download is never left half written.
 
@@ -29,4 +29,4 @@
 - A name is ASCII letters, digits and underscores, and doesn't begin with a digit. `class`, `field`, `method`, `abstract` and `function` are reserved. `self` can't be assigned to, and a local is declared before it's used.
 - A library or a client may begin with one byte-order mark.
 - `get` and `set` on a missing object fail as a call does.
-- `run` never frees an object, and has no limit on time, call depth or memory. It ends with exit code 102 if the system refuses it memory, though the system may kill it first.
+- `run` never frees an object, and has no limit on time or memory, so a deep run of a method with thousands of registers can still use it all. It ends with exit code 102 if the system refuses it memory, though the system may kill it first.

@@ -50,6 +50,8 @@ A program is written as text, with one declaration or instruction on a line, and
 | `LABEL:`, `jump LABEL`, `jump_if a LABEL` | `jump_if` jumps unless `a` is 0 or missing. |
 | `print a`, `return a`, `return` | The last instruction is a return or a jump. |
 
+A run may have 1,000,000 methods and functions in progress, counting `main`. A call that would make one more fails with `PATH: calls too deep in METHOD, at instruction N`, unless its object is missing, which is reported as usual. What was printed before it stays.
+
 A download is binary, and its format is at the top of src/download.stet. It ends with a CRC-32, and `run` and `show` refuse it as damaged if that's wrong, before they print anything. One that an older version built has no sum, and has to be built again.
 
 ## Speed

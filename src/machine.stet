@@ -55,9 +55,13 @@ pub fn Machine.new(download: Download, max_depth: Depth = usual_max_depth) -> Ma
   }
 }
 
+spec fn Machine.next_call(self) -> Call? {
+  method = try @download.methods.get(@frame.method)
+  if method.code.get(@frame.instruction) is some(:call(call)) { call } else { none }
+}
+
 spec fn Machine.is_at_call_on_missing(self) -> Bool {
-  method = @download.methods.get(@frame.method) else return false
-  some(:call(call)) = method.code.get(@frame.instruction) else return false
+  call = @next_call() else return false
   call.callee is not :plain(_)
     and call.arguments.first() is some(object)
     and @registers.get(@frame.first_register + object) == missing_object
@@ -71,6 +75,16 @@ pub fn Machine.step(edit self) -> Step fails Fault {
       and fault.method == (old @download).methods[old @frame.method].name
       and fault.instruction == old @frame.instruction
   }
+
+  // Only a call that would pass the limit is too deep, and it's that call that is reported.
+  claim if fails fault and fault.cause == :too_deep {
+    old @callers.size + 1 == old @max_depth
+      and (old self).next_call() is not none
+      and fault.method == (old @download).methods[old @frame.method].name
+      and fault.instruction == old @frame.instruction
+  }
+
+  claim @max_depth == old @max_depth
 
   @execute() catch cause {
     method = @download.methods[@frame.method].name
@@ -162,6 +176,7 @@ fn Machine.enter(edit self, method: u32, call: Call) fails Cause {
   download = @download
   target = download.methods[method]
   if call.arguments.size != target.parameter_count { fail Cause.damaged }
+  if @callers.size + 1 == @max_depth { fail Cause.too_deep }
 
   first_register = @registers.size
   for argument in call.arguments {
