@@ -10,6 +10,7 @@ None.
 4. My trimmed program prints what the whole one would, and fails in the same place, both when it calls through a missing object and when its calls go too deep.
 5. My download depends only on my program and the library, and never on the other clients that are built with it.
 6. A bad program or a damaged download gets a message. If any one byte of a download is changed, or it's cut short anywhere, none of it runs or is shown. A download is never left half written.
+7. No program or download crashes any command, short of running out of memory.
 
 ## Other rules
 - A call's possible targets come from the created classes at or below its register's type. Every instruction of a reachable method counts, even one that's always jumped over. So a `new` or a call there keeps methods that never run, and may keep another call virtual.

@@ -16,6 +16,8 @@
 
 must not panic
 
+part proofs/download
+
 import crc
 import cursor { Cursor }
 
@@ -76,9 +78,12 @@ pub data Class { name: Text, field_count: u32, methods: List<u32> }
 // The parameters are the first registers, with self before the others, and the locals follow them.
 pub data Method { name: Text, parameter_count: u32, local_count: u32, code: List<Instruction> }
 
-// Only `read` makes one, and it checks that each register, jump target, class and method that's
-// named exists. That's tested, and not proved.
+// Only `read` makes one. It has somewhere to start, it can't run off the end of a method, and each
+// register, jump target, class and method that it names exists.
 pub type Download { pub readonly classes: List<Class>, pub readonly methods: List<Method> }
+  claim @methods.size > 0 and @methods[0].parameter_count == 0
+  claim every method in @methods { is_closed(method.code) }
+  claim names_what_exists(@classes, @methods, @classes.size, @methods.size)
 
 pub table Damage | message: Str {
   not_a_download | "it isn't a download"
@@ -94,27 +99,18 @@ pub table Damage | message: Str {
 }
 
 pub fn read(bytes: [u8]) -> Download fails Damage {
-  // A download that's accepted has somewhere to start, and can't run off the end of a method.
-  claim if succeeds {
-    result.methods.size > 0 and result.methods[0].parameter_count == 0
-  }
-
-  claim if succeeds {
-    every method in result.methods { is_closed(method.code) }
-  }
-
   claim if succeeds { has_right_sum(bytes) }
 
   var input = cursor.new(checked_contents(bytes))
-  download = read_parts(edit input) catch cursor.Error(e) {
+  (classes, methods) = read_parts(edit input) catch cursor.Error(e) {
     fail if e.kind is :truncated { Damage.truncated } else { Damage.out_of_range }
   }
 
   if not input.is_at_end() { fail Damage.trailing_bytes }
-  if not download.methods.all(method => is_closed(method.code)) { fail Damage.open_ended }
-  entry = download.methods.first() else fail Damage.no_entry
+  if not methods.all(method => is_closed(method.code)) { fail Damage.open_ended }
+  entry = methods.first() else fail Damage.no_entry
   if entry.parameter_count != 0 { fail Damage.no_entry }
-  download
+  Download { classes, methods }
 }
 
 // Returns what's between the magic and the sum.
@@ -151,24 +147,34 @@ fn is_closed(code: [Instruction]) -> Bool {
 data Counts { classes: u32, methods: u32, registers: Int = 0, instructions: u32 = 0 }
 
 // Lists grow as their items are read, so a false count can't make the reader allocate.
-fn read_parts(edit input: Cursor) -> Download {
+fn read_parts(edit input: Cursor) -> (List<Class>, List<Method>) {
+  claim if succeeds {
+    names_what_exists(result.0, result.1, result.0.size, result.1.size)
+  }
+
   counts = Counts { classes: read_number(edit input), methods: read_number(edit input) }
-  var download = Download { classes: [], methods: [] }, names = List<Text>()
-  for _ in 0..counts.classes {
+  var classes = List<Class>(), methods = List<Method>(), names = List<Text>()
+  for number in 0..counts.classes {
+    invariant classes.size == number and names_what_exists(classes, [], 0, counts.methods)
+
     name = read_name(edit input, edit names)
     field_count = read_number(edit input)
-    methods = read_indexes(edit input, counts.methods)
-    download.classes.push(Class { name, field_count, methods })
+    classes.push(Class { name, field_count, methods: read_indexes(edit input, counts.methods) })
   }
 
-  for _ in 0..counts.methods {
-    download.methods.push(read_method(edit input, edit names, counts))
+  for number in 0..counts.methods {
+    invariant methods.size == number
+      and names_what_exists(classes, methods, counts.classes, counts.methods)
+
+    methods.push(read_method(edit input, edit names, counts))
   }
 
-  download
+  (classes, methods)
 }
 
 fn read_method(edit input: Cursor, edit names: List<Text>, totals: Counts) -> Method {
+  claim if succeeds { result.names_what_exists(totals.classes, totals.methods) }
+
   owner = read_name(edit input, edit names)
   name = read_name(edit input, edit names)
   parameter_count = read_number(edit input)
@@ -187,6 +193,10 @@ fn read_method(edit input: Cursor, edit names: List<Text>, totals: Counts) -> Me
 }
 
 fn read_instruction(edit input: Cursor, counts: Counts) -> Instruction {
+  claim if succeeds {
+    result.names_what_exists(counts.classes, counts.methods, counts.registers, counts.instructions)
+  }
+
   registers = counts.registers
   opcode = Opcode.all.get(input.u8()) else fail Damage.bad_opcode
   match opcode {
@@ -259,6 +269,10 @@ fn read_index(edit input: Cursor, count: Int) -> u32 {
 }
 
 fn read_indexes(edit input: Cursor, count: Int) -> List<u32> {
+  claim if succeeds {
+    every index in result { index < count }
+  }
+
   size = read_number(edit input)
   var indexes = List<u32>()
   for _ in 0..size { indexes.push(read_index(edit input, count)) }

@@ -1,5 +1,7 @@
 // Shows a download as text. Registers and fields have no names there, so they're shown by number.
 
+must not panic
+
 import ./download { Call, Download, Instruction }
 
 pub fn show(download: Download) -> Text {
@@ -24,6 +26,8 @@ pub fn show(download: Download) -> Text {
 }
 
 fn instruction_text(download: Download, instruction: Instruction) -> Text {
+  proved require any method in download.methods { method.code.has(instruction) }
+
   match instruction {
     :constant(to, value) => "r{to} = const {value}"
     :move(to, source) => "r{to} = move r{source}"
@@ -41,6 +45,8 @@ fn instruction_text(download: Download, instruction: Instruction) -> Text {
 }
 
 fn call_text(download: Download, call: Call) -> Text {
+  proved require any method in download.methods { method.code.has(:call(call)) }
+
   var text = if call.result is some(to) { "r{to} = " } else { "" }
   text.add(match call.callee {
     :plain(method) => "invoke {download.methods[method].name}"

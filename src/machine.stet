@@ -6,6 +6,10 @@
 // A download carries no types. The assembler has checked them, so one that misuses a value has been
 // damaged since.
 
+must not panic
+
+part proofs/machine
+
 import ./download { Call, Download, Operator }
 
 const missing_object = 0
@@ -45,6 +49,9 @@ pub type Machine {
   fields: List<Int> = [],
 }
   claim @callers.size + 1 <= @max_depth
+  claim @frame.is_in(@download) and @frame.end(@download) <= @registers.size
+  claim are_waiting(@download, @callers, @frame.first_register)
+  claim every object in @objects { object.fits(@download, @fields.size) }
 
 pub fn Machine.new(download: Download, max_depth: Depth = usual_max_depth) -> Machine {
   Machine {
@@ -154,10 +161,15 @@ fn Machine.find_field(self, value: Int, field: u32) -> Int fails Cause {
 }
 
 fn Machine.receiver(self, call: Call) -> Int {
+  proved require @next_call() == call and call.callee is not :plain(_)
+
   @registers[@frame.first_register + call.arguments[0]]
 }
 
 fn Machine.find_target(self, call: Call) -> u32 fails Cause {
+  proved require @next_call() == call
+  claim if succeeds { result < @download.methods.size }
+
   // Whatever a virtual call has become, a missing object stops it before any method is entered.
   claim if call.callee is not :plain(_) and @receiver(call) == missing_object {
     fails Cause.missing_object
@@ -173,6 +185,8 @@ fn Machine.find_target(self, call: Call) -> u32 fails Cause {
 }
 
 fn Machine.enter(edit self, method: u32, call: Call) fails Cause {
+  proved require @next_call() == call and method < @download.methods.size
+
   download = @download
   target = download.methods[method]
   if call.arguments.size != target.parameter_count { fail Cause.damaged }

@@ -57,6 +57,8 @@ fn build(clients: [cli.File], options: Options) -> u8 fails Problem {
 }
 
 fn run(file: cli.File) -> u8 fails Problem {
+  claim never panics
+
   program = load(file)
   var running = Machine.new(program)
   loop {
@@ -70,6 +72,8 @@ fn run(file: cli.File) -> u8 fails Problem {
 }
 
 fn show(file: cli.File) -> u8 fails Problem {
+  claim never panics
+
   Console.print(listing.show(load(file)).trim_end())
   0
 }
