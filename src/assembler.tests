@@ -77,6 +77,110 @@ test "a bad instruction is refused, with its line" {
   expect complaint(in_method("{line}\nreturn")) == "4: {expected}"
 }
 
+const widgets = "class Widget\nclass Label extends Widget\nclass Slider extends Widget\nclass Clock"
+
+// Each type, with all those that its values fit. Title is a class of the client's.
+const fitting: List<(Text, List<Text>)> = [
+  ("int", ["int"]),
+  ("Widget", ["Widget"]),
+  ("Label", ["Label", "Widget"]),
+  ("Slider", ["Slider", "Widget"]),
+  ("Title", ["Title", "Label", "Widget"]),
+  ("Clock", ["Clock"]),
+]
+
+// The line is the last but one. Each callee takes the wanted type, and returns the given one.
+fn with_flow(given: Str, wanted: Str, header: Str, line: Str) -> Text {
+  signature = "a:{wanted} b:{wanted} c:{wanted} -> {given}\nlocal given:{given}\nreturn given"
+  """
+    class Title extends Label
+    function pass {signature}
+    class Base
+      field source:{given}
+      field sink:{wanted}
+      abstract answer -> {wanted}
+      method pass {signature}
+    class Own extends Base
+    {header} -> {wanted}
+      local given:{given} wanted:{wanted} own:Own
+      {line}
+      return wanted
+    """
+}
+
+// Checks the line in a function, a new method and an override, with every pair of types.
+fn check_flow(line: Str, is_possible: fn(Str, Str) -> Bool) {
+  library = assemble_library(widgets)
+  for header in ["function f", "method f", "method answer"] {
+    if header == "function f" and line.contains("super") { continue }
+    for (given, fits) in fitting {
+      for (wanted, _) in fitting {
+        if not is_possible(given, wanted) { continue }
+        text = with_flow(given, wanted, header, line.replace("GIVEN", given))
+        if fits.has(wanted) {
+          expect assemble(library, text) succeeds
+        } else {
+          (number, message) = (text.lines().size - 1, "expected {wanted}, not {given}")
+          expect assemble(library, text) fails error
+            and error == source.Error { line: number, message }
+        }
+      }
+    }
+  }
+}
+
+// Direct calls rely on this. A Slider in a Label's register would run Label's methods.
+test "wherever a value goes, it's accepted just if its type fits" {
+  line =
+    each("return given", "wanted = move given", "wanted = get own source", "set own sink given")
+
+  check_flow(line, (_, _) => true)
+}
+
+test "each argument and the result of any call is accepted just if its type fits" {
+  call = each("invoke pass", "call own pass", "super pass")
+  check_flow("wanted = {call} wanted wanted wanted", (_, _) => true)
+  for arguments in ["given wanted wanted", "wanted given wanted", "wanted wanted given"] {
+    check_flow("{call} {arguments}", (_, _) => true)
+  }
+}
+
+test "a new object or a number is accepted just where its type fits" {
+  check_flow("wanted = new GIVEN", (given, _) => given != "int")
+  for source in ["const 1", "add given given", "less given given"] {
+    check_flow("wanted = {source}", (given, _) => given == "int")
+  }
+}
+
+test "only a number can be computed with, or printed" {
+  line = each("wanted = add given wanted", "wanted = add wanted given", "print given")
+  check_flow(line, (_, wanted) => wanted == "int")
+}
+
+// A call is checked against the method in its register's class, whichever override it runs.
+test "an override is accepted just if each of its types is the same" {
+  signature = each("a:int -> TYPE", "a:TYPE b:int c:int", "a:int b:int c:TYPE -> int")
+  library = assemble_library(widgets)
+  for (first, _) in fitting {
+    for (second, _) in fitting {
+      text = """
+        class Title extends Label
+        abstract f {signature.replace("TYPE", first)}
+        class Own extends Title
+        abstract f {signature.replace("TYPE", second)}
+        """
+      if first == second {
+        expect assemble(library, text) succeeds
+      } else {
+        expect assemble(library, text) fails source.Error {
+          line: 4,
+          message: "'f' must have the same types as the method that it overrides",
+        }
+      }
+    }
+  }
+}
+
 test "a method can't run off its end" {
   lines =
     each("", "print n", "return\nout:", "top:\njump_if n top", "local jump:int\njump = move n")
@@ -86,6 +190,8 @@ test "a method can't run off its end" {
 test "other mistakes in a body" {
   expect complaint(in_method("a:\na:\nreturn")) == "5: there's already a label 'a'"
   expect complaint("function f -> int\nreturn") == "2: 'f' must return a value"
+  expect complaint("class A\nmethod f -> A\nreturn") == "3: 'f' must return a value"
+  expect complaint("class A\nmethod f -> Shape\nreturn self") == "3: expected Shape, not A"
   expect complaint("function f\nsuper f\nreturn") == "2: there's no parent class here"
   expect complaint("class A\nmethod f\nsuper f\nreturn") == "3: there's no parent class here"
   expect complaint("class A\nmethod f self:A\nreturn") == "2: there's already a register 'self'"

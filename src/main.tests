@@ -115,6 +115,27 @@ test "bad input and bad commands have their own exit codes" with scenarios {
   })
 }
 
+test "a function can't return an object of another class than it declares" with scenarios {
+  with_tool(() => {
+    write_file(
+      "wrong.cls",
+      """
+        class Widget
+        class Label extends Widget
+        class Slider extends Widget
+        function make -> Label
+          local slider:Slider
+          slider = new Slider
+          return slider
+        function main
+          return
+        """,
+    )
+    expect run_command("build --out out wrong.cls")
+      == refused(1, "wrong.cls:7: expected Label, not Slider")
+  })
+}
+
 test "the exit code is the highest of the clients' failures" with scenarios {
   clients = each("empty.cls none.cls", "none.cls empty.cls")
   with_tool(() => {
