@@ -5,19 +5,31 @@
 
 import random { Rng }
 
-// Register 0 is self, in a method. Register c + 1 has the type of class c.
+pub type Type = int | object(class: Int)
+
+// A routine has a few locals for numbers, and one for each class that it can name.
+pub type Register = receiver | parameter(Int) | number(Int) | object(class: Int)
+
+pub data Call { arguments: List<Register>, result: Register? }
+
 pub type Step =
-  | create(register: Int, class: Int)
-  | move(to: Int, source: Int)
-  | clear(register: Int)
-  | call(register: Int, name: Int)
-  | call_super(name: Int)
-  | invoke(function: Int)
-  | jump_if(register: Int, target: Int)
-  | jump(target: Int)
+  | constant(to: Register, value: Int)
+  | create(to: Register, class: Int)
+  | move(to: Register, source: Register)
+  | clear(Register)
+  | print(Register)
+  | call(object: Register, name: Int, Call)
+  | call_super(name: Int, Call)
+  | invoke(function: Int, Call)
+  | skip_if(Register, count: Int)
+  | skip(count: Int)
+  | leave(Register?)
+
+// The depth comes after these parameters. Methods that have the same name have the same signature.
+pub data Signature { parameters: List<Type>, result: Type? }
 
 // A method with no steps is abstract. A function has no owner.
-pub data Routine { owner: Int?, name: Int, steps: List<Step>? }
+pub data Routine { owner: Int?, name: Int, signature: Signature, steps: List<Step>? }
 
 // The first classes and functions are the library's. The last function is the one that main
 // invokes.
@@ -34,11 +46,12 @@ pub data World {
 const name_count = 3
 const function_count = 3
 const library_functions = 1
+const number_count = 3
+const max_parameters = 6
 
 // Each routine takes a depth, and returns at once if that's 0, so every program ends.
 const start_depth = 5
-const preamble = "jump_if depth go\nreturn\ngo:\nn = const 1\ndepth = subtract depth n\n"
-const first_step = 6  // the preamble's four instructions, and two that print the routine's number
+const first_step = 6  // four instructions see to the depth, and two print the routine's number
 
 fn World.is_below(self, class: Int, ancestor: Int) -> Bool {
   class == ancestor or (@parents[class] is some(parent) and @is_below(parent, ancestor))
@@ -54,13 +67,50 @@ fn World.target(self, class: Int?, name: Int) -> Int {
   @lookup(class, name) else panic("only a method that exists is called")
 }
 
+fn World.can_create(self, class: Int) -> Bool {
+  List
+    .filled_by(name_count, name => @lookup(class, name))
+    .all(found => found is not some(i) or @routines[i].steps is not none)
+}
+
 fn World.function(self, name: Int) -> Int {
   @routines.find_where(routine => routine.owner is none and routine.name == name)
     else panic("only a function that exists is invoked")
 }
 
-fn Routine.class_of(self, register: Int) -> Int {
-  if register == 0 { @owner else panic("only a method has self") } else { register - 1 }
+fn Routine.type_of(self, register: Register) -> Type {
+  match register {
+    :receiver => :object(@owner else panic("only a method has self"))
+    :parameter(i) => @signature.parameters[i]
+    :number(_) => :int
+    :object(class) => :object(class)
+  }
+}
+
+fn Routine.class_of(self, register: Register) -> Int {
+  :object(class) = @type_of(register) else panic("only an object's register has a class")
+  class
+}
+
+fn Routine.parameters(self) -> List<Register> {
+  List.filled_by(@signature.parameters.size, i => Register.parameter(i))
+}
+
+fn World.locals(self, routine: Routine) -> List<Register> {
+  List.filled_by(number_count, i => Register.number(i))
+    + List.filled_by(@visible_classes(routine), class => Register.object(class))
+}
+
+fn Type.local(self) -> Register {
+  if self is :object(class) { :object(class) } else { :number(0) }
+}
+
+fn World.fits(self, given: Type, wanted: Type) -> Bool {
+  if (given, wanted) is (:object(class), :object(ancestor)) {
+    @is_below(class, ancestor)
+  } else {
+    given == wanted
+  }
 }
 
 fn World.parent_for(self, routine: Routine) -> Int? { @parents[try routine.owner] }
@@ -92,71 +142,147 @@ pub fn generate(seed: u64, min_classes: Int = 2, max_classes: Int = 9) -> World 
   var rng = random.new(seed)
   class_count = rng.between(min_classes, max_classes)
   var world = World { parents: [], library_classes: rng.between(1, class_count), routines: [] }
+  signatures = List.filled_by(name_count, _ => draw_signature(edit rng, world.library_classes))
   for class in 0..class_count {
     world.parents.push(if class == 0 or rng.chance(0.1) { none } else { rng.below(class) })
-    for name in 0..name_count {
+    for name, signature in signatures {
       if rng.chance(0.5) { continue }
-      world.routines.push(Routine {
-        owner: class,
-        name,
-        steps: if rng.chance(0.1) { none } else { [] },
-      })
+      steps: List<Step>? = if rng.chance(0.1) { none } else { [] }
+      world.routines.push(Routine { owner: class, name, signature, steps })
     }
   }
 
   for name in 0..function_count {
-    world.routines.push(Routine { owner: none, name, steps: [] })
+    var signature = draw_signature(edit rng, world.library_classes)
+    if name == function_count - 1 { signature.parameters = [] }
+    world.routines.push(Routine { owner: none, name, signature, steps: [] })
   }
 
   for i in 0..world.routines.size {
     if world.routines[i].steps is none { continue }
-    var steps = List<Step>()
-    for _ in 0..if i == world.routines.size - 1 { max(12, class_count) } else { rng.below(5) } {
-      add_steps(world, world.routines[i], edit rng, edit steps)
-    }
-
+    count = if i == world.routines.size - 1 { max(12, class_count) } else { rng.below(5) }
+    var author = Author { world, routine: world.routines[i], rng }
+    steps = author.body(count)
+    rng = author.rng
     world.routines[i].steps = steps
   }
 
   world
 }
 
-// Adds a few steps that are well typed, or none.
-fn add_steps(world: World, routine: Routine, edit rng: Rng, edit steps: List<Step>) {
-  visible = world.visible_classes(routine)
-  class = rng.below(visible)
-  above = List.filled_by(visible, i => i).filter(ancestor => world.is_below(class, ancestor))
-  holder = above[rng.below(above.size)] + 1
-  name = rng.below(name_count)
-  has_code = List
-    .filled_by(name_count, n => world.lookup(class, n))
-    .all(found => found is not some(i) or world.routines[i].steps is not none)
-  can_call = world.lookup(holder - 1, name) is not none
-  match rng.below(12) {
-    0..=4 => if has_code {
-      steps.push(:create(holder, class))
-      if can_call and rng.chance(0.7) { steps.push(:call(holder, name)) }
-    }
-    5 => steps.push(:move(holder, if routine.owner == class { 0 } else { class + 1 }))
-    6 => steps.push(:clear(holder))
-    7 | 8 => if can_call {
-      // Most calls pass over a missing object, so that programs get further.
-      if rng.chance(0.8) {
-        steps.extend([:jump_if(holder, steps.size + 2), :jump(steps.size + 3)])
-      }
+fn draw_type(edit rng: Rng, class_count: Int) -> Type {
+  if rng.chance(0.7) { :int } else { :object(rng.below(class_count)) }
+}
 
-      steps.push(:call(holder, name))
+fn draw_signature(edit rng: Rng, class_count: Int) -> Signature {
+  count = rng.between(0, max_parameters)
+  parameters = List.filled_by(count, _ => draw_type(edit rng, class_count))
+  Signature {
+    parameters,
+    result: if rng.chance(0.2) { none } else { draw_type(edit rng, class_count) },
+  }
+}
+
+// Draws one routine's steps, which are always well typed.
+type Author { world: read World, routine: read Routine, rng: Rng }
+
+fn Author.body(edit self, count: Int) -> List<Step> {
+  var steps = @routine.parameters().flat_map(parameter => @show(parameter))
+  for _ in 0..count { steps += @some_steps() }
+  type = @routine.signature.result else return steps + [:leave(none)]
+  result = @source(type)
+  steps + @refill(result) + [:leave(result)]
+}
+
+// Returns a few steps, or none.
+fn Author.some_steps(edit self) -> List<Step> {
+  (world, routine) = (@world, @routine)
+  class = @rng.below(world.visible_classes(routine))
+  holder = @destination(:object(class))
+  name = @rng.below(name_count)
+  match @rng.below(12) {
+    0..=4 => if world.can_create(class) {
+      return [Step.create(holder, class)] + if @rng.chance(0.7) { @call(holder, name) } else { [] }
     }
-    9 => if world.lookup(routine.owner, name) is not none { steps.push(:call(0, name)) }
-    10 => if world.lookup(world.parent_for(routine), name) is some(i)
-        and world.routines[i].steps is not none {
-      steps.push(:call_super(name))
+    5 => return [:move(holder, @source(:object(class)))]
+    6 => return [:clear(holder)]
+    7 | 8 => {
+      // Most calls pass over a missing object, so that programs get further.
+      steps = @call(holder, name)
+      return if @rng.chance(0.8) { unless_missing(holder, steps) } else { steps }
+    }
+    9 => if routine.owner is not none { return @call(:receiver, name) }
+    10 => if world.lookup(world.parent_for(routine), name) is some(callee)
+        and world.routines[callee].steps is not none {
+      return @around_call(callee, call => :call_super(name, call))
     }
     else => {
-      functions = if world.is_in_library(routine) { library_functions } else { function_count }
-      steps.push(:invoke(rng.below(functions)))
+      function =
+        @rng.below(if world.is_in_library(routine) { library_functions } else { function_count })
+      return @around_call(world.function(function), call => :invoke(function, call))
     }
   }
+
+  []
+}
+
+fn unless_missing(object: Register, steps: [Step]) -> List<Step> {
+  [Step.skip_if(object, 1), :skip(steps.size)] + steps
+}
+
+fn Author.call(edit self, object: Register, name: Int) -> List<Step> {
+  callee = @world.lookup(@routine.class_of(object), name) else return []
+  @around_call(callee, call => :call(object, name, call))
+}
+
+// The result's register usually has a value already, so it shows if a result of 0 isn't stored.
+fn Author.around_call(edit self, callee: Int, step: fn(Call) -> Step) -> List<Step> {
+  world = @world
+  signature = world.routines[callee].signature
+  arguments = signature.parameters.map(type => @source(type))
+  result = if signature.result is some(type) and @rng.chance(0.8) {
+    @destination(type)
+  } else {
+    none
+  }
+
+  results: List<Register> = if result is some(register) { [register] } else { [] }
+  before = (arguments + results).flat_map(register => @refill(register))
+  before + [step(Call { arguments, result })] + results.flat_map(register => @show(register))
+}
+
+// May give a register a new value.
+fn Author.refill(edit self, register: Register) -> List<Step> {
+  if register == :receiver or @rng.chance(0.3) { return [] }
+  match @routine.type_of(register) {
+    :int => [:constant(register, if @rng.chance(0.2) { 0 } else { @rng.between(-999, 999) })]
+    :object(class) => if @world.can_create(class) { [:create(register, class)] } else { [] }
+  }
+}
+
+// Prints a number. For an object, it prints something unless that's missing.
+fn Author.show(self, register: Register) -> List<Step> {
+  if @routine.type_of(register) == :int { return [:print(register)] }
+  unless_missing(register, [:print(:number(0))])
+}
+
+// Draws a register whose value fits this type.
+fn Author.source(edit self, type: Type) -> Register {
+  (world, routine) = (@world, @routine)
+  var all = routine.parameters() + world.locals(routine)
+  if routine.owner is not none { all.push(:receiver) }
+  @one_of(all.filter(register => world.fits(routine.type_of(register), type)))
+}
+
+// Draws a register that can be given a value of this type.
+fn Author.destination(edit self, type: Type) -> Register {
+  (world, routine) = (@world, @routine)
+  all = routine.parameters() + world.locals(routine)
+  @one_of(all.filter(register => world.fits(type, routine.type_of(register))))
+}
+
+fn Author.one_of(edit self, registers: [Register]) -> Register {
+  registers[@rng.below(registers.size)]
 }
 
 // Returns the text of the library, and of the client.
@@ -189,85 +315,156 @@ pub fn World.texts(self) -> (Text, Text) {
 
 fn World.routine_text(self, number: Int) -> Text {
   routine = @routines[number]
-  steps = routine.steps else return "abstract m{routine.name} depth:int\n"
-  var text = if routine.owner is none { "function f" } else { "method m" }
-  text.add("{routine.name} depth:int\nlocal n:int")
-  for class in 0..@visible_classes(routine) { text.add(" {register_name(class + 1)}:C{class}") }
-  text.add("\n{preamble}n = const {number}\nprint n\n")
-  for i, step in steps { text.add("s{i}:\n{step_text(step)}\n") }
-  text + "s{steps.size}:\nreturn\n"
+  result = routine.signature.result
+  var header = "{routine.name}{routine.declared(routine.parameters())} depth:int"
+  if result is some(type) { header.add(" -> {type_name(type)}") }
+  steps = routine.steps else return "abstract m{header}\n"
+  """
+    {if routine.owner is none { "function f" } else { "method m" }}{header}
+    local n:int{routine.declared(@locals(routine))}
+    jump_if depth go
+    {step_text(:leave(result?.local()), 0)}
+    go:
+    n = const 1
+    depth = subtract depth n
+    n = const {number}
+    print n
+    {List.filled_by(steps.size, i => "s{i}:\n{step_text(steps[i], i + 1)}\n").join("")}
+    """
 }
 
-fn register_name(register: Int) -> Text {
-  if register == 0 { "self" } else { "r{register}" }
+fn Routine.declared(self, registers: [Register]) -> Text {
+  registers.map(register => " {register}:{type_name(@type_of(register))}").join("")
 }
 
-fn step_text(step: Step) -> Text {
-  match step {
-    :create(register, class) => "{register_name(register)} = new C{class}"
-    :move(to, source) => "{register_name(to)} = move {register_name(source)}"
-    :clear(register) => "{register_name(register)} = null"
-    :call(register, name) => "call {register_name(register)} m{name} depth"
-    :call_super(name) => "super m{name} depth"
-    :invoke(function) => "invoke f{function} depth"
-    :jump_if(register, target) => "jump_if {register_name(register)} s{target}"
-    :jump(target) => "jump s{target}"
+fn type_name(type: Type) -> Text {
+  if type is :object(class) { "C{class}" } else { "int" }
+}
+
+Register is Shown {
+  fn text(self) -> Text {
+    match self {
+      :receiver => "self"
+      :parameter(i) => "p{i}"
+      :number(i) => "n{i}"
+      :object(class) => "r{class}"
+    }
   }
+}
+
+fn step_text(step: Step, next: Int) -> Text {
+  match step {
+    :constant(to, value) => "{to} = const {value}"
+    :create(to, class) => "{to} = new C{class}"
+    :move(to, source) => "{to} = move {source}"
+    :clear(register) => "{register} = null"
+    :print(register) => "print {register}"
+    :call(object, name, call) => call_text("call {object} m{name}", call)
+    :call_super(name, call) => call_text("super m{name}", call)
+    :invoke(function, call) => call_text("invoke f{function}", call)
+    :skip_if(register, count) => "jump_if {register} s{next + count}"
+    :skip(count) => "jump s{next + count}"
+    :leave(some(register)) => "return {register}"
+    :leave(none) => "return"
+  }
+}
+
+fn call_text(callee: Str, call: Call) -> Text {
+  text = "{callee}{call.arguments.map(register => " {register}").join("")} depth"
+  if call.result is some(to) { "{to} = {text}" } else { text }
 }
 
 pub data Place { method: Text, instruction: Int }
 pub type Stop = missing_object(Place) | too_deep(Place)
+pub data Outcome { printed: List<Int>, stop: Stop? }
 
 // `max_calls` is how many routines may be in progress, counting main.
-pub fn World.run(self, max_calls: Int, edit printed: List<Int>) fails Stop {
-  var run = Run { world: self, max_calls }
+pub fn World.run(self, max_calls: Int) -> Outcome {
+  var run = Run { world: self, max_calls }, main = Frame { depth: start_depth }
   place = Place { method: "main", instruction: 1 }
-  run.call(place, @routines.size - 1, none, start_depth, edit printed)
-}
+  run.call(place, edit main, @routines.size - 1, :missing, Call {
+    arguments: [],
+    result: none,
+  }) catch stop {
+    return Outcome { printed: run.printed, stop }
+  }
 
-type Run { world: read World, max_calls: Int, in_progress: Int = 1 }
+  Outcome { printed: run.printed, stop: none }
+}
 
 // An object is just its class.
-fn Run.call(
-  edit self,
-  place: Place,
-  number: Int,
-  receiver: Int?,
-  depth: Int,
-  edit printed: List<Int>,
-) fails Stop {
-  if @in_progress == @max_calls { fail Stop.too_deep(place) }
-  @in_progress += 1
-  if depth > 0 { @take_steps(number, receiver, depth - 1, edit printed) }
-  @in_progress -= 1
+type Value = number(Int) | object(Int) | missing
+
+fn Type.initial(self) -> Value {
+  if self == :int { :number(0) } else { :missing }
 }
 
-fn Run.take_steps(edit self, number: Int, receiver: Int?, depth: Int, edit printed: List<Int>)
+type Run { world: read World, max_calls: Int, in_progress: Int = 1, printed: List<Int> = [] }
+
+// `depth` is what the routine passes on.
+type Frame { depth: Int, values: Map<Register, Value> = Map() }
+
+fn Frame.get(self, register: Register) -> Value {
+  @values.get(register) else panic("only a register that's declared is read")
+}
+
+fn Run.call(edit self, place: Place, edit caller: Frame, callee: Int, receiver: Value, call: Call)
     fails Stop {
-  printed.push(number)
+  if @in_progress == @max_calls { fail Stop.too_deep(place) }
+  world = @world
+  routine = world.routines[callee]
+  var frame = Frame { depth: caller.depth - 1 }
+  frame.values[:receiver] = receiver
+  for i, argument in call.arguments { frame.values[:parameter(i)] = caller.get(argument) }
+  for local in world.locals(routine) { frame.values[local] = routine.type_of(local).initial() }
+
+  @in_progress += 1
+  returned = if caller.depth == 0 {
+    routine.signature.result?.local()
+  } else {
+    @take_steps(callee, edit frame)
+  }
+
+  @in_progress -= 1
+  if call.result is some(to) {
+    caller.values[to] = frame.get(returned else panic("only a result that exists is stored"))
+  }
+}
+
+// Returns the register that the routine returns.
+fn Run.take_steps(edit self, number: Int, edit frame: Frame) -> Register? fails Stop {
+  @printed.push(number)
   world = @world
   routine = world.routines[number]
   steps = routine.steps else panic("an abstract method never runs")
-  var registers = List<Int?>.filled(world.parents.size + 1, none), at = 0
-  registers[0] = receiver
-  while at < steps.size {
+  var at = 0
+  loop {
     place = Place { method: routine.full_name(), instruction: first_step + at }
     step = steps[at]
     at += 1
     match step {
-      :create(register, class) => registers[register] = class
-      :move(to, source) => registers[to] = registers[source]
-      :clear(register) => registers[register] = none
-      :call(register, name) => {
-        class = registers[register] else fail Stop.missing_object(place)
-        @call(place, world.target(class, name), class, depth, edit printed)
+      :constant(to, value) => frame.values[to] = :number(value)
+      :create(to, class) => frame.values[to] = :object(class)
+      :move(to, source) => frame.values[to] = frame.get(source)
+      :clear(register) => frame.values[register] = :missing
+      :print(register) => {
+        :number(value) = frame.get(register) else panic("only a number is printed")
+        @printed.push(value)
       }
-      :call_super(name) => {
-        @call(place, world.target(world.parent_for(routine), name), receiver, depth, edit printed)
+      :call(object, name, call) => {
+        :object(class) = frame.get(object) else fail Stop.missing_object(place)
+        @call(place, edit frame, world.target(class, name), frame.get(object), call)
       }
-      :invoke(function) => @call(place, world.function(function), none, depth, edit printed)
-      :jump_if(register, target) => if registers[register] is not none { at = target }
-      :jump(target) => at = target
+      :call_super(name, call) => {
+        callee = world.target(world.parent_for(routine), name)
+        @call(place, edit frame, callee, frame.get(:receiver), call)
+      }
+      :invoke(function, call) => @call(place, edit frame, world.function(function), :missing, call)
+      :skip_if(register, count) => if frame.get(register) is not :missing | :number(0) {
+        at += count
+      }
+      :skip(count) => at += count
+      :leave(register) => return register
     }
   }
 }
@@ -286,15 +483,15 @@ pub fn World.needed(self) -> Needed {
       for at, step in routine.steps else panic("an abstract method is never a target") {
         match step {
           :create(_, class) => next.classes.add(class)
-          :call(register, name) => {
+          :call(register, name, _) => {
             receivers =
               known.classes.keys().filter(class => @is_below(class, routine.class_of(register)))
             targets = Map.of(receivers, class => (class, @target(class, name)))
             next.routines.extend(targets.values())
             next.calls.push(CallSite { routine: number, instruction: first_step + at, targets })
           }
-          :call_super(name) => next.routines.add(@target(@parent_for(routine), name))
-          :invoke(function) => next.routines.add(@function(function))
+          :call_super(name, _) => next.routines.add(@target(@parent_for(routine), name))
+          :invoke(function, _) => next.routines.add(@function(function))
           else => {}
         }
       }

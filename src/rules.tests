@@ -7,7 +7,7 @@ import ./machine { Depth, Fault, usual_max_depth }
 import ./model { World }
 import ./plan
 import ./program
-import ./running { Run, missing_object, run, too_deep, written }
+import ./running { Ending, Run, missing_object, run, too_deep, written }
 
 fn built(world: World, keep_all: Bool = false) -> List<u8> {
   (library_text, client_text) = world.texts()
@@ -18,17 +18,14 @@ fn built(world: World, keep_all: Bool = false) -> List<u8> {
 }
 
 fn model_run(world: World, max_depth: Depth) -> Run {
-  var printed = List<Int>()
-  world.run(max_depth, edit printed) catch stop {
-    ending = match stop {
-      :missing_object(place) => missing_object(place.method, place.instruction)
-      :too_deep(place) => too_deep(place.method, place.instruction)
-    }
-
-    return Run { printed, ending }
+  outcome = world.run(max_depth)
+  ending: Ending = match outcome.stop {
+    none => :finished
+    some(:missing_object(place)) => missing_object(place.method, place.instruction)
+    some(:too_deep(place)) => too_deep(place.method, place.instruction)
   }
 
-  Run { printed }
+  Run { printed: outcome.printed, ending }
 }
 
 // What one program exercised.

@@ -60,6 +60,28 @@ test "a client and its library are written as one program that runs" {
   expect run(untrimmed(cubes)) == Run { printed: [54, 1], ending: missing_object("main", 9) }
 }
 
+test "a call passes its third argument, and stores a result of 0" {
+  client = """
+    function pick a:int b:int c:int -> int
+      local n:int
+      n = multiply a b
+      n = subtract n c
+      return n
+    function main
+      local a:int b:int c:int n:int
+      a = const 3
+      b = const 4
+      c = const 5
+      n = invoke pick a b c
+      print n
+      c = const 12
+      n = invoke pick a b c
+      print n
+      return
+    """
+  expect run(untrimmed(client)) == Run { printed: [7, 0] }
+}
+
 test "an untrimmed download has every method that has code, and full tables" {
   whole = download.read(untrimmed(cubes))
   expect whole.methods.map(method => method.name)
