@@ -1,7 +1,8 @@
 // Random programs, and a slow, plain account of how they run and what trimming should keep.
 //
 // This is written from the spec's words, and uses nothing of the assembler's or the pass's. It has
-// no slots or tables: it finds a method by its name, going up from the object's class.
+// no slots or tables: it finds a method by its name, going up from the object's class, and an
+// object keeps its fields by their names.
 
 import random { Rng }
 
@@ -17,6 +18,8 @@ pub type Step =
   | create(to: Register, class: Int)
   | move(to: Register, source: Register)
   | clear(Register)
+  | get(to: Register, object: Register, field: Int)
+  | set(object: Register, field: Int, source: Register)
   | print(Register)
   | call(object: Register, name: Int, Call)
   | call_super(name: Int, Call)
@@ -31,6 +34,8 @@ pub data Signature { parameters: List<Type>, result: Type? }
 // A method with no steps is abstract. A function has no owner.
 pub data Routine { owner: Int?, name: Int, signature: Signature, steps: List<Step>? }
 
+pub data Field { owner: Int, type: Type }
+
 // The first classes and functions are the library's. The last function is the one that main
 // invokes.
 //
@@ -39,6 +44,7 @@ pub data Routine { owner: Int?, name: Int, signature: Signature, steps: List<Ste
 pub data World {
   parents: List<Int?>,
   library_classes: Int,
+  fields: List<Field> = [],
   routines: List<Routine>,
   unused: Int = 0,
 }
@@ -48,6 +54,7 @@ const function_count = 3
 const library_functions = 1
 const number_count = 3
 const max_parameters = 6
+const max_own_fields = 4
 
 // Each routine takes a depth, and returns at once if that's 0, so every program ends.
 const start_depth = 5
@@ -65,6 +72,11 @@ fn World.lookup(self, class: Int?, name: Int) -> Int? {
 
 fn World.target(self, class: Int?, name: Int) -> Int {
   @lookup(class, name) else panic("only a method that exists is called")
+}
+
+// The fields that a class declares or inherits.
+fn World.fields_of(self, class: Int) -> List<Int> {
+  List.filled_by(@fields.size, i => i).filter(i => @is_below(class, @fields[i].owner))
 }
 
 fn World.can_create(self, class: Int) -> Bool {
@@ -145,6 +157,11 @@ pub fn generate(seed: u64, min_classes: Int = 2, max_classes: Int = 9) -> World 
   signatures = List.filled_by(name_count, _ => draw_signature(edit rng, world.library_classes))
   for class in 0..class_count {
     world.parents.push(if class == 0 or rng.chance(0.1) { none } else { rng.below(class) })
+    visible = if class < world.library_classes { world.library_classes } else { class_count }
+    for _ in 0..rng.between(0, max_own_fields) {
+      world.fields.push(Field { owner: class, type: draw_type(edit rng, visible) })
+    }
+
     for name, signature in signatures {
       if rng.chance(0.5) { continue }
       steps: List<Step>? = if rng.chance(0.1) { none } else { [] }
@@ -200,21 +217,22 @@ fn Author.some_steps(edit self) -> List<Step> {
   class = @rng.below(world.visible_classes(routine))
   holder = @destination(:object(class))
   name = @rng.below(name_count)
-  match @rng.below(12) {
+  match @rng.below(14) {
     0..=4 => if world.can_create(class) {
-      return [Step.create(holder, class)] + if @rng.chance(0.7) { @call(holder, name) } else { [] }
+      steps = [Step.create(holder, class)] + @set_fields(holder)
+      return steps + if @rng.chance(0.7) { @call(holder, name) } else { [] }
     }
     5 => return [:move(holder, @source(:object(class)))]
     6 => return [:clear(holder)]
-    7 | 8 => {
-      // Most calls pass over a missing object, so that programs get further.
-      steps = @call(holder, name)
-      return if @rng.chance(0.8) { unless_missing(holder, steps) } else { steps }
-    }
+    7 | 8 => return @usually_guarded(holder, @call(holder, name))
     9 => if routine.owner is not none { return @call(:receiver, name) }
     10 => if world.lookup(world.parent_for(routine), name) is some(callee)
         and world.routines[callee].steps is not none {
       return @around_call(callee, call => :call_super(name, call))
+    }
+    11 | 12 => {
+      object = @source(:object(class))
+      return @usually_guarded(object, @set_fields(object) + @get_fields(object))
     }
     else => {
       function =
@@ -224,6 +242,34 @@ fn Author.some_steps(edit self) -> List<Step> {
   }
 
   []
+}
+
+// Most uses pass over a missing object, so that programs get further.
+fn Author.usually_guarded(edit self, object: Register, steps: [Step]) -> List<Step> {
+  if @rng.chance(0.8) { unless_missing(object, steps) } else { copy steps }
+}
+
+// Some fields are left as they were.
+fn Author.set_fields(edit self, object: Register) -> List<Step> {
+  var steps = List<Step>()
+  for field in @world.fields_of(@routine.class_of(object)) {
+    if @rng.chance(0.4) { continue }
+    source = @source(@world.fields[field].type)
+    steps += @refill(source) + [:set(object, field, source)]
+  }
+
+  steps
+}
+
+// An object that's read goes to a register that fits, where a later call may use it.
+fn Author.get_fields(edit self, object: Register) -> List<Step> {
+  var steps = List<Step>()
+  for field in @world.fields_of(@routine.class_of(object)) {
+    to = @destination(@world.fields[field].type)
+    steps += [Step.get(to, object, field)] + @show(to)
+  }
+
+  steps
 }
 
 fn unless_missing(object: Register, steps: [Step]) -> List<Step> {
@@ -260,10 +306,16 @@ fn Author.refill(edit self, register: Register) -> List<Step> {
   }
 }
 
-// Prints a number. For an object, it prints something unless that's missing.
+// Prints a number. For an object that isn't missing, it prints something, and then its numbers.
 fn Author.show(self, register: Register) -> List<Step> {
-  if @routine.type_of(register) == :int { return [:print(register)] }
-  unless_missing(register, [:print(:number(0))])
+  :object(class) = @routine.type_of(register) else return [:print(register)]
+  var steps: List<Step> = [:print(:number(0))]
+  for field in @world.fields_of(class) {
+    if @world.fields[field].type != :int { continue }
+    steps.extend([:get(:number(0), register, field), :print(:number(0))])
+  }
+
+  unless_missing(register, steps)
 }
 
 // Draws a register whose value fits this type.
@@ -297,6 +349,10 @@ pub fn World.texts(self) -> (Text, Text) {
     )
     if class == 0 {
       for i in 0..@unused { text.add("method unused{i}\nreturn\n") }
+    }
+
+    for i, field in @fields {
+      if field.owner == class { text.add("field x{i}:{type_name(field.type)}\n") }
     }
 
     for i, routine in @routines {
@@ -358,6 +414,8 @@ fn step_text(step: Step, next: Int) -> Text {
     :create(to, class) => "{to} = new C{class}"
     :move(to, source) => "{to} = move {source}"
     :clear(register) => "{register} = null"
+    :get(to, object, field) => "{to} = get {object} x{field}"
+    :set(object, field, source) => "set {object} x{field} {source}"
     :print(register) => "print {register}"
     :call(object, name, call) => call_text("call {object} m{name}", call)
     :call_super(name, call) => call_text("super m{name}", call)
@@ -392,20 +450,32 @@ pub fn World.run(self, max_calls: Int) -> Outcome {
   Outcome { printed: run.printed, stop: none }
 }
 
-// An object is just its class.
+// An object is its position among the run's.
 type Value = number(Int) | object(Int) | missing
+type Object { class: Int, fields: Map<Int, Value> }
 
 fn Type.initial(self) -> Value {
   if self == :int { :number(0) } else { :missing }
 }
 
-type Run { world: read World, max_calls: Int, in_progress: Int = 1, printed: List<Int> = [] }
+type Run {
+  world: read World,
+  max_calls: Int,
+  in_progress: Int = 1,
+  objects: List<Object> = [],
+  printed: List<Int> = [],
+}
 
 // `depth` is what the routine passes on.
 type Frame { depth: Int, values: Map<Register, Value> = Map() }
 
 fn Frame.get(self, register: Register) -> Value {
   @values.get(register) else panic("only a register that's declared is read")
+}
+
+fn Frame.object(self, register: Register, place: Place) -> Int fails Stop {
+  :object(position) = @get(register) else fail Stop.missing_object(place)
+  position
 }
 
 fn Run.call(edit self, place: Place, edit caller: Frame, callee: Int, receiver: Value, call: Call)
@@ -444,15 +514,26 @@ fn Run.take_steps(edit self, number: Int, edit frame: Frame) -> Register? fails 
     at += 1
     match step {
       :constant(to, value) => frame.values[to] = :number(value)
-      :create(to, class) => frame.values[to] = :object(class)
+      :create(to, class) => {
+        frame.values[to] = :object(@objects.size)
+        fields = Map.of(world.fields_of(class), i => (i, world.fields[i].type.initial()))
+        @objects.push(Object { class, fields })
+      }
       :move(to, source) => frame.values[to] = frame.get(source)
       :clear(register) => frame.values[register] = :missing
+      :get(to, object, field) => {
+        frame.values[to] = @objects[frame.object(object, place)].fields.get(field)
+          else panic("only a field that the object has is read")
+      }
+      :set(object, field, source) => {
+        @objects[frame.object(object, place)].fields[field] = frame.get(source)
+      }
       :print(register) => {
         :number(value) = frame.get(register) else panic("only a number is printed")
         @printed.push(value)
       }
       :call(object, name, call) => {
-        :object(class) = frame.get(object) else fail Stop.missing_object(place)
+        class = @objects[frame.object(object, place)].class
         @call(place, edit frame, world.target(class, name), frame.get(object), call)
       }
       :call_super(name, call) => {

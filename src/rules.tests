@@ -137,6 +137,18 @@ test "the random programs have every kind of call and of ending" {
   expect runs.count(one => one.ending is :finished) >= 30
 }
 
+test "the random programs can reach later fields, later arguments and results" {
+  codes = List.filled_by(100, seed => {
+    download.read(built(model.generate(u64(seed)))).methods.flat_map(method => method.code)
+  })
+
+  expect codes.count(code => code.any(one => one is :get(_, _, field) and field >= 3)) >= 30
+  expect codes.count(code => code.any(one => one is :set(_, field, _) and field >= 3)) >= 30
+  expect codes.count(code => {
+    code.any(one => one is :call(call) and call.arguments.size >= 5 and call.result is not none)
+  }) >= 30
+}
+
 test "the rules hold for large programs too" {
   set_time_limit(120s)
   var most_methods = 0, virtual = 0

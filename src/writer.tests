@@ -82,6 +82,53 @@ test "a call passes its third argument, and stores a result of 0" {
   expect run(untrimmed(client)) == Run { printed: [7, 0] }
 }
 
+test "an object's own field is apart from each that it inherits" {
+  client = """
+    class Box
+      field width:int
+      field height:int
+    class Crate extends Box
+      field depth:int
+    function main
+      local crate:Crate n:int
+      crate = new Crate
+      n = const 1
+      set crate width n
+      n = const 2
+      set crate height n
+      n = const 3
+      set crate depth n
+      n = get crate width
+      print n
+      n = get crate height
+      print n
+      n = get crate depth
+      print n
+      return
+    """
+  expect run(untrimmed(client)) == Run { printed: [1, 2, 3] }
+}
+
+// No random program has so many that a position takes more than a byte.
+test "each of three hundred arguments and fields keeps its own value" {
+  numbers = List.filled_by(300, i => i)
+  client = """
+    class Wide
+    {numbers.map(i => "field f{i}:int").join("\n")}
+    method fill {numbers.map(i => "p{i}:int").join(" ")}
+    {numbers.map(i => "set self f{i} p{i}").join("\n")}
+    return
+    function main
+    local wide:Wide n:int
+    {numbers.map(i => "local n{i}:int\nn{i} = const {i}").join("\n")}
+    wide = new Wide
+    call wide fill {numbers.map(i => "n{i}").join(" ")}
+    {numbers.map(i => "n = get wide f{i}\nprint n").join("\n")}
+    return
+    """
+  expect run(untrimmed(client)) == Run { printed: numbers }
+}
+
 test "an untrimmed download has every method that has code, and full tables" {
   whole = download.read(untrimmed(cubes))
   expect whole.methods.map(method => method.name)
