@@ -133,10 +133,7 @@ pub proof fn a_changed_byte_is_refused(good: [u8], damaged: [u8], at: Size, byte
   claim not (read(good) succeeds and read(damaged) succeeds)
 
   end = good.size - sum_size
-  if at < end {
-    prove damaged[..end] == good[..end].with_item_at(at, byte)
-    crc.crc32_shows_change(0, good[..end], at, byte)
-  }
+  if at < end { crc.crc32_shows_change(0, good[..end], at, byte) }
 }
 
 fn is_closed(code: [Instruction]) -> Bool {

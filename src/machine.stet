@@ -4,7 +4,7 @@
 // and that's what each local and field starts as. Objects are never freed.
 //
 // A download carries no types. The assembler has checked them, so one that misuses a value has been
-// damaged since.
+// edited since, and given a new sum.
 
 must not panic
 

@@ -209,6 +209,8 @@ fn Writer.flush<E>(edit self, add: fn([u8]) fails E) fails E {
   // No claim can name a call of `add`, so this is the one place that calls it and notes what it
   // got.
   add(@out.contents())
+
+  // A sum that's carried from piece to piece is the sum of them all.
   proof crc.crc32_of_concatenation(0, @sent, @out.contents())
   @sent = proof_only(@output())
   @flushed += @out.size
