@@ -1,7 +1,7 @@
 # Notes
 
 ## Open questions
-None.
+- Does rule 7 have to hold on a machine with memory to spare for billions of entries? `build` numbers things in 32 bits, and would panic past that. From the code, the smallest such input is a client that calls on 17 million classes of 256 methods each, and takes over 16 GB first. That hasn't been run. Here it's treated as running out of memory, since wider numbers would cost every build.
 
 ## Rules that must always hold
 1. My download has every method that a class I create could run for a call I can reach, including the ones that it inherits.

@@ -74,7 +74,7 @@ In the first, a download is about 1.5 MB in place of 33 MB. The time grows with 
 src/main.counts is a profile that the compiler uses, and saves about a tenth of the time. After rewriting the busy code, take it again with `stet build --profile`, on a script that uses `build`, `build --keep-all`, `run` and `show`.
 
 ## What's proved, and what's tested
-The rules are in NOTES.md. src/rules.stet says what the claims mean by them, and src/proofs has the longer lemmas. A proof is about a build that finishes: only the download reader is proved not to panic.
+The rules are in NOTES.md. src/rules.stet says what the claims mean by them, and src/proofs has the longer lemmas. A proof about `build` is about one that finishes: that it doesn't panic is only tested.
 
 ### Proved of trimming
 These hold for any program, as the assembler has left it (`trimmed` in src/plan.stet, and `write` in src/writer.stet).
@@ -82,20 +82,24 @@ These hold for any program, as the assembler has left it (`trimmed` in src/plan.
 - **Nothing is extra.** Any set of classes and methods that's complete in that way has all of the download's, and none is there twice. Each entry in a table is used by a call that could be made on that class.
 - **A call is direct exactly when one method could answer it,** and then it goes to that method. It has no target exactly when no created class could receive it.
 - **The compacted tables are right.** A call that stays virtual finds, in its new slot, the method that it would have run, in every created class that could receive it.
-- **That's what is written.** The bytes have those classes and methods in order, with those tables, and each call and `new` has the opcode and the operand that were decided for it.
+- **That's what is written.** The bytes have those classes and methods in order, with those tables, and each call and `new` has the opcode and the operand that were decided for it. They end with the CRC-32 of all the rest.
 
 Where these proofs stop:
 - They start from each class's parent, each method's slot and each method's packed body. That the assembler gets those from the text is only tested: that a name finds its class or method, that an override shares a slot, that an id finds its own body, and that the type checks keep a register to its class or one below it.
 - They end at the writer's buffer. The names in a download, the counts in the summary, and the few lines that choose the plan and pass the buffer on to the file are only tested. So is the plan for `--keep-all`.
 - That a trimmed program prints what the whole one would rests on them, but is itself only tested.
 
+### Proved of `run` and `show`
+- **If any one byte of a good download is changed, it's refused.** The reader only accepts bytes that end with the right sum, and nothing can be run or shown until it has. That a download which is cut short is refused, that a good one is accepted, and the words of each message are only tested.
+- **No file can make either command panic,** even one that was edited and given a right sum. They can still run out of memory. A download that's accepted has a method to start with, each of its methods ends with a return or a jump, and each register, jump target, class and method that it names exists.
+- **A run never has more calls in progress than its limit.** Only a call at the limit fails as too deep, and that call is the one reported. That the limit is 1,000,000 is only tested.
+- A direct, virtual or no-target call on a missing object stops the machine, at any depth, and it reports that method and that instruction. What the machine's other steps do is only tested, including arguments, results, fields, and `get` and `set` on a missing object.
+
 ### Proved of the other parts
 - A line is split into the words that a scan of one byte at a time would find. It's refused just when it has a stray character outside a comment, and is an assignment just when its second word is `=` and more follow. Cutting a file into pieces, passing over a byte-order mark and knowing which word is which instruction are only tested.
 - The search for declarations finds each line whose first word begins with a keyword's first two letters, in order, and no other.
 - A packed body reads back with just the classes and callees that were drafted in it, in order. That its other bytes and its jumps survive, and that each gap keeps its place among them, are only tested.
 - Each class and method gets one number, which leads back to it. The buffer's varints are the standard encoding of every number. The assembler's shortcut for small operands is only tested.
-- A direct, virtual or no-target call on a missing object stops the machine, which reports that method and that instruction. The machine's other steps, including `get` and `set` on a missing object, are only tested.
-- No bytes can make the download reader panic. A download that it accepts has a method to start with, and each of its methods ends with a return or a jump. That it accepts good downloads is only tested.
 
 The compiler also checks that the tool writes a file only by an all-or-nothing save.
 
@@ -104,13 +108,14 @@ The compiler also checks that the tool writes a file only by an all-or-nothing s
 - A class comes after its parent and has all of its slots, a call's slot is in its class's table, and whatever a download's code or tables name is in the download. Only a bug could break one of these, and it would stop the build with a panic.
 
 ### Tested
-On random programs, against a slow model that shares no code with the pass. They have no fields or results, which are only tested on handwritten programs. Some have ids and slots past 255, and more methods than one batch.
+On random programs, against a slow model that shares no code with the pass. They have fields, results and up to seven arguments, which are numbers or objects. Their only arithmetic is on a count that makes them end, so the operators are tested on handwritten programs. Some have ids and slots past 255, and more methods than one batch.
 - A download has exactly the classes and methods that the model says are needed, including inherited ones.
 - Each call goes where the model says for every created class, every table entry is used by some call, and no table has a method twice.
-- Trimmed or not, a program prints what the model does, and fails at the same instruction.
+- Trimmed or not, a program prints what the model does, and fails at the same instruction, under each small limit on depth too. test/depth.sh tries the real limit with each kind of call.
+- A download is refused if any one of its bytes is changed, or if it's cut short at any length.
 
 Against the plain version, which is kept in src/plain: these get the same bytes, or the same message at the same line. test/catalog.sh checks the sums of its eighty downloads.
 - Random programs, with and without a byte-order mark, and programs that are large in one way.
 - Programs with a few random changes to their words, and two short ones with an odd character at each position, or cut off there.
 
-Also tested: the assembler's errors and type checks, that a great many declarations of any one kind are quick, programs and downloads with small random changes, that a client's download is the same when it's built alone, that it never replaces another's or an input, even on a disk that ignores case, that an edit that changes a library's time is noticed while it's read in pieces, and that a kill, a power cut or a failing disk leaves the old download or the new one.
+Also tested: the assembler's errors, its type checks wherever a value can go and with each pair of six types, that a great many declarations of any one kind are quick, programs and downloads with small random changes, that a client's download is the same when it's built alone, that it never replaces another's or an input, even on a disk that ignores case, that an edit that changes a library's time is noticed while it's read in pieces, and that a kill, a power cut or a failing disk leaves the old download or the new one.
