@@ -1,25 +1,31 @@
 # Notes
 
 ## Open questions
-- Does rule 7 have to hold on a machine with memory to spare for billions of entries? `build` numbers things in 32 bits, and would panic past that. From the code, the smallest such input is a client that calls on 17 million classes of 256 methods each, and takes over 16 GB first. That hasn't been run. Here it's treated as running out of memory, since wider numbers would cost every build.
+None.
 
 ## Rules that must always hold
 1. My download has every method that a class I create could run for a call I can reach, including the ones that it inherits.
 2. My download has nothing else: no method that nobody can reach, no class that's never created, and no table entry that no call uses.
 3. A call becomes direct only when exactly one method could answer it.
 4. My trimmed program prints what the whole one would, and fails in the same place, both when it calls through a missing object and when its calls go too deep.
-5. My download depends only on my program and the library, and never on the other clients that are built with it.
+5. My download depends only on my program and the library, and never on the other clients that are built with it, or on their settings.
 6. A bad program or a damaged download gets a message. If any one byte of a download is changed, or it's cut short anywhere, none of it runs or is shown. A download is never left half written.
-7. No program or download crashes any command, short of running out of memory.
+7. No program or download crashes any command, short of running out of memory. Outgrowing the 32-bit numbers that a build uses counts as that.
+8. My download is exactly what I'd get if the code that I switched off had never been written. A `local` line counts wherever it is.
+9. Each size that `switches` gives is the size that `build` would write.
 
 ## Other rules
-- A call's possible targets come from the created classes at or below its register's type. Every instruction of a reachable method counts, even one that's always jumped over. So a `new` or a call there keeps methods that never run, and may keep another call virtual.
+- A call's possible targets come from the created classes at or below its register's type. Every instruction that the switches leave in a reachable method counts, even one that's always jumped over. So a `new` or a call there keeps methods that never run, and may keep another call virtual.
 - A call has no target if no class that could receive it is ever created. Its object can only be missing, so it becomes an instruction that fails as the call would have. It isn't counted as direct.
 - "The same place" is the same method and the same instruction in it, after the same output. So a download keeps the names of its methods.
 - A class that's created keeps all of its fields.
 - A client may create any number of classes, and its build holds a full table for each. So 25,000 that each inherit 20,000 methods take 1.9 GB, and a whole chain of 20,000 takes 2.6 GB. Each core builds up to two clients at once.
 - A client can extend the library's classes, but can't reuse one of its class or function names. The library can't name anything of a client's.
-- All the code is checked, so a mistake in a method that nobody reaches is still an error. Only one of a file's errors is reported: the first in a `class` line, or else in another declaration, or else in the code.
+- All the code is checked, so a mistake in a method that nobody reaches, or in a part that isn't chosen, is still an error. Only one of a file's errors is reported: the first in the `switch` and `turn` lines at its top, or else in a `class` line, or else in another declaration, or else in the code.
+- A block that's left open is reported only if its method's lines have no other mistake, and of several, the outermost is. A jump forward into a part isn't reported while a block is left open, since the missing `end` may be the cause.
+- A block may follow a method's last instruction, if it has no instruction or label in it.
+- A switch's name follows the rules for any other name. Turning a switch to its default is allowed, and counts as turning it.
+- `switches` gives the sizes of trimmed downloads. It writes nothing, so it accepts two clients that would have the same download.
 - A client that fails doesn't hold up the others, and its old download stays. The exit code is the highest of the failures'. But running out of memory ends the whole build.
 - Nothing is written if the library is bad, if two clients would have the same download, or if a download would replace an input. A download isn't written through a link.
 - Two clients' names count as the same if they differ only in case, in how an accent is encoded or in spaces at the start. That's so on every disk, even one that could keep both downloads.
