@@ -15,16 +15,21 @@ import ./program { ClassId, Field, Method, Piece, Program, Selector, Type, Unit,
 import ./scope { Scope }
 import ./source { usual_piece_size }
 import ./statements { Statement, Statements }
+import ./switches { Role }
 import ./words { Line, Mistake, Term, Word, line_at, padded, padding }
 
 pub fn assemble_library(text: Str, piece_size: Size = usual_piece_size) -> Unit fails source.Error {
   empty = Unit {}
-  var program = assemble(empty, text, piece_size)
+  var program = assemble(empty, text, piece_size, :library)
   take program.own
 }
 
-pub fn assemble(library: Unit, text: Str, piece_size: Size = usual_piece_size) -> Program
-    fails source.Error {
+pub fn assemble(
+  library: Unit,
+  text: Str,
+  piece_size: Size = usual_piece_size,
+  role: Role = :client,
+) -> Program fails source.Error {
   from library
 
   file = text.bytes
@@ -35,7 +40,7 @@ pub fn assemble(library: Unit, text: Str, piece_size: Size = usual_piece_size) -
       outline.read(padded(file[bounds[k]..bounds[k + 1]]), bounds[k])
     })
 
-    var program = declarations.declare(library, outlines)
+    var program = declarations.declare(library, outlines, role)
     code = parallel.filled_by(count, k => {
       assemble_piece(program, k, padded(file[bounds[k]..bounds[k + 1]]))
     })
@@ -141,8 +146,15 @@ inline fn Assembler.assemble(
         continue
       }
       :other => {
-        if is_assigned { _ = @destination(first) }
-        if is_assigned or not is_label(first, line) { fail unknown(first) }
+        if is_assigned {
+          _ = @destination(first)
+          fail unknown(first)
+        }
+
+        if not is_label(first, line) {
+          fail if switches.begins_line(first) { switches.too_late(first) } else { unknown(first) }
+        }
+
         @add_label(first, instructions)
         is_closed = false
         continue

@@ -5,14 +5,18 @@ import parallel
 import ./names { Index }
 import ./outline { Outline, repeated_field }
 import ./program { Class, ClassId, Method, Piece, Program, Signature, Unit, int_type }
+import ./switches { Role }
 import ./words { Mistake, Word, blank, word_byte }
 
 // A mistake's offset is from the start of the file.
-pub fn declare(library: Unit, take outlines: List<Outline>) -> Program fails Mistake {
+pub fn declare(library: Unit, take outlines: List<Outline>, role: Role = :client) -> Program
+    fails Mistake {
   from library
 
+  var program = Program { library, own: Unit { settings: library.settings } }
+  outlines[0].switch_lines.apply(edit program, role)
+
   // Classes are named first, since a field or a parameter can have the type of a later one.
-  var program = Program { library }
   program.own.class_index = Index.new(outlines.sum(outline => outline.classes.size))
   for number, outline in outlines {
     name_classes(edit program, outline, u32(library.pieces.size + number)) catch mistake {

@@ -41,7 +41,7 @@ fn read_in_pieces(path: Path, piece_size: Size) -> Unit? {
     })
 
     empty = Unit {}
-    var program = declarations.declare(empty, outlines)
+    var program = declarations.declare(empty, outlines, :library)
     code =
       cores.map(numbers, k => assembler.assemble_piece(program, k, read_piece(file, bounds, k)))
     assembler.add_code(edit program, code)

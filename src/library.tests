@@ -28,6 +28,8 @@ test "every piece is checked" {
   expect read_in_pieces("lib.cls", 1) fails io.Error { reason: :not_utf8, .. }
   io.save("lib.cls", "{good}print x")
   expect read_in_pieces("lib.cls", 1) fails Mistake { message: "there's no register 'x'", .. }
+  io.save("lib.cls", "switch a on\nturn a off\n{good}")
+  expect read_in_pieces("lib.cls", 1) fails Mistake { message: "only a client can turn 'a'", .. }
 }
 
 test "text that changes between the two readings causes no panic" {

@@ -3,6 +3,7 @@
 import ./names { Index, Names, Span }
 import ./program { Class, MethodEntry, Piece }
 import ./source
+import ./switches { SwitchLines }
 import ./words { Line, Mistake, Term, Word, blank, line_at, padding }
 
 // What a method's first line has after its name. Methods that have the same text there share one.
@@ -11,6 +12,7 @@ pub data SignatureLine { at: Size, is_abstract: Bool }
 // The names of types are still text here. Every offset is from the start of the piece.
 pub data Outline {
   piece: Piece,
+  switch_lines: SwitchLines = SwitchLines.new(),
   classes: List<Class> = [],
   class_lines: List<Size> = [],
   class_names: Names = Names.new(),
@@ -21,7 +23,8 @@ pub data Outline {
   signature_texts: Names = Names.new(),
   functions: List<u32> = [],  // their positions among the methods
 
-  // The first mistake of each kind. Those in class lines are reported before any of the others.
+  // The first mistake of each kind. Those in class lines or above them are reported before the
+  // others.
   class_mistake: Mistake? = none,
   member_mistake: Mistake? = none,
 }
@@ -32,9 +35,8 @@ type Reader { outline: Outline, signatures: Index = Index.new(), is_in_class: Bo
 pub simd fn read(text: [u8], offset: Size) -> Outline {
   var reader = Reader { outline: Outline { piece: Piece { offset } } }
   start = source.first_line(text, offset)
-  first = next_word(text, start)
-  if first < text.size - padding and not words.word_at(text, first).term().is_keyword() {
-    reader.outline.class_mistake = Mistake { at: first, message: "expected a class or a function" }
+  read_top(text, start, edit reader.outline.switch_lines) catch mistake {
+    reader.outline.class_mistake = mistake
     return take reader.outline
   }
 
@@ -57,6 +59,26 @@ pub simd fn read(text: [u8], offset: Size) -> Outline {
 
   reader.outline.piece.shrink_to_fit()
   take reader.outline
+}
+
+// Reads the lines before the first declaration. Only a file's first piece has any.
+fn read_top(text: [u8], start: Size, edit switch_lines: SwitchLines) fails Mistake {
+  var at = next_word(text, start)
+  while at < text.size - padding and not words.word_at(text, at).term().is_keyword() {
+    if not is_switch_line(text, at) {
+      fail Mistake { at, message: "expected a class or a function" }
+    }
+
+    var (line, end) = line_at(text, at)
+    switch_lines.add(edit line)
+    at = next_word(text, end.next)
+  }
+}
+
+fn is_switch_line(text: [u8], at: Size) -> Bool fails Mistake {
+  if not switches.begins_line(words.word_at(text, at)) { return false }
+  var line = line_at(text, at).0
+  not line.destination().1
 }
 
 // Passes over blanks, line breaks and comments.
@@ -110,6 +132,7 @@ inline fn Reader.add_member(edit self, text: [u8], at: Size, term: Term) fails M
   if term is :method | :function { return }
   after = next_word(text, end.next)
   if after < text.size - padding and not words.word_at(text, after).term().is_keyword() {
+    if is_switch_line(text, after) { fail switches.too_late(words.word_at(text, after)) }
     fail line_at(text, after).0.mistake("only a method or a function can have instructions")
   }
 }

@@ -136,6 +136,12 @@ pub data Unit {
   pieces: List<Piece> = [],
   method_count: Size = 0,
   block_pieces: List<u32> = [],
+  switch_names: Names = Names.new(),
+  switch_index: Index = Index.new(),  // of positions in `switch_names`
+
+  // Whether each switch is on. A client has its own copy of the library's, and then its own
+  // switches.
+  settings: List<Bool> = [],
 }
 
 // The body of a method that's in this piece or a later one.
@@ -163,6 +169,10 @@ inline fn Unit.method(self, id: MethodId, position: Size) -> Method {
 
 inline fn Unit.find_class(self, name: Word, hash: u32) -> u32? {
   @class_index.find(hash, position => @class_names.get(position).is_same(name))
+}
+
+fn Unit.find_switch(self, name: Word, hash: u32) -> u32? {
+  @switch_index.find(hash, position => @switch_names.get(position).is_same(name))
 }
 
 pub data Program { library: read Unit, own: Unit = Unit {}, classes_in_pieces: Size = 0 }
@@ -266,6 +276,26 @@ pub inline fn Program.find_function(self, name: Word) -> Method? {
   id = @library.function_index.find(hash, id => @method(MethodId(id)).name().is_same(name))
     else @own.function_index.find(hash, id => @method(MethodId(id)).name().is_same(name))
   @method(MethodId(try id))
+}
+
+pub inline fn Program.settings(self) -> [Bool] { @own.settings }
+
+// Returns a position in the settings.
+pub fn Program.find_switch(self, name: Word) -> Size? {
+  hash = name.hash()
+  if @library.find_switch(name, hash) is some(position) { return Int(position) }
+  @library.settings.size + try @own.find_switch(name, hash)
+}
+
+pub fn Program.switch_name(self, switch: Size) -> Word {
+  own_index = switch - @library.settings.size
+  if own_index < 0 { @library.switch_names.get(switch) } else { @own.switch_names.get(own_index) }
+}
+
+pub fn Program.add_switch(edit self, name: Word, is_on: Bool) {
+  @own.switch_index.add(name.hash(), u32(@own.switch_names.count()))
+  @own.switch_names.add(name)
+  @own.settings.push(is_on)
 }
 
 // Returns the class that declares a field, and the field's index in that class's piece.

@@ -214,6 +214,7 @@ test "any character can be replaced or come before another, and a file can end a
   text = each(
     "function main\n local a:A\nb:\na = new A\ncall a f\njump b\nclass A\nmethod f\nreturn",
     "class A\nfield n:int\nabstract f a:A -> A\nclass B extends A\nfunction main\nreturn",
+    "switch a on\nswitch b off\nturn a off\nfunction main\nreturn",
   )
 
   expect compared("", text) is :built(_, _, _, _)

@@ -11,15 +11,15 @@ import ./source { Declaration, Lines }
 
 pub fn assemble_library(text: Str) -> Unit fails source.Error {
   empty = Unit {}
-  var program = assemble(empty, text)
+  var program = assemble(empty, text, is_library: true)
   take program.own
 }
 
-pub fn assemble(library: Unit, text: Str) -> Program fails source.Error {
+pub fn assemble(library: Unit, text: Str, is_library: Bool = false) -> Program fails source.Error {
   from library
 
-  all = source.declarations(text)
-  var program = declarations.declare(library, all)
+  (top, all) = source.declarations(text)
+  var program = declarations.declare(library, top, all, is_library)
 
   // These are in the same order as the program's own methods.
   sources = all.filter(declaration => declaration.keyword is :method | :abstract | :function)
@@ -121,6 +121,7 @@ fn Assembler.add_instruction(edit self, words: [Str]) {
   @body.instruction_count += 1
   match words {
     [to, "=", _, ..] => @add_assignment(@destination(to), words[2..])
+    ["switch" | "turn", ..] => fail @lines.too_late(words)
     ["set", object_name, field_name, source_name] => {
       object = @register(object_name)
       field = @field(object, field_name)

@@ -3,10 +3,12 @@
 import ./program { Class, ClassId, Field, Method, MethodId, Program, Type, Unit }
 import ./source { Declaration, Lines }
 
-pub fn declare(library: Unit, declarations: [Declaration]) -> Program fails source.Error {
+pub fn declare(library: Unit, top: Lines, declarations: [Declaration], is_library: Bool) -> Program
+    fails source.Error {
   from library
 
   var program = Program { library }, words = List<Str>()
+  program.own.settings = read_settings(library, top, is_library)
 
   // Classes are named first, since a field or a parameter can have the type of a later one.
   for declaration in declarations {
@@ -43,11 +45,37 @@ pub fn declare(library: Unit, declarations: [Declaration]) -> Program fails sour
     }
 
     if keyword is not :method | :function and lines.next(edit words) {
+      if source.is_switch_line(words) { fail lines.too_late(words) }
       fail lines.error("only a method or a function can have instructions")
     }
   }
 
   program
+}
+
+fn read_settings(library: Unit, take lines: Lines, is_library: Bool) -> Map<Text, Bool> {
+  var settings = library.settings, turned = Set<Text>(), words = List<Str>()
+  stray = "expected a class or a function"
+  loop {
+    has_words = lines.next(edit words) catch e {
+      fail if lines.first_word() is "switch" | "turn" { e } else { lines.error(stray) }
+    }
+
+    if not has_words { return settings }
+    if not source.is_switch_line(words) { fail lines.error(stray) }
+    [first, name, "on" | "off"] =
+      words else fail lines.error("expected '{words[0]} NAME on' or '{words[0]} NAME off'")
+    lines.check_name(name)
+    if first == "switch" {
+      if settings.has(name) { fail lines.error("there's already a switch '{name}'") }
+    } else {
+      if is_library { fail lines.error("only a client can turn '{name}'") }
+      if not settings.has(name) { fail lines.error("there's no switch '{name}'") }
+      if not turned.add(name) { fail lines.error("'{name}' has already been turned") }
+    }
+
+    settings[name] = words[2] == "on"
+  }
 }
 
 // Reads a word such as `width:int`.

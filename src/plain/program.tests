@@ -58,6 +58,7 @@ pub data Unit {
   methods: List<Method> = [],
   class_ids: Map<Text, ClassId> = Map(),
   function_ids: Map<Text, MethodId> = Map(),
+  settings: Map<Text, Bool> = Map(),  // a client's include the library's
 }
 
 pub data Program { library: read Unit, own: Unit = Unit {} }

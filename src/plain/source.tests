@@ -12,7 +12,8 @@ const blank = ascii_set(" \t\r")
 const word_byte = ascii_set_where(c => c > ' ' and c != '#')
 const name_byte = ascii_set_where(c => c is 'a'..='z' | 'A'..='Z' | '0'..='9' | '_')
 
-pub fn declarations(file: Str) -> List<Declaration> {
+// Returns the lines before the first declaration, and the declarations.
+pub fn declarations(file: Str) -> (Lines, List<Declaration>) {
   text = file.trim_prefix("\u{feff}")  // Some editors begin a file with this byte-order mark.
   var found = List<Declaration>(), start = 0, at = 0, line = 0
   while at < text.size {
@@ -23,18 +24,31 @@ pub fn declarations(file: Str) -> List<Declaration> {
       if edit found.last() is some(previous) { previous.text = text[start..at] }
       found.push(Declaration { keyword, line, text: text[at..] })
       start = at
-    } else if found.is_empty() and text.get(word_start) is some(c) and c is not '\n' | '#' {
-      fail Error { line, message: "expected a class or a function" }
     }
 
     at = word_start + text[word_start..].find_or_end('\n') + 1
   }
 
-  found
+  top = text[..text.size - found.sum(declaration => declaration.text.size)]
+  (Lines { rest: top, number: 0 }, found)
+}
+
+pub fn is_switch_line(words: [Str]) -> Bool {
+  words is ["switch" | "turn", ..] and words is not [_, "=", _, ..]
+}
+
+pub fn Lines.too_late(self, words: [Str]) -> Error {
+  @error("a '{words[0]}' line must come before the first class or function")
+}
+
+// The first word of the line that was read last, even if that line couldn't be split.
+pub fn Lines.first_word(self) -> Str {
+  start = @last.skip(0, blank)
+  @last[start..@last.skip(start, word_byte)]
 }
 
 // Reads the lines of a declaration, and passes over those that have no words.
-pub type Lines { rest: Str, pub readonly number: Int }
+pub type Lines { rest: Str, last: Str = "", pub readonly number: Int }
 
 pub fn Declaration.lines(self) -> Lines { Lines { rest: @text, number: @line - 1 } }
 
@@ -44,7 +58,7 @@ pub fn Lines.next(edit self, edit words: List<Str>) -> Bool {
   while words.is_empty() and not @rest.is_empty() {
     @number += 1
     (line, rest) = @rest.cut('\n')
-    @rest = rest else ""
+    (@last, @rest) = (line, rest else "")
     var at = line.skip(0, blank)
     while at < line.size and line[at] != '#' {
       end = line.skip(at, word_byte)
