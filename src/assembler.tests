@@ -1,4 +1,5 @@
 import ./body { Unpacked, read_back }
+import ./stretches { Chooser }
 
 const library_text = """
   class Shape
@@ -20,7 +21,8 @@ fn in_method(lines: Str) -> Text {
 fn body_of(lines: Str) -> Unpacked {
   library = assemble_library(library_text)
   whole = assemble(library, in_method(lines))
-  read_back(whole.method(program.MethodId(u32(whole.method_count() - 1))).body())
+  method = whole.method(program.MethodId(u32(whole.method_count() - 1)))
+  read_back(method.body(Chooser.new()))
 }
 
 fn complaint(text: Str) -> Text {

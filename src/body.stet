@@ -9,6 +9,7 @@
 
 part proofs/body
 
+import leb128
 import ./buffer { Buffer, unpacked }
 import ./program { ClassId, MethodId, Selector }
 
@@ -302,6 +303,50 @@ pub inline fn Draft.finish<E>(
     reads_on(added, runs(code, then_end) + rest)
     runs_end(code, rest)
   }
+}
+
+// A point in a draft.
+pub data Mark { offset: Size = counts_size, gap_count: Size = 0 }
+
+pub inline fn Draft.mark(self) -> Mark { Mark { offset: @code.size, gap_count: @gaps.size } }
+
+// Adds what's between two marks to `out`, as runs that don't end a body. A jump's target is left
+// out, so one can only come last.
+pub fn Draft.put_stretch(self, first: Mark, end: Mark, edit out: Buffer) {
+  var copied = first.offset
+  for gap in @gaps[first.gap_count..end.gap_count] {
+    if gap.kind == then_jump {
+      put_runs(edit out, @code.padded(), copied, gap.offset, then_more)
+      copied = gap.offset + 1
+      continue
+    }
+
+    put_runs(edit out, @code.padded(), copied, gap.offset, gap.kind)
+    out.put_packed(gap.numbers, gap.size)
+    copied = gap.offset
+  }
+
+  if copied != end.offset {
+    put_runs(edit out, @code.padded(), copied, end.offset, then_more)
+  }
+}
+
+// A last run with no code, and the padding that a body's readers need.
+pub const ending = List<u8>.filled_by(1 + buffer.short, i => if i == 0 { then_end << 5 } else { 0 })
+
+// A run that has just this number.
+pub spec fn number_run(number: Int) -> [u8] {
+  require number >= 0
+
+  [u8(leb128.encoding(number).size % 32)] + leb128.encoding(number)
+}
+
+pub inline fn put_number_run(edit out: Buffer, number: u32) {
+  claim out.contents() == (old out).contents() + number_run(number)
+
+  (bytes, size) = buffer.packed_number(number)
+  out.put_byte(u8(size))
+  out.put_packed(bytes, size)
 }
 
 inline fn put_runs(edit out: Buffer, code: [u8], start: Size, end: Size, kind: u8) {

@@ -6,6 +6,7 @@
 import ./body { Body, Use, uses_in }
 import ./names { Index, Members, Names, Span }
 import ./offsets { Offsets }
+import ./stretches { Chooser, Stretch, Stretches, chosen_body }
 import ./words { Mistake, Word }
 
 pub type ClassId = distinct u32
@@ -65,6 +66,7 @@ pub data Piece {
   parameter_types: List<Type> = [],
   code: List<u8> = [],  // the methods' bodies, one after another
   starts: Offsets = Offsets.new(),
+  stretches: Stretches = Stretches.new(),
 }
 
 pub fn Piece.shrink_to_fit(edit self) {
@@ -96,14 +98,30 @@ inline fn Method.start(self) -> Size { @piece.starts.get(@index) }
 pub inline fn Method.result(self) -> Type? { @signature().result }
 pub inline fn Method.is_abstract(self) -> Bool { @signature().is_abstract }
 
-pub spec fn Method.packed(self) -> [u8] { @piece.code_from(@index) }
+pub inline fn Method.stretches(self) -> [Stretch] { @piece.stretches.of(@index) }
 
-spec fn Piece.code_from(self, index: Int) -> [u8] { @code[min(@starts.at(index), @code.size)..] }
+pub spec fn Method.packed(self, settings: [Bool]) -> [u8] { @piece.code_from(@index, settings) }
 
-pub inline fn Method.body(self) -> Body {
-  claim result.rest() == @packed()
+spec fn Piece.code_from(self, index: Int, settings: [Bool]) -> [u8] {
+  chosen_body(@code[min(@starts.at(index), @code.size)..], @stretches.at(index), settings)
+}
 
-  Body { bytes: @piece.code, start: @start() }
+// Gets the method's body ready. One with no blocks is ready as it's stored.
+pub inline fn Method.choose(self, settings: [Bool], edit chooser: Chooser) {
+  claim @body(chooser).rest() == @packed(settings)
+
+  if not @stretches().is_empty() {
+    chooser.choose(@piece.code[@start()..], @stretches(), settings)
+  }
+}
+
+// This has to be the method that the chooser was last used for.
+pub inline fn Method.body(self, chooser: Chooser) -> Body {
+  if @stretches().is_empty() {
+    Body { bytes: @piece.code, start: @start() }
+  } else {
+    chooser.body()
+  }
 }
 
 inline fn Method.signature(self) -> Signature {
@@ -145,21 +163,25 @@ pub data Unit {
 }
 
 // The body of a method that's in this piece or a later one.
-spec fn Unit.packed_from(self, number: Int, id: MethodId) -> [u8] {
+spec fn Unit.packed_from(self, number: Int, id: MethodId, settings: [Bool]) -> [u8] {
   decreases @pieces.size - number
 
   piece = @pieces.get(number) else return []
   index = Int(id) - piece.first_method
-  if index < piece.methods.size { piece.code_from(index) } else { @packed_from(number + 1, id) }
+  if index < piece.methods.size {
+    piece.code_from(index, settings)
+  } else {
+    @packed_from(number + 1, id, settings)
+  }
 }
 
-spec fn Unit.packed(self, id: MethodId, position: Int) -> [u8] {
-  @packed_from(@block_pieces.get(position / block_size) else 0, id)
+spec fn Unit.packed(self, id: MethodId, position: Int, settings: [Bool]) -> [u8] {
+  @packed_from(@block_pieces.get(position / block_size) else 0, id, settings)
 }
 
 inline fn Unit.method(self, id: MethodId, position: Size) -> Method {
   claim result.piece.first_method + result.index == Int(id)
-    and result.packed() == @packed(id, position)
+  claim every settings: List<Bool> { result.packed(settings) == @packed(id, position, settings) }
 
   var number = Int(@block_pieces[position / block_size])
   while Int(id) >= @pieces[number].first_method + @pieces[number].methods.size { number += 1 }
@@ -220,12 +242,16 @@ pub inline fn Program.piece(self, number: u32) -> read Piece {
   if own_index < 0 { @library.pieces[number] } else { @own.pieces[own_index] }
 }
 
-// The bytes from the start of a method's body on.
+// The bytes from the start of a method's body on, with just the parts that the settings choose.
 pub spec fn Program.packed(self, id: MethodId) -> [u8] {
   opaque
 
   own_index = Int(id) - @library.method_count
-  if own_index < 0 { @library.packed(id, Int(id)) } else { @own.packed(id, own_index) }
+  if own_index < 0 {
+    @library.packed(id, Int(id), @settings())
+  } else {
+    @own.packed(id, own_index, @settings())
+  }
 }
 
 // All that these methods' code creates and calls, in order.
@@ -234,7 +260,8 @@ pub spec fn Program.uses_of(self, ids: [MethodId]) -> [Use] {
 }
 
 pub inline fn Program.method(self, id: MethodId) -> Method {
-  claim result.piece.first_method + result.index == Int(id) and result.packed() == @packed(id)
+  claim result.piece.first_method + result.index == Int(id)
+    and result.packed(@settings()) == @packed(id)
 
   own_index = Int(id) - @library.method_count
   if own_index < 0 { @library.method(id, Int(id)) } else { @own.method(id, own_index) }
@@ -248,7 +275,8 @@ pub const fetch_count = 64
 pub inline fn Program.fetch(self, ids: [MethodId], edit methods: List<Method>) {
   from self
 
-  claim methods.size == ids.size and every i, id in ids { methods[i].packed() == @packed(id) }
+  claim methods.size == ids.size
+    and every i, id in ids { methods[i].packed(@settings()) == @packed(id) }
 
   methods.clear()
   for id in ids {

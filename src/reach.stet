@@ -106,7 +106,7 @@ pub fn find(program: Program, entry: MethodId) -> Reach {
 fn Search.read_methods(edit self, program: Program, methods: [Method]) {
   proved require @found.uses.fit(program) and @is_settled(program)
   claim @found.uses.fit(program) and @is_settled(program)
-  claim @found.uses.seen == old @found.uses.seen + uses.uses_of(methods)
+  claim @found.uses.seen == old @found.uses.seen + uses.uses_of(methods, program.settings())
   claim (old @found.methods.ids).is_prefix_of(@found.methods.ids)
   claim @adds_only_needed(program, old @found.classes.ids, old @found.methods.ids)
 

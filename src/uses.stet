@@ -5,6 +5,7 @@
 
 import ./body { Kind, Use, group_size, uses_in }
 import ./program { ClassId, Method, MethodId, Program }
+import ./stretches { Chooser }
 
 data Met { cell: Int, use: Use }
 
@@ -46,6 +47,7 @@ pub type Uses {
   pub readonly seen: ProofOnly<List<Use>> = proof_only([]),  // what each of those gaps has
   cells: Cells,
   met: List<Met> = [],
+  chooser: Chooser = Chooser.new(),
 }
   // Each gap leads to its own use, and nothing else is listed.
   claim @gaps.size == @seen.size and every i, position in @gaps { @all.get(position) == @seen[i] }
@@ -75,17 +77,19 @@ pub fn Uses.new(program: Program) -> Uses {
   Uses { cells }
 }
 
-pub spec fn uses_of(methods: [Method]) -> [Use] {
-  methods.flat_map(method => uses_in(method.packed()))
+pub spec fn uses_of(methods: [Method], settings: [Bool]) -> [Use] {
+  methods.flat_map(method => uses_in(method.packed(settings)))
 }
 
 // This finds all the cells first, so that their cache misses overlap.
 pub fn Uses.read(edit self, program: Program, methods: [Method]) {
   proved require @fit(program)
-  claim @seen == old @seen + uses_of(methods) and (old @all).is_prefix_of(@all) and @fit(program)
+  claim @seen == old @seen + uses_of(methods, program.settings())
+    and (old @all).is_prefix_of(@all)
+    and @fit(program)
 
-  @cells.find_all(program, methods, edit @met, proof_only(@all))
-  spec seen = @seen + uses_of(methods)
+  @cells.find_all(program, methods, edit @met, edit @chooser, proof_only(@all))
+  spec seen = @seen + uses_of(methods, program.settings())
 
   var count = @all.size
   first_gap = @gaps.size
@@ -120,24 +124,27 @@ inline fn Cells.find_all(
   program: Program,
   methods: [Method],
   edit met: List<Met>,
+  edit chooser: Chooser,
   all: ProofOnly<List<Use>>,
 ) {
   proved require @are_apart() and @fit(program) and @point_into(all)
   claim @are_apart() and @fit(program) and @point_into(all)
-  claim met.map(gap => gap.use) == uses_of(methods)
+  claim met.map(gap => gap.use) == uses_of(methods, program.settings())
     and every gap in met { @owners.get(gap.cell) == gap.use }
 
   met.clear()
   for i, method in methods {
-    invariant met.map(gap => gap.use) == uses_of(methods[..i])
+    invariant met.map(gap => gap.use) == uses_of(methods[..i], program.settings())
 
-    var body = method.body()
+    method.choose(program.settings(), edit chooser)
+    var body = method.body(chooser)
     while body.next_gap() is some(use) {
       invariant @are_apart()
         and @fit(program)
         and @point_into(all)
         and every gap in met { @owners.get(gap.cell) == gap.use }
-      invariant met.map(gap => gap.use) + uses_in(body.rest()) == uses_of(methods[..i + 1])
+      invariant met.map(gap => gap.use) + uses_in(body.rest())
+        == uses_of(methods[..i + 1], program.settings())
 
       cell = @find(program, use)
       @counts.prefetch(cell)
@@ -210,11 +217,15 @@ inline fn member_count(program: Program, use: Use) -> u32 {
 pub fn Uses.finish(edit self) {
   @cells = Cells {}
   @met = []
+  @chooser = Chooser.new()
 }
 
 pub proof fn add_up(program: Program, ids: [MethodId], next: Int, methods: [Method]) {
   require 0 <= next, next + methods.size <= ids.size
-  require every i, method in methods { method.packed() == program.packed(ids[next + i]) }
+  require every i, method in methods {
+    method.packed(program.settings()) == program.packed(ids[next + i])
+  }
+
   claim program.uses_of(ids[..next + methods.size])
-    == program.uses_of(ids[..next]) + uses_of(methods)
+    == program.uses_of(ids[..next]) + uses_of(methods, program.settings())
 }

@@ -7,12 +7,13 @@ part written, proofs/writer
 
 import crc
 import leb128 { encoding }
-import ./body { after_run, code_size, first_gap, uses_in }
+import ./body { Body, after_run, code_size, first_gap, uses_in }
 import ./buffer { Buffer, unpacked }
 import ./download { Opcode }
 import ./names { Index, Names }
 import ./plan { Dispatch, Plan }
 import ./program { ClassId, Method, MethodId, Program, fetch_count }
+import ./stretches { Chooser }
 import ./words { Word }
 
 // How many of the virtual calls in the kept methods have become each kind of call.
@@ -95,7 +96,7 @@ pub simd fn write<E>(program: Program, plan: Plan, add: fn([u8]) fails E) -> Sum
 
   spec front = writer.output()
   spec var method_entries = List<Entry>()
-  var next = 0, methods = List<Method>(), names = List<Name>()
+  var next = 0, methods = List<Method>(), names = List<Name>(), chooser = Chooser.new()
   while next < ids.size {
     invariant 0 <= next <= ids.size
       and writer.has_written(program, plan, front, method_entries, next)
@@ -113,9 +114,11 @@ pub simd fn write<E>(program: Program, plan: Plan, add: fn([u8]) fails E) -> Sum
       }
 
       prove writer.output() == front + joined(method_entries) + entry.names
-      prove method.packed() == program.packed(ids[next + i])
+      method.choose(program.settings(), edit chooser)
+      body = method.body(chooser)
+      prove body.rest() == program.packed(ids[next + i])
       proof gaps_line_up(program, ids, next + i)
-      writer.put_code(plan, method)
+      writer.put_code(plan, body)
       spec method_entries = method_entries + [entry]
     }
 
@@ -246,19 +249,18 @@ inline fn Writer.put_method_name(edit self, program: Program, method: Method, na
   _ = @put_name(name)
 }
 
-inline fn Writer.put_code(edit self, plan: Plan, method: Method) {
+inline fn Writer.put_code(edit self, plan: Plan, whole: Body) {
   proved require are_fillings(plan, @fillings)
   proved require @gap_count <= plan.uses.seen.size
-    and uses_in(method.packed()).is_prefix_of(plan.uses.seen[@gap_count..])
-  claim @out.contents() == (old @out).contents() + filled(plan, method.packed(), old @gap_count)
-  claim @gap_count == old @gap_count + uses_in(method.packed()).size
+    and uses_in(whole.rest()).is_prefix_of(plan.uses.seen[@gap_count..])
+  claim @out.contents() == (old @out).contents() + filled(plan, whole.rest(), old @gap_count)
+  claim @gap_count == old @gap_count + uses_in(whole.rest()).size
 
-  var body = method.body()
+  var body = whole
   loop {
     invariant @out.contents() + filled(plan, body.rest(), @gap_count)
-      == (old @out).contents() + filled(plan, method.packed(), old @gap_count)
-    invariant @gap_count + uses_in(body.rest()).size
-      == old @gap_count + uses_in(method.packed()).size
+      == (old @out).contents() + filled(plan, whole.rest(), old @gap_count)
+    invariant @gap_count + uses_in(body.rest()).size == old @gap_count + uses_in(whole.rest()).size
     invariant @gap_count <= plan.uses.seen.size
       and uses_in(body.rest()).is_prefix_of(plan.uses.seen[@gap_count..])
 
