@@ -22,7 +22,7 @@ None.
 - A client may create any number of classes, and its build holds a full table for each. So 25,000 that each inherit 20,000 methods take 1.9 GB, and a whole chain of 20,000 takes 2.6 GB. Each core builds up to two clients at once.
 - A client can extend the library's classes, but can't reuse one of its class or function names. The library can't name anything of a client's.
 - All the code is checked, so a mistake in a method that nobody reaches, or in a part that isn't chosen, is still an error. Only one of a file's errors is reported: the first in the `switch` and `turn` lines at its top, or else in a `class` line, or else in another declaration, or else in the code.
-- A block that's left open is reported only if its method's lines have no other mistake, and of several, the outermost is. A jump forward into a part isn't reported while a block is left open, since the missing `end` may be the cause.
+- A block that's left open is reported only if its method's lines have no other mistake, and of several, the outermost is. A jump forward into a part isn't reported until its method's `when`, `otherwise` and `end` lines match up, since they may be the cause.
 - A block may follow a method's last instruction, if it has no instruction or label in it.
 - A switch's name follows the rules for any other name. Turning a switch to its default is allowed, and counts as turning it.
 - `switches` gives the sizes of trimmed downloads. It writes nothing, so it accepts two clients that would have the same download.

@@ -5,6 +5,7 @@
 
 import leb128
 import parallel
+import ./blocks { BlockLine, Blocks, Cut, Part }
 import ./body { Counts, Draft }
 import ./buffer { Buffer }
 import ./declarations
@@ -15,6 +16,7 @@ import ./program { ClassId, Field, Method, Piece, Program, Selector, Type, Unit,
 import ./scope { Scope }
 import ./source { usual_piece_size }
 import ./statements { Statement, Statements }
+import ./stretches { Condition, Stretches }
 import ./switches { Role }
 import ./words { Line, Mistake, Term, Word, line_at, padded, padding }
 
@@ -53,12 +55,13 @@ pub fn assemble(
 }
 
 // The bodies of a piece's methods, one after another, and where each starts.
-pub data Code { bytes: List<u8>, starts: Offsets }
+pub data Code { bytes: List<u8>, starts: Offsets, stretches: Stretches }
 
 pub fn add_code(edit program: Program, take code: List<Code>) {
   for number, piece in take code {
     program.own.pieces[number].code = take piece.bytes
     program.own.pieces[number].starts = take piece.starts
+    program.own.pieces[number].stretches = take piece.stretches
     program.own.pieces[number].method_lines = Offsets.new()
   }
 }
@@ -81,7 +84,8 @@ pub simd fn assemble_piece(program: Program, number: Size, text: [u8]) -> Code f
   }
 
   if input.next_method() is some(extra) { fail changed(piece, extra.at) }
-  Code { bytes: out.into_padded(), starts }
+  assembler.stretches.shrink_to_fit()
+  Code { bytes: out.into_padded(), starts, stretches: take assembler.stretches }
 }
 
 inline fn next_header(method: Method, edit input: Statements) -> Statement fails Mistake {
@@ -103,15 +107,28 @@ fn changed(piece: Piece, at: Size) -> Mistake {
 data Register { number: u32, type: Type }
 
 // `at` and `size` give the word that first named the label.
-data Label { at: Size, size: Size, instruction: Size? = none }
+data Label {
+  at: Size,
+  size: Size,
+  instruction: Size? = none,
+  stretch: Size = 0,
+  part: Part = Part {},
+}
 
-// What's known of the method that's being assembled.
+// A part is one range of the text, so if any jump forward enters it, the first does.
+inline fn Label.enters(self, part: Part) -> Bool { @at < part.start }
+
+// What's known of the method that's being assembled, and the stretches of those before it.
 type Assembler {
   registers: Scope<Register> = Scope.new(Register { number: 0, type: int_type }),
   label_numbers: Scope<Size> = Scope.new(0),
   labels: List<Label> = [],
   has_self: Bool = false,
   draft: Draft = Draft.new(),
+  blocks: Blocks = Blocks.new(),
+  has_blocks: Bool = false,
+  cuts: List<Cut> = [],
+  stretches: Stretches = Stretches.new(),
 }
 
 // Reads a method once, from its first line up to the next declaration.
@@ -127,6 +144,9 @@ inline fn Assembler.assemble(
   @label_numbers.clear()
   @labels.clear()
   @draft.begin()
+  @has_blocks = false
+  @cuts.clear()
+  @cut(0)
 
   text = input.text
   var signature = header.rest.line(text)
@@ -151,12 +171,15 @@ inline fn Assembler.assemble(
           fail unknown(first)
         }
 
-        if not is_label(first, line) {
+        if is_label(first, line) {
+          @add_label(first, instructions)
+          is_closed = false
+        } else if blocks.block_line(first, line) is some(found) {
+          @add_block_line(program, found, first.at, instructions)
+        } else {
           fail if switches.begins_line(first) { switches.too_late(first) } else { unknown(first) }
         }
 
-        @add_label(first, instructions)
-        is_closed = false
         continue
       }
       :constant => @add_constant(program, @destination(first), edit line)
@@ -170,8 +193,8 @@ inline fn Assembler.assemble(
       :call => @add_call(program, @result(first, is_assigned), edit line)
       :call_parent => @add_super(program, method, @result(first, is_assigned), edit line)
       :invoke => @add_invoke(program, @result(first, is_assigned), edit line)
-      :jump_if => @add_jump_if(edit line)
-      :jump => @add_jump(edit line)
+      :jump_if => @add_jump_if(edit line, instructions)
+      :jump => @add_jump(edit line, instructions)
       :leave => @add_return(program, method, edit line)
     }
 
@@ -180,15 +203,69 @@ inline fn Assembler.assemble(
   }
 
   input.step_back()
-  if not is_closed {
-    fail Mistake { at: header.at, message: "'{method.name()}' must end with a return or a jump" }
+  @blocks.check_closed()
+  if not is_closed or @ends_in_block(instructions) {
+    hint = if is_closed { ", outside every block" } else { "" }
+    fail Mistake {
+      at: header.at,
+      message: "'{method.name()}' must end with a return or a jump{hint}",
+    }
   }
 
   counts = Counts { parameters, locals: @registers.size - parameters, instructions }
+  if @has_blocks { return @finish_in_stretches(text, method, counts, edit out) }
   labels = @labels[..]
   @draft.finish(counts, edit out, number => {
     labels[number].instruction else fail missing_label(text, labels[number])
   })
+}
+
+fn Assembler.finish_in_stretches(
+  edit self,
+  text: [u8],
+  method: Method,
+  counts: Counts,
+  edit out: Buffer,
+) fails Mistake {
+  @cut(counts.instructions)
+  blocks.pack(
+    @draft,
+    [counts.parameters, counts.locals],
+    @cuts,
+    edit out,
+    number => {
+      label = @labels[number]
+      instruction = label.instruction else fail missing_label(text, label)
+      if label.enters(label.part) { fail entered_label(label.word(text)) }
+      (label.stretch, instruction)
+    },
+    stretch => @stretches.add(method.index, stretch),
+  )
+}
+
+inline fn Assembler.cut(edit self, instructions: Size, label: Size? = none) {
+  @cuts.push(Cut { mark: @draft.mark(), instructions, condition: @blocks.condition(), label })
+}
+
+fn Assembler.add_block_line(
+  edit self,
+  program: Program,
+  line: BlockLine,
+  at: Size,
+  instructions: Size,
+) fails Mistake {
+  around = u32(@cuts.size)
+  @cut(instructions)
+  @has_blocks = true
+  @blocks.follow(line, at, name => {
+    switch = program.find_switch(name) else fail switches.unknown(name)
+    Condition { around, switch: u32(switch), is_on: true }
+  })
+}
+
+// Whether the last instruction so far is in a block, though none is open.
+inline fn Assembler.ends_in_block(self, instructions: Size) -> Bool {
+  @has_blocks and @cuts.first_where(cut => cut.instructions == instructions)?.condition is not none
 }
 
 inline fn is_label(first: Word, rest: Line) -> Bool {
@@ -196,10 +273,12 @@ inline fn is_label(first: Word, rest: Line) -> Bool {
 }
 
 // A method is read once, but its mistakes are reported as if its labels had been read first. So a
-// bad character or label comes before any other, and a jump to no label counts where it stands.
+// bad character or label comes before any other, and a jump to no label counts where it stands. So
+// does a jump forward into a part, if the method's blocks match up.
 fn first_mistake(text: [u8], start: Size, named: [Label], take found: Mistake) -> Mistake
     fails Mistake {
-  var labels = Set<List<u8>>(), at = line_at(text, start).1.next
+  var labels = Map<List<u8>, Part>(), at = line_at(text, start).1.next
+  var open = Blocks.new(), is_matched = true
   while at < text.size - padding {
     var (line, end) = line_at(text, at)
     at = end.next
@@ -209,18 +288,36 @@ fn first_mistake(text: [u8], start: Size, named: [Label], take found: Mistake) -
     if is_label(word, line) {
       name = Word { ..word, size: word.size - 1 }
       name.check_name()
-      if not labels.add(name.bytes()) { fail repeated_label(name) }
+      if labels.put(name.bytes(), open.part()) is not none { fail repeated_label(name) }
+    } else if blocks.block_line(word, line) is some(block_line) {
+      open.follow(block_line, word.at, _ => Condition {
+        around: 0,
+        switch: 0,
+        is_on: true,
+      }) catch _ {
+        is_matched = false
+      }
     }
   }
 
-  label = named.first_where(label => not labels.has(text[label.at..label.at + label.size]))
-    else return found
-  missing_label(text, label)
+  open.check_closed() catch _ { is_matched = false }
+  for label in named {
+    part = labels.get(label.word(text).bytes()) else return missing_label(text, label)
+    if is_matched and label.enters(part) { return entered_label(label.word(text)) }
+  }
+
+  found
 }
 
+fn Label.word(self, text: [u8]) -> Word { Word { text, at: @at, size: @size } }
+
 fn missing_label(text: [u8], label: Label) -> Mistake {
-  name = Word { text, at: label.at, size: label.size }
+  name = label.word(text)
   name.mistake("there's no label '{name}'")
+}
+
+fn entered_label(name: Word) -> Mistake {
+  name.mistake("'{name}' is in a part that this jump isn't in")
 }
 
 fn repeated_label(name: Word) -> Mistake { name.mistake("there's already a label '{name}'") }
@@ -270,9 +367,9 @@ inline fn Assembler.add_label(edit self, word: Word, instruction: Size) fails Mi
   name = Word { ..word, size: word.size - 1 }
   name.check_name()
   number = @label_number(name)
-  if replace(edit @labels[number].instruction, instruction) is not none {
-    fail repeated_label(name)
-  }
+  edit label = @labels[number]
+  if replace(edit label.instruction, instruction) is not none { fail repeated_label(name) }
+  (label.stretch, label.part) = (@cuts.size, @blocks.part())
 }
 
 inline fn Assembler.label_number(edit self, name: Word) -> Size {
@@ -355,16 +452,24 @@ inline fn Assembler.add_print(edit self, program: Program, edit line: Line) fail
   @emit(:print, [@operand(program, edit line, int_type)])
 }
 
-inline fn Assembler.add_jump(edit self, edit line: Line) fails Mistake {
+inline fn Assembler.add_jump(edit self, edit line: Line, instruction: Size) fails Mistake {
   check_operands(line, line.left == 1)
   @draft.code.put_byte(u8(Int(Opcode.jump)))
-  @draft.jump_target(@label_number(line.word()))
+  @add_target(line.word(), instruction)
 }
 
-inline fn Assembler.add_jump_if(edit self, edit line: Line) fails Mistake {
+inline fn Assembler.add_jump_if(edit self, edit line: Line, instruction: Size) fails Mistake {
   check_operands(line, line.left == 2)
   @emit(:jump_if, [@register(line.word()).number])
-  @draft.jump_target(@label_number(line.word()))
+  @add_target(line.word(), instruction)
+}
+
+// A jump back is checked here, and one forward when its method ends.
+inline fn Assembler.add_target(edit self, name: Word, instruction: Size) fails Mistake {
+  number = @label_number(name)
+  if not @blocks.is_in(@labels[number].part) { fail entered_label(name) }
+  @draft.jump_target(number)
+  @cut(instruction + 1, number)
 }
 
 inline fn Assembler.add_return(edit self, program: Program, method: Method, edit line: Line)

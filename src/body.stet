@@ -371,7 +371,7 @@ inline fn put_runs(edit out: Buffer, code: [u8], start: Size, end: Size, kind: u
   out.put_short(code, at, end - at)
 }
 
-fn put_numbers(edit out: Buffer, numbers: [Size]) {
+pub fn put_numbers(edit out: Buffer, numbers: [Size]) {
   claim (old out).contents().is_prefix_of(out.contents())
     and packs(out.contents()[old out.size..], [])
 
