@@ -215,6 +215,7 @@ test "any character can be replaced or come before another, and a file can end a
     "function main\n local a:A\nb:\na = new A\ncall a f\njump b\nclass A\nmethod f\nreturn",
     "class A\nfield n:int\nabstract f a:A -> A\nclass B extends A\nfunction main\nreturn",
     "switch a on\nswitch b off\nturn a off\nfunction main\nreturn",
+    "switch a on\nfunction main\nwhen a\nb:\njump b\notherwise\nreturn\nend\nreturn",
   )
 
   expect compared("", text) is :built(_, _, _, _)
@@ -225,6 +226,59 @@ test "any character can be replaced or come before another, and a file can end a
       _ = compared("", text[..at] + odd + text[min(at + 1, text.size)..])
     }
   }
+}
+
+const block_lines: List<Text> = ["when a", "otherwise", "end", "x:", "jump_if n x", "return"]
+
+const more_lines: List<Text> = [
+  "when b", "end", "y:", "jump y", "print n", "print m", "local m:int",
+]
+
+// The plain version assembles what's chosen by itself, so a program that it accepts builds under
+// each setting.
+fn compare_method(lines: [Text]) -> Outcome {
+  library = "switch a on\nswitch b on\nfunction main\nlocal n:int\n{lines.join("\n")}"
+  outcome = compared(library, "")
+  if outcome is :built(_, _, _, _) {
+    for client in ["turn a off", "turn b off", "turn a off\nturn b off"] {
+      expect compared(library, client) is :built(_, _, _, _)
+    }
+  }
+
+  outcome
+}
+
+test "every short method of block lines, a label and jumps gets the same download or message" {
+  set_time_limit(120s)
+  kinds = block_lines.size
+  for size in 0..=5 {
+    for number in 0..kinds.pow(size) {
+      lines = List.filled_by(size, i => copy block_lines[number / kinds.pow(i) % kinds])
+      _ = compare_method(lines + ["return"])
+    }
+  }
+}
+
+test "longer ones do too, whatever they end with" {
+  set_time_limit(120s)
+  var rng = random.new(1), messages = Set<Text>(), built = 0
+  choices = block_lines + more_lines
+  for _ in 0..3000 {
+    // Blocks that match up are rare in a random series, so it starts from some.
+    var lines: List<Text> = [
+      "when a", "when b", "end", "otherwise", "when b", "otherwise", "end", "end", "return",
+    ]
+    for _ in 0..rng.between(1, 5) {
+      lines.insert(rng.below(lines.size + 1), choices[rng.below(choices.size)])
+    }
+
+    match compare_method(lines) {
+      :bad_library(_, message) => messages.add(message)
+      else => built += 1
+    }
+  }
+
+  expect messages.size >= 12 and built >= 100
 }
 
 fn numbered(count: Size, line: fn(Int) -> Text) -> Text { List.filled_by(count, line).join("\n") }

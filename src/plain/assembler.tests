@@ -1,9 +1,10 @@
-// Checks the types in each method, and encodes its instructions.
+// Checks the types in each method, and encodes its instructions, whether they're chosen or not.
 //
 // Trimming is only sound because of these checks. A register of type C holds a missing object or
 // one of C or a class below it, so those classes are the only ones that a call on it can reach.
 
 import leb128
+import ./blocks { Part }
 import ./declarations { named_class, split_signature, typed_name }
 import ../download { Opcode }
 import ./program { Body, ClassId, Field, Method, Program, Reference, Selector, Type, Unit, Use }
@@ -31,12 +32,16 @@ pub fn assemble(library: Unit, text: Str, is_library: Bool = false) -> Program f
 
 data Register { number: Size, type: Type }
 
+data Label { instruction: Size, line: Int, parts: List<Part> }
+
 type Assembler {
   program: read Program,
   method: read Method,
   lines: Lines,
   registers: Map<Str, Register> = Map(),
-  labels: Map<Str, Size>,
+  labels: Map<Str, Label>,
+  is_matched: Bool,
+  parts: List<Part> = [],
   body: Body = Body {},
 }
 
@@ -44,59 +49,77 @@ fn assemble_body(program: Program, method: Method, declaration: Declaration) -> 
   if method.is_abstract { return Body {} }
 
   var words = List<Str>()
-  labels = find_labels(declaration)
-  var assembler = Assembler { program, method, lines: declaration.lines(), labels }
+  (labels, is_matched) = find_labels(declaration)
+  var assembler = Assembler { program, method, lines: declaration.lines(), labels, is_matched }
   _ = assembler.lines.next(edit words)
   if method.owner is some(class) { assembler.add_register("self", :object(class)) }
   for i, word in split_signature(words).0 {
     assembler.add_register(word.cut(':').0, method.parameters[i])
   }
 
-  var is_closed = false
+  var is_closed = false, is_in_block = false
   while assembler.lines.next(edit words) {
     match line_kind(words) {
       :label(_) => is_closed = false
       :locals => assembler.add_locals(words[1..])
+      :block => assembler.add_block_line(words)
       :instruction => {
         assembler.add_instruction(words)
         is_closed = words is ["return"] | ["return", _] | ["jump", _]
+        is_in_block = not assembler.parts.is_empty()
       }
     }
   }
 
-  if not is_closed {
-    message = "'{method.name}' must end with a return or a jump"
+  if assembler.parts.first() is some(part) {
+    fail source.Error { line: part.line, message: "this block has no 'end'" }
+  }
+
+  if not is_closed or is_in_block {
+    var message = "'{method.name}' must end with a return or a jump"
+    if is_closed { message.add(", outside every block") }
     fail source.Error { line: declaration.line, message }
   }
 
   take assembler.body
 }
 
-type LineKind = label(Str) | locals | instruction
+type LineKind = label(Str) | locals | block | instruction
 
 fn line_kind(words: [Str]) -> LineKind {
   if words is [word] and word.strip_suffix(":") is some(name) { return :label(name) }
+  if blocks.is_block_line(words) { return :block }
   if words[0] == "local" and words is not [_, "=", ..] { :locals } else { :instruction }
 }
 
-// Returns the number of the instruction that follows each label.
-fn find_labels(declaration: Declaration) -> Map<Str, Size> {
-  var labels = Map<Str, Size>(), count = 0, lines = declaration.lines(), words = List<Str>()
+// Returns the labels, and whether the blocks match up.
+fn find_labels(declaration: Declaration) -> (Map<Str, Label>, Bool) {
+  var labels = Map<Str, Label>(), count = 0, lines = declaration.lines(), words = List<Str>()
+  var parts = List<Part>(), is_matched = true
   _ = lines.next(edit words)
   while lines.next(edit words) {
     match line_kind(words) {
       :label(name) => {
         lines.check_name(name)
-        if labels.put(name, count) is not none {
+        if labels.put(name, Label { instruction: count, line: lines.number, parts }) is not none {
           fail lines.error("there's already a label '{name}'")
         }
       }
       :locals => {}
+      :block => blocks.follow(edit parts, lines, words) catch _ { is_matched = false }
       :instruction => count += 1
     }
   }
 
-  labels
+  (labels, is_matched and parts.is_empty())
+}
+
+fn Assembler.add_block_line(edit self, words: [Str]) {
+  if words is [_, switch] and not @program.own.settings.has(switch) {
+    fail @lines.error("there's no switch '{switch}'")
+  }
+
+  blocks.follow(edit @parts, @lines, words)
 }
 
 fn Assembler.add_locals(edit self, words: [Str]) {
@@ -286,5 +309,11 @@ fn Assembler.selector(self, class: ClassId, name: Str) -> Selector {
 }
 
 fn Assembler.label(self, name: Str) -> Size {
-  @labels.get(name) else fail @lines.error("there's no label '{name}'")
+  label = @labels.get(name) else fail @lines.error("there's no label '{name}'")
+  is_reported = @is_matched or label.line < @lines.number
+  if is_reported and not label.parts.all(part => @parts.has(part)) {
+    fail @lines.error("'{name}' is in a part that this jump isn't in")
+  }
+
+  label.instruction
 }

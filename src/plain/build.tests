@@ -2,6 +2,7 @@
 // plain, and share no code with the tuned one but the download's opcodes.
 
 import ./assembler { assemble, assemble_library }
+import ./blocks { chosen_text }
 import ./plan
 import ./program { NoEntry }
 import ./writer
@@ -13,8 +14,13 @@ pub type Outcome =
   | no_entry
 
 pub fn outcome(library_text: Str, client_text: Str, keep_all: Bool) -> Outcome {
-  library = assemble_library(library_text) catch e { return :bad_library(e.line, e.message) }
-  whole = assemble(library, client_text) catch e { return :bad_client(e.line, e.message) }
+  all = assemble_library(library_text) catch e { return :bad_library(e.line, e.message) }
+  checked = assemble(all, client_text) catch e { return :bad_client(e.line, e.message) }
+
+  // Both files are assembled again, as if the unchosen parts had never been written.
+  settings = checked.own.settings
+  library = assemble_library(chosen_text(library_text, settings)) catch e { panic("{e.message}") }
+  whole = assemble(library, chosen_text(client_text, settings)) catch e { panic("{e.message}") }
   entry = whole.entry() catch NoEntry(_) { return :no_entry }
   kept = if keep_all { plan.untrimmed(whole, entry) } else { plan.trimmed(whole, entry) }
   calls = kept.count_calls(whole)
