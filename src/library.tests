@@ -1,6 +1,7 @@
 import system { FakeDisk }
 import tasks
 import ./model
+import ./switched_model
 import ./words { Mistake, padded }
 
 with Fs, Disk, FileInfo, FileControl = FakeDisk.new()
@@ -13,6 +14,15 @@ test "a file that's read in pieces gives the same code as its text" (seed: u64) 
   io.save("lib.cls", text)
   unit = read_in_pieces("lib.cls", 100) else panic("it's larger than a piece")
   expect unit.pieces.size > 1 and code_of(unit) == code_of(assembler.assemble_library(text, 100))
+}
+
+test "a file that's read in pieces keeps its switches and its blocks" (seed: u64) {
+  text = switched_model.generate(seed).texts(switched_model.settings(0)).0
+  io.save("lib.cls", text)
+  unit = read_in_pieces("lib.cls", 10) else panic("it's larger than a piece")
+  expected = assembler.assemble_library(text, 10)
+  expect unit.settings == expected.settings and code_of(unit) == code_of(expected)
+  expect unit.pieces.map(piece => piece.stretches) == expected.pieces.map(piece => piece.stretches)
 }
 
 test "a small file, a folder and a missing file are left to be read whole" {

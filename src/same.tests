@@ -8,6 +8,7 @@ import ./plain/build as plain { Outcome }
 import ./plan
 import ./program { NoEntry }
 import ./source { usual_piece_size }
+import ./switched_model { switch_count }
 import ./writer
 
 fn tuned(library_text: Str, client_text: Str, keep_all: Bool, piece_size: Size) -> Outcome {
@@ -52,6 +53,38 @@ test "large random programs get the same downloads" {
   set_time_limit(120s)
   (library, client) = model.generate_large(u64(each(10..20))).texts()
   expect compared(library, client) is :built(_, _, _, _)
+}
+
+// Returns the trimmed download, which has to be the one that the chosen lines alone give.
+fn compare_switched(seed: u64, settings: [Bool]) -> Outcome {
+  program = switched_model.generate(seed)
+  (library, client) = program.texts(settings)
+  (chosen_library, chosen_client) = program.chosen_texts(settings)
+  expected = compared(chosen_library, chosen_client)
+  expect expected is :built(_, _, _, _) and compared(library, client) == expected
+  expect tuned(library, client, true, 40) == tuned(chosen_library, chosen_client, true, 40)
+  expected
+}
+
+test "a download is the same as if what's switched off had never been written" (
+  seed: u64,
+  number: u8,
+) {
+  _ = compare_switched(seed, switched_model.settings(number))
+}
+
+test "that holds under every setting, and the settings matter" {
+  set_time_limit(120s)
+  var downloads = Set<List<u8>>()
+  for seed in 0..20 {
+    for number in 0..1 << switch_count {
+      if compare_switched(u64(seed), switched_model.settings(number)) is :built(bytes, _, _, _) {
+        downloads.add(bytes)
+      }
+    }
+  }
+
+  expect downloads.size >= 200
 }
 
 test "a byte-order mark can come before any first line" {
@@ -108,6 +141,11 @@ const odd_words: List<Text> = [
   "null",
   "return",
   "jump",
+  "switch",
+  "turn",
+  "when",
+  "otherwise",
+  "end",
   ":",
   "a:",
   "n:int",
@@ -176,6 +214,13 @@ fn compare_changed(seed: u64) -> Outcome {
 }
 
 test "a changed program gets the same download or message" (seed: u64) { _ = compare_changed(seed) }
+
+test "a changed program that has blocks gets the same download or message" (seed: u64) {
+  var rng = random.new(seed)
+  (library, client) = switched_model.generate(seed).texts(switched_model.settings(rng.below(16)))
+  _ = compared(changed(library, edit rng), client)
+  _ = compared(library, changed(client, edit rng))
+}
 
 test "the changed programs have many kinds of mistake" {
   set_time_limit(120s)
