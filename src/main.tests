@@ -4,6 +4,7 @@ import server/scenarios {
   CommandResult, check_all_or_nothing, main_host, read_file, read_file_bytes, run_command,
   write_file,
 }
+import ./switched_model { switch_count }
 
 const library = """
   class Widget
@@ -370,5 +371,168 @@ test "a library of several pieces gives the same downloads, and its mistakes' li
     write_file("lib.cls", large.replace("const 2", "const two"))
     expect run_command("build --library lib.cls --out out ann.cls")
       == refused(1, "lib.cls:542: 'two' isn't a 64-bit integer")
+  })
+}
+
+const switched_widgets = """
+  switch tooltips on
+  switch shadows off
+  class Widget
+    method width -> int
+      local n:int
+      n = const 10
+      return n
+  class Tooltip extends Widget
+    method width -> int
+      local n:int
+      n = const 40
+      return n
+  function draw widget:Widget
+    local n:int
+    when tooltips
+      local tip:Widget
+      tip = new Tooltip
+      when shadows
+        n = const 2
+      otherwise
+        n = const 1
+      end
+      print n
+      n = call tip width
+      print n
+    end
+    n = call widget width
+    print n
+    return
+  """
+
+const plain = """
+  function main
+    local widget:Widget
+    widget = new Widget
+    invoke draw widget
+    return
+  """
+
+const lean = """
+  turn tooltips off
+  turn shadows on
+  function main
+    local widget:Widget
+    widget = new Widget
+    invoke draw widget
+    widget = null
+    invoke draw widget
+    return
+  """
+
+const looping = """
+  switch noisy off
+  turn shadows on
+  function main
+    local switch:int when:int end:int
+    switch = const 3
+    when = const 1
+  again:
+    when noisy
+      print when
+    end
+    when shadows
+      jump_if switch more
+      jump end
+    more:
+    end
+    print switch
+    switch = subtract switch when
+    when noisy
+    otherwise
+      jump again
+    end
+  end:
+    end = const 9
+    print end
+    return
+  """
+
+const switched_summary = """
+  plain.dl: 112 bytes, 2 classes, 4 methods; calls: 0 direct, 2 virtual, 0 with no target
+  lean.dl: 82 bytes, 1 class, 3 methods; calls: 1 direct, 0 virtual, 0 with no target
+  loop.dl: 46 bytes, 0 classes, 1 method; calls: 0 direct, 0 virtual, 0 with no target
+  """
+
+fn with_switches(scene: fn()) {
+  files: [(Str, [u8])] = [
+    ("widgets.cls", switched_widgets),
+    ("plain.cls", plain),
+    ("lean.cls", lean),
+    ("loop.cls", looping),
+  ]
+  scenarios.run(main, autostart: false, files: files, scene)
+}
+
+test "each client gets just the code that its switches choose" with scenarios {
+  with_switches(() => {
+    expect run_command("build --library widgets.cls --out out plain.cls lean.cls loop.cls")
+      == CommandResult { stdout: "{switched_summary}\n" }
+    expect run_command("run out/plain.dl") == CommandResult { stdout: "1\n40\n10\n" }
+    expect run_command("run out/loop.dl") == CommandResult { stdout: "3\n2\n1\n9\n" }
+    expect run_command("run out/lean.dl") == CommandResult {
+      exit_code: 1,
+      stdout: "10\n",
+      stderr: "out/lean.dl: missing object in draw, at instruction 0\n",
+    }
+  })
+}
+
+test "a mistake with a switch is treated like any other" with scenarios {
+  with_switches(() => {
+    write_file("typo.cls", "turn tooltip off\n{plain}")
+    expect run_command("build --library widgets.cls --out out typo.cls plain.cls")
+      == CommandResult {
+        exit_code: 1,
+        stdout: "{switched_summary.lines()[0]}\n",
+        stderr: "typo.cls:1: there's no switch 'tooltip'\n",
+      }
+
+    write_file(
+      "into.cls",
+      "switch fast on\nfunction main\nlocal n:int\njump inside\nwhen fast\ninside:\nprint n\nend\nreturn",
+    )
+    expect run_command("build --out out into.cls")
+      == refused(1, "into.cls:4: 'inside' is in a part that this jump isn't in")
+
+    write_file(
+      "hidden.cls",
+      "switch debug off\nclass Box\nfunction main\nlocal n:int\nwhen debug\nn = new Box\nend\nreturn",
+    )
+    expect run_command("build --out out hidden.cls")
+      == refused(1, "hidden.cls:6: expected int, not Box")
+  })
+}
+
+test "clients that are built at once don't get each other's settings" with scenarios {
+  set_time_limit(120s)
+  flag = each("", " --keep-all")
+  with_tool(() => {
+    program = switched_model.generate(3)
+    write_file("lib.cls", program.texts(switched_model.settings(0)).0)
+    names = List.filled_by(1 << switch_count, number => "c{number}")
+    for number, name in names {
+      write_file("{name}.cls", program.texts(switched_model.settings(number)).1)
+    }
+
+    expect run_command(
+      "build --library lib.cls --out all {names.join(".cls ")}.cls{flag}"
+    ).exit_code == 0
+
+    for number, name in names {
+      (library_text, client_text) = program.chosen_texts(switched_model.settings(number))
+      write_file("chosen.cls", library_text)
+      write_file("alone.cls", client_text)
+      expect run_command("build --library chosen.cls --out one alone.cls{flag}").exit_code == 0
+      expect read_file_bytes("all/{name}.dl") == read_file_bytes("one/alone.dl")
+    }
+
+    expect Set.of(names.map(name => read_file_bytes("all/{name}.dl") else [])).size >= 8
   })
 }
