@@ -1,4 +1,4 @@
-// Builds the downloads of many clients, on all cores, from one reading of the library.
+// Builds or measures the downloads of many clients, on all cores, from one reading of the library.
 
 import cli
 import cores
@@ -7,13 +7,14 @@ import io
 import tasks
 import unicode
 import ./assembler
+import ./costs
 import ./library as library_reader
 import ./plan { Plan }
 import ./problem { Problem }
-import ./program { NoEntry, Program, Unit }
+import ./program { MethodId, NoEntry, Program, Unit }
 import ./writer { Summary }
 
-pub type Outcome = built(summary: Text) | failed(Problem)
+pub type Outcome = done(lines: List<Text>) | failed(Problem)
 
 // Returns each client's outcome, in order. If it fails, no download has been written.
 pub fn build(
@@ -23,7 +24,7 @@ pub fn build(
   keep_all: Bool,
 ) -> List<Outcome> fails Problem {
   check_outputs(library_file, clients, out)
-  library = if library_file is some(file) { library_reader.read(file) } else { Unit {} }
+  library = read_library(library_file)
   io.make_folders(out.path()) catch e { fail problem.not_saved(e) }
   with Queue = ClientQueue { results: List.filled(clients.size, none) } {
     // While one client waits for the disk, the core builds another.
@@ -32,9 +33,9 @@ pub fn build(
     cores.each(core_count, _ => {
       _ = tasks.map(turns, _ => {
         while Queue.next() is some(i) {
-          outcome: Outcome = :built(
-            build_client(library, clients[i], out, keep_all)
-          ) catch failure {
+          outcome: Outcome = :done([
+            build_client(library, clients[i], out, keep_all),
+          ]) catch failure {
             Outcome.failed(failure)
           }
 
@@ -45,6 +46,17 @@ pub fn build(
 
     Queue.outcomes()
   }
+}
+
+// Returns each client's outcome, in order, with a line for each of its switches.
+pub fn list_switches(library_file: cli.File?, clients: [cli.File]) -> List<Outcome> fails Problem {
+  claim never uses files except [files.read]
+
+  library = read_library(library_file)
+  cores.map(clients, client => {
+    (whole, entry) = read_client(library, client) catch failure { return Outcome.failed(failure) }
+    Outcome.done(costs.describe(whole, entry).map(line => "{client.text()}: {line}"))
+  })
 }
 
 // Each save holds a few descriptors, so beyond this many cores, a core has one client at a time.
@@ -67,13 +79,26 @@ fn ClientQueue.outcomes(self) -> List<Outcome> {
   @results.map(outcome => outcome else panic("every client has been built"))
 }
 
-fn build_client(library: Unit, client: cli.File, out: cli.File, keep_all: Bool) -> Text
-    fails Problem {
+fn read_library(file: cli.File?) -> Unit fails Problem {
+  if file is some(given) { library_reader.read(given) } else { Unit {} }
+}
+
+// Returns the whole program, and its entry.
+fn read_client(library: Unit, client: cli.File) -> (Program, MethodId) fails Problem {
+  from library
+
   text = io.read_text(client.path()) catch e { fail problem.unreadable(client, e) }
   whole = assembler.assemble(library, text) catch e { fail problem.bad_source(client, e) }
   entry = whole.entry() catch NoEntry(_) {
     fail problem.bad_input(client, "it needs a 'function main' with no parameters or result")
   }
+
+  (whole, entry)
+}
+
+fn build_client(library: Unit, client: cli.File, out: cli.File, keep_all: Bool) -> Text
+    fails Problem {
+  (whole, entry) = read_client(library, client)
 
   // The plan is dropped before the wait for the disk.
   var summary = ""

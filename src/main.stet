@@ -1,10 +1,11 @@
 // trim build [--library FILE] [--keep-all] --out DIR CLIENT...
+// trim switches [--library FILE] CLIENT...
 // trim run DOWNLOAD
 // trim show DOWNLOAD
 
 import cli
 import io
-import ./batch
+import ./batch { Outcome }
 import ./download { Download }
 import ./listing
 import ./machine { Machine }
@@ -15,9 +16,10 @@ claim never uses files except [files.read, io.make_folders, io.save_with]
 
 // Builds small downloads from programs in a class-based bytecode.
 type Command =
-  | build(clients: Clients, Options)  // write DIR/NAME.dl for each client's file NAME.cls
-  | run(download: cli.File)           // run a download
-  | show(download: cli.File)          // list a download's classes, tables and code
+  | build(clients: Clients, Options)           // write DIR/NAME.dl for each client's file NAME.cls
+  | switches(clients: Clients, SwitchOptions)  // list what each switch costs each client, in bytes
+  | run(download: cli.File)                    // run a download
+  | show(download: cli.File)                   // list a download's classes, tables and code
 
 type Clients = List<cli.File> where it.size > 0
 
@@ -27,14 +29,21 @@ data Options {
   keep_all: Bool,      // don't trim, so as to compare sizes or behavior
 }
 
+data SwitchOptions {
+  library: cli.File?,  // the classes and functions that all the clients share
+}
+
 Command is cli.Cli
+SwitchOptions is cli.Cli
 Options is cli.Cli { out as "--out DIR" }
 
 fn main() -> u8 {
   command = cli.read<Command>("trim") catch e { return cli.report(e) }
   {
     match command {
-      :build(clients, options) => build(clients, options)
+      :build(clients, options) =>
+        print(batch.build(options.library, clients, options.out, options.keep_all))
+      :switches(clients, options) => print(batch.list_switches(options.library, clients))
       :run(file) => run(file)
       :show(file) => show(file)
     }
@@ -44,11 +53,11 @@ fn main() -> u8 {
 }
 
 // A client that can't be built doesn't hold up the others.
-fn build(clients: [cli.File], options: Options) -> u8 fails Problem {
+fn print(outcomes: [Outcome]) -> u8 {
   var exit_code = u8(0)
-  for outcome in batch.build(options.library, clients, options.out, options.keep_all) {
+  for outcome in outcomes {
     match outcome {
-      :built(summary) => Console.print(summary)
+      :done(lines) => for line in lines { Console.print(line) }
       :failed(failure) => exit_code = max(exit_code, report(failure))
     }
   }

@@ -536,3 +536,50 @@ test "clients that are built at once don't get each other's settings" with scena
     expect Set.of(names.map(name => read_file_bytes("all/{name}.dl") else [])).size >= 8
   })
 }
+
+const costs = """
+  plain.cls: tooltips is on: 112 bytes, or 74 if off
+  plain.cls: shadows is off: 112 bytes, or 112 if on
+  lean.cls: tooltips is off: 82 bytes, or 120 if on
+  lean.cls: shadows is on: 82 bytes, or 82 if off
+  loop.cls: tooltips is on: 46 bytes, or 46 if off
+  loop.cls: shadows is on: 46 bytes, or 41 if off
+  loop.cls: noisy is off: 46 bytes, or 46 if on
+  """
+
+test "switches lists what each switch costs each client" with scenarios {
+  with_switches(() => {
+    expect run_command("switches --library widgets.cls plain.cls lean.cls loop.cls")
+      == CommandResult { stdout: "{costs}\n" }
+  })
+}
+
+test "switches gives a client's path in full, and its sizes in plain digits" with scenarios {
+  with_tool(() => {
+    code = "function main\nlocal n:int\nwhen a\n{"print n\n".repeat(1000)}end\nreturn"
+    write_file("more/ann.cls", "switch a on\n{code}")
+    expect run_command("switches --library lib.cls ann.cls ./more/ann.cls")
+      == CommandResult { stdout: "./more/ann.cls: a is on: 2023 bytes, or 22 if off\n" }
+    expect run_command("build --out out more/ann.cls").stdout.starts_with("ann.dl: 2023 bytes")
+  })
+}
+
+test "switches refuses a file just as build does, and goes on to the other clients" with scenarios {
+  (files, is_listed) = each(
+    ("widgets.cls typo.cls plain.cls", true),
+    ("widgets.cls plain.cls none.cls empty.cls binary", true),
+    ("typo.cls plain.cls", false),
+    ("none.cls plain.cls", false),
+    ("empty.cls binary", false),
+  )
+
+  with_switches(() => {
+    write_file("typo.cls", "turn tooltip off\n{plain}")
+    write_file("empty.cls", "")
+    write_file("binary", [u8(255)])
+    built = run_command("build --out out --library {files}")
+    stdout = if is_listed { "{costs.lines()[..2].join("\n")}\n" } else { "" }
+    expect built.exit_code != 0
+    expect run_command("switches --library {files}") == CommandResult { ..built, stdout }
+  })
+}
