@@ -282,12 +282,14 @@ pub inline fn Program.fetch(self, ids: [MethodId], edit methods: List<Method>) {
   for id in ids {
     method = @method(id)
     method.piece.starts.prefetch(method.index)
+    method.piece.stretches.prefetch(method.index)
     methods.push(method)
   }
 
   for method in methods {
     method.piece.code.prefetch(method.start())
     method.piece.code.prefetch(method.start() + 63)
+    names.prefetch_all(method.stretches(), 1)
   }
 }
 

@@ -44,6 +44,8 @@ pub inline fn Stretches.of(self, method: Size) -> [Stretch] {
   @all[@bounds[method]..@bounds[method + 1]]
 }
 
+pub inline fn Stretches.prefetch(self, method: Size) { @bounds.prefetch(method) }
+
 pub fn Stretches.shrink_to_fit(edit self) {
   @all.shrink_to_fit()
   @bounds.shrink_to_fit()
