@@ -9,10 +9,10 @@ import ./writer
 pub fn describe(whole: Program, entry: MethodId) -> List<Text> {
   if whole.settings().is_empty() { return [] }
 
-  size = size_of(whole, plan.trimmed(whole, entry))
+  kept = plan.trimmed(whole, entry)
+  (size, are_named) = (size_of(whole, kept), named_switches(whole, kept))
   parallel.filled_by(whole.settings().size, switch => {
-    other = flipped(whole, switch)
-    other_size = size_of(other, plan.trimmed(other, entry))
+    other_size = if are_named[switch] { size_if_flipped(whole, entry, switch) } else { size }
     (state, other_state) = if whole.settings()[switch] { ("on", "off") } else { ("off", "on") }
     "{whole.switch_name(switch)} is {state}: {size} bytes, or {other_size} if {other_state}"
   })
@@ -25,8 +25,21 @@ fn size_of(whole: Program, kept: Plan) -> Size {
   writer.write(whole, kept, _ => {}).size
 }
 
-fn flipped(whole: Program, switch: Size) -> Program {
+// For each switch, whether a kept method has a block for it. Flipping any other leaves those
+// methods as they are, so they'd reach the same ones again, and the download would be the same.
+fn named_switches(whole: Program, kept: Plan) -> List<Bool> {
+  var are_named = List.filled(whole.settings().size, false)
+  for id in kept.methods.ids {
+    for stretch in whole.method(id).stretches() {
+      if stretch.condition is some(condition) { are_named[condition.switch] = true }
+    }
+  }
+
+  are_named
+}
+
+fn size_if_flipped(whole: Program, entry: MethodId, switch: Size) -> Size {
   var other = copy whole
   other.own.settings[switch] = not whole.settings()[switch]
-  other
+  size_of(other, plan.trimmed(other, entry))
 }

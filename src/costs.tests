@@ -21,3 +21,17 @@ test "each size is that of the download which the chosen lines alone give" (seed
   whole = assemble(library, client_text)
   expect describe(whole, whole.entry()) == expected
 }
+
+test "a switch costs nothing until its block is reached" {
+  library = assemble_library(
+    "switch outer off\nswitch inner on\nfunction f\nlocal n:int\nwhen inner\nprint n\nend\nreturn"
+  )
+
+  main = "function main\nwhen outer\ninvoke f\nend\nreturn"
+  off = assemble(library, main)
+  expect describe(off, off.entry())
+    == ["outer is off: 22 bytes, or 36 if on", "inner is on: 22 bytes, or 22 if off"]
+  on = assemble(library, "turn outer on\n{main}")
+  expect describe(on, on.entry())
+    == ["outer is on: 36 bytes, or 22 if off", "inner is on: 36 bytes, or 34 if off"]
+}
