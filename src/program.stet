@@ -106,17 +106,24 @@ spec fn Piece.code_from(self, index: Int, settings: [Bool]) -> [u8] {
   chosen_body(@code[min(@starts.at(index), @code.size)..], @stretches.at(index), settings)
 }
 
+pub spec fn Method.is_ready(self, settings: [Bool], chooser: Chooser) -> Bool {
+  @piece.stretches.at(@index).size == 0 or chooser.bytes() == @packed(settings)
+}
+
 // Gets the method's body ready. One with no blocks is ready as it's stored.
 pub inline fn Method.choose(self, settings: [Bool], edit chooser: Chooser) {
-  claim @body(chooser).rest() == @packed(settings)
+  claim @is_ready(settings, chooser)
 
   if not @stretches().is_empty() {
     chooser.choose(@piece.code[@start()..], @stretches(), settings)
   }
 }
 
-// This has to be the method that the chooser was last used for.
 pub inline fn Method.body(self, chooser: Chooser) -> Body {
+  claim every settings: List<Bool> {
+    if @is_ready(settings, chooser) { result.rest() == @packed(settings) }
+  }
+
   if @stretches().is_empty() {
     Body { bytes: @piece.code, start: @start() }
   } else {

@@ -96,10 +96,11 @@ pub type Chooser { out: Buffer, are_chosen: List<Bool> = [], counts: List<Size> 
 
 pub fn Chooser.new() -> Chooser { Chooser { out: Buffer.new(0) } }
 
-pub inline fn Chooser.body(self) -> Body { Body { bytes: @out.contents(), start: 0 } }
+pub inline fn Chooser.bytes(self) -> [u8] { @out.contents() }
+pub inline fn Chooser.body(self) -> Body { Body { bytes: @bytes(), start: 0 } }
 
 pub fn Chooser.choose(edit self, stored: [u8], stretches: [Stretch], settings: [Bool]) {
-  claim if stretches.size > 0 { @body().rest() == chosen_body(stored, stretches, settings) }
+  claim if stretches.size > 0 { @bytes() == chosen_body(stored, stretches, settings) }
 
   @count(stretches, settings)
   @join(stored, stretches, proof_only(settings))

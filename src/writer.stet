@@ -42,7 +42,7 @@ type Writer {
   fillings: List<u64>,     // for each use, the bytes that fill its gaps
   opcode_counts: [Int; 32] = [0; 32],
 }
-  claim @sum == crc.crc32_of(0, @sent)
+  claim @sum == crc.crc32_of(0, @sent) and @flushed == @sent.size
 
 spec fn Writer.output(self) -> [u8] { @sent + @out.contents() }
 
@@ -63,6 +63,9 @@ pub simd fn write<E>(program: Program, plan: Plan, add: fn([u8]) fails E) -> Sum
         method.rest == method_bytes(program, plan, number)
       }
   }
+
+  // Rule 9: the size that it reports is that of those bytes, whatever `add` does with them.
+  claim if succeeds { result.size == result.written.bytes.size }
 
   (classes, ids) = (plan.classes.ids[..], plan.methods.ids[..])
   var writer = Writer {
