@@ -313,36 +313,57 @@ pub inline fn Draft.mark(self) -> Mark { Mark { offset: @code.size, gap_count: @
 // Adds what's between two marks to `out`, as runs that don't end a body. A jump's target is left
 // out, so one can only come last.
 pub fn Draft.put_stretch(self, first: Mark, end: Mark, edit out: Buffer) {
+  // The runs read back with just the uses that were drafted between the marks, in order.
+  claim (old out).contents().is_prefix_of(out.contents())
+    and packs(out.contents()[old out.size..], @uses_between(first, end))
+
+  spec before = out.contents()
+  gaps = @gaps[first.gap_count..end.gap_count]
   var copied = first.offset
-  for gap in @gaps[first.gap_count..end.gap_count] {
-    if gap.kind == then_jump {
-      put_runs(edit out, @code.padded(), copied, gap.offset, then_more)
-      copied = gap.offset + 1
-      continue
+  for i, gap in gaps {
+    invariant before.is_prefix_of(out.contents())
+      and packs(out.contents()[before.size..], gaps[..i].flat_map(done => done.uses()))
+
+    spec added = out.contents()[before.size..]
+    is_jump = gap.kind == then_jump
+    (kind, size) = if is_jump { (u8(then_more), u8(0)) } else { (gap.kind, gap.size) }
+    put_runs(edit out, @code.padded(), copied, gap.offset, kind)
+    out.put_packed(gap.numbers, size)
+    spec code = @code.padded()[copied..gap.offset]
+    spec more = runs(code, kind) + unpacked(gap.numbers, size)
+    proof {
+      runs_pack(code, kind, unpacked(gap.numbers, size))
+      packs_both(added, gaps[..i].flat_map(done => done.uses()), more, gap.uses())
     }
 
-    put_runs(edit out, @code.padded(), copied, gap.offset, gap.kind)
-    out.put_packed(gap.numbers, gap.size)
-    copied = gap.offset
+    prove out.contents()[before.size..] == added + more
+    copied = gap.offset + Int(is_jump)
   }
 
-  if copied != end.offset {
-    put_runs(edit out, @code.padded(), copied, end.offset, then_more)
+  if copied == end.offset { return }
+  spec added = out.contents()[before.size..]
+  put_runs(edit out, @code.padded(), copied, end.offset, then_more)
+  spec code = @code.padded()[copied..end.offset]
+  proof {
+    plain_code_packs(code)
+    packs_both(added, @uses_between(first, end), plain_runs(code), [])
   }
+
+  prove out.contents()[before.size..] == added + plain_runs(code)
+}
+
+spec fn Draft.uses_between(self, first: Mark, end: Mark) -> [Use] {
+  (@gaps.slice(first.gap_count, end.gap_count) else []).flat_map(gap => gap.uses())
 }
 
 // A last run with no code, and the padding that a body's readers need.
 pub const ending = List<u8>.filled_by(1 + buffer.short, i => if i == 0 { then_end << 5 } else { 0 })
 
-// A run that has just this number.
-pub spec fn number_run(number: Int) -> [u8] {
-  require number >= 0
-
-  [u8(leb128.encoding(number).size % 32)] + leb128.encoding(number)
-}
+// Some code that has no gap, as runs.
+pub spec fn plain_runs(code: [u8]) -> [u8] { runs(code, then_more) }
 
 pub inline fn put_number_run(edit out: Buffer, number: u32) {
-  claim out.contents() == (old out).contents() + number_run(number)
+  claim out.contents() == (old out).contents() + plain_runs(leb128.encoding(number))
 
   (bytes, size) = buffer.packed_number(number)
   out.put_byte(u8(size))

@@ -5,7 +5,10 @@
 // target, and the method's count of instructions. So the library is still assembled only once, and
 // a client pays only for the methods that it reaches.
 
-import ./body { Body, ending }
+part proofs/stretches
+
+import leb128 { encoding }
+import ./body { Body, Use, ending, named, packs, uses_in }
 import ./buffer { Buffer, short }
 
 // A part is chosen if the switch has this setting, and an earlier stretch, which is in the code
@@ -88,7 +91,7 @@ spec fn joined(stored: [u8], stretches: [Stretch], settings: [Bool], count: Int)
   place = last.target else return before + code
   before
     + code
-    + body.number_run(remaining(stretches, settings, place.stretch) + place.instructions)
+    + body.plain_runs(encoding(remaining(stretches, settings, place.stretch) + place.instructions))
 }
 
 // Has room for one body at a time.

@@ -12,15 +12,17 @@ spec fn runs(code: [u8], kind: u8) -> [u8] {
 }
 
 // The bytes are whole runs, and none of them ends a body.
-spec fn is_open(bytes: [u8]) -> Bool {
+pub spec fn is_open(bytes: [u8]) -> Bool {
   decreases bytes.size
 
   bytes.size == 0 or (first_gap(bytes) is not none and is_open(after_run(bytes)))
 }
 
-spec fn packs(bytes: [u8], uses: [Use]) -> Bool { is_open(bytes) and named(uses_in(bytes)) == uses }
+pub spec fn packs(bytes: [u8], uses: [Use]) -> Bool {
+  is_open(bytes) and named(uses_in(bytes)) == uses
+}
 
-proof fn reads_on(first: [u8], rest: [u8]) {
+pub proof fn reads_on(first: [u8], rest: [u8]) {
   require is_open(first)
   decreases first.size
   claim uses_in(first + rest) == uses_in(first) + uses_in(rest)
@@ -32,7 +34,7 @@ proof fn reads_on(first: [u8], rest: [u8]) {
   }
 }
 
-proof fn packs_both(first: [u8], uses: [Use], second: [u8], more: [Use]) {
+pub proof fn packs_both(first: [u8], uses: [Use], second: [u8], more: [Use]) {
   require packs(first, uses), packs(second, more)
   claim packs(first + second, uses + more)
 
@@ -52,4 +54,10 @@ proof fn runs_end(code: [u8], rest: [u8]) {
   claim named(uses_in(runs(code, then_end) + rest)) == []
 
   if code.size > max_run { runs_end(code[max_run..], rest) }
+}
+
+pub proof fn plain_code_packs(code: [u8]) {
+  claim packs(plain_runs(code), [])
+
+  runs_pack(code, then_more, [])
 }
