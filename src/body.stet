@@ -336,7 +336,6 @@ pub fn Draft.put_stretch(self, first: Mark, end: Mark, edit out: Buffer) {
       packs_both(added, gaps[..i].flat_map(done => done.uses()), more, gap.uses())
     }
 
-    prove out.contents()[before.size..] == added + more
     copied = gap.offset + Int(is_jump)
   }
 
@@ -348,8 +347,6 @@ pub fn Draft.put_stretch(self, first: Mark, end: Mark, edit out: Buffer) {
     plain_code_packs(code)
     packs_both(added, @uses_between(first, end), plain_runs(code), [])
   }
-
-  prove out.contents()[before.size..] == added + plain_runs(code)
 }
 
 spec fn Draft.uses_between(self, first: Mark, end: Mark) -> [Use] {

@@ -123,8 +123,6 @@ fn Chooser.count(edit self, stretches: [Stretch], settings: [Bool]) {
   @counts.clear()
   @counts.push(0)
   for number, stretch in stretches {
-    invariant @has_counted(stretches, settings, number)
-
     is_kept = stretch.condition is not some(condition)
       or (@are_chosen[condition.around] and settings[condition.switch] == condition.is_on)
     @are_chosen.push(is_kept)

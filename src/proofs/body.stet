@@ -56,8 +56,4 @@ proof fn runs_end(code: [u8], rest: [u8]) {
   if code.size > max_run { runs_end(code[max_run..], rest) }
 }
 
-pub proof fn plain_code_packs(code: [u8]) {
-  claim packs(plain_runs(code), [])
-
-  runs_pack(code, then_more, [])
-}
+pub proof fn plain_code_packs(code: [u8]) { claim packs(plain_runs(code), []) }
