@@ -1,5 +1,7 @@
 # A small widget library. Every widget knows its width, and a row holds a chain of them.
 
+switch editing off  # each row has a handle to drag it by
+
 class Widget
   field next:Widget
   abstract width -> int
@@ -36,6 +38,15 @@ class Slider extends Widget
     n = const 120
     return n
 
+class Handle extends Widget
+  method width -> int
+    local n:int
+    n = const 16
+    return n
+  method padding -> int
+    local n:int
+    return n
+
 class Row extends Widget
   field first:Widget
   method add child:Widget
@@ -46,6 +57,10 @@ class Row extends Widget
     return
   method width -> int
     local child:Widget total:int n:int
+    when editing
+      child = new Handle
+      total = call child outer_width
+    end
     child = get self first
   again:
     jump_if child measure

@@ -263,7 +263,7 @@ fn Assembler.add_block_line(
   })
 }
 
-// Whether the last instruction so far is in a block, though none is open.
+// Whether the last instruction so far is in a block. The first cut after it ends its stretch.
 inline fn Assembler.ends_in_block(self, instructions: Size) -> Bool {
   @has_blocks and @cuts.first_where(cut => cut.instructions == instructions)?.condition is not none
 }

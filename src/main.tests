@@ -266,6 +266,8 @@ fn with_example_built(scene: fn()) {
 test "the example" with scenarios {
   with_example_built(() => {
     expect run_command("run out/bakery.dl") == CommandResult { stdout: "84\n" }
+    expect run_command("switches --library widgets.cls bakery.cls")
+      == CommandResult { stdout: "bakery.cls: editing is off: 227 bytes, or 267 if on\n" }
     expect run_command("show out/dentist.dl") == CommandResult { stdout: "{dentist_listing}\n" }
     expect run_command("run out/dentist.dl") == CommandResult {
       exit_code: 1,
