@@ -54,10 +54,31 @@ A run may have 1,000,000 methods and functions in progress, counting `main`. A c
 
 A download is binary, and its format is at the top of src/download.stet. It ends with a CRC-32, and `run` and `show` refuse it as damaged if that's wrong, before they print anything. One that an older version built has no sum, and has to be built again.
 
+## Switches
+A client can switch off the features that it doesn't use. The example's library begins with `switch editing off`, and a row's `width` has this block:
+
+    when editing
+      child = new Handle
+      total = call child outer_width
+    end
+
+So the bakery's download has no Handle, unless it begins with `turn editing on`. `switches` says what that would cost, and writes no file:
+
+    $ tmp/trim switches --library example/widgets.cls example/bakery.cls
+    example/bakery.cls: editing is off: 227 bytes, or 267 if on
+
+| Line | |
+|-|-|
+| `switch NAME on`, `switch NAME off` | Declares a switch and its default, before the file's first class or function. A client may have its own, which the library can't name. |
+| `turn NAME on`, `turn NAME off` | Goes there too, in a client only. It sets a switch of the library's or of an earlier line, once, for the whole download. |
+| `when NAME` … `otherwise` … `end` | A block, in a method or function. The first part is chosen if the switch is on, and the second, which is optional, if it's off. Blocks nest. |
+
+A download is what it would be if the unchosen parts' instructions and labels had never been written, even with `--keep-all`, and its instructions are numbered among those that remain. A `local` line counts wherever it is. A jump can't go to a label in a part that it isn't in, labels are unique in the whole method, and its last instruction is outside every block. All code is checked, chosen or not. None of these words is reserved, and a switch may have the name of a class, a function or a register.
+
 ## Speed
 The library is assembled once, into code that has a gap wherever it names a class or a callee (src/body.stet). Its file is cut into pieces, and all cores read each piece twice: first for its declarations (src/outline.stet, joined by src/declarations.stet), and then for its code (src/assembler.stet). So its text is never all in memory, unless it's small, comes from a pipe, changes meanwhile or has a mistake.
 
-A client's build follows the gaps (src/uses.stet, src/reach.stet and src/meetings.stet), decides what each becomes (src/plan.stet), and copies the code around them (src/writer.stet). Clients are built on all cores, and a core builds one while another is synced to the disk.
+A client's build follows the gaps (src/uses.stet, src/reach.stet and src/meetings.stet), decides what each becomes (src/plan.stet), and copies the code around them (src/writer.stet). A method that has blocks is kept as stretches of code (src/blocks.stet), and the chosen ones are put together when a client reaches it (src/stretches.stet). Clients are built on all cores, and a core builds one while another is synced to the disk.
 
 These builds were timed on four cores of a shared machine, whose times drift by a third or more. The plain version is the tool before it was tuned.
 
@@ -71,22 +92,28 @@ These builds were timed on four cores of a shared machine, whose times drift by 
 
 In the first, a download is about 1.5 MB in place of 33 MB. The time grows with the square of the depth of inheritance. A client's memory grows with the classes that it creates, times the methods that each has or inherits. One class is always read by one core.
 
-src/main.counts is a profile that the compiler uses, and saves about a tenth of the time. After rewriting the busy code, take it again with `stet build --profile`, on a script that uses `build`, `build --keep-all`, `run` and `show`.
+With 650,000 blocks added to the first library, and eighty different settings of its 500 switches (test/switches.sh), the build took 0.8 s and 213 MB, on a day when the first took 0.53 s. `switches` does a build's work for each switch that a client's kept methods name, which for one of those clients is about 50, and for all eighty takes 19 s.
+
+src/main.counts is a profile that the compiler uses, and saves about a tenth of the time. After rewriting the busy code, take it again with `stet build --profile`, on a script that uses `build` with and without blocks, `build --keep-all`, `switches`, `run` and `show`.
 
 ## What's proved, and what's tested
-The rules are in NOTES.md. src/rules.stet says what the claims mean by them, and src/proofs has the longer lemmas. A proof about `build` is about one that finishes: that it doesn't panic is only tested.
+The rules are in NOTES.md. src/rules.stet says what the claims mean by them, and src/proofs has the longer lemmas. A proof about `build` or `switches` is about one that finishes: that it doesn't panic is only tested.
 
 ### Proved of trimming
-These hold for any program, as the assembler has left it (`trimmed` in src/plan.stet, and `write` in src/writer.stet).
+These hold for any program, as the assembler has left it, under any settings (`trimmed` in src/plan.stet, and `write` in src/writer.stet).
 - **Nothing is missing.** A download has `main`, every class that its code creates, every function or parent's method that its code calls, and every method that one of its classes could run for one of its virtual calls, including inherited ones.
 - **Nothing is extra.** Any set of classes and methods that's complete in that way has all of the download's, and none is there twice. Each entry in a table is used by a call that could be made on that class.
 - **A call is direct exactly when one method could answer it,** and then it goes to that method. It has no target exactly when no created class could receive it.
 - **The compacted tables are right.** A call that stays virtual finds, in its new slot, the method that it would have run, in every created class that could receive it.
 - **That's what is written.** The bytes have those classes and methods in order, with those tables, and each call and `new` has the opcode and the operand that were decided for it. They end with the CRC-32 of all the rest.
 
+- **A method's code is just its chosen stretches.** One is chosen exactly when its switch has the setting that it needs and the code around its block is chosen. The others add no byte, and so no class or callee. Each jump's target, and the count of instructions, count only those that remain.
+- **The size that the writer reports is that of the bytes that it wrote.** `build` and `switches` both get their sizes from it.
+
 Where these proofs stop:
-- They start from each class's parent, each method's slot and each method's packed body. That the assembler gets those from the text is only tested: that a name finds its class or method, that an override shares a slot, that an id finds its own body, and that the type checks keep a register to its class or one below it.
+- They start from each class's parent, each method's slot, each method's packed body or stretches, and the settings. That the assembler gets those from the text is only tested: that a name finds its class, method or switch, that a block is cut in the right places and never jumped into, that an override shares a slot, that an id finds its own body, and that the type checks keep a register to its class or one below it.
 - They end at the writer's buffer. The names in a download, the counts in the summary, and the few lines that choose the plan and pass the buffer on to the file are only tested. So is the plan for `--keep-all`.
+- That a download is byte for byte the one that the chosen lines alone would give is only tested. So is that `switches` flips the right switch, and passes over only those that can't matter.
 - That a trimmed program prints what the whole one would rests on them, but is itself only tested.
 
 ### Proved of `run` and `show`
@@ -98,10 +125,10 @@ Where these proofs stop:
 ### Proved of the other parts
 - A line is split into the words that a scan of one byte at a time would find. It's refused just when it has a stray character outside a comment, and is an assignment just when its second word is `=` and more follow. Cutting a file into pieces, passing over a byte-order mark and knowing which word is which instruction are only tested.
 - The search for declarations finds each line whose first word begins with a keyword's first two letters, in order, and no other.
-- A packed body reads back with just the classes and callees that were drafted in it, in order. That its other bytes and its jumps survive, and that each gap keeps its place among them, are only tested.
+- A packed body or stretch reads back with just the classes and callees that were drafted in it, in order. That its other bytes and its jumps survive, and that each gap keeps its place among them, are only tested.
 - Each class and method gets one number, which leads back to it. The buffer's varints are the standard encoding of every number. The assembler's shortcut for small operands is only tested.
 
-The compiler also checks that the tool writes a file only by an all-or-nothing save.
+The compiler also checks that the tool writes a file only by an all-or-nothing save, that `switches` writes none, and that a client's build can only read the library that it shares with the others.
 
 ### Checked on every build
 - The two readings of a file agree on where each method starts, and on how many there are. If they don't, a library is read again whole, and then the file is refused. That they do agree on a file that hasn't changed is only tested.
@@ -114,8 +141,13 @@ On random programs, against a slow model that shares no code with the pass. They
 - Trimmed or not, a program prints what the model does, and fails at the same instruction, under each small limit on depth too. test/depth.sh tries the real limit with each kind of call.
 - A download is refused if any one of its bytes is changed, or if it's cut short at any length.
 
+On those programs with random blocks added, whose generator knows which lines each setting leaves:
+- Trimmed or not, a download is the one that those lines alone give, also when sixteen clients with different settings are built at once. test/switches.sh tries that with a large library.
+- Each size that `switches` gives is that of such a download.
+
 Against the plain version, which is kept in src/plain: these get the same bytes, or the same message at the same line. test/catalog.sh checks the sums of its eighty downloads.
 - Random programs, with and without a byte-order mark, and programs that are large in one way.
-- Programs with a few random changes to their words, and two short ones with an odd character at each position, or cut off there.
+- Every method of up to five block lines, labels, jumps and returns, with one switch and one label, and longer random ones. Those that build do so under every setting.
+- Programs with a few random changes to their words, and four short ones with an odd character at each position, or cut off there.
 
 Also tested: the assembler's errors, its type checks wherever a value can go and with each pair of six types, that a great many declarations of any one kind are quick, programs and downloads with small random changes, that a client's download is the same when it's built alone, that it never replaces another's or an input, even on a disk that ignores case, that an edit that changes a library's time is noticed while it's read in pieces, and that a kill, a power cut or a failing disk leaves the old download or the new one.
