@@ -147,7 +147,7 @@ On those programs with random blocks added, whose generator knows which lines ea
 
 Against the plain version, which is kept in src/plain: these get the same bytes, or the same message at the same line. test/catalog.sh checks the sums of its eighty downloads.
 - Random programs, with and without a byte-order mark, and programs that are large in one way.
-- Every method of up to five block lines, labels, jumps and returns, with one switch and one label, and longer random ones. Those that build do so under every setting.
+- Every series of up to five block lines, labels, jumps and returns before a last `return`, with one switch and one label, and longer random ones. Those that build do so under every setting.
 - Programs with a few random changes to their words, and four short ones with an odd character at each position, or cut off there.
 
 Also tested: the assembler's errors, its type checks wherever a value can go and with each pair of six types, that a great many declarations of any one kind are quick, programs and downloads with small random changes, that a client's download is the same when it's built alone, that it never replaces another's or an input, even on a disk that ignores case, that an edit that changes a library's time is noticed while it's read in pieces, and that a kill, a power cut or a failing disk leaves the old download or the new one.
