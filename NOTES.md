@@ -1,7 +1,7 @@
 # Notes
 
 ## Open questions
-None.
+- Is a matching size and sum enough to leave a download alone? The ticket says so, but `build` compares every byte. The two differ only for a file that has the new download's size and last four bytes, and other bytes before them: one that was damaged in the middle, or another program with the same CRC-32. Leaving it would break rules 1, 4 and 5, and "build it again" would never mend a damaged download. So it's written, and isn't called unchanged.
 
 ## Rules that must always hold
 1. My download has every method that a class I create could run for a call I can reach, including the ones that it inherits.
@@ -13,6 +13,8 @@ None.
 7. No program or download crashes any command, short of running out of memory. Outgrowing the 32-bit numbers that a build uses counts as that.
 8. My download is exactly what I'd get if the code that I switched off had never been written. A `local` line counts wherever it is.
 9. Each size that `switches` gives is the size that `build` would write.
+10. A line ends with `(unchanged)` exactly when that client's file was left alone. A client that fails has a message in place of a line.
+11. A download that's left alone keeps its time.
 
 ## Other rules
 - A call's possible targets come from the created classes at or below its register's type. Every instruction that the switches leave in a reachable method counts, even one that's always jumped over. So a `new` or a call there keeps methods that never run, and may keep another call virtual.
@@ -30,7 +32,8 @@ None.
 - Nothing is written if the library is bad, if two clients would have the same download, or if a download would replace an input. A download isn't written through a link.
 - Two clients' names count as the same if they differ only in case, in how an accent is encoded or in spaces at the start. That's so on every disk, even one that could keep both downloads.
 - A library that changes while it's read is read again. That's judged by its size and its time, so an edit that keeps both isn't noticed. Nor can a build tell that a file was only half written when it was read.
-- A build that's interrupted may leave hidden, unfinished files beside the downloads. A later build of the same clients usually removes them.
+- An unchanged download is only read, so its client succeeds even if the file or its folder is read-only, or the disk is full.
+- A build that's interrupted may leave hidden, unfinished files beside the downloads. A later build that writes the same downloads usually removes them, and one that leaves them unchanged doesn't.
 - A download's first four bytes are looked at before its sum. So if they're what was damaged, the message is that it isn't a download, or that an older version built it. A download that's cut short after them is reported as damaged.
 - The sum only catches accidents. Anyone who edits a download can make its sum right.
 - A name is ASCII letters, digits and underscores, and doesn't begin with a digit. `class`, `field`, `method`, `abstract` and `function` are reserved. `self` can't be assigned to, and a local is declared before it's used.
