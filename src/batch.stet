@@ -12,6 +12,7 @@ import ./library as library_reader
 import ./plan { Plan }
 import ./problem { Problem }
 import ./program { MethodId, NoEntry, Program, Unit }
+import ./saving
 import ./writer { Summary }
 
 pub type Outcome = done(lines: List<Text>) | failed(Problem)
@@ -99,17 +100,22 @@ fn read_client(library: Unit, client: cli.File) -> (Program, MethodId) fails Pro
 fn build_client(library: Unit, client: cli.File, out: cli.File, keep_all: Bool) -> Text
     fails Problem {
   (whole, entry) = read_client(library, client)
-
-  // The plan is dropped before the wait for the disk.
-  var summary = ""
-  io.save_with(download_path(client, out), add => {
-    kept = if keep_all { plan.untrimmed(whole, entry) } else { plan.trimmed(whole, entry) }
-    summary = describe(writer.write(whole, kept, add))
-  }) catch io.Error(e) {
+  (pieces, summary) = make_download(whole, entry, keep_all)
+  saved = saving.save_if_changed(download_path(client, out), pieces) catch io.Error(e) {
     fail problem.not_saved(e)
   }
 
-  "{download_name(client)}: {summary}"
+  line = "{download_name(client)}: {describe(summary)}"
+  if saved is :left_alone { "{line} (unchanged)" } else { line }
+}
+
+// The plan is dropped before the wait for the disk. The bytes stay in the writer's pieces, which
+// takes less time and memory than joining them.
+fn make_download(whole: Program, entry: MethodId, keep_all: Bool) -> (List<List<u8>>, Summary) {
+  kept = if keep_all { plan.untrimmed(whole, entry) } else { plan.trimmed(whole, entry) }
+  var pieces = List<List<u8>>()
+  summary = writer.write(whole, kept, piece => pieces.push(copy piece))
+  (pieces, summary)
 }
 
 fn describe(summary: Summary) -> Text {

@@ -12,7 +12,13 @@ import ./machine { Machine }
 import ./problem { Problem }
 
 // A file is only ever written by a save, which leaves the old one or the whole of the new one.
-claim never uses files except [files.read, io.make_folders, io.save_with]
+claim never uses files except [
+  files.read,
+  io.make_folders,
+  io.save_with,
+  io.File.sync,
+  io.sync_parent,
+]
 
 // Builds small downloads from programs in a class-based bytecode.
 type Command =

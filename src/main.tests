@@ -585,3 +585,73 @@ test "switches refuses a file just as build does, and goes on to the other clien
     expect run_command("switches --library {files}") == CommandResult { ..built, stdout }
   })
 }
+
+const hinted_widgets = """
+  switch hints off
+  class Widget
+    abstract width -> int
+  class Label extends Widget
+    method width -> int
+      local n:int
+      n = const 40
+      return n
+  class Slider extends Widget
+    method width -> int
+      local n:int
+      n = const 20
+      when hints
+        print n
+      end
+      return n
+  """
+
+const shop = """
+  function main
+    local w:Widget n:int
+    w = new Label
+    n = call w width
+    print n
+    return
+  """
+
+test "a download that hasn't changed is left alone, and its line says so" with scenarios {
+  gym = shop.replace("Label", "Slider")
+  files: [(Str, [u8])] = [
+    ("widgets.cls", hinted_widgets),
+    ("wider.cls", hinted_widgets.replace("const 20", "const 30")),
+    ("shop.cls", shop),
+    ("gym.cls", gym),
+    ("next/shop.cls", "# The shop has no slider, so hints add nothing.\nturn hints on\n{shop}"),
+    ("next/gym.cls", "turn hints on\n{gym}"),
+    ("bad/gym.cls", shop.replace("Label", "Slidr")),
+    ("out/gym.dl", "not a download\n"),
+  ]
+
+  trimmed = "bytes, 1 class, 2 methods; calls: 1 direct, 0 virtual, 0 with no target"
+  whole = "79 bytes, 2 classes, 3 methods; calls: 0 direct, 1 virtual, 0 with no target"
+  same_shop = "shop.dl: 57 {trimmed} (unchanged)\n"
+  build = "build --out out --library"
+  scenarios.run(main, autostart: false, files: files, () => {
+    expect run_command("{build} widgets.cls shop.cls gym.cls")
+      == CommandResult { stdout: "shop.dl: 57 {trimmed}\ngym.dl: 58 {trimmed}\n" }
+    expect run_command("{build} widgets.cls shop.cls gym.cls")
+      == CommandResult { stdout: "{same_shop}gym.dl: 58 {trimmed} (unchanged)\n" }
+
+    expect run_command("{build} wider.cls gym.cls shop.cls")
+      == CommandResult { stdout: "gym.dl: 58 {trimmed}\n{same_shop}" }
+    expect run_command("run out/gym.dl") == CommandResult { stdout: "30\n" }
+
+    expect run_command("{build} wider.cls next/shop.cls next/gym.cls")
+      == CommandResult { stdout: "{same_shop}gym.dl: 60 {trimmed}\n" }
+    expect run_command("{build} wider.cls bad/gym.cls shop.cls") == CommandResult {
+      exit_code: 1,
+      stdout: same_shop,
+      stderr: "bad/gym.cls:3: there's no class 'Slidr'\n",
+    }
+
+    expect run_command("{build} wider.cls --keep-all shop.cls")
+      == CommandResult { stdout: "shop.dl: {whole}\n" }
+    expect run_command("{build} wider.cls --keep-all shop.cls gym.cls")
+      == CommandResult { stdout: "shop.dl: {whole} (unchanged)\ngym.dl: {whole}\n" }
+  })
+}

@@ -1,0 +1,37 @@
+// Saves a download, unless its file has it already.
+
+import io
+
+pub type Saving = written | left_alone
+
+// Either way, the file has these bytes afterward, and would keep them through a power cut.
+pub fn save_if_changed(path: Path, take pieces: List<List<u8>>) -> Saving fails io.Error {
+  // If the file can't be read or synced, it's replaced, and the save reports what's in its way.
+  is_there = is_saved(path, pieces) catch _ { false }
+  if is_there { return :left_alone }
+
+  // The pieces are dropped before the wait for the disk.
+  io.save_with(path, add => for piece in replace(edit pieces, []) { add(piece) })
+  :written
+}
+
+// Whether a plain file of that name, and not a link to one, has just these bytes on the disk.
+fn is_saved(path: Path, pieces: [List<u8>]) -> Bool fails io.Error {
+  stat = io.stat_no_follow(path) else return false
+  if stat.kind is not :file or stat.size != pieces.sum(piece => piece.size) { return false }
+
+  // The size and the sum aren't enough: a damaged download has both, and so may another program.
+  file = io.open(path)
+  var at = 0
+  for piece in pieces {
+    if file.read_exact(at, piece.size) != piece { return false }
+    at += piece.size
+  }
+
+  // It may have been copied here, or left by a build that was stopped before its last sync.
+  file.sync()
+  io.sync_parent(path)
+
+  // The file may have been changed or replaced meanwhile.
+  io.stat_no_follow(path) == stat
+}
