@@ -655,3 +655,107 @@ test "a download that hasn't changed is left alone, and its line says so" with s
       == CommandResult { stdout: "shop.dl: {whole} (unchanged)\ngym.dl: {whole}\n" }
   })
 }
+
+const build_ann = "build --library lib.cls --out out ann.cls"
+
+test "of many clients that are built at once, just those that say so keep their files"
+    with scenarios {
+  with_tool(() => {
+    names = List.filled_by(20, i => "c{i}")
+    for name in names { write_file("{name}.cls", ann) }
+    build = "build --library lib.cls --out out {names.join(".cls ")}.cls"
+    expect run_command(build).exit_code == 0
+    before = io.list("out")
+
+    scenarios.wait(5s)
+    for i in 0..names.size by 3 { write_file("c{i}.cls", bob) }
+    result = run_command(build)
+    expect result.exit_code == 0 and result.stderr == ""
+    expect io.list_names("out") == before.map(entry => entry.name)
+    for i, line in result.stdout.lines() {
+      is_changed = i % 3 == 0
+      summary = trimmed_summary.lines()[Int(is_changed)][3..]
+      expect line == "c{i}{summary}{if is_changed { "" } else { " (unchanged)" }}"
+      was = before.first_where(entry => entry.name == "c{i}.dl") else panic("it was built")
+      now = io.stat("out/c{i}.dl") else panic("it was built")
+      expect if is_changed { now.modified != was.stat.modified } else { now == was.stat }
+    }
+
+    expect result.stdout.lines().size == names.size
+  })
+}
+
+test "a damaged download is mended by building it again" with scenarios {
+  with_tool(() => {
+    built = run_command(build_ann)
+    var bytes = read_file_bytes("out/ann.dl") else panic("it was built")
+    bytes[23] ^= 1
+    write_file("out/ann.dl", bytes)
+    expect run_command(build_ann) == built
+    expect run_command("run out/ann.dl") == CommandResult { stdout: "1\n" }
+  })
+}
+
+test "a download is replaced by another program that has its size and its sum" with scenarios {
+  with_tool(() => {
+    var sums = Set<List<u8>>()
+    for number in [8641963020745, 5515006759376] {
+      write_file("one.cls", "function main\nlocal n:int\nn = const {number}\nprint n\nreturn")
+      expect run_command("build --out out one.cls").stdout
+        == "one.dl: 33 bytes, 0 classes, 1 method; calls: 0 direct, 0 virtual, 0 with no target\n"
+      expect run_command("run out/one.dl") == CommandResult { stdout: "{number}\n" }
+      bytes = read_file_bytes("out/one.dl") else panic("it was built")
+      sums.add(copy bytes.last_items(4))
+    }
+
+    expect sums.size == 1
+  })
+}
+
+test "a link is refused even if it leads to the right download" with scenarios {
+  target: Path = if each(true, false) { "kept.dl" } else { "../kept.dl" }
+  with_tool(() => {
+    expect run_command(build_ann).exit_code == 0
+    io.copy_file("out/ann.dl", "kept.dl")
+    io.rename("out/ann.dl", "out/kept.dl")
+    file_details.make_symlink(target, "out/ann.dl")
+    result = run_command(build_ann)
+    expect result.exit_code == 3 and result.stdout == ""
+    expect result.stderr.lines().last()
+      == "can't write out/ann.dl (it's a link that this program can't follow): access is denied"
+  })
+}
+
+test "a folder or a pipe with a download's name is refused, and isn't waited for" with scenarios {
+  with_tool(() => {
+    io.make_folders("out/ann.dl")
+    file_details.make_pipe("out/bob.dl", 0o644)
+    expect run_command("{build_ann} more/bob.cls") == refused(
+      3,
+      "can't write out/ann.dl: it's a folder\n"
+        + "can't write out/bob.dl: it's a pipe, a socket or a device that can't be used here",
+    )
+  })
+}
+
+test "a download that can't be read is written, with no message" with scenarios {
+  with_tool(() => {
+    built = run_command(build_ann)
+    file_details.chmod("out/ann.dl", 0o200)
+    expect run_command(build_ann) == built
+  })
+}
+
+test "whatever fails, an unchanged download stays whole" with scenarios {
+  with_tool(() => {
+    expect run_command(build_ann).exit_code == 0
+    check_all_or_nothing(build_ann)
+  })
+}
+
+test "a build isn't misled by another that replaces the download meanwhile" with scenarios {
+  with_tool(() => {
+    expect run_command(build_ann).exit_code == 0
+    scenarios.check_concurrent(build_ann, "{build_ann} --keep-all")
+  })
+}
