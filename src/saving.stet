@@ -6,6 +6,14 @@ pub type Saving = written | left_alone
 
 // Either way, the file has these bytes afterward, and would keep them through a power cut.
 pub fn save_if_changed(path: Path, take pieces: List<List<u8>>) -> Saving fails io.Error {
+  claim if succeeds and result is :written { io.save_with(path) returned _ }
+  claim if succeeds and result is :left_alone { io.save_with never called }
+
+  // A file is only left alone once it's safely on the disk.
+  claim if succeeds and result is :left_alone {
+    io.File.sync returned _ and io.sync_parent(path) returned _
+  }
+
   // If the file can't be read or synced, it's replaced, and the save reports what's in its way.
   is_there = is_saved(path, pieces) catch _ { false }
   if is_there { return :left_alone }
@@ -17,6 +25,8 @@ pub fn save_if_changed(path: Path, take pieces: List<List<u8>>) -> Saving fails 
 
 // Whether a plain file of that name, and not a link to one, has just these bytes on the disk.
 fn is_saved(path: Path, pieces: [List<u8>]) -> Bool fails io.Error {
+  claim if succeeds and result { io.File.sync returned _ and io.sync_parent(path) returned _ }
+
   stat = io.stat_no_follow(path) else return false
   if stat.kind is not :file or stat.size != pieces.sum(piece => piece.size) { return false }
 
