@@ -19,6 +19,27 @@ echo "80 clients took $(( $(date +%s) - start )) s"
 "$PROGRAM" run trimmed/client41.dl > printed
 diff expected printed
 
+# A second build leaves every download alone, with its old time.
+"$PROGRAM" build --library widgets.cls --out whole --keep-all client41.cls > summary
+grep -q ' (unchanged)$' summary
+touch -t 200001010000 trimmed/*.dl long_ago
+"$PROGRAM" build --library widgets.cls --out trimmed client*.cls > summary
+[ "$(sed -n 's/ (unchanged)$//p' summary | LC_ALL=C sort | cksum)" = "2400207545 8870" ]
+[ -z "$(find trimmed -type f -newer long_ago)" ]
+
+# After an edit to one method, just the downloads that come out different are written.
+awk '/^function helper_300_0 / { is_next = 1 }
+  is_next && /^    return/ { print "    print depth"; is_next = 0 } { print }' widgets.cls > edited.cls
+cp -Rp trimmed updated
+"$PROGRAM" build --library edited.cls --out fresh client*.cls > summary
+"$PROGRAM" build --library edited.cls --out updated client*.cls > summary
+diff -r fresh updated
+for name in $(ls fresh); do cmp -s "fresh/$name" "trimmed/$name" || echo "$name"; done | sort > different
+[ -s different ]
+[ "$(wc -l < different)" -lt 80 ]
+grep -v ' (unchanged)$' summary | cut -d: -f1 | sort | diff different -
+find updated -type f -newer long_ago | cut -d/ -f2 | sort | diff different -
+
 # A library that can't be read twice gives the same download.
 cat widgets.cls | "$PROGRAM" build --library /dev/stdin --out piped client41.cls > summary
 cmp piped/client41.dl trimmed/client41.dl
