@@ -1,5 +1,6 @@
 import file_details
 import system { FakeDisk }
+import tasks
 
 with Fs, Disk, FileInfo, FileControl = FakeDisk.new()
 
@@ -60,5 +61,19 @@ test "a file whose sync fails is written" {
   Fs.failing_syncs = 1
   expect save_if_changed("a.dl", download) is :written
   Disk.restart(each(0..10))
+  expect io.read("a.dl") == download.join([])
+}
+
+test "a file that's replaced while it's being checked is written" {
+  put_old(download.join([]))
+  io.save("other", "another download")
+  _ = tasks.map([true, false], is_saver => {
+    if is_saver {
+      expect save_if_changed("a.dl", download) is :written
+    } else {
+      io.rename("other", "a.dl", durable: false)  // This runs while the saver waits for a sync.
+    }
+  })
+
   expect io.read("a.dl") == download.join([])
 }
