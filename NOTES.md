@@ -21,7 +21,7 @@
 - A call has no target if no class that could receive it is ever created. Its object can only be missing, so it becomes an instruction that fails as the call would have. It isn't counted as direct.
 - "The same place" is the same method and the same instruction in it, after the same output. So a download keeps the names of its methods.
 - A class that's created keeps all of its fields.
-- A client may create any number of classes, and its build holds a full table for each. So 25,000 that each inherit 20,000 methods take 1.9 GB, and a whole chain of 20,000 takes 2.6 GB. Each core builds up to two clients at once.
+- A client may create any number of classes, and its build holds a full table for each. So 25,000 that each inherit 20,000 methods take 1.9 GB, and a whole chain of 20,000 takes 2.6 GB. Each core builds up to two clients at once, and each one's whole download is in memory until it's saved or left alone.
 - A client can extend the library's classes, but can't reuse one of its class or function names. The library can't name anything of a client's.
 - All the code is checked, so a mistake in a method that nobody reaches, or in a part that isn't chosen, is still an error. Only one of a file's errors is reported: the first in the `switch` and `turn` lines at its top, or else in a `class` line, or else in another declaration, or else in the code.
 - A block that's left open is reported only if its method's lines have no other mistake, and of several, the outermost is. A jump forward into a part isn't reported until its method's `when`, `otherwise` and `end` lines match up, since they may be the cause.
@@ -32,7 +32,7 @@
 - Nothing is written if the library is bad, if two clients would have the same download, or if a download would replace an input. A download isn't written through a link.
 - Two clients' names count as the same if they differ only in case, in how an accent is encoded or in spaces at the start. That's so on every disk, even one that could keep both downloads.
 - A library that changes while it's read is read again. That's judged by its size and its time, so an edit that keeps both isn't noticed. Nor can a build tell that a file was only half written when it was read.
-- An unchanged download is only read, so its client succeeds even if the file or its folder is read-only, or the disk is full.
+- An unchanged download is only read and synced, so its client succeeds even if the file or its folder is read-only, or the disk is full. If it can't be synced, it's written.
 - A build that's interrupted may leave hidden, unfinished files beside the downloads. A later build that writes the same downloads usually removes them, and one that leaves them unchanged doesn't.
 - A download's first four bytes are looked at before its sum. So if they're what was damaged, the message is that it isn't a download, or that an older version built it. A download that's cut short after them is reported as damaged.
 - The sum only catches accidents. Anyone who edits a download can make its sum right.

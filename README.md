@@ -28,6 +28,14 @@ Build it with `stet build -o tmp/trim`, and then:
 
 `build --keep-all` writes untrimmed downloads, for comparison. The exit code is 1 for a bad program, a damaged download or a run that fails, 2 for a bad command or a file that can't be read, and 3 if a download can't be written.
 
+## Unchanged downloads
+If the folder already has a client's download, `build` leaves that file as it is, with the time that it had, and says so. That counts as a success, needs no option, and goes for `--keep-all` too.
+
+    $ tmp/trim build --library example/widgets.cls --out tmp/downloads example/bakery.cls
+    bakery.dl: 227 bytes, 3 classes, 7 methods; calls: 5 direct, 1 virtual, 0 with no target (unchanged)
+
+So a comment, or a change to a method that a client doesn't keep, leaves its download unchanged. The file has to match in every byte, and not just in its size and its sum, so building a damaged download again mends it. A file that's missing, different or can't be read is written, and a link at that name is refused, whatever it leads to.
+
 ## The bytecode
 A program is written as text, with one declaration or instruction on a line, and `#` begins a comment. It starts at `function main`. A type is `int` (64 bits, which wrap) or a class. Locals and fields start as 0, or as the missing object.
 
@@ -78,7 +86,7 @@ A download is what it would be if the unchosen parts' instructions and labels ha
 ## Speed
 The library is assembled once, into code that has a gap wherever it names a class or a callee (src/body.stet). Its file is cut into pieces, and all cores read each piece twice: first for its declarations (src/outline.stet, joined by src/declarations.stet), and then for its code (src/assembler.stet). So its text is never all in memory, unless it's small, comes from a pipe, changes meanwhile or has a mistake.
 
-A client's build follows the gaps (src/uses.stet, src/reach.stet and src/meetings.stet), decides what each becomes (src/plan.stet), and copies the code around them (src/writer.stet). A method that has blocks is kept as stretches of code (src/blocks.stet), and the chosen ones are put together when a client reaches it (src/stretches.stet). Clients are built on all cores, and a core builds one while another is synced to the disk.
+A client's build follows the gaps (src/uses.stet, src/reach.stet and src/meetings.stet), decides what each becomes (src/plan.stet), and copies the code around them (src/writer.stet). A method that has blocks is kept as stretches of code (src/blocks.stet), and the chosen ones are put together when a client reaches it (src/stretches.stet). The download is held in memory, and is compared with its file before it's saved (src/saving.stet). Clients are built on all cores, and a core builds one while another is synced to the disk.
 
 These builds were timed on four cores of a shared machine, whose times drift by a third or more. The plain version is the tool before it was tuned.
 
@@ -91,6 +99,8 @@ These builds were timed on four cores of a shared machine, whose times drift by 
 | One client of one method that has 300,000 registers and labels | 0.55 s, 97 MB | 0.55 s, 64 MB |
 
 In the first, a download is about 1.5 MB in place of 33 MB. The time grows with the square of the depth of inheritance. A client's memory grows with the classes that it creates, times the methods that each has or inherits. One class is always read by one core.
+
+Comparing costs little. On a day when the first build took 0.37 s without it, it took 0.37 s with every download changed, and 0.35 s with none. With `--keep-all`, 3.0 s and 420 MB became 3.2 s and 460 MB, or 2.6 s and 610 MB with none changed.
 
 With 650,000 blocks added to the first library, and eighty different settings of its 500 switches (test/switches.sh), the build took 0.8 s and 213 MB, on a day when the first took 0.53 s. `switches` does a build's work for each switch that a client's kept methods name, which for one of those clients is about 50, and for all eighty takes 19 s.
 
@@ -112,9 +122,15 @@ These hold for any program, as the assembler has left it, under any settings (`t
 
 Where these proofs stop:
 - They start from each class's parent, each method's slot, each method's packed body or stretches, and the settings. That the assembler gets those from the text is only tested: that a name finds its class, method or switch, that a block is cut in the right places and never jumped into, that an override shares a slot, that an id finds its own body, and that the type checks keep a register to its class or one below it.
-- They end at the writer's buffer. The names in a download, the counts in the summary, and the few lines that choose the plan and pass the buffer on to the file are only tested. So is the plan for `--keep-all`.
+- They end at the writer's buffer. The names in a download, the counts in the summary, and the lines that choose the plan and pass the buffer on to the file are only tested. So is the plan for `--keep-all`.
 - That a download is byte for byte the one that the chosen lines alone would give is only tested. So is that `switches` flips the right switch, and passes over only those that can't matter.
 - That a trimmed program prints what the whole one would rests on them, but is itself only tested.
+
+### Proved of unchanged downloads
+- **A client's line ends with `(unchanged)` exactly when its build saved nothing.** Any other line comes after a save that succeeded. A save is the tool's only way to write a file.
+- A file is only left alone after two syncs have succeeded. That they make it last is only tested.
+
+Deciding whether the file already has the download is only tested. So are that the file keeps its time, and that each line is printed in its client's place.
 
 ### Proved of `run` and `show`
 - **If any one byte of a good download is changed, it's refused.** The reader only accepts bytes that end with the right sum, and nothing can be run or shown until it has. That a download which is cut short is refused, that a good one is accepted, and the words of each message are only tested.
@@ -149,5 +165,10 @@ Against the plain version, which is kept in src/plain: these get the same bytes,
 - Random programs, with and without a byte-order mark, and programs that are large in one way.
 - Every series of up to five block lines, labels, jumps and returns before a last `return`, with one switch and one label, and longer random ones. Those that build do so under every setting.
 - Programs with a few random changes to their words, and four short ones with an odd character at each position, or cut off there.
+
+Of unchanged downloads:
+- A file is left alone, with its time, just when it has the download's bytes, and no extra file is left. test/catalog.sh tries that with eighty clients, before and after an edit to one method.
+- One that's damaged, has another program with the same size and sum, can't be read or is replaced meanwhile is written. A link, a folder or a pipe is refused.
+- One that's left alone survives a power cut.
 
 Also tested: the assembler's errors, its type checks wherever a value can go and with each pair of six types, that a great many declarations of any one kind are quick, programs and downloads with small random changes, that a client's download is the same when it's built alone, that it never replaces another's or an input, even on a disk that ignores case, that an edit that changes a library's time is noticed while it's read in pieces, and that a kill, a power cut or a failing disk leaves the old download or the new one.
