@@ -110,44 +110,48 @@ src/main.counts is a profile that the compiler uses, and saves about a tenth of 
 The rules are in NOTES.md. src/rules.stet says what the claims mean by them, and src/proofs has the longer lemmas. A proof about `build` or `switches` is about one that finishes: that it doesn't panic is only tested.
 
 ### Proved of trimming
-These hold for any program, as the assembler has left it, under any settings (`trimmed` in src/plan.stet, and `write` in src/writer.stet).
+These hold for any program, under any settings of its switches (`trimmed` in src/plan.stet, and `write` in src/writer.stet). A call could be made on any created class at or below its register's type, and an instruction counts even if it's always jumped over.
 - **Nothing is missing.** A download has `main`, every class that its code creates, every function or parent's method that its code calls, and every method that one of its classes could run for one of its virtual calls, including inherited ones.
-- **Nothing is extra.** Any set of classes and methods that's complete in that way has all of the download's, and none is there twice. Each entry in a table is used by a call that could be made on that class.
-- **A call is direct exactly when one method could answer it,** and then it goes to that method. It has no target exactly when no created class could receive it.
+- **Nothing is extra.** It has only the classes and methods that the first rule requires, and none twice. Each entry in a class's table is used by a call that could be made on that class.
+- **A call is direct exactly when just one method could answer it,** and then it goes to that method. It has no target exactly when no created class could receive it.
 - **The compacted tables are right.** A call that stays virtual finds, in its new slot, the method that it would have run, in every created class that could receive it.
-- **That's what is written.** The bytes have those classes and methods in order, with those tables, and each call and `new` has the opcode and the operand that were decided for it. They end with the CRC-32 of all the rest.
+- **Code that's switched off is left out.** A part of a block stays exactly when its switch chooses it and the code around it stays. The other parts add no byte, class or method, and instructions are numbered without them.
+- **The writer's bytes follow these decisions.** They have those classes, tables and methods, and each call and `new` is as it was decided. They end with the CRC-32 of all the rest, and the writer counts their size correctly.
 
-- **A method's code is just its chosen stretches.** One is chosen exactly when its switch has the setting that it needs and the code around its block is chosen. The others add no byte, and so no class or callee. Each jump's target, and the count of instructions, count only those that remain.
-- **The size that the writer reports is that of the bytes that it wrote.** `build` and `switches` both get their sizes from it.
-
-Where these proofs stop:
-- They start from each class's parent, each method's slot, each method's packed body or stretches, and the settings. That the assembler gets those from the text is only tested: that a name finds its class, method or switch, that a block is cut in the right places and never jumped into, that an override shares a slot, that an id finds its own body, and that the type checks keep a register to its class or one below it.
-- They end at the writer's buffer. The names in a download, the counts in the summary, and the lines that choose the plan and pass the buffer on to the file are only tested. So is the plan for `--keep-all`.
-- That a download is byte for byte the one that the chosen lines alone would give is only tested. So is that `switches` flips the right switch, and passes over only those that can't matter.
-- That a trimmed program prints what the whole one would rests on them, but is itself only tested.
+The proofs start after the text has been assembled, and end before the bytes are saved. So these are only tested:
+- **That a trimmed program prints what the whole one would, and fails in the same place.**
+- **Assembling the text:** that each name leads to the right class, method's code or switch, that an override takes its parent's slot, that the type checks keep a register to its class or one below it, that `switch` and `turn` lines give the right settings, and that a block has the right lines and is never jumped into.
+- That a download is byte for byte the one that the chosen lines alone would give, and doesn't depend on the other clients in the build.
+- That `build` saves the writer's bytes in the right client's file, that the names in them are right, and that `--keep-all` keeps everything.
+- The sizes and counts that `build` and `switches` print.
 
 ### Proved of unchanged downloads
-- **A client's line ends with `(unchanged)` exactly when its build saved nothing.** Any other line comes after a save that succeeded. A save is the tool's only way to write a file.
-- A file is only left alone after two syncs have succeeded. That they make it last is only tested.
+- **A client's line ends with `(unchanged)` exactly when its build saved nothing.** A line without that comes after a save that succeeded. A save is the tool's only way to write a file.
+- A file is only left alone after a sync to the disk has succeeded, and one of its folder too.
 
-Deciding whether the file already has the download is only tested. So are that the file keeps its time, and that each line is printed in its client's place.
+**That a file which is called unchanged really has the new download is only tested.** So are that it keeps its time, that it survives a power cut, and that each line is printed in its client's place.
 
 ### Proved of `run` and `show`
-- **If any one byte of a good download is changed, it's refused.** The reader only accepts bytes that end with the right sum, and nothing can be run or shown until it has. That a download which is cut short is refused, that a good one is accepted, and the words of each message are only tested.
-- **No file can make either command panic,** even one that was edited and given a right sum. They can still run out of memory. A download that's accepted has a method to start with, each of its methods ends with a return or a jump, and each register, jump target, class and method that it names exists.
-- **A run never has more calls in progress than its limit.** Only a call at the limit fails as too deep, and that call is the one reported. That the limit is 1,000,000 is only tested.
-- A direct, virtual or no-target call on a missing object stops the machine, at any depth, and it reports that method and that instruction. What the machine's other steps do is only tested, including arguments, results, fields, and `get` and `set` on a missing object.
+- **If any one byte of a good download is changed, it's refused,** before any of it is run or shown.
+- **No file can make reading, running or showing it panic,** even one that was edited and given a right sum. It can still use up the memory, or run forever. A download that's accepted has a method to start with, each of its methods ends with a return or a jump, and each register, jump target, class and method that it names exists.
+- **A run never has more calls in progress than its limit.** Only a call at the limit fails as too deep, and that call is the one reported.
+- **A call on a missing object fails at that call,** at any depth, whether it became direct, stayed virtual or has no target.
+
+These are only tested:
+- That a download which is cut short is refused, and that a good one is accepted and read as it was written.
+- The rest of what a run does: which method a call enters, arguments, results, arithmetic, jumps, fields, and `get` and `set` on a missing object.
+- That the limit is 1,000,000, what `show` prints, and the words of each message.
 
 ### Proved of the other parts
 - A line is split into the words that a scan of one byte at a time would find. It's refused just when it has a stray character outside a comment, and is an assignment just when its second word is `=` and more follow. Cutting a file into pieces, passing over a byte-order mark and knowing which word is which instruction are only tested.
 - The search for declarations finds each line whose first word begins with a keyword's first two letters, in order, and no other.
-- A packed body or stretch reads back with just the classes and callees that were drafted in it, in order. That its other bytes and its jumps survive, and that each gap keeps its place among them, are only tested.
-- Each class and method gets one number, which leads back to it. The buffer's varints are the standard encoding of every number. The assembler's shortcut for small operands is only tested.
+- A method's stored code names just the classes and methods that the assembler put in it, in order. That storing it keeps each in its place, and keeps the other instructions and the jumps, is only tested.
+- Each class and method in a download gets one number, which leads back to it. Numbers are written as standard varints, though the assembler's shortcut for small operands is only tested.
 
-The compiler also checks that the tool writes a file only by an all-or-nothing save, that `switches` writes none, and that a client's build can only read the library that it shares with the others.
+The compiler also checks that the tool writes a file only by an all-or-nothing save, that `switches` writes none, and that a client's build can't change the assembled library that it shares with the others.
 
 ### Checked on every build
-- The two readings of a file agree on where each method starts, and on how many there are. If they don't, a library is read again whole, and then the file is refused. That they do agree on a file that hasn't changed is only tested.
+- The two readings of a file agree on where each method starts, and on how many there are. If they don't, a library is read again from the start, and is only refused if they still disagree. A client is refused at once. That they do agree on a file that hasn't changed is only tested.
 - A class comes after its parent and has all of its slots, a call's slot is in its class's table, and whatever a download's code or tables name is in the download. Only a bug could break one of these, and it would stop the build with a panic.
 
 ### Tested
