@@ -759,3 +759,42 @@ test "a build isn't misled by another that replaces the download meanwhile" with
     scenarios.check_concurrent(build_ann, "{build_ann} --keep-all")
   })
 }
+
+// Each of these is a program that has `count` of something.
+fn with_classes(count: Size) -> Text {
+  classes = List.filled_by(count, i => "class C{i} extends Base\nmethod go\nreturn\n").join("")
+  creations = List.filled_by(count, i => "b = new C{i}\n").join("")
+  "class Base\nabstract go\n{classes}function main\nlocal b:Base\n{creations}call b go\nreturn"
+}
+
+fn with_fields(count: Size) -> Text {
+  fields = List.filled_by(count, i => "field f{i}:int\n").join("")
+  "class Wide\n{fields}function main\nlocal w:Wide\nw = new Wide\nreturn"
+}
+
+fn with_parameters(count: Size, arguments: Size) -> Text {
+  parameters = List.filled_by(count, i => " a{i}:int").join("")
+  call = "invoke sum{" n".repeat(arguments)}"
+  "function sum{parameters}\nreturn\nfunction main\nlocal n:int\n{call}\nreturn"
+}
+
+test "a count of a thousand has no comma, in a line, a listing or a message" with scenarios {
+  with_tool(() => {
+    write_file("many.cls", with_classes(1000))
+    write_file("bad.cls", with_parameters(1000, 0))
+    write_file("wide.cls", with_fields(1000))
+    write_file("long.cls", with_parameters(1000, 1000))
+    expect run_command("build --out out many.cls bad.cls wide.cls") == CommandResult {
+      exit_code: 1,
+      stdout: "many.dl: 21540 bytes, 1000 classes, 1001 methods; "
+        + "calls: 0 direct, 1 virtual, 0 with no target\n"
+        + "wide.dl: 34 bytes, 1 class, 1 method; calls: 0 direct, 0 virtual, 0 with no target\n",
+      stderr: "bad.cls:5: 'sum' takes 1000 arguments\n",
+    }
+
+    expect run_command("show out/wide.dl").stdout
+      == "class Wide, 1000 fields\nmethod main, 0 parameters\n  0: r0 = new Wide\n  1: return\n"
+    expect run_command("build --out out long.cls").exit_code == 0
+    expect run_command("show out/long.dl").stdout.lines().has("method sum, 1000 parameters")
+  })
+}
