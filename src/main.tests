@@ -798,3 +798,50 @@ test "a count of a thousand has no comma, in a line, a listing or a message" wit
     expect run_command("show out/long.dl").stdout.lines().has("method sum, 1000 parameters")
   })
 }
+
+// Each command's output, with every number replaced by N, for programs with `count` of everything.
+fn outputs_without_numbers(count: Size) -> List<Text> {
+  calls = "call b go\ncall one go\ncall none go\n".repeat(count)
+  write_file(
+    "calls.cls",
+    "switch a on\nclass Never\nabstract go\n"
+      + with_classes(count).replace("call b go", "local one:C0 none:Never\n{calls}"),
+  )
+  write_file("wide.cls", with_fields(count))
+  write_file("long.cls", with_parameters(count, count))
+  write_file("bad.cls", "\n".repeat(count) + with_parameters(count, 0))
+
+  var lines = List<Text>()
+  for command in [
+    "build --out out calls.cls wide.cls long.cls bad.cls",
+    "switches calls.cls",
+    "run out/calls.dl",
+    "show out/calls.dl",
+    "show out/wide.dl",
+    "show out/long.dl",
+  ] {
+    result = run_command(command)
+    for line in (result.stdout + result.stderr).lines() { lines.push(without_numbers(line)) }
+  }
+
+  lines
+}
+
+fn without_numbers(line: Str) -> Text {
+  var text = ""
+  for c in line.chars {
+    if not c.is_digit() { text.push_char(c) } else if not text.ends_with("N") { text.push('N') }
+  }
+
+  // A call lists its arguments.
+  while text.contains(" rN rN") { text = text.replace(" rN rN", " rN") }
+  text
+}
+
+test "however large a program is, the commands' output differs only in its digits" with scenarios {
+  count = each(999, 1000, 2345)
+  with_tool(() => {
+    small = Set.of(outputs_without_numbers(2))
+    expect Set.of(outputs_without_numbers(count)) == small
+  })
+}
