@@ -36,6 +36,7 @@
 - A build that's interrupted may leave hidden, unfinished files beside the downloads. A later build that writes the same downloads usually removes them, and one that leaves them unchanged doesn't.
 - A download's first four bytes are looked at before its sum. So if they're what was damaged, the message is that it isn't a download, or that an older version built it. A download that's cut short after them is reported as damaged.
 - The sum only catches accidents. Anyone who edits a download can make its sum right.
+- Every number in a line, a listing or a message is plain digits, with no commas.
 - A name is ASCII letters, digits and underscores, and doesn't begin with a digit. `class`, `field`, `method`, `abstract` and `function` are reserved. `self` can't be assigned to, and a local is declared before it's used.
 - A library or a client may begin with one byte-order mark.
 - `get` and `set` on a missing object fail as a call does.

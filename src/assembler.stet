@@ -10,6 +10,7 @@ import ./body { Counts, Draft }
 import ./buffer { Buffer }
 import ./declarations
 import ./download { Opcode }
+import ./nouns { counted }
 import ./offsets { Offsets }
 import ./outline
 import ./program { ClassId, Field, Method, Piece, Program, Selector, Type, Unit, int_type }
@@ -530,9 +531,7 @@ inline fn Assembler.emit_call(
 ) fails Mistake {
   parameters = callee.parameters()
   if line.left != parameters.size {
-    fail line.mistake(
-      "'{callee.name()}' takes {parameters.size.with_noun("argument", "arguments")}"
-    )
+    fail line.mistake("'{callee.name()}' takes {counted(parameters.size, "argument", "arguments")}")
   }
 
   var result_code: u32 = 0

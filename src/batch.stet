@@ -9,6 +9,7 @@ import unicode
 import ./assembler
 import ./costs
 import ./library as library_reader
+import ./nouns { counted }
 import ./plan { Plan }
 import ./problem { Problem }
 import ./program { MethodId, NoEntry, Program, Unit }
@@ -123,8 +124,8 @@ fn make_download(whole: Program, entry: MethodId, keep_all: Bool) -> (List<List<
 }
 
 fn describe(summary: Summary) -> Text {
-  classes = summary.classes.with_noun("class", "classes")
-  methods = summary.methods.with_noun("method", "methods")
+  classes = counted(summary.classes, "class", "classes")
+  methods = counted(summary.methods, "method", "methods")
   calls = summary.calls
   "{summary.size} bytes, {classes}, {methods}; "
     + "calls: {calls.direct} direct, {calls.virtual} virtual, {calls.missing} with no target"

@@ -3,20 +3,19 @@
 must not panic
 
 import ./download { Call, Download, Instruction }
+import ./nouns { counted }
 
 pub fn show(download: Download) -> Text {
   var text = ""
   for class in download.classes {
-    text.add("class {class.name}, {Int(class.field_count).with_noun("field", "fields")}\n")
+    text.add("class {class.name}, {counted(class.field_count, "field", "fields")}\n")
     for slot, method in class.methods {
       text.add("  slot {slot}: {download.methods[method].name}\n")
     }
   }
 
   for method in download.methods {
-    text.add(
-      "method {method.name}, {Int(method.parameter_count).with_noun("parameter", "parameters")}\n"
-    )
+    text.add("method {method.name}, {counted(method.parameter_count, "parameter", "parameters")}\n")
     for number, instruction in method.code {
       text.add("  {number}: {instruction_text(download, instruction)}\n")
     }

@@ -9,7 +9,7 @@ echo "80 clients took $(( $(date +%s) - start )) s"
 
 # These are the sums of what the plain version of the tool (src/plain) wrote, with each download's
 # own sum worked out by zlib.
-[ "$(LC_ALL=C sort summary | cksum)" = "2400207545 8870" ]
+[ "$(LC_ALL=C sort summary | cksum)" = "2922274177 8710" ]
 [ "$(for n in $(seq 0 79); do cat "trimmed/client$n.dl"; done | cksum)" = "2235052017 117901862" ]
 
 "$PROGRAM" build --library widgets.cls --out whole --keep-all client41.cls > summary
@@ -24,7 +24,7 @@ diff expected printed
 grep -q ' (unchanged)$' summary
 touch -t 200001010000 trimmed/*.dl long_ago
 "$PROGRAM" build --library widgets.cls --out trimmed client*.cls > summary
-[ "$(sed -n 's/ (unchanged)$//p' summary | LC_ALL=C sort | cksum)" = "2400207545 8870" ]
+[ "$(sed -n 's/ (unchanged)$//p' summary | LC_ALL=C sort | cksum)" = "2922274177 8710" ]
 [ -z "$(find trimmed -type f -newer long_ago)" ]
 
 # After an edit to one method, just the downloads that come out different are written.

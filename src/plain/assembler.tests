@@ -238,8 +238,8 @@ fn Assembler.emit_call(
   arguments: [Str],
 ) {
   if arguments.size != callee.parameters.size {
-    expected = callee.parameters.size.with_noun("argument", "arguments")
-    fail @lines.error("'{callee.name}' takes {expected}")
+    noun = if callee.parameters.size == 1 { "argument" } else { "arguments" }
+    fail @lines.error("'{callee.name}' takes {callee.parameters.size} {noun}")
   }
 
   if to is some(register) { @check_fits(@result_of(callee), register.type) }
