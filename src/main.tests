@@ -845,3 +845,20 @@ test "however large a program is, the commands' output differs only in its digit
     expect Set.of(outputs_without_numbers(count)) == small
   })
 }
+
+const build_bakery = "build --library widgets.cls --out out bakery.cls"
+
+test "a download that's in place when its folder can't be synced isn't called unwritten"
+    with scenarios {
+  with_example_built(() => {
+    expect run_command("{build_bakery} --keep-all").stdout.starts_with("bakery.dl: 317 bytes")
+
+    // The folder's own name is synced, then the new file, and then the folder.
+    scenarios.set_disk_fault(:error_after(2))
+    result = run_command(build_bakery)
+    expect read_file_bytes("out/bakery.dl")?.size == 227
+    expect result.exit_code == 3 and result.stdout == ""
+    expect result.stderr.lines().last()
+      == "wrote out/bakery.dl, but it may not be safely on the disk: the system reported an error"
+  })
+}
