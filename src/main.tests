@@ -862,3 +862,57 @@ test "a download that's in place when its folder can't be synced isn't called un
       == "wrote out/bakery.dl, but it may not be safely on the disk: the system reported an error"
   })
 }
+
+type Report = unchanged | written | unsafe | unwritten
+
+fn report_of(result: CommandResult) -> Report {
+  expect (result.exit_code == 0) == (result.stdout != "")
+  if result.stdout.ends_with(" (unchanged)\n") { return :unchanged }
+  if result.exit_code == 0 { return :written }
+
+  message = result.stderr.lines().last() else ""
+  if not message.starts_with("wrote out/ann.dl, but it may not be safely") { return :unwritten }
+  expect result.exit_code == 3
+  :unsafe
+}
+
+test "whichever call on the disk fails, a build says what it did to the download" with scenarios {
+  set_time_limit(120s)
+  old_file = each("missing", "different", "same")
+  keeps_failing = each(false, true)
+  with_tool(() => {
+    expect run_command(build_ann).exit_code == 0
+    download = read_file_bytes("out/ann.dl") else panic("it was built")
+    var reports = Set<Report>(), good_calls = 0
+    loop {
+      io.remove("out/ann.dl")
+      if old_file == "different" { io.save("out/ann.dl", download.reversed()) }
+      if old_file == "same" { io.save("out/ann.dl", download) }
+      scenarios.wait(1s)
+      before = io.stat("out/ann.dl")
+
+      var failures = List.filled(if keeps_failing { 100 } else { 1 }, 0)
+      failures[0] = good_calls
+      main_host().edit_disk(disk => disk.failing_calls = failures)
+      report = report_of(run_command(build_ann))
+      unused = main_host().edit_disk(disk => replace(edit disk.failing_calls, []))
+
+      is_as_it_was = io.stat("out/ann.dl") == before
+      is_in_place = read_file_bytes("out/ann.dl") == download
+      expect match report {
+        :unchanged => is_as_it_was and is_in_place
+        :written => not is_as_it_was and is_in_place
+        // A disk that keeps failing can't tell the build whether its save went through.
+        :unsafe => if is_as_it_was { keeps_failing } else { is_in_place }
+        :unwritten => is_as_it_was
+      }
+
+      reports.add(report)
+      if unused.size == failures.size { break }
+      good_calls += 1
+    }
+
+    expect reports.has(:unwritten)
+    expect reports.has(if old_file == "same" { :unchanged } else { :unsafe })
+  })
+}
