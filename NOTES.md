@@ -1,8 +1,5 @@
 # Notes
 
-## Open questions
-- Is a matching size and sum enough to leave a download alone? The ticket says so, but `build` compares every byte. The two differ only for a file that has the new download's size and last four bytes, and other bytes before them: one that was damaged in the middle, or another program with the same CRC-32. Leaving it would break rules 1, 4 and 5, and "build it again" would never mend a damaged download. So it's written, and isn't called unchanged.
-
 ## Rules that must always hold
 1. My download has every method that a class I create could run for a call I can reach, including the ones that it inherits.
 2. My download has nothing else: no method that nobody can reach, no class that's never created, and no table entry that no call uses.
@@ -15,6 +12,7 @@
 9. Each size that `switches` gives is the size that `build` would write.
 10. A line ends with `(unchanged)` exactly when that client's file was left alone. A client that fails has a message in place of a line.
 11. A download that's left alone keeps its time.
+12. A build that replaces my download never reports it as unchanged or unwritten.
 
 ## Other rules
 - A call's possible targets come from the created classes at or below its register's type. Every instruction that the switches leave in a reachable method counts, even one that's always jumped over. So a `new` or a call there keeps methods that never run, and may keep another call virtual.
@@ -28,7 +26,8 @@
 - A block may follow a method's last instruction, if it has no instruction or label in it.
 - A switch's name follows the rules for any other name. Turning a switch to its default is allowed, and counts as turning it.
 - `switches` gives the sizes of trimmed downloads. It writes nothing, so it accepts two clients that would have the same download.
-- A client that fails doesn't hold up the others, and its old download stays. The exit code is the highest of the failures'. But running out of memory ends the whole build.
+- A client that fails doesn't hold up the others, and its old download stays unless its message begins with `wrote`. The exit code is the highest of the failures'. But running out of memory ends the whole build.
+- If a save fails at its last steps, and the disk won't say whether the file has changed, or another program has changed it meanwhile, the message is `wrote …` and not `can't write`.
 - Nothing is written if the library is bad, if two clients would have the same download, or if a download would replace an input. A download isn't written through a link.
 - Two clients' names count as the same if they differ only in case, in how an accent is encoded or in spaces at the start. That's so on every disk, even one that could keep both downloads.
 - A library that changes while it's read is read again. That's judged by its size and its time, so an edit that keeps both isn't noticed. Nor can a build tell that a file was only half written when it was read.

@@ -28,6 +28,8 @@ Build it with `stet build -o tmp/trim`, and then:
 
 `build --keep-all` writes untrimmed downloads, for comparison. The exit code is 1 for a bad program, a damaged download or a run that fails, 2 for a bad command or a file that can't be read, and 3 if a download can't be written.
 
+`can't write out/bakery.dl: REASON` means that the file is as it was. If the new download is in place, but the disk then fails, the message is `wrote out/bakery.dl, but it may not be safely on the disk: REASON`. That's a failure too, with exit code 3 and no line. Upload that download, since the next build will call it unchanged.
+
 ## Unchanged downloads
 If the folder already has a client's download, `build` leaves that file as it is, with the time that it had, and says so. That counts as a success, needs no option, and goes for `--keep-all` too.
 

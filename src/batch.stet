@@ -106,8 +106,14 @@ fn build_client(library: Unit, client: cli.File, out: cli.File, keep_all: Bool) 
 
   (whole, entry) = read_client(library, client)
   (pieces, summary) = make_download(whole, entry, keep_all)
-  saved = saving.save_if_changed(download_path(client, out), pieces) catch io.Error(e) {
-    fail problem.not_saved(e)
+  saved = saving.save_if_changed(
+    download_path(client, out),
+    pieces,
+  ) catch saving.NotSaved(failure) {
+    fail match failure {
+      :unwritten(e) => problem.not_saved(e)
+      :unsynced(e) => problem.not_synced(e)
+    }
   }
 
   line = "{download_name(client)}: {describe(summary)}"

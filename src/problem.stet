@@ -2,6 +2,7 @@
 
 import cli
 import io
+import system
 import ./source
 
 pub table Kind | exit_code: u8 {
@@ -31,4 +32,12 @@ pub fn unreadable(file: cli.File, error: io.Error) -> Problem {
 
 pub fn not_saved(error: io.Error) -> Problem {
   Problem { kind: :not_saved, message: "can't write {error.unquoted()}" }
+}
+
+pub fn not_synced(error: io.Error) -> Problem {
+  path = system.unquoted_line(error.path)
+  Problem {
+    kind: :not_saved,
+    message: "wrote {path}, but it may not be safely on the disk: {error.reason}",
+  }
 }
