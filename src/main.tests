@@ -916,3 +916,20 @@ test "whichever call on the disk fails, a build says what it did to the download
     expect reports.has(if old_file == "same" { :unchanged } else { :unsafe })
   })
 }
+
+test "a stopped build's hidden files are removed, though nothing is written" with scenarios {
+  with_tool(() => {
+    write_file("shop.cls", "function main\nlocal x:int\nx = const 33\nprint x\nreturn")
+    expect run_command("build --out out shop.cls").exit_code == 0
+    io.copy_file("out/shop.dl", "out/.shop.dl.old")
+    write_file("out/.shop.dl.2beec98c34a6bd59.saving~", "CLD2 unfinished")
+    write_file("out/.gym.dl.b10b3183f423fcf4.saving~", "CLD2 unfinished")
+    expect run_command("build --out out shop.cls") == CommandResult {
+      stdout: "shop.dl: 27 bytes, 0 classes, 1 method; "
+        + "calls: 0 direct, 0 virtual, 0 with no target (unchanged)\n",
+    }
+
+    expect io.list_names("out") == [".shop.dl.old", "shop.dl"]
+    expect run_command("run out/.shop.dl.old") == CommandResult { stdout: "33\n" }
+  })
+}
