@@ -13,6 +13,7 @@
 10. A line ends with `(unchanged)` exactly when that client's file was left alone. A client that fails has a message in place of a line.
 11. A download that's left alone keeps its time.
 12. A build that replaces my download never reports it as unchanged or unwritten.
+13. A build removes only unfinished files that nobody is writing.
 
 ## Other rules
 - A call's possible targets come from the created classes at or below its register's type. Every instruction that the switches leave in a reachable method counts, even one that's always jumped over. So a `new` or a call there keeps methods that never run, and may keep another call virtual.
@@ -32,7 +33,8 @@
 - Two clients' names count as the same if they differ only in case, in how an accent is encoded or in spaces at the start. That's so on every disk, even one that could keep both downloads.
 - A library that changes while it's read is read again. That's judged by its size and its time, so an edit that keeps both isn't noticed. Nor can a build tell that a file was only half written when it was read.
 - An unchanged download is only read and synced, so its client succeeds even if the file or its folder is read-only, or the disk is full. If it can't be synced, it's written.
-- A build that's interrupted may leave hidden, unfinished files beside the downloads. A later build that writes the same downloads usually removes them, and one that leaves them unchanged doesn't.
+- A leftover is known by its name, `.NAME.dl.TAG.saving~`, and has to be a plain file. If NAME.dl is very long, the name has only its first 219 to 222 bytes, so another Stet program's unfinished file with so long a name counts too.
+- Leftovers are removed before the first client is built, even if every client then fails. One stays if it can't be opened, if the folder can't be listed, or if the disk has no locks to show that nobody is writing it. A running build's can only go in the instant between its creation and its lock, when it's still empty, and that build then makes another.
 - A download's first four bytes are looked at before its sum. So if they're what was damaged, the message is that it isn't a download, or that an older version built it. A download that's cut short after them is reported as damaged.
 - The sum only catches accidents. Anyone who edits a download can make its sum right.
 - Every number in a line, a listing or a message is plain digits, with no commas.

@@ -38,6 +38,9 @@ If the folder already has a client's download, `build` leaves that file as it is
 
 So a comment, or a change to a method that a client doesn't keep, leaves its download unchanged. The file has to match in every byte, and not just in its size and its sum, so building a damaged download again mends it. A file that's missing, different or can't be read is written, and a link at that name is refused, whatever it leads to.
 
+## A build that's stopped
+A stopped build may leave hidden, unfinished files in the folder, such as `.bakery.dl.a099f20da1963381.saving~`. The next build that gets as far as its clients removes them, whichever clients they were for, even if every download is unchanged. It leaves one that a running build is still writing, and says nothing of one that it can't remove. A build that's refused as a whole removes nothing.
+
 ## The bytecode
 A program is written as text, with one declaration or instruction on a line, and `#` begins a comment. It starts at `function main`. A type is `int` (64 bits, which wrap) or a class. Locals and fields start as 0, or as the missing object.
 

@@ -8,6 +8,7 @@ import tasks
 import unicode
 import ./assembler
 import ./costs
+import ./leftovers
 import ./library as library_reader
 import ./nouns { counted }
 import ./plan { Plan }
@@ -18,7 +19,7 @@ import ./writer { Summary }
 
 pub type Outcome = done(lines: List<Text>) | failed(Problem)
 
-// Returns each client's outcome, in order. If it fails, no download has been written.
+// Returns each client's outcome, in order. If it fails, no file has been written or removed.
 pub fn build(
   library_file: cli.File?,
   clients: [cli.File],
@@ -28,6 +29,7 @@ pub fn build(
   check_outputs(library_file, clients, out)
   library = read_library(library_file)
   io.make_folders(out.path()) catch e { fail problem.not_saved(e) }
+  leftovers.remove_all(out.path())
   with Queue = ClientQueue { results: List.filled(clients.size, none) } {
     // While one client waits for the disk, the core builds another.
     core_count = min(cores.count(), clients.size)

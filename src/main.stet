@@ -7,17 +7,20 @@ import cli
 import io
 import ./batch { Outcome }
 import ./download { Download }
+import ./leftovers
 import ./listing
 import ./machine { Machine }
 import ./problem { Problem }
 
 // A file is only ever written by a save, which leaves the old one or the whole of the new one.
+// Only leftovers are removed.
 claim never uses files except [
   files.read,
   io.make_folders,
   io.save_with,
   io.File.sync,
   io.sync_parent,
+  leftovers.remove_all,
 ]
 
 // Builds small downloads from programs in a class-based bytecode.
