@@ -1038,3 +1038,42 @@ test "a leftover that can't be removed makes no difference to the build" with sc
     expect run_command(build_ann) == unchanged and read_file(leftover) is not none
   })
 }
+
+// Two functions that print this number, with that many kilobytes of comments between them.
+fn printers(number: Int, kilobytes: Size) -> Text {
+  body = "local n:int\nn = const {number}\nprint n\nreturn\n"
+  "function first\n{body}{"#{" ".repeat(998)}\n".repeat(kilobytes)}function last\n{body}"
+}
+
+const print_both = "function main\ninvoke first\ninvoke last\nreturn\n"
+
+// Writes over the file, and puts its time back, as `cp -p` can.
+fn edit_in_place(path: Path, text: Str) {
+  time = io.stat(path)?.modified else panic("it's there")
+  scenarios.wait(1s)
+  io.open_to_write(path).write_at(0, text)
+  file_details.set_times(path, time, time)
+}
+
+test "a library that's edited and has its time put back isn't mixed with the old one"
+    with scenarios {
+  set_time_limit(120s)
+  with_tool(() => {
+    write_file("both.cls", print_both)
+    var operation = 1
+    loop {
+      write_file("lib.cls", printers(1, 530))
+      (built, edited) = sim.pause_at_file_operation(
+        operation,
+        1m,
+        () => run_command("build --library lib.cls --out out both.cls"),
+        _ => edit_in_place("lib.cls", printers(2, 530)),
+      )
+      if edited is none { break }
+
+      expect built.exit_code == 0
+      expect run_command("run out/both.dl").stdout is "1\n1\n" | "2\n2\n"
+      operation += 1
+    }
+  })
+}
