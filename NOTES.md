@@ -14,6 +14,7 @@
 11. A download that's left alone keeps its time.
 12. A build that replaces my download never reports it as unchanged or unwritten.
 13. A build removes only unfinished files that nobody is writing.
+14. My download comes from one version of the library, and one of my program, so far as the disk can tell.
 
 ## Other rules
 - A call's possible targets come from the created classes at or below its register's type. Every instruction that the switches leave in a reachable method counts, even one that's always jumped over. So a `new` or a call there keeps methods that never run, and may keep another call virtual.

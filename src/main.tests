@@ -1055,25 +1055,45 @@ fn edit_in_place(path: Path, text: Str) {
   file_details.set_times(path, time, time)
 }
 
+// Builds once for each of a build's calls on the disk, and changes an input just before that call.
+fn check_unmixed(input: Path, old_text: Str, change: concurrent fn()) {
+  var operation = 1
+  loop {
+    io.save(input, old_text)
+    (built, changed) = sim.pause_at_file_operation(
+      operation,
+      1m,
+      () => run_command("build --library lib.cls --out out both.cls"),
+      _ => change(),
+    )
+    if changed is none { break }
+
+    expect built.exit_code == 0
+    expect run_command("run out/both.dl").stdout is "1\n1\n" | "2\n2\n"
+    operation += 1
+  }
+}
+
 test "a library that's edited and has its time put back isn't mixed with the old one"
     with scenarios {
   set_time_limit(120s)
   with_tool(() => {
     write_file("both.cls", print_both)
-    var operation = 1
-    loop {
-      write_file("lib.cls", printers(1, 530))
-      (built, edited) = sim.pause_at_file_operation(
-        operation,
-        1m,
-        () => run_command("build --library lib.cls --out out both.cls"),
-        _ => edit_in_place("lib.cls", printers(2, 530)),
-      )
-      if edited is none { break }
+    check_unmixed("lib.cls", printers(1, 530), () => edit_in_place("lib.cls", printers(2, 530)))
+  })
+}
 
-      expect built.exit_code == 0
-      expect run_command("run out/both.dl").stdout is "1\n1\n" | "2\n2\n"
-      operation += 1
-    }
+test "however and whenever an input is changed, a download comes from one version of it"
+    with scenarios {
+  set_time_limit(120s)
+  (is_client, kilobytes) = each((false, 530), (false, 100), (true, 100))
+  (is_in_place, added) = each((true, 0), (true, 1), (false, 0))
+  with_tool(() => {
+    write_file("both.cls", print_both)
+    (input, rest): (Path, Str) = if is_client { ("both.cls", print_both) } else { ("lib.cls", "") }
+    new_text = printers(2, kilobytes + added) + rest
+    check_unmixed(input, printers(1, kilobytes) + rest, () => {
+      if is_in_place { edit_in_place(input, new_text) } else { io.save(input, new_text) }
+    })
   })
 }

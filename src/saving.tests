@@ -77,3 +77,19 @@ test "a file that's replaced while it's being checked is written" {
 
   expect io.read("a.dl") == download.join([])
 }
+
+test "a file that's edited while it's being checked is written, though its time is put back" {
+  put_old(download.join([]))
+  time = io.stat("a.dl")?.modified else panic("it was saved")
+  file = io.open_to_write("a.dl", durable: false)
+  _ = tasks.map([true, false], is_saver => {
+    if is_saver {
+      expect save_if_changed("a.dl", download) is :written
+    } else {
+      file.write_at(0, [9])  // This runs while the saver waits for a sync.
+      file_details.set_times("a.dl", time, time)
+    }
+  })
+
+  expect io.read("a.dl") == download.join([])
+}
