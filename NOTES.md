@@ -32,7 +32,7 @@
 - If a save fails at its last steps, and the disk won't say whether the file has changed, or another program has changed it meanwhile, the message is `wrote …` and not `can't write`.
 - Nothing is written if the library is bad, if two clients would have the same download, or if a download would replace an input. A download isn't written through a link.
 - Two clients' names count as the same if they differ only in case, in how an accent is encoded or in spaces at the start. That's so on every disk, even one that could keep both downloads.
-- A library that changes while it's read is read again. That's judged by its size and its time, so an edit that keeps both isn't noticed. Nor can a build tell that a file was only half written when it was read.
+- A library or a client that changes during eight whole readings in a row is refused as a file that can't be read. A change to its permissions or its links counts too, since the disk records it in the same way as an edit.
 - An unchanged download is only read and synced, so its client succeeds even if the file or its folder is read-only, or the disk is full. If it can't be synced, it's written.
 - A leftover is known by its name, `.NAME.dl.TAG.saving~`, and has to be a plain file. If NAME.dl is very long, the name has only its first 219 to 222 bytes, so another Stet program's unfinished file with so long a name counts too.
 - Leftovers are removed before the first client is built, even if every client then fails. One stays if it can't be opened, if the folder can't be listed, or if the disk has no locks to show that nobody is writing it. A running build's can only go in the instant between its creation and its lock, when it's still empty, and that build then makes another.

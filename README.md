@@ -41,6 +41,11 @@ So a comment, or a change to a method that a client doesn't keep, leaves its dow
 ## A build that's stopped
 A stopped build may leave hidden, unfinished files in the folder, such as `.bakery.dl.a099f20da1963381.saving~`. The next build that gets as far as its clients removes them, whichever clients they were for, even if every download is unchanged. It leaves one that a running build is still writing, and says nothing of one that it can't remove. A build that's refused as a whole removes nothing.
 
+## Editing during a build
+A library or a client that changes while it's read is read again, so a download comes from one version of it. That's judged by the file's size, its time, and the time of its last change (ctime), which `cp -p` and `touch` can't put back.
+
+An edit that keeps the size is still missed if the disk keeps no record of it. That's so on a disk with no ctime, such as FAT, or a network disk that reports it late. It's so of a write through a memory mapping, a single long write that was already under way, and an edit in the same tick of the disk's clock as the one before (a few milliseconds on most disks). Nor can a build tell that a file was only half edited when it was read. To be sure, write the new library beside the old one, and rename it into place.
+
 ## The bytecode
 A program is written as text, with one declaration or instruction on a line, and `#` begins a comment. It starts at `function main`. A type is `int` (64 bits, which wrap) or a class. Locals and fields start as 0, or as the missing object.
 

@@ -15,6 +15,7 @@ import ./plan { Plan }
 import ./problem { Problem }
 import ./program { MethodId, NoEntry, Program, Unit }
 import ./saving
+import ./versions
 import ./writer { Summary }
 
 pub type Outcome = done(lines: List<Text>) | failed(Problem)
@@ -91,7 +92,7 @@ fn read_library(file: cli.File?) -> Unit fails Problem {
 fn read_client(library: Unit, client: cli.File) -> (Program, MethodId) fails Problem {
   from library
 
-  text = io.read_text(client.path()) catch e { fail problem.unreadable(client, e) }
+  text = versions.read_text(client.path()) catch e { fail problem.unreadable(client, e) }
   whole = assembler.assemble(library, text) catch e { fail problem.bad_source(client, e) }
   entry = whole.entry() catch NoEntry(_) {
     fail problem.bad_input(client, "it needs a 'function main' with no parameters or result")

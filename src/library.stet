@@ -10,6 +10,7 @@ import ./outline
 import ./problem { Problem }
 import ./program { Unit }
 import ./source { usual_piece_size }
+import ./versions
 import ./words { padding }
 
 pub fn read(file: cli.File) -> Unit fails Problem {
@@ -17,7 +18,7 @@ pub fn read(file: cli.File) -> Unit fails Problem {
   in_pieces = read_in_pieces(file.path(), usual_piece_size) catch _ { none }
   if take in_pieces is some(unit) { return unit }
 
-  text = io.read_text(file.path()) catch e { fail problem.unreadable(file, e) }
+  text = versions.read_text(file.path()) catch e { fail problem.unreadable(file, e) }
   assembler.assemble_library(text) catch e { fail problem.bad_source(file, e) }
 }
 
@@ -27,7 +28,7 @@ fn read_in_pieces(path: Path, piece_size: Size) -> Unit? {
   if stat.kind is not :file or stat.size <= piece_size { return none }
 
   file = io.open(path)
-  file.fail_if_changed(() => {
+  versions.read_one(file, () => {
     bounds = source.cut(
       file.size(),
       piece_size,

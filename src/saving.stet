@@ -1,6 +1,7 @@
 // Saves a download, unless its file has it already.
 
 import io
+import ./versions
 
 pub type Saving = written | left_alone
 
@@ -51,8 +52,8 @@ fn look(path: Path) -> Sighting {
 fn is_saved(path: Path, pieces: [List<u8>]) -> Bool fails io.Error {
   claim if succeeds and result { io.File.sync returned _ and io.sync_parent(path) returned _ }
 
-  stat = io.stat_no_follow(path) else return false
-  if stat.kind is not :file or stat.size != pieces.sum(piece => piece.size) { return false }
+  version = versions.at(path) else return false
+  if version.kind is not :file or version.size != pieces.sum(piece => piece.size) { return false }
 
   // The size and the sum aren't enough: a damaged download has both, and so may another program.
   file = io.open(path)
@@ -67,5 +68,5 @@ fn is_saved(path: Path, pieces: [List<u8>]) -> Bool fails io.Error {
   io.sync_parent(path)
 
   // The file may have been changed or replaced meanwhile.
-  io.stat_no_follow(path) == stat
+  versions.at(path) == version
 }
