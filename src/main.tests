@@ -1097,3 +1097,25 @@ test "however and whenever an input is changed, a download comes from one versio
     })
   })
 }
+
+// Starts a build of these clients, and returns once it's stuck at reading one of them.
+fn start_stuck_build(clients: [Text], stuck: Str) -> scenarios.HostProcess {
+  // A build looks at each client before it starts on any, and at the library after them.
+  scenarios.set_disk_fault(:stalled("lib.cls"))
+  build = scenarios.start_command("build --library lib.cls --out out {clients.join(" ")}")
+  expect build.wait_for_exit(1s) is none
+  scenarios.set_disk_fault(:stalled(stuck))
+  expect build.wait_for_exit(5s) is none
+  build
+}
+
+test "a build that's stopped has printed the lines of the clients that it finished" with scenarios {
+  with_tool(() => {
+    others = List.filled_by(8, i => "c{i}.cls")
+    for other in others { write_file(other, ann) }
+    build = start_stuck_build(["ann.cls"] + others, "c7.cls")
+    build.signal(:kill)
+    expect read_file_bytes("out/ann.dl") is not none
+    expect build.stdout().starts_with("{trimmed_summary.lines()[0]}\n")
+  })
+}
