@@ -1119,3 +1119,49 @@ test "a build that's stopped has printed the lines of the clients that it finish
     expect build.stdout().starts_with("{trimmed_summary.lines()[0]}\n")
   })
 }
+
+// Writes a dozen clients, of which every fourth is bad, and returns their names.
+fn write_dozen() -> List<Text> {
+  names = List.filled_by(12, i => "c{i}.cls")
+  for i, name in names {
+    write_file(name, if i % 4 == 1 { "" } else { [ann, bob][i % 2] })
+  }
+
+  names
+}
+
+test "whichever client a build is stuck at, it has reported just the ones before it"
+    with scenarios {
+  stuck = each(0..12)
+  with_tool(() => {
+    clients = write_dozen()
+    command = "build --library lib.cls --out other"
+    earlier = if stuck == 0 {
+      CommandResult {}
+    } else {
+      run_command("{command} {clients[..stuck].join(" ")}")
+    }
+
+    all = run_command("{command}s {clients.join(" ")}")
+
+    build = start_stuck_build(clients, clients[stuck])
+    expect build.stdout() == earlier.stdout and build.stderr() == earlier.stderr
+
+    scenarios.set_disk_fault(:ok)
+    expect build.wait_for_exit(5s) == all.exit_code
+    expect build.stdout() == all.stdout and build.stderr() == all.stderr
+  })
+}
+
+test "whenever its output is closed, a build still builds every client" with scenarios {
+  stuck = each(0..12)
+  with_tool(() => {
+    clients = write_dozen()
+    all = run_command("build --library lib.cls --out other {clients.join(" ")}")
+    build = start_stuck_build(clients, clients[stuck])
+    build.close_output()
+    scenarios.set_disk_fault(:ok)
+    expect build.wait_for_exit(5s) == 141 and build.stderr() == all.stderr
+    expect io.list_names("out") == io.list_names("other")
+  })
+}
