@@ -15,6 +15,7 @@
 12. A build that replaces my download never reports it as unchanged or unwritten.
 13. A build removes only unfinished files that nobody is writing.
 14. My download comes from one version of the library, and one of my program, so far as the disk can tell.
+15. My line or message comes out as soon as my client and all before it have finished. Output that can't be written stops no client from being built.
 
 ## Other rules
 - A call's possible targets come from the created classes at or below its register's type. Every instruction that the switches leave in a reachable method counts, even one that's always jumped over. So a `new` or a call there keeps methods that never run, and may keep another call virtual.
@@ -29,6 +30,7 @@
 - A switch's name follows the rules for any other name. Turning a switch to its default is allowed, and counts as turning it.
 - `switches` gives the sizes of trimmed downloads. It writes nothing, so it accepts two clients that would have the same download.
 - A client that fails doesn't hold up the others, and its old download stays unless its message begins with `wrote`. The exit code is the highest of the failures'. But running out of memory ends the whole build.
+- Once a build has lost a line it prints no more of them, though its messages still come out. If its output is only slow to be read, the clients are built meanwhile, and their lines and messages wait.
 - If a save fails at its last steps, and the disk won't say whether the file has changed, or another program has changed it meanwhile, the message is `wrote …` and not `can't write`.
 - Nothing is written if the library is bad, if two clients would have the same download, or if a download would replace an input. A download isn't written through a link.
 - Two clients' names count as the same if they differ only in case, in how an accent is encoded or in spaces at the start. That's so on every disk, even one that could keep both downloads.

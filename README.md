@@ -26,7 +26,16 @@ Build it with `stet build -o tmp/trim`, and then:
       0: r1 = const 120
       1: return r1
 
-`build --keep-all` writes untrimmed downloads, for comparison. The exit code is 1 for a bad program, a damaged download or a run that fails, 2 for a bad command or a file that can't be read, and 3 if a download can't be written.
+`build --keep-all` writes untrimmed downloads, for comparison.
+
+| Exit code | |
+|-|-|
+| 1 | A bad program, a damaged download or a run that fails. |
+| 2 | A bad command, or a file that can't be read. |
+| 3 | A download can't be written, or may not be safely on the disk. |
+| 101 | The output couldn't be written, as on a full disk, and nothing else failed. A bug in the tool gives this too. |
+| 102 | Memory ran out. That stops the whole build. |
+| 141 | The output's pipe was closed, as by `head`, whatever else failed. |
 
 `can't write out/bakery.dl: REASON` means that the file is as it was. If the new download is in place, but the disk then fails, the message is `wrote out/bakery.dl, but it may not be safely on the disk: REASON`. That's a failure too, with exit code 3 and no line. Upload that download, since the next build will call it unchanged.
 
@@ -39,6 +48,14 @@ If the folder already has a client's download, `build` leaves that file as it is
 So a comment, or a change to a method that a client doesn't keep, leaves its download unchanged. The file has to match in every byte, and not just in its size and its sum, so building a damaged download again mends it. A file that's missing, different or can't be read is written, and a link at that name is refused, whatever it leads to.
 
 ## A build that's stopped
+Each client's line or message comes out as soon as that client and all before it have finished, in the order given, even into a file or a pipe. Output that can't be written, as with `| head -1`, doesn't stop the other clients from being built.
+
+Clients are built side by side, so **those after the last one reported may still have been replaced,** and the next build will call them unchanged. So after a build that's stopped or loses its output, build again, and upload:
+- each download that either build says it wrote, by a line without `(unchanged)` or a `wrote …` message, and
+- the download of every client after the last one whose line you have from the first build, even if it's now called unchanged.
+
+If in doubt, upload every download.
+
 A stopped build may leave hidden, unfinished files in the folder, such as `.bakery.dl.a099f20da1963381.saving~`. The next build that gets as far as its clients removes them, whichever clients they were for, even if every download is unchanged. It leaves one that a running build is still writing, and says nothing of one that it can't remove. A build that's refused as a whole removes nothing.
 
 ## Editing during a build
@@ -96,7 +113,7 @@ A download is what it would be if the unchosen parts' instructions and labels ha
 ## Speed
 The library is assembled once, into code that has a gap wherever it names a class or a callee (src/body.stet). Its file is cut into pieces, and all cores read each piece twice: first for its declarations (src/outline.stet, joined by src/declarations.stet), and then for its code (src/assembler.stet). So its text is never all in memory, unless it's small, comes from a pipe, changes meanwhile or has a mistake.
 
-A client's build follows the gaps (src/uses.stet, src/reach.stet and src/meetings.stet), decides what each becomes (src/plan.stet), and copies the code around them (src/writer.stet). A method that has blocks is kept as stretches of code (src/blocks.stet), and the chosen ones are put together when a client reaches it (src/stretches.stet). The download is held in memory, and is compared with its file before it's saved (src/saving.stet). Clients are built on all cores, and a core builds one while another is synced to the disk.
+A client's build follows the gaps (src/uses.stet, src/reach.stet and src/meetings.stet), decides what each becomes (src/plan.stet), and copies the code around them (src/writer.stet). A method that has blocks is kept as stretches of code (src/blocks.stet), and the chosen ones are put together when a client reaches it (src/stretches.stet). The download is held in memory, and is compared with its file before it's saved (src/saving.stet). Clients are built on all cores, and a core builds one while another is synced to the disk. One more thread prints their lines (src/printer.stet).
 
 These builds were timed on four cores of a shared machine, whose times drift by a third or more. The plain version is the tool before it was tuned.
 

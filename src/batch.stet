@@ -4,6 +4,7 @@ import cli
 import cores
 import file_details
 import io
+import semaphore { Semaphore, with_permit }
 import tasks
 import unicode
 import ./assembler
@@ -12,6 +13,7 @@ import ./leftovers
 import ./library as library_reader
 import ./nouns { counted }
 import ./plan { Plan }
+import ./printer { Printer }
 import ./problem { Problem }
 import ./program { MethodId, NoEntry, Program, Unit }
 import ./saving
@@ -20,37 +22,56 @@ import ./writer { Summary }
 
 pub type Outcome = done(lines: List<Text>) | failed(Problem)
 
-// Returns each client's outcome, in order. If it fails, no file has been written or removed.
-pub fn build(
-  library_file: cli.File?,
-  clients: [cli.File],
-  out: cli.File,
-  keep_all: Bool,
-) -> List<Outcome> fails Problem {
+// Prints each client's outcome as soon as it and those before it are known, and returns the exit
+// code. If it fails, no file has been written or removed.
+pub fn build(library_file: cli.File?, clients: [cli.File], out: cli.File, keep_all: Bool) -> u8
+    fails Problem {
   check_outputs(library_file, clients, out)
   library = read_library(library_file)
   io.make_folders(out.path()) catch e { fail problem.not_saved(e) }
   leftovers.remove_all(out.path())
-  with Queue = ClientQueue { results: List.filled(clients.size, none) } {
-    // While one client waits for the disk, the core builds another.
-    core_count = min(cores.count(), clients.size)
-    turns = List.filled(if core_count <= max_doubled_cores { 2 } else { 1 }, ())
-    cores.each(core_count, _ => {
-      _ = tasks.map(turns, _ => {
-        while Queue.next() is some(i) {
-          outcome: Outcome = :done([
-            build_client(library, clients[i], out, keep_all),
-          ]) catch failure {
-            Outcome.failed(failure)
-          }
 
-          Queue.finish(i, outcome)
-        }
-      })
-    })
+  finished = tasks.Notify.new()
+  with Queue = ClientQueue { results: List.filled(clients.size, none), finished },
+      Permits = Semaphore.new(cores.count()) {
+    // The first thread only prints, so a slow client or a slow reader holds up nobody else.
+    (_, exit_code) = tasks.all(
+      () => cores.each(1 + builder_count(clients.size), thread => {
+        if thread > 0 { build_clients(library, clients, out, keep_all) }
+      }),
+      () => print_outcomes(clients.size, finished),
+    )
 
-    Queue.outcomes()
+    exit_code
   }
+}
+
+// While one client waits for the disk, its core builds another. Each has a thread, since a task
+// couldn't finish its save until its neighbor had stopped computing.
+fn builder_count(client_count: Size) -> Size {
+  per_core = if cores.count() <= max_doubled_cores { 2 } else { 1 }
+  min(min(cores.count() * per_core, client_count), max_builders)
+}
+
+fn build_clients(library: Unit, clients: [cli.File], out: cli.File, keep_all: Bool) {
+  while Queue.next() is some(i) {
+    outcome: Outcome = :done([build_client(library, clients[i], out, keep_all)]) catch failure {
+      Outcome.failed(failure)
+    }
+
+    Queue.finish(i, outcome)
+  }
+}
+
+fn print_outcomes(client_count: Size, finished: tasks.Notify) -> u8 {
+  var printer = Printer.new()
+  for i in 0..client_count {
+    :ok(outcome) =
+      finished.wait_for_item(() => Queue.outcome(i)) else panic("nothing cancels a build")
+    printer.print(outcome)
+  }
+
+  printer.finish()
 }
 
 // Returns each client's outcome, in order, with a line for each of its switches.
@@ -67,10 +88,15 @@ pub fn list_switches(library_file: cli.File?, clients: [cli.File]) -> List<Outco
 // Each save holds a few descriptors, so beyond this many cores, a core has one client at a time.
 const max_doubled_cores = 64
 
-// Hands each client to one task, and keeps its outcome.
-locked port Queue = ClientQueue { next, finish, outcomes }
+const max_builders = 255  // A program may have 256 threads, and one prints.
 
-type ClientQueue { results: List<Outcome?>, started: Size = 0 }
+// A client holds a permit while it has a plan, so there's only one in memory for each core.
+locked port Permits = Semaphore
+
+// Hands each client to one thread, and keeps its outcome.
+locked port Queue = ClientQueue { next, finish, outcome }
+
+type ClientQueue { results: List<Outcome?>, finished: tasks.Notify, started: Size = 0 }
 
 fn ClientQueue.next(edit self) -> Size? {
   if @started == @results.size { return none }
@@ -78,11 +104,12 @@ fn ClientQueue.next(edit self) -> Size? {
   @started - 1
 }
 
-fn ClientQueue.finish(edit self, client: Size, take outcome: Outcome) { @results[client] = outcome }
-
-fn ClientQueue.outcomes(self) -> List<Outcome> {
-  @results.map(outcome => outcome else panic("every client has been built"))
+fn ClientQueue.finish(edit self, client: Size, take outcome: Outcome) {
+  @results[client] = outcome
+  @finished.wake_all()
 }
+
+fn ClientQueue.outcome(self, client: Size) -> Outcome? { @results[client] }
 
 fn read_library(file: cli.File?) -> Unit fails Problem {
   if file is some(given) { library_reader.read(given) } else { Unit {} }
@@ -108,11 +135,12 @@ fn build_client(library: Unit, client: cli.File, out: cli.File, keep_all: Bool) 
   claim if succeeds and not result.ends_with("(unchanged)") { io.save_with returned _ }
 
   (whole, entry) = read_client(library, client)
-  (pieces, summary) = make_download(whole, entry, keep_all)
-  saved = saving.save_if_changed(
-    download_path(client, out),
-    pieces,
-  ) catch saving.NotSaved(failure) {
+  (pieces, summary) = with_permit(Permits, () => make_download(whole, entry, keep_all)) catch _ {
+    panic("nothing cancels a build")
+  }
+
+  path = download_path(client, out)
+  saved = saving.save_if_changed(path, pieces) catch failure {
     fail match failure {
       :unwritten(e) => problem.not_saved(e)
       :unsynced(e) => problem.not_synced(e)

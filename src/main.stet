@@ -56,7 +56,7 @@ fn main() -> u8 {
   {
     match command {
       :build(clients, options) =>
-        print(batch.build(options.library, clients, options.out, options.keep_all))
+        batch.build(options.library, clients, options.out, options.keep_all)
       :switches(clients, options) => print(batch.list_switches(options.library, clients))
       :run(file) => run(file)
       :show(file) => show(file)
@@ -66,7 +66,7 @@ fn main() -> u8 {
   }
 }
 
-// A client that can't be built doesn't hold up the others.
+// A client that can't be measured doesn't hold up the others.
 fn print(outcomes: [Outcome]) -> u8 {
   var exit_code = u8(0)
   for outcome in outcomes {
