@@ -35,9 +35,9 @@ const in_use_byte = 1 << 62
 
 fn remove_if_abandoned(path: Path) fails io.Error {
   // Rule 13. The lock is held until the file is gone, since a new save may want the same name.
-  claim before Disk.unlink(_) {
-    last Disk.lock(_, in_use_byte) returned :done
-      and last Disk.is_locked(_, in_use_byte) returned :unlocked
+  claim before Disk.unlink(removed) {
+    last Disk.lock(removed, in_use_byte) returned :done
+      and last Disk.is_locked(removed, in_use_byte) returned :unlocked
   }
 
   claim never uses files except [files.read, Disk.open, Disk.lock, Disk.unlink]
