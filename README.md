@@ -119,17 +119,17 @@ These builds were timed on four cores of a shared machine, whose times drift by 
 
 | Build | Now | Plain version |
 |-|-|-|
-| Eighty clients of 25,000 classes and 500,000 methods, in 6.8 million lines (test/catalog.sh) | 0.7 s, 87 MB | 2.6 s, 448 MB |
-| Eighty clients of 5,000 classes and 100,000 methods (test/agency.sh) | 0.2 s, 24 MB | 0.55 s, 96 MB |
+| Eighty clients of 25,000 classes and 500,000 methods, in 6.8 million lines (test/catalog.sh) | 0.7 s, 107 MB | 2.6 s, 448 MB |
+| Eighty clients of 5,000 classes and 100,000 methods (test/agency.sh) | 0.2 s, 32 MB | 0.55 s, 96 MB |
 | Four clients of a chain of 20,000 classes | 1.2 s, 28 MB | 3.8 s, 880 MB |
 | Four clients of one class that has 300,000 methods | 0.55 s, 89 MB | 0.6 s, 185 MB |
 | One client of one method that has 300,000 registers and labels | 0.55 s, 97 MB | 0.55 s, 64 MB |
 
 In the first, a download is about 1.5 MB in place of 33 MB. The time grows with the square of the depth of inheritance. A client's memory grows with the classes that it creates, times the methods that each has or inherits. One class is always read by one core.
 
-Comparing costs little. On a day when the first build took 0.37 s without it, it took 0.37 s with every download changed, and 0.35 s with none. With `--keep-all`, 3.0 s and 420 MB became 3.2 s and 460 MB, or 2.6 s and 610 MB with none changed.
+Comparing costs little. On a day when the first build took 0.37 s without it, it took 0.37 s with every download changed, and 0.35 s with none. With `--keep-all`, 3.0 s became 3.2 s, or 2.6 s with none changed. That build takes about 480 MB.
 
-With 650,000 blocks added to the first library, and eighty different settings of its 500 switches (test/switches.sh), the build took 0.8 s and 213 MB, on a day when the first took 0.53 s. `switches` does a build's work for each switch that a client's kept methods name, which for one of those clients is about 50, and for all eighty takes 19 s.
+With 650,000 blocks added to the first library, and eighty different settings of its 500 switches (test/switches.sh), the build took 0.8 s and 224 MB, on a day when the first took 0.53 s. `switches` does a build's work for each switch that a client's kept methods name, which for one of those clients is about 50, and for all eighty takes 19 s.
 
 src/main.counts is a profile that the compiler uses, and saves about a tenth of the time. After rewriting the busy code, take it again with `stet build --profile`, on a script that uses `build` with and without blocks, `build --keep-all`, `switches`, `run` and `show`.
 
@@ -158,6 +158,11 @@ The proofs start after the text has been assembled, and end before the bytes are
 
 **That a file which is called unchanged really has the new download is only tested.** So are that it keeps its time, that it survives a power cut, and that each line is printed in its client's place.
 
+### Proved of leftovers
+- A build removes a leftover only after it has taken the lock that a save holds on that file, and has seen that nobody else holds it.
+
+These are only tested: that a running save does hold that lock, which names count as leftovers, and that they're all removed.
+
 ### Proved of `run` and `show`
 - **If any one byte of a good download is changed, it's refused,** before any of it is run or shown.
 - **No file can make reading, running or showing it panic,** even one that was edited and given a right sum. It can still use up the memory, or run forever. A download that's accepted has a method to start with, each of its methods ends with a return or a jump, and each register, jump target, class and method that it names exists.
@@ -175,7 +180,7 @@ These are only tested:
 - A method's stored code names just the classes and methods that the assembler put in it, in order. That storing it keeps each in its place, and keeps the other instructions and the jumps, is only tested.
 - Each class and method in a download gets one number, which leads back to it. Numbers are written as standard varints, though the assembler's shortcut for small operands is only tested.
 
-The compiler also checks that the tool writes a file only by an all-or-nothing save, that `switches` writes none, and that a client's build can't change the assembled library that it shares with the others.
+The compiler also checks that the tool writes a file only by an all-or-nothing save, that it removes one only while it clears leftovers, that `switches` does neither, and that a client's build can't change the assembled library that it shares with the others.
 
 ### Checked on every build
 - The two readings of a file agree on where each method starts, and on how many there are. If they don't, a library is read again from the start, and is only refused if they still disagree. A client is refused at once. That they do agree on a file that hasn't changed is only tested.
@@ -202,4 +207,10 @@ Of unchanged downloads:
 - One that's damaged, has another program with the same size and sum, can't be read or is replaced meanwhile is written. A link, a folder or a pipe is refused.
 - One that's left alone survives a power cut.
 
-Also tested: the assembler's errors, its type checks wherever a value can go and with each pair of six types, that a great many declarations of any one kind are quick, programs and downloads with small random changes, that a client's download is the same when it's built alone, that it never replaces another's or an input, even on a disk that ignores case, that an edit that changes a library's time is noticed while it's read in pieces, and that a kill, a power cut or a failing disk leaves the old download or the new one.
+Of builds that are stopped, disturbed or let down by the disk:
+- Whichever client a build is held at, it has printed just the lines and messages of those before it. If its output is closed then, it still builds the rest. test/output.sh tries real files and pipes, including one that's full and one that nobody reads.
+- Whichever call on the disk fails, `can't write` and `(unchanged)` mean that the file is as it was, and a line without `(unchanged)` means that it was replaced. So does `wrote …`, unless the disk goes on failing.
+- Before whichever call a library or a client is edited or replaced, the download comes from one version of it, even if its time is put back.
+- Wherever a build is killed, the next leaves just the downloads and other people's files. Wherever one is paused while another runs, it still finishes.
+
+Also tested: that no count has a comma, the assembler's errors, its type checks wherever a value can go and with each pair of six types, that a great many declarations of any one kind are quick, programs and downloads with small random changes, that a client's download is the same when it's built alone, that it never replaces another's or an input, even on a disk that ignores case, and that a kill, a power cut or a failing disk leaves the old download or the new one.
