@@ -37,6 +37,8 @@ Build it with `stet build -o tmp/trim`, and then:
 | 102 | Memory ran out. That stops the whole build. |
 | 141 | The output's pipe was closed, as by `head`, whatever else failed. |
 
+A client that fails doesn't hold up the others, and the exit code is the highest of the failures'.
+
 `can't write out/bakery.dl: REASON` means that the file is as it was. If the new download is in place, but the disk then fails, the message is `wrote out/bakery.dl, but it may not be safely on the disk: REASON`. That's a failure too, with exit code 3 and no line. Upload that download, since the next build will call it unchanged.
 
 ## Unchanged downloads
@@ -45,7 +47,7 @@ If the folder already has a client's download, `build` leaves that file as it is
     $ tmp/trim build --library example/widgets.cls --out tmp/downloads example/bakery.cls
     bakery.dl: 227 bytes, 3 classes, 7 methods; calls: 5 direct, 1 virtual, 0 with no target (unchanged)
 
-So a comment, or a change to a method that a client doesn't keep, leaves its download unchanged. The file has to match in every byte, and not just in its size and its sum, so building a damaged download again mends it. A file that's missing, different or can't be read is written, and a link at that name is refused, whatever it leads to.
+So a comment, or a change to a method that a client doesn't keep, leaves its download unchanged. The file has to match in every byte, and not just in its size and its sum, so building a damaged download again mends it. A file that's missing or different is written.
 
 ## A build that's stopped
 Each client's line or message comes out as soon as that client and all before it have finished, in the order given, even into a file or a pipe. Output that can't be written, as with `| head -1`, doesn't stop the other clients from being built.
@@ -62,6 +64,15 @@ A stopped build may leave hidden, unfinished files in the folder, such as `.bake
 A library or a client that changes while it's read is read again, so a download comes from one version of it. That's judged by the file's size, its time, and the time of its last change (ctime), which `cp -p` and `touch` can't put back.
 
 An edit that keeps the size is still missed if the disk keeps no record of it. That's so on a disk with no ctime, such as FAT, or a network disk that reports it late. It's so of a write through a memory mapping, a single long write that was already under way, and an edit in the same tick of the disk's clock as the one before (a few milliseconds on most disks). Nor can a build tell that a file was only half edited when it was read. To be sure, write the new library beside the old one, and rename it into place.
+
+## Limits
+- A half-written library can build a wrong program, since a build can't tell that more was to come.
+- A download's sum only catches accidents. It's no defense against someone who edits a download, because they can make the sum right too.
+- `run` has no limit on memory or time, and never frees an object. It exits with 102 if the system refuses it memory, though the system may kill it first.
+- A trimmed download can be larger than the whole one, if the client uses nearly everything.
+- A download with mode 000 is refused, and not replaced.
+- Each core needs several open files. On four cores, a limit of 32 is too low for eighty clients, and 48 is enough.
+- A build holds a full method table for each class that a client creates, so 25,000 classes that each inherit 20,000 methods take about 2 GB. Each core builds up to two clients at once, and holds their whole downloads in memory.
 
 ## The bytecode
 A program is written as text, with one declaration or instruction on a line, and `#` begins a comment. It starts at `function main`. A type is `int` (64 bits, which wrap) or a class. Locals and fields start as 0, or as the missing object.

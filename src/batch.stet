@@ -130,7 +130,7 @@ fn read_client(library: Unit, client: cli.File) -> (Program, MethodId) fails Pro
 
 fn build_client(library: Unit, client: cli.File, out: cli.File, keep_all: Bool) -> Text
     fails Problem {
-  // Rules 10 and 11. Nothing but a save can change a file or its time (see main.stet).
+  // Rule 9. Nothing but a save can change a file or its time (see main.stet).
   claim if succeeds and result.ends_with("(unchanged)") { io.save_with never called }
   claim if succeeds and not result.ends_with("(unchanged)") { io.save_with returned _ }
 

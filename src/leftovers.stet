@@ -8,7 +8,7 @@ import system { Disk, Lock, OpenFile, OpenMode }
 
 // What can't be listed or removed is passed over, and the next build tries again.
 pub fn remove_all(folder: Path) {
-  // Rule 13.
+  // Rule 10.
   claim before remove_if_abandoned(_) { last is_unfinished_download returned true }
   claim never uses files except [files.read, remove_if_abandoned]
 
@@ -34,7 +34,7 @@ fn is_unfinished_download(name: Str) -> Bool {
 const in_use_byte = 1 << 62
 
 fn remove_if_abandoned(path: Path) fails io.Error {
-  // Rule 13. The lock is held until the file is gone, since a new save may want the same name.
+  // Rule 10. The lock is held until the file is gone, since a new save may want the same name.
   claim before Disk.unlink(removed) {
     last Disk.lock(removed, in_use_byte) returned :done
       and last Disk.is_locked(removed, in_use_byte) returned :unlocked

@@ -23,7 +23,7 @@ claim never uses files except [
   leftovers.remove_all,
 ]
 
-// Rule 14. These miss an edit that keeps a file's size and time. A download has its sum instead.
+// Rule 5. These miss an edit that keeps a file's size and time. A download has its sum instead.
 claim never uses io.read except [load]
 claim never uses io.read_text
 claim never uses io.File.fail_if_changed

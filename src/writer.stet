@@ -64,7 +64,7 @@ pub simd fn write<E>(program: Program, plan: Plan, add: fn([u8]) fails E) -> Sum
       }
   }
 
-  // Rule 9: the size that it reports is that of those bytes, whatever `add` does with them.
+  // Rule 8: the size that it reports is that of those bytes, whatever `add` does with them.
   claim if succeeds { result.size == result.written.bytes.size }
 
   (classes, ids) = (plan.classes.ids[..], plan.methods.ids[..])
