@@ -5,72 +5,25 @@ import server/scenarios {
   write_file,
 }
 import sim
+import ./end_to_end/setup { Client, ann, bob, build_ann, library, long_comment, refused, with_tool }
 import ./switched_model { switch_count }
 
-const library = """
-  class Widget
-    abstract draw
-  class Label extends Widget
-    method draw
-      local n:int
-      n = const 1
-      print n
-      return
-  class Slider extends Widget
-    method draw
-      local n:int
-      n = const 2
-      print n
-      return
-  """
-
-const ann = """
-  function main
-    local widget:Widget
-    widget = new Label
-    call widget draw
-    return
-  """
-
-const bob = """
-  function main
-    local widget:Widget
-    widget = new Slider
-    call widget draw
-    widget = null
-    call widget draw
-    return
-  """
-
-fn with_tool(scene: fn()) {
-  files: [(Str, [u8])] = [("lib.cls", library), ("ann.cls", ann), ("more/bob.cls", bob)]
-  scenarios.run(main, autostart: false, files: files, scene)
-}
-
-fn refused(exit_code: u8, message: Str) -> CommandResult {
-  CommandResult { exit_code, stderr: "{message}\n" }
-}
-
-const trimmed_summary = """
-  ann.dl: 55 bytes, 1 class, 2 methods; calls: 1 direct, 0 virtual, 0 with no target
-  bob.dl: 64 bytes, 1 class, 2 methods; calls: 2 direct, 0 virtual, 0 with no target
-  """
-
-const untrimmed_summary = """
-  ann.dl: 78 bytes, 2 classes, 3 methods; calls: 0 direct, 1 virtual, 0 with no target
-  bob.dl: 86 bytes, 2 classes, 3 methods; calls: 0 direct, 2 virtual, 0 with no target
+const untrimmed_lines = """
+  ann.dl: 145 bytes, 4 classes, 6 methods; calls: 0 direct, 1 virtual, 0 with no target
+  bob.dl: 153 bytes, 4 classes, 6 methods; calls: 0 direct, 2 virtual, 0 with no target
   """
 
 test "each client gets a download that runs the same, trimmed or not" with scenarios {
-  (flag, summary) = each(("", trimmed_summary), (" --keep-all", untrimmed_summary))
+  (flag, lines) =
+    each(("", ann.written("ann") + bob.written("bob")), (" --keep-all", "{untrimmed_lines}\n"))
   with_tool(() => {
     expect run_command("build --library lib.cls --out out ann.cls more/bob.cls{flag}")
-      == CommandResult { stdout: "{summary}\n" }
-    expect run_command("run out/ann.dl") == CommandResult { stdout: "1\n" }
+      == CommandResult { stdout: lines }
+    expect run_command("run out/ann.dl") == CommandResult { stdout: "40\n" }
     expect run_command("run out/bob.dl") == CommandResult {
       exit_code: 1,
-      stdout: "2\n",
-      stderr: "out/bob.dl: missing object in main, at instruction 3\n",
+      stdout: "20\n",
+      stderr: "out/bob.dl: missing object in main, at instruction 4\n",
     }
   })
 }
@@ -78,10 +31,9 @@ test "each client gets a download that runs the same, trimmed or not" with scena
 test "a library and a client can begin with a byte-order mark" with scenarios {
   with_tool(() => {
     write_file("lib.cls", "\u{feff}function unused\nreturn\n{library}")
-    write_file("ann.cls", "\u{feff}{ann}")
-    expect run_command("build --library lib.cls --out out ann.cls")
-      == CommandResult { stdout: "{trimmed_summary.lines()[0]}\n" }
-    expect run_command("run out/ann.dl") == CommandResult { stdout: "1\n" }
+    write_file("ann.cls", "\u{feff}{ann.text}")
+    expect run_command(build_ann) == CommandResult { stdout: ann.written("ann") }
+    expect run_command("run out/ann.dl") == CommandResult { stdout: "40\n" }
   })
 }
 
@@ -97,7 +49,7 @@ test "a bad client doesn't hold up the others, and keeps its old download" with 
       "empty.cls: it needs a 'function main' with no parameters or result",
     ]
     expect read_file("out/bad.dl") == "old" and read_file("out/empty.dl") is none
-    expect run_command("run out/ann.dl") == CommandResult { stdout: "1\n" }
+    expect run_command("run out/ann.dl") == CommandResult { stdout: "40\n" }
   })
 }
 
@@ -148,7 +100,7 @@ test "the exit code is the highest of the clients' failures" with scenarios {
 
 test "a download never replaces another client's, or an input" with scenarios {
   with_tool(() => {
-    write_file("bob.cls", ann)
+    write_file("bob.cls", ann.text)
     expect run_command("build --library lib.cls --out out bob.cls more/bob.cls")
       == refused(2, "more/bob.cls: another client's download is bob.dl too")
     expect read_file_bytes("out/bob.dl") is none
@@ -166,7 +118,7 @@ test "a download never replaces another client's, or an input" with scenarios {
 test "on a disk that ignores case, one client isn't given another's program" with scenarios {
   with_tool(() => {
     main_host().edit_disk(disk => disk.ignores_case = true)
-    write_file("Bob.cls", ann)
+    write_file("Bob.cls", ann.text)
     expect run_command("build --library lib.cls --out out Bob.cls more/bob.cls")
       == refused(2, "more/bob.cls: another client's download is Bob.dl too")
     expect read_file_bytes("out/Bob.dl") is none and read_file_bytes("out/bob.dl") is none
@@ -186,12 +138,12 @@ test "on any disk, each client gets its own program, or nothing is written" with
   ignores_case = each(false, true)
   with_tool(() => {
     main_host().edit_disk(disk => disk.ignores_case = ignores_case)
-    write_file("north/{first}", ann)
-    write_file("south/{second}", ann.replace("Label", "Slider"))
+    write_file("north/{first}", ann.text)
+    write_file("south/{second}", ann.text.replace("Label", "Slider"))
     result = run_command("build --library lib.cls --out out north/{first} south/{second}")
     are_alike = spellings.any(row => row.has(first) and row.has(second))
     expect result.exit_code == if are_alike { 2 } else { 0 }
-    for (name, printed) in [(first, "1\n"), (second, "2\n")] {
+    for (name, printed) in [(first, "40\n"), (second, "20\n")] {
       download = "out/{name.trim_suffix(".cls")}.dl"
       if are_alike {
         expect read_file_bytes(download) is none
@@ -207,7 +159,7 @@ test "a download isn't written through a link, even to a file in its own folder"
     write_file("out/notes", "mine")
     file_details.make_symlink("notes", "out/ann.dl")
     result = run_command("build --library lib.cls --out out ann.cls more/bob.cls")
-    expect result.exit_code == 3 and result.stdout == "{trimmed_summary.lines()[1]}\n"
+    expect result.exit_code == 3 and result.stdout == bob.written("bob")
     expect read_file("out/notes") == "mine"
   })
 }
@@ -215,16 +167,16 @@ test "a download isn't written through a link, even to a file in its own folder"
 test "whatever fails, a download is the old one or the new one" with scenarios {
   with_tool(() => {
     write_file("out/ann.dl", "old")
-    check_all_or_nothing("build --library lib.cls --out out ann.cls")
+    check_all_or_nothing(build_ann)
   })
 }
 
 test "a client's download is the same alone as beside others that use its names" with scenarios {
   with_tool(() => {
-    write_file("cy.cls", "class Own extends Label\n{ann.replace("new Label", "new Own")}")
-    write_file("di.cls", "class Own extends Slider\n{ann.replace("new Label", "new Own")}")
+    write_file("cy.cls", "class Own extends Label\n{ann.text.replace("new Label", "new Own")}")
+    write_file("di.cls", "class Own extends Slider\n{ann.text.replace("new Label", "new Own")}")
     expect run_command("build --library lib.cls --out all cy.cls di.cls ann.cls").exit_code == 0
-    for (name, printed) in [("cy", "1\n"), ("di", "2\n"), ("ann", "1\n")] {
+    for (name, printed) in [("cy", "40\n"), ("di", "20\n"), ("ann", "40\n")] {
       expect run_command("build --library lib.cls --out one {name}.cls").exit_code == 0
       expect read_file_bytes("all/{name}.dl") == read_file_bytes("one/{name}.dl")
       expect run_command("run all/{name}.dl") == CommandResult { stdout: printed }
@@ -251,21 +203,16 @@ const dentist_listing = """
     1: return r1
   """
 
-fn with_example_built(scene: fn()) {
-  files: [(Str, [u8])] = [
-    ("widgets.cls", widgets),
-    ("bakery.cls", bakery),
-    ("dentist.cls", dentist),
-  ]
-  scenarios.run(main, autostart: false, files: files, () => {
-    expect run_command("build --library widgets.cls --out out bakery.cls dentist.cls").exit_code
-      == 0
-    scene()
-  })
+fn build_example() {
+  write_file("widgets.cls", widgets)
+  write_file("bakery.cls", bakery)
+  write_file("dentist.cls", dentist)
+  expect run_command("build --library widgets.cls --out out bakery.cls dentist.cls").exit_code == 0
 }
 
 test "the example" with scenarios {
-  with_example_built(() => {
+  with_tool(() => {
+    build_example()
     expect run_command("run out/bakery.dl") == CommandResult { stdout: "84\n" }
     expect run_command("switches --library widgets.cls bakery.cls")
       == CommandResult { stdout: "bakery.cls: editing is off: 227 bytes, or 267 if on\n" }
@@ -280,7 +227,8 @@ test "the example" with scenarios {
 
 test "a download with one bit flipped is refused as damaged" with scenarios {
   command = each("run", "show")
-  with_example_built(() => {
+  with_tool(() => {
+    build_example()
     var bytes = read_file_bytes("out/bakery.dl") else panic("it was built")
     bytes[23] ^= 1
     write_file("flipped.dl", bytes)
@@ -341,54 +289,47 @@ test "a run may have a million calls in progress, and fails at the one after tha
 
 test "many clients are built at once, and are reported in order" with scenarios {
   with_tool(() => {
+    expect run_command("build --library lib.cls --out one ann.cls more/bob.cls").exit_code == 0
     names = List.filled_by(40, i => "c{i}")
-    for i, name in names {
-      write_file("{name}.cls", if i % 7 == 3 { "" } else { [ann, bob][i % 2] })
-    }
-
-    result = run_command("build --library lib.cls --out out {names.join(".cls ")}.cls")
-    expect run_command("build --library lib.cls --out one c0.cls c1.cls").exit_code == 0
-
-    var summaries = "", errors = ""
+    var expected = CommandResult { exit_code: 1 }, downloads = Map<Text, List<u8>?>()
     for i, name in names {
       if i % 7 == 3 {
-        errors.add("{name}.cls: it needs a 'function main' with no parameters or result\n")
+        write_file("{name}.cls", "")
+        expected.stderr.add("{name}.cls: it needs a 'function main' with no parameters or result\n")
       } else {
-        summaries.add("{name}{trimmed_summary.lines()[i % 2][3..]}\n")
-        expect read_file_bytes("out/{name}.dl") == read_file_bytes("one/c{i % 2}.dl")
+        (client, original) = if i % 2 == 0 { (ann, "ann") } else { (bob, "bob") }
+        write_file("{name}.cls", client.text)
+        expected.stdout.add(client.written(name))
+        downloads[name] = read_file_bytes("one/{original}.dl")
       }
     }
 
-    expect result == CommandResult { exit_code: 1, stdout: summaries, stderr: errors }
+    expect run_command("build --library lib.cls --out out {names.join(".cls ")}.cls") == expected
+    for name, download in downloads { expect read_file_bytes("out/{name}.dl") == download }
   })
 }
 
 test "a library of several pieces gives the same downloads, and its mistakes' lines"
     with scenarios {
   with_tool(() => {
-    large = library.replace("class Slider", "{"#{" ".repeat(998)}\n".repeat(530)}class Slider")
+    large = library.replace("class Slider", "{long_comment.repeat(530)}class Slider")
     write_file("lib.cls", large)
     expect run_command("build --library lib.cls --out out ann.cls more/bob.cls")
-      == CommandResult { stdout: "{trimmed_summary}\n" }
+      == CommandResult { stdout: ann.written("ann") + bob.written("bob") }
 
-    write_file("lib.cls", large.replace("const 2", "const two"))
-    expect run_command("build --library lib.cls --out out ann.cls")
-      == refused(1, "lib.cls:542: 'two' isn't a 64-bit integer")
+    write_file("lib.cls", large.replace("const 20", "const two"))
+    expect run_command(build_ann) == refused(1, "lib.cls:546: 'two' isn't a 64-bit integer")
   })
 }
 
-const switched_widgets = """
+const switched_library = """
   switch tooltips on
   switch shadows off
-  class Widget
-    method width -> int
-      local n:int
-      n = const 10
-      return n
+  {library}
   class Tooltip extends Widget
     method width -> int
       local n:int
-      n = const 40
+      n = const 60
       return n
   function draw widget:Widget
     local n:int
@@ -409,91 +350,97 @@ const switched_widgets = """
     return
   """
 
-const plain = """
-  function main
-    local widget:Widget
-    widget = new Widget
-    invoke draw widget
-    return
-  """
+// This one leaves the switches as they are.
+const usual = Client {
+  text: """
+    function main
+      local widget:Widget
+      widget = new Label
+      invoke draw widget
+      return
+    """,
+  summary: "111 bytes, 2 classes, 4 methods; calls: 0 direct, 2 virtual, 0 with no target",
+}
 
-const lean = """
-  turn tooltips off
-  turn shadows on
-  function main
-    local widget:Widget
-    widget = new Widget
-    invoke draw widget
-    widget = null
-    invoke draw widget
-    return
-  """
+const lean = Client {
+  text: """
+    turn tooltips off
+    turn shadows on
+    function main
+      local widget:Widget
+      widget = new Label
+      invoke draw widget
+      widget = null
+      invoke draw widget
+      return
+    """,
+  summary: "81 bytes, 1 class, 3 methods; calls: 1 direct, 0 virtual, 0 with no target",
+}
 
-const looping = """
-  switch noisy off
-  turn shadows on
-  function main
-    local switch:int when:int end:int
-    switch = const 3
-    when = const 1
-  again:
-    when noisy
-      print when
-    end
-    when shadows
-      jump_if switch more
-      jump end
-    more:
-    end
-    print switch
-    switch = subtract switch when
-    when noisy
-    otherwise
-      jump again
-    end
-  end:
-    end = const 9
-    print end
-    return
-  """
+const looping = Client {
+  text: """
+    switch noisy off
+    turn shadows on
+    function main
+      local switch:int when:int end:int
+      switch = const 3
+      when = const 1
+    again:
+      when noisy
+        print when
+      end
+      when shadows
+        jump_if switch more
+        jump end
+      more:
+      end
+      print switch
+      switch = subtract switch when
+      when noisy
+      otherwise
+        jump again
+      end
+    end:
+      end = const 9
+      print end
+      return
+    """,
+  summary: "46 bytes, 0 classes, 1 method; calls: 0 direct, 0 virtual, 0 with no target",
+}
 
-const switched_summary = """
-  plain.dl: 112 bytes, 2 classes, 4 methods; calls: 0 direct, 2 virtual, 0 with no target
-  lean.dl: 82 bytes, 1 class, 3 methods; calls: 1 direct, 0 virtual, 0 with no target
-  loop.dl: 46 bytes, 0 classes, 1 method; calls: 0 direct, 0 virtual, 0 with no target
-  """
-
-fn with_switches(scene: fn()) {
-  files: [(Str, [u8])] = [
-    ("widgets.cls", switched_widgets),
-    ("plain.cls", plain),
-    ("lean.cls", lean),
-    ("loop.cls", looping),
-  ]
-  scenarios.run(main, autostart: false, files: files, scene)
+fn write_switched_files() {
+  write_file("widgets.cls", switched_library)
+  write_file("usual.cls", usual.text)
+  write_file("lean.cls", lean.text)
+  write_file("loop.cls", looping.text)
 }
 
 test "each client gets just the code that its switches choose" with scenarios {
-  with_switches(() => {
-    expect run_command("build --library widgets.cls --out out plain.cls lean.cls loop.cls")
-      == CommandResult { stdout: "{switched_summary}\n" }
-    expect run_command("run out/plain.dl") == CommandResult { stdout: "1\n40\n10\n" }
+  with_tool(() => {
+    write_switched_files()
+    expect run_command("build --library widgets.cls --out out usual.cls lean.cls loop.cls")
+      == CommandResult {
+        stdout: usual.written("usual") + lean.written("lean") + looping.written("loop"),
+      }
+
+    expect run_command("run out/usual.dl") == CommandResult { stdout: "1\n60\n40\n" }
     expect run_command("run out/loop.dl") == CommandResult { stdout: "3\n2\n1\n9\n" }
     expect run_command("run out/lean.dl") == CommandResult {
       exit_code: 1,
-      stdout: "10\n",
+      stdout: "40\n",
       stderr: "out/lean.dl: missing object in draw, at instruction 0\n",
     }
   })
 }
 
 test "a mistake with a switch is treated like any other" with scenarios {
-  with_switches(() => {
-    write_file("typo.cls", "turn tooltip off\n{plain}")
-    expect run_command("build --library widgets.cls --out out typo.cls plain.cls")
+  with_tool(() => {
+    write_switched_files()
+    write_file("typo.cls", "turn tooltip off\n{usual.text}")
+    expect run_command("build --library widgets.cls --out out typo.cls usual.cls")
       == CommandResult {
         exit_code: 1,
-        stdout: "{switched_summary.lines()[0]}\n",
+        stdout: usual.written("usual"),
         stderr: "typo.cls:1: there's no switch 'tooltip'\n",
       }
 
@@ -540,20 +487,25 @@ test "clients that are built at once don't get each other's settings" with scena
   })
 }
 
-const costs = """
-  plain.cls: tooltips is on: 112 bytes, or 74 if off
-  plain.cls: shadows is off: 112 bytes, or 112 if on
-  lean.cls: tooltips is off: 82 bytes, or 120 if on
-  lean.cls: shadows is on: 82 bytes, or 82 if off
+const usual_costs = """
+  usual.cls: tooltips is on: 111 bytes, or 73 if off
+  usual.cls: shadows is off: 111 bytes, or 111 if on
+  """
+
+const all_costs = """
+  {usual_costs}
+  lean.cls: tooltips is off: 81 bytes, or 119 if on
+  lean.cls: shadows is on: 81 bytes, or 81 if off
   loop.cls: tooltips is on: 46 bytes, or 46 if off
   loop.cls: shadows is on: 46 bytes, or 41 if off
   loop.cls: noisy is off: 46 bytes, or 46 if on
   """
 
 test "switches lists what each switch costs each client" with scenarios {
-  with_switches(() => {
-    expect run_command("switches --library widgets.cls plain.cls lean.cls loop.cls")
-      == CommandResult { stdout: "{costs}\n" }
+  with_tool(() => {
+    write_switched_files()
+    expect run_command("switches --library widgets.cls usual.cls lean.cls loop.cls")
+      == CommandResult { stdout: "{all_costs}\n" }
   })
 }
 
@@ -569,70 +521,43 @@ test "switches gives a client's path in full, and its sizes in plain digits" wit
 
 test "switches refuses a file just as build does, and goes on to the other clients" with scenarios {
   (files, is_listed) = each(
-    ("widgets.cls typo.cls plain.cls", true),
-    ("widgets.cls plain.cls none.cls empty.cls binary", true),
-    ("typo.cls plain.cls", false),
-    ("none.cls plain.cls", false),
+    ("widgets.cls typo.cls usual.cls", true),
+    ("widgets.cls usual.cls none.cls empty.cls binary", true),
+    ("typo.cls usual.cls", false),
+    ("none.cls usual.cls", false),
     ("empty.cls binary", false),
   )
 
-  with_switches(() => {
-    write_file("typo.cls", "turn tooltip off\n{plain}")
+  with_tool(() => {
+    write_switched_files()
+    write_file("typo.cls", "turn tooltip off\n{usual.text}")
     write_file("empty.cls", "")
     write_file("binary", [u8(255)])
     built = run_command("build --out out --library {files}")
-    stdout = if is_listed { "{costs.lines()[..2].join("\n")}\n" } else { "" }
+    stdout = if is_listed { "{usual_costs}\n" } else { "" }
     expect built.exit_code != 0
     expect run_command("switches --library {files}") == CommandResult { ..built, stdout }
   })
 }
 
-const hinted_widgets = """
-  switch hints off
-  class Widget
-    abstract width -> int
-  class Label extends Widget
-    method width -> int
-      local n:int
-      n = const 40
-      return n
-  class Slider extends Widget
-    method width -> int
-      local n:int
-      n = const 20
-      when hints
-        print n
-      end
-      return n
-  """
-
-const shop = """
-  function main
-    local w:Widget n:int
-    w = new Label
-    n = call w width
-    print n
-    return
-  """
-
 test "a download that hasn't changed is left alone, and its line says so" with scenarios {
-  gym = shop.replace("Label", "Slider")
-  files: [(Str, [u8])] = [
-    ("widgets.cls", hinted_widgets),
-    ("wider.cls", hinted_widgets.replace("const 20", "const 30")),
-    ("shop.cls", shop),
-    ("gym.cls", gym),
-    ("next/shop.cls", "# The shop has no slider, so hints add nothing.\nturn hints on\n{shop}"),
-    ("next/gym.cls", "turn hints on\n{gym}"),
-    ("bad/gym.cls", shop.replace("Label", "Slidr")),
-    ("out/gym.dl", "not a download\n"),
-  ]
-
+  hint = "when hints\nprint n\nend"
+  hinted = "switch hints off\n{library.replace("const 20", "const 20\n{hint}")}"
+  (shop, gym) = (ann.text, ann.text.replace("Label", "Slider"))
   trimmed = "bytes, 1 class, 2 methods; calls: 1 direct, 0 virtual, 0 with no target"
-  whole = "79 bytes, 2 classes, 3 methods; calls: 0 direct, 1 virtual, 0 with no target"
+  whole = "145 bytes, 4 classes, 6 methods; calls: 0 direct, 1 virtual, 0 with no target"
   same_shop = "shop.dl: 57 {trimmed} (unchanged)\n"
   build = "build --out out --library"
-  scenarios.run(main, autostart: false, files: files, () => {
+  with_tool(() => {
+    write_file("widgets.cls", hinted)
+    write_file("wider.cls", hinted.replace("const 20", "const 30"))
+    write_file("shop.cls", shop)
+    write_file("gym.cls", gym)
+    write_file("next/shop.cls", "# With no slider, hints add nothing.\nturn hints on\n{shop}")
+    write_file("next/gym.cls", "turn hints on\n{gym}")
+    write_file("bad/gym.cls", shop.replace("Label", "Slidr"))
+    write_file("out/gym.dl", "not a download\n")
+
     expect run_command("{build} widgets.cls shop.cls gym.cls")
       == CommandResult { stdout: "shop.dl: 57 {trimmed}\ngym.dl: 58 {trimmed}\n" }
     expect run_command("{build} widgets.cls shop.cls gym.cls")
@@ -657,26 +582,23 @@ test "a download that hasn't changed is left alone, and its line says so" with s
   })
 }
 
-const build_ann = "build --library lib.cls --out out ann.cls"
-
 test "of many clients that are built at once, just those that say so keep their files"
     with scenarios {
   with_tool(() => {
     names = List.filled_by(20, i => "c{i}")
-    for name in names { write_file("{name}.cls", ann) }
+    for name in names { write_file("{name}.cls", ann.text) }
     build = "build --library lib.cls --out out {names.join(".cls ")}.cls"
     expect run_command(build).exit_code == 0
     before = io.list("out")
 
     scenarios.wait(5s)
-    for i in 0..names.size by 3 { write_file("c{i}.cls", bob) }
+    for i in 0..names.size by 3 { write_file("c{i}.cls", bob.text) }
     result = run_command(build)
     expect result.exit_code == 0 and result.stderr == ""
     expect io.list_names("out") == before.map(entry => entry.name)
     for i, line in result.stdout.lines() {
       is_changed = i % 3 == 0
-      summary = trimmed_summary.lines()[Int(is_changed)][3..]
-      expect line == "c{i}{summary}{if is_changed { "" } else { " (unchanged)" }}"
+      expect "{line}\n" == if is_changed { bob.written("c{i}") } else { ann.unchanged("c{i}") }
       was = before.first_where(entry => entry.name == "c{i}.dl") else panic("it was built")
       now = io.stat("out/c{i}.dl") else panic("it was built")
       expect if is_changed { now.modified != was.stat.modified } else { now == was.stat }
@@ -693,7 +615,7 @@ test "a damaged download is mended by building it again" with scenarios {
     bytes[23] ^= 1
     write_file("out/ann.dl", bytes)
     expect run_command(build_ann) == built
-    expect run_command("run out/ann.dl") == CommandResult { stdout: "1\n" }
+    expect run_command("run out/ann.dl") == CommandResult { stdout: "40\n" }
   })
 }
 
@@ -847,20 +769,18 @@ test "however large a program is, the commands' output differs only in its digit
   })
 }
 
-const build_bakery = "build --library widgets.cls --out out bakery.cls"
-
 test "a download that's in place when its folder can't be synced isn't called unwritten"
     with scenarios {
-  with_example_built(() => {
-    expect run_command("{build_bakery} --keep-all").stdout.starts_with("bakery.dl: 317 bytes")
+  with_tool(() => {
+    expect run_command("{build_ann} --keep-all").stdout.starts_with("ann.dl: 145 bytes")
 
     // The folder's own name is synced, then the new file, and then the folder.
     scenarios.set_disk_fault(:error_after(2))
-    result = run_command(build_bakery)
-    expect read_file_bytes("out/bakery.dl")?.size == 227
+    result = run_command(build_ann)
+    expect read_file_bytes("out/ann.dl")?.size == 57
     expect result.exit_code == 3 and result.stdout == ""
     expect result.stderr.lines().last()
-      == "wrote out/bakery.dl, but it may not be safely on the disk: the system reported an error"
+      == "wrote out/ann.dl, but it may not be safely on the disk: the system reported an error"
   })
 }
 
@@ -954,7 +874,7 @@ test "wherever a build is killed, the next leaves just the downloads and others'
   // A long name is cut short in its hidden file's.
   name = each("cy", ".c.y", "c".repeat(250), "abc{"😀".repeat(60)}")
   with_tool(() => {
-    write_file("{name}.cls", ann)
+    write_file("{name}.cls", ann.text)
     for bystander in bystanders { write_file("out/{bystander}", "mine") }
     expect run_command(build_ann).exit_code == 0
     names = io.list_names("out")
@@ -989,7 +909,7 @@ test "wherever a build is paused, another leaves its hidden file for it to finis
       // Both builds go for this, and it has the name that the paused one wants for its own.
       io.remove_tree("out")
       write_file("out/.shop.dl.2beec98c34a6bd59.saving~", "CLD2 unfinished")
-      write_file("shop.cls", ann)
+      write_file("shop.cls", ann.text)
       (first, second) = sim.pause_at_file_operation(
         operation,
         1m,
@@ -1042,7 +962,7 @@ test "a leftover that can't be removed makes no difference to the build" with sc
 // Two functions that print this number, with that many kilobytes of comments between them.
 fn printers(number: Int, kilobytes: Size) -> Text {
   body = "local n:int\nn = const {number}\nprint n\nreturn\n"
-  "function first\n{body}{"#{" ".repeat(998)}\n".repeat(kilobytes)}function last\n{body}"
+  "function first\n{body}{long_comment.repeat(kilobytes)}function last\n{body}"
 }
 
 const print_both = "function main\ninvoke first\ninvoke last\nreturn\n"
@@ -1112,11 +1032,11 @@ fn start_stuck_build(clients: [Text], stuck: Str) -> scenarios.HostProcess {
 test "a build that's stopped has printed the lines of the clients that it finished" with scenarios {
   with_tool(() => {
     others = List.filled_by(8, i => "c{i}.cls")
-    for other in others { write_file(other, ann) }
+    for other in others { write_file(other, ann.text) }
     build = start_stuck_build(["ann.cls"] + others, "c7.cls")
     build.signal(:kill)
     expect read_file_bytes("out/ann.dl") is not none
-    expect build.stdout().starts_with("{trimmed_summary.lines()[0]}\n")
+    expect build.stdout().starts_with(ann.written("ann"))
   })
 }
 
@@ -1124,7 +1044,7 @@ test "a build that's stopped has printed the lines of the clients that it finish
 fn write_dozen() -> List<Text> {
   names = List.filled_by(12, i => "c{i}.cls")
   for i, name in names {
-    write_file(name, if i % 4 == 1 { "" } else { [ann, bob][i % 2] })
+    write_file(name, if i % 4 == 1 { "" } else if i % 2 == 0 { ann.text } else { bob.text })
   }
 
   names

@@ -1,0 +1,78 @@
+// The tests in this folder run the real main on a simulated machine. This is what they share.
+
+import server/scenarios { CommandResult }
+import ../main
+
+pub const library = """
+  class Widget
+    abstract width -> int
+    method hide
+      return
+    method spin
+      return
+  class Label extends Widget
+    method width -> int
+      local n:int
+      n = const 40
+      return n
+  class Title extends Label
+  class Slider extends Widget
+    method width -> int
+      local n:int
+      n = const 20
+      return n
+  class Clock
+    method tick
+      return
+  """
+
+// A client of that library, and what a build says of its trimmed download.
+pub data Client { text: Text, summary: Text }
+
+// She prints 40.
+pub const ann = Client {
+  text: """
+    function main
+      local widget:Widget n:int
+      widget = new Label
+      n = call widget width
+      print n
+      return
+    """,
+  summary: "57 bytes, 1 class, 2 methods; calls: 1 direct, 0 virtual, 0 with no target",
+}
+
+// He prints 20, and then calls through a missing object.
+pub const bob = Client {
+  text: """
+    function main
+      local widget:Widget n:int
+      widget = new Slider
+      n = call widget width
+      print n
+      widget = null
+      n = call widget width
+      return
+    """,
+  summary: "66 bytes, 1 class, 2 methods; calls: 2 direct, 0 virtual, 0 with no target",
+}
+
+// The line that a build prints when it writes this client's download as NAME.dl.
+pub fn Client.written(self, name: Str) -> Text { "{name}.dl: {@summary}\n" }
+
+pub fn Client.unchanged(self, name: Str) -> Text { "{name}.dl: {@summary} (unchanged)\n" }
+
+// Runs a scene on a machine that has the library and both clients. It can write any other files.
+pub fn with_tool(scene: fn()) {
+  files: [(Str, [u8])] = [("lib.cls", library), ("ann.cls", ann.text), ("more/bob.cls", bob.text)]
+  scenarios.run(main.main, autostart: false, files: files, scene)
+}
+
+pub const build_ann = "build --library lib.cls --out out ann.cls"
+
+pub fn refused(exit_code: u8, message: Str) -> CommandResult {
+  CommandResult { exit_code, stderr: "{message}\n" }
+}
+
+// A line of a thousand bytes, for making a file large.
+pub const long_comment = "#{" ".repeat(998)}\n"
