@@ -4,8 +4,9 @@ import server/scenarios {
   CommandResult, check_all_or_nothing, main_host, read_file, read_file_bytes, run_command,
   write_file,
 }
-import sim
-import ./end_to_end/setup { Client, ann, bob, build_ann, library, long_comment, refused, with_tool }
+import ./end_to_end/setup {
+  Client, ann, bob, build_ann, library, long_comment, pause_at_each_operation, refused, with_tool,
+}
 import ./switched_model { switch_count }
 
 const untrimmed_lines = """
@@ -879,22 +880,18 @@ test "wherever a build is killed, the next leaves just the downloads and others'
     expect run_command(build_ann).exit_code == 0
     names = io.list_names("out")
 
-    var operation = 1, has_left_any = false
-    loop {
-      (_, killed) = sim.pause_at_file_operation(
-        operation,
-        1m,
-        () => run_command("build --library lib.cls --out out {name}.cls"),
-        _ => scenarios.kill(),
-      )
-      if killed is none { break }
-
-      io.remove("out/{name}.dl")
-      has_left_any = has_left_any or io.list_names("out") != names
-      expect run_command(build_ann).stdout.ends_with("(unchanged)\n")
-      expect io.list_names("out") == names
-      operation += 1
-    }
+    var has_left_any = false
+    pause_at_each_operation(
+      "build --library lib.cls --out out {name}.cls",
+      prepare: () => {},
+      meanwhile: () => scenarios.kill(),
+      check: _ => {
+        io.remove("out/{name}.dl")
+        has_left_any = has_left_any or io.list_names("out") != names
+        expect run_command(build_ann).stdout.ends_with("(unchanged)\n")
+        expect io.list_names("out") == names
+      },
+    )
 
     expect has_left_any and bystanders.all(bystander => names.has(bystander))
   })
@@ -904,24 +901,23 @@ test "wherever a build is paused, another leaves its hidden file for it to finis
   set_time_limit(120s)
   other = each("ann.cls", "more/bob.cls")
   with_tool(() => {
-    var operation = 1
-    loop {
-      // Both builds go for this, and it has the name that the paused one wants for its own.
-      io.remove_tree("out")
-      write_file("out/.shop.dl.2beec98c34a6bd59.saving~", "CLD2 unfinished")
-      write_file("shop.cls", ann.text)
-      (first, second) = sim.pause_at_file_operation(
-        operation,
-        1m,
-        () => run_command("build --library lib.cls --out out shop.cls ann.cls"),
-        _ => run_command("build --library lib.cls --out out {other}"),
-      )
-      expect first.exit_code == 0 and first.stderr == ""
-      expect io.list_names("out").all(name => name.ends_with(".dl"))
-      meanwhile = second else break
-      expect meanwhile.exit_code == 0 and meanwhile.stderr == ""
-      operation += 1
-    }
+    write_file("shop.cls", ann.text)
+    pause_at_each_operation(
+      "build --library lib.cls --out out shop.cls ann.cls",
+      prepare: () => {
+        // Both builds go for this, and it has the name that the paused one wants for its own.
+        io.remove_tree("out")
+        write_file("out/.shop.dl.2beec98c34a6bd59.saving~", "CLD2 unfinished")
+      },
+      meanwhile: () => {
+        second = run_command("build --library lib.cls --out out {other}")
+        expect second.exit_code == 0 and second.stderr == ""
+      },
+      check: first => {
+        expect first.exit_code == 0 and first.stderr == ""
+        expect io.list_names("out").all(name => name.ends_with(".dl"))
+      },
+    )
   })
 }
 
@@ -977,21 +973,15 @@ fn edit_in_place(path: Path, text: Str) {
 
 // Builds once for each of a build's calls on the disk, and changes an input just before that call.
 fn check_unmixed(input: Path, old_text: Str, change: concurrent fn()) {
-  var operation = 1
-  loop {
-    io.save(input, old_text)
-    (built, changed) = sim.pause_at_file_operation(
-      operation,
-      1m,
-      () => run_command("build --library lib.cls --out out both.cls"),
-      _ => change(),
-    )
-    if changed is none { break }
-
-    expect built.exit_code == 0
-    expect run_command("run out/both.dl").stdout is "1\n1\n" | "2\n2\n"
-    operation += 1
-  }
+  pause_at_each_operation(
+    "build --library lib.cls --out out both.cls",
+    prepare: () => io.save(input, old_text),
+    meanwhile: change,
+    check: built => {
+      expect built.exit_code == 0
+      expect run_command("run out/both.dl").stdout is "1\n1\n" | "2\n2\n"
+    },
+  )
 }
 
 test "a library that's edited and has its time put back isn't mixed with the old one"

@@ -1,6 +1,7 @@
 // The tests in this folder run the real main on a simulated machine. This is what they share.
 
-import server/scenarios { CommandResult }
+import server/scenarios { CommandResult, run_command }
+import sim
 import ../main
 
 pub const library = """
@@ -76,3 +77,25 @@ pub fn refused(exit_code: u8, message: Str) -> CommandResult {
 
 // A line of a thousand bytes, for making a file large.
 pub const long_comment = "#{" ".repeat(998)}\n"
+
+// Runs the command once for each of its operations on the disk, pausing it just before that one
+// while `meanwhile` runs. In a last run it isn't paused at all. `prepare` comes before each run,
+// and `check` after it.
+pub fn pause_at_each_operation(
+  command: Str,
+  prepare: fn(),
+  meanwhile: concurrent fn(),
+  check: fn(CommandResult),
+) {
+  var operation = 1
+  loop {
+    prepare()
+    (result, pause) =
+      sim.pause_at_file_operation(operation, 1m, () => run_command(command), _ => meanwhile())
+    check(result)
+    if pause is none { break }
+    operation += 1
+  }
+
+  expect operation > 1
+}
