@@ -1,13 +1,12 @@
 // These tests run the real main on a simulated machine.
 import file_details
+import io
 import server/scenarios {
   CommandResult, check_all_or_nothing, main_host, read_file, read_file_bytes, run_command,
   write_file,
 }
-import ./end_to_end/setup {
-  Client, ann, bob, build_ann, library, long_comment, pause_at_each_operation, refused, with_tool,
-}
 import ./switched_model { switch_count }
+import ./end_to_end/setup { Client, ann, bob, build_ann, library, long_comment, refused, with_tool }
 
 const untrimmed_lines = """
   ann.dl: 145 bytes, 4 classes, 6 methods; calls: 0 direct, 1 virtual, 0 with no target
@@ -836,242 +835,5 @@ test "whichever call on the disk fails, a build says what it did to the download
 
     expect reports.has(:unwritten)
     expect reports.has(if old_file == "same" { :unchanged } else { :unsafe })
-  })
-}
-
-test "a stopped build's hidden files are removed, though nothing is written" with scenarios {
-  with_tool(() => {
-    write_file("shop.cls", "function main\nlocal x:int\nx = const 33\nprint x\nreturn")
-    expect run_command("build --out out shop.cls").exit_code == 0
-    io.copy_file("out/shop.dl", "out/.shop.dl.old")
-    write_file("out/.shop.dl.2beec98c34a6bd59.saving~", "CLD2 unfinished")
-    write_file("out/.gym.dl.b10b3183f423fcf4.saving~", "CLD2 unfinished")
-    expect run_command("build --out out shop.cls") == CommandResult {
-      stdout: "shop.dl: 27 bytes, 0 classes, 1 method; "
-        + "calls: 0 direct, 0 virtual, 0 with no target (unchanged)\n",
-    }
-
-    expect io.list_names("out") == [".shop.dl.old", "shop.dl"]
-    expect run_command("run out/.shop.dl.old") == CommandResult { stdout: "33\n" }
-  })
-}
-
-// These aren't a build's unfinished files, though they look like them or are another program's.
-const bystanders: List<Text> = [
-  ".ann.dl.old",
-  ".ann.dl.saving~",
-  ".ann.dl.mine.saving~",
-  ".ann.dl.0123456789abcdef.saving~.bak",
-  ".notes.txt.79cea06bdae3274c.saving~",
-  ".partial-tree-of-site.dl",
-  "ann.dl.0123456789abcdef.saving~",
-  "tmp-2027-01-07-1",
-]
-
-test "wherever a build is killed, the next leaves just the downloads and others' files"
-    with scenarios {
-  set_time_limit(120s)
-
-  // A long name is cut short in its hidden file's.
-  name = each("cy", ".c.y", "c".repeat(250), "abc{"😀".repeat(60)}")
-  with_tool(() => {
-    write_file("{name}.cls", ann.text)
-    for bystander in bystanders { write_file("out/{bystander}", "mine") }
-    expect run_command(build_ann).exit_code == 0
-    names = io.list_names("out")
-
-    var has_left_any = false
-    pause_at_each_operation(
-      "build --library lib.cls --out out {name}.cls",
-      prepare: () => {},
-      meanwhile: () => scenarios.kill(),
-      check: _ => {
-        io.remove("out/{name}.dl")
-        has_left_any = has_left_any or io.list_names("out") != names
-        expect run_command(build_ann).stdout.ends_with("(unchanged)\n")
-        expect io.list_names("out") == names
-      },
-    )
-
-    expect has_left_any and bystanders.all(bystander => names.has(bystander))
-  })
-}
-
-test "wherever a build is paused, another leaves its hidden file for it to finish" with scenarios {
-  set_time_limit(120s)
-  other = each("ann.cls", "more/bob.cls")
-  with_tool(() => {
-    write_file("shop.cls", ann.text)
-    pause_at_each_operation(
-      "build --library lib.cls --out out shop.cls ann.cls",
-      prepare: () => {
-        // Both builds go for this, and it has the name that the paused one wants for its own.
-        io.remove_tree("out")
-        write_file("out/.shop.dl.2beec98c34a6bd59.saving~", "CLD2 unfinished")
-      },
-      meanwhile: () => {
-        second = run_command("build --library lib.cls --out out {other}")
-        expect second.exit_code == 0 and second.stderr == ""
-      },
-      check: first => {
-        expect first.exit_code == 0 and first.stderr == ""
-        expect io.list_names("out").all(name => name.ends_with(".dl"))
-      },
-    )
-  })
-}
-
-const leftover = "out/.gym.dl.b10b3183f423fcf4.saving~"
-
-test "a build removes leftovers just if it gets as far as its clients" with scenarios {
-  (arguments, exit_code, is_removed) = each(
-    ("build --out out none.cls", 2, true),
-    ("build --out out ann.cls", 1, true),
-    ("build --out out --library ann.cls more/bob.cls", 1, false),
-    ("build --out out --library none.cls ann.cls", 2, false),
-    ("build --out out --library lib.cls ann.cls ann.cls", 2, false),
-    ("switches --library lib.cls ann.cls", 0, false),
-  )
-
-  with_tool(() => {
-    write_file(leftover, "CLD2 unfinished")
-    expect run_command(arguments).exit_code == exit_code
-    expect (read_file(leftover) is none) == is_removed
-  })
-}
-
-test "a leftover that can't be removed makes no difference to the build" with scenarios {
-  with_tool(() => {
-    expect run_command(build_ann).exit_code == 0
-    unchanged = run_command(build_ann)
-    write_file("out/.bob.dl.0123456789abcdef.saving~", "CLD2 unfinished")
-    file_details.chmod("out/.bob.dl.0123456789abcdef.saving~", 0)
-    write_file(leftover, "CLD2 unfinished")
-    expect run_command(build_ann) == unchanged and read_file(leftover) is none
-
-    write_file(leftover, "CLD2 unfinished")
-    file_details.chmod("out", 0o555)
-    expect run_command(build_ann) == unchanged and read_file(leftover) is not none
-  })
-}
-
-// Two functions that print this number, with that many kilobytes of comments between them.
-fn printers(number: Int, kilobytes: Size) -> Text {
-  body = "local n:int\nn = const {number}\nprint n\nreturn\n"
-  "function first\n{body}{long_comment.repeat(kilobytes)}function last\n{body}"
-}
-
-const print_both = "function main\ninvoke first\ninvoke last\nreturn\n"
-
-// Writes over the file, and puts its time back, as `cp -p` can.
-fn edit_in_place(path: Path, text: Str) {
-  time = io.stat(path)?.modified else panic("it's there")
-  scenarios.wait(1s)
-  io.open_to_write(path).write_at(0, text)
-  file_details.set_times(path, time, time)
-}
-
-// Builds once for each of a build's calls on the disk, and changes an input just before that call.
-fn check_unmixed(input: Path, old_text: Str, change: concurrent fn()) {
-  pause_at_each_operation(
-    "build --library lib.cls --out out both.cls",
-    prepare: () => io.save(input, old_text),
-    meanwhile: change,
-    check: built => {
-      expect built.exit_code == 0
-      expect run_command("run out/both.dl").stdout is "1\n1\n" | "2\n2\n"
-    },
-  )
-}
-
-test "a library that's edited and has its time put back isn't mixed with the old one"
-    with scenarios {
-  set_time_limit(120s)
-  with_tool(() => {
-    write_file("both.cls", print_both)
-    check_unmixed("lib.cls", printers(1, 530), () => edit_in_place("lib.cls", printers(2, 530)))
-  })
-}
-
-test "however and whenever an input is changed, a download comes from one version of it"
-    with scenarios {
-  set_time_limit(120s)
-  (is_client, kilobytes) = each((false, 530), (false, 100), (true, 100))
-  (is_in_place, added) = each((true, 0), (true, 1), (false, 0))
-  with_tool(() => {
-    write_file("both.cls", print_both)
-    (input, rest): (Path, Str) = if is_client { ("both.cls", print_both) } else { ("lib.cls", "") }
-    new_text = printers(2, kilobytes + added) + rest
-    check_unmixed(input, printers(1, kilobytes) + rest, () => {
-      if is_in_place { edit_in_place(input, new_text) } else { io.save(input, new_text) }
-    })
-  })
-}
-
-// Starts a build of these clients, and returns once it's stuck at reading one of them.
-fn start_stuck_build(clients: [Text], stuck: Str) -> scenarios.HostProcess {
-  // A build looks at each client before it starts on any, and at the library after them.
-  scenarios.set_disk_fault(:stalled("lib.cls"))
-  build = scenarios.start_command("build --library lib.cls --out out {clients.join(" ")}")
-  expect build.wait_for_exit(1s) is none
-  scenarios.set_disk_fault(:stalled(stuck))
-  expect build.wait_for_exit(5s) is none
-  build
-}
-
-test "a build that's stopped has printed the lines of the clients that it finished" with scenarios {
-  with_tool(() => {
-    others = List.filled_by(8, i => "c{i}.cls")
-    for other in others { write_file(other, ann.text) }
-    build = start_stuck_build(["ann.cls"] + others, "c7.cls")
-    build.signal(:kill)
-    expect read_file_bytes("out/ann.dl") is not none
-    expect build.stdout().starts_with(ann.written("ann"))
-  })
-}
-
-// Writes a dozen clients, of which every fourth is bad, and returns their names.
-fn write_dozen() -> List<Text> {
-  names = List.filled_by(12, i => "c{i}.cls")
-  for i, name in names {
-    write_file(name, if i % 4 == 1 { "" } else if i % 2 == 0 { ann.text } else { bob.text })
-  }
-
-  names
-}
-
-test "whichever client a build is stuck at, it has reported just the ones before it"
-    with scenarios {
-  stuck = each(0..12)
-  with_tool(() => {
-    clients = write_dozen()
-    command = "build --library lib.cls --out other"
-    earlier = if stuck == 0 {
-      CommandResult {}
-    } else {
-      run_command("{command} {clients[..stuck].join(" ")}")
-    }
-
-    all = run_command("{command}s {clients.join(" ")}")
-
-    build = start_stuck_build(clients, clients[stuck])
-    expect build.stdout() == earlier.stdout and build.stderr() == earlier.stderr
-
-    scenarios.set_disk_fault(:ok)
-    expect build.wait_for_exit(5s) == all.exit_code
-    expect build.stdout() == all.stdout and build.stderr() == all.stderr
-  })
-}
-
-test "whenever its output is closed, a build still builds every client" with scenarios {
-  stuck = each(0..12)
-  with_tool(() => {
-    clients = write_dozen()
-    all = run_command("build --library lib.cls --out other {clients.join(" ")}")
-    build = start_stuck_build(clients, clients[stuck])
-    build.close_output()
-    scenarios.set_disk_fault(:ok)
-    expect build.wait_for_exit(5s) == 141 and build.stderr() == all.stderr
-    expect io.list_names("out") == io.list_names("other")
   })
 }

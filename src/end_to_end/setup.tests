@@ -1,7 +1,7 @@
 // The tests in this folder run the real main on a simulated machine. This is what they share.
 
-import server/scenarios { CommandResult, run_command }
 import sim
+import server/scenarios { CommandResult, run_command }
 import ../main
 
 pub const library = """
