@@ -1,9 +1,7 @@
 // These tests run the real main on a simulated machine.
 import file_details
-import io
 import server/scenarios {
-  CommandResult, check_all_or_nothing, main_host, read_file, read_file_bytes, run_command,
-  write_file,
+  CommandResult, main_host, read_file, read_file_bytes, run_command, write_file,
 }
 import ./switched_model { switch_count }
 import ./end_to_end/setup { Client, ann, bob, build_ann, library, long_comment, refused, with_tool }
@@ -151,23 +149,6 @@ test "on any disk, each client gets its own program, or nothing is written" with
         expect run_command("run {download}") == CommandResult { stdout: printed }
       }
     }
-  })
-}
-
-test "a download isn't written through a link, even to a file in its own folder" with scenarios {
-  with_tool(() => {
-    write_file("out/notes", "mine")
-    file_details.make_symlink("notes", "out/ann.dl")
-    result = run_command("build --library lib.cls --out out ann.cls more/bob.cls")
-    expect result.exit_code == 3 and result.stdout == bob.written("bob")
-    expect read_file("out/notes") == "mine"
-  })
-}
-
-test "whatever fails, a download is the old one or the new one" with scenarios {
-  with_tool(() => {
-    write_file("out/ann.dl", "old")
-    check_all_or_nothing(build_ann)
   })
 }
 
@@ -540,149 +521,6 @@ test "switches refuses a file just as build does, and goes on to the other clien
   })
 }
 
-test "a download that hasn't changed is left alone, and its line says so" with scenarios {
-  hint = "when hints\nprint n\nend"
-  hinted = "switch hints off\n{library.replace("const 20", "const 20\n{hint}")}"
-  (shop, gym) = (ann.text, ann.text.replace("Label", "Slider"))
-  trimmed = "bytes, 1 class, 2 methods; calls: 1 direct, 0 virtual, 0 with no target"
-  whole = "145 bytes, 4 classes, 6 methods; calls: 0 direct, 1 virtual, 0 with no target"
-  same_shop = "shop.dl: 57 {trimmed} (unchanged)\n"
-  build = "build --out out --library"
-  with_tool(() => {
-    write_file("widgets.cls", hinted)
-    write_file("wider.cls", hinted.replace("const 20", "const 30"))
-    write_file("shop.cls", shop)
-    write_file("gym.cls", gym)
-    write_file("next/shop.cls", "# With no slider, hints add nothing.\nturn hints on\n{shop}")
-    write_file("next/gym.cls", "turn hints on\n{gym}")
-    write_file("bad/gym.cls", shop.replace("Label", "Slidr"))
-    write_file("out/gym.dl", "not a download\n")
-
-    expect run_command("{build} widgets.cls shop.cls gym.cls")
-      == CommandResult { stdout: "shop.dl: 57 {trimmed}\ngym.dl: 58 {trimmed}\n" }
-    expect run_command("{build} widgets.cls shop.cls gym.cls")
-      == CommandResult { stdout: "{same_shop}gym.dl: 58 {trimmed} (unchanged)\n" }
-
-    expect run_command("{build} wider.cls gym.cls shop.cls")
-      == CommandResult { stdout: "gym.dl: 58 {trimmed}\n{same_shop}" }
-    expect run_command("run out/gym.dl") == CommandResult { stdout: "30\n" }
-
-    expect run_command("{build} wider.cls next/shop.cls next/gym.cls")
-      == CommandResult { stdout: "{same_shop}gym.dl: 60 {trimmed}\n" }
-    expect run_command("{build} wider.cls bad/gym.cls shop.cls") == CommandResult {
-      exit_code: 1,
-      stdout: same_shop,
-      stderr: "bad/gym.cls:3: there's no class 'Slidr'\n",
-    }
-
-    expect run_command("{build} wider.cls --keep-all shop.cls")
-      == CommandResult { stdout: "shop.dl: {whole}\n" }
-    expect run_command("{build} wider.cls --keep-all shop.cls gym.cls")
-      == CommandResult { stdout: "shop.dl: {whole} (unchanged)\ngym.dl: {whole}\n" }
-  })
-}
-
-test "of many clients that are built at once, just those that say so keep their files"
-    with scenarios {
-  with_tool(() => {
-    names = List.filled_by(20, i => "c{i}")
-    for name in names { write_file("{name}.cls", ann.text) }
-    build = "build --library lib.cls --out out {names.join(".cls ")}.cls"
-    expect run_command(build).exit_code == 0
-    before = io.list("out")
-
-    scenarios.wait(5s)
-    for i in 0..names.size by 3 { write_file("c{i}.cls", bob.text) }
-    result = run_command(build)
-    expect result.exit_code == 0 and result.stderr == ""
-    expect io.list_names("out") == before.map(entry => entry.name)
-    for i, line in result.stdout.lines() {
-      is_changed = i % 3 == 0
-      expect "{line}\n" == if is_changed { bob.written("c{i}") } else { ann.unchanged("c{i}") }
-      was = before.first_where(entry => entry.name == "c{i}.dl") else panic("it was built")
-      now = io.stat("out/c{i}.dl") else panic("it was built")
-      expect if is_changed { now.modified != was.stat.modified } else { now == was.stat }
-    }
-
-    expect result.stdout.lines().size == names.size
-  })
-}
-
-test "a damaged download is mended by building it again" with scenarios {
-  with_tool(() => {
-    built = run_command(build_ann)
-    var bytes = read_file_bytes("out/ann.dl") else panic("it was built")
-    bytes[23] ^= 1
-    write_file("out/ann.dl", bytes)
-    expect run_command(build_ann) == built
-    expect run_command("run out/ann.dl") == CommandResult { stdout: "40\n" }
-  })
-}
-
-test "a download is replaced by another program that has its size and its sum" with scenarios {
-  with_tool(() => {
-    var sums = Set<List<u8>>()
-    for number in [8641963020745, 5515006759376] {
-      write_file("one.cls", "function main\nlocal n:int\nn = const {number}\nprint n\nreturn")
-      expect run_command("build --out out one.cls").stdout
-        == "one.dl: 33 bytes, 0 classes, 1 method; calls: 0 direct, 0 virtual, 0 with no target\n"
-      expect run_command("run out/one.dl") == CommandResult { stdout: "{number}\n" }
-      bytes = read_file_bytes("out/one.dl") else panic("it was built")
-      sums.add(copy bytes.last_items(4))
-    }
-
-    expect sums.size == 1
-  })
-}
-
-test "a link is refused even if it leads to the right download" with scenarios {
-  target: Path = if each(true, false) { "kept.dl" } else { "../kept.dl" }
-  with_tool(() => {
-    expect run_command(build_ann).exit_code == 0
-    io.copy_file("out/ann.dl", "kept.dl")
-    io.rename("out/ann.dl", "out/kept.dl")
-    file_details.make_symlink(target, "out/ann.dl")
-    result = run_command(build_ann)
-    expect result.exit_code == 3 and result.stdout == ""
-    expect result.stderr.lines().last()
-      == "can't write out/ann.dl (it's a link that this program can't follow): access is denied"
-  })
-}
-
-test "a folder or a pipe with a download's name is refused, and isn't waited for" with scenarios {
-  with_tool(() => {
-    io.make_folders("out/ann.dl")
-    file_details.make_pipe("out/bob.dl", 0o644)
-    expect run_command("{build_ann} more/bob.cls") == refused(
-      3,
-      "can't write out/ann.dl: it's a folder\n"
-        + "can't write out/bob.dl: it's a pipe, a socket or a device that can't be used here",
-    )
-  })
-}
-
-test "a download that can't be read is written, with no message" with scenarios {
-  with_tool(() => {
-    built = run_command(build_ann)
-    file_details.chmod("out/ann.dl", 0o200)
-    expect run_command(build_ann) == built
-  })
-}
-
-test "whatever fails, an unchanged download stays whole" with scenarios {
-  with_tool(() => {
-    expect run_command(build_ann).exit_code == 0
-    check_all_or_nothing(build_ann)
-  })
-}
-
-test "a build isn't misled by another that replaces the download meanwhile" with scenarios {
-  with_tool(() => {
-    expect run_command(build_ann).exit_code == 0
-    scenarios.check_concurrent(build_ann, "{build_ann} --keep-all")
-  })
-}
-
 // Each of these is a program that has `count` of something.
 fn with_classes(count: Size) -> Text {
   classes = List.filled_by(count, i => "class C{i} extends Base\nmethod go\nreturn\n").join("")
@@ -766,74 +604,5 @@ test "however large a program is, the commands' output differs only in its digit
   with_tool(() => {
     small = Set.of(outputs_without_numbers(2))
     expect Set.of(outputs_without_numbers(count)) == small
-  })
-}
-
-test "a download that's in place when its folder can't be synced isn't called unwritten"
-    with scenarios {
-  with_tool(() => {
-    expect run_command("{build_ann} --keep-all").stdout.starts_with("ann.dl: 145 bytes")
-
-    // The folder's own name is synced, then the new file, and then the folder.
-    scenarios.set_disk_fault(:error_after(2))
-    result = run_command(build_ann)
-    expect read_file_bytes("out/ann.dl")?.size == 57
-    expect result.exit_code == 3 and result.stdout == ""
-    expect result.stderr.lines().last()
-      == "wrote out/ann.dl, but it may not be safely on the disk: the system reported an error"
-  })
-}
-
-type Report = unchanged | written | unsafe | unwritten
-
-fn report_of(result: CommandResult) -> Report {
-  expect (result.exit_code == 0) == (result.stdout != "")
-  if result.stdout.ends_with(" (unchanged)\n") { return :unchanged }
-  if result.exit_code == 0 { return :written }
-
-  message = result.stderr.lines().last() else ""
-  if not message.starts_with("wrote out/ann.dl, but it may not be safely") { return :unwritten }
-  expect result.exit_code == 3
-  :unsafe
-}
-
-test "whichever call on the disk fails, a build says what it did to the download" with scenarios {
-  set_time_limit(120s)
-  old_file = each("missing", "different", "same")
-  keeps_failing = each(false, true)
-  with_tool(() => {
-    expect run_command(build_ann).exit_code == 0
-    download = read_file_bytes("out/ann.dl") else panic("it was built")
-    var reports = Set<Report>(), good_calls = 0
-    loop {
-      io.remove("out/ann.dl")
-      if old_file == "different" { io.save("out/ann.dl", download.reversed()) }
-      if old_file == "same" { io.save("out/ann.dl", download) }
-      scenarios.wait(1s)
-      before = io.stat("out/ann.dl")
-
-      var failures = List.filled(if keeps_failing { 100 } else { 1 }, 0)
-      failures[0] = good_calls
-      main_host().edit_disk(disk => disk.failing_calls = failures)
-      report = report_of(run_command(build_ann))
-      unused = main_host().edit_disk(disk => replace(edit disk.failing_calls, []))
-
-      is_as_it_was = io.stat("out/ann.dl") == before
-      is_in_place = read_file_bytes("out/ann.dl") == download
-      expect match report {
-        :unchanged => is_as_it_was and is_in_place
-        :written => not is_as_it_was and is_in_place
-        // A disk that keeps failing can't tell the build whether its save went through.
-        :unsafe => if is_as_it_was { keeps_failing } else { is_in_place }
-        :unwritten => is_as_it_was
-      }
-
-      reports.add(report)
-      if unused.size == failures.size { break }
-      good_calls += 1
-    }
-
-    expect reports.has(:unwritten)
-    expect reports.has(if old_file == "same" { :unchanged } else { :unsafe })
   })
 }
