@@ -1,0 +1,107 @@
+// Running and listing downloads, including the example's and damaged ones.
+
+import server/scenarios { CommandResult, read_file_bytes, run_command, write_file }
+import ./setup { refused, with_tool }
+
+const widgets: [u8] = embed "../../example/widgets.cls"
+const bakery: [u8] = embed "../../example/bakery.cls"
+const dentist: [u8] = embed "../../example/dentist.cls"
+
+const dentist_listing = """
+  class Slider, 1 field
+  method main, 0 parameters
+    0: r0 = new Slider
+    1: r1 = call_direct Slider.width r0
+    2: print r1
+    3: r0 = get r0 0
+    4: r1 = call_direct Slider.width r0
+    5: print r1
+    6: return
+  method Slider.width, 1 parameter
+    0: r1 = const 120
+    1: return r1
+  """
+
+const countdown = """
+  function down n:int
+    local one:int
+    jump_if n more
+    return
+  more:
+    one = const 1
+    n = subtract n one
+    invoke down n
+    return
+  function main
+    local n:int
+    n = const 999998
+    invoke down n
+    print n
+    n = const 999999
+    invoke down n
+    print n
+    return
+  """
+
+fn build_example() {
+  write_file("widgets.cls", widgets)
+  write_file("bakery.cls", bakery)
+  write_file("dentist.cls", dentist)
+  expect run_command("build --library widgets.cls --out out bakery.cls dentist.cls").exit_code == 0
+}
+
+test "the example" with scenarios {
+  with_tool(() => {
+    build_example()
+    expect run_command("run out/bakery.dl") == CommandResult { stdout: "84\n" }
+    expect run_command("switches --library widgets.cls bakery.cls")
+      == CommandResult { stdout: "bakery.cls: editing is off: 227 bytes, or 267 if on\n" }
+    expect run_command("show out/dentist.dl") == CommandResult { stdout: "{dentist_listing}\n" }
+    expect run_command("run out/dentist.dl") == CommandResult {
+      exit_code: 1,
+      stdout: "120\n",
+      stderr: "out/dentist.dl: missing object in main, at instruction 4\n",
+    }
+  })
+}
+
+test "a download with one bit flipped is refused as damaged" with scenarios {
+  command = each("run", "show")
+  with_tool(() => {
+    build_example()
+    var bytes = read_file_bytes("out/bakery.dl") else panic("it was built")
+    bytes[23] ^= 1
+    write_file("flipped.dl", bytes)
+    expect run_command("{command} flipped.dl")
+      == refused(1, "flipped.dl: it's damaged, so fetch or build it again")
+  })
+}
+
+test "a download's sum is gzip's, and one from an older version is refused" with scenarios {
+  code = "\u{0}\u{1}\u{0}\u{0}\u{0}\u{4}main\u{0}\u{1}\u{3}\u{0}\u{0}B\u{c}\u{0}\u{e}"
+  command = each("run", "show")
+  with_tool(() => {
+    write_file("good.dl", "CLD2{code}s7S2")
+    expect run_command("run good.dl") == CommandResult { stdout: "33\n" }
+    write_file("flipped.dl", "CLD2{code.replace("B", "@")}s7S2")
+    expect run_command("{command} flipped.dl")
+      == refused(1, "flipped.dl: it's damaged, so fetch or build it again")
+    write_file("old.dl", "CLD1{code}")
+    expect run_command("{command} old.dl")
+      == refused(1, "old.dl: it was built by an older version, so build it again")
+  })
+}
+
+test "a run may have a million calls in progress, and fails at the one after that" with scenarios {
+  set_time_limit(120s)
+  with_tool(() => {
+    write_file("deep.cls", countdown)
+    expect run_command("build --out out deep.cls").stdout
+      == "deep.dl: 73 bytes, 0 classes, 2 methods; calls: 0 direct, 0 virtual, 0 with no target\n"
+    expect run_command("run out/deep.dl") == CommandResult {
+      exit_code: 1,
+      stdout: "999998\n",
+      stderr: "out/deep.dl: calls too deep in down, at instruction 4\n",
+    }
+  })
+}
