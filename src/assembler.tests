@@ -1,4 +1,5 @@
 import ./body { Unpacked, read_back }
+import ./running { complaint }
 import ./stretches { Chooser }
 
 const library_text = """
@@ -23,12 +24,6 @@ fn body_of(lines: Str) -> Unpacked {
   whole = assemble(library, in_method(lines))
   method = whole.method(program.MethodId(u32(whole.method_count() - 1)))
   read_back(method.body(Chooser.new()))
-}
-
-fn complaint(text: Str) -> Text {
-  _ = assemble(assemble_library(library_text), text) catch e { return "{e.line}: {e.message}" }
-
-  "accepted"
 }
 
 test "a body is encoded, with a gap for each class and callee" {
@@ -76,7 +71,7 @@ test "a bad instruction is refused, with its line" {
     ("n = add n", "unknown instruction, or the wrong number of operands"),
   )
 
-  expect complaint(in_method("{line}\nreturn")) == "4: {expected}"
+  expect complaint(library_text, in_method("{line}\nreturn")) == "4: {expected}"
 }
 
 const widgets = "class Widget\nclass Label extends Widget\nclass Slider extends Widget\nclass Clock"
@@ -186,15 +181,18 @@ test "an override is accepted just if each of its types is the same" {
 test "a method can't run off its end" {
   lines =
     each("", "print n", "return\nout:", "top:\njump_if n top", "local jump:int\njump = move n")
-  expect complaint(in_method(lines)) == "2: 'f' must end with a return or a jump"
+  expect complaint(library_text, in_method(lines)) == "2: 'f' must end with a return or a jump"
 }
 
 test "other mistakes in a body" {
-  expect complaint(in_method("a:\na:\nreturn")) == "5: there's already a label 'a'"
-  expect complaint("function f -> int\nreturn") == "2: 'f' must return a value"
-  expect complaint("class A\nmethod f -> A\nreturn") == "3: 'f' must return a value"
-  expect complaint("class A\nmethod f -> Shape\nreturn self") == "3: expected Shape, not A"
-  expect complaint("function f\nsuper f\nreturn") == "2: there's no parent class here"
-  expect complaint("class A\nmethod f\nsuper f\nreturn") == "3: there's no parent class here"
-  expect complaint("class A\nmethod f self:A\nreturn") == "2: there's already a register 'self'"
+  expect complaint(library_text, in_method("a:\na:\nreturn")) == "5: there's already a label 'a'"
+  expect complaint(library_text, "function f -> int\nreturn") == "2: 'f' must return a value"
+  expect complaint(library_text, "class A\nmethod f -> A\nreturn") == "3: 'f' must return a value"
+  expect complaint(library_text, "class A\nmethod f -> Shape\nreturn self")
+    == "3: expected Shape, not A"
+  expect complaint(library_text, "function f\nsuper f\nreturn") == "2: there's no parent class here"
+  expect complaint(library_text, "class A\nmethod f\nsuper f\nreturn")
+    == "3: there's no parent class here"
+  expect complaint(library_text, "class A\nmethod f self:A\nreturn")
+    == "2: there's already a register 'self'"
 }

@@ -1,6 +1,5 @@
-import ./assembler { assemble, assemble_library }
-import ./plan
-import ./running { written }
+import ./assembler { assemble_library }
+import ./running { built, complaint }
 import ./source
 
 // The library has the switches a, which is on, and b, which is off.
@@ -10,13 +9,6 @@ const library_text =
 // The lines are separated by semicolons, and are the third and later of the text.
 fn in_main(lines: Str) -> Text {
   "function main\nlocal n:int box:Box\n{lines.replace("; ", "\n")}"
-}
-
-fn built(lines: Str, keep_all: Bool) -> List<u8> {
-  library = assemble_library(library_text)
-  whole = assemble(library, in_main(lines))
-  entry = whole.entry()
-  written(whole, if keep_all { plan.untrimmed(whole, entry) } else { plan.trimmed(whole, entry) })
 }
 
 test "a download is what it would be if the unchosen parts had never been written" {
@@ -45,21 +37,14 @@ test "a download is what it would be if the unchosen parts had never been writte
   )
 
   keep_all = each(false, true)
-  expect built(lines, keep_all) == built(chosen, keep_all)
+  expect built(library_text, in_main(lines), keep_all)
+    == built(library_text, in_main(chosen), keep_all)
 }
 
 test "a count or a target takes just the bytes that the remaining instructions need" {
   (kept, dropped) = ("print n; ".repeat(each(0, 125, 126, 127, 16383)), "print n; ".repeat(200))
-  expect built("jump x; when b; {dropped}otherwise; {kept}end; x:; return", false)
-    == built("jump x; {kept}x:; return", false)
-}
-
-fn complaint(lines: Str) -> Text {
-  _ = assemble(assemble_library(library_text), in_main(lines)) catch e {
-    return "{e.line}: {e.message}"
-  }
-
-  "accepted"
+  expect built(library_text, in_main("jump x; when b; {dropped}otherwise; {kept}end; x:; return"))
+    == built(library_text, in_main("jump x; {kept}x:; return"))
 }
 
 const entered = "'x' is in a part that this jump isn't in"
@@ -103,7 +88,7 @@ test "a mistake is refused with its line, whether its part is chosen or not" {
     ),
   )
 
-  expect complaint(lines.replace("S", each("a", "b"))) == expected
+  expect complaint(library_text, in_main(lines.replace("S", each("a", "b")))) == expected
 }
 
 test "the library can't name a client's switch" {

@@ -2,31 +2,13 @@
 // typed, so it's here that a hole in the assembler's checks would show.
 
 import random
-import ./assembler { assemble }
 import ./download
+import ./example
 import ./machine { Fault }
 import ./model
-import ./plan
-import ./program { Unit }
-import ./running { run, with_sum, without_sum, written }
+import ./running { built, run, with_sum, without_sum }
 
-const widgets: [u8] = embed "../example/widgets.cls"
-const bakery: [u8] = embed "../example/bakery.cls"
-
-fn sample() -> Text {
-  concat([widgets, bakery]).into_text() else panic("the example is UTF-8")
-}
-
-data Downloads { trimmed: List<u8>, untrimmed: List<u8> }
-
-fn built(text: Str) -> Downloads {
-  library = Unit {}
-  whole = assemble(library, text)
-  Downloads {
-    trimmed: written(whole, plan.trimmed(whole, whole.entry())),
-    untrimmed: written(whole, plan.untrimmed(whole, whole.entry())),
-  }
-}
+const sample = "{example.widgets}{example.bakery}"
 
 // Drops a line, repeats one, or replaces a word with the one in its place in a nearby line.
 fn mutated(text: Str, seed: u64) -> Text {
@@ -49,9 +31,10 @@ test "a changed program is refused, or runs the same trimmed as whole" {
   set_time_limit(120s)
   var accepted = 0, failed = 0
   for seed in 0..2000 {
-    downloads = built(mutated(sample(), u64(seed))) catch _ { continue }
-    whole = run(downloads.untrimmed, max_steps: 500)
-    expect run(downloads.trimmed, max_steps: 500) == whole
+    text = mutated(sample, u64(seed))
+    trimmed = built("", text) catch _ { continue }
+    whole = run(built("", text, keep_all: true), max_steps: 500)
+    expect run(trimmed, max_steps: 500) == whole
     expect whole.ending is not :failed(Fault { cause: :damaged, .. })
     accepted += 1
     failed += Int(whole.ending is :failed(_))
@@ -82,7 +65,7 @@ fn check_damage_is_refused(bytes: [u8], changes: [u8]) {
 
 test "the example's download is refused if any byte has any other value, or if it's cut short" {
   set_time_limit(120s)
-  check_damage_is_refused(built(sample()).trimmed, List.filled_by(255, i => u8(i + 1)))
+  check_damage_is_refused(built("", sample), List.filled_by(255, i => u8(i + 1)))
 }
 
 type Change = u8 where it != 0
@@ -92,14 +75,13 @@ test "a random program's download is refused with any byte changed, or cut short
   change: Change,
 ) {
   (library, client) = model.generate(seed).texts()
-  downloads = built(library + client)
-  check_damage_is_refused(downloads.trimmed, [change])
-  check_damage_is_refused(downloads.untrimmed, [change])
+  check_damage_is_refused(built("", library + client), [change])
+  check_damage_is_refused(built("", library + client, keep_all: true), [change])
 }
 
 test "no change to one byte of a download crashes the machine, even with the sum made right" {
   set_time_limit(120s)
-  bytes = without_sum(built(sample()).trimmed)
+  bytes = without_sum(built("", sample))
   var ran = 0
   for at in 0..bytes.size {
     for value in List.filled_by(20, i => i) + [64, 127, 128] {

@@ -1,4 +1,5 @@
 import ./program { Field, Selector }
+import ./running { complaint }
 import ./source
 import ./tables { Tables }
 import ./words { padded, word_at }
@@ -8,10 +9,14 @@ const shapes = """
     field next:Square
     abstract area -> int
     method scale by:int
+      return
   class Square extends Shape
     field side:int
     method rotate
+      return
     method area -> int
+      local n:int
+      return n
   """
 
 fn declared_after(library: Unit, text: Str) -> Program fails source.Error {
@@ -44,12 +49,6 @@ fn table_of(program: Program, name: Str) -> List<Text> {
     method = program.method(tables.method(full, u32(slot)))
     "{program.class_name(method.owner() else panic("a function in a table"))}.{method.name()}"
   })
-}
-
-fn complaint(text: Str) -> Text {
-  _ = declared_after(declared(shapes), text) catch e { return "{e.line}: {e.message}" }
-
-  "accepted"
 }
 
 test "a subclass inherits slots, overrides them in place and adds its own at the end" {
@@ -91,12 +90,13 @@ test "a bad declaration is refused, with its line" {
     ("function f ->", "1: expected NAME:TYPE, not '->'"),
   )
 
-  expect complaint(text) == expected
+  expect complaint(shapes, text) == expected
 }
 
 test "an override has the same parameters and result" {
   name_and_types = each("area", "area x:int -> int", "area -> Shape", "scale by:Shape")
-  expect complaint("class A extends Shape\nmethod {name_and_types}").contains("the same types")
+  expect complaint(shapes, "class A extends Shape\nmethod {name_and_types}")
+    .contains("the same types")
 }
 
 // Names are stored end to end. If each were read on into those after it, this would take minutes.

@@ -1,7 +1,4 @@
-import ./assembler { assemble }
-import ./plan
-import ./program { Unit }
-import ./running { written }
+import ./running { built }
 
 const every_instruction = """
   class A
@@ -36,9 +33,7 @@ const every_instruction = """
   """
 
 test "every kind of instruction is shown" {
-  library = Unit {}
-  whole = assemble(library, every_instruction)
-  bytes = written(whole, plan.trimmed(whole, whole.entry()))
+  bytes = built("", every_instruction)
   expect show(download.read(bytes)).trim_end() == """
     class A, 1 field
       slot 0: A.f

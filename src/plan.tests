@@ -1,6 +1,5 @@
-import ./assembler { assemble, assemble_library }
 import ./download { Callee, Download }
-import ./running { Run, missing_object, run, written }
+import ./running { Run, built, missing_object, run }
 
 // A method that prints its number, and never looks at self.
 fn prints(name: Str, number: Int) -> Text {
@@ -23,10 +22,8 @@ fn library_text() -> Text {
     """
 }
 
-fn built(lines: Str, library_source: Str = library_text()) -> List<u8> {
-  library = assemble_library(library_source)
-  whole = assemble(library, "function main\nlocal widget:Widget button:Button\n{lines}\nreturn")
-  written(whole, trimmed(whole, whole.entry()))
+fn in_main(lines: Str) -> Text {
+  "function main\nlocal widget:Widget button:Button\n{lines}\nreturn"
 }
 
 fn Download.tables(self) -> List<Text> {
@@ -38,7 +35,7 @@ fn Download.callees(self) -> List<Callee> {
 }
 
 test "a call with one target is direct, and needs no table" {
-  bytes = built("widget = new Image\ncall widget draw")
+  bytes = built(library_text(), in_main("widget = new Image\ncall widget draw"))
   small = download.read(bytes)
   expect small.methods.map(method => method.name) == ["main", "Image.draw"]
   expect small.callees() == [:direct(1)] and small.tables() == ["Image: "]
@@ -46,31 +43,37 @@ test "a call with one target is direct, and needs no table" {
 }
 
 test "a direct call through a missing object fails at the call, though its target ignores self" {
-  bytes = built("widget = new Image\ncall widget draw\nwidget = null\ncall widget draw")
+  bytes = built(
+    library_text(),
+    in_main("widget = new Image\ncall widget draw\nwidget = null\ncall widget draw"),
+  )
   expect download.read(bytes).callees() == [:direct(1), :direct(1)]
   expect run(bytes) == Run { printed: [4], ending: missing_object("main", 3) }
 }
 
 test "a call with no target isn't direct, and still fails in its place" {
-  bytes = built("widget = new Image\ncall button draw")
+  bytes = built(library_text(), in_main("widget = new Image\ncall button draw"))
   small = download.read(bytes)
   expect small.callees() == [:missing] and small.methods.size == 1
   expect run(bytes) == Run { ending: missing_object("main", 1) }
 }
 
 test "a table has only the slots of the virtual calls that can reach its class" {
-  bytes = built("""
-    button = new Button
-    call button focus
-    button = new Toggle
-    call button focus
-    call button draw
-    widget = new Image
-    call widget draw
-    widget = move button
-    call widget draw
-    call widget hide
-    """)
+  bytes = built(
+    library_text(),
+    in_main("""
+      button = new Button
+      call button focus
+      button = new Toggle
+      call button focus
+      call button draw
+      widget = new Image
+      call widget draw
+      widget = move button
+      call widget draw
+      call widget hide
+      """),
+  )
 
   // Image has no slot for focus, and the calls of draw on a Button and a Widget share one.
   expect download.read(bytes).tables()
@@ -82,6 +85,6 @@ test "what the library has beside doesn't change a download by one byte" {
   larger = library_text()
       .replace("class Widget\n", "class Clock\nclass Widget\n{prints("spin", 8)}\n")
     + "\nclass Chart extends Widget\n{prints("draw", 9)}"
-  lines = "widget = new Image\nwidget = new Toggle\ncall widget draw"
-  expect larger.contains("spin") and built(lines, larger) == built(lines)
+  client = in_main("widget = new Image\nwidget = new Toggle\ncall widget draw")
+  expect larger.contains("spin") and built(larger, client) == built(library_text(), client)
 }

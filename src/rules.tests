@@ -1,20 +1,15 @@
 // Checks the rules in NOTES.md on the bytes that are written, against the model, for random
 // programs.
 
-import ./assembler { assemble, assemble_library }
 import ./download { Download }
 import ./machine { Depth, Fault, usual_max_depth }
 import ./model { World }
-import ./plan
 import ./program
-import ./running { Ending, Run, missing_object, run, too_deep, written }
+import ./running { Ending, Run, built, missing_object, run, too_deep }
 
-fn built(world: World, keep_all: Bool = false) -> List<u8> {
-  (library_text, client_text) = world.texts()
-  library = assemble_library(library_text)
-  whole = assemble(library, client_text)
-  entry = whole.entry()
-  written(whole, if keep_all { plan.untrimmed(whole, entry) } else { plan.trimmed(whole, entry) })
+fn World.download(self, keep_all: Bool = false) -> List<u8> {
+  (library, client) = @texts()
+  built(library, client, keep_all)
 }
 
 fn model_run(world: World, max_depth: Depth) -> Run {
@@ -37,7 +32,7 @@ data Seen {
 }
 
 fn check_contents(world: World) -> Seen {
-  small = download.read(built(world))
+  small = download.read(world.download())
   needed = world.needed()
   names = world.routines.map(routine => routine.full_name())
   expect small.methods[1..].map(method => method.name).sorted()
@@ -82,8 +77,8 @@ fn check_contents(world: World) -> Seen {
 
 fn check_behavior(world: World, max_depth: Depth = usual_max_depth) -> Run {
   expected = model_run(world, max_depth)
-  expect run(built(world), 1_000_000, max_depth) == expected
-  expect run(built(world, keep_all: true), 1_000_000, max_depth) == expected
+  expect run(world.download(), 1_000_000, max_depth) == expected
+  expect run(world.download(keep_all: true), 1_000_000, max_depth) == expected
   expected
 }
 
@@ -116,7 +111,7 @@ test "under any limit on depth, a program prints what the model does, and fails 
   var too_deep_calls = Set<Text>()
   for seed in 0..100 {
     world = model.generate(u64(seed))
-    small = download.read(built(world))
+    small = download.read(world.download())
     for max_depth in 1..=7 {
       if check_behavior(world, max_depth).ending is :failed(fault) and fault.cause is :too_deep {
         too_deep_calls.add(kind_of_call(small, fault))
@@ -139,7 +134,7 @@ test "the random programs have every kind of call and of ending" {
 
 test "the random programs can reach later fields, later arguments and results" {
   codes = List.filled_by(100, seed => {
-    download.read(built(model.generate(u64(seed)))).methods.flat_map(method => method.code)
+    download.read(model.generate(u64(seed)).download()).methods.flat_map(method => method.code)
   })
 
   expect codes.count(code => code.any(one => one is :get(_, _, field) and field >= 3)) >= 30

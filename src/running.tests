@@ -1,16 +1,28 @@
-// Writes and runs downloads for the other tests.
+// Builds and runs downloads in memory, for the other tests.
 
 import crc
+import ./assembler { assemble, assemble_library }
 import ./download
 import ./machine { Depth, Fault, Machine, usual_max_depth }
-import ./plan { Plan }
-import ./program { Program }
+import ./plan
 import ./writer
 
-pub fn written(whole: Program, kept: Plan) -> List<u8> {
+pub fn built(library_text: Str, client_text: Str, keep_all: Bool = false) -> List<u8> {
+  library = assemble_library(library_text)
+  whole = assemble(library, client_text)
+  entry = whole.entry()
+  kept = if keep_all { plan.untrimmed(whole, entry) } else { plan.trimmed(whole, entry) }
   var bytes = List<u8>()
   _ = writer.write(whole, kept, piece => bytes.extend(piece))
   bytes
+}
+
+// Returns the line and the message with which a client is refused.
+pub fn complaint(library_text: Str, client_text: Str) -> Text {
+  library = assemble_library(library_text)
+  _ = assemble(library, client_text) catch e { return "{e.line}: {e.message}" }
+
+  "accepted"
 }
 
 // Adds the right sum, so that the reader goes on to the contents.

@@ -3,6 +3,7 @@
 
 import random { Rng }
 import ./assembler { assemble, assemble_library }
+import ./example
 import ./model
 import ./plain/build as plain { Outcome }
 import ./plan
@@ -100,9 +101,6 @@ test "after a byte-order mark, a mistake is blamed on its own line" {
   expect compared("", "{mark}function f\nreturn\nfunction main\nprint x\nreturn")
     == :bad_client(4, "there's no register 'x'")
 }
-
-const widgets: [u8] = embed "../example/widgets.cls"
-const bakery: [u8] = embed "../example/bakery.cls"
 
 const functions = """
   function larger a:int b:int -> int  # é
@@ -204,8 +202,8 @@ fn changed(text: Str, edit rng: Rng) -> Text {
 
 fn compare_changed(seed: u64) -> Outcome {
   var rng = random.new(seed)
-  library = "{widgets.utf8_lossy()}{functions}"
-  client = bakery.utf8_lossy().replace("  print n", "  invoke measure row logo")
+  library = "{example.widgets}{functions}"
+  client = example.bakery.replace("  print n", "  invoke measure row logo")
   if rng.chance(0.7) {
     compared(changed(library, edit rng), client)
   } else {

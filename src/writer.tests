@@ -1,6 +1,5 @@
-import ./assembler { assemble, assemble_library }
 import ./program { NoEntry }
-import ./running { Run, missing_object, run, written }
+import ./running { Run, built, missing_object, run }
 
 const library_text = """
   class Shape
@@ -27,12 +26,6 @@ const library_text = """
     return b
   """
 
-fn untrimmed(client: Str) -> List<u8> {
-  library = assemble_library(library_text)
-  whole = assemble(library, client)
-  written(whole, plan.untrimmed(whole, whole.entry()))
-}
-
 const cubes = """
   class Cube extends Square
     method area -> int
@@ -57,7 +50,8 @@ const cubes = """
   """
 
 test "a client and its library are written as one program that runs" {
-  expect run(untrimmed(cubes)) == Run { printed: [54, 1], ending: missing_object("main", 9) }
+  expect run(built(library_text, cubes, keep_all: true))
+    == Run { printed: [54, 1], ending: missing_object("main", 9) }
 }
 
 test "a call passes its third argument, and stores a result of 0" {
@@ -79,7 +73,7 @@ test "a call passes its third argument, and stores a result of 0" {
       print n
       return
     """
-  expect run(untrimmed(client)) == Run { printed: [7, 0] }
+  expect run(built(library_text, client, keep_all: true)) == Run { printed: [7, 0] }
 }
 
 test "an object's own field is apart from each that it inherits" {
@@ -106,7 +100,7 @@ test "an object's own field is apart from each that it inherits" {
       print n
       return
     """
-  expect run(untrimmed(client)) == Run { printed: [1, 2, 3] }
+  expect run(built(library_text, client, keep_all: true)) == Run { printed: [1, 2, 3] }
 }
 
 // No random program has so many that a position takes more than a byte.
@@ -126,11 +120,11 @@ test "each of three hundred arguments and fields keeps its own value" {
     {numbers.map(i => "n = get wide f{i}\nprint n").join("\n")}
     return
     """
-  expect run(untrimmed(client)) == Run { printed: numbers }
+  expect run(built(library_text, client, keep_all: true)) == Run { printed: numbers }
 }
 
 test "an untrimmed download has every method that has code, and full tables" {
-  whole = download.read(untrimmed(cubes))
+  whole = download.read(built(library_text, cubes, keep_all: true))
   expect whole.methods.map(method => method.name)
     == ["main", "Shape.grow", "Square.area", "larger", "Cube.area"]
   expect whole.classes.map(class => "{class.name} {class.methods}")
@@ -139,5 +133,5 @@ test "an untrimmed download has every method that has code, and full tables" {
 
 test "a program needs a main that has no parameters or result" {
   client = each("", "function main n:int\nreturn", "function main -> int\nlocal n:int\nreturn n")
-  expect untrimmed(client) fails NoEntry {}
+  expect built(library_text, client, keep_all: true) fails NoEntry {}
 }

@@ -1,11 +1,8 @@
 // Running and listing downloads, including the example's and damaged ones.
 
 import server/scenarios { CommandResult, read_file_bytes, run_command, write_file }
+import ../example
 import ./setup { refused, with_tool }
-
-const widgets: [u8] = embed "../../example/widgets.cls"
-const bakery: [u8] = embed "../../example/bakery.cls"
-const dentist: [u8] = embed "../../example/dentist.cls"
 
 const dentist_listing = """
   class Slider, 1 field
@@ -44,9 +41,9 @@ const countdown = """
   """
 
 fn build_example() {
-  write_file("widgets.cls", widgets)
-  write_file("bakery.cls", bakery)
-  write_file("dentist.cls", dentist)
+  write_file("widgets.cls", example.widgets)
+  write_file("bakery.cls", example.bakery)
+  write_file("dentist.cls", example.dentist)
   expect run_command("build --library widgets.cls --out out bakery.cls dentist.cls").exit_code == 0
 }
 
