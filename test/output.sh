@@ -1,5 +1,5 @@
 #!/bin/sh
-# Sends a build's output to real files and pipes, including ones that are closed, full or unread.
+# Sends each command's output to real files and pipes, including closed, full and unread ones.
 set -eu
 
 good='function main
@@ -58,3 +58,38 @@ if [ -w /dev/full ]; then
   [ "$status" -eq 1 ]
   has_downloads 10 full
 fi
+
+printf 'switch a on\nfunction main\nlocal n:int\nprint n\nreturn\n' > prints.cls
+printf 'function main\nlocal n:int\nagain:\nprint n\njump again\n' > forever.cls
+"$PROGRAM" build --out other prints.cls forever.cls > /dev/null
+bad_message='bad.cls:1: expected a class or a function'
+lost_message="The program couldn't write its standard output."
+
+# Runs a command with no output, and checks its exit code and its messages.
+check_shut() {
+  status=0
+  "$PROGRAM" $1 >&- 2> log || status=$?
+  [ "$status" -eq "$2" ]
+  [ "$(cat log)" = "$3" ]
+}
+
+# Only a build says that its output was lost when a later client has failed too.
+check_shut 'run other/prints.dl' 101 "$lost_message"
+check_shut 'show other/prints.dl' 101 "$lost_message"
+check_shut 'switches prints.cls' 101 "$lost_message"
+check_shut 'switches prints.cls bad.cls' 1 "$bad_message"
+check_shut 'build --out other prints.cls bad.cls' 1 "$bad_message
+$lost_message"
+
+# The other commands end at once if their pipe is closed, so a later message never comes.
+seq -f 'switch s%g on' 5000 | cat - prints.cls > many.cls
+for command in 'run other/forever.dl' 'switches many.cls bad.cls'; do
+  rm status
+  { "$PROGRAM" $command 2> log || echo $? > status; } | head -1 > /dev/null
+  [ "$(cat status)" -eq 141 ]
+  [ ! -s log ]
+done
+
+# In a shared file, a message follows the lines that were printed before it.
+"$PROGRAM" switches prints.cls bad.cls prints.cls > log 2>&1 || [ $? -eq 1 ]
+[ "$(cut -d: -f1 log | paste -sd ' ' -)" = "prints.cls bad.cls prints.cls" ]

@@ -1,10 +1,11 @@
 // Builds that are refused because a download would replace another, or an input.
 
 import file_details
+import io
 import server/scenarios {
   CommandResult, main_host, read_file, read_file_bytes, run_command, write_file,
 }
-import ./setup { ann, library, refused, with_tool }
+import ./setup { ann, cafe, library, refused, with_tool }
 
 // Each row has the ways to spell one name.
 const spellings: List<List<Text>> = [
@@ -59,5 +60,19 @@ test "on any disk, each client gets its own program, or nothing is written" with
         expect run_command("run {download}") == CommandResult { stdout: printed }
       }
     }
+  })
+}
+
+test "a build that's refused for a clash writes nothing" with scenarios {
+  with_tool(() => {
+    for path in ["cafe.cls", "north/Cafe.cls", "south/cafe.cls"] { write_file(path, cafe.text) }
+    expect run_command("build --library lib.cls --out out north/Cafe.cls south/cafe.cls")
+      == refused(2, "south/cafe.cls: another client's download is Cafe.dl too")
+    expect io.stat("out") is none
+
+    write_file("out/cafe.dl", library)
+    expect run_command("build --library out/cafe.dl --out out cafe.cls")
+      == refused(2, "cafe.cls: its download, cafe.dl, would replace an input")
+    expect io.list_names("out") == ["cafe.dl"] and read_file("out/cafe.dl") == library
   })
 }

@@ -6,7 +6,7 @@ import server/scenarios {
   CommandResult, check_all_or_nothing, main_host, read_file, read_file_bytes, run_command,
   write_file,
 }
-import ./setup { bob, build_ann, refused, with_tool }
+import ./setup { bob, build_ann, cafe, refused, with_tool }
 
 type Report = unchanged | written | unsafe | unwritten
 
@@ -54,6 +54,36 @@ test "a folder or a pipe with a download's name is refused, and isn't waited for
       "can't write out/ann.dl: it's a folder\n"
         + "can't write out/bob.dl: it's a pipe, a socket or a device that can't be used here",
     )
+  })
+}
+
+test "a folder in a download's way keeps its files, and outranks the other clients' failures"
+    with scenarios {
+  with_tool(() => {
+    write_file("empty.cls", "# Nothing yet.\n")
+    write_file("gym.cls", cafe.text)
+    write_file("cafe.cls", cafe.text)
+    write_file("out/gym.dl/notes", "mine\n")
+    expect run_command("build --library lib.cls --out out empty.cls gym.cls none.cls cafe.cls")
+      == CommandResult {
+        exit_code: 3,
+        stdout: cafe.written("cafe"),
+        stderr: "empty.cls: it needs a 'function main' with no parameters or result\n"
+          + "can't write out/gym.dl: it's a folder\n"
+          + "none.cls: no such file or folder\n",
+      }
+
+    expect io.list_names("out/gym.dl") == ["notes"] and read_file("out/gym.dl/notes") == "mine\n"
+  })
+}
+
+test "a download with mode 000 is refused, and isn't replaced" with scenarios {
+  with_tool(() => {
+    write_file("out/ann.dl", "old")
+    file_details.chmod("out/ann.dl", 0)
+    expect run_command(build_ann) == refused(3, "can't write out/ann.dl: access is denied")
+    file_details.chmod("out/ann.dl", 0o600)
+    expect read_file("out/ann.dl") == "old"
   })
 }
 

@@ -2,7 +2,7 @@
 
 import server/scenarios { CommandResult, read_file_bytes, run_command, write_file }
 import ../example
-import ./setup { refused, with_tool }
+import ./setup { Client, cafe, refused, with_tool }
 
 const dentist_listing = """
   class Slider, 1 field
@@ -18,6 +18,49 @@ const dentist_listing = """
     0: r1 = const 120
     1: return r1
   """
+
+const cafe_listing = """
+  class Title, 0 fields
+    slot 0: Label.width
+  class Slider, 0 fields
+    slot 0: Slider.width
+  method main, 0 parameters
+    0: r0 = new Title
+    1: r2 = call_virtual 0 r0
+    2: print r2
+    3: r0 = new Slider
+    4: call_direct Widget.hide r0
+    5: call_missing r1
+    6: return
+  method Label.width, 1 parameter
+    0: r1 = const 40
+    1: return r1
+  method Slider.width, 1 parameter
+    0: r1 = const 20
+    1: return r1
+  method Widget.hide, 1 parameter
+    0: return
+  """
+
+// It repeats an abstract method's parameter, names a function after a class, and assigns to `self`.
+const odd = Client {
+  text: """
+    class Box
+      abstract fit a:int a:int
+    function Box -> int
+      local self:int one:int
+      self = const 9223372036854775807
+      one = const 1
+      self = add self one
+      return self
+    function main
+      local n:int
+      n = invoke Box
+      print n
+      return
+    """,
+  summary: "58 bytes, 0 classes, 2 methods; calls: 0 direct, 0 virtual, 0 with no target",
+}
 
 const countdown = """
   function down n:int
@@ -59,6 +102,24 @@ test "the example" with scenarios {
       stdout: "120\n",
       stderr: "out/dentist.dl: missing object in main, at instruction 4\n",
     }
+  })
+}
+
+test "each kind of call is built, shown and run, and so are names that only look wrong"
+    with scenarios {
+  with_tool(() => {
+    write_file("cafe.cls", cafe.text)
+    write_file("odd.cls", "\u{feff}{odd.text}\n".replace("\n", "\r\n"))
+    expect run_command("build --library lib.cls --out out cafe.cls odd.cls")
+      == CommandResult { stdout: cafe.written("cafe") + odd.written("odd") }
+    expect run_command("show out/cafe.dl") == CommandResult { stdout: "{cafe_listing}\n" }
+    expect run_command("run out/cafe.dl") == CommandResult {
+      exit_code: 1,
+      stdout: "40\n",
+      stderr: "out/cafe.dl: missing object in main, at instruction 5\n",
+    }
+
+    expect run_command("run out/odd.dl") == CommandResult { stdout: "-9223372036854775808\n" }
   })
 }
 

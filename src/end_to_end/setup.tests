@@ -58,12 +58,28 @@ pub const bob = Client {
   summary: "66 bytes, 1 class, 2 methods; calls: 2 direct, 0 virtual, 0 with no target",
 }
 
+// It has a call of each kind. It prints 40, and then makes the one that has no target.
+pub const cafe = Client {
+  text: """
+    function main
+      local w:Widget clock:Clock n:int
+      w = new Title
+      n = call w width
+      print n
+      w = new Slider
+      call w hide
+      call clock tick
+      return
+    """,
+  summary: "115 bytes, 2 classes, 4 methods; calls: 1 direct, 1 virtual, 1 with no target",
+}
+
 // The line that a build prints when it writes this client's download as NAME.dl.
 pub fn Client.written(self, name: Str) -> Text { "{name}.dl: {@summary}\n" }
 
 pub fn Client.unchanged(self, name: Str) -> Text { "{name}.dl: {@summary} (unchanged)\n" }
 
-// Runs a scene on a machine that has the library and both clients. It can write any other files.
+// Runs a scene on a machine that has the library, ann and bob. It can write any other files.
 pub fn with_tool(scene: fn()) {
   files: [(Str, [u8])] = [("lib.cls", library), ("ann.cls", ann.text), ("more/bob.cls", bob.text)]
   scenarios.run(main.main, autostart: false, files: files, scene)
