@@ -13,14 +13,12 @@ import ./leftovers
 import ./library as library_reader
 import ./nouns { counted }
 import ./plan { Plan }
-import ./printer { Printer }
+import ./printer { Outcome, Printer }
 import ./problem { Problem }
 import ./program { MethodId, NoEntry, Program, Unit }
 import ./saving
 import ./versions
 import ./writer { Summary }
-
-pub type Outcome = done(lines: List<Text>) | failed(Problem)
 
 // Prints each client's outcome as soon as it and those before it are known, and returns the exit
 // code. If it fails, no file has been written or removed.
@@ -64,7 +62,7 @@ fn build_clients(library: Unit, clients: [cli.File], out: cli.File, keep_all: Bo
 }
 
 fn print_outcomes(client_count: Size, finished: tasks.Notify) -> u8 {
-  var printer = Printer.new()
+  var printer = Printer.new(:at_once)
   for i in 0..client_count {
     :ok(outcome) =
       finished.wait_for_item(() => Queue.outcome(i)) else panic("nothing cancels a build")

@@ -5,11 +5,12 @@
 
 import cli
 import io
-import ./batch { Outcome }
+import ./batch
 import ./download { Download }
 import ./leftovers
 import ./listing
 import ./machine { Machine }
+import ./printer { Printer }
 import ./problem { Problem }
 
 // A file is only ever written by a save, which leaves the old one or the whole of the new one.
@@ -57,26 +58,20 @@ fn main() -> u8 {
     match command {
       :build(clients, options) =>
         batch.build(options.library, clients, options.out, options.keep_all)
-      :switches(clients, options) => print(batch.list_switches(options.library, clients))
+      :switches(clients, options) => list_switches(options.library, clients)
       :run(file) => run(file)
       :show(file) => show(file)
     }
   } catch failure {
-    report(failure)
+    printer.report(failure)
   }
 }
 
 // A client that can't be measured doesn't hold up the others.
-fn print(outcomes: [Outcome]) -> u8 {
-  var exit_code = u8(0)
-  for outcome in outcomes {
-    match outcome {
-      :done(lines) => for line in lines { Console.print(line) }
-      :failed(failure) => exit_code = max(exit_code, report(failure))
-    }
-  }
-
-  exit_code
+fn list_switches(library_file: cli.File?, clients: [cli.File]) -> u8 fails Problem {
+  var output = Printer.new(:buffered)
+  for outcome in batch.list_switches(library_file, clients) { output.print(outcome) }
+  output.finish()
 }
 
 fn run(file: cli.File) -> u8 fails Problem {
@@ -104,10 +99,4 @@ fn show(file: cli.File) -> u8 fails Problem {
 fn load(file: cli.File) -> Download fails Problem {
   bytes = io.read(file.path()) catch e { fail problem.unreadable(file, e) }
   download.read(bytes) catch damage { fail problem.bad_input(file, damage.message) }
-}
-
-fn report(failure: Problem) -> u8 {
-  _ = Stdout.flush()  // In a shared pipe, the message has to follow what was printed before it.
-  io.print_error(failure.message)
-  failure.kind.exit_code
 }

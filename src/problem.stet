@@ -5,10 +5,13 @@ import io
 import system
 import ./source
 
-pub table Kind | exit_code: u8 {
-  bad_input    | 1
-  bad_command  | 2
-  not_saved    | 3
+// The last two are the codes that the runtime gives when `Console.print` loses its output.
+pub table Kind  | exit_code: u8 {
+  bad_input     | 1
+  bad_command   | 2
+  not_saved     | 3
+  output_lost   | 101
+  output_closed | 141
 }
 
 pub data Problem { kind: Kind, message: Text }
@@ -40,4 +43,8 @@ pub fn not_synced(error: io.Error) -> Problem {
     kind: :not_saved,
     message: "wrote {path}, but it may not be safely on the disk: {error.reason}",
   }
+}
+
+pub fn output_lost() -> Problem {
+  Problem { kind: :output_lost, message: "The program couldn't write its standard output." }
 }
