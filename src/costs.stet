@@ -1,12 +1,31 @@
 // Works out what each of a client's switches costs it.
 
+import cli
+import cores
 import parallel
+import ./inputs
 import ./plan { Plan }
+import ./printer { Outcome }
+import ./problem { Problem }
 import ./program { MethodId, Program }
 import ./writer
 
+// Returns each client's outcome, in order, with a line for each of its switches.
+pub fn measure(library_file: cli.File?, clients: [cli.File]) -> List<Outcome> fails Problem {
+  claim never uses files except [files.read]
+
+  library = inputs.read_library(library_file)
+  cores.map(clients, client => {
+    (whole, entry) = inputs.read_client(library, client) catch failure {
+      return Outcome.failed(failure)
+    }
+
+    Outcome.done(describe(whole, entry).map(line => "{client.text()}: {line}"))
+  })
+}
+
 // Returns a line for each switch, in the order declared.
-pub fn describe(whole: Program, entry: MethodId) -> List<Text> {
+fn describe(whole: Program, entry: MethodId) -> List<Text> {
   if whole.settings().is_empty() { return [] }
 
   kept = plan.trimmed(whole, entry)

@@ -6,6 +6,7 @@
 import cli
 import io
 import ./batch
+import ./costs
 import ./download { Download }
 import ./leftovers
 import ./listing
@@ -70,7 +71,7 @@ fn main() -> u8 {
 // A client that can't be measured doesn't hold up the others.
 fn list_switches(library_file: cli.File?, clients: [cli.File]) -> u8 fails Problem {
   var output = Printer.new(:buffered)
-  for outcome in batch.list_switches(library_file, clients) { output.print(outcome) }
+  for outcome in costs.measure(library_file, clients) { output.print(outcome) }
   output.finish()
 }
 

@@ -1,5 +1,4 @@
-// Reads the library's file. A large one is read twice, a piece at a time, which is quicker than
-// holding it all in memory.
+// Reads and assembles the library's file and the clients'.
 
 import cli
 import cores
@@ -8,12 +7,14 @@ import ./assembler
 import ./declarations
 import ./outline
 import ./problem { Problem }
-import ./program { Unit }
+import ./program { MethodId, NoEntry, Program, Unit }
 import ./source { usual_piece_size }
 import ./versions
 import ./words { padding }
 
-pub fn read(file: cli.File) -> Unit fails Problem {
+pub fn read_library(given: cli.File?) -> Unit fails Problem {
+  file = given else return Unit {}
+
   // Whatever is wrong, reading the file whole says what it is, or gets past a change to the file.
   in_pieces = read_in_pieces(file.path(), usual_piece_size) catch _ { none }
   if take in_pieces is some(unit) { return unit }
@@ -22,6 +23,20 @@ pub fn read(file: cli.File) -> Unit fails Problem {
   assembler.assemble_library(text) catch e { fail problem.bad_source(file, e) }
 }
 
+// Returns the whole program, and its entry.
+pub fn read_client(library: Unit, client: cli.File) -> (Program, MethodId) fails Problem {
+  from library
+
+  text = versions.read_text(client.path()) catch e { fail problem.unreadable(client, e) }
+  whole = assembler.assemble(library, text) catch e { fail problem.bad_source(client, e) }
+  entry = whole.entry() catch NoEntry(_) {
+    fail problem.bad_input(client, "it needs a 'function main' with no parameters or result")
+  }
+
+  (whole, entry)
+}
+
+// A large file is read twice, a piece at a time, which is quicker than holding it all in memory.
 // Returns none if the file is small, or can't be read twice.
 fn read_in_pieces(path: Path, piece_size: Size) -> Unit? {
   stat = try io.stat(path)
