@@ -1,7 +1,7 @@
 // Names each client's download, and refuses a build whose downloads would clash.
 
 import cli
-import file_details
+import io
 import unicode
 import ./problem { Problem }
 
@@ -18,11 +18,11 @@ pub fn download_path(client: cli.File, out: cli.File) -> Path fails Problem {
 
 // Refuses a build in which a download would replace another client's, or one of the inputs.
 pub fn check_clashes(library: cli.File?, clients: [cli.File], out: cli.File) fails Problem {
-  var inputs = Set<FileId>(), names = Map<Text, Text>()
+  var inputs = Set<(Int, Int)>(), names = Map<Text, Text>()
   for file in clients + (if library is some(given) { [given] } else { [] }) {
     // An input that can't be looked at can't be read either, and that's reported in its turn.
-    id = file_id(file.path()) catch _ { none }
-    if id is some(found) { inputs.add(found) }
+    input = look(file.path()) else continue
+    inputs.add((input.device, input.inode))
   }
 
   for client in clients {
@@ -33,17 +33,14 @@ pub fn check_clashes(library: cli.File?, clients: [cli.File], out: cli.File) fai
       fail problem.bad_command(client, "another client's download is {taken} too")
     }
 
-    path = download_path(client, out)
-    id = file_id(path) catch _ { none }
-    if id is some(found) and inputs.has(found) {
+    if look(download_path(client, out)) is some(old_file)
+        and inputs.has((old_file.device, old_file.inode)) {
       fail problem.bad_command(client, "its download, {name}, would replace an input")
     }
   }
 }
 
-data FileId { device: Int, inode: Int }
-
-fn file_id(path: Path) -> FileId? {
-  file_details.metadata(path, true)
-    .map(found => FileId { device: found.device, inode: found.inode })
+// A link is followed, as it is when an input is read.
+fn look(path: Path) -> io.Stat? {
+  io.stat(path) catch _ { none }
 }

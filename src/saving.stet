@@ -22,30 +22,34 @@ pub fn save_if_changed(path: Path, take pieces: List<List<u8>>) -> Saving fails 
   is_there = is_saved(path, pieces) catch _ { false }
   if is_there { return :left_alone }
 
-  before = look(path)
+  save(path, pieces)
+  :written
+}
+
+fn save(path: Path, take pieces: List<List<u8>>) fails NotSaved {
+  claim if succeeds { io.save_with(path) returned _ }
+
+  before = some(io.stat_no_follow(path)) catch _ { none }
   var is_filled = false
   io.save_with(path, add => {
     // The pieces are dropped before the wait for the disk.
     for piece in replace(edit pieces, []) { add(piece) }
     is_filled = true
   }) catch e {
-    // A save fails with `other` if its file is in place, but may do so before that too. If the disk
-    // won't say which it was, the file has to count as replaced.
-    may_be_in_place = is_filled and e.reason is :other
-    if may_be_in_place and (before is :unknown or look(path) != before) {
-      fail NotSaved.unsynced(e)
-    }
-
-    fail NotSaved.unwritten(e)
+    fail if is_as_it_was(path, before, is_filled, e) { NotSaved.unwritten(e) } else { :unsynced(e) }
   }
-
-  :written
 }
 
-type Sighting = found(io.Stat?) | unknown
+// Whether a save that failed is sure to have left the path as it was. `before` is none if the disk
+// wouldn't say what was there, and `some(none)` if nothing was.
+fn is_as_it_was(path: Path, before: io.Stat??, is_filled: Bool, failure: io.Error) -> Bool {
+  // The new file only takes its place once it's filled, and any failure after that is `other`.
+  if not is_filled or failure.reason is not :other { return true }
 
-fn look(path: Path) -> Sighting {
-  Sighting.found(io.stat_no_follow(path)) catch _ { :unknown }
+  // But a failure just before may be `other` too, so only the file can tell. That takes a Stat and
+  // not a Version, which would differ if the old file had only been given a new mode or link.
+  old_file = before else return false
+  (io.stat_no_follow(path) == old_file) catch _ { false }
 }
 
 // Whether a plain file of that name, and not a link to one, has just these bytes on the disk.
@@ -53,7 +57,8 @@ fn is_saved(path: Path, pieces: [List<u8>]) -> Bool fails io.Error {
   claim if succeeds and result { io.File.sync returned _ and io.sync_parent(path) returned _ }
 
   version = versions.at(path) else return false
-  if version.kind is not :file or version.size != pieces.sum(piece => piece.size) { return false }
+  size = pieces.sum(piece => piece.size)
+  if version.stat.kind is not :file or version.stat.size != size { return false }
 
   // The size and the sum aren't enough: a damaged download has both, and so may another program.
   file = io.open(path)
@@ -67,6 +72,6 @@ fn is_saved(path: Path, pieces: [List<u8>]) -> Bool fails io.Error {
   file.sync()
   io.sync_parent(path)
 
-  // The file may have been changed or replaced meanwhile.
+  // The file may have been replaced meanwhile, or edited and given its old time.
   versions.at(path) == version
 }

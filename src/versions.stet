@@ -2,21 +2,19 @@
 
 import file_details
 import io
-import system { FileKind, FileTime }
+import system { FileTime }
 import unix { Metadata }
 
+// A Stat says which file is at a path, and is enough to tell that another has taken its place. To
+// tell that its bytes are still the same takes `changed` too.
 pub data Version {
-  kind: FileKind,
-  device: Int,
-  inode: Int,
-  size: Int,
-  modified: FileTime,
+  stat: io.Stat,
   changed: FileTime,  // The system sets this at every change, and no program can put it back.
 }
 
 fn version(found: Metadata) -> Version {
-  Metadata { kind, device, inode, size, modified, changed, .. } = found
-  Version { kind, device, inode, size, modified, changed }
+  Metadata { kind, size, modified, device, inode, changed, .. } = found
+  Version { stat: io.Stat { kind, size, modified, device, inode }, changed }
 }
 
 // A link isn't followed.
@@ -29,7 +27,7 @@ pub fn read_one<T: Owned, E>(file: io.File, read: fn() -> T fails E | io.Error) 
     fails E | io.Error {
   before = version(file_details.metadata_of(file))
   contents = read()
-  if before.kind is :file and version(file_details.metadata_of(file)) != before {
+  if before.stat.kind is :file and version(file_details.metadata_of(file)) != before {
     fail file.error(:changed)
   }
 

@@ -6,7 +6,7 @@ test "a reading counts just if the file wasn't edited meanwhile, wherever its ti
   (is_edited, seconds) = (each(false, true), each(-5, 0, 5))
   io.save("a.cls", "one")
   Disk.time += 1_000_000_000
-  old_time = at("a.cls")?.modified else panic("it was saved")
+  old_time = io.stat("a.cls")?.modified else panic("it was saved")
   file = io.open("a.cls")
   is_accepted = read_one(file, () => {
     if is_edited {
