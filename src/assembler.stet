@@ -12,7 +12,7 @@ import ./declarations
 import ./download { Opcode }
 import ./nouns { counted }
 import ./offsets { Offsets }
-import ./outline
+import ./outline { Outline }
 import ./program { ClassId, Field, Method, Piece, Program, Selector, Type, Unit, int_type }
 import ./scope { Scope }
 import ./source { usual_piece_size }
@@ -35,30 +35,57 @@ pub fn assemble(
 ) -> Program fails source.Error {
   from library
 
-  file = text.bytes
-  bounds = source.cut(file.size, piece_size, (at, count) => source.find_cut(file[at..at + count]))
-  count = bounds.size - 1
-  {
-    outlines = parallel.filled_by(count, k => {
-      outline.read(padded(file[bounds[k]..bounds[k + 1]]), bounds[k])
-    })
-
-    var program = declarations.declare(library, outlines, role)
-    code = parallel.filled_by(count, k => {
-      assemble_piece(program, k, padded(file[bounds[k]..bounds[k + 1]]))
-    })
-
-    add_code(edit program, code)
-    program
-  } catch mistake {
-    fail source.locate(file, mistake)
+  assemble_input(library, InMemory { text: text.bytes }, piece_size, role) catch mistake {
+    fail source.locate(text.bytes, mistake)
   }
+}
+
+// A mistake's offset is from the start of the file.
+pub fn assemble_input<T: Input>(library: Unit, input: T, piece_size: Size, role: Role) -> Program
+    fails Mistake | T.Failure {
+  from library
+
+  bounds = source.cut(input.size(), piece_size, (at, count) => input.find_cut(at, count))
+  var program = declarations.declare(library, input.read_outlines(bounds), role)
+  code = input.read_code(program, bounds)
+  add_code(edit program, code)
+  program
+}
+
+// A file's text, in memory or on the disk. Its pieces are read twice, on all cores: first for their
+// declarations, and then for their code. Only the way to the bytes and to the cores differs.
+pub trait Input {
+  type Failure
+  size(self) -> Size fails Self.Failure
+  find_cut(self, at: Size, count: Size) -> Size? fails Self.Failure
+  read_outlines(self, bounds: [Size]) -> List<Outline> fails Self.Failure
+  read_code(self, program: Program, bounds: [Size]) -> List<Code> fails Mistake | Self.Failure
+}
+
+data InMemory { text: [u8] }
+
+InMemory is Input {
+  fn size(self) -> Size { @text.size }
+
+  fn find_cut(self, at: Size, count: Size) -> Size? { source.find_cut(@text[at..at + count]) }
+
+  fn read_outlines(self, bounds: [Size]) -> List<Outline> {
+    parallel.filled_by(bounds.size - 1, k => outline.read(@piece(bounds, k), bounds[k]))
+  }
+
+  fn read_code(self, program: Program, bounds: [Size]) -> List<Code> fails Mistake {
+    parallel.filled_by(bounds.size - 1, k => assemble_piece(program, k, @piece(bounds, k)))
+  }
+}
+
+fn InMemory.piece(self, bounds: [Size], number: Size) -> List<u8> {
+  padded(@text[bounds[number]..bounds[number + 1]])
 }
 
 // The bodies of a piece's methods, one after another, and where each starts.
 pub data Code { bytes: List<u8>, starts: Offsets, stretches: Stretches }
 
-pub fn add_code(edit program: Program, take code: List<Code>) {
+fn add_code(edit program: Program, take code: List<Code>) {
   for number, piece in take code {
     program.own.pieces[number].code = take piece.bytes
     program.own.pieces[number].starts = take piece.starts

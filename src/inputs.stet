@@ -3,14 +3,13 @@
 import cli
 import cores
 import io
-import ./assembler
-import ./declarations
-import ./outline
+import ./assembler { Code, Input }
+import ./outline { Outline }
 import ./problem { Problem }
 import ./program { MethodId, NoEntry, Program, Unit }
 import ./source { usual_piece_size }
 import ./versions
-import ./words { padding }
+import ./words { Mistake, padding }
 
 pub fn read_library(given: cli.File?) -> Unit fails Problem {
   file = given else return Unit {}
@@ -44,36 +43,45 @@ fn read_in_pieces(path: Path, piece_size: Size) -> Unit? {
 
   file = io.open(path)
   versions.read_one(file, () => {
-    bounds = source.cut(
-      file.size(),
-      piece_size,
-      (at, count) => source.find_cut(read_part(file, at, count)),
-    )
-    numbers = List.filled_by(bounds.size - 1, k => k)
-    outlines = cores.map(numbers, k => {
-      text = read_piece(file, bounds, k)
-      if text.utf8() is none { fail file.error(:not_utf8) }
-      outline.read(text, bounds[k])
-    })
-
     empty = Unit {}
-    var program = declarations.declare(empty, outlines, :library)
-    code =
-      cores.map(numbers, k => assembler.assemble_piece(program, k, read_piece(file, bounds, k)))
-    assembler.add_code(edit program, code)
+    var program = assembler.assemble_input(empty, OnDisk { file }, piece_size, :library)
     some(take program.own)
   })
 }
 
-fn read_part(file: io.File, at: Size, count: Size) -> List<u8> {
-  file.read_exact(at, count) else fail file.error(:changed)
+data OnDisk { file: read io.File }
+
+OnDisk is Input {
+  fn size(self) -> Size fails io.Error { @file.size() }
+
+  fn find_cut(self, at: Size, count: Size) -> Size? fails io.Error {
+    source.find_cut(@bytes(at, count))
+  }
+
+  fn read_outlines(self, bounds: [Size]) -> List<Outline> fails io.Error {
+    cores.map(piece_numbers(bounds), k => {
+      text = @piece(bounds, k)
+      if text.utf8() is none { fail @file.error(:not_utf8) }
+      outline.read(text, bounds[k])
+    })
+  }
+
+  fn read_code(self, program: Program, bounds: [Size]) -> List<Code> fails Mistake | io.Error {
+    cores.map(piece_numbers(bounds), k => assembler.assemble_piece(program, k, @piece(bounds, k)))
+  }
+}
+
+fn piece_numbers(bounds: [Size]) -> List<Size> { List.filled_by(bounds.size - 1, k => k) }
+
+fn OnDisk.bytes(self, at: Size, count: Size) -> List<u8> fails io.Error {
+  @file.read_exact(at, count) else fail @file.error(:changed)
 }
 
 // Returns a piece, padded. Reading on into the next piece makes room for that with no copy.
-fn read_piece(file: io.File, bounds: [Size], number: Size) -> List<u8> {
+fn OnDisk.piece(self, bounds: [Size], number: Size) -> List<u8> fails io.Error {
   size = bounds[number + 1] - bounds[number]
   left = bounds[bounds.size - 1] - bounds[number]
-  var text = read_part(file, bounds[number], min(size + padding, left))
+  var text = @bytes(bounds[number], min(size + padding, left))
   text.truncate(size)
   text.grow_by(padding, '\n')
   text

@@ -1,8 +1,9 @@
 import system { FakeDisk }
 import tasks
+import ./declarations
 import ./model
 import ./switched_model
-import ./words { Mistake, padded }
+import ./words { padded }
 
 with Fs, Disk, FileInfo, FileControl = FakeDisk.new()
 
