@@ -5,9 +5,10 @@
 
 import leb128
 import parallel
-import ./blocks { BlockLine, Blocks, Cut, Part }
+import ./blocks { Blocks, Part }
 import ./body { Counts, Draft }
 import ./buffer { Buffer }
+import ./cutter { Cutter }
 import ./declarations
 import ./download { Opcode }
 import ./nouns { counted }
@@ -17,7 +18,7 @@ import ./program { ClassId, Field, Method, Piece, Program, Selector, Type, Unit,
 import ./scope { Scope }
 import ./source { usual_piece_size }
 import ./statements { Statement, Statements }
-import ./stretches { Condition, Stretches }
+import ./stretches { Stretches }
 import ./switches { Role }
 import ./words { Line, Mistake, Term, Word, line_at, padded, padding }
 
@@ -153,9 +154,7 @@ type Assembler {
   labels: List<Label> = [],
   has_self: Bool = false,
   draft: Draft = Draft.new(),
-  blocks: Blocks = Blocks.new(),
-  has_blocks: Bool = false,
-  cuts: List<Cut> = [],
+  cutter: Cutter = Cutter.new(),
   stretches: Stretches = Stretches.new(),
 }
 
@@ -168,17 +167,8 @@ inline fn Assembler.assemble(
   edit input: Statements,
   edit out: Buffer,
 ) fails Mistake {
-  @registers.clear()
-  @label_numbers.clear()
-  @labels.clear()
-  @draft.begin()
-  @has_blocks = false
-  @cuts.clear()
-  @cut(0)
-
   text = input.text
-  var signature = header.rest.line(text)
-  @add_parameters(method, edit signature)
+  @begin(method, header.rest.line(text))
   parameters = @registers.size
 
   var instructions = 0, is_closed = false
@@ -194,18 +184,11 @@ inline fn Assembler.assemble(
         continue
       }
       :other => {
-        if is_assigned {
-          _ = @destination(first)
-          fail unknown(first)
-        }
-
-        if is_label(first, line) {
+        if not is_assigned and is_label(first, line) {
           @add_label(first, instructions)
           is_closed = false
-        } else if blocks.block_line(first, line) is some(found) {
-          @add_block_line(program, found, first.at, instructions)
         } else {
-          fail if switches.begins_line(first) { switches.too_late(first) } else { unknown(first) }
+          @add_other(program, first, line, is_assigned, instructions)
         }
 
         continue
@@ -231,17 +214,62 @@ inline fn Assembler.assemble(
   }
 
   input.step_back()
-  @blocks.check_closed()
-  if not is_closed or @ends_in_block(instructions) {
+  @check_ending(method, header, is_closed, instructions)
+  counts = Counts { parameters, locals: @registers.size - parameters, instructions }
+  @finish(text, method, counts, edit out)
+}
+
+inline fn Assembler.begin(edit self, method: Method, take header: Line) fails Mistake {
+  @registers.clear()
+  @label_numbers.clear()
+  @labels.clear()
+  @draft.begin()
+  @cutter.begin(@draft)
+  @add_parameters(method, edit header)
+}
+
+// A line that isn't an instruction, a label or a `local` line has to be one of a block's.
+inline fn Assembler.add_other(
+  edit self,
+  program: Program,
+  first: Word,
+  rest: Line,
+  is_assigned: Bool,
+  instructions: Size,
+) fails Mistake {
+  if is_assigned {
+    _ = @destination(first)
+    fail unknown(first)
+  }
+
+  line = blocks.block_line(first, rest) else {
+    fail if switches.begins_line(first) { switches.too_late(first) } else { unknown(first) }
+  }
+
+  @cutter.add_line(program, line, first.at, @draft, instructions)
+}
+
+// `is_closed` says that the last instruction is a return or a jump, and that no label follows it.
+inline fn Assembler.check_ending(
+  self,
+  method: Method,
+  header: Statement,
+  is_closed: Bool,
+  instructions: Size,
+) fails Mistake {
+  @cutter.blocks.check_closed()
+  if not is_closed or @cutter.ends_in_block(instructions) {
     hint = if is_closed { ", outside every block" } else { "" }
     fail Mistake {
       at: header.at,
       message: "'{method.name()}' must end with a return or a jump{hint}",
     }
   }
+}
 
-  counts = Counts { parameters, locals: @registers.size - parameters, instructions }
-  if @has_blocks { return @finish_in_stretches(text, method, counts, edit out) }
+inline fn Assembler.finish(edit self, text: [u8], method: Method, counts: Counts, edit out: Buffer)
+    fails Mistake {
+  if @cutter.has_blocks { return @finish_in_stretches(text, method, counts, edit out) }
   labels = @labels[..]
   @draft.finish(counts, edit out, number => {
     labels[number].instruction else fail missing_label(text, labels[number])
@@ -255,11 +283,10 @@ fn Assembler.finish_in_stretches(
   counts: Counts,
   edit out: Buffer,
 ) fails Mistake {
-  @cut(counts.instructions)
-  blocks.pack(
+  @cutter.cut(@draft, counts.instructions)
+  @cutter.pack(
     @draft,
     [counts.parameters, counts.locals],
-    @cuts,
     edit out,
     number => {
       label = @labels[number]
@@ -269,31 +296,6 @@ fn Assembler.finish_in_stretches(
     },
     stretch => @stretches.add(method.index, stretch),
   )
-}
-
-inline fn Assembler.cut(edit self, instructions: Size, label: Size? = none) {
-  @cuts.push(Cut { mark: @draft.mark(), instructions, condition: @blocks.condition(), label })
-}
-
-fn Assembler.add_block_line(
-  edit self,
-  program: Program,
-  line: BlockLine,
-  at: Size,
-  instructions: Size,
-) fails Mistake {
-  around = u32(@cuts.size)
-  @cut(instructions)
-  @has_blocks = true
-  @blocks.follow(line, at, name => {
-    switch = program.find_switch(name) else fail switches.unknown(name)
-    Condition { around, switch: u32(switch), is_on: true }
-  })
-}
-
-// Whether the last instruction so far is in a block. The first cut after it ends its stretch.
-inline fn Assembler.ends_in_block(self, instructions: Size) -> Bool {
-  @has_blocks and @cuts.first_where(cut => cut.instructions == instructions)?.condition is not none
 }
 
 inline fn is_label(first: Word, rest: Line) -> Bool {
@@ -318,13 +320,7 @@ fn first_mistake(text: [u8], start: Size, named: [Label], take found: Mistake) -
       name.check_name()
       if labels.put(name.bytes(), open.part()) is not none { fail repeated_label(name) }
     } else if blocks.block_line(word, line) is some(block_line) {
-      open.follow(block_line, word.at, _ => Condition {
-        around: 0,
-        switch: 0,
-        is_on: true,
-      }) catch _ {
-        is_matched = false
-      }
+      open.follow(block_line, word.at) catch _ { is_matched = false }
     }
   }
 
@@ -397,7 +393,7 @@ inline fn Assembler.add_label(edit self, word: Word, instruction: Size) fails Mi
   number = @label_number(name)
   edit label = @labels[number]
   if replace(edit label.instruction, instruction) is not none { fail repeated_label(name) }
-  (label.stretch, label.part) = (@cuts.size, @blocks.part())
+  (label.stretch, label.part) = (@cutter.stretch(), @cutter.blocks.part())
 }
 
 inline fn Assembler.label_number(edit self, name: Word) -> Size {
@@ -495,9 +491,9 @@ inline fn Assembler.add_jump_if(edit self, edit line: Line, instruction: Size) f
 // A jump back is checked here, and one forward when its method ends.
 inline fn Assembler.add_target(edit self, name: Word, instruction: Size) fails Mistake {
   number = @label_number(name)
-  if not @blocks.is_in(@labels[number].part) { fail entered_label(name) }
+  if not @cutter.blocks.is_in(@labels[number].part) { fail entered_label(name) }
   @draft.jump_target(number)
-  @cut(instruction + 1, number)
+  @cutter.cut(@draft, instruction + 1, number)
 }
 
 inline fn Assembler.add_return(edit self, program: Program, method: Method, edit line: Line)
