@@ -130,17 +130,17 @@ fn name_functions(edit program: Program, number: Size, outline: Outline) -> Mist
 }
 
 // Where an overridden method is.
-data Place { piece: u32, index: u32 }
+data Overridden { piece: u32, index: u32 }
 
 data Overrides {
-  places: List<Place?>,              // for each method of a piece
+  overridden: List<Overridden?>,     // for each method of a piece
   abstract_changes: List<Int> = [],  // for each class, how many more it has than its parent
   mistake: Mistake? = none,
 }
 
 simd fn find_overrides(program: Program, number: Size, outline: Outline) -> Overrides {
   piece = program.own.pieces[number]
-  var found = Overrides { places: List.filled(piece.methods.size, none) }
+  var found = Overrides { overridden: List.filled(piece.methods.size, none) }
   for i in 0..outline.classes.size {
     class = program.class(ClassId(piece.first_class + u32(i)))
     var change = 0
@@ -149,7 +149,11 @@ simd fn find_overrides(program: Program, number: Size, outline: Outline) -> Over
       change += Int(method.is_abstract())
       replaced = program.find_method(class.parent else continue, method.name()) else continue
       change -= Int(replaced.is_abstract())
-      found.places[index] = Place { piece: replaced.piece.number, index: u32(replaced.index) }
+      found.overridden[index] = Overridden {
+        piece: replaced.piece.number,
+        index: u32(replaced.index),
+      }
+
       if not method.has_same_types(replaced) and found.mistake is none {
         message = "'{method.name()}' must have the same types as the method that it overrides"
         found.mistake = Mistake { at: method.line(), message }
@@ -180,8 +184,8 @@ fn lay_out(edit program: Program, number: Size, overrides: Overrides) {
     class.slot_count = parent.slot_count
     for index in Int(class.methods.first)..class.methods.first + class.methods.count {
       var slot = class.slot_count
-      if overrides.places[index] is some(place) {
-        slot = program.piece(place.piece).methods[place.index].slot
+      if overrides.overridden[index] is some(method) {
+        slot = program.piece(method.piece).methods[method.index].slot
       } else {
         class.slot_count += 1
       }

@@ -141,7 +141,7 @@ fn is_closed(code: [Instruction]) -> Bool {
 }
 
 // How many there are of each thing that an instruction can name.
-data Counts { classes: u32, methods: u32, registers: Int = 0, instructions: u32 = 0 }
+data Limits { classes: u32, methods: u32, registers: Int = 0, instructions: u32 = 0 }
 
 // Lists grow as their items are read, so a false count can't make the reader allocate.
 fn read_parts(edit input: Cursor) -> (List<Class>, List<Method>) {
@@ -149,52 +149,52 @@ fn read_parts(edit input: Cursor) -> (List<Class>, List<Method>) {
     names_what_exists(result.0, result.1, result.0.size, result.1.size)
   }
 
-  counts = Counts { classes: read_number(edit input), methods: read_number(edit input) }
+  limits = Limits { classes: read_number(edit input), methods: read_number(edit input) }
   var classes = List<Class>(), methods = List<Method>(), names = List<Text>()
-  for number in 0..counts.classes {
-    invariant classes.size == number and names_what_exists(classes, [], 0, counts.methods)
+  for number in 0..limits.classes {
+    invariant classes.size == number and names_what_exists(classes, [], 0, limits.methods)
 
     name = read_name(edit input, edit names)
     field_count = read_number(edit input)
-    classes.push(Class { name, field_count, methods: read_indexes(edit input, counts.methods) })
+    classes.push(Class { name, field_count, methods: read_indexes(edit input, limits.methods) })
   }
 
-  for number in 0..counts.methods {
+  for number in 0..limits.methods {
     invariant methods.size == number
-      and names_what_exists(classes, methods, counts.classes, counts.methods)
+      and names_what_exists(classes, methods, limits.classes, limits.methods)
 
-    methods.push(read_method(edit input, edit names, counts))
+    methods.push(read_method(edit input, edit names, limits))
   }
 
   (classes, methods)
 }
 
-fn read_method(edit input: Cursor, edit names: List<Text>, totals: Counts) -> Method {
+fn read_method(edit input: Cursor, edit names: List<Text>, totals: Limits) -> Method {
   claim if succeeds { result.names_what_exists(totals.classes, totals.methods) }
 
   owner = read_name(edit input, edit names)
   name = read_name(edit input, edit names)
   parameter_count = read_number(edit input)
   local_count = read_number(edit input)
-  counts = Counts {
+  limits = Limits {
     ..totals,
     registers: Int(parameter_count) + local_count,
     instructions: read_number(edit input),
   }
 
   var code = List<Instruction>()
-  for _ in 0..counts.instructions { code.push(read_instruction(edit input, counts)) }
+  for _ in 0..limits.instructions { code.push(read_instruction(edit input, limits)) }
 
   full_name = if owner.is_empty() { name } else { "{owner}.{name}" }
   Method { name: full_name, parameter_count, local_count, code }
 }
 
-fn read_instruction(edit input: Cursor, counts: Counts) -> Instruction {
+fn read_instruction(edit input: Cursor, limits: Limits) -> Instruction {
   claim if succeeds {
-    result.names_what_exists(counts.classes, counts.methods, counts.registers, counts.instructions)
+    result.names_what_exists(limits.classes, limits.methods, limits.registers, limits.instructions)
   }
 
-  registers = counts.registers
+  registers = limits.registers
   opcode = Opcode.all.get(input.u8()) else fail Damage.bad_opcode
   match opcode {
     :constant => :constant(read_index(edit input, registers), input.zigzag_varint())
@@ -204,7 +204,7 @@ fn read_instruction(edit input: Cursor, counts: Counts) -> Instruction {
     :multiply => read_compute(edit input, :multiply, registers)
     :less => read_compute(edit input, :less, registers)
     :equal => read_compute(edit input, :equal, registers)
-    :create => :create(read_index(edit input, counts.classes), read_index(edit input, registers))
+    :create => :create(read_index(edit input, limits.classes), read_index(edit input, registers))
     :get => {
       to = read_index(edit input, registers)
       :get(to, read_index(edit input, registers), read_number(edit input))
@@ -213,18 +213,18 @@ fn read_instruction(edit input: Cursor, counts: Counts) -> Instruction {
       object = read_index(edit input, registers)
       :set(object, read_number(edit input), read_index(edit input, registers))
     }
-    :jump => :jump(read_index(edit input, counts.instructions))
+    :jump => :jump(read_index(edit input, limits.instructions))
     :jump_if => {
       condition = read_index(edit input, registers)
-      :jump_if(condition, read_index(edit input, counts.instructions))
+      :jump_if(condition, read_index(edit input, limits.instructions))
     }
     :print => :print(read_index(edit input, registers))
     :return_value => :return_value(read_index(edit input, registers))
     :return_nothing => :return_nothing
     :call_plain | :call_direct | :call_virtual | :call_missing => {
       callee: Callee = match opcode {
-        :call_plain => :plain(read_index(edit input, counts.methods))
-        :call_direct => :direct(read_index(edit input, counts.methods))
+        :call_plain => :plain(read_index(edit input, limits.methods))
+        :call_direct => :direct(read_index(edit input, limits.methods))
         :call_virtual => :virtual(read_number(edit input))
         else => :missing
       }

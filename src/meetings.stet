@@ -9,7 +9,7 @@ import ./rules { can_receive, is_at_or_below, target }
 import ./tables { Cell, Table, Tables }
 
 // A virtual call, with its position among the uses.
-pub data Call { use: Use, position: u32 }
+pub data VirtualCall { use: Use, position: u32 }
 
 // A call at this position has met a created class, whose table has its target in this cell. The
 // targets are looked up afterward, in order, so that their cache misses overlap.
@@ -24,28 +24,29 @@ data ClassState {
 }
 
 type States {
-  counts: List<u32>,  // by class, its position in `items` plus 1, or else 0
+  ordinals: List<u32>,  // by class, its position in `items` plus 1, or else 0
   items: List<ClassState> = [],
 }
-  claim every count in @counts { count <= @items.size }
-  claim every i, a in @counts {
-    every j, b in @counts { a != b or a == 0 or i == j }
+  claim every ordinal in @ordinals { ordinal <= @items.size }
+  claim every i, a in @ordinals {
+    every j, b in @ordinals { a != b or a == 0 or i == j }
   }
 
 spec fn States.of(self, class: ClassId) -> ClassState {
-  @items.get((@counts.get(Int(class)) else 0) - 1) else ClassState {}
+  @items.get((@ordinals.get(Int(class)) else 0) - 1) else ClassState {}
 }
 
 // Returns the position of the class's state.
 inline fn States.meet(edit self, class: ClassId) -> u32 {
-  claim @counts.get(Int(class)) == result + 1 and every id: ClassId { @of(id) == (old self).of(id) }
+  claim @ordinals.get(Int(class)) == result + 1
+    and every id: ClassId { @of(id) == (old self).of(id) }
 
-  if @counts[Int(class)] == 0 {
+  if @ordinals[Int(class)] == 0 {
     @items.push(ClassState {})
-    @counts[Int(class)] = u32(@items.size)
+    @ordinals[Int(class)] = u32(@items.size)
   }
 
-  @counts[Int(class)] - 1
+  @ordinals[Int(class)] - 1
 }
 
 // Returns the position of the class's state, and so does `add_call`.
@@ -80,7 +81,7 @@ pub type Meetings {
   pub readonly pending: List<Meeting> = [],
   states: States,
   pub readonly classes: ProofOnly<List<ClassId>> = proof_only([]),  // all that have been added
-  pub readonly calls: ProofOnly<List<Call>> = proof_only([]),
+  pub readonly calls: ProofOnly<List<VirtualCall>> = proof_only([]),
 }
 
 // The meeting is of a call and a class that could receive it, and its cell has their target.
@@ -89,10 +90,10 @@ pub spec fn Meeting.is_right(
   program: Program,
   cells: [MethodId],
   classes: [ClassId],
-  calls: [Call],
+  calls: [VirtualCall],
 ) -> Bool {
   classes.has(@class)
-    and calls.has(Call { use: @use, position: @position })
+    and calls.has(VirtualCall { use: @use, position: @position })
     and can_receive(program, @class, @use)
     and cells.get(Int(@cell)) == target(program, @class, @use.member)
 }
@@ -112,7 +113,7 @@ pub fn Meetings.new(program: Program) -> Meetings {
   claim result.pending == [] and result.classes == [] and result.calls == []
   claim every cells: List<MethodId> { result.are_right(program, cells) }
 
-  Meetings { states: States { counts: List.filled(program.class_count(), 0) } }
+  Meetings { states: States { ordinals: List.filled(program.class_count(), 0) } }
 }
 
 pub fn Meetings.add_class(edit self, program: Program, edit tables: Tables, class: ClassId) {
@@ -172,7 +173,7 @@ pub inline fn Meetings.add_call(
   edit self,
   program: ProofOnly<Program>,
   tables: Tables,
-  call: Call,
+  call: VirtualCall,
 ) {
   proved require @are_right(program, tables.cells)
     and call.use.kind is :virtual_call

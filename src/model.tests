@@ -432,14 +432,14 @@ fn call_text(callee: Str, call: Call) -> Text {
   if call.result is some(to) { "{to} = {text}" } else { text }
 }
 
-pub data Place { method: Text, instruction: Int }
-pub type Stop = missing_object(Place) | too_deep(Place)
+pub data Site { method: Text, instruction: Int }
+pub type Stop = missing_object(Site) | too_deep(Site)
 pub data Outcome { printed: List<Int>, stop: Stop? }
 
 // `max_calls` is how many routines may be in progress, counting main.
 pub fn World.run(self, max_calls: Int) -> Outcome {
   var run = Run { world: self, max_calls }, main = Frame { depth: start_depth }
-  place = Place { method: "main", instruction: 1 }
+  place = Site { method: "main", instruction: 1 }
   run.call(place, edit main, @routines.size - 1, :missing, Call {
     arguments: [],
     result: none,
@@ -473,12 +473,12 @@ fn Frame.get(self, register: Register) -> Value {
   @values.get(register) else panic("only a register that's declared is read")
 }
 
-fn Frame.object(self, register: Register, place: Place) -> Int fails Stop {
+fn Frame.object(self, register: Register, place: Site) -> Int fails Stop {
   :object(position) = @get(register) else fail Stop.missing_object(place)
   position
 }
 
-fn Run.call(edit self, place: Place, edit caller: Frame, callee: Int, receiver: Value, call: Call)
+fn Run.call(edit self, place: Site, edit caller: Frame, callee: Int, receiver: Value, call: Call)
     fails Stop {
   if @in_progress == @max_calls { fail Stop.too_deep(place) }
   world = @world
@@ -509,7 +509,7 @@ fn Run.take_steps(edit self, number: Int, edit frame: Frame) -> Register? fails 
   steps = routine.steps else panic("an abstract method never runs")
   var at = 0
   loop {
-    place = Place { method: routine.full_name(), instruction: first_step + at }
+    place = Site { method: routine.full_name(), instruction: first_step + at }
     step = steps[at]
     at += 1
     match step {

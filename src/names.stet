@@ -35,12 +35,12 @@ pub fn Names.shrink_to_fit(edit self) {
 
 // A hash table of numbers, each of which stands for a name that's kept elsewhere. An entry has the
 // name's hash and the number plus 1, and a free one is all zeros.
-data Entry { hash: u32, count: u32 }
+data Entry { hash: u32, ordinal: u32 }
 
 pub type Index { entries: List<Entry>, size: Size = 0 }
 
 pub fn Index.new(capacity: Size = 0) -> Index {
-  Index { entries: List.filled(1 << (2 * capacity + 1).bit_width(), Entry { hash: 0, count: 0 }) }
+  Index { entries: List.filled(1 << (2 * capacity + 1).bit_width(), Entry { hash: 0, ordinal: 0 }) }
 }
 
 pub inline fn Index.find(self, hash: u32, is_match: fn(u32) -> Bool) -> u32? {
@@ -48,8 +48,8 @@ pub inline fn Index.find(self, hash: u32, is_match: fn(u32) -> Bool) -> u32? {
   var at = Int(hash) & last
   loop {
     entry = @entries[at]
-    if entry.count == 0 { return none }
-    if entry.hash == hash and is_match(entry.count - 1) { return entry.count - 1 }
+    if entry.ordinal == 0 { return none }
+    if entry.hash == hash and is_match(entry.ordinal - 1) { return entry.ordinal - 1 }
     at = (at + 1) & last
   }
 }
@@ -59,20 +59,20 @@ pub inline fn Index.prefetch(self, hash: u32) { @entries.prefetch(Int(hash) & (@
 pub inline fn Index.add(edit self, hash: u32, number: u32) {
   @size += 1
   if 2 * @size > @entries.size { @grow() }
-  @place(Entry { hash, count: number + 1 })
+  @place(Entry { hash, ordinal: number + 1 })
 }
 
 inline fn Index.place(edit self, entry: Entry) {
   last = @entries.size - 1
   var at = Int(entry.hash) & last
-  while @entries[at].count != 0 { at = (at + 1) & last }
+  while @entries[at].ordinal != 0 { at = (at + 1) & last }
   @entries[at] = entry
 }
 
 fn Index.grow(edit self) {
-  before = replace(edit @entries, List.filled(2 * @entries.size, Entry { hash: 0, count: 0 }))
+  before = replace(edit @entries, List.filled(2 * @entries.size, Entry { hash: 0, ordinal: 0 }))
   for entry in before {
-    if entry.count != 0 { @place(entry) }
+    if entry.ordinal != 0 { @place(entry) }
   }
 }
 

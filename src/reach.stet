@@ -9,7 +9,7 @@
 part proofs/reach
 
 import ./body { Use }
-import ./meetings { Call, Meetings, has_meeting }
+import ./meetings { VirtualCall, Meetings, has_meeting }
 import ./numbering { Numbering }
 import ./program { ClassId, Method, MethodId, Program, fetch_count }
 import ./rules { can_receive, could_run, has_several_targets, target }
@@ -136,7 +136,10 @@ inline fn Search.follow(edit self, program: Program, position: Size) {
 
   use = @found.uses.all[position]
   if use.kind is :virtual_call {
-    @meetings.add_call(proof_only(program), @found.tables, Call { use, position: u32(position) })
+    @meetings.add_call(proof_only(program), @found.tables, VirtualCall {
+      use,
+      position: u32(position),
+    })
   } else if use.kind is :plain_call and @found.methods.find(use.method()) is none {
     @add_targets(proof_only(program), proof_only(position))
     @found.methods.add(use.method())

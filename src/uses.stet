@@ -16,13 +16,13 @@ data Row { start: u32 = 0, size: u32 = 0 }
 type Cells {
   rows: [List<Row>; 4] = [[], [], [], []],        // by kind, and then by group
   wide: Map<Use, Size> = Map(),                   // for the slots that are past the end of a row
-  counts: List<u32> = [],                         // a use's position in `all` plus 1, or else 0
+  ordinals: List<u32> = [],                       // a use's position in `all` plus 1, or else 0
   owners: ProofOnly<List<Use>> = proof_only([]),  // the use that each cell is for
 }
 
 // No two uses share a cell.
 spec fn Cells.are_apart(self) -> Bool {
-  @owners.size == @counts.size
+  @owners.size == @ordinals.size
     and (every use, cell in @wide { @owners.get(cell) == use })
     and every use: Use {
       if @rows[Int(use.kind)].get(use.group) is some(row) and use.member < row.size {
@@ -32,8 +32,8 @@ spec fn Cells.are_apart(self) -> Bool {
 }
 
 spec fn Cells.point_into(self, all: [Use]) -> Bool {
-  every cell, count in @counts {
-    count == 0 or (count <= all.size and @owners.get(cell) == all[count - 1])
+  every cell, ordinal in @ordinals {
+    ordinal == 0 or (ordinal <= all.size and @owners.get(cell) == all[ordinal - 1])
   }
 }
 
@@ -97,7 +97,7 @@ pub fn Uses.read(edit self, program: Program, methods: [Method]) {
   @gaps.grow_by(@met.size, 0)
   for i, gap in @met {
     invariant old @all.size <= count <= old @all.size + i and (old @all).is_prefix_of(@all)
-    invariant every cell, known in @cells.counts {
+    invariant every cell, known in @cells.ordinals {
       known == 0 or (known <= count and @cells.owners[cell] == @all[known - 1])
     }
 
@@ -105,13 +105,13 @@ pub fn Uses.read(edit self, program: Program, methods: [Method]) {
     invariant every k in 0..count { seen.has(@all[k]) }
 
     prove seen[first_gap + i] == gap.use
-    known = @cells.counts[gap.cell]
+    known = @cells.ordinals[gap.cell]
     @all[count] = gap.use
     count += Int(known == 0)
-    number = known | (u32(count) & (0 -% u32(Int(known == 0))))
-    prove number == if known == 0 { count } else { known }
-    @cells.counts[gap.cell] = number
-    @gaps[first_gap + i] = number - 1
+    ordinal = known | (u32(count) & (0 -% u32(Int(known == 0))))
+    prove ordinal == if known == 0 { count } else { known }
+    @cells.ordinals[gap.cell] = ordinal
+    @gaps[first_gap + i] = ordinal - 1
   }
 
   @all.truncate(count)
@@ -147,7 +147,7 @@ inline fn Cells.find_all(
         == uses_of(methods[..i + 1], program.settings())
 
       cell = @find(program, use)
-      @counts.prefetch(cell)
+      @ordinals.prefetch(cell)
       met.push(Met { cell, use })
     }
   }
@@ -156,8 +156,8 @@ inline fn Cells.find_all(
 // The cells that there were are the same, and any new ones are empty.
 spec fn Cells.extends(self, before: Cells) -> Bool {
   before.owners.is_prefix_of(@owners)
-    and before.counts.is_prefix_of(@counts)
-    and every cell in before.counts.size..@counts.size { @counts[cell] == 0 }
+    and before.ordinals.is_prefix_of(@ordinals)
+    and every cell in before.ordinals.size..@ordinals.size { @ordinals[cell] == 0 }
 }
 
 inline fn Cells.find(edit self, program: Program, use: Use) -> Int {
@@ -178,10 +178,10 @@ inline fn Cells.add_row(edit self, program: Program, use: Use) -> Row {
     and @extends(old self)
     and @owners.get(result.start + use.member) == use
 
-  row = Row { start: u32(@counts.size), size: member_count(program, use) }
+  row = Row { start: u32(@ordinals.size), size: member_count(program, use) }
   check_slot(program, use)
   @rows[Int(use.kind)][use.group] = row
-  @counts.grow_by(row.size, 0)
+  @ordinals.grow_by(row.size, 0)
   @owners = proof_only(
     @owners + range_list(0, row.size).map(member => Use { ..use, member: u32(member % group_size) })
   )
@@ -194,9 +194,9 @@ fn Cells.find_wide(edit self, program: Program, use: Use) -> Size {
   claim @are_apart() and @fit(program) and @extends(old self) and @owners.get(result) == use
 
   check_slot(program, use)
-  cell = copy @wide.get_or_insert(use, @counts.size)
-  @owners = proof_only(if cell == @counts.size { @owners + [use] } else { @owners })
-  @counts.grow_to(cell + 1, 0)
+  cell = copy @wide.get_or_insert(use, @ordinals.size)
+  @owners = proof_only(if cell == @ordinals.size { @owners + [use] } else { @owners })
+  @ordinals.grow_to(cell + 1, 0)
   cell
 }
 

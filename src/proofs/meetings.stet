@@ -29,11 +29,14 @@ spec fn States.has_all_classes(self, program: Program, classes: [ClassId]) -> Bo
   }
 }
 
-spec fn Waiting.call(self, class: ClassId) -> Call {
-  Call { use: Use { kind: :virtual_call, group: u32(class), member: @slot }, position: @position }
+spec fn Waiting.call(self, class: ClassId) -> VirtualCall {
+  VirtualCall {
+    use: Use { kind: :virtual_call, group: u32(class), member: @slot },
+    position: @position,
+  }
 }
 
-spec fn States.has_just_calls(self, program: Program, calls: [Call]) -> Bool {
+spec fn States.has_just_calls(self, program: Program, calls: [VirtualCall]) -> Bool {
   (every id: ClassId {
     every waiting in @of(id).calls {
       calls.has(waiting.call(id)) and waiting.slot < program.slot_count(id)

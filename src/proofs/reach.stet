@@ -25,7 +25,7 @@ spec fn Search.is_settled(self, program: Program) -> Bool {
 spec fn is_followed(
   classes: [ClassId],
   methods: [MethodId],
-  calls: [Call],
+  calls: [VirtualCall],
   use: Use,
   position: Int,
 ) -> Bool {
@@ -33,7 +33,8 @@ spec fn is_followed(
     :nothing => true
     :create => classes.has(ClassId(use.id()))
     :plain_call => methods.has(MethodId(use.id()))
-    :virtual_call => 0 <= position < 1 << 32 and calls.has(Call { use, position: u32(position) })
+    :virtual_call =>
+      0 <= position < 1 << 32 and calls.has(VirtualCall { use, position: u32(position) })
   }
 }
 
@@ -56,7 +57,7 @@ spec fn Targets.is_possible(self, program: Program, classes: [ClassId], use: Use
 spec fn are_counted(
   program: Program,
   classes: [ClassId],
-  calls: [Call],
+  calls: [VirtualCall],
   methods: [MethodId],
   tallies: [Targets],
   pending: [meetings.Meeting],
