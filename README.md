@@ -126,7 +126,7 @@ The library is assembled once, into code that has a gap wherever it names a clas
 
 A client's build follows the gaps (src/uses.stet, src/reach.stet and src/meetings.stet), decides what each becomes (src/plan.stet), and copies the code around them (src/writer.stet). A method that has blocks is kept as stretches of code (src/blocks.stet), and the chosen ones are put together when a client reaches it (src/stretches.stet). The download is held in memory, and is compared with its file before it's saved (src/saving.stet). Clients are built on all cores, and a core builds one while another is synced to the disk. One more thread prints their lines (src/printer.stet).
 
-These builds were timed on four cores of a shared machine, whose times drift by a third or more. The plain version is the tool before it was tuned.
+These builds were timed on four cores of a shared machine, whose times drift by a third or more. The plain version is the simple one in src/plain.
 
 | Build | Now | Plain version |
 |-|-|-|

@@ -8,6 +8,8 @@ part proofs/words
 import masks
 import ./buffer { Buffer }
 
+// The longest read is the 65 bytes of `source.find_keywords`. This rounds that up to whole vectors
+// of 32 bytes, and any size from 65 up would do.
 pub const padding = 96
 
 pub fn padded(text: [u8]) -> List<u8> {

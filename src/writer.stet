@@ -27,7 +27,8 @@ pub data Summary {
   written: ProofOnly<Written>,
 }
 
-// A download is passed on in pieces of about this size, while they're still in the cache.
+// A download is passed on in pieces of about this size, so the writer's own buffer stays small. A
+// build keeps the pieces, and `switches` drops them.
 const flush_size = 64 * 1024
 
 type Writer {
@@ -46,12 +47,12 @@ type Writer {
 
 spec fn Writer.output(self) -> [u8] { @sent + @out.contents() }
 
-pub simd fn write<E>(program: Program, plan: Plan, add: fn([u8]) fails E) -> Summary fails E {
+pub simd fn write(program: Program, plan: Plan, add: fn([u8])) -> Summary {
   proved require plan.is_of(program)
 
   // The download has the plan's classes and methods, in order, with its tables and its calls, and
   // then the sum of all that.
-  claim if succeeds {
+  claim {
     written = result.written
     written.bytes == with_sum(header(plan) + joined(written.classes) + joined(written.methods))
       and written.classes.size == plan.classes.ids.size
@@ -65,7 +66,7 @@ pub simd fn write<E>(program: Program, plan: Plan, add: fn([u8]) fails E) -> Sum
   }
 
   // Rule 8: the size that it reports is that of those bytes, whatever `add` does with them.
-  claim if succeeds { result.size == result.written.bytes.size }
+  claim result.size == result.written.bytes.size
 
   (classes, ids) = (plan.classes.ids[..], plan.methods.ids[..])
   var writer = Writer {
@@ -209,8 +210,8 @@ inline fn Writer.fetch_names(self, methods: [Method], edit names: List<Name>) {
   }
 }
 
-fn Writer.flush<E>(edit self, add: fn([u8]) fails E) fails E {
-  claim if succeeds { @sent == (old self).output() and @out.size == 0 }
+fn Writer.flush(edit self, add: fn([u8])) {
+  claim @sent == (old self).output() and @out.size == 0
 
   // No claim can name a call of `add`, so this is the one place that calls it and notes what it
   // got.

@@ -1,5 +1,5 @@
-// This folder is the tool as it was before it was tuned. The tests compare the two, so keep it
-// plain, and share no code with the tuned one but the download's opcodes.
+// This folder is a second, simple version of the tool, which follows the same rules with no regard
+// for speed. The tests compare the two, so share no code with the tuned one but the opcodes.
 
 import ./assembler { assemble, assemble_library }
 import ./blocks { chosen_text }
