@@ -12,8 +12,6 @@ import ./writer
 
 // Returns each client's outcome, in order, with a line for each of its switches.
 pub fn measure(library_file: cli.File?, clients: [cli.File]) -> List<Outcome> fails Problem {
-  claim never uses files except [files.read]
-
   library = inputs.read_library(library_file)
   cores.map(clients, client => {
     (whole, entry) = inputs.read_client(library, client) catch failure {

@@ -70,6 +70,8 @@ fn main() -> u8 {
 
 // A client that can't be measured doesn't hold up the others.
 fn list_switches(library_file: cli.File?, clients: [cli.File]) -> u8 fails Problem {
+  claim never uses files except [files.read]
+
   var output = Printer.new(:buffered)
   for outcome in costs.measure(library_file, clients) { output.print(outcome) }
   output.finish()
